@@ -1,0 +1,18 @@
+# Notes
+
+## Open questions
+SPEC.md is a short brief, so these were decided without the owner.
+- **Do fields that share a name carry over by themselves?** No. Only a declared equivalence carries
+  a value, since a card's `number` must never become a bank account's `number`.
+- **What if a field could take either the value on screen or a parked one?** It gets the one that
+  was entered last. That is nearly always the one on screen. When it isn't, the one on screen is
+  parked and listed as a loss.
+- **Is a cleared dependent choice gone for good?** No. It's parked like any other value, or else
+  switching back couldn't restore it.
+
+## What must always hold
+1. My record never holds a field or a choice that its current variants and choices forbid.
+2. If I switch away and straight back, every value is as it was.
+3. A parked value never overwrites something that I've entered since.
+4. No value leaves my record without being listed as a loss, and a listed value is parked.
+5. I'm told exactly which required fields I still have to fill in.

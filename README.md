@@ -1,0 +1,3 @@
+# rekind
+Switches a record between variants. It carries over the values that fit, parks the rest and clears
+the dependent choices that no longer make sense.
