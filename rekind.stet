@@ -3,7 +3,17 @@
 
 pub module
 
+import ./core/description
+import ./core/schema
 import ./core/value
 
+// Describing a kind of record.
+pub type Description = description.Description
+pub type Field = description.Field
+pub type Variant = description.Variant
+pub type Flaw = description.Flaw
+pub type Schema = schema.Schema
+
+// Filling one in.
 pub type Value = value.Value
 pub type Misfit = value.Misfit

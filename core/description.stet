@@ -1,0 +1,93 @@
+// How a caller describes a kind of record. A field is named by its path, which is its own name at
+// the top of the record, and "method.card.holder" in the variant "card" of the field "method".
+import ./value { Domain }
+
+pub data Description { fields: List<Field> }
+
+// A field is required, unless it's marked `optional()`.
+pub type Field {
+  name: Text,
+  domain: Domain,
+  is_required: Bool = true,
+  variants: List<Variant> = [],
+}
+
+pub data Variant { name: Text, fields: List<Field> = [] }
+
+// A mistake in a description.
+pub type Flaw = duplicate_path(Text) | nothing_fits(field: Text)
+
+Flaw is Shown {
+  fn text(self) -> Text {
+    match self {
+      :duplicate_path(path) => "{path} is described twice"
+      :nothing_fits(field) => "no value could ever fit in {field}"
+    }
+  }
+}
+
+pub fn Field.text(take name: Text, max_chars: Size? = none) -> Field {
+  Field { name, domain: :text(max_chars) }
+}
+
+// A whole number from min to max, including both.
+pub fn Field.number(
+  take name: Text,
+  min: Int = Int.min_value(),
+  max: Int = Int.max_value(),
+) -> Field {
+  Field { name, domain: :number(min, max) }
+}
+
+pub fn Field.flag(take name: Text) -> Field { Field { name, domain: :flag } }
+
+pub fn Field.choice(take name: Text, take options: List<Text>) -> Field {
+  Field { name, domain: :choice(Set.of(options)) }
+}
+
+// A choice whose options each bring fields of their own into the record.
+pub fn Field.one_of(take name: Text, take variants: List<Variant>) -> Field {
+  Field { name, domain: :choice(Set.of(variants.map(variant => variant.name))), variants }
+}
+
+pub fn Field.optional(take self) -> Field { Field { ..self, is_required: false } }
+
+// `within` has the path and the variant of each `one_of` around the field, outermost first.
+internal data FlatField {
+  path: Text,
+  domain: Domain,
+  is_required: Bool,
+  within: List<(Text, Text)>,
+}
+
+// Returns the fields of every variant by their paths, in the order that they were described.
+internal fn Description.flatten(self) -> Map<Text, FlatField> fails Flaw {
+  var flat = Map<Text, FlatField>()
+  add_fields(edit flat, @fields, "", [])
+  flat
+}
+
+fn add_fields(
+  edit flat: Map<Text, FlatField>,
+  fields: [Field],
+  prefix: Str,
+  within: List<(Text, Text)>,
+) fails Flaw {
+  for field in fields {
+    path = "{prefix}{field.name}"
+    if flat.has(path) { fail :duplicate_path(path) }
+    if field.domain.is_empty() { fail :nothing_fits(path) }
+    flat[path] = FlatField { path, domain: field.domain, is_required: field.is_required, within }
+
+    var seen = Set<Text>()
+    for variant in field.variants {
+      if not seen.add(variant.name) { fail :duplicate_path("{path}.{variant.name}") }
+      add_fields(
+        edit flat,
+        variant.fields,
+        "{path}.{variant.name}.",
+        within + [(path, variant.name)],
+      )
+    }
+  }
+}
