@@ -4,6 +4,7 @@
 pub module
 
 import ./core/description
+import ./core/record
 import ./core/schema
 import ./core/value
 
@@ -17,3 +18,6 @@ pub type Schema = schema.Schema
 // Filling one in.
 pub type Value = value.Value
 pub type Misfit = value.Misfit
+pub type Record = record.Record
+pub type Outcome = record.Outcome
+pub type Refusal = record.Refusal

@@ -1,0 +1,89 @@
+// A record that's being filled in, and the changes that a user can make to it.
+import ./cells { Cell, Entries, Entry, resolve }
+import ./schema { Schema }
+import ./value { Misfit, Value }
+
+// The active values of a record, and its parked ones. No call edits a record: a change returns a
+// new one, so to cancel a change, keep the old one.
+pub type Record { schema: Schema, entries: Entries, cells: List<Cell> }
+
+// What a change would lead to.
+pub data Outcome { record: Record }
+
+// Why a call was refused. A field is inactive if its variant isn't chosen.
+pub type Refusal = unknown_field(Text) | inactive_field(Text) | misfit(field: Text, why: Misfit)
+
+Refusal is Shown {
+  fn text(self) -> Text {
+    match self {
+      :unknown_field(field) => "there's no field {field}"
+      :inactive_field(field) => "{field} is in a variant that isn't chosen"
+      :misfit(field, why) => "the value for {field} {why}"
+    }
+  }
+}
+
+// A record with nothing entered.
+pub fn Record.new(schema: Schema) -> Record { record_of(schema, Map()) }
+
+fn record_of(schema: Schema, take entries: Entries) -> Record {
+  cells = resolve(schema.slots, entries)
+  Record { schema, entries, cells }
+}
+
+// Returns a field's active value, or none if it's empty or its variant isn't chosen.
+pub fn Record.get(self, field: Str) -> Value? fails Refusal {
+  if @cells[@position(field)] is :filled(value) { value } else { none }
+}
+
+// The active values by their paths. This is what to store or submit.
+pub fn Record.values(self) -> Map<Text, Value> {
+  var values = Map<Text, Value>()
+  for at, cell in @cells {
+    if cell is :filled(value) { values[@schema.slots[at].path] = value }
+  }
+
+  values
+}
+
+// The paths of the fields that the chosen variants have, whether or not they're filled in.
+pub fn Record.fields(self) -> List<Text> {
+  var fields = List<Text>()
+  for at, cell in @cells {
+    if cell is not :absent { fields.push(@schema.slots[at].path) }
+  }
+
+  fields
+}
+
+// Chooses a variant of a `one_of` field, or an option of a `choice`.
+pub fn Record.switch(self, field: Str, to: Str) -> Outcome fails Refusal {
+  @enter(field, :text(to))
+}
+
+// Puts a value in a field, in place of what it had.
+pub fn Record.enter(self, field: Str, value: Value) -> Outcome fails Refusal {
+  at = @active_position(field)
+  if @schema.slots[at].domain.misfit(value) is some(why) { fail :misfit(field, why) }
+
+  var entries = copy @entries
+  entries[at] = Entry { field, value }
+  Outcome { record: record_of(@schema, entries) }
+}
+
+// Empties a field. The value that it had is forgotten, and not parked.
+pub fn Record.clear(self, field: Str) -> Outcome fails Refusal {
+  var entries = copy @entries
+  entries.swap_remove(@active_position(field))
+  Outcome { record: record_of(@schema, entries) }
+}
+
+fn Record.position(self, field: Str) -> Size fails Refusal {
+  @schema.positions.get(field) else fail :unknown_field(field)
+}
+
+fn Record.active_position(self, field: Str) -> Size fails Refusal {
+  at = @position(field)
+  if @cells[at] is :absent { fail :inactive_field(field) }
+  at
+}

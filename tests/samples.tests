@@ -1,0 +1,61 @@
+// Descriptions and helpers that the other tests share.
+import rekind { Description, Field, Record, Schema, Value, Variant }
+
+pub fn payment() -> Description {
+  card = Variant {
+    name: "card",
+    fields: [
+      Field.text("holder", max_chars: 10),
+      Field.text("number"),
+      Field.flag("remember").optional(),
+    ],
+  }
+
+  sepa = Variant { name: "sepa", fields: [Field.text("iban")] }
+  ach = Variant { name: "ach", fields: [Field.text("routing"), Field.text("number")] }
+  bank = Variant {
+    name: "bank",
+    fields: [Field.text("owner"), Field.one_of("scheme", [sepa, ach])],
+  }
+
+  Description {
+    fields: [
+      Field.number("cents", min: 1),
+      Field.one_of("method", [card, bank, Variant { name: "cash" }]),
+    ],
+  }
+}
+
+// Starts a record, and enters these texts in order.
+pub fn filled(description: Description, texts: [(Str, Str)]) -> Record {
+  after(Record(Schema(description)), texts)
+}
+
+pub fn after(record: Record, texts: [(Str, Str)]) -> Record {
+  var changed = copy record
+  for (field, text) in texts { changed = changed.enter(field, :text(text)).record }
+  changed
+}
+
+pub fn paid_by_card() -> Record {
+  record = filled(payment(), [
+    ("method", "card"),
+    ("method.card.holder", "Ann"),
+    ("method.card.number", "4242"),
+  ])
+  record.enter("cents", :number(500)).record
+}
+
+pub fn paid_by_sepa() -> Record {
+  filled(payment(), [
+    ("method", "bank"),
+    ("method.bank.owner", "Ann"),
+    ("method.bank.scheme", "sepa"),
+    ("method.bank.scheme.sepa.iban", "DE89"),
+  ])
+}
+
+// The active values, on one line.
+pub fn shown(record: Record) -> Text {
+  record.values().map((field, value) => "{field}={value}").join(" ")
+}
