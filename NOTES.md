@@ -16,3 +16,7 @@ SPEC.md is a short brief, so these were decided without the owner.
 3. A parked value never overwrites something that I've entered since.
 4. No value leaves my record without being listed as a loss, and a listed value is parked.
 5. I'm told exactly which required fields I still have to fill in.
+
+## Other rules
+- The value that a user replaces or clears isn't a loss, and isn't parked.
+- An empty text can be entered, but a required field that holds one is still needed.

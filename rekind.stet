@@ -5,6 +5,7 @@ pub module
 
 import ./core/description
 import ./core/record
+import ./core/report
 import ./core/schema
 import ./core/value
 
@@ -21,3 +22,4 @@ pub type Misfit = value.Misfit
 pub type Record = record.Record
 pub type Outcome = record.Outcome
 pub type Refusal = record.Refusal
+pub type Loss = report.Loss

@@ -1,5 +1,6 @@
 // A record that's being filled in, and the changes that a user can make to it.
 import ./cells { Cell, Entries, Entry, resolve }
+import ./report { Loss }
 import ./schema { Schema }
 import ./value { Misfit, Value }
 
@@ -7,8 +8,8 @@ import ./value { Misfit, Value }
 // new one, so to cancel a change, keep the old one.
 pub type Record { schema: Schema, entries: Entries, cells: List<Cell> }
 
-// What a change would lead to.
-pub data Outcome { record: Record }
+// What a change would lead to. Show the losses, and keep `record` if the user confirms.
+pub data Outcome { record: Record, needed: List<Text>, losses: List<Loss> }
 
 // Why a call was refused. A field is inactive if its variant isn't chosen.
 pub type Refusal = unknown_field(Text) | inactive_field(Text) | misfit(field: Text, why: Misfit)
@@ -56,6 +57,9 @@ pub fn Record.fields(self) -> List<Text> {
   fields
 }
 
+// The paths of the required fields that still have to be filled in.
+pub fn Record.needed(self) -> List<Text> { report.needed(@schema.slots, @cells) }
+
 // Chooses a variant of a `one_of` field, or an option of a `choice`.
 pub fn Record.switch(self, field: Str, to: Str) -> Outcome fails Refusal {
   @enter(field, :text(to))
@@ -68,14 +72,21 @@ pub fn Record.enter(self, field: Str, value: Value) -> Outcome fails Refusal {
 
   var entries = copy @entries
   entries[at] = Entry { field, value }
-  Outcome { record: record_of(@schema, entries) }
+  @outcome(at, entries)
 }
 
 // Empties a field. The value that it had is forgotten, and not parked.
 pub fn Record.clear(self, field: Str) -> Outcome fails Refusal {
+  at = @active_position(field)
   var entries = copy @entries
-  entries.swap_remove(@active_position(field))
-  Outcome { record: record_of(@schema, entries) }
+  entries.swap_remove(at)
+  @outcome(at, entries)
+}
+
+fn Record.outcome(self, changed: Size, take entries: Entries) -> Outcome {
+  record = record_of(@schema, entries)
+  losses = report.losses(@schema, @cells, record.cells, changed)
+  Outcome { needed: record.needed(), losses, record }
 }
 
 fn Record.position(self, field: Str) -> Size fails Refusal {
