@@ -20,3 +20,7 @@ SPEC.md is a short brief, so these were decided without the owner.
 ## Other rules
 - The value that a user replaces or clears isn't a loss, and isn't parked.
 - An empty text can be entered, but a required field that holds one is still needed.
+- A value is carried as it is. It's never cut short, rounded or converted to another type.
+- Replacing a carried value replaces it for all its equivalent fields, so the old one never returns.
+- Clearing a field also forgets any parked value that would otherwise appear in it. This is the only
+  way that a parked value is forgotten.

@@ -23,3 +23,4 @@ pub type Record = record.Record
 pub type Outcome = record.Outcome
 pub type Refusal = record.Refusal
 pub type Loss = report.Loss
+pub type Reason = report.Reason

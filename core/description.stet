@@ -2,7 +2,13 @@
 // the top of the record, and "method.card.holder" in the variant "card" of the field "method".
 import ./value { Domain }
 
-pub data Description { fields: List<Field> }
+pub data Description {
+  fields: List<Field>,
+
+  // Each list has the paths of fields that mean the same thing in different variants. Lists that
+  // share a path are merged.
+  equivalences: List<List<Text>> = [],
+}
 
 // A field is required, unless it's marked `optional()`.
 pub type Field {
@@ -15,13 +21,21 @@ pub type Field {
 pub data Variant { name: Text, fields: List<Field> = [] }
 
 // A mistake in a description.
-pub type Flaw = duplicate_path(Text) | nothing_fits(field: Text)
+pub type Flaw =
+  | duplicate_path(Text)
+  | unknown_path(Text)
+  | nothing_fits(field: Text)
+
+  // Two equivalent fields could be in a record at once, so one would overwrite the other.
+  | active_together(Text, Text)
 
 Flaw is Shown {
   fn text(self) -> Text {
     match self {
       :duplicate_path(path) => "{path} is described twice"
+      :unknown_path(path) => "there's no field {path}"
       :nothing_fits(field) => "no value could ever fit in {field}"
+      :active_together(a, b) => "{a} and {b} are equivalent, but a record could have both at once"
     }
   }
 }

@@ -1,5 +1,5 @@
 // A record that's being filled in, and the changes that a user can make to it.
-import ./cells { Cell, Entries, Entry, resolve }
+import ./cells { Cell, Entries, Entry, misfit, resolve }
 import ./report { Loss }
 import ./schema { Schema }
 import ./value { Misfit, Value }
@@ -68,24 +68,30 @@ pub fn Record.switch(self, field: Str, to: Str) -> Outcome fails Refusal {
 // Puts a value in a field, in place of what it had.
 pub fn Record.enter(self, field: Str, value: Value) -> Outcome fails Refusal {
   at = @active_position(field)
-  if @schema.slots[at].domain.misfit(value) is some(why) { fail :misfit(field, why) }
+  slot = @schema.slots[at]
+  if misfit(slot, value) is some(why) { fail :misfit(field, why) }
 
   var entries = copy @entries
-  entries[at] = Entry { field, value }
+  edit group = entries.get_or_insert(slot.group, [])
+  group.retain(entry => entry.value != value and @cells[at] != :filled(entry.value))
+  group.push(Entry { field, value })
   @outcome(at, entries)
 }
 
 // Empties a field. The value that it had is forgotten, and not parked.
 pub fn Record.clear(self, field: Str) -> Outcome fails Refusal {
   at = @active_position(field)
+  slot = @schema.slots[at]
+
+  // Every entry that fits has to go, or an older one would appear in the field.
   var entries = copy @entries
-  entries.swap_remove(at)
+  entries.get_or_insert(slot.group, []).retain(entry => misfit(slot, entry.value) is not none)
   @outcome(at, entries)
 }
 
 fn Record.outcome(self, changed: Size, take entries: Entries) -> Outcome {
   record = record_of(@schema, entries)
-  losses = report.losses(@schema, @cells, record.cells, changed)
+  losses = report.losses(@schema.slots, @cells, record.cells, changed)
   Outcome { needed: record.needed(), losses, record }
 }
 

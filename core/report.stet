@@ -1,26 +1,57 @@
 // What a user is told about a change: the values that it takes away, and the fields left to fill
 // in.
-import ./cells { Cell }
-import ./schema { Schema, Slot }
-import ./value { Value }
+import ./cells { Cell, misfit }
+import ./schema { Slot }
+import ./value { Misfit, Value }
 
 // A value that was in the record, and that a change parks.
-pub data Loss { field: Text, value: Value }
+pub data Loss { field: Text, value: Value, reason: Reason }
+
+// A `target` is the field that would have had the value: its own, or an equivalent one.
+pub type Reason = no_field | misfit(target: Text, why: Misfit) | newer_entry(target: Text)
 
 Loss is Shown {
-  fn text(self) -> Text { "{@field} ({@value}) has no field to go in" }
+  fn text(self) -> Text {
+    subject = "{@field} ({@value})"
+    match @reason {
+      :no_field => "{subject} has no field to go in"
+      :misfit(target, why) if target == @field => "{subject} {why}"
+      :misfit(target, why) => "{subject} can't go in {target}, as it {why}"
+      :newer_entry(target) => "{subject} gives way to a value that was entered later for {target}"
+    }
+  }
 }
 
 // The field at `changed` isn't listed, since the user replaced its value on purpose.
-internal fn losses(schema: Schema, before: [Cell], after: [Cell], changed: Size) -> List<Loss> {
+internal fn losses(slots: [Slot], before: [Cell], after: [Cell], changed: Size) -> List<Loss> {
+  targets = active_field_of_each_group(slots, after)
   var losses = List<Loss>()
   for at, cell in before {
-    if at != changed and cell is :filled(value) and after[at] is :absent {
-      losses.push(Loss { field: schema.slots[at].path, value })
+    if at != changed
+        and cell is :filled(value)
+        and reason_lost(slots, after, targets.get(slots[at].group), value) is some(reason) {
+      losses.push(Loss { field: slots[at].path, value, reason })
     }
   }
 
   losses
+}
+
+fn active_field_of_each_group(slots: [Slot], cells: [Cell]) -> Map<Size, Size> {
+  var active = Map<Size, Size>()
+  for at, cell in cells {
+    if cell is not :absent { active[slots[at].group] = at }
+  }
+
+  active
+}
+
+// Returns none if the value is in the field at `target`, and so isn't lost.
+fn reason_lost(slots: [Slot], cells: [Cell], target: Size?, value: Value) -> Reason? {
+  at = target else return :no_field
+  if cells[at] == :filled(value) { return none }
+  slot = slots[at]
+  if misfit(slot, value) is some(why) { :misfit(slot.path, why) } else { :newer_entry(slot.path) }
 }
 
 internal fn needed(slots: [Slot], cells: [Cell]) -> List<Text> {

@@ -1,12 +1,18 @@
 // A description that has been checked, with its fields laid out in one numbered list.
+import graph
 import ./description { Description, FlatField, Flaw }
 import ./value { Domain }
 
 // One variant of the `one_of` field at the position `selector`.
 internal data Branch { selector: Size, variant: Text }
 
-// A field is part of a record while every branch in `within` is chosen.
-internal data Slot { path: Text, domain: Domain, is_required: Bool, within: List<Branch> }
+internal data Slot {
+  path: Text,
+  domain: Domain,
+  is_required: Bool,
+  within: List<Branch>,  // The field is part of a record while all of these are chosen.
+  group: Size,           // Equivalent fields have the same number.
+}
 
 // Copies of a schema share its memory, so every record can hold one.
 pub type Schema {
@@ -15,17 +21,61 @@ pub type Schema {
 }
 
 pub fn Schema.new(description: Description) -> Schema fails Flaw {
+  fields = description.flatten()
+  groups = number_groups(fields, description.equivalences)
   var slots = List<Slot>(), positions = Map<Text, Size>()
-  for path, field in description.flatten() {
-    slots.push(slot_for(field, positions))
+  for path, field in fields {
+    slots.push(slot_for(field, groups[slots.size], positions))
     positions[path] = slots.size - 1
   }
 
+  check_equivalents(slots)
   Schema { slots: Frozen.of(slots), positions: Frozen.of(positions) }
 }
 
 // `positions` has the fields that have been laid out so far.
-fn slot_for(field: FlatField, positions: Map<Text, Size>) -> Slot {
+fn slot_for(field: FlatField, group: Size, positions: Map<Text, Size>) -> Slot {
   within = field.within.map(((path, variant)) => Branch { selector: positions[path], variant })
-  Slot { path: field.path, domain: field.domain, is_required: field.is_required, within }
+  Slot { path: field.path, domain: field.domain, is_required: field.is_required, within, group }
+}
+
+// Returns a number for each field, which it shares with its equivalents.
+fn number_groups(fields: Map<Text, FlatField>, equivalences: [List<Text>]) -> List<Size>
+    fails Flaw {
+  var groups = graph.UnionFind()
+  for paths in equivalences {
+    members = paths.map(path => fields.position(path) else fail Flaw.unknown_path(path))
+    for member in members { _ = groups.union(members[0], member) }
+  }
+
+  groups.labels(fields.size)
+}
+
+// Fails if a record could have two equivalent fields at once. A group may have a field from each of
+// thousands of variants, so it's sorted, and then only neighbors have to be compared.
+fn check_equivalents(slots: [Slot]) fails Flaw {
+  var order = List.filled_by(slots.size, at => at)
+  order.sort_by(
+    at => (slots[at].group, slots[at].within.map(branch => (branch.selector, branch.variant)))
+  )
+  for rank in 1..order.size {
+    first = slots[order[rank - 1]]
+    second = slots[order[rank]]
+    if first.group == second.group and not forks_before(first.within, second.within) {
+      fail :active_together(first.path, second.path)
+    }
+  }
+}
+
+// Whether two fields part ways at a single `one_of`, with the first in the variant that sorts
+// first.
+fn forks_before(first: [Branch], second: [Branch]) -> Bool {
+  for depth in 0..min(first.size, second.size) {
+    if first[depth].selector != second[depth].selector { return false }
+    if first[depth].variant != second[depth].variant {
+      return first[depth].variant < second[depth].variant
+    }
+  }
+
+  false
 }

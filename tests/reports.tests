@@ -5,8 +5,8 @@ test "a switch lists what it parks, and what the new variant needs" {
   outcome = paid_by_card().switch("method", "bank")
   expect outcome.needed == ["method.bank.owner", "method.bank.scheme"]
   expect outcome.losses == [
-    Loss { field: "method.card.holder", value: :text("Ann") },
-    Loss { field: "method.card.number", value: :text("4242") },
+    Loss { field: "method.card.holder", value: :text("Ann"), reason: :no_field },
+    Loss { field: "method.card.number", value: :text("4242"), reason: :no_field },
   ]
 }
 

@@ -1,0 +1,126 @@
+import rekind { Description, Field, Loss, Record, Variant }
+import ./samples { after, filled, payment, shown }
+
+const holder = "method.card.holder"
+const owner = "method.bank.owner"
+
+fn payment_with(texts: [(Str, Str)]) -> Record {
+  filled(Description { ..payment(), equivalences: [[holder, owner]] }, texts)
+}
+
+test "a value moves to its equivalent field, and not to one that only shares its name" {
+  record = payment_with([
+    ("method", "bank"),
+    ("method.bank.scheme", "ach"),
+    ("method", "card"),
+    (holder, "Ann"),
+    ("method.card.number", "4242"),
+  ])
+
+  outcome = record.switch("method", "bank")
+  expect shown(outcome.record) == "method=bank method.bank.owner=Ann method.bank.scheme=ach"
+  expect outcome.losses.map(loss => loss.field) == ["method.card.number"]
+}
+
+test "a value that doesn't fit is parked whole" {
+  record = payment_with([("method", "bank"), (owner, "Annabel Lee")])
+  outcome = record.switch("method", "card")
+  expect outcome.needed.has(holder)
+  expect outcome.losses
+    == [Loss { field: owner, value: :text("Annabel Lee"), reason: :misfit(holder, :too_long(10)) }]
+  expect outcome.record.switch("method", "bank").record.values() == record.values()
+}
+
+test "a parked value can return in an equivalent field" {
+  record =
+    payment_with([("method", "card"), (holder, "Ann"), ("method", "cash"), ("method", "bank")])
+  expect record.get(owner) == :text("Ann")
+}
+
+test "a parked value doesn't overwrite one that was entered since" {
+  record =
+    payment_with([("method", "bank"), (owner, "Annabel Lee"), ("method", "card"), (holder, "Bo")])
+  outcome = record.switch("method", "bank")
+  expect outcome.record.get(owner) == :text("Bo")
+  expect outcome.losses.is_empty()
+}
+
+test "a value that the user replaced doesn't return, even if the new one doesn't fit" {
+  record =
+    payment_with([("method", "card"), (holder, "Bo"), ("method", "bank"), (owner, "Annabel Lee")])
+  expect record.switch("method", "card").record.get(holder) is none
+}
+
+test "a cleared field doesn't fall back on an older value" {
+  record = payment_with([
+    ("method", "bank"),
+    (owner, "Annabel Lee"),
+    ("method", "card"),
+    (holder, "Bo"),
+    ("method", "bank"),
+  ])
+
+  expect record.clear(owner).record.get(owner) is none
+}
+
+// A shirt is sized by letters, a shoe by numbers, and a hat by either.
+fn clothing() -> Description {
+  variants = [("shirt", "S M"), ("shoe", "7 8"), ("hat", "S M 7 8")].map(
+    ((name, sizes)) => Variant {
+      name,
+      fields: [Field.choice("size", sizes.words().map(size => copy size))],
+    }
+  )
+  Description {
+    fields: [Field.one_of("kind", variants)],
+    equivalences: [["kind.shirt.size", "kind.shoe.size", "kind.hat.size"]],
+  }
+}
+
+fn shirt_then_shoe() -> Record {
+  filled(clothing(), [
+    ("kind", "shirt"),
+    ("kind.shirt.size", "M"),
+    ("kind", "shoe"),
+    ("kind.shoe.size", "8"),
+  ])
+}
+
+test "each variant gets its own value back if the other's doesn't fit" {
+  shirt = shirt_then_shoe().switch("kind", "shirt").record
+  expect shown(shirt) == "kind=shirt kind.shirt.size=M"
+  expect shown(shirt.switch("kind", "shoe").record) == "kind=shoe kind.shoe.size=8"
+}
+
+test "if both values fit, the later one wins, and the other is a loss" {
+  outcome = shirt_then_shoe().switch("kind", "shirt").record.switch("kind", "hat")
+  expect outcome.record.get("kind.hat.size") == :text("8")
+  expect outcome.losses
+    == [Loss { field: "kind.shirt.size", value: :text("M"), reason: :newer_entry("kind.hat.size") }]
+}
+
+test "replacing or clearing one value leaves the other parked" {
+  replaced = after(shirt_then_shoe(), [("kind", "hat"), ("kind.hat.size", "7")])
+  cleared = shirt_then_shoe().clear("kind.shoe.size").record
+  expect each(replaced, cleared).switch("kind", "shirt").record.get("kind.shirt.size") == :text("M")
+}
+
+test "a nested variant is carried too, and then the fields in it" {
+  address = Field.one_of("address", [Variant { name: "home", fields: [Field.text("zip")] }])
+  description = Description {
+    fields: [Field.one_of("by", ["post", "van"].map(name => Variant { name, fields: [address] }))],
+    equivalences: [
+      ["by.post.address", "by.van.address"],
+      ["by.post.address.home.zip", "by.van.address.home.zip"],
+    ],
+  }
+
+  record = filled(description, [
+    ("by", "post"),
+    ("by.post.address", "home"),
+    ("by.post.address.home.zip", "101"),
+  ])
+  outcome = record.switch("by", "van")
+  expect shown(outcome.record) == "by=van by.van.address=home by.van.address.home.zip=101"
+  expect outcome.losses.is_empty()
+}
