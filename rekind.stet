@@ -13,6 +13,8 @@ import ./core/value
 pub type Description = description.Description
 pub type Field = description.Field
 pub type Variant = description.Variant
+pub type Table = description.Table
+pub type Row = description.Row
 pub type Flaw = description.Flaw
 pub type Schema = schema.Schema
 

@@ -8,6 +8,8 @@ pub data Description {
   // Each list has the paths of fields that mean the same thing in different variants. Lists that
   // share a path are merged.
   equivalences: List<List<Text>> = [],
+
+  tables: List<Table> = [],
 }
 
 // A field is required, unless it's marked `optional()`.
@@ -20,6 +22,13 @@ pub type Field {
 
 pub data Variant { name: Text, fields: List<Field> = [] }
 
+// Limits the options of a `choice` or a `one_of` by what's chosen in others. It applies while all
+// of `depends_on` are part of the record, and then allows only what a matching row lists.
+pub data Table { field: Text, depends_on: List<Text>, rows: List<Row> }
+
+// `when` has an option for each path in `depends_on`. Rows with the same `when` add up.
+pub data Row { when: List<Text>, allow: List<Text> }
+
 // A mistake in a description.
 pub type Flaw =
   | duplicate_path(Text)
@@ -29,6 +38,13 @@ pub type Flaw =
   // Two equivalent fields could be in a record at once, so one would overwrite the other.
   | active_together(Text, Text)
 
+  // These are about a table.
+  | not_a_choice(field: Text)
+  | unknown_option(field: Text, option: Text)
+  | wrong_width(field: Text, when: List<Text>)
+  | never_applies(field: Text)
+  | cycle(fields: List<Text>)
+
 Flaw is Shown {
   fn text(self) -> Text {
     match self {
@@ -36,6 +52,11 @@ Flaw is Shown {
       :unknown_path(path) => "there's no field {path}"
       :nothing_fits(field) => "no value could ever fit in {field}"
       :active_together(a, b) => "{a} and {b} are equivalent, but a record could have both at once"
+      :not_a_choice(field) => "{field} is in a table, but isn't a choice"
+      :unknown_option(field, option) => "{field} has no option {option}"
+      :wrong_width(field, when) => "the row {when} for {field} needs one option for each dependency"
+      :never_applies(field) => "no record could have {field} and all that its table depends on"
+      :cycle(fields) => "these fields depend on each other: {fields.join(", ")}"
     }
   }
 }
@@ -72,12 +93,18 @@ internal data FlatField {
   domain: Domain,
   is_required: Bool,
   within: List<(Text, Text)>,
+  tables: List<Table> = [],
 }
 
 // Returns the fields of every variant by their paths, in the order that they were described.
 internal fn Description.flatten(self) -> Map<Text, FlatField> fails Flaw {
   var flat = Map<Text, FlatField>()
   add_fields(edit flat, @fields, "", [])
+  for table in @tables {
+    check_table(flat, table)
+    flat[table.field].tables.push(table)
+  }
+
   flat
 }
 
@@ -104,4 +131,27 @@ fn add_fields(
       )
     }
   }
+}
+
+// A misspelled row would silently forbid a choice, and a table that never applies would allow them
+// all.
+fn check_table(fields: Map<Text, FlatField>, table: Table) fails Flaw {
+  var chosen = Map<Text, Text>()
+  for path in [table.field] + table.depends_on {
+    field = fields.get(path) else fail :unknown_path(path)
+    if field.domain is not :choice(_) { fail :not_a_choice(path) }
+    for (selector, variant) in field.within {
+      if chosen.get_or_insert(selector, variant) != variant { fail :never_applies(table.field) }
+    }
+  }
+
+  for row in table.rows {
+    if row.when.size != table.depends_on.size { fail :wrong_width(table.field, row.when) }
+    for column, option in row.when { check_option(fields[table.depends_on[column]], option) }
+    for option in row.allow { check_option(fields[table.field], option) }
+  }
+}
+
+fn check_option(field: FlatField, option: Str) fails Flaw {
+  if field.domain.misfit(:text(option)) is not none { fail :unknown_option(field.path, option) }
 }

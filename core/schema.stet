@@ -1,10 +1,17 @@
 // A description that has been checked, with its fields laid out in one numbered list.
 import graph
-import ./description { Description, FlatField, Flaw }
+import ./description { Description, FlatField, Flaw, Table }
 import ./value { Domain }
 
 // One variant of the `one_of` field at the position `selector`.
 internal data Branch { selector: Size, variant: Text }
+
+// A table, with the fields that it depends on as positions in `parents`.
+internal data Rule {
+  depends_on: List<Text>,
+  parents: List<Size>,
+  allowed: Map<List<Text>, Set<Text>>,
+}
 
 internal data Slot {
   path: Text,
@@ -12,6 +19,7 @@ internal data Slot {
   is_required: Bool,
   within: List<Branch>,  // The field is part of a record while all of these are chosen.
   group: Size,           // Equivalent fields have the same number.
+  rules: List<Rule>,
 }
 
 // Copies of a schema share its memory, so every record can hold one.
@@ -24,19 +32,53 @@ pub fn Schema.new(description: Description) -> Schema fails Flaw {
   fields = description.flatten()
   groups = number_groups(fields, description.equivalences)
   var slots = List<Slot>(), positions = Map<Text, Size>()
-  for path, field in fields {
-    slots.push(slot_for(field, groups[slots.size], positions))
-    positions[path] = slots.size - 1
+  for index in dependency_order(fields) {
+    field = fields.value_at(index)
+    slots.push(slot_for(field, groups[index], positions))
+    positions[field.path] = slots.size - 1
   }
 
   check_equivalents(slots)
   Schema { slots: Frozen.of(slots), positions: Frozen.of(positions) }
 }
 
+// Returns the fields' indexes, with each after the variants and choices that it depends on.
+fn dependency_order(fields: Map<Text, FlatField>) -> List<u32> fails Flaw {
+  dependencies = graph.Graph.filled_by(fields.size, (edges, index) => {
+    field = fields.value_at(index)
+    for path in field.within.map(((selector, _)) => selector)
+        + field.tables.flat_map(table => table.depends_on) {
+      edges.add(fields.position(path) else panic("flatten checks every path"))
+    }
+  })
+
+  dependencies.reverse_toposort() catch cycle {
+    fail Flaw.cycle(cycle.nodes.map(index => fields.key_at(index)))
+  }
+}
+
 // `positions` has the fields that have been laid out so far.
 fn slot_for(field: FlatField, group: Size, positions: Map<Text, Size>) -> Slot {
   within = field.within.map(((path, variant)) => Branch { selector: positions[path], variant })
-  Slot { path: field.path, domain: field.domain, is_required: field.is_required, within, group }
+  rules = field.tables.map(table => rule_for(table, positions))
+  Slot {
+    path: field.path,
+    domain: field.domain,
+    is_required: field.is_required,
+    within,
+    group,
+    rules,
+  }
+}
+
+fn rule_for(table: Table, positions: Map<Text, Size>) -> Rule {
+  var allowed = Map<List<Text>, Set<Text>>()
+  for row in table.rows { allowed.get_or_insert(row.when, Set()).extend(row.allow) }
+  Rule {
+    depends_on: table.depends_on,
+    parents: table.depends_on.map(path => positions[path]),
+    allowed,
+  }
 }
 
 // Returns a number for each field, which it shares with its equivalents.

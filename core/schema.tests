@@ -1,4 +1,4 @@
-import ./description { Field, Variant }
+import ./description { Field, Row, Variant }
 
 fn schema_of(take fields: List<Field>) -> Schema { Schema(Description { fields }) }
 
@@ -56,4 +56,48 @@ test "lists that share a path are merged" {
     "a.x.f",
     "a.x.g",
   )
+}
+
+fn with_table(field: Str, take depends_on: List<Text>, take rows: List<Row> = []) -> Schema {
+  variants = ["x", "y"].map(name => Variant { name, fields: [Field.choice("c", ["1", "2"])] })
+  fields: List<Field> = [
+    Field.choice("first", ["p", "q"]),
+    Field.one_of("kind", variants),
+    Field.text("note"),
+  ]
+  Schema(Description { fields, tables: [Table { field, depends_on, rows }] })
+}
+
+test "a field is laid out after the choices that it depends on" {
+  expect with_table("first", ["kind.y.c"]).slots.map(slot => slot.path)
+    == ["kind", "kind.y.c", "first", "kind.x.c", "note"]
+}
+
+test "a table has to name choices, and options that they have" {
+  expect with_table("nope", ["kind"]) fails :unknown_path("nope")
+  expect with_table("first", ["nope"]) fails :unknown_path("nope")
+  expect with_table("note", ["kind"]) fails :not_a_choice("note")
+  expect with_table("first", ["note"]) fails :not_a_choice("note")
+  expect with_table("first", ["kind"], [Row { when: ["z"], allow: [] }]) fails :unknown_option(
+    "kind",
+    "z",
+  )
+  expect with_table("first", ["kind"], [Row { when: ["x"], allow: ["z"] }]) fails :unknown_option(
+    "first",
+    "z",
+  )
+  expect with_table("first", ["kind"], [Row { when: ["x", "y"], allow: [] }]) fails :wrong_width(
+    "first",
+    _,
+  )
+}
+
+test "a table can't join fields that are never in one record" {
+  expect with_table("kind.x.c", ["kind.y.c"]) fails :never_applies("kind.x.c")
+  expect with_table("first", ["kind.x.c", "kind.y.c"]) fails :never_applies("first")
+}
+
+test "a field can't depend on itself, or on a field inside it" {
+  expect with_table("first", ["first"]) fails :cycle(["first"])
+  expect with_table("kind", ["kind.x.c"]) fails :cycle(["kind", "kind.x.c"])
 }
