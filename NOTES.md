@@ -9,6 +9,9 @@ SPEC.md is a short brief, so these were decided without the owner.
   parked and listed as a loss.
 - **Is a cleared dependent choice gone for good?** No. It's parked like any other value, or else
   switching back couldn't restore it.
+- **Is a required choice needed if its table offers nothing?** Not once the choices that it depends on
+  are made, or a country with no regions could never be submitted. A missing row offers nothing. While
+  one of those choices is still empty, the field has no options, but is needed.
 
 ## What must always hold
 1. My record never holds a field or a choice that its current variants and choices forbid.

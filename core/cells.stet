@@ -1,6 +1,6 @@
 // Works out the active record from all that the user has entered. A switch only changes which
 // variant was entered, and moves no other value, which is why switching back restores them all.
-import ./schema { Slot }
+import ./schema { Rule, Slot }
 import ./value { Misfit, Value }
 
 // A value, and the field that it was entered in.
@@ -10,8 +10,9 @@ pub data Entry { field: Text, value: Value }
 // shows is parked.
 internal type Entries = Map<Size, List<Entry>>
 
-// The state of one field. It's absent if its variant isn't chosen.
-internal type Cell = absent | empty | filled(Value)
+// The state of one field. It's absent if its variant isn't chosen, and unavailable if what has been
+// chosen leaves it no options, as with the regions of a country that has none.
+internal type Cell = absent | unavailable | empty | filled(Value)
 
 // Returns a cell for each slot. A field only depends on earlier ones, so one pass follows a change
 // all the way down.
@@ -24,16 +25,47 @@ internal fn resolve(slots: [Slot], entries: Entries) -> List<Cell> {
 // A field shows the newest of its group's entries that fits in it.
 fn cell_for(slot: Slot, cells: [Cell], entries: Entries) -> Cell {
   if not is_present(slot, cells) { return :absent }
-  candidates = entries.get(slot.group) else return :empty
-  newest = candidates.last_where(entry => misfit(slot, entry.value) is none) else return :empty
-  :filled(newest.value)
+  if entries.get(slot.group) is some(group)
+      and group.last_where(entry => misfit(slot, cells, entry.value) is none) is some(newest) {
+    return :filled(newest.value)
+  }
+
+  if is_unavailable(slot, cells) { :unavailable } else { :empty }
 }
 
 fn is_present(slot: Slot, cells: [Cell]) -> Bool {
-  slot.within.all(
-    branch => cells[branch.selector] is :filled(:text(name)) and name == branch.variant
-  )
+  slot.within.all(branch => cells[branch.selector].choice() == branch.variant)
 }
 
 // Returns why a field can't hold a value, or none if it can.
-internal fn misfit(slot: Slot, value: Value) -> Misfit? { slot.domain.misfit(value) }
+internal fn misfit(slot: Slot, cells: [Cell], value: Value) -> Misfit? {
+  if slot.domain.misfit(value) is some(why) { return why }
+  :text(option) = value else return none
+  rule = try slot.rules.first_where(rule => not allows(rule, cells, option))
+  :ruled_out(rule.depends_on)
+}
+
+fn allows(rule: Rule, cells: [Cell], option: Str) -> Bool {
+  if rule.parents.any(parent => cells[parent] is :absent) { return true }
+
+  // If a parent isn't chosen, this is too short to match any row.
+  chosen = rule.parents.filter_map(parent => cells[parent].choice())
+  rule.allowed.get(chosen) is some(options) and options.has(option)
+}
+
+// A table that's waiting for a choice may yet allow any option, so it doesn't count against one.
+fn is_unavailable(slot: Slot, cells: [Cell]) -> Bool {
+  :choice(options) = slot.domain else return false
+  not options.any(
+    option => slot.rules.all(rule => is_waiting(rule, cells) or allows(rule, cells, option))
+  )
+}
+
+fn is_waiting(rule: Rule, cells: [Cell]) -> Bool {
+  rule.parents.any(parent => cells[parent] is :empty)
+    and rule.parents.all(parent => cells[parent] is not :unavailable)
+}
+
+fn Cell.choice(self) -> Text? {
+  if self is :filled(:text(option)) { option } else { none }
+}

@@ -57,6 +57,14 @@ pub fn Record.fields(self) -> List<Text> {
   fields
 }
 
+// The options that a `choice` or a `one_of` offers now, in the order that they were described.
+// Other kinds of field have none.
+pub fn Record.options(self, field: Str) -> List<Text> fails Refusal {
+  slot = @schema.slots[@active_position(field)]
+  :choice(options) = slot.domain else return []
+  options.keys().filter(option => misfit(slot, @cells, :text(option)) is none)
+}
+
 // The paths of the required fields that still have to be filled in.
 pub fn Record.needed(self) -> List<Text> { report.needed(@schema.slots, @cells) }
 
@@ -69,7 +77,7 @@ pub fn Record.switch(self, field: Str, to: Str) -> Outcome fails Refusal {
 pub fn Record.enter(self, field: Str, value: Value) -> Outcome fails Refusal {
   at = @active_position(field)
   slot = @schema.slots[at]
-  if misfit(slot, value) is some(why) { fail :misfit(field, why) }
+  if misfit(slot, @cells, value) is some(why) { fail :misfit(field, why) }
 
   var entries = copy @entries
   edit group = entries.get_or_insert(slot.group, [])
@@ -85,7 +93,8 @@ pub fn Record.clear(self, field: Str) -> Outcome fails Refusal {
 
   // Every entry that fits has to go, or an older one would appear in the field.
   var entries = copy @entries
-  entries.get_or_insert(slot.group, []).retain(entry => misfit(slot, entry.value) is not none)
+  entries.get_or_insert(slot.group, [])
+    .retain(entry => misfit(slot, @cells, entry.value) is not none)
   @outcome(at, entries)
 }
 

@@ -51,7 +51,11 @@ fn reason_lost(slots: [Slot], cells: [Cell], target: Size?, value: Value) -> Rea
   at = target else return :no_field
   if cells[at] == :filled(value) { return none }
   slot = slots[at]
-  if misfit(slot, value) is some(why) { :misfit(slot.path, why) } else { :newer_entry(slot.path) }
+  if misfit(slot, cells, value) is some(why) {
+    :misfit(slot.path, why)
+  } else {
+    :newer_entry(slot.path)
+  }
 }
 
 internal fn needed(slots: [Slot], cells: [Cell]) -> List<Text> {
@@ -66,7 +70,7 @@ internal fn needed(slots: [Slot], cells: [Cell]) -> List<Text> {
 // A form sends an empty text when the user deletes what they typed, which isn't an answer.
 fn is_blank(cell: Cell) -> Bool {
   match cell {
-    :absent => false
+    :absent | :unavailable => false
     :empty => true
     :filled(value) => value is :text(text) and text.is_empty()
   }

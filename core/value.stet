@@ -23,6 +23,7 @@ pub type Misfit =
   | too_small(min: Int)
   | too_large(max: Int)
   | not_an_option
+  | ruled_out(by: List<Text>)  // A table forbids it, given what's in these fields.
 
 Misfit is Shown {
   fn text(self) -> Text {
@@ -32,6 +33,7 @@ Misfit is Shown {
       :too_small(min) => "is less than {min}"
       :too_large(max) => "is more than {max}"
       :not_an_option => "isn't one of the options"
+      :ruled_out(by) => "isn't offered for this {by.join(" and ")}"
     }
   }
 }

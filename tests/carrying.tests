@@ -1,5 +1,5 @@
 import rekind { Description, Field, Loss, Record, Variant }
-import ./samples { after, filled, payment, shown }
+import ./samples { after, filled, payment, shown, words }
 
 const holder = "method.card.holder"
 const owner = "method.bank.owner"
@@ -66,10 +66,7 @@ test "a cleared field doesn't fall back on an older value" {
 // A shirt is sized by letters, a shoe by numbers, and a hat by either.
 fn clothing() -> Description {
   variants = [("shirt", "S M"), ("shoe", "7 8"), ("hat", "S M 7 8")].map(
-    ((name, sizes)) => Variant {
-      name,
-      fields: [Field.choice("size", sizes.words().map(size => copy size))],
-    }
+    ((name, sizes)) => Variant { name, fields: [Field.choice("size", words(sizes))] }
   )
   Description {
     fields: [Field.one_of("kind", variants)],

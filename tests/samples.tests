@@ -1,5 +1,5 @@
 // Descriptions and helpers that the other tests share.
-import rekind { Description, Field, Record, Schema, Value, Variant }
+import rekind { Description, Field, Record, Row, Schema, Value, Variant }
 
 pub fn payment() -> Description {
   card = Variant {
@@ -59,3 +59,8 @@ pub fn paid_by_sepa() -> Record {
 pub fn shown(record: Record) -> Text {
   record.values().map((field, value) => "{field}={value}").join(" ")
 }
+
+// A row of a table, with spaces between its options.
+pub fn row(when: Str, allow: Str) -> Row { Row { when: words(when), allow: words(allow) } }
+
+pub fn words(text: Str) -> List<Text> { text.words().map(word => copy word) }

@@ -1,0 +1,141 @@
+import rekind { Description, Field, Loss, Record, Table, Variant }
+import ./samples { after, filled, row, shown, words }
+
+// Both countries have a WA. Singapore has no regions.
+fn address(texts: [(Str, Str)]) -> Record {
+  description = Description {
+    fields: [
+      Field.choice("city", words("Austin Perth Seattle Sydney")),
+      Field.choice("region", words("NSW TX WA")),
+      Field.choice("country", words("AU SG US")),
+    ],
+    tables: [
+      Table {
+        field: "region",
+        depends_on: ["country"],
+        rows: [row("AU", "WA NSW"), row("US", "TX"), row("US", "WA")],
+      },
+      Table {
+        field: "city",
+        depends_on: ["country", "region"],
+        rows: [
+          row("AU NSW", "Sydney"),
+          row("AU WA", "Perth"),
+          row("US TX", "Austin"),
+          row("US WA", "Seattle"),
+        ],
+      },
+    ],
+  }
+
+  filled(description, texts)
+}
+
+fn austin() -> Record {
+  address([("country", "US"), ("region", "TX"), ("city", "Austin")])
+}
+
+test "a change clears the whole chain of choices that depended on it" {
+  outcome = austin().switch("country", "AU")
+  expect shown(outcome.record) == "country=AU"
+  expect outcome.needed == ["region", "city"]
+  expect outcome.losses == [
+    Loss {
+      field: "region",
+      value: :text("TX"),
+      reason: :misfit("region", :ruled_out(["country"])),
+    },
+    Loss {
+      field: "city",
+      value: :text("Austin"),
+      reason: :misfit("city", :ruled_out(["country", "region"])),
+    },
+  ]
+}
+
+test "a choice that still makes sense is kept" {
+  seattle = address([("country", "US"), ("region", "WA"), ("city", "Seattle")])
+  expect shown(seattle.switch("country", "AU").record) == "country=AU region=WA"
+}
+
+test "cleared choices return with the choice that allowed them" {
+  away = each(
+    austin().switch("country", "AU").record,
+    austin().clear("country").record,
+    after(austin(), [("country", "AU"), ("region", "NSW"), ("city", "Sydney")]),
+  )
+
+  expect away.switch("country", "US").record.values() == austin().values()
+}
+
+test "a cleared choice doesn't overwrite one that was made since" {
+  record = after(austin(), [("country", "AU"), ("region", "WA"), ("country", "US")])
+  expect shown(record) == "country=US region=WA"
+}
+
+test "only what the table allows is offered or accepted" {
+  expect austin().options("region") == ["TX", "WA"]
+  expect austin().switch("region", "NSW") fails :misfit("region", :ruled_out(["country"]))
+}
+
+test "a choice that's waiting for another has no options, but is needed" {
+  expect address([]).options("region").is_empty()
+  expect address([]).switch("region", "TX") fails :misfit("region", :ruled_out(_))
+  expect address([]).needed() == ["country", "region", "city"]
+}
+
+test "a choice that's left with no options isn't needed, and nor are those that depend on it" {
+  expect austin().switch("country", "SG").needed.is_empty()
+}
+
+// Lithium cells can't go by air, and nor can anything that's going next door.
+fn parcel(texts: [(Str, Str)]) -> Record {
+  battery = Variant { name: "battery", fields: [Field.choice("cell", words("alkaline lithium"))] }
+  air = Variant { name: "air", fields: [Field.text("flight")] }
+  description = Description {
+    fields: [
+      Field.choice("to", words("near far")),
+      Field.one_of("goods", [battery, Variant { name: "book" }]),
+      Field.one_of("by", [air, Variant { name: "road" }]),
+    ],
+    tables: [
+      Table {
+        field: "by",
+        depends_on: ["goods.battery.cell"],
+        rows: [row("alkaline", "air road"), row("lithium", "road")],
+      },
+      Table {
+        field: "by",
+        depends_on: ["to"],
+        rows: [row("near", "road"), row("far", "air road")],
+      },
+    ],
+  }
+
+  filled(description, texts)
+}
+
+test "a table applies only while the fields that it depends on are in the record" {
+  expect parcel([("to", "far"), ("goods", "book")]).options("by") == ["air", "road"]
+  expect parcel([("to", "far"), ("goods", "battery")]).options("by").is_empty()
+}
+
+test "every table on a field has to allow its choice" {
+  record = parcel([("to", "near"), ("goods", "battery"), ("goods.battery.cell", "alkaline")])
+  expect record.options("by") == ["road"]
+}
+
+test "a variant that's ruled out takes its fields with it" {
+  record = parcel([
+    ("to", "far"),
+    ("goods", "battery"),
+    ("goods.battery.cell", "alkaline"),
+    ("by", "air"),
+    ("by.air.flight", "QF1"),
+  ])
+
+  outcome = record.switch("goods.battery.cell", "lithium")
+  expect outcome.losses.map(loss => loss.field) == ["by", "by.air.flight"]
+  expect outcome.needed == ["by"]
+  expect outcome.record.switch("goods.battery.cell", "alkaline").record.values() == record.values()
+}
