@@ -3,6 +3,7 @@
 
 pub module
 
+import ./core/cells
 import ./core/description
 import ./core/record
 import ./core/report
@@ -22,6 +23,7 @@ pub type Schema = schema.Schema
 pub type Value = value.Value
 pub type Misfit = value.Misfit
 pub type Record = record.Record
+pub type Entry = cells.Entry
 pub type Outcome = record.Outcome
 pub type Refusal = record.Refusal
 pub type Loss = report.Loss

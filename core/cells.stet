@@ -1,10 +1,11 @@
 // Works out the active record from all that the user has entered. A switch only changes which
 // variant was entered, and moves no other value, which is why switching back restores them all.
+import json { Json }
 import ./schema { Rule, Slot }
 import ./value { Misfit, Value }
 
 // A value, and the field that it was entered in.
-pub data Entry { field: Text, value: Value }
+pub data Entry is Json { field: Text, value: Value }
 
 // What has been entered in each group of equivalent fields, oldest first. An entry that no cell
 // shows is parked.

@@ -27,6 +27,29 @@ Refusal is Shown {
 // A record with nothing entered.
 pub fn Record.new(schema: Schema) -> Record { record_of(schema, Map()) }
 
+// A record that has exactly these values, such as one from a database. If the schema forbids any of
+// them, this fails, since parking it would be a loss that nobody was shown.
+pub fn Record.load(schema: Schema, values: Map<Text, Value>) -> Record fails Refusal {
+  record = Record.from_draft(schema, values.map((field, value) => Entry { field, value }))
+
+  // In this order, a bad variant is blamed, and not the fields in it.
+  for slot in schema.slots {
+    if values.get(slot.path) is some(value) { _ = record.position_for(slot.path, value) }
+  }
+
+  record
+}
+
+// Takes up a record where `draft` left it. A value that the schema doesn't allow stays parked.
+pub fn Record.from_draft(schema: Schema, draft: [Entry]) -> Record fails Refusal {
+  var entries: Entries = Map()
+  for entry in draft {
+    entries.get_or_insert(schema.slots[position(schema, entry.field)].group, []).push(entry)
+  }
+
+  record_of(schema, entries)
+}
+
 fn record_of(schema: Schema, take entries: Entries) -> Record {
   cells = resolve(schema.slots, entries)
   Record { schema, entries, cells }
@@ -34,7 +57,7 @@ fn record_of(schema: Schema, take entries: Entries) -> Record {
 
 // Returns a field's active value, or none if it's empty or its variant isn't chosen.
 pub fn Record.get(self, field: Str) -> Value? fails Refusal {
-  if @cells[@position(field)] is :filled(value) { value } else { none }
+  if @cells[position(@schema, field)] is :filled(value) { value } else { none }
 }
 
 // The active values by their paths. This is what to store or submit.
@@ -46,6 +69,22 @@ pub fn Record.values(self) -> Map<Text, Value> {
 
   values
 }
+
+// The values that are set aside, each with the field that it was entered in.
+pub fn Record.parked(self) -> List<Entry> {
+  active = report.active_field_of_each_group(@schema.slots, @cells)
+  var parked = List<Entry>()
+  for group, entries in @entries {
+    shown = if active.get(group) is some(at) { @cells[at] } else { :absent }
+    parked.append(entries.filter(entry => shown != :filled(entry.value)))
+  }
+
+  parked
+}
+
+// Every value, active or parked, for saving a record that isn't finished. Keep them in this order,
+// which says which of two equivalent values is newer.
+pub fn Record.draft(self) -> List<Entry> { @entries.values().flat_map(entries => entries) }
 
 // The paths of the fields that the chosen variants have, whether or not they're filled in.
 pub fn Record.fields(self) -> List<Text> {
@@ -75,12 +114,9 @@ pub fn Record.switch(self, field: Str, to: Str) -> Outcome fails Refusal {
 
 // Puts a value in a field, in place of what it had.
 pub fn Record.enter(self, field: Str, value: Value) -> Outcome fails Refusal {
-  at = @active_position(field)
-  slot = @schema.slots[at]
-  if misfit(slot, @cells, value) is some(why) { fail :misfit(field, why) }
-
+  at = @position_for(field, value)
   var entries = copy @entries
-  edit group = entries.get_or_insert(slot.group, [])
+  edit group = entries.get_or_insert(@schema.slots[at].group, [])
   group.retain(entry => entry.value != value and @cells[at] != :filled(entry.value))
   group.push(Entry { field, value })
   @outcome(at, entries)
@@ -104,12 +140,19 @@ fn Record.outcome(self, changed: Size, take entries: Entries) -> Outcome {
   Outcome { needed: record.needed(), losses, record }
 }
 
-fn Record.position(self, field: Str) -> Size fails Refusal {
-  @schema.positions.get(field) else fail :unknown_field(field)
+fn position(schema: Schema, field: Str) -> Size fails Refusal {
+  schema.positions.get(field) else fail :unknown_field(field)
 }
 
 fn Record.active_position(self, field: Str) -> Size fails Refusal {
-  at = @position(field)
+  at = position(@schema, field)
   if @cells[at] is :absent { fail :inactive_field(field) }
+  at
+}
+
+// Returns the field's position, if it can hold this value now.
+fn Record.position_for(self, field: Str, value: Value) -> Size fails Refusal {
+  at = @active_position(field)
+  if misfit(@schema.slots[at], @cells, value) is some(why) { fail :misfit(field, why) }
   at
 }

@@ -37,7 +37,7 @@ internal fn losses(slots: [Slot], before: [Cell], after: [Cell], changed: Size) 
   losses
 }
 
-fn active_field_of_each_group(slots: [Slot], cells: [Cell]) -> Map<Size, Size> {
+internal fn active_field_of_each_group(slots: [Slot], cells: [Cell]) -> Map<Size, Size> {
   var active = Map<Size, Size>()
   for at, cell in cells {
     if cell is not :absent { active[slots[at].group] = at }

@@ -1,7 +1,10 @@
 // The values that a record holds, and which of them fit in a field.
+import json { Json }
 
 // A choice, or the name of a variant, is a text.
 pub type Value = text(Text) | number(Int) | flag(Bool)
+
+Value is Json
 
 Value is Shown {
   fn text(self) -> Text {

@@ -1,0 +1,67 @@
+import json
+import rekind { Description, Entry, Record, Schema, Value }
+import ./samples { after, paid_by_card, paid_by_sepa, payment }
+
+fn load(texts: [(Str, Str)]) -> Record {
+  Record.load(Schema(payment()), Map.of(texts, ((field, text)) => (copy field, Value.text(text))))
+}
+
+test "stored values load in any order" {
+  values = paid_by_sepa().values()
+  backward = Map.of_pairs(values.into_list().reversed())
+  expect Record.load(Schema(payment()), backward).values() == values
+}
+
+test "a stored value that's forbidden is refused" {
+  expect load([("tip", "5")]) fails :unknown_field("tip")
+  expect load([("cents", "5")]) fails :misfit("cents", :wrong_type)
+  expect load([("method", "cash"), ("method.card.holder", "Ann")]) fails :inactive_field(
+    "method.card.holder"
+  )
+  expect load([("method.card.holder", "Ann"), ("method", "crad")]) fails :misfit(
+    "method",
+    :not_an_option,
+  )
+}
+
+test "parked values are listed, and loading the active ones leaves them behind" {
+  record = paid_by_card().switch("method", "cash").record
+  expect paid_by_card().parked().is_empty()
+  expect record.parked() == [
+    Entry { field: "method.card.holder", value: :text("Ann") },
+    Entry { field: "method.card.number", value: :text("4242") },
+  ]
+
+  expect Record.load(Schema(payment()), record.values()).parked().is_empty()
+}
+
+test "a draft keeps its parked values, and their order, through JSON" {
+  schema =
+    Schema(Description { ..payment(), equivalences: [["method.card.holder", "method.bank.owner"]] })
+  record = after(Record(schema), [
+    ("method", "bank"),
+    ("method.bank.owner", "Annabel Lee"),
+    ("method.bank.scheme", "ach"),
+    ("method", "card"),
+    ("method.card.holder", "Bo"),
+  ])
+
+  resumed = Record.from_draft(schema, json.decode<List<Entry>>(json.encode(record.draft())))
+  expect resumed.values() == record.values()
+
+  bank = resumed.switch("method", "bank").record
+  expect bank.get("method.bank.owner") == :text("Bo")
+  expect bank.get("method.bank.scheme") == :text("ach")
+}
+
+test "a draft that was tampered with can't make a forbidden value active" {
+  draft = [
+    Entry { field: "cents", value: :number(0) },
+    Entry { field: "method.card.holder", value: :text("Ann") },
+  ]
+  record = Record.from_draft(Schema(payment()), draft)
+  expect record.values().is_empty() and record.parked() == draft
+  expect Record.from_draft(Schema(payment()), [
+    Entry { field: "tip", value: :number(5) },
+  ]) fails :unknown_field("tip")
+}
