@@ -1,0 +1,163 @@
+// Makes up descriptions, changes their records at random, and checks every rule after each change.
+import random { Rng }
+import rekind { Description, Field, Outcome, Record, Row, Schema, Table, Value, Variant }
+import ./model { Kind, Model, Plan }
+
+// With so few names, a value often fits in another field.
+const names: List<Text> = ["a", "b", "cc"]
+
+const values: List<Value> = [
+  :text("a"),
+  :text("b"),
+  :text("cc"),
+  :text(""),
+  :number(0),
+  :number(1),
+  :number(2),
+]
+
+fn pick<T: Copy>(edit rng: Rng, items: [T]) -> T { items[rng.below(items.size)] }
+
+fn some_names(edit rng: Rng, from: [Text]) -> List<Text> { from.filter(_ => rng.below(3) > 0) }
+
+fn make_fields(edit rng: Rng, edit model: Model, home: (Text, Text)?, depth: Int) -> List<Field> {
+  var fields = List<Field>()
+  for number in 0..(if depth == 0 { 3 } else { rng.below(3) }) {
+    name = "f{number}"
+    path = if home is some((selector, variant)) { "{selector}.{variant}.{name}" } else { name }
+    options = names.filter(option => option == names[number] or rng.below(3) > 0)
+    limit = 1 + rng.below(2)
+    (kind, field) = match rng.below(if depth < 2 { 7 } else { 4 }) {
+      0 => (Kind.text(limit), Field.text(name, limit))
+      1 => (Kind.number(limit - 1, limit), Field.number(name, limit - 1, limit))
+      2 | 3 => (Kind.choice(options), Field.choice(name, options))
+      else => (
+        Kind.choice(options),
+        Field.one_of(name, options.map(option => Variant {
+          name: option,
+          fields: make_fields(edit rng, edit model, (path, option), depth + 1),
+        })),
+      )
+    }
+
+    is_required = rng.below(4) > 0
+    model.plans[path] = Plan { kind, is_required, home, meaning: path }
+    fields.push(if is_required { field } else { field.optional() })
+  }
+
+  fields
+}
+
+// Tries to make two fields equivalent, which the schema has to refuse just when the model does.
+fn try_equivalence(edit rng: Rng, edit model: Model, edit description: Description) {
+  pair = List.filled_by(2, _ => pick(edit rng, model.plans.keys()))
+  merged = model.plans.keys().filter(path => pair.any(end => model.are_equivalent(path, end)))
+  tried = Description { ..description, equivalences: description.equivalences + [pair] }
+  if merged.any(a => merged.any(b => a != b and model.can_have_both(a, b))) {
+    expect Schema(tried) fails :active_together(_, _)
+    return
+  }
+
+  description = tried
+  for path in merged { model.plans[path].meaning = merged[0] }
+}
+
+fn try_table(edit rng: Rng, edit model: Model, edit description: Description) {
+  choices = model.plans.filter_map((path, plan) => if plan.kind is :choice(options) {
+    (path, options)
+  } else {
+    none
+  })
+
+  if choices.is_empty() { return }
+  (field, options) = pick(edit rng, choices)
+  parents = List.filled_by(1 + rng.below(2), _ => pick(edit rng, choices))
+  rows = List.filled_by(4 * parents.size, _ => Row {
+    when: parents.map(parent => pick(edit rng, parent.1)),
+    allow: some_names(edit rng, options),
+  })
+
+  tried = Description {
+    ..description,
+    tables: description.tables
+      + [Table { field, depends_on: parents.map(parent => parent.0), rows }],
+  }
+
+  _ = Schema(tried) catch flaw {
+    expect flaw is :cycle(_) | :never_applies(_)
+    return
+  }
+
+  description = tried
+  model.tables = tried.tables
+}
+
+fn put(record: Record, field: Str, value: Value?) -> Outcome {
+  if value is some(entered) { record.enter(field, entered) } else { record.clear(field) }
+}
+
+fn expect_agreement(outcome: Outcome, model: Model) {
+  paths = model.plans.keys()
+  expect outcome.record.values() == model.values()
+  expect outcome.record.fields().sorted() == paths.filter(path => model.has_field(path)).sorted()
+  expect outcome.needed.sorted() == paths.filter(path => model.is_needed(path)).sorted()
+  for field in outcome.record.fields() {
+    is_choice = model.plans[field].kind is :choice(_)
+    expect outcome.record.options(field)
+      == names.filter(name => is_choice and model.accepts(field, :text(name)))
+  }
+}
+
+fn expect_losses(before: Record, changed: Str, outcome: Outcome, model: Model) {
+  after = outcome.record.values()
+  gone = before.values().filter(
+    (field, value) => field != changed
+      and not after.any((target, shown) => shown == value and model.are_equivalent(field, target))
+  )
+  expect outcome.losses.map(loss => (loss.field, loss.value)) == gone.into_list()
+  for loss in outcome.losses {
+    expect outcome.record.parked()
+      .any(entry => entry.value == loss.value and model.are_equivalent(entry.field, loss.field))
+
+    target = outcome.record.fields().filter(field => model.are_equivalent(field, loss.field))
+    match loss.reason {
+      :no_field => expect target.is_empty()
+      :misfit(field, _) => expect target == [field] and not model.accepts(field, loss.value)
+      :newer_entry(field) => expect target == [field] and model.accepts(field, loss.value)
+    }
+  }
+}
+
+test "a record agrees with the model, and each change can be taken straight back" (seed: u32) {
+  var rng = random.new(seed), model = Model {}
+  var description = Description { fields: make_fields(edit rng, edit model, none, 0) }
+  for _ in 0..60 { try_equivalence(edit rng, edit model, edit description) }
+  for _ in 0..6 { try_table(edit rng, edit model, edit description) }
+
+  schema = Schema(description)
+  var record = Record(schema)
+  for _ in 0..100 {
+    field = pick(edit rng, record.fields())
+    for value in values.filter(value => not model.accepts(field, value)) {
+      expect record.enter(field, value) fails :misfit(_, _)
+    }
+
+    accepted = values.filter(value => model.accepts(field, value))
+    value = if accepted.is_empty() or rng.below(8) == 0 {
+      none
+    } else {
+      some(pick(edit rng, accepted))
+    }
+
+    outcome = put(record, field, value)
+    if value is some(entered) { model.enter(field, entered) } else { model.clear(field) }
+
+    expect_agreement(outcome, model)
+    expect_losses(record, field, outcome, model)
+    expect put(outcome.record, field, record.get(field)).record.values() == record.values()
+
+    record = outcome.record
+    expect Record.load(schema, record.values()).values() == record.values()
+    if rng.below(8) == 0 { record = Record.from_draft(schema, record.draft()) }
+  }
+}

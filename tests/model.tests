@@ -1,0 +1,84 @@
+// A slow, plain model of a record, which shares no logic with the package. It keeps one log of what
+// was entered, and answers each question by recursion on paths.
+import rekind { Entry, Table, Value }
+
+pub type Kind = text(max_chars: Size) | number(min: Int, max: Int) | choice(List<Text>)
+
+// `home` is the path and the variant of the `one_of` that the field is directly in.
+pub data Plan { kind: Kind, is_required: Bool, home: (Text, Text)?, meaning: Text }
+
+pub data Model { plans: Map<Text, Plan> = Map(), tables: List<Table> = [], log: List<Entry> = [] }
+
+pub fn Model.has_field(self, path: Str) -> Bool {
+  (selector, variant) = @plans[path].home else return true
+  @value(selector) == :text(variant)
+}
+
+pub fn Model.are_equivalent(self, a: Str, b: Str) -> Bool { @plans[a].meaning == @plans[b].meaning }
+
+pub fn Model.value(self, path: Str) -> Value? {
+  if not @has_field(path) { return none }
+  @log.last_where(
+    entry => @are_equivalent(entry.field, path) and @accepts(path, entry.value)
+  )?.value
+}
+
+pub fn Model.accepts(self, path: Str, value: Value) -> Bool {
+  match @plans[path].kind {
+    :text(max_chars) => value is :text(text) and text.size <= max_chars
+    :number(min, max) => value is :number(number) and min <= number <= max
+    :choice(options) => value is :text(option)
+      and options.has(option)
+      and @tables.all(table => table.field != path or @table_allows(table, option))
+  }
+}
+
+fn Model.table_allows(self, table: Table, option: Text) -> Bool {
+  if not table.depends_on.all(parent => @has_field(parent)) { return true }
+  chosen = table.depends_on.map(parent => @value(parent))
+  table.rows.any(
+    row => row.allow.has(option) and row.when.map(when => some(Value.text(when))) == chosen
+  )
+}
+
+// Whether the field has options now, or may have once the user has made the choices before it.
+fn Model.is_open(self, path: Str) -> Bool {
+  :choice(options) = @plans[path].kind else return true
+  options.any(option => @tables.filter(table => table.field == path).all(table => {
+    unchosen = table.depends_on.filter(parent => @value(parent) is none)
+    @table_allows(table, option)
+      or (not unchosen.is_empty() and unchosen.all(parent => @is_open(parent)))
+  }))
+}
+
+pub fn Model.is_needed(self, path: Str) -> Bool {
+  value = @value(path)
+  @plans[path].is_required
+    and @has_field(path)
+    and (value == :text("") or (value is none and @is_open(path)))
+}
+
+pub fn Model.values(self) -> Map<Text, Value> {
+  Map.of_pairs(@plans.keys().filter_map(path => (path, try @value(path))))
+}
+
+pub fn Model.enter(edit self, path: Str, value: Value) {
+  replaced = @value(path)
+  @log = @log.filter(entry => not (@are_equivalent(entry.field, path) and entry.value == replaced))
+  @log.push(Entry { field: path, value })
+}
+
+pub fn Model.clear(edit self, path: Str) {
+  @log =
+    @log.filter(entry => not (@are_equivalent(entry.field, path) and @accepts(path, entry.value)))
+}
+
+// Whether one choice of variants brings both fields into a record.
+pub fn Model.can_have_both(self, a: Str, b: Str) -> Bool {
+  @homes(a).all(first => @homes(b).all(second => first.0 != second.0 or first.1 == second.1))
+}
+
+fn Model.homes(self, path: Str) -> List<(Text, Text)> {
+  home = @plans[path].home else return []
+  @homes(home.0) + [home]
+}
