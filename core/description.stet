@@ -118,7 +118,12 @@ fn add_fields(
     path = "{prefix}{field.name}"
     if flat.has(path) { fail :duplicate_path(path) }
     if field.domain.is_empty() { fail :nothing_fits(path) }
-    flat[path] = FlatField { path, domain: field.domain, is_required: field.is_required, within }
+    flat[path] = FlatField {
+      path,
+      domain: field.domain,
+      is_required: field.is_required,
+      within: copy within,
+    }
 
     var seen = Set<Text>()
     for variant in field.variants {

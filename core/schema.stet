@@ -27,13 +27,21 @@ pub type Schema {
   internal readonly slots: Frozen<List<Slot>>,
   internal readonly positions: Frozen<Map<Text, Size>>,
 }
+  claim is_index_of(@positions, @slots)
+  claim every at, slot in @slots { depends_only_before(slot, at) }
+  claim keeps_equivalents_apart(@slots)
 
 pub fn Schema.new(description: Description) -> Schema fails Flaw {
   fields = description.flatten()
   groups = number_groups(fields, description.equivalences)
   var slots = List<Slot>(), positions = Map<Text, Size>()
   for index in dependency_order(fields) {
+    invariant is_index_of(positions, slots)
+    invariant every at, slot in slots { depends_only_before(slot, at) }
+
     field = fields.value_at(index)
+    if positions.has(field.path) { panic("a topological order has each field once") }
+    prove every _, at in positions { at < slots.size }
     slots.push(slot_for(field, groups[index], positions))
     positions[field.path] = slots.size - 1
   }
@@ -59,6 +67,11 @@ fn dependency_order(fields: Map<Text, FlatField>) -> List<u32> fails Flaw {
 
 // `positions` has the fields that have been laid out so far.
 fn slot_for(field: FlatField, group: Size, positions: Map<Text, Size>) -> Slot {
+  claim result.path == field.path
+  claim every end: Int {
+    if every _, at in positions { at < end } { depends_only_before(result, end) }
+  }
+
   within = field.within.map(((path, variant)) => Branch { selector: positions[path], variant })
   rules = field.tables.map(table => rule_for(table, positions))
   Slot {
@@ -96,15 +109,36 @@ fn number_groups(fields: Map<Text, FlatField>, equivalences: [List<Text>]) -> Li
 // Fails if a record could have two equivalent fields at once. A group may have a field from each of
 // thousands of variants, so it's sorted, and then only neighbors have to be compared.
 fn check_equivalents(slots: [Slot]) fails Flaw {
+  claim if succeeds { keeps_equivalents_apart(slots) }
+
   var order = List.filled_by(slots.size, at => at)
   order.sort_by(
     at => (slots[at].group, slots[at].within.map(branch => (branch.selector, branch.variant)))
   )
+  prove every a in 0..order.size {
+    every b in 0..a { slots[order[b]].group <= slots[order[a]].group }
+  }
+
+  prove every at in 0..slots.size { order.has(at) }
   for rank in 1..order.size {
+    invariant every a in 0..min(rank, order.size) {
+      every b in 0..a {
+        if slots[order[b]].group == slots[order[a]].group {
+          precedes(slots[order[b]].within, slots[order[a]].within)
+        }
+      }
+    }
+
     first = slots[order[rank - 1]]
     second = slots[order[rank]]
     if first.group == second.group and not forks_before(first.within, second.within) {
       fail :active_together(first.path, second.path)
+    }
+
+    prove every b in 0..rank {
+      if slots[order[b]].group == second.group { precedes(slots[order[b]].within, second.within) }
+    } by {
+      precedes_is_transitive(slots[order[b]].within, first.within, second.within)
     }
   }
 }
@@ -112,6 +146,8 @@ fn check_equivalents(slots: [Slot]) fails Flaw {
 // Whether two fields part ways at a single `one_of`, with the first in the variant that sorts
 // first.
 fn forks_before(first: [Branch], second: [Branch]) -> Bool {
+  claim if result { precedes(first, second) }
+
   for depth in 0..min(first.size, second.size) {
     if first[depth].selector != second[depth].selector { return false }
     if first[depth].variant != second[depth].variant {
@@ -120,4 +156,42 @@ fn forks_before(first: [Branch], second: [Branch]) -> Bool {
   }
 
   false
+}
+
+// The claims above are written in terms of these definitions.
+
+internal spec fn is_index_of(positions: Map<Text, Size>, slots: [Slot]) -> Bool {
+  (every path, at in positions { at < slots.size and slots[at].path == path })
+    and every at, slot in slots { positions.get(slot.path) == at }
+}
+
+internal spec fn depends_only_before(slot: Slot, end: Int) -> Bool {
+  (every branch in slot.within { branch.selector < end }) and every rule in slot.rules {
+    every parent in rule.parents { parent < end }
+  }
+}
+
+// Any two equivalent fields need different variants of some `one_of`.
+internal spec fn keeps_equivalents_apart(slots: [Slot]) -> Bool {
+  every i, a in slots {
+    every j, b in slots {
+      if i != j and a.group == b.group {
+        any x in a.within {
+          any y in b.within { x.selector == y.selector and x.variant != y.variant }
+        }
+      }
+    }
+  }
+}
+
+spec fn precedes(first: [Branch], second: [Branch]) -> Bool {
+  any depth in 0..min(first.size, second.size) {
+    first[depth].selector == second[depth].selector
+      and first[depth].variant < second[depth].variant
+      and every above in 0..depth { first[above] == second[above] }
+  }
+}
+
+proof fn precedes_is_transitive(a: [Branch], b: [Branch], c: [Branch]) {
+  claim if precedes(a, b) and precedes(b, c) { precedes(a, c) }
 }
