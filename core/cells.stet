@@ -1,7 +1,11 @@
 // Works out the active record from all that the user has entered. A switch only changes which
 // variant was entered, and moves no other value, which is why switching back restores them all.
 import json { Json }
-import ./schema { Rule, Slot }
+import ./definitions {
+  is_allowed, is_in_chosen_variant, is_in_domain, is_resolved, is_right, row_matches, table_allows,
+}
+import ./lemmas
+import ./schema { Rule, Schema, Slot }
 import ./value { Misfit, Value }
 
 // A value, and the field that it was entered in.
@@ -17,14 +21,30 @@ internal type Cell = absent | unavailable | empty | filled(Value)
 
 // Returns a cell for each slot. A field only depends on earlier ones, so one pass follows a change
 // all the way down.
-internal fn resolve(slots: [Slot], entries: Entries) -> List<Cell> {
+internal fn resolve(schema: Schema, entries: Entries) -> List<Cell> {
+  claim is_resolved(schema.slots, entries, result)
+
   var cells = List<Cell>()
-  for slot in slots { cells.push(cell_for(slot, cells, entries)) }
+  for done, slot in schema.slots {
+    invariant cells.size == done
+    invariant every at in 0..done { is_right(cells[at], schema.slots[at], cells[..at], entries) }
+
+    spec before = cells
+    cells.push(cell_for(slot, cells, entries))
+    prove every at in 0..=done { cells[..at] == before[..at] }
+  }
+
+  prove every at in 0..cells.size { is_right(cells[at], schema.slots[at], cells, entries) } by {
+    lemmas.stays_right(schema.slots[at], cells, entries, at)
+  }
+
   cells
 }
 
 // A field shows the newest of its group's entries that fits in it.
 fn cell_for(slot: Slot, cells: [Cell], entries: Entries) -> Cell {
+  claim is_right(result, slot, cells, entries)
+
   if not is_present(slot, cells) { return :absent }
   if entries.get(slot.group) is some(group)
       and group.last_where(entry => misfit(slot, cells, entry.value) is none) is some(newest) {
@@ -35,11 +55,15 @@ fn cell_for(slot: Slot, cells: [Cell], entries: Entries) -> Cell {
 }
 
 fn is_present(slot: Slot, cells: [Cell]) -> Bool {
+  claim result == is_in_chosen_variant(slot, cells)
+
   slot.within.all(branch => cells[branch.selector].choice() == branch.variant)
 }
 
 // Returns why a field can't hold a value, or none if it can.
 internal fn misfit(slot: Slot, cells: [Cell], value: Value) -> Misfit? {
+  claim (result is none) == is_allowed(slot, cells, value)
+
   if slot.domain.misfit(value) is some(why) { return why }
   :text(option) = value else return none
   rule = try slot.rules.first_where(rule => not allows(rule, cells, option))
@@ -47,10 +71,18 @@ internal fn misfit(slot: Slot, cells: [Cell], value: Value) -> Misfit? {
 }
 
 fn allows(rule: Rule, cells: [Cell], option: Str) -> Bool {
+  claim result == table_allows(rule, cells, option)
+
   if rule.parents.any(parent => cells[parent] is :absent) { return true }
 
-  // If a parent isn't chosen, this is too short to match any row.
-  chosen = rule.parents.filter_map(parent => cells[parent].choice())
+  var chosen = List<Text>()
+  for done, parent in rule.parents {
+    invariant row_matches(chosen, rule.parents[..done], cells)
+
+    chosen.push(cells[parent].choice() else return false)
+  }
+
+  prove every when, _ in rule.allowed { row_matches(when, rule.parents, cells) == (when == chosen) }
   rule.allowed.get(chosen) is some(options) and options.has(option)
 }
 

@@ -132,7 +132,7 @@ fn add_fields(
         edit flat,
         variant.fields,
         "{path}.{variant.name}.",
-        within + [(path, variant.name)],
+        (copy within) + [(path, variant.name)],
       )
     }
   }

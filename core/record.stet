@@ -1,5 +1,6 @@
 // A record that's being filled in, and the changes that a user can make to it.
 import ./cells { Cell, Entries, Entry, misfit, resolve }
+import ./definitions { is_allowed, is_in_chosen_variant, is_resolved }
 import ./report { Loss }
 import ./schema { Schema }
 import ./value { Misfit, Value }
@@ -7,6 +8,14 @@ import ./value { Misfit, Value }
 // The active values of a record, and its parked ones. No call edits a record: a change returns a
 // new one, so to cancel a change, keep the old one.
 pub type Record { schema: Schema, entries: Entries, cells: List<Cell> }
+  claim is_resolved(@schema.slots, @entries, @cells)
+
+  // It never holds a field or a choice that's forbidden.
+  claim every at, slot in @schema.slots {
+    if @cells.get(at) is some(:filled(value)) {
+      is_in_chosen_variant(slot, @cells) and is_allowed(slot, @cells, value)
+    }
+  }
 
 // What a change would lead to. Show the losses, and keep `record` if the user confirms.
 pub data Outcome { record: Record, needed: List<Text>, losses: List<Loss> }
@@ -51,7 +60,7 @@ pub fn Record.from_draft(schema: Schema, draft: [Entry]) -> Record fails Refusal
 }
 
 fn record_of(schema: Schema, take entries: Entries) -> Record {
-  cells = resolve(schema.slots, entries)
+  cells = resolve(schema, entries)
   Record { schema, entries, cells }
 }
 

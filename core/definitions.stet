@@ -1,0 +1,88 @@
+// What the claims about a record mean by "allowed" and "newest". These are never compiled, and call
+// none of the code that they judge.
+import ./cells { Cell, Entries, Entry }
+import ./schema { Rule, Slot }
+import ./value { Domain, Value }
+
+internal spec fn value_at(cells: [Cell], at: Int) -> Value? {
+  if 0 <= at < cells.size and cells[at] is :filled(value) { value } else { none }
+}
+
+internal spec fn is_absent(cells: [Cell], at: Int) -> Bool {
+  0 <= at < cells.size and cells[at] is :absent
+}
+
+spec fn is_chosen(cells: [Cell], at: Int, option: Text) -> Bool {
+  value_at(cells, at) is some(:text(chosen)) and chosen == option
+}
+
+// Every variant that the field is in is chosen.
+internal spec fn is_in_chosen_variant(slot: Slot, cells: [Cell]) -> Bool {
+  every branch in slot.within { is_chosen(cells, branch.selector, branch.variant) }
+}
+
+internal spec fn is_in_domain(domain: Domain, value: Value) -> Bool {
+  match value {
+    :text(text) => (domain is :choice(options) and options.has(text))
+      or (domain is :text(max_chars)
+        and (if max_chars is some(limit) { text.char_count() <= limit } else { true }))
+    :number(number) => domain is :number(min, max) and min <= number <= max
+    :flag(_) => domain is :flag
+  }
+}
+
+internal spec fn row_matches(when: [Text], parents: [Size], cells: [Cell]) -> Bool {
+  when.size == parents.size
+    and every column in 0..when.size { is_chosen(cells, parents[column], when[column]) }
+}
+
+// The table doesn't apply, or the row for what's chosen lists the option.
+internal spec fn table_allows(rule: Rule, cells: [Cell], option: Str) -> Bool {
+  (any parent in rule.parents { is_absent(cells, parent) }) or any when, options in rule.allowed {
+    row_matches(when, rule.parents, cells) and options.has(option)
+  }
+}
+
+internal spec fn is_allowed(slot: Slot, cells: [Cell], value: Value) -> Bool {
+  is_in_domain(slot.domain, value)
+    and if value is :text(option) {
+      every rule in slot.rules { table_allows(rule, cells, option) }
+    } else {
+      true
+    }
+}
+
+// What has been entered in a group of equivalent fields, oldest first.
+internal spec fn entered(entries: Entries, group: Size) -> [Entry] {
+  if entries.get(group) is some(list) { list } else { [] }
+}
+
+// `shown` is the last of the entries that the field allows, or none if it allows none of them.
+internal spec fn is_newest_allowed(
+  slot: Slot,
+  cells: [Cell],
+  list: [Entry],
+  shown: Value?,
+) -> Bool {
+  if shown is some(value) {
+    is_allowed(slot, cells, value) and any at in 0..list.size {
+      list[at].value == value
+        and every later in at + 1..list.size { not is_allowed(slot, cells, list[later].value) }
+    }
+  } else {
+    every entry in list { not is_allowed(slot, cells, entry.value) }
+  }
+}
+
+// `cell` is the right one for this field, given the other cells.
+internal spec fn is_right(cell: Cell, slot: Slot, cells: [Cell], entries: Entries) -> Bool {
+  if cell is :absent { return not is_in_chosen_variant(slot, cells) }
+  shown: Value? = if cell is :filled(value) { value } else { none }
+  is_in_chosen_variant(slot, cells)
+    and is_newest_allowed(slot, cells, entered(entries, slot.group), shown)
+}
+
+internal spec fn is_resolved(slots: [Slot], entries: Entries, cells: [Cell]) -> Bool {
+  cells.size == slots.size
+    and every at in 0..slots.size { is_right(cells[at], slots[at], cells, entries) }
+}
