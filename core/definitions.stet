@@ -86,3 +86,7 @@ internal spec fn is_resolved(slots: [Slot], entries: Entries, cells: [Cell]) -> 
   cells.size == slots.size
     and every at in 0..slots.size { is_right(cells[at], slots[at], cells, entries) }
 }
+
+internal spec fn differ_only_in(group: Size, a: Entries, b: Entries) -> Bool {
+  every other: Size { other == group or entered(a, other) == entered(b, other) }
+}

@@ -1,9 +1,10 @@
 // Facts that the proofs about a record share.
 import ./cells { Cell, Entries }
 import ./definitions {
-  is_absent, is_allowed, is_in_chosen_variant, is_right, row_matches, table_allows, value_at,
+  differ_only_in, is_resolved, is_absent, is_allowed, is_in_chosen_variant, is_right, row_matches,
+  table_allows, value_at,
 }
-import ./schema { Rule, Slot, depends_only_before }
+import ./schema { Rule, Schema, Slot, depends_only_before }
 import ./value { Value }
 
 internal spec fn agree_before(a: [Cell], b: [Cell], end: Int) -> Bool {
@@ -49,4 +50,34 @@ internal proof fn stays_right(slot: Slot, cells: [Cell], entries: Entries, at: S
   claim is_right(cells[at], slot, cells, entries)
 
   later_cells_are_ignored(slot, cells[..at], cells, at)
+}
+
+// If only one field's entries were changed, nothing before that field can differ. If it then shows
+// the same value, nothing after it can either.
+internal proof fn cells_agree(
+  schema: Schema,
+  a_entries: Entries,
+  a: [Cell],
+  b_entries: Entries,
+  b: [Cell],
+  changed: Size,
+  end: Size,
+) {
+  require is_resolved(schema.slots, a_entries, a), is_resolved(schema.slots, b_entries, b)
+  require changed < a.size, end <= a.size, a[changed] is not :absent
+  require differ_only_in(schema.slots[changed].group, a_entries, b_entries)
+  require end <= changed or value_at(a, changed) == value_at(b, changed)
+  claim agree_before(a, b, end)
+  decreases end
+
+  if end > 0 {
+    at = end - 1
+    slot = schema.slots[at]
+    cells_agree(schema, a_entries, a, b_entries, b, changed, at)
+    later_cells_are_ignored(slot, a, b, at)
+    prove is_right(a[at], slot, a, a_entries) and is_right(b[at], slot, b, b_entries)
+    prove is_absent(a, at) == is_absent(b, at)
+    prove if at != changed and slot.group == schema.slots[changed].group { is_absent(a, at) }
+    prove value_at(a, at) == value_at(b, at)
+  }
 }

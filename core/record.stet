@@ -1,13 +1,20 @@
 // A record that's being filled in, and the changes that a user can make to it.
 import ./cells { Cell, Entries, Entry, misfit, resolve }
-import ./definitions { is_allowed, is_in_chosen_variant, is_resolved }
+import ./definitions {
+  differ_only_in, entered, is_allowed, is_in_chosen_variant, is_resolved, value_at,
+}
+import ./lemmas
 import ./report { Loss }
 import ./schema { Schema }
 import ./value { Misfit, Value }
 
 // The active values of a record, and its parked ones. No call edits a record: a change returns a
 // new one, so to cancel a change, keep the old one.
-pub type Record { schema: Schema, entries: Entries, cells: List<Cell> }
+pub type Record {
+  internal readonly schema: Schema,
+  internal readonly entries: Entries,
+  internal readonly cells: List<Cell>,
+}
   claim is_resolved(@schema.slots, @entries, @cells)
 
   // It never holds a field or a choice that's forbidden.
@@ -66,13 +73,27 @@ fn record_of(schema: Schema, take entries: Entries) -> Record {
 
 // Returns a field's active value, or none if it's empty or its variant isn't chosen.
 pub fn Record.get(self, field: Str) -> Value? fails Refusal {
+  claim fails == not @schema.positions.has(field)
+  claim if succeeds { result == @value_of(field) }
+
   if @cells[position(@schema, field)] is :filled(value) { value } else { none }
 }
 
 // The active values by their paths. This is what to store or submit.
 pub fn Record.values(self) -> Map<Text, Value> {
+  claim every field: Text { result.get(field) == @value_of(field) }
+
   var values = Map<Text, Value>()
   for at, cell in @cells {
+    invariant every field: Text {
+      values.get(field)
+        == if @schema.positions.get(field) is some(i) and i < at {
+          value_at(@cells, i)
+        } else {
+          none
+        }
+    }
+
     if cell is :filled(value) { values[@schema.slots[at].path] = value }
   }
 
@@ -123,6 +144,13 @@ pub fn Record.switch(self, field: Str, to: Str) -> Outcome fails Refusal {
 
 // Puts a value in a field, in place of what it had.
 pub fn Record.enter(self, field: Str, value: Value) -> Outcome fails Refusal {
+  claim succeeds == @accepts(field, value)
+  claim if succeeds {
+    @leads_to(result, field) and result.record.value_of(field) == value
+  }
+
+  claim if succeeds { result.record.newest_entry(field) == value }
+
   at = @position_for(field, value)
   var entries = copy @entries
   edit group = entries.get_or_insert(@schema.slots[at].group, [])
@@ -133,6 +161,11 @@ pub fn Record.enter(self, field: Str, value: Value) -> Outcome fails Refusal {
 
 // Empties a field. The value that it had is forgotten, and not parked.
 pub fn Record.clear(self, field: Str) -> Outcome fails Refusal {
+  claim succeeds == @has_field(field)
+  claim if succeeds {
+    @leads_to(result, field) and result.record.value_of(field) is none
+  }
+
   at = @active_position(field)
   slot = @schema.slots[at]
 
@@ -144,7 +177,20 @@ pub fn Record.clear(self, field: Str) -> Outcome fails Refusal {
 }
 
 fn Record.outcome(self, changed: Size, take entries: Entries) -> Outcome {
+  proved require changed < @cells.size and @cells[changed] is not :absent
+  proved require differ_only_in(@schema.slots[changed].group, @entries, entries)
+  claim @leads_to(result, @schema.slots[changed].path)
+    and identical(result.record.entries, old entries)
+  claim every value: Value {
+    is_allowed(@schema.slots[changed], result.record.cells, value)
+      == is_allowed(@schema.slots[changed], @cells, value)
+  }
+
   record = record_of(@schema, entries)
+  proof lemmas.cells_agree(
+    @schema, @entries, @cells, record.entries, record.cells, changed, changed,
+  )
+  proof lemmas.later_cells_are_ignored(@schema.slots[changed], @cells, record.cells, changed)
   losses = report.losses(@schema.slots, @cells, record.cells, changed)
   Outcome { needed: record.needed(), losses, record }
 }
@@ -164,4 +210,33 @@ fn Record.position_for(self, field: Str, value: Value) -> Size fails Refusal {
   at = @active_position(field)
   if misfit(@schema.slots[at], @cells, value) is some(why) { fail :misfit(field, why) }
   at
+}
+
+// The claims above are written in terms of these definitions.
+
+internal spec fn Record.value_of(self, field: Str) -> Value? {
+  value_at(@cells, try @schema.positions.get(field))
+}
+
+internal spec fn Record.has_field(self, field: Str) -> Bool {
+  @schema.positions.get(field) is some(at) and is_in_chosen_variant(@schema.slots[at], @cells)
+}
+
+internal spec fn Record.accepts(self, field: Str, value: Value) -> Bool {
+  @has_field(field) and is_allowed(@schema.slots[@schema.positions[field]], @cells, value)
+}
+
+// The last value that was entered in this field or an equivalent one.
+internal spec fn Record.newest_entry(self, field: Str) -> Value? {
+  entered(@entries, @schema.slots[try @schema.positions.get(field)].group).last()?.value
+}
+
+// What holds of any change to a field. It leaves alone all that was entered for other fields.
+internal spec fn Record.leads_to(self, outcome: Outcome, field: Str) -> Bool {
+  changed = @schema.positions.get(field) else return false
+  next = outcome.record
+  identical(next.schema, @schema)
+    and next.has_field(field)
+    and (every value: Value { next.accepts(field, value) == @accepts(field, value) })
+    and differ_only_in(@schema.slots[changed].group, @entries, next.entries)
 }

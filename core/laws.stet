@@ -1,0 +1,66 @@
+// Rules about several calls. Each is a function that makes those calls, and is only here to be
+// proved.
+import ./lemmas
+import ./record { Outcome, Record }
+import ./value { Value }
+
+// Enters a value, as a switch does, or clears the field if it's none.
+pub data Change { field: Text, value: Value? }
+
+// After any change that's accepted, the field can be put back as it was, and then so is every
+// value.
+pub fn away_and_back(record: Record, change: Change) -> Bool {
+  claim succeeds and result
+
+  away = apply(record, change) catch _ { return true }
+  back = apply(away.record, Change { field: change.field, value: record.get(change.field) }).record
+  proof lemmas.cells_agree(
+    record.schema,
+    record.entries,
+    record.cells,
+    back.entries,
+    back.cells,
+    record.schema.positions[change.field],
+    record.cells.size,
+  )
+  back.values() == record.values()
+}
+
+// Once a value is entered, no changes to other fields can bring back a parked value in its place.
+// Its field, or an equivalent one, holds it whenever that field can.
+pub fn enter_then_change(record: Record, field: Str, value: Value, changes: [Change]) -> Record {
+  claim succeeds == record.accepts(field, value)
+  claim if succeeds {
+    every other: Text {
+      if are_equivalent(record, field, other) and result.accepts(other, value) {
+        result.value_of(other) == value
+      }
+    }
+  }
+
+  var current = record.enter(field, value).record
+  for change in changes {
+    invariant identical(current.schema, record.schema) and current.newest_entry(field) == value
+
+    if not are_equivalent(record, field, change.field) {
+      current = apply(current, change).record catch _ { continue }
+    }
+  }
+
+  current
+}
+
+fn are_equivalent(record: Record, a: Str, b: Str) -> Bool {
+  schema = record.schema
+  schema.positions.get(a) is some(i)
+    and schema.positions.get(b) is some(j)
+    and schema.slots[i].group == schema.slots[j].group
+}
+
+fn apply(record: Record, change: Change) -> Outcome {
+  if change.value is some(value) {
+    record.enter(change.field, value)
+  } else {
+    record.clear(change.field)
+  }
+}
