@@ -1,6 +1,7 @@
 // What the claims about a record mean by "allowed" and "newest". These are never compiled, and call
 // none of the code that they judge.
 import ./cells { Cell, Entries, Entry }
+import ./report { Loss }
 import ./schema { Rule, Slot }
 import ./value { Domain, Value }
 
@@ -77,6 +78,7 @@ internal spec fn is_newest_allowed(
 // `cell` is the right one for this field, given the other cells.
 internal spec fn is_right(cell: Cell, slot: Slot, cells: [Cell], entries: Entries) -> Bool {
   if cell is :absent { return not is_in_chosen_variant(slot, cells) }
+  if cell is :unavailable and any value: Value { is_allowed(slot, cells, value) } { return false }
   shown: Value? = if cell is :filled(value) { value } else { none }
   is_in_chosen_variant(slot, cells)
     and is_newest_allowed(slot, cells, entered(entries, slot.group), shown)
@@ -89,4 +91,44 @@ internal spec fn is_resolved(slots: [Slot], entries: Entries, cells: [Cell]) -> 
 
 internal spec fn differ_only_in(group: Size, a: Entries, b: Entries) -> Bool {
   every other: Size { other == group or entered(a, other) == entered(b, other) }
+}
+
+// No two equivalent fields are in the record together.
+internal spec fn has_one_of_each_group(slots: [Slot], cells: [Cell]) -> Bool {
+  cells.size == slots.size and every i, a in slots {
+    every j, b in slots {
+      i == j or a.group != b.group or cells[i] is :absent or cells[j] is :absent
+    }
+  }
+}
+
+// A field of this group has the value.
+internal spec fn group_shows(slots: [Slot], cells: [Cell], group: Size, value: Value) -> Bool {
+  any at, slot in slots { slot.group == group and value_at(cells, at) == value }
+}
+
+// The losses are just the values that are no longer in their own field or an equivalent one, apart
+// from the one that the user changed.
+internal spec fn lists_losses(
+  losses: [Loss],
+  slots: [Slot],
+  before: [Cell],
+  after: [Cell],
+  changed: Int,
+) -> Bool {
+  (every at, slot in slots {
+    if at != changed
+        and value_at(before, at) is some(value)
+        and not group_shows(slots, after, slot.group, value) {
+      any loss in losses { loss.field == slot.path and loss.value == value }
+    }
+  })
+    and every loss in losses {
+      any at, slot in slots {
+        at != changed
+          and loss.field == slot.path
+          and value_at(before, at) == loss.value
+          and not group_shows(slots, after, slot.group, loss.value)
+      }
+    }
 }

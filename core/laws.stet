@@ -1,5 +1,6 @@
 // Rules about several calls. Each is a function that makes those calls, and is only here to be
 // proved.
+import ./definitions { entered, group_shows, value_at }
 import ./lemmas
 import ./record { Outcome, Record }
 import ./value { Value }
@@ -50,6 +51,36 @@ pub fn enter_then_change(record: Record, field: Str, value: Value, changes: [Cha
   current
 }
 
+// A value that's listed as a loss is parked, and not thrown away.
+pub fn losses_are_parked(record: Record, change: Change) -> ProofOnly<Bool> {
+  claim if succeeds { result }
+
+  outcome = apply(record, change)
+  parked = outcome.record.parked()
+  spec slots = record.schema.slots
+  spec changed = record.schema.positions[change.field]
+  prove every at, slot in slots {
+    if at != changed and value_at(record.cells, at) is some(value) {
+      slot.group != slots[changed].group
+        and any entry in entered(outcome.record.entries, slot.group) { entry.value == value }
+    }
+  }
+
+  prove every at, slot in slots {
+    if at != changed
+        and value_at(record.cells, at) is some(value)
+        and not group_shows(slots, outcome.record.cells, slot.group, value) {
+      any entry in parked { entry.value == value }
+    }
+  }
+
+  proof_only(
+    every loss in outcome.losses {
+      any entry in parked { entry.value == loss.value }
+    }
+  )
+}
+
 fn are_equivalent(record: Record, a: Str, b: Str) -> Bool {
   schema = record.schema
   schema.positions.get(a) is some(i)
@@ -58,6 +89,8 @@ fn are_equivalent(record: Record, a: Str, b: Str) -> Bool {
 }
 
 fn apply(record: Record, change: Change) -> Outcome {
+  claim if succeeds { record.leads_to(result, change.field) }
+
   if change.value is some(value) {
     record.enter(change.field, value)
   } else {

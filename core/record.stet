@@ -1,7 +1,8 @@
 // A record that's being filled in, and the changes that a user can make to it.
 import ./cells { Cell, Entries, Entry, misfit, resolve }
 import ./definitions {
-  differ_only_in, entered, is_allowed, is_in_chosen_variant, is_resolved, value_at,
+  group_shows, has_one_of_each_group, lists_losses, differ_only_in, entered, is_allowed,
+  is_in_chosen_variant, is_resolved, value_at,
 }
 import ./lemmas
 import ./report { Loss }
@@ -16,6 +17,7 @@ pub type Record {
   internal readonly cells: List<Cell>,
 }
   claim is_resolved(@schema.slots, @entries, @cells)
+  claim has_one_of_each_group(@schema.slots, @cells)
 
   // It never holds a field or a choice that's forbidden.
   claim every at, slot in @schema.slots {
@@ -102,6 +104,12 @@ pub fn Record.values(self) -> Map<Text, Value> {
 
 // The values that are set aside, each with the field that it was entered in.
 pub fn Record.parked(self) -> List<Entry> {
+  claim every group, entries in @entries {
+    every entry in entries {
+      result.has(entry) or group_shows(@schema.slots, @cells, group, entry.value)
+    }
+  }
+
   active = report.active_field_of_each_group(@schema.slots, @cells)
   var parked = List<Entry>()
   for group, entries in @entries {
@@ -135,7 +143,11 @@ pub fn Record.options(self, field: Str) -> List<Text> fails Refusal {
 }
 
 // The paths of the required fields that still have to be filled in.
-pub fn Record.needed(self) -> List<Text> { report.needed(@schema.slots, @cells) }
+pub fn Record.needed(self) -> List<Text> {
+  claim @lists_needs(result)
+
+  report.needed(@schema.slots, @cells)
+}
 
 // Chooses a variant of a `one_of` field, or an option of a `choice`.
 pub fn Record.switch(self, field: Str, to: Str) -> Outcome fails Refusal {
@@ -239,4 +251,22 @@ internal spec fn Record.leads_to(self, outcome: Outcome, field: Str) -> Bool {
     and next.has_field(field)
     and (every value: Value { next.accepts(field, value) == @accepts(field, value) })
     and differ_only_in(@schema.slots[changed].group, @entries, next.entries)
+    and lists_losses(outcome.losses, @schema.slots, @cells, next.cells, changed)
+    and next.lists_needs(outcome.needed)
+}
+
+// Only required fields that are in the record and blank are listed, and none that could be filled
+// in is left out.
+spec fn Record.lists_needs(self, needed: [Text]) -> Bool {
+  (every field in needed { @lacks(field) }) and every field: Text {
+    every value: Value {
+      if @lacks(field) and @accepts(field, value) { needed.has(field) }
+    }
+  }
+}
+
+spec fn Record.lacks(self, field: Str) -> Bool {
+  @has_field(field)
+    and @schema.slots[@schema.positions[field]].is_required
+    and (@value_of(field) is none or @value_of(field) == :text(""))
 }

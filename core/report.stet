@@ -1,6 +1,7 @@
 // What a user is told about a change: the values that it takes away, and the fields left to fill
 // in.
 import ./cells { Cell, misfit }
+import ./definitions { group_shows, has_one_of_each_group, lists_losses }
 import ./schema { Slot }
 import ./value { Misfit, Value }
 
@@ -24,9 +25,14 @@ Loss is Shown {
 
 // The field at `changed` isn't listed, since the user replaced its value on purpose.
 internal fn losses(slots: [Slot], before: [Cell], after: [Cell], changed: Size) -> List<Loss> {
+  proved require before.size == slots.size and has_one_of_each_group(slots, after)
+  claim lists_losses(result, slots, before, after, changed)
+
   targets = active_field_of_each_group(slots, after)
   var losses = List<Loss>()
   for at, cell in before {
+    invariant lists_losses(losses, slots, before[..at], after, changed)
+
     if at != changed
         and cell is :filled(value)
         and reason_lost(slots, after, targets.get(slots[at].group), value) is some(reason) {
@@ -38,6 +44,10 @@ internal fn losses(slots: [Slot], before: [Cell], after: [Cell], changed: Size) 
 }
 
 internal fn active_field_of_each_group(slots: [Slot], cells: [Cell]) -> Map<Size, Size> {
+  proved require has_one_of_each_group(slots, cells)
+  claim every group, at in result { at < slots.size and slots[at].group == group }
+  claim every at, slot in slots { cells[at] is :absent or result.get(slot.group) == at }
+
   var active = Map<Size, Size>()
   for at, cell in cells {
     if cell is not :absent { active[slots[at].group] = at }
@@ -59,6 +69,17 @@ fn reason_lost(slots: [Slot], cells: [Cell], target: Size?, value: Value) -> Rea
 }
 
 internal fn needed(slots: [Slot], cells: [Cell]) -> List<Text> {
+  proved require cells.size == slots.size
+  claim every at, slot in slots {
+    if slot.is_required and is_blank(cells[at]) { result.has(slot.path) }
+  }
+
+  claim every path in result {
+    any at, slot in slots {
+      slot.path == path and slot.is_required and is_blank(cells[at])
+    }
+  }
+
   var needed = List<Text>()
   for at, slot in slots {
     if slot.is_required and is_blank(cells[at]) { needed.push(slot.path) }
