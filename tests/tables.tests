@@ -139,3 +139,16 @@ test "a variant that's ruled out takes its fields with it" {
   expect outcome.needed == ["by"]
   expect outcome.record.switch("goods.battery.cell", "alkaline").record.values() == record.values()
 }
+
+test "a choice isn't needed if one of its dependencies has no options, though another is waiting" {
+  description = Description {
+    fields: ["country", "region", "size", "depot"].map(name => Field.choice(name, ["a"])),
+    tables: [
+      Table { field: "region", depends_on: ["country"], rows: [] },
+      Table { field: "depot", depends_on: ["region", "size"], rows: [row("a a", "a")] },
+    ],
+  }
+
+  expect filled(description, []).needed() == ["country", "region", "size", "depot"]
+  expect filled(description, [("country", "a")]).needed() == ["size"]
+}

@@ -1,0 +1,20 @@
+import rekind { Flaw, Loss, Refusal }
+
+test "a loss names both fields when a value can't be carried" {
+  misfit = Loss { field: "a", value: :number(12), reason: :misfit("b", :too_large(9)) }
+  older = Loss { field: "a", value: :flag(true), reason: :newer_entry("b") }
+  expect "{misfit}" == "a (12) can't go in b, as it is more than 9"
+  expect "{older}" == "a (true) gives way to a value that was entered later for b"
+}
+
+test "a refusal says what's wrong, without the value that was typed" {
+  expect "{Refusal.misfit("a", :too_long(1))}" == "the value for a is longer than 1 character"
+  expect "{Refusal.misfit("a", :ruled_out(["b", "c"]))}"
+    == "the value for a isn't offered for this b and c"
+  expect "{Refusal.inactive_field("a")}" == "a is in a variant that isn't chosen"
+}
+
+test "a flaw names the fields at fault" {
+  expect "{Flaw.cycle(["a", "b"])}" == "these fields depend on each other: a, b"
+  expect "{Flaw.unknown_option("a", "z")}" == "a has no option z"
+}
