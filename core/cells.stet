@@ -29,9 +29,7 @@ internal fn resolve(schema: Schema, entries: Entries) -> List<Cell> {
     invariant cells.size == done
     invariant every at in 0..done { is_right(cells[at], schema.slots[at], cells[..at], entries) }
 
-    spec before = cells
     cells.push(cell_for(slot, cells, entries))
-    prove every at in 0..=done { cells[..at] == before[..at] }
   }
 
   prove every at in 0..cells.size { is_right(cells[at], schema.slots[at], cells, entries) } by {
@@ -76,11 +74,7 @@ fn allows(rule: Rule, cells: [Cell], option: Str) -> Bool {
   if rule.parents.any(parent => cells[parent] is :absent) { return true }
 
   var chosen = List<Text>()
-  for done, parent in rule.parents {
-    invariant row_matches(chosen, rule.parents[..done], cells)
-
-    chosen.push(cells[parent].choice() else return false)
-  }
+  for parent in rule.parents { chosen.push(cells[parent].choice() else return false) }
 
   prove every when, _ in rule.allowed { row_matches(when, rule.parents, cells) == (when == chosen) }
   rule.allowed.get(chosen) is some(options) and options.has(option)

@@ -1,10 +1,9 @@
 // Facts that the proofs about a record share.
 import ./cells { Cell, Entries }
 import ./definitions {
-  differ_only_in, is_resolved, is_absent, is_allowed, is_in_chosen_variant, is_right, row_matches,
-  table_allows, value_at,
+  differ_only_in, is_resolved, is_absent, is_allowed, is_in_chosen_variant, is_right, value_at,
 }
-import ./schema { Rule, Schema, Slot, depends_only_before }
+import ./schema { Schema, Slot, depends_only_before }
 import ./value { Value }
 
 internal spec fn agree_before(a: [Cell], b: [Cell], end: Int) -> Bool {
@@ -13,34 +12,11 @@ internal spec fn agree_before(a: [Cell], b: [Cell], end: Int) -> Bool {
   }
 }
 
-proof fn same_table(rule: Rule, a: [Cell], b: [Cell], end: Int, option: Text) {
-  require agree_before(a, b, end), every parent in rule.parents { parent < end }
-  claim table_allows(rule, a, option) == table_allows(rule, b, option)
-  prove every when, _ in rule.allowed {
-    row_matches(when, rule.parents, a) == row_matches(when, rule.parents, b)
-  }
-}
-
-proof fn same_verdict(slot: Slot, a: [Cell], b: [Cell], end: Int, value: Value) {
-  require agree_before(a, b, end), depends_only_before(slot, end)
-  claim is_allowed(slot, a, value) == is_allowed(slot, b, value)
-
-  if value is :text(option) {
-    prove every rule in slot.rules {
-      table_allows(rule, a, option) == table_allows(rule, b, option)
-    } by {
-      same_table(rule, a, b, end, option)
-    }
-  }
-}
-
 // The cells after a field make no difference to it.
 internal proof fn later_cells_are_ignored(slot: Slot, a: [Cell], b: [Cell], end: Int) {
   require agree_before(a, b, end), depends_only_before(slot, end)
   claim is_in_chosen_variant(slot, a) == is_in_chosen_variant(slot, b)
-  claim every value: Value { is_allowed(slot, a, value) == is_allowed(slot, b, value) } by {
-    same_verdict(slot, a, b, end, value)
-  }
+  claim every value: Value { is_allowed(slot, a, value) == is_allowed(slot, b, value) }
 }
 
 internal proof fn stays_right(slot: Slot, cells: [Cell], entries: Entries, at: Size) {
@@ -48,8 +24,6 @@ internal proof fn stays_right(slot: Slot, cells: [Cell], entries: Entries, at: S
     depends_only_before(slot, at),
     is_right(cells[at], slot, cells[..at], entries)
   claim is_right(cells[at], slot, cells, entries)
-
-  later_cells_are_ignored(slot, cells[..at], cells, at)
 }
 
 // If only one field's entries were changed, nothing before that field can differ. If it then shows
@@ -75,9 +49,5 @@ internal proof fn cells_agree(
     slot = schema.slots[at]
     cells_agree(schema, a_entries, a, b_entries, b, changed, at)
     later_cells_are_ignored(slot, a, b, at)
-    prove is_right(a[at], slot, a, a_entries) and is_right(b[at], slot, b, b_entries)
-    prove is_absent(a, at) == is_absent(b, at)
-    prove if at != changed and slot.group == schema.slots[changed].group { is_absent(a, at) }
-    prove value_at(a, at) == value_at(b, at)
   }
 }

@@ -36,9 +36,6 @@ pub fn Schema.new(description: Description) -> Schema fails Flaw {
   groups = number_groups(fields, description.equivalences)
   var slots = List<Slot>(), positions = Map<Text, Size>()
   for index in dependency_order(fields) {
-    invariant is_index_of(positions, slots)
-    invariant every at, slot in slots { depends_only_before(slot, at) }
-
     field = fields.value_at(index)
     if positions.has(field.path) { panic("a topological order has each field once") }
     prove every _, at in positions { at < slots.size }
@@ -119,7 +116,6 @@ fn check_equivalents(slots: [Slot]) fails Flaw {
     every b in 0..a { slots[order[b]].group <= slots[order[a]].group }
   }
 
-  prove every at in 0..slots.size { order.has(at) }
   for rank in 1..order.size {
     invariant every a in 0..min(rank, order.size) {
       every b in 0..a {
