@@ -1,3 +1,100 @@
 # rekind
-Switches a record between variants. It carries over the values that fit, parks the rest and clears
-the dependent choices that no longer make sense.
+Switches a record between variants, as when a user changes a payment method or a product's category.
+It carries over the values that fit, parks the rest and clears the dependent choices that no longer
+make sense, all the way down through nested variants. You get the new record, the fields that are
+still needed and the losses to show before the user confirms.
+
+Add it with `stet add PATH/TO/rekind local/rekind`. It does no input or output.
+
+```stet
+import local/rekind { Description, Field, Record, Row, Schema, Table, Variant }
+
+fn main() {
+  card = Variant { name: "card", fields: [Field.text("holder"), Field.text("number")] }
+  bank = Variant { name: "bank", fields: [Field.text("owner"), Field.text("iban")] }
+  schema = Schema(Description {
+    fields: [Field.one_of("method", [card, bank]), Field.choice("currency", ["EUR", "JPY"])],
+    equivalences: [["method.card.holder", "method.bank.owner"]],
+    tables: [Table {
+      field: "currency",
+      depends_on: ["method"],
+      rows: [Row { when: ["card"], allow: ["EUR", "JPY"] }, Row { when: ["bank"], allow: ["EUR"] }],
+    }],
+  })
+
+  var record = Record(schema).switch("method", "card").record
+  record = record.enter("method.card.holder", :text("Ann")).record
+  record = record.switch("currency", "JPY").record
+
+  outcome = record.switch("method", "bank")
+  for loss in outcome.losses { Console.print("{loss}") }
+  Console.print("needed: {outcome.needed.join(", ")}")
+
+  record = outcome.record  // The user confirmed. To cancel, keep the old record.
+  for field, value in record.values() { Console.print("{field} = {value}") }
+}
+```
+```text
+currency (JPY) isn't offered for this method
+needed: method.bank.iban, currency
+method = bank
+method.bank.owner = Ann
+```
+demo/main.stet goes on to a nested variant, and switches back.
+
+## Describing a record
+A field is a `Field.text` (with an optional `max_chars`), a whole `number` (with `min` and `max`), a
+`flag`, a `choice` or a `one_of`, whose variants have fields of their own. It's required unless you add
+`.optional()`. Its path is its name, after the field and the variant that it's in, as in
+`method.card.holder`. A field that every variant has goes outside the `one_of`.
+
+- **An equivalence** lists fields that mean the same thing. They have to be in different variants of
+  some `one_of`. Each shows the newest value entered in any of them that fits it. Fields that only
+  share a name aren't equivalent, and nor are the fields inside two equivalent `one_of`s until you
+  list them too.
+- **A table** limits a `choice` or a `one_of` by one or more others. It applies while those are all
+  part of the record, and then allows only what a matching row lists, so it allows nothing while one is
+  empty. If a field has several tables, each has to allow its choice.
+
+`Schema(description)` fails with a `Flaw` if there's a mistake, such as an unknown path or option, or
+tables that form a cycle. Make a schema once, and share it among records.
+
+## Changing one
+No call edits a record. The three changes each return an `Outcome { record, needed, losses }`, or fail
+with a `Refusal` if the field or the value is forbidden.
+
+| Call | What it does |
+|-|-|
+| `switch(field, to)` | Chooses a variant, or an option of a choice. |
+| `enter(field, value)` | Enters a `:text(…)`, a `:number(…)` or a `:flag(…)`. |
+| `clear(field)` | Empties a field. |
+| `get(field)`, `values()` | Return active values. `values()` is what to store or submit. |
+| `fields()`, `options(field)`, `needed()` | Say what to show, what to offer and what's left to fill in. |
+| `parked()` | Lists the values that are set aside. |
+| `Record.load(schema, values)` | Starts from stored values, and fails if one is forbidden. |
+| `draft()`, `Record.from_draft(schema, draft)` | Save and resume an unfinished record. A draft can be written as JSON. |
+
+Each `Loss` has its `field`, its `value` and a `reason`. A loss's text and a draft both hold values
+that the user has switched away from, such as a card number, so keep them out of logs. Fields are
+listed in the order that they were described, except that a choice is moved ahead of any field that
+depends on it.
+
+A change takes time in proportion to the size of the schema. With 5,000 categories and 105,000
+fields, that's a few milliseconds.
+
+## What's proved
+These hold for every schema, and every record of it.
+- A record never holds a field whose variant isn't chosen, or a value that its field or a table
+  forbids. A change is accepted just when its field is in the record and its value is allowed.
+- After any change, the field can be put straight back, and then every active value is as it was.
+- Once a value is entered, changes to other fields never put a parked value in its place. Its field,
+  or an equivalent one, holds it whenever that field can.
+- The losses are just the values that a change takes out of the record, apart from the one that it
+  replaces or clears. Each of them is parked.
+- `needed` has only required fields that are in the record and blank, and has all of those that can be
+  filled in now.
+
+The proofs are about the `Schema`. That it says what your `Description` said is only tested, by
+comparing generated descriptions and changes with a plain model. So are a loss's reason, whether a choice
+with no options is needed, `fields`, `options`, and that loading and drafts keep every value. That a
+schema has no field twice is checked as it's built. Nothing is proved about panics.
