@@ -2,7 +2,7 @@
 // variant was entered, and moves no other value, which is why switching back restores them all.
 import json { Json }
 import ./definitions {
-  is_allowed, is_in_chosen_variant, is_in_domain, is_resolved, is_right, row_matches, table_allows,
+  is_allowed, is_in_chosen_variant, is_resolved, is_right, row_matches, table_allows,
 }
 import ./lemmas
 import ./schema { Rule, Schema, Slot }

@@ -1,8 +1,8 @@
 // A record that's being filled in, and the changes that a user can make to it.
 import ./cells { Cell, Entries, Entry, misfit, resolve }
 import ./definitions {
-  group_shows, has_one_of_each_group, lists_losses, differ_only_in, entered, is_allowed,
-  is_in_chosen_variant, is_resolved, value_at,
+  differ_only_in, entered, group_shows, has_one_of_each_group, is_allowed, is_in_chosen_variant,
+  is_resolved, lists_losses, value_at,
 }
 import ./lemmas
 import ./report { Loss }
@@ -151,6 +151,9 @@ pub fn Record.needed(self) -> List<Text> {
 
 // Chooses a variant of a `one_of` field, or an option of a `choice`.
 pub fn Record.switch(self, field: Str, to: Str) -> Outcome fails Refusal {
+  claim succeeds == @accepts(field, :text(to))
+  claim if succeeds { identical(result, @enter(field, :text(to))) }
+
   @enter(field, :text(to))
 }
 
