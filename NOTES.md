@@ -7,11 +7,14 @@ SPEC.md is a short brief, so these were decided without the owner.
 - **What if a field could take either the value on screen or a parked one?** It gets the one that
   was entered last. That is nearly always the one on screen. When it isn't, the one on screen is
   parked and listed as a loss.
+- **May a parked value return while a later one doesn't fit?** Yes. Go from Texas to New South Wales
+  and back to the US, and Texas returns. The later value isn't overwritten: it's parked, listed as a
+  loss, and comes back when it fits. That's so even if it's a returning choice that rules it out.
 - **Is a cleared dependent choice gone for good?** No. It's parked like any other value, or else
   switching back couldn't restore it.
-- **Is a required choice needed if its table offers nothing?** Not once the choices that it depends on
-  are made, or a country with no regions could never be submitted. A missing row offers nothing. While
-  one of those choices is still empty, the field has no options, but is needed.
+- **Is a required choice needed if its table offers nothing?** Not once the choices that it depends
+  on are made, or a country with no regions could never be submitted. A missing row offers nothing.
+  While one of those choices is still empty, the field has no options, but is needed.
 
 ## What must always hold
 1. My record never holds a field or a choice that its current variants and choices forbid.

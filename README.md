@@ -44,8 +44,8 @@ demo/main.stet goes on to a nested variant, and switches back.
 
 ## Describing a record
 A field is a `Field.text` (with an optional `max_chars`), a whole `number` (with `min` and `max`), a
-`flag`, a `choice` or a `one_of`, whose variants have fields of their own. It's required unless you add
-`.optional()`. Its path is its name, after the field and the variant that it's in, as in
+`flag`, a `choice` or a `one_of`, whose variants have fields of their own. It's required unless you
+add `.optional()`. Its path is its name, after the field and the variant that it's in, as in
 `method.card.holder`. A field that every variant has goes outside the `one_of`.
 
 - **An equivalence** lists fields that mean the same thing. They have to be in different variants of
@@ -53,15 +53,15 @@ A field is a `Field.text` (with an optional `max_chars`), a whole `number` (with
   share a name aren't equivalent, and nor are the fields inside two equivalent `one_of`s until you
   list them too.
 - **A table** limits a `choice` or a `one_of` by one or more others. It applies while those are all
-  part of the record, and then allows only what a matching row lists, so it allows nothing while one is
-  empty. If a field has several tables, each has to allow its choice.
+  part of the record, and then allows only what a matching row lists, so it allows nothing while one
+  is empty. If a field has several tables, each has to allow its choice.
 
-`Schema(description)` fails with a `Flaw` if there's a mistake, such as an unknown path or option, or
-tables that form a cycle. Make a schema once, and share it among records.
+`Schema(description)` fails with a `Flaw` if there's a mistake, such as an unknown path or option,
+or tables that form a cycle. Make a schema once, and share it among records.
 
 ## Changing one
-No call edits a record. The three changes each return an `Outcome { record, needed, losses }`, or fail
-with a `Refusal` if the field or the value is forbidden.
+No call edits a record. The three changes each return an `Outcome { record, needed, losses }`, or
+fail with a `Refusal` if the field or the value is forbidden.
 
 | Call | What it does |
 |-|-|
@@ -91,10 +91,10 @@ These hold for every schema, and every record of it.
   or an equivalent one, holds it whenever that field can.
 - The losses are just the values that a change takes out of the record, apart from the one that it
   replaces or clears. Each of them is parked.
-- `needed` has only required fields that are in the record and blank, and has all of those that can be
-  filled in now.
+- `needed` has only required fields that are in the record and blank, and has all of those that can
+  be filled in now.
 
 The proofs are about the `Schema`. That it says what your `Description` said is only tested, by
-comparing generated descriptions and changes with a plain model. So are a loss's reason, whether a choice
-with no options is needed, `fields`, `options`, and that loading and drafts keep every value. That a
-schema has no field twice is checked as it's built. Nothing is proved about panics.
+comparing generated descriptions and changes with a plain model. So are a loss's reason, whether a
+choice with no options is needed, `fields`, `options`, and that loading and drafts keep every value.
+That a schema has no field twice is checked as it's built. Nothing is proved about panics.

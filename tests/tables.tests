@@ -152,3 +152,17 @@ test "a choice isn't needed if one of its dependencies has no options, though an
   expect filled(description, []).needed() == ["country", "region", "size", "depot"]
   expect filled(description, [("country", "a")]).needed() == ["size"]
 }
+
+test "if a returning choice rules out a later one, that one is parked and listed" {
+  record = parcel([
+    ("to", "far"),
+    ("goods", "battery"),
+    ("goods.battery.cell", "lithium"),
+    ("goods", "book"),
+    ("by", "air"),
+  ])
+
+  outcome = record.switch("goods", "battery")
+  expect outcome.losses.map(loss => (loss.field, loss.value)) == [("by", :text("air"))]
+  expect outcome.record.switch("goods.battery.cell", "alkaline").record.get("by") == :text("air")
+}
