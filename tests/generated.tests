@@ -11,9 +11,15 @@ const values: List<Value> = [
   :text("b"),
   :text("cc"),
   :text(""),
+  :text("é"),
+  :text("longer than any limit"),
+  :number(Int.min_value()),
   :number(0),
   :number(1),
   :number(2),
+  :number(Int.max_value()),
+  :flag(false),
+  :flag(true),
 ]
 
 fn pick<T: Copy>(edit rng: Rng, items: [T]) -> T { items[rng.below(items.size)] }
@@ -27,10 +33,13 @@ fn make_fields(edit rng: Rng, edit model: Model, home: (Text, Text)?, depth: Int
     path = if home is some((selector, variant)) { "{selector}.{variant}.{name}" } else { name }
     options = names.filter(option => option == names[number] or rng.below(3) > 0)
     limit = 1 + rng.below(2)
-    (kind, field) = match rng.below(if depth < 2 { 7 } else { 4 }) {
+    (kind, field) = match rng.below(if depth < 2 { 16 } else { 9 }) {
       0 => (Kind.text(limit), Field.text(name, limit))
       1 => (Kind.number(limit - 1, limit), Field.number(name, limit - 1, limit))
-      2 | 3 => (Kind.choice(options), Field.choice(name, options))
+      2 => (Kind.text(none), Field.text(name))
+      3 => (Kind.number(Int.min_value(), Int.max_value()), Field.number(name))
+      4 => (Kind.flag, Field.flag(name))
+      5..=8 => (Kind.choice(options), Field.choice(name, options))
       else => (
         Kind.choice(options),
         Field.one_of(name, options.map(option => Variant {
@@ -96,6 +105,16 @@ fn put(record: Record, field: Str, value: Value?) -> Outcome {
   if value is some(entered) { record.enter(field, entered) } else { record.clear(field) }
 }
 
+// The change has to be accepted if the model accepts it, and else refused for the model's reason.
+fn expect_same_answer(record: Record, model: Model, field: Str, value: Value?) {
+  _ = put(record, field, value) catch refusal {
+    expect model.refusal(field, value) == refusal
+    return
+  }
+
+  expect model.refusal(field, value) is none
+}
+
 fn expect_agreement(outcome: Outcome, model: Model) {
   paths = model.plans.keys()
   expect outcome.record.values() == model.values()
@@ -122,7 +141,7 @@ fn expect_losses(before: Record, changed: Str, outcome: Outcome, model: Model) {
     target = outcome.record.fields().filter(field => model.are_equivalent(field, loss.field))
     match loss.reason {
       :no_field => expect target.is_empty()
-      :misfit(field, _) => expect target == [field] and not model.accepts(field, loss.value)
+      :misfit(field, why) => expect target == [field] and model.misfit(field, loss.value) == why
       :newer_entry(field) => expect target == [field] and model.accepts(field, loss.value)
     }
   }
@@ -139,8 +158,13 @@ test "a record agrees with the model, and each change can be taken straight back
   for _ in 0..100 {
     field = pick(edit rng, record.fields())
     for value in values.filter(value => not model.accepts(field, value)) {
-      expect record.enter(field, value) fails :misfit(_, _)
+      expect_same_answer(record, model, field, value)
     }
+
+    // This one is often in a variant that isn't chosen.
+    other = pick(edit rng, model.plans.keys() + ["unknown"])
+    expect_same_answer(record, model, other, pick(edit rng, values))
+    expect_same_answer(record, model, other, none)
 
     accepted = values.filter(value => model.accepts(field, value))
     value = if accepted.is_empty() or rng.below(8) == 0 {

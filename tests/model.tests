@@ -1,8 +1,8 @@
 // A slow, plain model of a record, which shares no logic with the package. It keeps one log of what
 // was entered, and answers each question by recursion on paths.
-import rekind { Entry, Table, Value }
+import rekind { Entry, Misfit, Refusal, Table, Value }
 
-pub type Kind = text(max_chars: Size) | number(min: Int, max: Int) | choice(List<Text>)
+pub type Kind = text(max_chars: Size?) | number(min: Int, max: Int) | flag | choice(List<Text>)
 
 // `home` is the path and the variant of the `one_of` that the field is directly in.
 pub data Plan { kind: Kind, is_required: Bool, home: (Text, Text)?, meaning: Text }
@@ -23,14 +23,28 @@ pub fn Model.value(self, path: Str) -> Value? {
   )?.value
 }
 
-pub fn Model.accepts(self, path: Str, value: Value) -> Bool {
-  match @plans[path].kind {
-    :text(max_chars) => value is :text(text) and text.size <= max_chars
-    :number(min, max) => value is :number(number) and min <= number <= max
-    :choice(options) => value is :text(option)
-      and options.has(option)
-      and @tables.all(table => table.field != path or @table_allows(table, option))
+pub fn Model.accepts(self, path: Str, value: Value) -> Bool { @misfit(path, value) is none }
+
+pub fn Model.misfit(self, path: Str, value: Value) -> Misfit? {
+  match (@plans[path].kind, value) {
+    (:text(some(limit)), :text(text)) if text.char_list().size > limit => :too_long(limit)
+    (:number(min, _), :number(number)) if number < min => :too_small(min)
+    (:number(_, max), :number(number)) if number > max => :too_large(max)
+    (:text(_), :text(_)) | (:number(_, _), :number(_)) | (:flag, :flag(_)) => none
+    (:choice(options), :text(option)) => {
+      if not options.has(option) { return :not_an_option }
+      against = @tables.filter(table => table.field == path and not @table_allows(table, option))
+      :ruled_out((try against.first()).depends_on)
+    }
+    else => :wrong_type
   }
+}
+
+// Why a value can't be entered, or why the field can't be cleared if the value is none.
+pub fn Model.refusal(self, path: Str, value: Value?) -> Refusal? {
+  if not @plans.has(path) { return :unknown_field(path) }
+  if not @has_field(path) { return :inactive_field(path) }
+  :misfit(path, try @misfit(path, try value))
 }
 
 fn Model.table_allows(self, table: Table, option: Text) -> Bool {
