@@ -71,6 +71,7 @@ fn try_equivalence(edit rng: Rng, edit model: Model, edit description: Descripti
   for path in merged { model.plans[path].meaning = merged[0] }
 }
 
+// Tries to add a table, which the schema has to refuse just when the model does.
 fn try_table(edit rng: Rng, edit model: Model, edit description: Description) {
   choices = model.plans.filter_map((path, plan) => if plan.kind is :choice(options) {
     (path, options)
@@ -80,8 +81,8 @@ fn try_table(edit rng: Rng, edit model: Model, edit description: Description) {
 
   if choices.is_empty() { return }
   (field, options) = pick(edit rng, choices)
-  parents = List.filled_by(1 + rng.below(2), _ => pick(edit rng, choices))
-  rows = List.filled_by(4 * parents.size, _ => Row {
+  parents = List.filled_by(pick(edit rng, [0, 1, 1, 1, 2, 2, 2, 3]), _ => pick(edit rng, choices))
+  rows = List.filled_by(max(1, 4 * parents.size), _ => Row {
     when: parents.map(parent => pick(edit rng, parent.1)),
     allow: some_names(edit rng, options),
   })
@@ -92,11 +93,24 @@ fn try_table(edit rng: Rng, edit model: Model, edit description: Description) {
       + [Table { field, depends_on: parents.map(parent => parent.0), rows }],
   }
 
-  _ = Schema(tried) catch flaw {
-    expect flaw is :cycle(_) | :never_applies(_)
+  joined = parents.map(parent => parent.0) + [field]
+  if joined.any(a => joined.any(b => not model.can_have_both(a, b))) {
+    expect Schema(tried) fails :never_applies(blamed) and blamed == field
     return
   }
 
+  if parents.any(parent => model.rests_on(parent.0, field)) {
+    // Each field that's blamed is on a way from the new table back to its own field.
+    expect Schema(tried) fails :cycle(blamed)
+      and blamed.has(field)
+      and blamed.all(
+        path => model.rests_on(path, field)
+          and parents.any(parent => model.rests_on(parent.0, path))
+      )
+    return
+  }
+
+  expect Schema(tried) succeeds
   description = tried
   model.tables = tried.tables
 }

@@ -96,3 +96,15 @@ fn Model.homes(self, path: Str) -> List<(Text, Text)> {
   home = @plans[path].home else return []
   @homes(home.0) + [home]
 }
+
+// The field's `one_of`, and the choices that its tables look at.
+pub fn Model.parents(self, path: Str) -> List<Text> {
+  var parents = @tables.filter(table => table.field == path).flat_map(table => table.depends_on)
+  if @plans[path].home is some((selector, _)) { parents.push(selector) }
+  parents
+}
+
+// Whether `other` is this field, a parent of it, a parent of one of those, and so on.
+pub fn Model.rests_on(self, path: Str, other: Str) -> Bool {
+  path == other or @parents(path).any(parent => @rests_on(parent, other))
+}
