@@ -134,6 +134,8 @@ fn expect_agreement(outcome: Outcome, model: Model) {
   expect outcome.record.values() == model.values()
   expect outcome.record.fields().sorted() == paths.filter(path => model.has_field(path)).sorted()
   expect outcome.needed.sorted() == paths.filter(path => model.is_needed(path)).sorted()
+  expect outcome.record.parked().sorted_by(entry => entry.field)
+    == model.parked().sorted_by(entry => entry.field)
   for field in outcome.record.fields() {
     is_choice = model.plans[field].kind is :choice(_)
     expect outcome.record.options(field)

@@ -76,6 +76,22 @@ pub fn Model.values(self) -> Map<Text, Value> {
   Map.of_pairs(@plans.keys().filter_map(path => (path, try @value(path))))
 }
 
+// The entries that no field shows. If a value was entered again, only its last entry counts.
+pub fn Model.parked(self) -> List<Entry> {
+  shown = @values().map((field, value) => Entry { field, value })
+  var parked = List<Entry>()
+  for at, entry in @log {
+    others = shown + @log[at + 1..]
+    if not others.any(
+      other => other.value == entry.value and @are_equivalent(other.field, entry.field)
+    ) {
+      parked.push(entry)
+    }
+  }
+
+  parked
+}
+
 pub fn Model.enter(edit self, path: Str, value: Value) {
   replaced = @value(path)
   @log = @log.filter(entry => not (@are_equivalent(entry.field, path) and entry.value == replaced))
