@@ -30,3 +30,4 @@ SPEC.md is a short brief, so these were decided without the owner.
 - Replacing a carried value replaces it for all its equivalent fields, so the old one never returns.
 - Clearing a field also forgets any parked value that would otherwise appear in it. This is the only
   way that a parked value is forgotten.
+- When `load` refuses a record, it names a field that's at fault given the other stored values.

@@ -39,6 +39,17 @@ internal fn resolve(schema: Schema, entries: Entries) -> List<Cell> {
   cells
 }
 
+// Returns a cell for each slot, with each stored value in its own field, whether or not it fits.
+internal fn as_stored(schema: Schema, values: Map<Text, Value>) -> List<Cell> {
+  var cells = List<Cell>()
+  for slot in schema.slots {
+    stored: Cell = if values.get(slot.path) is some(value) { :filled(value) } else { :empty }
+    cells.push(if is_present(slot, cells) { stored } else { :absent })
+  }
+
+  cells
+}
+
 // A field shows the newest of its group's entries that fits in it.
 fn cell_for(slot: Slot, cells: [Cell], entries: Entries) -> Cell {
   claim is_right(result, slot, cells, entries)

@@ -1,5 +1,5 @@
 // A record that's being filled in, and the changes that a user can make to it.
-import ./cells { Cell, Entries, Entry, misfit, resolve }
+import ./cells { Cell, Entries, Entry, as_stored, misfit, resolve }
 import ./definitions {
   differ_only_in, entered, group_shows, has_one_of_each_group, is_allowed, is_in_chosen_variant,
   is_resolved, lists_losses, value_at,
@@ -50,9 +50,15 @@ pub fn Record.new(schema: Schema) -> Record { record_of(schema, Map()) }
 pub fn Record.load(schema: Schema, values: Map<Text, Value>) -> Record fails Refusal {
   record = Record.from_draft(schema, values.map((field, value) => Entry { field, value }))
 
+  // In the record's own cells, a stray value may have been carried into an equivalent field, and
+  // then a sound field that depends on that one would be blamed.
+  cells = as_stored(schema, values)
+
   // In this order, a bad variant is blamed, and not the fields in it.
-  for slot in schema.slots {
-    if values.get(slot.path) is some(value) { _ = record.position_for(slot.path, value) }
+  for at, slot in schema.slots {
+    value = values.get(slot.path) else continue
+    if cells[at] is :absent { fail :inactive_field(slot.path) }
+    if misfit(slot, cells, value) is some(why) { fail :misfit(slot.path, why) }
   }
 
   record

@@ -1,6 +1,6 @@
 // Makes up descriptions, changes their records at random, and checks every rule after each change.
 import random { Rng }
-import rekind { Description, Field, Outcome, Record, Row, Schema, Table, Value, Variant }
+import rekind { Description, Entry, Field, Outcome, Record, Row, Schema, Table, Value, Variant }
 import ./model { Kind, Model, Plan }
 
 // With so few names, a value often fits in another field.
@@ -115,6 +115,13 @@ fn try_table(edit rng: Rng, edit model: Model, edit description: Description) {
   model.tables = tried.tables
 }
 
+fn make_schema(edit rng: Rng, edit model: Model) -> Schema {
+  var description = Description { fields: make_fields(edit rng, edit model, none, 0) }
+  for _ in 0..60 { try_equivalence(edit rng, edit model, edit description) }
+  for _ in 0..6 { try_table(edit rng, edit model, edit description) }
+  Schema(description)
+}
+
 fn put(record: Record, field: Str, value: Value?) -> Outcome {
   if value is some(entered) { record.enter(field, entered) } else { record.clear(field) }
 }
@@ -165,11 +172,7 @@ fn expect_losses(before: Record, changed: Str, outcome: Outcome, model: Model) {
 
 test "a record agrees with the model, and each change can be taken straight back" (seed: u32) {
   var rng = random.new(seed), model = Model {}
-  var description = Description { fields: make_fields(edit rng, edit model, none, 0) }
-  for _ in 0..60 { try_equivalence(edit rng, edit model, edit description) }
-  for _ in 0..6 { try_table(edit rng, edit model, edit description) }
-
-  schema = Schema(description)
+  schema = make_schema(edit rng, edit model)
   var record = Record(schema)
   for _ in 0..100 {
     field = pick(edit rng, record.fields())
@@ -199,5 +202,41 @@ test "a record agrees with the model, and each change can be taken straight back
     record = outcome.record
     expect Record.load(schema, record.values()).values() == record.values()
     if rng.below(8) == 0 { record = Record.from_draft(schema, record.draft()) }
+  }
+}
+
+fn expect_load(schema: Schema, model: Model, stored: Map<Text, Value>) {
+  faults = model.faults_in(stored)
+  record = Record.load(schema, stored) catch refusal {
+    expect faults.has(refusal)
+    return
+  }
+
+  expect faults.is_empty() and record.values() == stored and record.parked().is_empty()
+}
+
+test "made-up drafts and damaged records are read as the model reads them" (seed: u32) {
+  var rng = random.new(seed), model = Model {}
+  schema = make_schema(edit rng, edit model)
+  paths = model.plans.keys()
+  for _ in 0..10 {
+    model.log = List.filled_by(rng.below(20 * paths.size), _ => Entry {
+      field: pick(edit rng, paths),
+      value: pick(edit rng, values),
+    })
+
+    record = Record.from_draft(schema, model.log)
+    expect record.values() == model.values()
+    expect record.draft().sorted_by(entry => entry.field)
+      == model.log.sorted_by(entry => entry.field)
+
+    expect_load(schema, model, record.values())
+    for path in paths + ["unknown"] {
+      var damaged = record.values()
+      damaged[path] = :text(pick(edit rng, names))
+      expect_load(schema, model, damaged)
+      damaged[pick(edit rng, paths)] = pick(edit rng, values)
+      expect_load(schema, model, damaged)
+    }
   }
 }

@@ -47,6 +47,17 @@ pub fn Model.refusal(self, path: Str, value: Value?) -> Refusal? {
   :misfit(path, try @misfit(path, try value))
 }
 
+// All that's wrong with a stored record. Each value is in its own field, so none is carried.
+pub fn Model.faults_in(self, stored: Map<Text, Value>) -> List<Refusal> {
+  var alone = Model { ..self, log: [] }
+  for field, _ in @plans {
+    alone.plans[field].meaning = field
+    if stored.get(field) is some(value) { alone.log.push(Entry { field, value }) }
+  }
+
+  stored.filter_map((field, value) => alone.refusal(field, value))
+}
+
 fn Model.table_allows(self, table: Table, option: Text) -> Bool {
   if not table.depends_on.all(parent => @has_field(parent)) { return true }
   chosen = table.depends_on.map(parent => @value(parent))

@@ -1,10 +1,12 @@
 import json
-import rekind { Description, Entry, Record, Schema, Value }
+import rekind { Description, Entry, Field, Record, Schema, Value, Variant }
 import ./samples { after, paid_by_card, paid_by_sepa, payment }
 
-fn load(texts: [(Str, Str)]) -> Record {
-  Record.load(Schema(payment()), Map.of(texts, ((field, text)) => (copy field, Value.text(text))))
+fn stored(texts: [(Str, Str)]) -> Map<Text, Value> {
+  Map.of(texts, ((field, text)) => (copy field, Value.text(text)))
 }
+
+fn load(texts: [(Str, Str)]) -> Record { Record.load(Schema(payment()), stored(texts)) }
 
 test "stored values load in any order" {
   values = paid_by_sepa().values()
@@ -22,6 +24,23 @@ test "a stored value that's forbidden is refused" {
     "method",
     :not_an_option,
   )
+}
+
+test "a stray value is blamed, and not a field that it would rule out if it were carried" {
+  home = Variant { name: "home", fields: [Field.text("zip")] }
+  to = Field.one_of("to", [home, Variant { name: "depot" }])
+  schema = Schema(Description {
+    fields: [Field.one_of("by", ["post", "van"].map(name => Variant { name, fields: [to] }))],
+    equivalences: [["by.post.to", "by.van.to"]],
+  })
+
+  values = stored([
+    ("by", "post"),
+    ("by.post.to", "home"),
+    ("by.post.to.home.zip", "101"),
+    ("by.van.to", "depot"),
+  ])
+  expect Record.load(schema, values) fails :inactive_field("by.van.to")
 }
 
 test "parked values are listed, and loading the active ones leaves them behind" {
