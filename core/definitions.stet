@@ -2,7 +2,7 @@
 // none of the code that they judge.
 import ./cells { Cell, Entries, Entry }
 import ./report { Loss }
-import ./schema { Rule, Slot }
+import ./schema { Rule, Schema, Slot }
 import ./value { Domain, Value }
 
 internal spec fn value_at(cells: [Cell], at: Int) -> Value? {
@@ -56,6 +56,13 @@ internal spec fn is_allowed(slot: Slot, cells: [Cell], value: Value) -> Bool {
 // What has been entered in a group of equivalent fields, oldest first.
 internal spec fn entered(entries: Entries, group: Size) -> [Entry] {
   if entries.get(group) is some(list) { list } else { [] }
+}
+
+// Each entry is kept with the group of the field that it was entered in.
+internal spec fn is_filed_by_group(schema: Schema, entries: Entries) -> Bool {
+  every group, list in entries {
+    every entry in list { schema.group_of(entry.field) == group }
+  }
 }
 
 // `shown` is the last of the entries that the field allows, or none if it allows none of them.

@@ -51,7 +51,7 @@ pub fn enter_then_change(record: Record, field: Str, value: Value, changes: [Cha
   current
 }
 
-// A value that's listed as a loss is parked, and not thrown away.
+// A value that's listed as a loss is parked for its own field or an equivalent one.
 pub fn losses_are_parked(record: Record, change: Change) -> ProofOnly<Bool> {
   claim if succeeds { result }
 
@@ -70,13 +70,17 @@ pub fn losses_are_parked(record: Record, change: Change) -> ProofOnly<Bool> {
     if at != changed
         and value_at(record.cells, at) is some(value)
         and not group_shows(slots, outcome.record.cells, slot.group, value) {
-      any entry in parked { entry.value == value }
+      any entry in parked {
+        entry.value == value and record.schema.are_equivalent(entry.field, slot.path)
+      }
     }
   }
 
   proof_only(
     every loss in outcome.losses {
-      any entry in parked { entry.value == loss.value }
+      any entry in parked {
+        entry.value == loss.value and record.schema.are_equivalent(entry.field, loss.field)
+      }
     }
   )
 }

@@ -1,8 +1,8 @@
 // A record that's being filled in, and the changes that a user can make to it.
 import ./cells { Cell, Entries, Entry, as_stored, misfit, resolve }
 import ./definitions {
-  differ_only_in, entered, group_shows, has_one_of_each_group, is_allowed, is_in_chosen_variant,
-  is_resolved, lists_losses, value_at,
+  differ_only_in, entered, group_shows, has_one_of_each_group, is_allowed, is_filed_by_group,
+  is_in_chosen_variant, is_resolved, lists_losses, value_at,
 }
 import ./lemmas
 import ./report { Loss }
@@ -18,6 +18,7 @@ pub type Record {
 }
   claim is_resolved(@schema.slots, @entries, @cells)
   claim has_one_of_each_group(@schema.slots, @cells)
+  claim is_filed_by_group(@schema, @entries)
 
   // It never holds a field or a choice that's forbidden.
   claim every at, slot in @schema.slots {
@@ -75,6 +76,8 @@ pub fn Record.from_draft(schema: Schema, draft: [Entry]) -> Record fails Refusal
 }
 
 fn record_of(schema: Schema, take entries: Entries) -> Record {
+  proved require is_filed_by_group(schema, entries)
+
   cells = resolve(schema, entries)
   Record { schema, entries, cells }
 }
@@ -110,16 +113,23 @@ pub fn Record.values(self) -> Map<Text, Value> {
 
 // The values that are set aside, each with the field that it was entered in.
 pub fn Record.parked(self) -> List<Entry> {
-  claim every group, entries in @entries {
-    every entry in entries {
-      result.has(entry) or group_shows(@schema.slots, @cells, group, entry.value)
-    }
-  }
+  claim every entry: Entry { result.has(entry) == @is_parked(entry) }
 
   active = report.active_field_of_each_group(@schema.slots, @cells)
   var parked = List<Entry>()
   for group, entries in @entries {
+    invariant every entry in parked { @is_parked(entry) }
+    invariant every done, list in @entries {
+      _rest.has(done)
+        or every entry in list { parked.has(entry) or @shows(entry.field, entry.value) }
+    }
+
     shown = if active.get(group) is some(at) { @cells[at] } else { :absent }
+    prove every entry in entries { @remembers(entry) }
+    prove every entry in entries {
+      @shows(entry.field, entry.value) == (shown == :filled(entry.value))
+    }
+
     parked.append(entries.filter(entry => shown != :filled(entry.value)))
   }
 
@@ -200,6 +210,7 @@ pub fn Record.clear(self, field: Str) -> Outcome fails Refusal {
 fn Record.outcome(self, changed: Size, take entries: Entries) -> Outcome {
   proved require changed < @cells.size and @cells[changed] is not :absent
   proved require differ_only_in(@schema.slots[changed].group, @entries, entries)
+  proved require is_filed_by_group(@schema, entries)
   claim @leads_to(result, @schema.slots[changed].path)
     and identical(result.record.entries, old entries)
   claim every value: Value {
@@ -245,6 +256,20 @@ internal spec fn Record.has_field(self, field: Str) -> Bool {
 
 internal spec fn Record.accepts(self, field: Str, value: Value) -> Bool {
   @has_field(field) and is_allowed(@schema.slots[@schema.positions[field]], @cells, value)
+}
+
+// The entry was made, and hasn't been replaced or cleared since.
+internal spec fn Record.remembers(self, entry: Entry) -> Bool {
+  @schema.group_of(entry.field) is some(group) and entered(@entries, group).has(entry)
+}
+
+// The value is active in this field, or in an equivalent one.
+internal spec fn Record.shows(self, field: Str, value: Value) -> Bool {
+  @schema.group_of(field) is some(group) and group_shows(@schema.slots, @cells, group, value)
+}
+
+internal spec fn Record.is_parked(self, entry: Entry) -> Bool {
+  @remembers(entry) and not @shows(entry.field, entry.value)
 }
 
 // The last value that was entered in this field or an equivalent one.

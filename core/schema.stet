@@ -156,6 +156,15 @@ fn forks_before(first: [Branch], second: [Branch]) -> Bool {
 
 // The claims above are written in terms of these definitions.
 
+internal spec fn Schema.group_of(self, path: Str) -> Size? {
+  @slots[try @positions.get(path)].group
+}
+
+// Every field is equivalent to itself.
+internal spec fn Schema.are_equivalent(self, a: Str, b: Str) -> Bool {
+  @positions.has(a) and @group_of(a) == @group_of(b)
+}
+
 internal spec fn is_index_of(positions: Map<Text, Size>, slots: [Slot]) -> Bool {
   (every path, at in positions { at < slots.size and slots[at].path == path })
     and every at, slot in slots { positions.get(slot.path) == at }
