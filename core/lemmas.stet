@@ -1,8 +1,10 @@
 // Facts that the proofs about a record share.
-import ./cells { Cell, Entries }
+import ./cells { Cell, Entries, Entry }
 import ./definitions {
-  differ_only_in, is_resolved, is_absent, is_allowed, is_in_chosen_variant, is_right, value_at,
+  differ_only_in, entered, is_resolved, is_absent, is_allowed, is_in_chosen_variant, is_right,
+  value_at,
 }
+import ./record { Record }
 import ./schema { Schema, Slot, depends_only_before }
 import ./value { Value }
 
@@ -50,4 +52,38 @@ internal proof fn cells_agree(
     cells_agree(schema, a_entries, a, b_entries, b, changed, at)
     later_cells_are_ignored(slot, a, b, at)
   }
+}
+
+// A field that's in the record is the only one of its equivalents that can show a value.
+internal proof fn parks_all_but_its_value(record: Record, field: Str) {
+  require record.has_field(field)
+  claim every value: Value {
+    record.shows(field, value) == (record.value_of(field) == value)
+  }
+
+  claim record.schema.group_of(field) is some(group)
+    and record.parked_for(field) == without(entered(record.entries, group), record.value_of(field))
+
+  prove every value: Value {
+    record.shows(field, value) == (record.value_of(field) == value)
+  }
+}
+
+internal spec fn without(list: [Entry], value: Value?) -> [Entry] {
+  list.filter(entry => entry.value != value)
+}
+
+internal proof fn replacing_keeps_the_rest(list: [Entry], cell: Cell, shown: Value?, new: Entry) {
+  require shown == value_at([cell], 0)
+  claim without(
+    list.filter(entry => entry.value != new.value and cell != :filled(entry.value)) + [new],
+    new.value,
+  ) == without(list, shown).filter(entry => entry.value != new.value)
+}
+
+internal proof fn clearing_keeps_the_rest(record: Record, field: Str, list: [Entry]) {
+  require if record.value_of(field) is some(value) { record.accepts(field, value) }
+  claim without(list, record.value_of(field))
+      .filter(entry => not record.accepts(field, entry.value))
+    == list.filter(entry => not record.accepts(field, entry.value))
 }

@@ -182,12 +182,25 @@ pub fn Record.enter(self, field: Str, value: Value) -> Outcome fails Refusal {
 
   claim if succeeds { result.record.newest_entry(field) == value }
 
+  // The field's other parked values stay, in their order, and the replaced one doesn't join them.
+  claim if succeeds {
+    result.record.parked_for(field) == @parked_for(field).filter(entry => entry.value != value)
+  }
+
   at = @position_for(field, value)
   var entries = copy @entries
   edit group = entries.get_or_insert(@schema.slots[at].group, [])
   group.retain(entry => entry.value != value and @cells[at] != :filled(entry.value))
   group.push(Entry { field, value })
-  @outcome(at, entries)
+  outcome = @outcome(at, entries)
+  spec before = entered(@entries, @schema.slots[at].group)
+  proof {
+    lemmas.parks_all_but_its_value(self, field)
+    lemmas.parks_all_but_its_value(outcome.record, field)
+    lemmas.replacing_keeps_the_rest(before, @cells[at], @value_of(field), Entry { field, value })
+  }
+
+  outcome
 }
 
 // Empties a field. The value that it had is forgotten, and not parked.
@@ -197,6 +210,12 @@ pub fn Record.clear(self, field: Str) -> Outcome fails Refusal {
     @leads_to(result, field) and result.record.value_of(field) is none
   }
 
+  // Its parked values that it couldn't hold stay, in their order, and no others do.
+  claim if succeeds {
+    result.record.parked_for(field)
+      == @parked_for(field).filter(entry => not @accepts(field, entry.value))
+  }
+
   at = @active_position(field)
   slot = @schema.slots[at]
 
@@ -204,7 +223,19 @@ pub fn Record.clear(self, field: Str) -> Outcome fails Refusal {
   var entries = copy @entries
   entries.get_or_insert(slot.group, [])
     .retain(entry => misfit(slot, @cells, entry.value) is not none)
-  @outcome(at, entries)
+  outcome = @outcome(at, entries)
+  spec before = entered(@entries, slot.group)
+  proof {
+    lemmas.parks_all_but_its_value(self, field)
+    lemmas.parks_all_but_its_value(outcome.record, field)
+  }
+
+  prove entered(outcome.record.entries, slot.group)
+    == before.filter(entry => not @accepts(field, entry.value))
+  prove outcome.record.value_of(field) is none
+  prove outcome.record.parked_for(field) == entered(outcome.record.entries, slot.group)
+  proof lemmas.clearing_keeps_the_rest(self, field, before)
+  outcome
 }
 
 fn Record.outcome(self, changed: Size, take entries: Entries) -> Outcome {
@@ -270,6 +301,12 @@ internal spec fn Record.shows(self, field: Str, value: Value) -> Bool {
 
 internal spec fn Record.is_parked(self, entry: Entry) -> Bool {
   @remembers(entry) and not @shows(entry.field, entry.value)
+}
+
+// What's parked for this field and its equivalents, oldest first.
+internal spec fn Record.parked_for(self, field: Str) -> [Entry] {
+  group = @schema.group_of(field) else return []
+  entered(@entries, group).filter(entry => not @shows(field, entry.value))
 }
 
 // The last value that was entered in this field or an equivalent one.
