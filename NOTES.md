@@ -10,6 +10,9 @@ SPEC.md is a short brief, so these were decided without the owner.
 - **May a parked value return while a later one doesn't fit?** Yes. Go from Texas to New South Wales
   and back to the US, and Texas returns. The later value isn't overwritten: it's parked, listed as a
   loss, and comes back when it fits. That's so even if it's a returning choice that rules it out.
+- **Does switching away and straight back restore the parked values too?** All but any that the
+  user took up on the way, by entering it again or by clearing a field that it fits. Neither is
+  listed as a loss. The value that's put back counts as newly entered.
 - **Is a cleared dependent choice gone for good?** No. It's parked like any other value, or else
   switching back couldn't restore it.
 - **Is a required choice needed if its table offers nothing?** Not once the choices that it depends

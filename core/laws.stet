@@ -1,5 +1,6 @@
 // Rules about several calls. Each is a function that makes those calls, and is only here to be
 // proved.
+import ./cells { Entry }
 import ./definitions { entered, group_shows, value_at }
 import ./lemmas
 import ./record { Outcome, Record }
@@ -85,6 +86,59 @@ pub fn losses_are_parked(record: Record, change: Change) -> ProofOnly<Bool> {
   )
 }
 
+// A change throws no parked value away. Each is still parked or has become active, unless the user
+// cleared a field that it would then have appeared in.
+pub fn parked_values_outlast(record: Record, change: Change) -> Record {
+  claim if succeeds {
+    every entry: Entry {
+      if record.is_parked(entry) {
+        result.is_parked(entry)
+          or result.shows(entry.field, entry.value)
+          or (change.value is none and takes_up(record, change, entry))
+      }
+    }
+  }
+
+  apply(record, change).record
+}
+
+// Putting a field straight back also leaves the same values parked, apart from any that the first
+// change took up.
+pub fn parked_away_and_back(record: Record, change: Change) -> Record {
+  claim if succeeds {
+    every entry: Entry {
+      result.is_parked(entry) == (record.is_parked(entry) and not takes_up(record, change, entry))
+    }
+  }
+
+  away = apply(record, change).record
+  back = apply(away, Change { field: change.field, value: record.get(change.field) }).record
+  proof lemmas.cells_agree(
+    record.schema,
+    record.entries,
+    record.cells,
+    back.entries,
+    back.cells,
+    record.schema.positions[change.field],
+    record.cells.size,
+  )
+  prove every entry: Entry {
+    back.shows(entry.field, entry.value) == record.shows(entry.field, entry.value)
+  }
+
+  back
+}
+
+// The change enters this parked value again, or clears a field that could hold it.
+spec fn takes_up(record: Record, change: Change, entry: Entry) -> Bool {
+  record.schema.are_equivalent(change.field, entry.field)
+    and if change.value is some(value) {
+      entry.value == value
+    } else {
+      record.accepts(change.field, entry.value)
+    }
+}
+
 fn are_equivalent(record: Record, a: Str, b: Str) -> Bool {
   schema = record.schema
   schema.positions.get(a) is some(i)
@@ -93,11 +147,36 @@ fn are_equivalent(record: Record, a: Str, b: Str) -> Bool {
 }
 
 fn apply(record: Record, change: Change) -> Outcome {
-  claim if succeeds { record.leads_to(result, change.field) }
+  claim succeeds
+    == if change.value is some(value) {
+      record.accepts(change.field, value)
+    } else {
+      record.has_field(change.field)
+    }
 
-  if change.value is some(value) {
+  claim if succeeds {
+    record.leads_to(result, change.field) and result.record.value_of(change.field) == change.value
+  }
+
+  claim if succeeds {
+    every entry: Entry {
+      if record.schema.are_equivalent(change.field, entry.field) {
+        result.record.is_parked(entry)
+          == (record.is_parked(entry) and not takes_up(record, change, entry))
+      }
+    }
+  }
+
+  outcome = if change.value is some(value) {
     record.enter(change.field, value)
   } else {
     record.clear(change.field)
   }
+
+  proof {
+    lemmas.parked_for_has(record, change.field)
+    lemmas.parked_for_has(outcome.record, change.field)
+  }
+
+  outcome
 }

@@ -87,3 +87,11 @@ internal proof fn clearing_keeps_the_rest(record: Record, field: Str, list: [Ent
       .filter(entry => not record.accepts(field, entry.value))
     == list.filter(entry => not record.accepts(field, entry.value))
 }
+
+internal proof fn parked_for_has(record: Record, field: Str) {
+  claim every entry: Entry {
+    if record.schema.are_equivalent(field, entry.field) {
+      record.is_parked(entry) == record.parked_for(field).has(entry)
+    }
+  }
+}

@@ -102,6 +102,15 @@ test "replacing or clearing one value leaves the other parked" {
   expect each(replaced, cleared).switch("kind", "shirt").record.get("kind.shirt.size") == :text("M")
 }
 
+test "a parked value that's entered again or cleared isn't parked when the field is put back" {
+  hat = shirt_then_shoe().switch("kind", "hat").record
+  expect hat.parked().map(entry => entry.value) == [:text("M")]
+  expect after(hat, [("kind.hat.size", "7"), ("kind.hat.size", "8")]).parked() == hat.parked()
+
+  away = each(hat.switch("kind.hat.size", "M"), hat.clear("kind.hat.size")).record
+  expect away.switch("kind.hat.size", "8").record.parked().is_empty()
+}
+
 test "a nested variant is carried too, and then the fields in it" {
   address = Field.one_of("address", [Variant { name: "home", fields: [Field.text("zip")] }])
   description = Description {
