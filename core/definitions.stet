@@ -58,6 +58,11 @@ internal spec fn entered(entries: Entries, group: Size) -> [Entry] {
   if entries.get(group) is some(list) { list } else { [] }
 }
 
+// The part of a draft that was entered in one group of equivalent fields.
+internal spec fn drafted(schema: Schema, draft: [Entry], group: Size) -> [Entry] {
+  draft.filter(entry => schema.group_of(entry.field) == group)
+}
+
 // Each entry is kept with the group of the field that it was entered in.
 internal spec fn is_filed_by_group(schema: Schema, entries: Entries) -> Bool {
   every group, list in entries {

@@ -129,6 +129,24 @@ pub fn parked_away_and_back(record: Record, change: Change) -> Record {
   back
 }
 
+// A record's draft can always be taken up, and gives the same values, both active and parked.
+pub fn save_and_resume(record: Record) -> Record {
+  claim succeeds and every field: Text {
+    result.value_of(field) == record.value_of(field)
+      and result.parked_for(field) == record.parked_for(field)
+  }
+
+  resumed = Record.from_draft(record.schema, record.draft())
+  prove every field: Text {
+    resumed.value_of(field) == record.value_of(field)
+      and resumed.parked_for(field) == record.parked_for(field)
+  } by {
+    lemmas.same_entries_same_values(record, resumed, field)
+  }
+
+  resumed
+}
+
 // The change enters this parked value again, or clears a field that could hold it.
 spec fn takes_up(record: Record, change: Change, entry: Entry) -> Bool {
   record.schema.are_equivalent(change.field, entry.field)

@@ -1,8 +1,8 @@
 // Facts that the proofs about a record share.
 import ./cells { Cell, Entries, Entry }
 import ./definitions {
-  differ_only_in, entered, is_resolved, is_absent, is_allowed, is_in_chosen_variant, is_right,
-  value_at,
+  differ_only_in, drafted, entered, is_filed_by_group, is_resolved, is_absent, is_allowed,
+  is_in_chosen_variant, is_right, value_at,
 }
 import ./record { Record }
 import ./schema { Schema, Slot, depends_only_before }
@@ -93,5 +93,75 @@ internal proof fn parked_for_has(record: Record, field: Str) {
     if record.schema.are_equivalent(field, entry.field) {
       record.is_parked(entry) == record.parked_for(field).has(entry)
     }
+  }
+}
+
+// The first `count` groups' entries, one group after another.
+spec fn joined(entries: Entries, count: Size) -> [Entry] {
+  require count <= entries.size
+
+  entries.entry_list().map(pair => pair.value)[..count].flat_map(list => list)
+}
+
+internal proof fn joined_groups_part_again(schema: Schema, entries: Entries, count: Size) {
+  require is_filed_by_group(schema, entries), count <= entries.size
+  claim every entry in joined(entries, count) { schema.positions.has(entry.field) }
+  claim every group: Size {
+    drafted(schema, joined(entries, count), group)
+      == if entries.position(group) is some(at) and at < count {
+        entered(entries, group)
+      } else {
+        []
+      }
+  }
+
+  decreases count
+
+  if count > 0 {
+    joined_groups_part_again(schema, entries, count - 1)
+    last = entries.entry_list()[count - 1]
+    prove joined(entries, count) == joined(entries, count - 1) + last.value
+    prove every entry in last.value { schema.group_of(entry.field) == last.key }
+    prove every group: Size {
+      drafted(schema, last.value, group) == if group == last.key { last.value } else { [] }
+    }
+  }
+}
+
+// The entries settle every cell.
+internal proof fn same_entries_same_cells(
+  schema: Schema,
+  a_entries: Entries,
+  a: [Cell],
+  b_entries: Entries,
+  b: [Cell],
+  end: Size,
+) {
+  require is_resolved(schema.slots, a_entries, a), is_resolved(schema.slots, b_entries, b)
+  require end <= a.size,
+    every group: Size { entered(a_entries, group) == entered(b_entries, group) }
+  claim agree_before(a, b, end)
+  decreases end
+
+  if end > 0 {
+    same_entries_same_cells(schema, a_entries, a, b_entries, b, end - 1)
+    later_cells_are_ignored(schema.slots[end - 1], a, b, end - 1)
+  }
+}
+
+internal proof fn same_entries_same_values(a: Record, b: Record, field: Str) {
+  require identical(a.schema, b.schema)
+  require every group: Size { entered(a.entries, group) == entered(b.entries, group) }
+  claim a.value_of(field) == b.value_of(field) and a.parked_for(field) == b.parked_for(field)
+
+  same_entries_same_cells(a.schema, a.entries, a.cells, b.entries, b.cells, a.cells.size)
+  if a.schema.group_of(field) is some(group) {
+    prove every value: Value { a.shows(field, value) == b.shows(field, value) }
+    prove identical(entered(a.entries, group), entered(b.entries, group))
+    filter_same(
+      entered(a.entries, group),
+      entry => not a.shows(field, entry.value),
+      entry => not b.shows(field, entry.value),
+    )
   }
 }

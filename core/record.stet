@@ -1,8 +1,8 @@
 // A record that's being filled in, and the changes that a user can make to it.
 import ./cells { Cell, Entries, Entry, as_stored, misfit, resolve }
 import ./definitions {
-  differ_only_in, entered, group_shows, has_one_of_each_group, is_allowed, is_filed_by_group,
-  is_in_chosen_variant, is_resolved, lists_losses, value_at,
+  differ_only_in, drafted, entered, group_shows, has_one_of_each_group, is_allowed,
+  is_filed_by_group, is_in_chosen_variant, is_resolved, lists_losses, value_at,
 }
 import ./lemmas
 import ./report { Loss }
@@ -67,8 +67,17 @@ pub fn Record.load(schema: Schema, values: Map<Text, Value>) -> Record fails Ref
 
 // Takes up a record where `draft` left it. A value that the schema doesn't allow stays parked.
 pub fn Record.from_draft(schema: Schema, draft: [Entry]) -> Record fails Refusal {
+  claim succeeds == every entry in draft { schema.positions.has(entry.field) }
+  claim if succeeds {
+    identical(result.schema, schema) and result.is_saved_as(draft)
+  }
+
   var entries: Entries = Map()
-  for entry in draft {
+  for done, entry in draft {
+    invariant every group: Size {
+      entered(entries, group) == drafted(schema, draft[..done], group)
+    }
+
     entries.get_or_insert(schema.slots[position(schema, entry.field)].group, []).push(entry)
   }
 
@@ -138,7 +147,12 @@ pub fn Record.parked(self) -> List<Entry> {
 
 // Every value, active or parked, for saving a record that isn't finished. Keep them in this order,
 // which says which of two equivalent values is newer.
-pub fn Record.draft(self) -> List<Entry> { @entries.values().flat_map(entries => entries) }
+pub fn Record.draft(self) -> List<Entry> {
+  claim @is_saved_as(result)
+
+  proof lemmas.joined_groups_part_again(@schema, @entries, @entries.size)
+  @entries.values().flat_map(entries => entries)
+}
 
 // The paths of the fields that the chosen variants have, whether or not they're filled in.
 pub fn Record.fields(self) -> List<Text> {
@@ -307,6 +321,12 @@ internal spec fn Record.is_parked(self, entry: Entry) -> Bool {
 internal spec fn Record.parked_for(self, field: Str) -> [Entry] {
   group = @schema.group_of(field) else return []
   entered(@entries, group).filter(entry => not @shows(field, entry.value))
+}
+
+// The draft has the record's entries and no others, with equivalent ones in the same order.
+internal spec fn Record.is_saved_as(self, draft: [Entry]) -> Bool {
+  (every entry in draft { @schema.positions.has(entry.field) })
+    and every group: Size { entered(@entries, group) == drafted(@schema, draft, group) }
 }
 
 // The last value that was entered in this field or an equivalent one.
