@@ -2,7 +2,8 @@
 // variant was entered, and moves no other value, which is why switching back restores them all.
 import json { Json }
 import ./definitions {
-  is_allowed, is_in_chosen_variant, is_resolved, is_right, row_matches, table_allows,
+  is_allowed, is_as_stored, is_stored_cell, is_in_chosen_variant, is_resolved, is_right,
+  row_matches, table_allows,
 }
 import ./lemmas
 import ./schema { Rule, Schema, Slot }
@@ -41,10 +42,23 @@ internal fn resolve(schema: Schema, entries: Entries) -> List<Cell> {
 
 // Returns a cell for each slot, with each stored value in its own field, whether or not it fits.
 internal fn as_stored(schema: Schema, values: Map<Text, Value>) -> List<Cell> {
+  claim is_as_stored(schema.slots, values, result)
+
   var cells = List<Cell>()
-  for slot in schema.slots {
+  for done, slot in schema.slots {
+    invariant cells.size == done
+    invariant every at in 0..done {
+      is_stored_cell(cells[at], schema.slots[at], cells[..at], values)
+    }
+
     stored: Cell = if values.get(slot.path) is some(value) { :filled(value) } else { :empty }
     cells.push(if is_present(slot, cells) { stored } else { :absent })
+  }
+
+  prove every at in 0..cells.size {
+    is_stored_cell(cells[at], schema.slots[at], cells, values)
+  } by {
+    lemmas.later_cells_are_ignored(schema.slots[at], cells[..at], cells, at)
   }
 
   cells

@@ -101,6 +101,32 @@ internal spec fn is_resolved(slots: [Slot], entries: Entries, cells: [Cell]) -> 
     and every at in 0..slots.size { is_right(cells[at], slots[at], cells, entries) }
 }
 
+// `cell` has the field's stored value, unless the field's variant isn't chosen.
+internal spec fn is_stored_cell(
+  cell: Cell,
+  slot: Slot,
+  cells: [Cell],
+  values: Map<Text, Value>,
+) -> Bool {
+  if cell is :absent { return not is_in_chosen_variant(slot, cells) }
+  shown: Value? = if cell is :filled(value) { value } else { none }
+  is_in_chosen_variant(slot, cells) and shown == values.get(slot.path)
+}
+
+internal spec fn is_as_stored(slots: [Slot], values: Map<Text, Value>, cells: [Cell]) -> Bool {
+  cells.size == slots.size
+    and every at in 0..slots.size { is_stored_cell(cells[at], slots[at], cells, values) }
+}
+
+// Every stored value is in a field that's in the record and allows it.
+internal spec fn all_fit(slots: [Slot], values: Map<Text, Value>, cells: [Cell]) -> Bool {
+  every at, slot in slots {
+    if values.get(slot.path) is some(value) {
+      not is_absent(cells, at) and is_allowed(slot, cells, value)
+    }
+  }
+}
+
 internal spec fn differ_only_in(group: Size, a: Entries, b: Entries) -> Bool {
   every other: Size { other == group or entered(a, other) == entered(b, other) }
 }

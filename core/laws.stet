@@ -147,6 +147,15 @@ pub fn save_and_resume(record: Record) -> Record {
   resumed
 }
 
+// A record's values can always be loaded again, and all come back.
+pub fn store_and_load(record: Record) -> Bool {
+  claim succeeds and result
+
+  values = record.values()
+  prove record.has_just(record.schema, values)
+  Record.load(record.schema, values).values() == values
+}
+
 // The change enters this parked value again, or clears a field that could hold it.
 spec fn takes_up(record: Record, change: Change, entry: Entry) -> Bool {
   record.schema.are_equivalent(change.field, entry.field)

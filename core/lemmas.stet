@@ -1,8 +1,8 @@
 // Facts that the proofs about a record share.
 import ./cells { Cell, Entries, Entry }
 import ./definitions {
-  differ_only_in, drafted, entered, is_filed_by_group, is_resolved, is_absent, is_allowed,
-  is_in_chosen_variant, is_right, value_at,
+  all_fit, has_one_of_each_group, is_as_stored, differ_only_in, drafted, entered, is_filed_by_group,
+  is_resolved, is_absent, is_allowed, is_in_chosen_variant, is_right, value_at,
 }
 import ./record { Record }
 import ./schema { Schema, Slot, depends_only_before }
@@ -163,5 +163,96 @@ internal proof fn same_entries_same_values(a: Record, b: Record, field: Str) {
       entry => not a.shows(field, entry.value),
       entry => not b.shows(field, entry.value),
     )
+  }
+}
+
+proof fn own_values_agree(record: Record, values: Map<Text, Value>, stored: [Cell], end: Size) {
+  require record.has_just(record.schema, values),
+    is_as_stored(record.schema.slots, values, stored),
+    end <= stored.size
+  claim agree_before(stored, record.cells, end)
+  decreases end
+
+  if end > 0 {
+    slot = record.schema.slots[end - 1]
+    own_values_agree(record, values, stored, end - 1)
+    later_cells_are_ignored(slot, stored, record.cells, end - 1)
+    prove record.value_of(slot.path) == value_at(record.cells, end - 1)
+  }
+}
+
+// A record's own values pass the checks that `load` makes.
+internal proof fn own_values_fit(record: Record, values: Map<Text, Value>, stored: [Cell]) {
+  require record.has_just(record.schema, values), is_as_stored(record.schema.slots, values, stored)
+  claim all_fit(record.schema.slots, values, stored)
+
+  own_values_agree(record, values, stored, stored.size)
+  prove every at, slot in record.schema.slots {
+    if values.get(slot.path) is some(value) {
+      not is_absent(stored, at) and is_allowed(slot, stored, value)
+    }
+  } by {
+    prove record.value_of(slot.path) == value_at(record.cells, at)
+    later_cells_are_ignored(slot, stored, record.cells, at)
+  }
+}
+
+spec fn remembers_just(record: Record, values: Map<Text, Value>) -> Bool {
+  every entry: Entry {
+    record.remembers(entry) == (values.get(entry.field) == entry.value)
+  }
+}
+
+proof fn fitting_values_agree(record: Record, values: Map<Text, Value>, stored: [Cell], end: Size) {
+  require remembers_just(record, values), is_as_stored(record.schema.slots, values, stored)
+  require all_fit(record.schema.slots, values, stored),
+    has_one_of_each_group(record.schema.slots, stored),
+    end <= stored.size
+  claim agree_before(stored, record.cells, end)
+  decreases end
+
+  if end > 0 {
+    at = end - 1
+    slot = record.schema.slots[at]
+    fitting_values_agree(record, values, stored, at)
+    later_cells_are_ignored(slot, stored, record.cells, at)
+    if not is_absent(stored, at) {
+      prove every entry in entered(record.entries, slot.group) {
+        values.get(slot.path) == entry.value
+      } by {
+        prove record.schema.group_of(entry.field) == slot.group
+        prove record.remembers(entry)
+        prove values.get(entry.field) == entry.value
+        prove record.schema.positions.get(entry.field) == at
+      }
+
+      if values.get(slot.path) is some(value) {
+        prove record.remembers(Entry { field: slot.path, value })
+        prove entered(record.entries, slot.group).has(Entry { field: slot.path, value })
+      }
+
+      prove value_at(record.cells, at) == values.get(slot.path)
+    }
+  }
+}
+
+// If stored values pass the checks that `load` makes, entering them all gives just those values.
+internal proof fn fitting_values_are_active(
+  record: Record,
+  values: Map<Text, Value>,
+  stored: [Cell],
+) {
+  require remembers_just(record, values), is_as_stored(record.schema.slots, values, stored)
+  require all_fit(record.schema.slots, values, stored)
+  claim record.has_just(record.schema, values)
+  claim every entry: Entry { not record.is_parked(entry) }
+
+  fitting_values_agree(record, values, stored, stored.size)
+  prove every field: Text { record.value_of(field) == values.get(field) } by {
+    if values.get(field) is some(value) { prove record.remembers(Entry { field, value }) }
+  }
+
+  prove every entry: Entry { not record.is_parked(entry) } by {
+    prove record.value_of(entry.field) == values.get(entry.field)
   }
 }

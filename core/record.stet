@@ -1,7 +1,7 @@
 // A record that's being filled in, and the changes that a user can make to it.
 import ./cells { Cell, Entries, Entry, as_stored, misfit, resolve }
 import ./definitions {
-  differ_only_in, drafted, entered, group_shows, has_one_of_each_group, is_allowed,
+  all_fit, differ_only_in, drafted, entered, group_shows, has_one_of_each_group, is_allowed,
   is_filed_by_group, is_in_chosen_variant, is_resolved, lists_losses, value_at,
 }
 import ./lemmas
@@ -49,19 +49,39 @@ pub fn Record.new(schema: Schema) -> Record { record_of(schema, Map()) }
 // A record that has exactly these values, such as one from a database. If the schema forbids any of
 // them, this fails, since parking it would be a loss that nobody was shown.
 pub fn Record.load(schema: Schema, values: Map<Text, Value>) -> Record fails Refusal {
-  record = Record.from_draft(schema, values.map((field, value) => Entry { field, value }))
+  claim if succeeds {
+    result.has_just(schema, values) and every entry: Entry { not result.is_parked(entry) }
+  }
+
+  // It only refuses values that no record of this schema could have.
+  claim if fails {
+    every record: Record { not record.has_just(schema, values) }
+  }
+
+  draft = values.map((field, value) => Entry { field, value })
+  prove every entry: Entry { draft.has(entry) == (values.get(entry.field) == entry.value) }
+  prove every entry in draft { values.get(entry.field) == entry.value }
+  record = Record.from_draft(schema, draft)
 
   // In the record's own cells, a stray value may have been carried into an equivalent field, and
   // then a sound field that depends on that one would be blamed.
   cells = as_stored(schema, values)
+  prove every other: Record {
+    if other.has_just(schema, values) { all_fit(schema.slots, values, cells) }
+  } by {
+    lemmas.own_values_fit(other, values, cells)
+  }
 
   // In this order, a bad variant is blamed, and not the fields in it.
   for at, slot in schema.slots {
+    invariant all_fit(schema.slots[..at], values, cells)
+
     value = values.get(slot.path) else continue
     if cells[at] is :absent { fail :inactive_field(slot.path) }
     if misfit(slot, cells, value) is some(why) { fail :misfit(slot.path, why) }
   }
 
+  proof lemmas.fitting_values_are_active(record, values, cells)
   record
 }
 
@@ -321,6 +341,11 @@ internal spec fn Record.is_parked(self, entry: Entry) -> Bool {
 internal spec fn Record.parked_for(self, field: Str) -> [Entry] {
   group = @schema.group_of(field) else return []
   entered(@entries, group).filter(entry => not @shows(field, entry.value))
+}
+
+// It's a record of this schema, whose active values are these and no others.
+internal spec fn Record.has_just(self, schema: Schema, values: Map<Text, Value>) -> Bool {
+  identical(@schema, schema) and every field: Text { @value_of(field) == values.get(field) }
 }
 
 // The draft has the record's entries and no others, with equivalent ones in the same order.
