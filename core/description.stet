@@ -1,5 +1,6 @@
 // How a caller describes a kind of record. A field is named by its path, which is its own name at
 // the top of the record, and "method.card.holder" in the variant "card" of the field "method".
+import ./meaning { Described, all_fields, described }
 import ./value { Domain }
 
 pub data Description {
@@ -14,10 +15,10 @@ pub data Description {
 
 // A field is required, unless it's marked `optional()`.
 pub type Field {
-  name: Text,
-  domain: Domain,
-  is_required: Bool = true,
-  variants: List<Variant> = [],
+  internal readonly name: Text,
+  internal readonly domain: Domain,
+  internal readonly is_required: Bool = true,
+  internal readonly variants: List<Variant> = [],
 }
 
 pub data Variant { name: Text, fields: List<Field> = [] }
@@ -62,6 +63,8 @@ Flaw is Shown {
 }
 
 pub fn Field.text(take name: Text, max_chars: Size? = none) -> Field {
+  claim result.is_plain(old name) and result.domain == :text(max_chars)
+
   Field { name, domain: :text(max_chars) }
 }
 
@@ -71,21 +74,37 @@ pub fn Field.number(
   min: Int = Int.min_value(),
   max: Int = Int.max_value(),
 ) -> Field {
+  claim result.is_plain(old name) and result.domain == :number(min, max)
+
   Field { name, domain: :number(min, max) }
 }
 
-pub fn Field.flag(take name: Text) -> Field { Field { name, domain: :flag } }
+pub fn Field.flag(take name: Text) -> Field {
+  claim result.is_plain(old name) and result.domain is :flag
+
+  Field { name, domain: :flag }
+}
 
 pub fn Field.choice(take name: Text, take options: List<Text>) -> Field {
+  claim result.is_plain(old name) and result.offers_just(old options)
+
   Field { name, domain: :choice(Set.of(options)) }
 }
 
 // A choice whose options each bring fields of their own into the record.
 pub fn Field.one_of(take name: Text, take variants: List<Variant>) -> Field {
+  claim result.name == old name and result.is_required and identical(result.variants, old variants)
+  claim result.offers_just((old variants).map(variant => variant.name))
+
   Field { name, domain: :choice(Set.of(variants.map(variant => variant.name))), variants }
 }
 
-pub fn Field.optional(take self) -> Field { Field { ..self, is_required: false } }
+pub fn Field.optional(take self) -> Field {
+  claim not result.is_required
+    and identical(Field { ..result, is_required: (old self).is_required }, old self)
+
+  Field { ..self, is_required: false }
+}
 
 // `within` has the path and the variant of each `one_of` around the field, outermost first.
 internal data FlatField {
@@ -98,9 +117,15 @@ internal data FlatField {
 
 // Returns the fields of every variant by their paths, in the order that they were described.
 internal fn Description.flatten(self) -> Map<Text, FlatField> fails Flaw {
+  claim if succeeds {
+    identical(outline(result), all_fields(self)) and is_by_path(result)
+  }
+
   var flat = Map<Text, FlatField>()
   add_fields(edit flat, @fields, "", [])
   for table in @tables {
+    invariant identical(outline(flat), all_fields(self)) and is_by_path(flat)
+
     check_table(flat, table)
     flat[table.field].tables.push(table)
   }
@@ -114,7 +139,18 @@ fn add_fields(
   prefix: Str,
   within: List<(Text, Text)>,
 ) fails Flaw {
-  for field in fields {
+  claim if succeeds {
+    identical(outline(flat), outline(old flat) + described(fields, prefix, within))
+  }
+
+  claim if succeeds and is_by_path(old flat) { is_by_path(flat) }
+
+  for done, field in fields {
+    invariant identical(
+      outline(flat),
+      outline(old flat) + described(fields[..done], prefix, within),
+    )
+
     path = "{prefix}{field.name}"
     if flat.has(path) { fail :duplicate_path(path) }
     if field.domain.is_empty() { fail :nothing_fits(path) }
@@ -159,4 +195,26 @@ fn check_table(fields: Map<Text, FlatField>, table: Table) fails Flaw {
 
 fn check_option(field: FlatField, option: Str) fails Flaw {
   if field.domain.misfit(:text(option)) is not none { fail :unknown_option(field.path, option) }
+}
+
+// The claims above are written in terms of these definitions.
+
+spec fn Field.is_plain(self, name: Str) -> Bool {
+  @name == name and @is_required and @variants.is_empty()
+}
+
+spec fn Field.offers_just(self, options: [Text]) -> Bool {
+  @domain is :choice(offered) and every option: Text { offered.has(option) == options.has(option) }
+}
+
+internal spec fn FlatField.outline(self) -> Described {
+  Described { path: @path, domain: @domain, is_required: @is_required, within: @within }
+}
+
+internal spec fn outline(flat: Map<Text, FlatField>) -> [Described] {
+  flat.entry_list().map(entry => entry.value.outline())
+}
+
+internal spec fn is_by_path(flat: Map<Text, FlatField>) -> Bool {
+  every path, field in flat { field.path == path }
 }

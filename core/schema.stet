@@ -1,6 +1,7 @@
 // A description that has been checked, with its fields laid out in one numbered list.
 import graph
-import ./description { Description, FlatField, Flaw, Table }
+import ./description { Description, FlatField, Flaw, Table, is_by_path, outline }
+import ./layout { has_fields_of, is_slot_for }
 import ./value { Domain }
 
 // One variant of the `one_of` field at the position `selector`.
@@ -32,10 +33,18 @@ pub type Schema {
   claim keeps_equivalents_apart(@slots)
 
 pub fn Schema.new(description: Description) -> Schema fails Flaw {
+  claim if succeeds { has_fields_of(description, result.slots, result.positions) }
+
   fields = description.flatten()
   groups = number_groups(fields, description.equivalences)
   var slots = List<Slot>(), positions = Map<Text, Size>()
-  for index in dependency_order(fields) {
+  order = dependency_order(fields)
+  for done, index in order {
+    invariant slots.size == done
+    invariant every at, slot in slots {
+      is_slot_for(slot, fields.value_at(order[at]).outline(), positions)
+    }
+
     field = fields.value_at(index)
     if positions.has(field.path) { panic("a topological order has each field once") }
     prove every _, at in positions { at < slots.size }
@@ -43,12 +52,27 @@ pub fn Schema.new(description: Description) -> Schema fails Flaw {
     positions[field.path] = slots.size - 1
   }
 
+  prove every index, field in outline(fields) {
+    any slot in slots { is_slot_for(slot, field, positions) }
+  } by {
+    prove order.has(u32(index))
+  }
+
+  prove every at, slot in slots { is_slot_for(slot, outline(fields)[order[at]], positions) }
   check_equivalents(slots)
   Schema { slots: Frozen.of(slots), positions: Frozen.of(positions) }
 }
 
 // Returns the fields' indexes, with each after the variants and choices that it depends on.
 fn dependency_order(fields: Map<Text, FlatField>) -> List<u32> fails Flaw {
+  claim if succeeds {
+    every index in result { index < fields.size }
+  }
+
+  claim if succeeds {
+    every index in 0..fields.size { result.has(u32(index)) }
+  }
+
   dependencies = graph.Graph.filled_by(fields.size, (edges, index) => {
     field = fields.value_at(index)
     for path in field.within.map(((selector, _)) => selector)
@@ -64,7 +88,7 @@ fn dependency_order(fields: Map<Text, FlatField>) -> List<u32> fails Flaw {
 
 // `positions` has the fields that have been laid out so far.
 fn slot_for(field: FlatField, group: Size, positions: Map<Text, Size>) -> Slot {
-  claim result.path == field.path
+  claim is_slot_for(result, field.outline(), positions)
   claim every end: Int {
     if every _, at in positions { at < end } { depends_only_before(result, end) }
   }

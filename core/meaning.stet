@@ -1,0 +1,31 @@
+// What a description says, in terms of its own paths. These are never compiled, and call none of
+// the code that builds a schema.
+import ./description { Description, Field }
+import ./value { Domain }
+
+// `within` has the path and the variant of each `one_of` around the field, outermost first.
+internal spec data Described {
+  path: Text,
+  domain: Domain,
+  is_required: Bool,
+  within: List<(Text, Text)>,
+}
+
+// Every field of every variant, however deep.
+internal spec fn all_fields(description: Description) -> [Described] {
+  described(description.fields, "", [])
+}
+
+internal spec fn described(fields: [Field], prefix: Str, within: [(Text, Text)]) -> [Described] {
+  fields.flat_map(field => {
+    path = prefix + field.name
+    [Described { path, domain: field.domain, is_required: field.is_required, within }]
+      + field.variants.flat_map(
+        variant => described(
+          variant.fields,
+          path + "." + variant.name + ".",
+          within + [(path, variant.name)],
+        )
+      )
+  })
+}
