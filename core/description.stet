@@ -1,6 +1,6 @@
 // How a caller describes a kind of record. A field is named by its path, which is its own name at
 // the top of the record, and "method.card.holder" in the variant "card" of the field "method".
-import ./meaning { Described, all_fields, described }
+import ./meaning { Described, all_fields, described, tables_on }
 import ./value { Domain }
 
 pub data Description {
@@ -121,10 +121,13 @@ internal fn Description.flatten(self) -> Map<Text, FlatField> fails Flaw {
     identical(outline(result), all_fields(self)) and is_by_path(result)
   }
 
+  claim if succeeds { has_tables(result, @tables) }
+
   var flat = Map<Text, FlatField>()
   add_fields(edit flat, @fields, "", [])
-  for table in @tables {
+  for done, table in @tables {
     invariant identical(outline(flat), all_fields(self)) and is_by_path(flat)
+    invariant has_tables(flat, @tables[..done])
 
     check_table(flat, table)
     flat[table.field].tables.push(table)
@@ -144,6 +147,7 @@ fn add_fields(
   }
 
   claim if succeeds and is_by_path(old flat) { is_by_path(flat) }
+  claim if succeeds and has_tables(old flat, []) { has_tables(flat, []) }
 
   for done, field in fields {
     invariant identical(
@@ -177,6 +181,10 @@ fn add_fields(
 // A misspelled row would silently forbid a choice, and a table that never applies would allow them
 // all.
 fn check_table(fields: Map<Text, FlatField>, table: Table) fails Flaw {
+  claim if succeeds {
+    fields.get(table.field) is some(field) and field.domain is :choice(_)
+  }
+
   var chosen = Map<Text, Text>()
   for path in [table.field] + table.depends_on {
     field = fields.get(path) else fail :unknown_path(path)
@@ -217,4 +225,10 @@ internal spec fn outline(flat: Map<Text, FlatField>) -> [Described] {
 
 internal spec fn is_by_path(flat: Map<Text, FlatField>) -> Bool {
   every path, field in flat { field.path == path }
+}
+
+internal spec fn has_tables(flat: Map<Text, FlatField>, tables: [Table]) -> Bool {
+  (every table in tables {
+    flat.get(table.field) is some(field) and field.domain is :choice(_)
+  }) and every path, field in flat { field.tables == tables_on(tables, path) }
 }

@@ -1,7 +1,7 @@
 // What it means for a schema to have all that a description says, and nothing more.
-import ./description { Description }
-import ./meaning { Described, all_fields }
-import ./schema { Slot }
+import ./description { Description, Row, Table }
+import ./meaning { Described, all_fields, rows_list, tables_on }
+import ./schema { Rule, Slot }
 
 // The slot has the field's path and limits, and is in the same variants.
 internal spec fn is_slot_for(slot: Slot, field: Described, positions: Map<Text, Size>) -> Bool {
@@ -25,5 +25,41 @@ internal spec fn has_fields_of(
   })
     and every slot in slots {
       any field in all_fields(description) { is_slot_for(slot, field, positions) }
+    }
+}
+
+// The rule looks at the table's choices, and allows just what its rows list.
+internal spec fn is_rule_for(rule: Rule, table: Table, positions: Map<Text, Size>) -> Bool {
+  rule.depends_on == table.depends_on
+    and rule.parents.size == table.depends_on.size
+    and (every column, parent in rule.parents { positions.get(table.depends_on[column]) == parent })
+    and has_rows(rule.allowed, table.rows)
+}
+
+internal spec fn has_rows(allowed: Map<List<Text>, Set<Text>>, rows: [Row]) -> Bool {
+  opaque
+
+  every when: List<Text> {
+    every option: Text {
+      (allowed.get(when) is some(options) and options.has(option)) == rows_list(rows, when, option)
+    }
+  }
+}
+
+internal spec fn are_rules_for(rules: [Rule], tables: [Table], positions: Map<Text, Size>) -> Bool {
+  rules.size == tables.size and every at, rule in rules { is_rule_for(rule, tables[at], positions) }
+}
+
+// Every table is on a choice, and a slot has a rule for each of its tables.
+internal spec fn has_tables_of(
+  description: Description,
+  slots: [Slot],
+  positions: Map<Text, Size>,
+) -> Bool {
+  (every table in description.tables {
+    any slot in slots { slot.path == table.field and slot.domain is :choice(_) }
+  })
+    and every slot in slots {
+      are_rules_for(slot.rules, tables_on(description.tables, slot.path), positions)
     }
 }

@@ -1,6 +1,6 @@
 // What a description says, in terms of its own paths. These are never compiled, and call none of
 // the code that builds a schema.
-import ./description { Description, Field }
+import ./description { Description, Field, Row, Table }
 import ./value { Domain }
 
 // `within` has the path and the variant of each `one_of` around the field, outermost first.
@@ -28,4 +28,13 @@ internal spec fn described(fields: [Field], prefix: Str, within: [(Text, Text)])
         )
       )
   })
+}
+
+internal spec fn tables_on(tables: [Table], path: Str) -> [Table] {
+  tables.filter(table => table.field == path)
+}
+
+// Some row lists the option for these choices.
+internal spec fn rows_list(rows: [Row], when: [Text], option: Text) -> Bool {
+  any row in rows { row.when == when and row.allow.has(option) }
 }

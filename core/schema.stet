@@ -1,7 +1,7 @@
 // A description that has been checked, with its fields laid out in one numbered list.
 import graph
 import ./description { Description, FlatField, Flaw, Table, is_by_path, outline }
-import ./layout { has_fields_of, is_slot_for }
+import ./layout { are_rules_for, has_fields_of, has_rows, has_tables_of, is_rule_for, is_slot_for }
 import ./value { Domain }
 
 // One variant of the `one_of` field at the position `selector`.
@@ -34,6 +34,7 @@ pub type Schema {
 
 pub fn Schema.new(description: Description) -> Schema fails Flaw {
   claim if succeeds { has_fields_of(description, result.slots, result.positions) }
+  claim if succeeds { has_tables_of(description, result.slots, result.positions) }
 
   fields = description.flatten()
   groups = number_groups(fields, description.equivalences)
@@ -43,6 +44,10 @@ pub fn Schema.new(description: Description) -> Schema fails Flaw {
     invariant slots.size == done
     invariant every at, slot in slots {
       is_slot_for(slot, fields.value_at(order[at]).outline(), positions)
+    }
+
+    invariant every at, slot in slots {
+      are_rules_for(slot.rules, fields.value_at(order[at]).tables, positions)
     }
 
     field = fields.value_at(index)
@@ -89,6 +94,7 @@ fn dependency_order(fields: Map<Text, FlatField>) -> List<u32> fails Flaw {
 // `positions` has the fields that have been laid out so far.
 fn slot_for(field: FlatField, group: Size, positions: Map<Text, Size>) -> Slot {
   claim is_slot_for(result, field.outline(), positions)
+  claim are_rules_for(result.rules, field.tables, positions)
   claim every end: Int {
     if every _, at in positions { at < end } { depends_only_before(result, end) }
   }
@@ -106,8 +112,15 @@ fn slot_for(field: FlatField, group: Size, positions: Map<Text, Size>) -> Slot {
 }
 
 fn rule_for(table: Table, positions: Map<Text, Size>) -> Rule {
+  claim is_rule_for(result, table, positions)
+
   var allowed = Map<List<Text>, Set<Text>>()
-  for row in table.rows { allowed.get_or_insert(row.when, Set()).extend(row.allow) }
+  for done, row in table.rows {
+    invariant has_rows(allowed, table.rows[..done])
+
+    allowed.get_or_insert(row.when, Set()).extend(row.allow)
+  }
+
   Rule {
     depends_on: table.depends_on,
     parents: table.depends_on.map(path => positions[path]),
