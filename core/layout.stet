@@ -1,7 +1,7 @@
 // What it means for a schema to have all that a description says, and nothing more.
 import ./description { Description, Row, Table }
-import ./meaning { Described, all_fields, rows_list, tables_on }
-import ./schema { Rule, Slot }
+import ./meaning { Described, all_fields, is_closed, rows_list, tables_on }
+import ./schema { Rule, Schema, Slot }
 
 // The slot has the field's path and limits, and is in the same variants.
 internal spec fn is_slot_for(slot: Slot, field: Described, positions: Map<Text, Size>) -> Bool {
@@ -61,5 +61,21 @@ internal spec fn has_tables_of(
   })
     and every slot in slots {
       are_rules_for(slot.rules, tables_on(description.tables, slot.path), positions)
+    }
+}
+
+// Fields that are listed together are equivalent, and only a chain of lists makes any two so.
+internal spec fn has_equivalences_of(description: Description, schema: Schema) -> Bool {
+  (every list in description.equivalences {
+    every a in list {
+      every b in list { schema.are_equivalent(a, b) }
+    }
+  })
+    and every paths: Set<Text> {
+      if is_closed(paths, description.equivalences) {
+        every a in schema.slots {
+          every b in schema.slots { a.group != b.group or paths.has(a.path) == paths.has(b.path) }
+        }
+      }
     }
 }

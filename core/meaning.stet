@@ -38,3 +38,13 @@ internal spec fn tables_on(tables: [Table], path: Str) -> [Table] {
 internal spec fn rows_list(rows: [Row], when: [Text], option: Text) -> Bool {
   any row in rows { row.when == when and row.allow.has(option) }
 }
+
+// No list of equivalent fields has one path in this set and another outside it. So no chain of
+// lists leads out of the set.
+internal spec fn is_closed(paths: Set<Text>, equivalences: [List<Text>]) -> Bool {
+  every list in equivalences {
+    every a in list {
+      every b in list { paths.has(a) == paths.has(b) }
+    }
+  }
+}

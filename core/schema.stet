@@ -1,7 +1,11 @@
 // A description that has been checked, with its fields laid out in one numbered list.
 import graph
 import ./description { Description, FlatField, Flaw, Table, is_by_path, outline }
-import ./layout { are_rules_for, has_fields_of, has_rows, has_tables_of, is_rule_for, is_slot_for }
+import ./layout {
+  are_rules_for, has_equivalences_of, has_fields_of, has_rows, has_tables_of, is_rule_for,
+  is_slot_for,
+}
+import ./meaning { is_closed }
 import ./value { Domain }
 
 // One variant of the `one_of` field at the position `selector`.
@@ -35,6 +39,7 @@ pub type Schema {
 pub fn Schema.new(description: Description) -> Schema fails Flaw {
   claim if succeeds { has_fields_of(description, result.slots, result.positions) }
   claim if succeeds { has_tables_of(description, result.slots, result.positions) }
+  claim if succeeds { has_equivalences_of(description, result) }
 
   fields = description.flatten()
   groups = number_groups(fields, description.equivalences)
@@ -42,6 +47,7 @@ pub fn Schema.new(description: Description) -> Schema fails Flaw {
   order = dependency_order(fields)
   for done, index in order {
     invariant slots.size == done
+    invariant every at, slot in slots { slot.group == groups[order[at]] }
     invariant every at, slot in slots {
       is_slot_for(slot, fields.value_at(order[at]).outline(), positions)
     }
@@ -64,6 +70,13 @@ pub fn Schema.new(description: Description) -> Schema fails Flaw {
   }
 
   prove every at, slot in slots { is_slot_for(slot, outline(fields)[order[at]], positions) }
+  prove every at, slot in slots { slot.path == fields.key_at(order[at]) }
+  prove every index in 0..fields.size {
+    positions.get(fields.key_at(index)) is some(at) and slots[at].group == groups[index]
+  } by {
+    prove order.has(u32(index))
+  }
+
   check_equivalents(slots)
   Schema { slots: Frozen.of(slots), positions: Frozen.of(positions) }
 }
@@ -93,7 +106,7 @@ fn dependency_order(fields: Map<Text, FlatField>) -> List<u32> fails Flaw {
 
 // `positions` has the fields that have been laid out so far.
 fn slot_for(field: FlatField, group: Size, positions: Map<Text, Size>) -> Slot {
-  claim is_slot_for(result, field.outline(), positions)
+  claim is_slot_for(result, field.outline(), positions) and result.group == group
   claim are_rules_for(result.rules, field.tables, positions)
   claim every end: Int {
     if every _, at in positions { at < end } { depends_only_before(result, end) }
@@ -131,10 +144,34 @@ fn rule_for(table: Table, positions: Map<Text, Size>) -> Rule {
 // Returns a number for each field, which it shares with its equivalents.
 fn number_groups(fields: Map<Text, FlatField>, equivalences: [List<Text>]) -> List<Size>
     fails Flaw {
+  claim if succeeds { result.size == fields.size }
+  claim if succeeds {
+    every paths in equivalences { are_joined(paths, fields, result) }
+  }
+
+  claim if succeeds { joins_only_chains(equivalences, fields, result) }
+
   var groups = graph.UnionFind()
-  for paths in equivalences {
+  for done, paths in equivalences {
+    invariant every list in equivalences[..done] {
+      are_joined(list, fields, roots(groups, fields.size))
+    }
+
+    invariant joins_only_chains(equivalences, fields, roots(groups, fields.size))
+
     members = paths.map(path => fields.position(path) else fail Flaw.unknown_path(path))
-    for member in members { _ = groups.union(members[0], member) }
+    for count, member in members {
+      invariant every list in equivalences[..done] {
+        are_joined(list, fields, roots(groups, fields.size))
+      }
+
+      invariant joins_only_chains(equivalences, fields, roots(groups, fields.size))
+      invariant every joined in members[..count] {
+        roots(groups, fields.size)[joined] == roots(groups, fields.size)[members[0]]
+      }
+
+      _ = groups.union(members[0], member)
+    }
   }
 
   groups.labels(fields.size)
@@ -220,6 +257,39 @@ internal spec fn keeps_equivalents_apart(slots: [Slot]) -> Bool {
       if i != j and a.group == b.group {
         any x in a.within {
           any y in b.within { x.selector == y.selector and x.variant != y.variant }
+        }
+      }
+    }
+  }
+}
+
+spec fn root(groups: graph.UnionFind, member: Size) -> Size {
+  var searched = groups
+  searched.find(member)
+}
+
+spec fn roots(groups: graph.UnionFind, count: Size) -> [Size] {
+  range_list(0, count).map(member => root(groups, member))
+}
+
+spec fn are_joined(paths: [Text], fields: Map<Text, FlatField>, groups: [Size]) -> Bool {
+  groups.size == fields.size and every a in paths {
+    every b in paths {
+      fields.position(a) is some(i) and fields.position(b) is some(j) and groups[i] == groups[j]
+    }
+  }
+}
+
+spec fn joins_only_chains(
+  equivalences: [List<Text>],
+  fields: Map<Text, FlatField>,
+  groups: [Size],
+) -> Bool {
+  groups.size == fields.size and every paths: Set<Text> {
+    if is_closed(paths, equivalences) {
+      every i in 0..groups.size {
+        every j in 0..groups.size {
+          groups[i] != groups[j] or paths.has(fields.key_at(i)) == paths.has(fields.key_at(j))
         }
       }
     }
