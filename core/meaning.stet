@@ -1,7 +1,8 @@
 // What a description says, in terms of its own paths. These are never compiled, and call none of
 // the code that builds a schema.
+import ./definitions { is_in_domain }
 import ./description { Description, Field, Row, Table }
-import ./value { Domain }
+import ./value { Domain, Value }
 
 // `within` has the path and the variant of each `one_of` around the field, outermost first.
 internal spec data Described {
@@ -47,4 +48,54 @@ internal spec fn is_closed(paths: Set<Text>, equivalences: [List<Text>]) -> Bool
       every b in list { paths.has(a) == paths.has(b) }
     }
   }
+}
+
+// In the rest of these, `values` has a record's active values.
+
+spec fn is_chosen(path: Text, option: Text, values: Map<Text, Value>) -> Bool {
+  values.get(path) is some(:text(chosen)) and chosen == option
+}
+
+internal spec fn are_chosen(paths: [Text], options: [Text], values: Map<Text, Value>) -> Bool {
+  paths.size == options.size
+    and every at in 0..paths.size { is_chosen(paths[at], options[at], values) }
+}
+
+// Every variant around the field is chosen.
+internal spec fn is_selected(field: Described, values: Map<Text, Value>) -> Bool {
+  every home in field.within { is_chosen(home.0, home.1, values) }
+}
+
+// A field with this path is described, and is part of the record.
+internal spec fn includes(description: Description, values: Map<Text, Value>, path: Str) -> Bool {
+  any field in all_fields(description) { field.path == path and is_selected(field, values) }
+}
+
+// The table doesn't apply, or a row for what's chosen lists the option.
+internal spec fn table_permits(
+  description: Description,
+  values: Map<Text, Value>,
+  table: Table,
+  option: Text,
+) -> Bool {
+  (any path in table.depends_on { not includes(description, values, path) })
+    or any row in table.rows {
+      are_chosen(table.depends_on, row.when, values) and row.allow.has(option)
+    }
+}
+
+// The field is part of the record, and its limits and all of its tables allow the value.
+internal spec fn permits(
+  description: Description,
+  values: Map<Text, Value>,
+  path: Str,
+  value: Value,
+) -> Bool {
+  includes(description, values, path)
+    and (every field in all_fields(description) {
+      field.path != path or is_in_domain(field.domain, value)
+    })
+    and every table in tables_on(description.tables, path) {
+      value is :text(option) and table_permits(description, values, table, option)
+    }
 }

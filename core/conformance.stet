@@ -1,0 +1,168 @@
+// The rule that a record holds nothing forbidden, in terms of the description that a user wrote and
+// the values that they get back. It's only here to be proved.
+import ./definitions {
+  is_absent, is_allowed, is_in_chosen_variant, is_in_domain, row_matches, table_allows,
+}
+import ./description { Description, Table }
+import ./layout { are_rules_for, has_fields_of, has_rows, has_tables_of, is_rule_for, is_slot_for }
+import ./meaning {
+  Described, all_fields, are_chosen, includes, is_selected, permits, rows_list, table_permits,
+  tables_on,
+}
+import ./record { Record }
+import ./schema { Rule, Schema, Slot }
+import ./value { Value }
+
+// Any record of a description's schema has just the fields that the description includes, accepts
+// just the values that it permits, and holds no others.
+pub fn records_obey(description: Description, record: Record) -> ProofOnly<Bool> {
+  claim if succeeds { result }
+
+  schema = Schema(description)
+  values = record.values()
+  prove if identical(record.schema, schema) { is_of(record, description, values) }
+  prove every field: Text {
+    if identical(record.schema, schema) {
+      record.has_field(field) == includes(description, values, field)
+    }
+  } by {
+    same_fields(record, description, values, field)
+  }
+
+  prove every field: Text {
+    every value: Value {
+      if identical(record.schema, schema) {
+        record.accepts(field, value) == permits(description, values, field, value)
+      }
+    }
+  } by {
+    same_values(record, description, values, field, value)
+  }
+
+  proof_only(
+    not identical(record.schema, schema) or every field: Text {
+      record.has_field(field) == includes(description, values, field)
+        and (every value: Value {
+          record.accepts(field, value) == permits(description, values, field, value)
+        })
+        and if values.get(field) is some(value) {
+          permits(description, values, field, value)
+        } else {
+          true
+        }
+    }
+  )
+}
+
+spec fn is_of(record: Record, description: Description, values: Map<Text, Value>) -> Bool {
+  has_fields_of(description, record.schema.slots, record.schema.positions)
+    and has_tables_of(description, record.schema.slots, record.schema.positions)
+    and record.has_just(record.schema, values)
+}
+
+proof fn same_variants(record: Record, values: Map<Text, Value>, slot: Slot, field: Described) {
+  require record.has_just(record.schema, values), is_slot_for(slot, field, record.schema.positions)
+  claim is_in_chosen_variant(slot, record.cells) == is_selected(field, values)
+}
+
+proof fn same_fields(
+  record: Record,
+  description: Description,
+  values: Map<Text, Value>,
+  path: Str,
+) {
+  require is_of(record, description, values)
+  claim record.has_field(path) == includes(description, values, path)
+
+  prove every field in all_fields(description) {
+    if field.path == path { is_selected(field, values) == record.has_field(path) }
+  } by {
+    prove record.schema.positions.has(path)
+    same_variants(record, values, record.schema.slots[record.schema.positions[path]], field)
+  }
+}
+
+proof fn same_rows(
+  record: Record,
+  values: Map<Text, Value>,
+  rule: Rule,
+  table: Table,
+  option: Text,
+) {
+  require record.has_just(record.schema, values), is_rule_for(rule, table, record.schema.positions)
+  claim (any when, options in rule.allowed {
+    row_matches(when, rule.parents, record.cells) and options.has(option)
+  })
+    == any row in table.rows {
+      are_chosen(table.depends_on, row.when, values) and row.allow.has(option)
+    }
+
+  unfold has_rows(rule.allowed, table.rows)
+  prove every when: List<Text> {
+    row_matches(when, rule.parents, record.cells) == are_chosen(table.depends_on, when, values)
+  }
+
+  prove every when, options in rule.allowed {
+    options.has(option) == rows_list(table.rows, when, option)
+  }
+
+  prove every row in table.rows {
+    if row.allow.has(option) {
+      rule.allowed.get(row.when) is some(options) and options.has(option)
+    }
+  } by {
+    prove rows_list(table.rows, row.when, option)
+  }
+}
+
+proof fn same_table(
+  record: Record,
+  description: Description,
+  values: Map<Text, Value>,
+  rule: Rule,
+  table: Table,
+  option: Text,
+) {
+  require is_of(record, description, values), is_rule_for(rule, table, record.schema.positions)
+  claim table_allows(rule, record.cells, option)
+    == table_permits(description, values, table, option)
+
+  prove every column, parent in rule.parents {
+    is_absent(record.cells, parent) == not includes(description, values, table.depends_on[column])
+  } by {
+    same_fields(record, description, values, table.depends_on[column])
+  }
+
+  same_rows(record, values, rule, table, option)
+}
+
+proof fn same_values(
+  record: Record,
+  description: Description,
+  values: Map<Text, Value>,
+  path: Str,
+  value: Value,
+) {
+  require is_of(record, description, values)
+  claim record.accepts(path, value) == permits(description, values, path, value)
+
+  same_fields(record, description, values, path)
+  if record.schema.positions.get(path) is some(at) {
+    slot = record.schema.slots[at]
+    tables = tables_on(description.tables, path)
+    prove every field in all_fields(description) {
+      field.path != path or identical(field.domain, slot.domain)
+    }
+
+    prove are_rules_for(slot.rules, tables, record.schema.positions)
+    prove every table in tables { slot.domain is :choice(_) }
+    if value is :text(option) {
+      prove every index, rule in slot.rules {
+        table_allows(rule, record.cells, option)
+          == table_permits(description, values, tables[index], option)
+      } by {
+        same_table(record, description, values, rule, tables[index], option)
+      }
+    }
+  }
+}
