@@ -2,8 +2,8 @@
 // variant was entered, and moves no other value, which is why switching back restores them all.
 import json { Json }
 import ./definitions {
-  is_allowed, is_as_stored, is_stored_cell, is_in_chosen_variant, is_resolved, is_right,
-  row_matches, table_allows,
+  has_no_options_left, is_allowed, is_as_stored, is_stored_cell, is_in_chosen_variant, is_resolved,
+  is_right, row_matches, table_allows,
 }
 import ./lemmas
 import ./schema { Rule, Schema, Slot }
@@ -107,7 +107,18 @@ fn allows(rule: Rule, cells: [Cell], option: Str) -> Bool {
 
 // A table that's waiting for a choice may yet allow any option, so it doesn't count against one.
 fn is_unavailable(slot: Slot, cells: [Cell]) -> Bool {
+  claim if result {
+    every value: Value { not is_allowed(slot, cells, value) }
+  }
+
+  claim if has_no_options_left(slot, cells) { result }
+
   :choice(options) = slot.domain else return false
+  prove every option in options {
+    is_allowed(slot, cells, :text(option))
+      == every rule in slot.rules { table_allows(rule, cells, option) }
+  }
+
   not options.any(
     option => slot.rules.all(rule => is_waiting(rule, cells) or allows(rule, cells, option))
   )

@@ -53,6 +53,17 @@ internal spec fn is_allowed(slot: Slot, cells: [Cell], value: Value) -> Bool {
     }
 }
 
+// A choice that allows nothing, though none of the choices that it depends on is still to be made.
+internal spec fn has_no_options_left(slot: Slot, cells: [Cell]) -> Bool {
+  slot.domain is :choice(_)
+    and (every value: Value { not is_allowed(slot, cells, value) })
+    and every rule in slot.rules {
+      every parent in rule.parents {
+        is_absent(cells, parent) or value_at(cells, parent) is not none
+      }
+    }
+}
+
 // What has been entered in a group of equivalent fields, oldest first.
 internal spec fn entered(entries: Entries, group: Size) -> [Entry] {
   if entries.get(group) is some(list) { list } else { [] }
@@ -91,6 +102,7 @@ internal spec fn is_newest_allowed(
 internal spec fn is_right(cell: Cell, slot: Slot, cells: [Cell], entries: Entries) -> Bool {
   if cell is :absent { return not is_in_chosen_variant(slot, cells) }
   if cell is :unavailable and any value: Value { is_allowed(slot, cells, value) } { return false }
+  if cell is :empty and has_no_options_left(slot, cells) { return false }
   shown: Value? = if cell is :filled(value) { value } else { none }
   is_in_chosen_variant(slot, cells)
     and is_newest_allowed(slot, cells, entered(entries, slot.group), shown)

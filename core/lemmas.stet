@@ -1,8 +1,9 @@
 // Facts that the proofs about a record share.
 import ./cells { Cell, Entries, Entry }
 import ./definitions {
-  all_fit, has_one_of_each_group, is_as_stored, differ_only_in, drafted, entered, is_filed_by_group,
-  is_resolved, is_absent, is_allowed, is_in_chosen_variant, is_right, value_at,
+  all_fit, has_no_options_left, has_one_of_each_group, is_as_stored, differ_only_in, drafted,
+  entered, is_filed_by_group, is_resolved, is_absent, is_allowed, is_in_chosen_variant, is_right,
+  value_at,
 }
 import ./record { Record }
 import ./schema { Schema, Slot, depends_only_before }
@@ -19,6 +20,9 @@ internal proof fn later_cells_are_ignored(slot: Slot, a: [Cell], b: [Cell], end:
   require agree_before(a, b, end), depends_only_before(slot, end)
   claim is_in_chosen_variant(slot, a) == is_in_chosen_variant(slot, b)
   claim every value: Value { is_allowed(slot, a, value) == is_allowed(slot, b, value) }
+  claim has_no_options_left(slot, a) == has_no_options_left(slot, b)
+
+  prove every value: Value { is_allowed(slot, a, value) == is_allowed(slot, b, value) }
 }
 
 internal proof fn stays_right(slot: Slot, cells: [Cell], entries: Entries, at: Size) {
@@ -26,6 +30,8 @@ internal proof fn stays_right(slot: Slot, cells: [Cell], entries: Entries, at: S
     depends_only_before(slot, at),
     is_right(cells[at], slot, cells[..at], entries)
   claim is_right(cells[at], slot, cells, entries)
+
+  later_cells_are_ignored(slot, cells[..at], cells, at)
 }
 
 // If only one field's entries were changed, nothing before that field can differ. If it then shows

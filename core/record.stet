@@ -1,12 +1,13 @@
 // A record that's being filled in, and the changes that a user can make to it.
 import ./cells { Cell, Entries, Entry, as_stored, misfit, resolve }
 import ./definitions {
-  all_fit, differ_only_in, drafted, entered, group_shows, has_one_of_each_group, is_allowed,
-  is_filed_by_group, is_in_chosen_variant, is_resolved, lists_losses, value_at,
+  all_fit, has_no_options_left, differ_only_in, drafted, entered, group_shows,
+  has_one_of_each_group, is_allowed, is_filed_by_group, is_in_chosen_variant, is_resolved,
+  lists_losses, value_at,
 }
 import ./lemmas
 import ./report { Loss }
-import ./schema { Schema }
+import ./schema { Schema, Slot }
 import ./value { Misfit, Value }
 
 // The active values of a record, and its parked ones. No call edits a record: a change returns a
@@ -44,7 +45,11 @@ Refusal is Shown {
 }
 
 // A record with nothing entered.
-pub fn Record.new(schema: Schema) -> Record { record_of(schema, Map()) }
+pub fn Record.new(schema: Schema) -> Record {
+  claim identical(result.schema, schema) and result.is_saved_as([])
+
+  record_of(schema, Map())
+}
 
 // A record that has exactly these values, such as one from a database. If the schema forbids any of
 // them, this fails, since parking it would be a loss that nobody was shown.
@@ -176,8 +181,14 @@ pub fn Record.draft(self) -> List<Entry> {
 
 // The paths of the fields that the chosen variants have, whether or not they're filled in.
 pub fn Record.fields(self) -> List<Text> {
+  claim every field: Text { result.has(field) == @has_field(field) }
+
   var fields = List<Text>()
   for at, cell in @cells {
+    invariant every field: Text {
+      fields.has(field) == (@has_field(field) and @schema.positions[field] < at)
+    }
+
     if cell is not :absent { fields.push(@schema.slots[at].path) }
   }
 
@@ -187,6 +198,14 @@ pub fn Record.fields(self) -> List<Text> {
 // The options that a `choice` or a `one_of` offers now, in the order that they were described.
 // Other kinds of field have none.
 pub fn Record.options(self, field: Str) -> List<Text> fails Refusal {
+  claim succeeds == @has_field(field)
+  claim if succeeds {
+    every option: Text {
+      result.has(option)
+        == (@slot_of(field).domain is :choice(_) and @accepts(field, :text(option)))
+    }
+  }
+
   slot = @schema.slots[@active_position(field)]
   :choice(options) = slot.domain else return []
   options.keys().filter(option => misfit(slot, @cells, :text(option)) is none)
@@ -315,12 +334,18 @@ internal spec fn Record.value_of(self, field: Str) -> Value? {
   value_at(@cells, try @schema.positions.get(field))
 }
 
+spec fn Record.slot_of(self, field: Str) -> Slot {
+  require @schema.positions.has(field)
+
+  @schema.slots[@schema.positions[field]]
+}
+
 internal spec fn Record.has_field(self, field: Str) -> Bool {
   @schema.positions.get(field) is some(at) and is_in_chosen_variant(@schema.slots[at], @cells)
 }
 
 internal spec fn Record.accepts(self, field: Str, value: Value) -> Bool {
-  @has_field(field) and is_allowed(@schema.slots[@schema.positions[field]], @cells, value)
+  @has_field(field) and is_allowed(@slot_of(field), @cells, value)
 }
 
 // The entry was made, and hasn't been replaced or cleared since.
@@ -371,18 +396,21 @@ internal spec fn Record.leads_to(self, outcome: Outcome, field: Str) -> Bool {
     and next.lists_needs(outcome.needed)
 }
 
-// Only required fields that are in the record and blank are listed, and none that could be filled
-// in is left out.
+// Only required fields that are in the record and blank are listed, and never a choice that has no
+// options left. None that could be filled in is left out.
 spec fn Record.lists_needs(self, needed: [Text]) -> Bool {
-  (every field in needed { @lacks(field) }) and every field: Text {
-    every value: Value {
-      if @lacks(field) and @accepts(field, value) { needed.has(field) }
+  (every field in needed {
+    @lacks(field) and not has_no_options_left(@slot_of(field), @cells)
+  })
+    and every field: Text {
+      every value: Value {
+        if @lacks(field) and @accepts(field, value) { needed.has(field) }
+      }
     }
-  }
 }
 
 spec fn Record.lacks(self, field: Str) -> Bool {
   @has_field(field)
-    and @schema.slots[@schema.positions[field]].is_required
+    and @slot_of(field).is_required
     and (@value_of(field) is none or @value_of(field) == :text(""))
 }
