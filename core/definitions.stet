@@ -69,6 +69,13 @@ internal spec fn entered(entries: Entries, group: Size) -> [Entry] {
   if entries.get(group) is some(list) { list } else { [] }
 }
 
+// The first value was entered later than the second.
+internal spec fn comes_after(list: [Entry], newer: Value, older: Value) -> Bool {
+  any j in 0..list.size {
+    list[j].value == newer and any i in 0..j { list[i].value == older }
+  }
+}
+
 // The part of a draft that was entered in one group of equivalent fields.
 internal spec fn drafted(schema: Schema, draft: [Entry], group: Size) -> [Entry] {
   draft.filter(entry => schema.group_of(entry.field) == group)

@@ -1,7 +1,7 @@
 // Rules about several calls. Each is a function that makes those calls, and is only here to be
 // proved.
 import ./cells { Entry }
-import ./definitions { entered, group_shows, value_at }
+import ./definitions { comes_after, entered, group_shows, value_at }
 import ./lemmas
 import ./record { Outcome, Record }
 import ./value { Value }
@@ -50,6 +50,46 @@ pub fn enter_then_change(record: Record, field: Str, value: Value, changes: [Cha
   }
 
   current
+}
+
+// That also holds across changes to equivalent fields. Until the user replaces or clears a value, a
+// field that can hold it has either that value or one that they've entered since.
+pub fn enter_then_change_any(
+  record: Record,
+  field: Str,
+  value: Value,
+  changes: [Change],
+) -> Record {
+  claim succeeds == record.accepts(field, value)
+  claim if succeeds and any entry in result.entries_for(field) { entry.value == value } {
+    every other: Text {
+      if record.schema.are_equivalent(field, other) and result.accepts(other, value) {
+        result.value_of(other) is some(shown)
+          and (shown == value or enters(record, changes, field, shown))
+      }
+    }
+  }
+
+  var current = record.enter(field, value).record
+  for change in changes {
+    invariant identical(current.schema, record.schema)
+    invariant every newer: Value {
+      if comes_after(current.entries_for(field), newer, value) {
+        enters(record, changes, field, newer)
+      }
+    }
+
+    current = apply(current, change).record catch _ { continue }
+  }
+
+  current
+}
+
+// One of the changes enters the value in this field or an equivalent one.
+spec fn enters(record: Record, changes: [Change], field: Str, value: Value) -> Bool {
+  any change in changes {
+    change.value == value and record.schema.are_equivalent(field, change.field)
+  }
 }
 
 // A value that's listed as a loss is parked for its own field or an equivalent one.
@@ -192,6 +232,10 @@ fn apply(record: Record, change: Change) -> Outcome {
           == (record.is_parked(entry) and not takes_up(record, change, entry))
       }
     }
+  }
+
+  claim if succeeds {
+    record.keeps_order(result.record, change.field, change.value)
   }
 
   outcome = if change.value is some(value) {

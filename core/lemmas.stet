@@ -1,9 +1,9 @@
 // Facts that the proofs about a record share.
 import ./cells { Cell, Entries, Entry }
 import ./definitions {
-  all_fit, has_no_options_left, has_one_of_each_group, is_as_stored, differ_only_in, drafted,
-  entered, is_filed_by_group, is_resolved, is_absent, is_allowed, is_in_chosen_variant, is_right,
-  value_at,
+  all_fit, comes_after, has_no_options_left, has_one_of_each_group, is_as_stored, differ_only_in,
+  drafted, entered, is_filed_by_group, is_resolved, is_absent, is_allowed, is_in_chosen_variant,
+  is_right, value_at,
 }
 import ./record { Record }
 import ./schema { Schema, Slot, depends_only_before }
@@ -85,6 +85,27 @@ internal proof fn replacing_keeps_the_rest(list: [Entry], cell: Cell, shown: Val
     list.filter(entry => entry.value != new.value and cell != :filled(entry.value)) + [new],
     new.value,
   ) == without(list, shown).filter(entry => entry.value != new.value)
+}
+
+internal proof fn filter_keeps_order(list: [Entry], keep: fn(Entry) -> Bool) {
+  claim every newer: Value {
+    every older: Value {
+      if comes_after(list.filter(keep), newer, older) { comes_after(list, newer, older) }
+    }
+  }
+}
+
+internal proof fn replacing_keeps_order(list: [Entry], cell: Cell, new: Entry) {
+  spec kept = list.filter(entry => entry.value != new.value and cell != :filled(entry.value))
+  claim every newer: Value {
+    every older: Value {
+      if comes_after(kept + [new], newer, older) {
+        older != new.value and (newer == new.value or comes_after(list, newer, older))
+      }
+    }
+  }
+
+  filter_keeps_order(list, entry => entry.value != new.value and cell != :filled(entry.value))
 }
 
 internal proof fn clearing_keeps_the_rest(record: Record, field: Str, list: [Entry]) {

@@ -1,7 +1,7 @@
 // A record that's being filled in, and the changes that a user can make to it.
 import ./cells { Cell, Entries, Entry, as_stored, misfit, resolve }
 import ./definitions {
-  all_fit, has_no_options_left, differ_only_in, drafted, entered, group_shows,
+  all_fit, comes_after, has_no_options_left, differ_only_in, drafted, entered, group_shows,
   has_one_of_each_group, is_allowed, is_filed_by_group, is_in_chosen_variant, is_resolved,
   lists_losses, value_at,
 }
@@ -234,6 +234,7 @@ pub fn Record.enter(self, field: Str, value: Value) -> Outcome fails Refusal {
   }
 
   claim if succeeds { result.record.newest_entry(field) == value }
+  claim if succeeds { @keeps_order(result.record, field, value) }
 
   // The field's other parked values stay, in their order, and the replaced one doesn't join them.
   claim if succeeds {
@@ -251,6 +252,7 @@ pub fn Record.enter(self, field: Str, value: Value) -> Outcome fails Refusal {
     lemmas.parks_all_but_its_value(self, field)
     lemmas.parks_all_but_its_value(outcome.record, field)
     lemmas.replacing_keeps_the_rest(before, @cells[at], @value_of(field), Entry { field, value })
+    lemmas.replacing_keeps_order(before, @cells[at], Entry { field, value })
   }
 
   outcome
@@ -262,6 +264,8 @@ pub fn Record.clear(self, field: Str) -> Outcome fails Refusal {
   claim if succeeds {
     @leads_to(result, field) and result.record.value_of(field) is none
   }
+
+  claim if succeeds { @keeps_order(result.record, field, none) }
 
   // Its parked values that it couldn't hold stay, in their order, and no others do.
   claim if succeeds {
@@ -288,6 +292,7 @@ pub fn Record.clear(self, field: Str) -> Outcome fails Refusal {
   prove outcome.record.value_of(field) is none
   prove outcome.record.parked_for(field) == entered(outcome.record.entries, slot.group)
   proof lemmas.clearing_keeps_the_rest(self, field, before)
+  proof lemmas.filter_keeps_order(before, entry => not @accepts(field, entry.value))
   outcome
 }
 
@@ -362,10 +367,26 @@ internal spec fn Record.is_parked(self, entry: Entry) -> Bool {
   @remembers(entry) and not @shows(entry.field, entry.value)
 }
 
+// What has been entered in this field and its equivalents, oldest first.
+internal spec fn Record.entries_for(self, field: Str) -> [Entry] {
+  group = @schema.group_of(field) else return []
+  entered(@entries, group)
+}
+
+// Of this field's entries, only one that has just been made can overtake another.
+internal spec fn Record.keeps_order(self, next: Record, field: Str, value: Value?) -> Bool {
+  every newer: Value {
+    every older: Value {
+      if comes_after(next.entries_for(field), newer, older) {
+        older != value and (newer == value or comes_after(@entries_for(field), newer, older))
+      }
+    }
+  }
+}
+
 // What's parked for this field and its equivalents, oldest first.
 internal spec fn Record.parked_for(self, field: Str) -> [Entry] {
-  group = @schema.group_of(field) else return []
-  entered(@entries, group).filter(entry => not @shows(field, entry.value))
+  @entries_for(field).filter(entry => not @shows(field, entry.value))
 }
 
 // It's a record of this schema, whose active values are these and no others.
@@ -381,7 +402,7 @@ internal spec fn Record.is_saved_as(self, draft: [Entry]) -> Bool {
 
 // The last value that was entered in this field or an equivalent one.
 internal spec fn Record.newest_entry(self, field: Str) -> Value? {
-  entered(@entries, @schema.slots[try @schema.positions.get(field)].group).last()?.value
+  @entries_for(field).last()?.value
 }
 
 // What holds of any change to a field. It leaves alone all that was entered for other fields.
