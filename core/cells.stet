@@ -55,12 +55,6 @@ internal fn as_stored(schema: Schema, values: Map<Text, Value>) -> List<Cell> {
     cells.push(if is_present(slot, cells) { stored } else { :absent })
   }
 
-  prove every at in 0..cells.size {
-    is_stored_cell(cells[at], schema.slots[at], cells, values)
-  } by {
-    lemmas.later_cells_are_ignored(schema.slots[at], cells[..at], cells, at)
-  }
-
   cells
 }
 

@@ -20,7 +20,6 @@ pub fn records_obey(description: Description, record: Record) -> ProofOnly<Bool>
 
   schema = Schema(description)
   values = record.values()
-  prove if identical(record.schema, schema) { is_of(record, description, values) }
   prove every field: Text {
     if identical(record.schema, schema) {
       record.has_field(field) == includes(description, values, field)
@@ -60,11 +59,6 @@ spec fn is_of(record: Record, description: Description, values: Map<Text, Value>
     and record.has_just(record.schema, values)
 }
 
-proof fn same_variants(record: Record, values: Map<Text, Value>, slot: Slot, field: Described) {
-  require record.has_just(record.schema, values), is_slot_for(slot, field, record.schema.positions)
-  claim is_in_chosen_variant(slot, record.cells) == is_selected(field, values)
-}
-
 proof fn same_fields(
   record: Record,
   description: Description,
@@ -76,9 +70,6 @@ proof fn same_fields(
 
   prove every field in all_fields(description) {
     if field.path == path { is_selected(field, values) == record.has_field(path) }
-  } by {
-    prove record.schema.positions.has(path)
-    same_variants(record, values, record.schema.slots[record.schema.positions[path]], field)
   }
 }
 
@@ -100,18 +91,6 @@ proof fn same_rows(
   unfold has_rows(rule.allowed, table.rows)
   prove every when: List<Text> {
     row_matches(when, rule.parents, record.cells) == are_chosen(table.depends_on, when, values)
-  }
-
-  prove every when, options in rule.allowed {
-    options.has(option) == rows_list(table.rows, when, option)
-  }
-
-  prove every row in table.rows {
-    if row.allow.has(option) {
-      rule.allowed.get(row.when) is some(options) and options.has(option)
-    }
-  } by {
-    prove rows_list(table.rows, row.when, option)
   }
 }
 
@@ -150,12 +129,8 @@ proof fn same_values(
   if record.schema.positions.get(path) is some(at) {
     slot = record.schema.slots[at]
     tables = tables_on(description.tables, path)
-    prove every field in all_fields(description) {
-      field.path != path or identical(field.domain, slot.domain)
-    }
 
     prove are_rules_for(slot.rules, tables, record.schema.positions)
-    prove every table in tables { slot.domain is :choice(_) }
     if value is :text(option) {
       prove every index, rule in slot.rules {
         table_allows(rule, record.cells, option)

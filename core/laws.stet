@@ -192,7 +192,6 @@ pub fn store_and_load(record: Record) -> Bool {
   claim succeeds and result
 
   values = record.values()
-  prove record.has_just(record.schema, values)
   Record.load(record.schema, values).values() == values
 }
 

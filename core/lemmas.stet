@@ -21,8 +21,6 @@ internal proof fn later_cells_are_ignored(slot: Slot, a: [Cell], b: [Cell], end:
   claim is_in_chosen_variant(slot, a) == is_in_chosen_variant(slot, b)
   claim every value: Value { is_allowed(slot, a, value) == is_allowed(slot, b, value) }
   claim has_no_options_left(slot, a) == has_no_options_left(slot, b)
-
-  prove every value: Value { is_allowed(slot, a, value) == is_allowed(slot, b, value) }
 }
 
 internal proof fn stays_right(slot: Slot, cells: [Cell], entries: Entries, at: Size) {
@@ -69,10 +67,6 @@ internal proof fn parks_all_but_its_value(record: Record, field: Str) {
 
   claim record.schema.group_of(field) is some(group)
     and record.parked_for(field) == without(entered(record.entries, group), record.value_of(field))
-
-  prove every value: Value {
-    record.shows(field, value) == (record.value_of(field) == value)
-  }
 }
 
 internal spec fn without(list: [Entry], value: Value?) -> [Entry] {
@@ -104,8 +98,6 @@ internal proof fn replacing_keeps_order(list: [Entry], cell: Cell, new: Entry) {
       }
     }
   }
-
-  filter_keeps_order(list, entry => entry.value != new.value and cell != :filled(entry.value))
 }
 
 internal proof fn clearing_keeps_the_rest(record: Record, field: Str, list: [Entry]) {
@@ -147,8 +139,6 @@ internal proof fn joined_groups_part_again(schema: Schema, entries: Entries, cou
   if count > 0 {
     joined_groups_part_again(schema, entries, count - 1)
     last = entries.entry_list()[count - 1]
-    prove joined(entries, count) == joined(entries, count - 1) + last.value
-    prove every entry in last.value { schema.group_of(entry.field) == last.key }
     prove every group: Size {
       drafted(schema, last.value, group) == if group == last.key { last.value } else { [] }
     }
@@ -183,8 +173,6 @@ internal proof fn same_entries_same_values(a: Record, b: Record, field: Str) {
 
   same_entries_same_cells(a.schema, a.entries, a.cells, b.entries, b.cells, a.cells.size)
   if a.schema.group_of(field) is some(group) {
-    prove every value: Value { a.shows(field, value) == b.shows(field, value) }
-    prove identical(entered(a.entries, group), entered(b.entries, group))
     filter_same(
       entered(a.entries, group),
       entry => not a.shows(field, entry.value),
@@ -200,12 +188,7 @@ proof fn own_values_agree(record: Record, values: Map<Text, Value>, stored: [Cel
   claim agree_before(stored, record.cells, end)
   decreases end
 
-  if end > 0 {
-    slot = record.schema.slots[end - 1]
-    own_values_agree(record, values, stored, end - 1)
-    later_cells_are_ignored(slot, stored, record.cells, end - 1)
-    prove record.value_of(slot.path) == value_at(record.cells, end - 1)
-  }
+  if end > 0 { own_values_agree(record, values, stored, end - 1) }
 }
 
 // A record's own values pass the checks that `load` makes.
@@ -219,7 +202,6 @@ internal proof fn own_values_fit(record: Record, values: Map<Text, Value>, store
       not is_absent(stored, at) and is_allowed(slot, stored, value)
     }
   } by {
-    prove record.value_of(slot.path) == value_at(record.cells, at)
     later_cells_are_ignored(slot, stored, record.cells, at)
   }
 }
@@ -248,17 +230,11 @@ proof fn fitting_values_agree(record: Record, values: Map<Text, Value>, stored: 
         values.get(slot.path) == entry.value
       } by {
         prove record.schema.group_of(entry.field) == slot.group
-        prove record.remembers(entry)
-        prove values.get(entry.field) == entry.value
-        prove record.schema.positions.get(entry.field) == at
       }
 
       if values.get(slot.path) is some(value) {
         prove record.remembers(Entry { field: slot.path, value })
-        prove entered(record.entries, slot.group).has(Entry { field: slot.path, value })
       }
-
-      prove value_at(record.cells, at) == values.get(slot.path)
     }
   }
 }

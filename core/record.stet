@@ -65,7 +65,6 @@ pub fn Record.load(schema: Schema, values: Map<Text, Value>) -> Record fails Ref
 
   draft = values.map((field, value) => Entry { field, value })
   prove every entry: Entry { draft.has(entry) == (values.get(entry.field) == entry.value) }
-  prove every entry in draft { values.get(entry.field) == entry.value }
   record = Record.from_draft(schema, draft)
 
   // In the record's own cells, a stray value may have been carried into an equivalent field, and

@@ -47,7 +47,6 @@ pub fn Schema.new(description: Description) -> Schema fails Flaw {
   order = dependency_order(fields)
   for done, index in order {
     invariant slots.size == done
-    invariant every at, slot in slots { slot.group == groups[order[at]] }
     invariant every at, slot in slots {
       is_slot_for(slot, fields.value_at(order[at]).outline(), positions)
     }
@@ -58,23 +57,13 @@ pub fn Schema.new(description: Description) -> Schema fails Flaw {
 
     field = fields.value_at(index)
     if positions.has(field.path) { panic("a topological order has each field once") }
-    prove every _, at in positions { at < slots.size }
     slots.push(slot_for(field, groups[index], positions))
     positions[field.path] = slots.size - 1
   }
 
-  prove every index, field in outline(fields) {
-    any slot in slots { is_slot_for(slot, field, positions) }
-  } by {
-    prove order.has(u32(index))
-  }
-
-  prove every at, slot in slots { is_slot_for(slot, outline(fields)[order[at]], positions) }
   prove every at, slot in slots { slot.path == fields.key_at(order[at]) }
   prove every index in 0..fields.size {
     positions.get(fields.key_at(index)) is some(at) and slots[at].group == groups[index]
-  } by {
-    prove order.has(u32(index))
   }
 
   check_equivalents(slots)
