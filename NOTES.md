@@ -25,6 +25,8 @@ SPEC.md is a short brief, so these were decided without the owner.
 3. A parked value never overwrites something that I've entered since.
 4. No value leaves my record without being listed as a loss, and a listed value is parked.
 5. I'm told exactly which required fields I still have to fill in.
+6. A parked value is kept until it's active again, unless I clear a field that it would appear in.
+7. My stored values load just as they were, and my draft comes back with its parked values too.
 
 ## Other rules
 - The value that a user replaces or clears isn't a loss, and isn't parked.

@@ -83,18 +83,42 @@ A change takes time in proportion to the size of the schema. With 5,000 categori
 fields, that's a few milliseconds.
 
 ## What's proved
-These hold for every schema, and every record of it.
-- A record never holds a field whose variant isn't chosen, or a value that its field or a table
-  forbids. A change is accepted just when its field is in the record and its value is allowed.
+These hold for every description that `Schema` accepts, and every record of it.
+- The schema has just the fields, variants, limits, tables and rows that you described. Two fields
+  are equivalent just when a list, or a chain of lists, joins them.
+- A record never holds a field whose variant isn't chosen, or a value that your description forbids.
+  A change is accepted just when its field is in the record and its value is allowed. `fields` lists
+  just those fields, and `options` just the options that a choice would accept.
 - After any change, the field can be put straight back, and then every active value is as it was.
-- Once a value is entered, changes to other fields never put a parked value in its place. Its field,
-  or an equivalent one, holds it whenever that field can.
+  The same values are parked too, apart from any that the change entered again or cleared away.
+- Once a value is entered, no older parked value takes its place. Until it's replaced or cleared,
+  its field or an equivalent one holds it whenever that field can, unless it holds a value that was
+  entered since.
 - The losses are just the values that a change takes out of the record, apart from the one that it
-  replaces or clears. Each of them is parked.
+  replaces or clears. Each is parked, under its own field or an equivalent one.
+- After a change, each parked value is still parked or has become active. The one exception is that
+  `clear` forgets those of that field and its equivalents that the field could hold. The value that
+  a change replaces or clears isn't parked. `parked` lists all that's parked, and nothing else.
 - `needed` has only required fields that are in the record and blank, and has all of those that can
-  be filled in now.
+  be filled in now. It has no choice that's left with no options once its dependencies are chosen.
+- `load` gives a record with just the stored values, and nothing parked. It only refuses values that
+  no record could have, so it never refuses a record's own `values()`.
+- `from_draft` keeps every entry of a draft, and only refuses one that names an unknown field. A
+  record's own draft gives the same active and parked values, with equivalent ones in the same
+  order.
 
-The proofs are about the `Schema`. That it says what your `Description` said is only tested, by
-comparing generated descriptions and changes with a plain model. So are a loss's reason, whether a
-choice with no options is needed, `fields`, `options`, and that loading and drafts keep every value.
-That a schema has no field twice is checked as it's built. Nothing is proved about panics.
+core/meaning.stet defines what a description permits, and core/conformance.stet and core/laws.stet
+state the rules that span several calls. The proofs rely on the claims of Stet's std and `graph`.
+They cover the calls that return, so nothing is proved about panics. That a schema has no field
+twice is checked as it's built.
+
+## What's only tested
+Generated descriptions, changes, drafts and damaged records are compared with a plain model. Beside
+the rules above, that tests:
+- that `Schema` accepts a sound description, and when it refuses an equivalence, a cycle or a table
+  that never applies
+- the reason for a loss or a refusal, and which field `load` blames
+- whether a choice with no options is needed while a choice that it depends on is still empty
+- that a change lists nothing twice, and the order of the losses and the options
+
+Only examples test the other flaws, the order of fields, the messages and a draft's JSON.

@@ -146,7 +146,7 @@ internal proof fn joined_groups_part_again(schema: Schema, entries: Entries, cou
 }
 
 // The entries settle every cell.
-internal proof fn same_entries_same_cells(
+proof fn same_entries_same_cells(
   schema: Schema,
   a_entries: Entries,
   a: [Cell],
