@@ -215,16 +215,19 @@ fn expect_load(schema: Schema, model: Model, stored: Map<Text, Value>) {
   expect faults.is_empty() and record.values() == stored and record.parked().is_empty()
 }
 
+fn make_draft(edit rng: Rng, paths: [Text]) -> List<Entry> {
+  List.filled_by(rng.below(20 * paths.size), _ => Entry {
+    field: pick(edit rng, paths),
+    value: pick(edit rng, values),
+  })
+}
+
 test "made-up drafts and damaged records are read as the model reads them" (seed: u32) {
   var rng = random.new(seed), model = Model {}
   schema = make_schema(edit rng, edit model)
   paths = model.plans.keys()
   for _ in 0..10 {
-    model.log = List.filled_by(rng.below(20 * paths.size), _ => Entry {
-      field: pick(edit rng, paths),
-      value: pick(edit rng, values),
-    })
-
+    model.log = make_draft(edit rng, paths)
     record = Record.from_draft(schema, model.log)
     expect record.values() == model.values()
     expect record.draft().sorted_by(entry => entry.field)
@@ -237,6 +240,48 @@ test "made-up drafts and damaged records are read as the model reads them" (seed
       expect_load(schema, model, damaged)
       damaged[pick(edit rng, paths)] = pick(edit rng, values)
       expect_load(schema, model, damaged)
+    }
+  }
+}
+
+// Makes every switch that's on offer after an entry, and makes it again with nothing parked. If the
+// entry outlasts that, then it has to outlast the real one.
+fn expect_entry_to_last(schema: Schema, model: Model, before: Record, entry: Entry) {
+  record = before.enter(entry.field, entry.value).record
+  bare = Record.load(schema, record.values())
+  brought_back =
+    record.fields().filter(field => field != entry.field and record.get(field) != before.get(field))
+
+  for choice in record.fields() {
+    for option in record.options(choice) {
+      real = record.switch(choice, option).record
+      plain = bare.switch(choice, option).record
+      for target, value in plain.values() {
+        if value != entry.value or not model.are_equivalent(target, entry.field) { continue }
+
+        // A parked choice may still return where the user has settled on none. See NOTES.md.
+        has_open_choice = plain.fields().any(
+          field => model.rests_on(target, field)
+            and real.get(field) != plain.get(field)
+            and (plain.get(field) is none
+              or brought_back.any(other => model.are_equivalent(field, other)))
+        )
+        expect real.get(target) == value or has_open_choice
+      }
+    }
+  }
+}
+
+test "no switch loses the last entry to a value that was parked before it" (seed: u32) {
+  var rng = random.new(seed), model = Model {}
+  schema = make_schema(edit rng, edit model)
+  for _ in 0..30 {
+    model.log = make_draft(edit rng, model.plans.keys())
+    record = Record.from_draft(schema, model.log)
+    for field in record.fields() {
+      accepted = values.filter(value => model.accepts(field, value))
+      if accepted.is_empty() { continue }
+      expect_entry_to_last(schema, model, record, Entry { field, value: pick(edit rng, accepted) })
     }
   }
 }
