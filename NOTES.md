@@ -5,11 +5,17 @@ SPEC.md is a short brief, so these were decided without the owner.
 - **Do fields that share a name carry over by themselves?** No. Only a declared equivalence carries
   a value, since a card's `number` must never become a bank account's `number`.
 - **What if a field could take either the value on screen or a parked one?** It gets the one that
-  was entered last. That is nearly always the one on screen. When it isn't, the one on screen is
-  parked and listed as a loss.
+  was entered last, and a choice counts as entered again whenever the user changes a field that
+  rests on it. So the one on screen only gives way if it has come back by itself and nothing has
+  been built on it since. It's then parked and listed as a loss. To have it always win, a record
+  would have to remember its last switch, or switching straight back couldn't restore the other.
 - **May a parked value return while a later one doesn't fit?** Yes. Go from Texas to New South Wales
   and back to the US, and Texas returns. The later value isn't overwritten: it's parked, listed as a
-  loss, and comes back when it fits. That's so even if it's a returning choice that rules it out.
+  loss, and comes back when it fits.
+- **May a returning choice rule out a later entry?** Yes, where the user has settled on no other:
+  the choice would be empty, or its value came back by itself, with that entry or after it. Send a
+  book by air and switch back to a battery, and the returning "lithium" parks "air", as a listed
+  loss. The alternative is to leave the choice parked, and ask for it again.
 - **Does switching away and straight back restore the parked values too?** All but any that the
   user took up on the way, by entering it again or by clearing a field that it fits. Neither is
   listed as a loss. The value that's put back counts as newly entered.

@@ -74,6 +74,10 @@ fail with a `Refusal` if the field or the value is forbidden.
 | `Record.load(schema, values)` | Starts from stored values, and fails if one is forbidden. |
 | `draft()`, `Record.from_draft(schema, draft)` | Save and resume an unfinished record. A draft can be written as JSON. |
 
+A field *rests on* the `one_of`s around it and the choices in its tables, on those of its
+equivalents, and on all that those rest on. Changing a field counts as making those choices again,
+so that a parked choice can't push one out at the next switch, and the user's entry with it.
+
 Each `Loss` has its `field`, its `value` and a `reason`. A loss's text and a draft both hold values
 that the user has switched away from, such as a card number, so keep them out of logs. Fields are
 listed in the order that they were described, except that a choice is moved ahead of any field that
@@ -93,7 +97,10 @@ These hold for every description that `Schema` accepts, and every record of it.
   The same values are parked too, apart from any that the change entered again or cleared away.
 - Once a value is entered, no older parked value takes its place. Until it's replaced or cleared,
   its field or an equivalent one holds it whenever that field can, unless it holds a value that was
-  entered since.
+  entered since. That ends if another value comes back while this one doesn't fit, and the user then
+  changes a field that rests on it.
+- The same goes for each choice that a changed field rests on, from that change on, unless the
+  change itself altered the choice.
 - The losses are just the values that a change takes out of the record, apart from the one that it
   replaces or clears. Each is parked, under its own field or an equivalent one.
 - After a change, each parked value is still parked or has become active. The one exception is that
@@ -117,6 +124,8 @@ Generated descriptions, changes, drafts and damaged records are compared with a 
 the rules above, that tests:
 - that `Schema` accepts a sound description, and when it refuses an equivalence, a cycle or a table
   that never applies
+- that the switch after an entry keeps the entry if it would with nothing parked, unless a parked
+  choice returns where the user has settled on none (see NOTES.md)
 - the reason for a loss or a refusal, and which field `load` blames
 - whether a choice with no options is needed while a choice that it depends on is still empty
 - that a change lists nothing twice, and the order of the losses and the options

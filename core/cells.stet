@@ -2,8 +2,9 @@
 // variant was entered, and moves no other value, which is why switching back restores them all.
 import json { Json }
 import ./definitions {
-  has_no_options_left, is_allowed, is_as_stored, is_stored_cell, is_in_chosen_variant, is_resolved,
-  is_right, row_matches, table_allows,
+  confirms_grounds, has_no_options_left, has_one_of_each_group, is_allowed, is_as_stored,
+  is_filed_by_group, is_in_chosen_variant, is_resolved, is_right, is_stored_cell, row_matches,
+  table_allows,
 }
 import ./lemmas
 import ./schema { Rule, Schema, Slot }
@@ -38,6 +39,34 @@ internal fn resolve(schema: Schema, entries: Entries) -> List<Cell> {
   }
 
   cells
+}
+
+// Counts the choices that a changed field rests on as made again. Otherwise a parked choice that's
+// newer could push one out at the next switch, and the user's entry with it. A choice that the
+// change itself brought back is left alone, so that the change can be taken back.
+internal fn confirm_grounds(
+  schema: Schema,
+  edit entries: Entries,
+  before: [Cell],
+  after: [Cell],
+  changed: Size,
+) {
+  spec slots = schema.slots
+  proved require before.size == slots.size and has_one_of_each_group(slots, after)
+  claim confirms_grounds(slots, old entries, entries, before, after, changed, slots.size)
+  claim if is_filed_by_group(schema, old entries) { is_filed_by_group(schema, entries) }
+
+  grounds = schema.grounds(changed)
+  for at, cell in after {
+    invariant confirms_grounds(slots, old entries, entries, before, after, changed, at)
+    invariant if is_filed_by_group(schema, old entries) { is_filed_by_group(schema, entries) }
+
+    group = schema.slots[at].group
+    if cell is :filled(value) and cell == before[at] and group != changed and grounds.has(group) {
+      edit list = entries.get_or_insert(group, [])
+      list = list.filter(entry => entry.value != value) + list.filter(entry => entry.value == value)
+    }
+  }
 }
 
 // Returns a cell for each slot, with each stored value in its own field, whether or not it fits.

@@ -2,7 +2,7 @@
 // none of the code that they judge.
 import ./cells { Cell, Entries, Entry }
 import ./report { Loss }
-import ./schema { Rule, Schema, Slot }
+import ./schema { Rule, Schema, Slot, rests_on }
 import ./value { Domain, Value }
 
 internal spec fn value_at(cells: [Cell], at: Int) -> Value? {
@@ -148,6 +148,108 @@ internal spec fn all_fit(slots: [Slot], values: Map<Text, Value>, cells: [Cell])
 
 internal spec fn differ_only_in(group: Size, a: Entries, b: Entries) -> Bool {
   every other: Size { other == group or entered(a, other) == entered(b, other) }
+}
+
+// Outside one group, these entries would give the same cells.
+internal spec fn is_resolved_outside(
+  group: Size,
+  slots: [Slot],
+  entries: Entries,
+  cells: [Cell],
+) -> Bool {
+  cells.size == slots.size and every at in 0..slots.size {
+    slots[at].group == group or is_right(cells[at], slots[at], cells, entries)
+  }
+}
+
+// The value of a choice that the changed group rests on, if the change left it as it was.
+internal spec fn kept_ground(
+  slots: [Slot],
+  before: [Cell],
+  after: [Cell],
+  changed: Size,
+  at: Int,
+) -> Value? {
+  group = (try slots.get(at)).group
+  if group != changed
+      and rests_on(slots, changed, group)
+      and value_at(before, at) == value_at(after, at) {
+    value_at(after, at)
+  } else {
+    none
+  }
+}
+
+// The same entries in the same order, except that this value is now the newest.
+internal spec fn makes_newest(list: [Entry], next: [Entry], value: Value) -> Bool {
+  next == list.filter(entry => entry.value != value) + list.filter(entry => entry.value == value)
+}
+
+// Each such choice before `end` is now the newest of its group, and no other group has changed.
+internal spec fn confirms_grounds(
+  slots: [Slot],
+  entries: Entries,
+  next: Entries,
+  before: [Cell],
+  after: [Cell],
+  changed: Size,
+  end: Int,
+) -> Bool {
+  (every at, slot in slots {
+    if at < end and kept_ground(slots, before, after, changed, at) is some(value) {
+      makes_newest(entered(entries, slot.group), entered(next, slot.group), value)
+    }
+  })
+    and every group: Size {
+      entered(next, group) == entered(entries, group) or any at, slot in slots {
+        at < end
+          and slot.group == group
+          and kept_ground(slots, before, after, changed, at) is not none
+      }
+    }
+}
+
+// The groups outside the changed one have the same entries. One only moves ahead of another if it
+// was active, and the changed group rests on it.
+internal spec fn keeps_other_groups(
+  changed: Size,
+  slots: [Slot],
+  cells: [Cell],
+  entries: Entries,
+  next: Entries,
+) -> Bool {
+  every group: Size {
+    group == changed
+      or entered(next, group) == entered(entries, group)
+      or (rests_on(slots, changed, group)
+        and (every entry: Entry {
+          entered(next, group).has(entry) == entered(entries, group).has(entry)
+        })
+        and entered(next, group).last()?.value is some(value)
+        and group_shows(slots, cells, group, value)
+        and every newer: Value {
+          every older: Value {
+            if comes_after(entered(next, group), newer, older) {
+              newer == value or comes_after(entered(entries, group), newer, older)
+            }
+          }
+        })
+  }
+}
+
+// Each choice that the changed group rests on, and that's as it was, is the newest of its group.
+internal spec fn has_newest_grounds(
+  changed: Size,
+  slots: [Slot],
+  before: [Cell],
+  after: [Cell],
+  entries: Entries,
+) -> Bool {
+  every at, slot in slots {
+    if kept_ground(slots, before, after, changed, at) is some(value) {
+      entered(entries, slot.group).last()?.value == value
+    }
+  }
 }
 
 // No two equivalent fields are in the record together.

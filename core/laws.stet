@@ -4,6 +4,7 @@ import ./cells { Entry }
 import ./definitions { comes_after, entered, group_shows, value_at }
 import ./lemmas
 import ./record { Outcome, Record }
+import ./schema { rests_on }
 import ./value { Value }
 
 // Enters a value, as a switch does, or clears the field if it's none.
@@ -22,6 +23,7 @@ pub fn away_and_back(record: Record, change: Change) -> Bool {
     record.cells,
     back.entries,
     back.cells,
+    away.record.entries,
     record.schema.positions[change.field],
     record.cells.size,
   )
@@ -29,31 +31,62 @@ pub fn away_and_back(record: Record, change: Change) -> Bool {
 }
 
 // Once a value is entered, no changes to other fields can bring back a parked value in its place.
-// Its field, or an equivalent one, holds it whenever that field can.
+// Its field, or an equivalent one, holds it whenever that field can. That's so until the user
+// builds on another value, which came back while this one didn't fit.
 pub fn enter_then_change(record: Record, field: Str, value: Value, changes: [Change]) -> Record {
   claim succeeds == record.accepts(field, value)
-  claim if succeeds {
-    every other: Text {
-      if are_equivalent(record, field, other) and result.accepts(other, value) {
-        result.value_of(other) == value
-      }
-    }
+  claim if succeeds { holds_wherever_it_fits(result, field, value) }
+
+  change_others(record.enter(field, value).record, field, value, changes)
+}
+
+// The same goes for each choice that a changed field rests on, unless the change itself altered
+// that choice. So no value that was parked by then can push it out, and the user's entry with it.
+pub fn build_then_change(
+  record: Record,
+  change: Change,
+  choice: Str,
+  changes: [Change],
+) -> ProofOnly<Bool> {
+  claim if succeeds { result }
+
+  built = apply(record, change).record
+  option = record.get(choice) else return proof_only(true)
+  if not builds_on(record, change, choice) or built.get(choice) != option {
+    return proof_only(true)
   }
 
-  var current = record.enter(field, value).record
+  last = change_others(built, choice, option, changes)
+  proof_only(holds_wherever_it_fits(last, choice, option))
+}
+
+fn change_others(record: Record, field: Str, value: Value, changes: [Change]) -> Record {
+  proved require record.newest_entry(field) == value
+  claim holds_wherever_it_fits(result, field, value)
+
+  var current = record
   for change in changes {
     invariant identical(current.schema, record.schema) and current.newest_entry(field) == value
 
-    if not are_equivalent(record, field, change.field) {
-      current = apply(current, change).record catch _ { continue }
-    }
+    if are_equivalent(record, field, change.field) { continue }
+    if builds_on(current, change, field) and shows_another(current, field, value) { continue }
+    current = apply(current, change).record catch _ { continue }
   }
 
   current
 }
 
+spec fn holds_wherever_it_fits(record: Record, field: Str, value: Value) -> Bool {
+  every other: Text {
+    if record.schema.are_equivalent(field, other) and record.accepts(other, value) {
+      record.value_of(other) == value
+    }
+  }
+}
+
 // That also holds across changes to equivalent fields. Until the user replaces or clears a value, a
-// field that can hold it has either that value or one that they've entered since.
+// field that can hold it has either that value or one that they've entered since. Here too, they
+// mustn't build on another value in the meantime.
 pub fn enter_then_change_any(
   record: Record,
   field: Str,
@@ -75,10 +108,11 @@ pub fn enter_then_change_any(
     invariant identical(current.schema, record.schema)
     invariant every newer: Value {
       if comes_after(current.entries_for(field), newer, value) {
-        enters(record, changes, field, newer)
+        newer == value or enters(record, changes, field, newer)
       }
     }
 
+    if builds_on(current, change, field) and shows_another(current, field, value) { continue }
     current = apply(current, change).record catch _ { continue }
   }
 
@@ -159,6 +193,7 @@ pub fn parked_away_and_back(record: Record, change: Change) -> Record {
     record.cells,
     back.entries,
     back.cells,
+    away.entries,
     record.schema.positions[change.field],
     record.cells.size,
   )
@@ -210,6 +245,38 @@ fn are_equivalent(record: Record, a: Str, b: Str) -> Bool {
   schema.positions.get(a) is some(i)
     and schema.positions.get(b) is some(j)
     and schema.slots[i].group == schema.slots[j].group
+}
+
+// The change is to some other field, which rests on this choice.
+fn builds_on(record: Record, change: Change, choice: Str) -> Bool {
+  claim result
+    == (record.schema.group_of(change.field) is some(group)
+      and record.schema.group_of(choice) is some(ground)
+      and group != ground
+      and rests_on(record.schema.slots, group, ground))
+
+  schema = record.schema
+  schema.positions.get(change.field) is some(i)
+    and schema.positions.get(choice) is some(j)
+    and schema.slots[i].group != schema.slots[j].group
+    and schema.grounds(schema.slots[i].group).has(schema.slots[j].group)
+}
+
+// Some other value is active in this field or an equivalent one.
+fn shows_another(record: Record, field: Str, value: Value) -> Bool {
+  claim result == any other: Value { other != value and record.shows(field, other) }
+
+  at = record.schema.positions.get(field) else return false
+  for position, slot in record.schema.slots {
+    if slot.group == record.schema.slots[at].group
+        and record.cells[position] is :filled(other)
+        and other != value {
+      prove record.shows(field, other)
+      return true
+    }
+  }
+
+  false
 }
 
 fn apply(record: Record, change: Change) -> Outcome {

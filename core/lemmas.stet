@@ -1,9 +1,10 @@
 // Facts that the proofs about a record share.
 import ./cells { Cell, Entries, Entry }
 import ./definitions {
-  all_fit, comes_after, has_no_options_left, has_one_of_each_group, is_as_stored, differ_only_in,
-  drafted, entered, is_filed_by_group, is_resolved, is_absent, is_allowed, is_in_chosen_variant,
-  is_right, value_at,
+  all_fit, comes_after, confirms_grounds, differ_only_in, drafted, entered, has_newest_grounds,
+  has_no_options_left, has_one_of_each_group, is_absent, is_allowed, is_as_stored,
+  is_filed_by_group, is_in_chosen_variant, is_resolved, is_resolved_outside, is_right,
+  keeps_other_groups, kept_ground, makes_newest, value_at,
 }
 import ./record { Record }
 import ./schema { Schema, Slot, depends_only_before }
@@ -32,20 +33,22 @@ internal proof fn stays_right(slot: Slot, cells: [Cell], entries: Entries, at: S
   later_cells_are_ignored(slot, cells[..at], cells, at)
 }
 
-// If only one field's entries were changed, nothing before that field can differ. If it then shows
-// the same value, nothing after it can either.
+// If the `shared` entries account for all but one field's group, nothing before that field can
+// differ. If it then shows the same value, nothing after it can either.
 internal proof fn cells_agree(
   schema: Schema,
   a_entries: Entries,
   a: [Cell],
   b_entries: Entries,
   b: [Cell],
+  shared: Entries,
   changed: Size,
   end: Size,
 ) {
   require is_resolved(schema.slots, a_entries, a), is_resolved(schema.slots, b_entries, b)
   require changed < a.size, end <= a.size, a[changed] is not :absent
-  require differ_only_in(schema.slots[changed].group, a_entries, b_entries)
+  require is_resolved_outside(schema.slots[changed].group, schema.slots, shared, a)
+  require is_resolved_outside(schema.slots[changed].group, schema.slots, shared, b)
   require end <= changed or value_at(a, changed) == value_at(b, changed)
   claim agree_before(a, b, end)
   decreases end
@@ -53,8 +56,59 @@ internal proof fn cells_agree(
   if end > 0 {
     at = end - 1
     slot = schema.slots[at]
-    cells_agree(schema, a_entries, a, b_entries, b, changed, at)
+    cells_agree(schema, a_entries, a, b_entries, b, shared, changed, at)
     later_cells_are_ignored(slot, a, b, at)
+  }
+}
+
+proof fn newest_keeps_the_rest(list: [Entry], next: [Entry], value: Value) {
+  require makes_newest(list, next, value), any entry in list { entry.value == value }
+  claim next.last()?.value == value
+  claim every entry: Entry { next.has(entry) == list.has(entry) }
+  claim every newer: Value {
+    every older: Value {
+      if comes_after(next, newer, older) { newer == value or comes_after(list, newer, older) }
+    }
+  }
+
+  filter_keeps_order(list, entry => entry.value != value)
+}
+
+// Making an active value the newest changes no cell, from before the change or after it.
+internal proof fn confirming_changes_no_cell(
+  slots: [Slot],
+  entries: Entries,
+  next: Entries,
+  before: [Cell],
+  after: [Cell],
+  changed: Size,
+) {
+  require confirms_grounds(slots, entries, next, before, after, changed, slots.size)
+  require has_one_of_each_group(slots, before), has_one_of_each_group(slots, after)
+  require is_resolved_outside(changed, slots, entries, before), is_resolved(slots, entries, after)
+  claim entered(next, changed) == entered(entries, changed)
+  claim is_resolved_outside(changed, slots, next, before) and is_resolved(slots, next, after)
+  claim keeps_other_groups(changed, slots, before, entries, next)
+  claim has_newest_grounds(changed, slots, before, after, next)
+
+  prove every at, slot in slots {
+    if kept_ground(slots, before, after, changed, at) is some(value) {
+      entered(next, slot.group).last()?.value == value
+        and (every entry: Entry {
+          entered(next, slot.group).has(entry) == entered(entries, slot.group).has(entry)
+        })
+        and every newer: Value {
+          every older: Value {
+            if comes_after(entered(next, slot.group), newer, older) {
+              newer == value or comes_after(entered(entries, slot.group), newer, older)
+            }
+          }
+        }
+    }
+  } by {
+    if kept_ground(slots, before, after, changed, at) is some(value) {
+      newest_keeps_the_rest(entered(entries, slot.group), entered(next, slot.group), value)
+    }
   }
 }
 

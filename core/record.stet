@@ -1,9 +1,9 @@
 // A record that's being filled in, and the changes that a user can make to it.
-import ./cells { Cell, Entries, Entry, as_stored, misfit, resolve }
+import ./cells { Cell, Entries, Entry, as_stored, confirm_grounds, misfit, resolve }
 import ./definitions {
-  all_fit, comes_after, has_no_options_left, differ_only_in, drafted, entered, group_shows,
-  has_one_of_each_group, is_allowed, is_filed_by_group, is_in_chosen_variant, is_resolved,
-  lists_losses, value_at,
+  all_fit, comes_after, differ_only_in, drafted, entered, group_shows, has_newest_grounds,
+  has_no_options_left, has_one_of_each_group, is_allowed, is_filed_by_group, is_in_chosen_variant,
+  is_resolved, is_resolved_outside, keeps_other_groups, lists_losses, value_at,
 }
 import ./lemmas
 import ./report { Loss }
@@ -300,18 +300,22 @@ fn Record.outcome(self, changed: Size, take entries: Entries) -> Outcome {
   proved require differ_only_in(@schema.slots[changed].group, @entries, entries)
   proved require is_filed_by_group(@schema, entries)
   claim @leads_to(result, @schema.slots[changed].path)
-    and identical(result.record.entries, old entries)
+  claim entered(result.record.entries, @schema.slots[changed].group)
+    == entered(old entries, @schema.slots[changed].group)
   claim every value: Value {
     is_allowed(@schema.slots[changed], result.record.cells, value)
       == is_allowed(@schema.slots[changed], @cells, value)
   }
 
-  record = record_of(@schema, entries)
-  proof lemmas.cells_agree(
-    @schema, @entries, @cells, record.entries, record.cells, changed, changed,
-  )
-  proof lemmas.later_cells_are_ignored(@schema.slots[changed], @cells, record.cells, changed)
-  losses = report.losses(@schema.slots, @cells, record.cells, changed)
+  group = @schema.slots[changed].group
+  cells = resolve(@schema, entries)
+  proof lemmas.cells_agree(@schema, @entries, @cells, entries, cells, @entries, changed, changed)
+  proof lemmas.later_cells_are_ignored(@schema.slots[changed], @cells, cells, changed)
+  losses = report.losses(@schema.slots, @cells, cells, changed)
+
+  confirm_grounds(@schema, edit entries, @cells, cells, group)
+  proof lemmas.confirming_changes_no_cell(@schema.slots, old entries, entries, @cells, cells, group)
+  record = Record { schema: @schema, entries, cells }
   Outcome { needed: record.needed(), losses, record }
 }
 
@@ -404,14 +408,20 @@ internal spec fn Record.newest_entry(self, field: Str) -> Value? {
   @entries_for(field).last()?.value
 }
 
-// What holds of any change to a field. It leaves alone all that was entered for other fields.
+// What holds of any change to a field. It keeps all that was entered for other fields, and the
+// choices that the field rests on count as made again. That has no say in what this change shows,
+// or in what taking it back would show.
 internal spec fn Record.leads_to(self, outcome: Outcome, field: Str) -> Bool {
   changed = @schema.positions.get(field) else return false
+  group = @schema.slots[changed].group
   next = outcome.record
   identical(next.schema, @schema)
     and next.has_field(field)
     and (every value: Value { next.accepts(field, value) == @accepts(field, value) })
-    and differ_only_in(@schema.slots[changed].group, @entries, next.entries)
+    and keeps_other_groups(group, @schema.slots, @cells, @entries, next.entries)
+    and has_newest_grounds(group, @schema.slots, @cells, next.cells, next.entries)
+    and is_resolved_outside(group, @schema.slots, @entries, next.cells)
+    and is_resolved_outside(group, @schema.slots, next.entries, @cells)
     and lists_losses(outcome.losses, @schema.slots, @cells, next.cells, changed)
     and next.lists_needs(outcome.needed)
 }

@@ -31,10 +31,12 @@ internal data Slot {
 pub type Schema {
   internal readonly slots: Frozen<List<Slot>>,
   internal readonly positions: Frozen<Map<Text, Size>>,
+  parent_groups: Frozen<Map<Size, Set<Size>>>,
 }
   claim is_index_of(@positions, @slots)
   claim every at, slot in @slots { depends_only_before(slot, at) }
   claim keeps_equivalents_apart(@slots)
+  claim lists_parent_groups(@parent_groups, @slots)
 
 pub fn Schema.new(description: Description) -> Schema fails Flaw {
   claim if succeeds { has_fields_of(description, result.slots, result.positions) }
@@ -67,7 +69,65 @@ pub fn Schema.new(description: Description) -> Schema fails Flaw {
   }
 
   check_equivalents(slots)
-  Schema { slots: Frozen.of(slots), positions: Frozen.of(positions) }
+  Schema {
+    parent_groups: Frozen.of(parent_groups_of(slots)),
+    slots: Frozen.of(slots),
+    positions: Frozen.of(positions),
+  }
+}
+
+// Returns a group and all that it rests on: the groups of the choices that any of its fields
+// depends on, the ones that those depend on, and so on.
+internal fn Schema.grounds(self, group: Size) -> Set<Size> {
+  claim every other: Size { result.has(other) == rests_on(@slots, group, other) }
+
+  grounds = graph.reachable([group], child => listed(@parent_groups, child))
+  proof {
+    unfold lists_parent_groups(@parent_groups, @slots)
+    search_finds_grounds(@slots, group, grounds.keys(), grounds.size)
+  }
+
+  prove has_all_parents(@slots, grounds)
+  prove every other: Size {
+    if rests_on(@slots, group, other) { grounds.has(other) }
+  } by {
+    unfold rests_on(@slots, group, other)
+  }
+
+  prove every other in grounds { rests_on(@slots, group, other) }
+
+  grounds
+}
+
+fn listed(parent_groups: Map<Size, Set<Size>>, group: Size) -> List<Size> {
+  if parent_groups.get(group) is some(parents) { parents.keys() } else { [] }
+}
+
+// For each group, returns those of the `one_of`s around its fields and the choices in their tables.
+fn parent_groups_of(slots: [Slot]) -> Map<Size, Set<Size>> {
+  claim lists_parent_groups(result, slots)
+
+  var groups = Map<Size, Set<Size>>()
+  for done, slot in slots {
+    invariant every child: Size {
+      every parent: Size {
+        (groups.get(child) is some(parents) and parents.has(parent)) == any at in 0..done {
+          slots[at].group == child and depends_on(slots, slots[at], parent)
+        }
+      }
+    }
+
+    groups.get_or_insert(slot.group, Set()).extend(parents_of(slots, slot))
+  }
+
+  groups
+}
+
+fn parents_of(slots: [Slot], slot: Slot) -> List<Size> {
+  claim every group: Size { result.has(group) == depends_on(slots, slot, group) }
+
+  slot.within.map(branch => slots[branch.selector].group)
+    + slot.rules.flat_map(rule => rule.parents.map(parent => slots[parent].group))
 }
 
 // Returns the fields' indexes, with each after the variants and choices that it depends on.
@@ -250,6 +310,58 @@ internal spec fn keeps_equivalents_apart(slots: [Slot]) -> Bool {
       }
     }
   }
+}
+
+// A field of the group is a `one_of` around this one, or a choice in one of its tables.
+spec fn depends_on(slots: [Slot], slot: Slot, group: Size) -> Bool {
+  (any branch in slot.within { slots.get(branch.selector)?.group == group })
+    or any rule in slot.rules {
+      any parent in rule.parents { slots.get(parent)?.group == group }
+    }
+}
+
+spec fn is_parent_group(slots: [Slot], child: Size, parent: Size) -> Bool {
+  any slot in slots { slot.group == child and depends_on(slots, slot, parent) }
+}
+
+spec fn lists_parent_groups(groups: Map<Size, Set<Size>>, slots: [Slot]) -> Bool {
+  opaque
+
+  every child: Size {
+    every parent: Size {
+      (groups.get(child) is some(parents) and parents.has(parent))
+        == is_parent_group(slots, child, parent)
+    }
+  }
+}
+
+spec fn has_all_parents(slots: [Slot], groups: Set<Size>) -> Bool {
+  every child in groups {
+    every parent: Size {
+      if is_parent_group(slots, child, parent) { groups.has(parent) }
+    }
+  }
+}
+
+// The groups are the same, or a chain of dependencies leads from the first to the second.
+internal spec fn rests_on(slots: [Slot], group: Size, ground: Size) -> Bool {
+  opaque
+
+  every groups: Set<Size> {
+    if groups.has(group) and has_all_parents(slots, groups) { groups.has(ground) }
+  }
+}
+
+proof fn search_finds_grounds(slots: [Slot], group: Size, found: [Size], end: Size) {
+  require end <= found.size
+  require every at, node in found {
+    node == group or any earlier in 0..at { is_parent_group(slots, found[earlier], node) }
+  }
+
+  claim every at in 0..end { rests_on(slots, group, found[at]) }
+  decreases end
+
+  if end > 0 { search_finds_grounds(slots, group, found, end - 1) }
 }
 
 spec fn root(groups: graph.UnionFind, member: Size) -> Size {

@@ -1,5 +1,5 @@
-import rekind { Description, Field, Loss, Record, Variant }
-import ./samples { after, filled, payment, shown, words }
+import rekind { Description, Field, Loss, Record, Schema, Table, Variant }
+import ./samples { after, filled, payment, row, shown, words }
 
 const holder = "method.card.holder"
 const owner = "method.bank.owner"
@@ -94,6 +94,40 @@ test "if both values fit, the later one wins, and the other is a loss" {
   expect outcome.record.get("kind.hat.size") == :text("8")
   expect outcome.losses
     == [Loss { field: "kind.shirt.size", value: :text("M"), reason: :newer_entry("kind.hat.size") }]
+}
+
+// Only a hat's color depends on its size. The user is back at the shirt, with the shoe's 8 parked.
+fn colored_shirt() -> Record {
+  variants = [("shirt", "S M"), ("shoe", "7 8"), ("hat", "S M 7 8")].map(
+    ((name, sizes)) => Variant {
+      name,
+      fields: [
+        Field.choice("size", words(sizes)),
+        Field.choice("color", words("red")),
+        Field.text("note"),
+      ],
+    }
+  )
+
+  description = Description {
+    fields: [Field.one_of("kind", variants)],
+    equivalences: clothing().equivalences + [["kind.shirt.color", "kind.hat.color"]],
+    tables: [
+      Table { field: "kind.hat.color", depends_on: ["kind.hat.size"], rows: [row("M", "red")] },
+    ],
+  }
+
+  after(Record.from_draft(Schema(description), shirt_then_shoe().draft()), [("kind", "shirt")])
+}
+
+test "an entry keeps the choice that an equivalent field rests on" {
+  hat = after(colored_shirt(), [("kind.shirt.color", "red"), ("kind", "hat")])
+  expect shown(hat) == "kind=hat kind.hat.size=M kind.hat.color=red"
+}
+
+test "an entry that doesn't rest on a choice has no say in which value wins there" {
+  hat = after(colored_shirt(), [("kind.shirt.note", "a gift"), ("kind", "hat")])
+  expect shown(hat) == "kind=hat kind.hat.size=8"
 }
 
 test "replacing or clearing one value leaves the other parked" {

@@ -104,14 +104,42 @@ pub fn Model.parked(self) -> List<Entry> {
 }
 
 pub fn Model.enter(edit self, path: Str, value: Value) {
+  before = @values()
   replaced = @value(path)
   @log = @log.filter(entry => not (@are_equivalent(entry.field, path) and entry.value == replaced))
   @log.push(Entry { field: path, value })
+  @choose_again(path, before)
 }
 
 pub fn Model.clear(edit self, path: Str) {
+  before = @values()
   @log =
     @log.filter(entry => not (@are_equivalent(entry.field, path) and @accepts(path, entry.value)))
+  @choose_again(path, before)
+}
+
+// The choices that a changed field rests on, and that stayed as they were, go to the end of the
+// log.
+fn Model.choose_again(edit self, path: Str, before: Map<Text, Value>) {
+  grounds = @grounds(path)
+  kept = @values().filter((field, shown) => grounds.has(field) and before.get(field) == shown)
+  @log = @log.sorted_by(
+    entry => kept.any(
+      (field, shown) => @are_equivalent(entry.field, field) and entry.value == shown
+    )
+  )
+}
+
+// The field, its equivalents and their parents, then theirs, and so on.
+fn Model.grounds(self, path: Str) -> List<Text> {
+  var found: List<Text> = [path], done = 0
+  while done < found.size {
+    equivalents = @plans.keys().filter(other => @are_equivalent(other, found[done]))
+    for next in equivalents + @parents(found[done]) { found.push_unique(next) }
+    done += 1
+  }
+
+  found
 }
 
 // Whether one choice of variants brings both fields into a record.
