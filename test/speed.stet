@@ -1,6 +1,6 @@
-// Checks that a call's time is in proportion to the size of the schema. Building the schema is the
-// yardstick, so that the machine's speed doesn't matter.
-import rekind { Description, Field, Record, Row, Schema, Table, Variant }
+// Checks that each call's time is in proportion to the size of the schema, whatever its shape.
+// Building the schema is the yardstick, so that the machine's speed doesn't matter.
+import rekind { Description, Entry, Field, Record, Row, Schema, Table, Variant }
 
 const size = 20_000
 
@@ -10,10 +10,15 @@ const max_ratio = 4
 
 fn names(prefix: Str) -> List<Text> { List.filled_by(size, n => "{prefix}{n}") }
 
-// A choice of brands has a table for each category, of which only one applies at a time.
-fn brands() -> Description {
+fn entry(field: Str, option: Str) -> Entry { Entry { field, value: :text(option) } }
+
+// A description that's large in some way, and a draft of it. Each has a choice named `brand`.
+data Shape { name: Text, description: Description, draft: List<Entry> }
+
+// The brand has a table for each category, of which only one applies at a time.
+fn table_for_each_category() -> Shape {
   categories = names("c").map(name => Variant { name, fields: [Field.choice("line", ["a"])] })
-  Description {
+  description = Description {
     fields: [Field.one_of("category", categories), Field.choice("brand", names("b"))],
     tables: List.filled_by(size, n => Table {
       field: "brand",
@@ -21,6 +26,51 @@ fn brands() -> Description {
       rows: [Row { when: ["a"], allow: ["b{n}"] }],
     }),
   }
+
+  Shape {
+    name: "a table for each category",
+    description,
+    draft: [entry("category", "c{size - 1}"), entry("category.c{size - 1}.line", "a")],
+  }
+}
+
+// The same, with every other category's brand parked.
+fn many_parked_values() -> Shape {
+  shape = table_for_each_category()
+  parked = List.filled_by(size - 1, n => entry("brand", "b{n}"))
+  Shape { ..shape, name: "many parked values", draft: shape.draft + parked }
+}
+
+// Every table but the last is waiting for a choice, and the last allows nothing.
+fn many_waiting_tables() -> Shape {
+  description = Description {
+    fields: names("f").map(name => Field.choice(name, ["a"])) + [Field.choice("brand", names("b"))],
+    tables: names("f").map(name => Table { field: "brand", depends_on: [name], rows: [] }),
+  }
+
+  Shape { name: "many waiting tables", description, draft: [entry("f{size - 1}", "a")] }
+}
+
+fn one_long_table() -> Shape {
+  rows = List.filled_by(size, n => Row { when: ["c{n}"], allow: ["b{n}"] })
+  description = Description {
+    fields: [Field.choice("category", names("c")), Field.choice("brand", names("b"))],
+    tables: [Table { field: "brand", depends_on: ["category"], rows }],
+  }
+
+  Shape { name: "one long table", description, draft: [entry("category", "c{size - 1}")] }
+}
+
+// The brand rests on a chain of choices, which are all made.
+fn one_long_chain() -> Shape {
+  paths = names("f") + ["brand"]
+  rows: List<Row> = [Row { when: ["a"], allow: ["a"] }]
+  description = Description {
+    fields: paths.map(path => Field.choice(path, ["a"])),
+    tables: List.filled_by(size, n => Table { field: paths[n + 1], depends_on: [paths[n]], rows }),
+  }
+
+  Shape { name: "one long chain", description, draft: paths.map(path => entry(path, "a")) }
 }
 
 // The best of three runs, since the machine may be busy.
@@ -35,10 +85,35 @@ fn time_of<E>(work: fn() fails E) -> Duration fails E {
   best
 }
 
-fn main() {
-  description = brands()
-  limit = time_of(() => { _ = Schema(description) }) * max_ratio
-  record = Record(Schema(description)).switch("category", "c{size - 1}").record
-  took = time_of(() => { _ = record.switch("category.c{size - 1}.line", "a") })
-  if took > limit { panic("the switch took {took}, and the limit is {limit}") }
+// Returns a line for each call that's too slow.
+fn slow_calls(shape: Shape) -> List<Text> {
+  limit = time_of(() => { _ = Schema(shape.description) }) * max_ratio
+  schema = Schema(shape.description)
+  record = Record.from_draft(schema, shape.draft)
+  first = shape.draft[0]
+  times = [
+    ("from_draft", time_of(() => { _ = Record.from_draft(schema, record.draft()) })),
+    ("load", time_of(() => { _ = Record.load(schema, record.values()) })),
+    ("enter", time_of(() => { _ = record.enter(first.field, first.value) })),
+    ("clear", time_of(() => { _ = record.clear("brand") })),
+    ("options", time_of(() => { _ = record.options("brand") })),
+    ("parked", time_of(() => { _ = record.parked() })),
+  ]
+
+  times
+    .filter(((_, took)) => took > limit)
+    .map(((call, took)) => "with {shape.name}, {call} took {took}, and the limit is {limit}")
+}
+
+fn main() -> u8 {
+  shapes = [
+    table_for_each_category(),
+    many_parked_values(),
+    many_waiting_tables(),
+    one_long_table(),
+    one_long_chain(),
+  ]
+  slow = shapes.flat_map(shape => slow_calls(shape))
+  for line in slow { Console.print(line) }
+  if slow.is_empty() { 0 } else { 1 }
 }
