@@ -83,8 +83,8 @@ that the user has switched away from, such as a card number, so keep them out of
 listed in the order that they were described, except that a choice is moved ahead of any field that
 depends on it.
 
-A change takes time in proportion to the size of the schema. With 5,000 categories and 105,000
-fields, that's a few milliseconds.
+A change takes time in proportion to the size of the schema, and of what has been entered. With
+5,000 categories and 105,000 fields, that's a few milliseconds.
 
 ## What's proved
 These hold for every description that `Schema` accepts, and every record of it.
@@ -131,3 +131,4 @@ the rules above, that tests:
 - that a change lists nothing twice, and the order of the losses and the options
 
 Only examples test the other flaws, the order of fields, the messages and a draft's JSON.
+test/speed.stet times the calls on schemas of several shapes.

@@ -2,9 +2,9 @@
 // variant was entered, and moves no other value, which is why switching back restores them all.
 import json { Json }
 import ./definitions {
-  confirms_grounds, has_no_options_left, has_one_of_each_group, is_allowed, is_as_stored,
-  is_filed_by_group, is_in_chosen_variant, is_resolved, is_right, is_stored_cell, row_matches,
-  table_allows,
+  confirms_grounds, has_applying_rules, has_no_options_left, has_one_of_each_group, is_allowed,
+  is_as_stored, is_filed_by_group, is_in_chosen_variant, is_resolved, is_right, is_stored_cell,
+  row_matches, table_allows,
 }
 import ./lemmas
 import ./schema { Rule, Schema, Slot }
@@ -92,12 +92,13 @@ fn cell_for(slot: Slot, cells: [Cell], entries: Entries) -> Cell {
   claim is_right(result, slot, cells, entries)
 
   if not is_present(slot, cells) { return :absent }
+  applying = applying_rules(slot, cells)
   if entries.get(slot.group) is some(group)
-      and group.last_where(entry => misfit(slot, cells, entry.value) is none) is some(newest) {
+      and group.last_where(entry => fits(slot, applying, cells, entry.value)) is some(newest) {
     return :filled(newest.value)
   }
 
-  if is_unavailable(slot, cells) { :unavailable } else { :empty }
+  if is_unavailable(slot, applying, cells) { :unavailable } else { :empty }
 }
 
 fn is_present(slot: Slot, cells: [Cell]) -> Bool {
@@ -116,10 +117,35 @@ internal fn misfit(slot: Slot, cells: [Cell], value: Value) -> Misfit? {
   :ruled_out(rule.depends_on)
 }
 
+// Returns the indexes of the field's tables that apply now. A choice may have one for each of
+// thousands of variants, so they're found once, and not for each value that's tried.
+internal fn applying_rules(slot: Slot, cells: [Cell]) -> List<Size> {
+  claim has_applying_rules(result, slot, cells)
+
+  var applying = List<Size>()
+  for at, rule in slot.rules {
+    if applies(rule, cells) { applying.push(at) }
+  }
+
+  applying
+}
+
+internal fn fits(slot: Slot, applying: [Size], cells: [Cell], value: Value) -> Bool {
+  claim if has_applying_rules(applying, slot, cells) { result == is_allowed(slot, cells, value) }
+
+  if slot.domain.misfit(value) is not none { return false }
+  :text(option) = value else return true
+  applying.all(at => allows(slot.rules[at], cells, option))
+}
+
+fn applies(rule: Rule, cells: [Cell]) -> Bool {
+  rule.parents.all(parent => cells[parent] is not :absent)
+}
+
 fn allows(rule: Rule, cells: [Cell], option: Str) -> Bool {
   claim result == table_allows(rule, cells, option)
 
-  if rule.parents.any(parent => cells[parent] is :absent) { return true }
+  if not applies(rule, cells) { return true }
 
   var chosen = List<Text>()
   for parent in rule.parents { chosen.push(cells[parent].choice() else return false) }
@@ -129,7 +155,8 @@ fn allows(rule: Rule, cells: [Cell], option: Str) -> Bool {
 }
 
 // A table that's waiting for a choice may yet allow any option, so it doesn't count against one.
-fn is_unavailable(slot: Slot, cells: [Cell]) -> Bool {
+fn is_unavailable(slot: Slot, applying: [Size], cells: [Cell]) -> Bool {
+  proved require has_applying_rules(applying, slot, cells)
   claim if result {
     every value: Value { not is_allowed(slot, cells, value) }
   }
@@ -142,9 +169,8 @@ fn is_unavailable(slot: Slot, cells: [Cell]) -> Bool {
       == every rule in slot.rules { table_allows(rule, cells, option) }
   }
 
-  not options.any(
-    option => slot.rules.all(rule => is_waiting(rule, cells) or allows(rule, cells, option))
-  )
+  settled = applying.filter(at => not is_waiting(slot.rules[at], cells))
+  not options.any(option => settled.all(at => allows(slot.rules[at], cells, option)))
 }
 
 fn is_waiting(rule: Rule, cells: [Cell]) -> Bool {

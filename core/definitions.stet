@@ -44,6 +44,13 @@ internal spec fn table_allows(rule: Rule, cells: [Cell], option: Str) -> Bool {
   }
 }
 
+// The indexes leave out no table that applies.
+internal spec fn has_applying_rules(indexes: [Size], slot: Slot, cells: [Cell]) -> Bool {
+  (every at in indexes { at < slot.rules.size }) and every at, rule in slot.rules {
+    indexes.has(at) or any parent in rule.parents { is_absent(cells, parent) }
+  }
+}
+
 internal spec fn is_allowed(slot: Slot, cells: [Cell], value: Value) -> Bool {
   is_in_domain(slot.domain, value)
     and if value is :text(option) {

@@ -1,5 +1,7 @@
 // A record that's being filled in, and the changes that a user can make to it.
-import ./cells { Cell, Entries, Entry, as_stored, confirm_grounds, misfit, resolve }
+import ./cells {
+  Cell, Entries, Entry, applying_rules, as_stored, confirm_grounds, fits, misfit, resolve,
+}
 import ./definitions {
   all_fit, comes_after, differ_only_in, drafted, entered, group_shows, has_newest_grounds,
   has_no_options_left, has_one_of_each_group, is_allowed, is_filed_by_group, is_in_chosen_variant,
@@ -207,7 +209,8 @@ pub fn Record.options(self, field: Str) -> List<Text> fails Refusal {
 
   slot = @schema.slots[@active_position(field)]
   :choice(options) = slot.domain else return []
-  options.keys().filter(option => misfit(slot, @cells, :text(option)) is none)
+  applying = applying_rules(slot, @cells)
+  options.keys().filter(option => fits(slot, applying, @cells, :text(option)))
 }
 
 // The paths of the required fields that still have to be filled in.
@@ -276,9 +279,10 @@ pub fn Record.clear(self, field: Str) -> Outcome fails Refusal {
   slot = @schema.slots[at]
 
   // Every entry that fits has to go, or an older one would appear in the field.
+  applying = applying_rules(slot, @cells)
   var entries = copy @entries
   entries.get_or_insert(slot.group, [])
-    .retain(entry => misfit(slot, @cells, entry.value) is not none)
+    .retain(entry => not fits(slot, applying, @cells, entry.value))
   outcome = @outcome(at, entries)
   spec before = entered(@entries, slot.group)
   proof {
