@@ -18,3 +18,7 @@ test "a flaw names the fields at fault" {
   expect "{Flaw.cycle(["a", "b"])}" == "these fields depend on each other: a, b"
   expect "{Flaw.unknown_option("a", "z")}" == "a has no option z"
 }
+
+test "a table that depends on nothing names no choice" {
+  expect "{Refusal.misfit("a", :ruled_out([]))}" == "the value for a isn't offered"
+}
