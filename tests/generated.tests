@@ -126,10 +126,16 @@ fn put(record: Record, field: Str, value: Value?) -> Outcome {
   if value is some(entered) { record.enter(field, entered) } else { record.clear(field) }
 }
 
+// A part that came out empty would leave a space too many.
+fn expect_whole(message: Str) {
+  expect message == message.words().map(word => copy word).join(" ")
+}
+
 // The change has to be accepted if the model accepts it, and else refused for the model's reason.
 fn expect_same_answer(record: Record, model: Model, field: Str, value: Value?) {
   _ = put(record, field, value) catch refusal {
     expect model.refusal(field, value) == refusal
+    expect_whole("{refusal}")
     return
   }
 
@@ -158,6 +164,7 @@ fn expect_losses(before: Record, changed: Str, outcome: Outcome, model: Model) {
   )
   expect outcome.losses.map(loss => (loss.field, loss.value)) == gone.into_list()
   for loss in outcome.losses {
+    expect_whole("{loss}")
     expect outcome.record.parked()
       .any(entry => entry.value == loss.value and model.are_equivalent(entry.field, loss.field))
 
