@@ -36,6 +36,7 @@ Misfit is Shown {
       :too_small(min) => "is less than {min}"
       :too_large(max) => "is more than {max}"
       :not_an_option => "isn't one of the options"
+      :ruled_out(by) if by.is_empty() => "isn't offered"
       :ruled_out(by) => "isn't offered for this {by.join(" and ")}"
     }
   }
