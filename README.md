@@ -81,7 +81,7 @@ so that a parked choice can't push one out at the next switch, and the user's en
 Each `Loss` has its `field`, its `value` and a `reason`. A loss's text and a draft both hold values
 that the user has switched away from, such as a card number, so keep them out of logs. Fields are
 listed in the order that they were described, except that a choice is moved ahead of any field that
-depends on it.
+depends on it. Choices that are moved for one table come in the order of its `depends_on`.
 
 A change takes time in proportion to the size of the schema, and of what has been entered. With
 5,000 categories and 105,000 fields, that's a few milliseconds.
@@ -128,7 +128,8 @@ the rules above, that tests:
   choice returns where the user has settled on none (see NOTES.md)
 - the reason for a loss or a refusal, and which field `load` blames
 - whether a choice with no options is needed while a choice that it depends on is still empty
-- that a change lists nothing twice, and the order of the losses and the options
+- that a change lists nothing twice, the order of the losses and the options, and that a choice is
+  listed before the fields that depend on it
 
-Only examples test the other flaws, the order of fields, the messages and a draft's JSON.
-test/speed.stet times the calls on schemas of several shapes.
+Only examples test the other flaws, the rest of the fields' order, the messages' words and a draft's
+JSON. test/speed.stet times the calls on schemas of several shapes.

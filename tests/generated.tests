@@ -149,7 +149,10 @@ fn expect_agreement(outcome: Outcome, model: Model) {
   expect outcome.needed.sorted() == paths.filter(path => model.is_needed(path)).sorted()
   expect outcome.record.parked().sorted_by(entry => entry.field)
     == model.parked().sorted_by(entry => entry.field)
-  for field in outcome.record.fields() {
+  fields = outcome.record.fields()
+  for at, field in fields {
+    expect model.parents(field).all(parent => not fields[at..].has(parent))
+
     is_choice = model.plans[field].kind is :choice(_)
     expect outcome.record.options(field)
       == names.filter(name => is_choice and model.accepts(field, :text(name)))

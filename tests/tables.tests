@@ -88,6 +88,15 @@ test "a choice that's left with no options isn't needed, and nor are those that 
   expect austin().switch("country", "SG").needed.is_empty()
 }
 
+test "choices that are moved ahead of a field come in the order that its table lists them" {
+  description = Description {
+    fields: words("depot country size").map(name => Field.choice(name, ["a"])),
+    tables: [Table { field: "depot", depends_on: ["size", "country"], rows: [] }],
+  }
+
+  expect filled(description, []).fields() == ["size", "country", "depot"]
+}
+
 // Lithium cells can't go by air, and nor can anything that's going next door.
 fn parcel(texts: [(Str, Str)]) -> Record {
   battery = Variant { name: "battery", fields: [Field.choice("cell", words("alkaline lithium"))] }
