@@ -78,6 +78,10 @@ A field *rests on* the `one_of`s around it and the choices in its tables, on tho
 equivalents, and on all that those rest on. Changing a field counts as making those choices again,
 so that a parked choice can't push one out at the next switch, and the user's entry with it.
 
+Call `clear` for a box that the user has emptied, since an empty text is carried like any other
+value. A draft only comes back as it was under the same description. After that has changed,
+`from_draft` may give other active values, and lists no losses.
+
 Each `Loss` has its `field`, its `value` and a `reason`. A loss's text and a draft both hold values
 that the user has switched away from, such as a card number, so keep them out of logs. Fields are
 listed in the order that they were described, except that a choice is moved ahead of any field that

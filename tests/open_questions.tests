@@ -1,0 +1,96 @@
+// What happens today in the cases that NOTES.md puts to the owner. An answer may change these.
+import rekind { Description, Field, Record, Schema, Table, Variant }
+import ./samples { after, filled, payment, row, shown, words }
+
+const holder = "method.card.holder"
+const owner = "method.bank.owner"
+
+fn linked_payment() -> Description { Description { ..payment(), equivalences: [[holder, owner]] } }
+
+test "a variant that returns can bring a table that rules out a later entry" {
+  cordless = Variant { name: "cordless", fields: [Field.choice("cell", ["lithium"])] }
+  drill = Variant {
+    name: "drill",
+    fields: [Field.one_of("power", [cordless, Variant { name: "mains" }])],
+  }
+
+  cell = "goods.drill.power.cordless.cell"
+  description = Description {
+    fields: [
+      Field.one_of("goods", [drill, Variant { name: "book" }]),
+      Field.choice("by", words("air road")),
+    ],
+    tables: [Table { field: "by", depends_on: [cell], rows: [row("lithium", "road")] }],
+  }
+
+  fresh = filled(description, [("goods", "book"), ("by", "air")])
+  expect fresh.switch("goods", "drill").losses.is_empty()
+
+  record = filled(description, [
+    ("goods", "drill"),
+    ("goods.drill.power", "cordless"),
+    (cell, "lithium"),
+    ("goods", "book"),
+    ("by", "air"),
+  ])
+  expect record.switch("goods", "drill").losses.map(loss => loss.field) == ["by"]
+}
+
+test "a required choice is needed while it waits for an optional one, which isn't" {
+  description = Description {
+    fields: [Field.choice("country", ["US"]).optional(), Field.choice("region", ["TX"])],
+    tables: [Table { field: "region", depends_on: ["country"], rows: [row("US", "TX")] }],
+  }
+
+  record = filled(description, [])
+  expect record.needed() == ["region"] and record.options("region").is_empty()
+}
+
+test "nothing is needed when two tables leave a required choice no option" {
+  description = Description {
+    fields: [
+      Field.choice("to", ["island"]),
+      Field.choice("cell", ["lithium"]),
+      Field.choice("by", words("air road")),
+    ],
+    tables: [
+      Table { field: "by", depends_on: ["to"], rows: [row("island", "air")] },
+      Table { field: "by", depends_on: ["cell"], rows: [row("lithium", "road")] },
+    ],
+  }
+
+  record = filled(description, [("to", "island"), ("cell", "lithium")])
+  expect record.needed().is_empty() and record.get("by") is none
+}
+
+test "an empty text is carried and lost like any other, where clearing leaves nothing" {
+  card = filled(linked_payment(), [("method", "bank"), (owner, "Annabel Lee"), ("method", "card")])
+  expect card.clear(holder).record.switch("method", "bank").record.get(owner)
+    == :text("Annabel Lee")
+
+  outcome = after(card, [(holder, ""), ("method.card.number", "")]).switch("method", "bank")
+  expect outcome.record.get(owner) == :text("")
+  expect outcome.losses.map(loss => loss.field) == ["method.card.number"]
+}
+
+test "a required field that can only be an empty text is always needed" {
+  description = Description {
+    fields: [each(Field.text("a", max_chars: 0), Field.choice("a", [""]))],
+  }
+
+  expect filled(description, [("a", "")]).needed() == ["a"]
+}
+
+test "a draft that's resumed under a changed description can have other active values" {
+  record = filled(payment(), [
+    ("method", "card"),
+    (holder, "Ann"),
+    ("method", "bank"),
+    (owner, "Bo"),
+    ("method", "card"),
+    (holder, "Cy"),
+  ])
+
+  resumed = Record.from_draft(Schema(linked_payment()), record.draft())
+  expect shown(resumed) == "method=card method.card.holder=Bo"
+}
