@@ -271,7 +271,6 @@ fn shows_another(record: Record, field: Str, value: Value) -> Bool {
     if slot.group == record.schema.slots[at].group
         and record.cells[position] is :filled(other)
         and other != value {
-      prove record.shows(field, other)
       return true
     }
   }

@@ -282,8 +282,6 @@ proof fn fitting_values_agree(record: Record, values: Map<Text, Value>, stored: 
     if not is_absent(stored, at) {
       prove every entry in entered(record.entries, slot.group) {
         values.get(slot.path) == entry.value
-      } by {
-        prove record.schema.group_of(entry.field) == slot.group
       }
 
       if values.get(slot.path) is some(value) {
