@@ -101,10 +101,11 @@ These hold for every description that `Schema` accepts, and every record of it.
   The same values are parked too, apart from any that the change entered again or cleared away.
 - Once a value is entered, no older parked value takes its place. Until it's replaced or cleared,
   its field or an equivalent one holds it whenever that field can, unless it holds a value that was
-  entered since. That ends if another value comes back while this one doesn't fit, and the user then
-  changes a field that rests on it.
-- The same goes for each choice that a changed field rests on, from that change on, unless the
-  change itself altered the choice.
+  entered since. That ends if the user changes a field that rests on it while it shows another
+  value, which then counts as the newer one.
+- A change protects each choice that its field rests on, unless it altered that choice itself. The
+  choice is then held wherever it fits, until the user changes it or an equivalent one, or builds on
+  another value of it as above.
 - The losses are just the values that a change takes out of the record, apart from the one that it
   replaces or clears. Each is parked, under its own field or an equivalent one.
 - After a change, each parked value is still parked or has become active. The one exception is that
