@@ -80,17 +80,3 @@ test "a required field that can only be an empty text is always needed" {
 
   expect filled(description, [("a", "")]).needed() == ["a"]
 }
-
-test "a draft that's resumed under a changed description can have other active values" {
-  record = filled(payment(), [
-    ("method", "card"),
-    (holder, "Ann"),
-    ("method", "bank"),
-    (owner, "Bo"),
-    ("method", "card"),
-    (holder, "Cy"),
-  ])
-
-  resumed = Record.from_draft(Schema(linked_payment()), record.draft())
-  expect shown(resumed) == "method=card method.card.holder=Bo"
-}

@@ -26,6 +26,25 @@ pub fn payment() -> Description {
   }
 }
 
+pub const holder = "method.card.holder"
+pub const owner = "method.bank.owner"
+
+// A smaller payment, with nothing but two texts in each variant.
+pub fn card_or_bank() -> Description {
+  card = Variant {
+    name: "card",
+    fields: [Field.text("holder", max_chars: 8), Field.text("number")],
+  }
+
+  bank = Variant { name: "bank", fields: [Field.text("owner"), Field.text("iban")] }
+  Description { fields: [Field.one_of("method", [card, bank])] }
+}
+
+// Makes a payment's holder and owner equivalent.
+pub fn linked(description: Description) -> Description {
+  Description { ..description, equivalences: [[holder, owner]] }
+}
+
 // Starts a record, and enters these texts in order.
 pub fn filled(description: Description, texts: [(Str, Str)]) -> Record {
   after(Record(Schema(description)), texts)
