@@ -4,7 +4,7 @@ import ./cells { Entry }
 import ./definitions { comes_after, entered, group_shows, value_at }
 import ./lemmas
 import ./record { Outcome, Record }
-import ./schema { rests_on }
+import ./schema { Schema, rests_on }
 import ./value { Value }
 
 // Enters a value, as a switch does, or clears the field if it's none.
@@ -220,6 +220,22 @@ pub fn save_and_resume(record: Record) -> Record {
   }
 
   resumed
+}
+
+// Whatever schema a draft is resumed under, the value that was entered last is held wherever it
+// fits.
+pub fn enter_then_resume(record: Record, field: Str, value: Value, schema: Schema) -> Record {
+  claim if succeeds { holds_wherever_it_fits(result, field, value) }
+
+  Record.from_draft(schema, record.enter(field, value).record.draft())
+}
+
+// A draft that's resumed under any schema and saved again is the same draft.
+pub fn resume_and_save(record: Record, schema: Schema) -> Bool {
+  claim if succeeds { result }
+
+  draft = record.draft()
+  Record.from_draft(schema, draft).draft() == draft
 }
 
 // A record's values can always be loaded again, and all come back.

@@ -115,11 +115,15 @@ fn try_table(edit rng: Rng, edit model: Model, edit description: Description) {
   model.tables = tried.tables
 }
 
-fn make_schema(edit rng: Rng, edit model: Model) -> Schema {
+fn make_description(edit rng: Rng, edit model: Model, equivalence_tries: Int) -> Description {
   var description = Description { fields: make_fields(edit rng, edit model, none, 0) }
-  for _ in 0..60 { try_equivalence(edit rng, edit model, edit description) }
+  for _ in 0..equivalence_tries { try_equivalence(edit rng, edit model, edit description) }
   for _ in 0..6 { try_table(edit rng, edit model, edit description) }
-  Schema(description)
+  description
+}
+
+fn make_schema(edit rng: Rng, edit model: Model) -> Schema {
+  Schema(make_description(edit rng, edit model, 60))
 }
 
 fn put(record: Record, field: Str, value: Value?) -> Outcome {
@@ -212,6 +216,29 @@ test "a record agrees with the model, and each change can be taken straight back
     record = outcome.record
     expect Record.load(schema, record.values()).values() == record.values()
     if rng.below(8) == 0 { record = Record.from_draft(schema, record.draft()) }
+  }
+}
+
+// The model has no drafts. It just goes on with its log, so it knows what was entered last.
+test "what was entered last wins, whichever fields are joined while a draft is saved" (seed: u32) {
+  var rng = random.new(seed), model = Model {}
+  var description = make_description(edit rng, edit model, 0)
+  var record = Record(Schema(description))
+  for _ in 0..4 {
+    for _ in 0..40 {
+      field = pick(edit rng, record.fields())
+      accepted = values.filter(value => model.accepts(field, value))
+      value = pick(edit rng, accepted.map(value => some(value)) + [none])
+      record = put(record, field, value).record
+      if value is some(entered) { model.enter(field, entered) } else { model.clear(field) }
+      expect record.values() == model.values()
+    }
+
+    for _ in 0..2 {
+      for _ in 0..rng.below(30) { try_equivalence(edit rng, edit model, edit description) }
+      record = Record.from_draft(Schema(description), record.draft())
+      expect record.values() == model.values()
+    }
   }
 }
 
