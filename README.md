@@ -79,8 +79,15 @@ equivalents, and on all that those rest on. Changing a field counts as making th
 so that a parked choice can't push one out at the next switch, and the user's entry with it.
 
 Call `clear` for a box that the user has emptied, since an empty text is carried like any other
-value. A draft only comes back as it was under the same description. After that has changed,
-`from_draft` may give other active values, and lists no losses.
+value.
+
+A draft lists its values in the order that they were entered, so keep that order. Under the same
+description, it comes back as it was. Under a changed one, `from_draft` parks what no longer fits,
+refuses a removed field and lists no losses. If fields have been joined, the value that was entered
+last wins wherever it fits, and a choice that was made again counts from then. A draft from an
+earlier version of this package still opens, but it only recorded the order among fields that were
+already equivalent. If others are joined, the one of its values that's listed later wins, which may
+be the older. Saving it again doesn't mend that.
 
 Each `Loss` has its `field`, its `value` and a `reason`. A loss's text and a draft both hold values
 that the user has switched away from, such as a card number, so keep them out of logs. Fields are

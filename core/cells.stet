@@ -3,8 +3,8 @@
 import json { Json }
 import ./definitions {
   confirms_grounds, has_applying_rules, has_no_options_left, has_one_of_each_group, is_allowed,
-  is_as_stored, is_filed_by_group, is_in_chosen_variant, is_resolved, is_right, is_stored_cell,
-  row_matches, table_allows,
+  is_as_stored, is_by_group, is_filed_by_group, is_in_chosen_variant, is_resolved, is_right,
+  is_stored_cell, row_matches, table_allows,
 }
 import ./lemmas
 import ./schema { Rule, Schema, Slot }
@@ -13,9 +13,12 @@ import ./value { Misfit, Value }
 // A value, and the field that it was entered in.
 pub data Entry is Json { field: Text, value: Value }
 
-// What has been entered in each group of equivalent fields, oldest first. An entry that no cell
-// shows is parked.
-internal type Entries = Map<Size, List<Entry>>
+// An entry, and the group of equivalent fields that its own is in.
+internal data Filed { group: Size, entry: Entry }
+
+// All that has been entered, oldest first. An entry that no cell shows is parked. The order spans
+// all groups, since a draft may be resumed under a schema that joins some of them.
+internal type Entries = List<Filed>
 
 // The state of one field. It's absent if its variant isn't chosen, and unavailable if what has been
 // chosen leaves it no options, as with the regions of a country that has none.
@@ -26,12 +29,13 @@ internal type Cell = absent | unavailable | empty | filled(Value)
 internal fn resolve(schema: Schema, entries: Entries) -> List<Cell> {
   claim is_resolved(schema.slots, entries, result)
 
+  groups = by_group(entries)
   var cells = List<Cell>()
   for done, slot in schema.slots {
     invariant cells.size == done
     invariant every at in 0..done { is_right(cells[at], schema.slots[at], cells[..at], entries) }
 
-    cells.push(cell_for(slot, cells, entries))
+    cells.push(cell_for(slot, cells, groups))
   }
 
   prove every at in 0..cells.size { is_right(cells[at], schema.slots[at], cells, entries) } by {
@@ -41,9 +45,24 @@ internal fn resolve(schema: Schema, entries: Entries) -> List<Cell> {
   cells
 }
 
+// Returns what has been entered in each group, oldest first.
+internal fn by_group(entries: Entries) -> Map<Size, List<read Entry>> {
+  claim is_by_group(result, entries)
+
+  var groups = Map<Size, List<read Entry>>()
+  for done, filed in entries {
+    invariant is_by_group(groups, entries[..done])
+
+    groups.get_or_insert(filed.group, []).push(filed.entry)
+  }
+
+  groups
+}
+
 // Counts the choices that a changed field rests on as made again. Otherwise a parked choice that's
 // newer could push one out at the next switch, and the user's entry with it. A choice that the
-// change itself brought back is left alone, so that the change can be taken back.
+// change itself brought back is left alone, so that the change can be taken back. The user's entry
+// moves along with the choices, and so stays the newest of all.
 internal fn confirm_grounds(
   schema: Schema,
   edit entries: Entries,
@@ -57,16 +76,17 @@ internal fn confirm_grounds(
   claim if is_filed_by_group(schema, old entries) { is_filed_by_group(schema, entries) }
 
   grounds = schema.grounds(changed)
+  var renewed = Map<Size, read Value>()
   for at, cell in after {
-    invariant confirms_grounds(slots, old entries, entries, before, after, changed, at)
-    invariant if is_filed_by_group(schema, old entries) { is_filed_by_group(schema, entries) }
-
     group = schema.slots[at].group
-    if cell is :filled(value) and cell == before[at] and group != changed and grounds.has(group) {
-      edit list = entries.get_or_insert(group, [])
-      list = list.filter(entry => entry.value != value) + list.filter(entry => entry.value == value)
+    if cell is :filled(value) and grounds.has(group) and (group == changed or cell == before[at]) {
+      renewed[group] = value
     }
   }
+
+  newest = entries.filter(filed => renewed.get(filed.group) == filed.entry.value)
+  entries.retain(filed => renewed.get(filed.group) != filed.entry.value)
+  entries.append(newest)
 }
 
 // Returns a cell for each slot, with each stored value in its own field, whether or not it fits.
@@ -88,12 +108,14 @@ internal fn as_stored(schema: Schema, values: Map<Text, Value>) -> List<Cell> {
 }
 
 // A field shows the newest of its group's entries that fits in it.
-fn cell_for(slot: Slot, cells: [Cell], entries: Entries) -> Cell {
-  claim is_right(result, slot, cells, entries)
+fn cell_for(slot: Slot, cells: [Cell], groups: Map<Size, List<read Entry>>) -> Cell {
+  claim every entries: Entries {
+    if is_by_group(groups, entries) { is_right(result, slot, cells, entries) }
+  }
 
   if not is_present(slot, cells) { return :absent }
   applying = applying_rules(slot, cells)
-  if entries.get(slot.group) is some(group)
+  if groups.get(slot.group) is some(group)
       and group.last_where(entry => fits(slot, applying, cells, entry.value)) is some(newest) {
     return :filled(newest.value)
   }

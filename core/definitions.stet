@@ -1,6 +1,6 @@
 // What the claims about a record mean by "allowed" and "newest". These are never compiled, and call
 // none of the code that they judge.
-import ./cells { Cell, Entries, Entry }
+import ./cells { Cell, Entries, Entry, Filed }
 import ./report { Loss }
 import ./schema { Rule, Schema, Slot, rests_on }
 import ./value { Domain, Value }
@@ -72,8 +72,19 @@ internal spec fn has_no_options_left(slot: Slot, cells: [Cell]) -> Bool {
 }
 
 // What has been entered in a group of equivalent fields, oldest first.
-internal spec fn entered(entries: Entries, group: Size) -> [Entry] {
-  if entries.get(group) is some(list) { list } else { [] }
+internal spec fn entered(entries: [Filed], group: Size) -> [Entry] {
+  entries.filter(filed => filed.group == group).map(filed => filed.entry)
+}
+
+internal spec fn is_by_group(groups: Map<Size, List<read Entry>>, entries: [Filed]) -> Bool {
+  every group: Size {
+    if groups.get(group) is some(list) {
+      list.size == entered(entries, group).size
+        and every at, entry in list { entry == entered(entries, group)[at] }
+    } else {
+      entered(entries, group).is_empty()
+    }
+  }
 }
 
 // The first value was entered later than the second.
@@ -83,16 +94,9 @@ internal spec fn comes_after(list: [Entry], newer: Value, older: Value) -> Bool 
   }
 }
 
-// The part of a draft that was entered in one group of equivalent fields.
-internal spec fn drafted(schema: Schema, draft: [Entry], group: Size) -> [Entry] {
-  draft.filter(entry => schema.group_of(entry.field) == group)
-}
-
 // Each entry is kept with the group of the field that it was entered in.
 internal spec fn is_filed_by_group(schema: Schema, entries: Entries) -> Bool {
-  every group, list in entries {
-    every entry in list { schema.group_of(entry.field) == group }
-  }
+  every filed in entries { schema.group_of(filed.entry.field) == filed.group }
 }
 
 // `shown` is the last of the entries that the field allows, or none if it allows none of them.

@@ -1,7 +1,7 @@
 // Facts that the proofs about a record share.
 import ./cells { Cell, Entries, Entry }
 import ./definitions {
-  all_fit, comes_after, confirms_grounds, differ_only_in, drafted, entered, has_newest_grounds,
+  all_fit, comes_after, confirms_grounds, differ_only_in, entered, has_newest_grounds,
   has_no_options_left, has_one_of_each_group, is_absent, is_allowed, is_as_stored,
   is_filed_by_group, is_in_chosen_variant, is_resolved, is_resolved_outside, is_right,
   keeps_other_groups, kept_ground, makes_newest, value_at,
@@ -165,36 +165,6 @@ internal proof fn parked_for_has(record: Record, field: Str) {
   claim every entry: Entry {
     if record.schema.are_equivalent(field, entry.field) {
       record.is_parked(entry) == record.parked_for(field).has(entry)
-    }
-  }
-}
-
-// The first `count` groups' entries, one group after another.
-spec fn joined(entries: Entries, count: Size) -> [Entry] {
-  require count <= entries.size
-
-  entries.entry_list().map(pair => pair.value)[..count].flat_map(list => list)
-}
-
-internal proof fn joined_groups_part_again(schema: Schema, entries: Entries, count: Size) {
-  require is_filed_by_group(schema, entries), count <= entries.size
-  claim every entry in joined(entries, count) { schema.positions.has(entry.field) }
-  claim every group: Size {
-    drafted(schema, joined(entries, count), group)
-      == if entries.position(group) is some(at) and at < count {
-        entered(entries, group)
-      } else {
-        []
-      }
-  }
-
-  decreases count
-
-  if count > 0 {
-    joined_groups_part_again(schema, entries, count - 1)
-    last = entries.entry_list()[count - 1]
-    prove every group: Size {
-      drafted(schema, last.value, group) == if group == last.key { last.value } else { [] }
     }
   }
 }

@@ -1,9 +1,10 @@
 // A record that's being filled in, and the changes that a user can make to it.
 import ./cells {
-  Cell, Entries, Entry, applying_rules, as_stored, confirm_grounds, fits, misfit, resolve,
+  Cell, Entries, Entry, Filed, applying_rules, as_stored, by_group, confirm_grounds, fits, misfit,
+  resolve,
 }
 import ./definitions {
-  all_fit, comes_after, differ_only_in, drafted, entered, group_shows, has_newest_grounds,
+  all_fit, comes_after, differ_only_in, entered, group_shows, has_newest_grounds,
   has_no_options_left, has_one_of_each_group, is_allowed, is_filed_by_group, is_in_chosen_variant,
   is_resolved, is_resolved_outside, keeps_other_groups, lists_losses, value_at,
 }
@@ -50,7 +51,7 @@ Refusal is Shown {
 pub fn Record.new(schema: Schema) -> Record {
   claim identical(result.schema, schema) and result.is_saved_as([])
 
-  record_of(schema, Map())
+  record_of(schema, [])
 }
 
 // A record that has exactly these values, such as one from a database. If the schema forbids any of
@@ -98,15 +99,8 @@ pub fn Record.from_draft(schema: Schema, draft: [Entry]) -> Record fails Refusal
     identical(result.schema, schema) and result.is_saved_as(draft)
   }
 
-  var entries: Entries = Map()
-  for done, entry in draft {
-    invariant every group: Size {
-      entered(entries, group) == drafted(schema, draft[..done], group)
-    }
-
-    entries.get_or_insert(schema.slots[position(schema, entry.field)].group, []).push(entry)
-  }
-
+  entries =
+    draft.map(entry => Filed { group: schema.slots[position(schema, entry.field)].group, entry })
   record_of(schema, entries)
 }
 
@@ -152,32 +146,22 @@ pub fn Record.parked(self) -> List<Entry> {
 
   active = report.active_field_of_each_group(@schema.slots, @cells)
   var parked = List<Entry>()
-  for group, entries in @entries {
-    invariant every entry in parked { @is_parked(entry) }
-    invariant every done, list in @entries {
-      _rest.has(done)
-        or every entry in list { parked.has(entry) or @shows(entry.field, entry.value) }
-    }
-
+  for group, entries in by_group(@entries) {
     shown = if active.get(group) is some(at) { @cells[at] } else { :absent }
-    prove every entry in entries { @remembers(entry) }
-    prove every entry in entries {
-      @shows(entry.field, entry.value) == (shown == :filled(entry.value))
+    for entry in entries {
+      if shown != :filled(entry.value) { parked.push(entry) }
     }
-
-    parked.append(entries.filter(entry => shown != :filled(entry.value)))
   }
 
   parked
 }
 
 // Every value, active or parked, for saving a record that isn't finished. Keep them in this order,
-// which says which of two equivalent values is newer.
+// which is the order that they were entered in.
 pub fn Record.draft(self) -> List<Entry> {
   claim @is_saved_as(result)
 
-  proof lemmas.joined_groups_part_again(@schema, @entries, @entries.size)
-  @entries.values().flat_map(entries => entries)
+  @entries.map(filed => filed.entry)
 }
 
 // The paths of the fields that the chosen variants have, whether or not they're filled in.
@@ -244,12 +228,15 @@ pub fn Record.enter(self, field: Str, value: Value) -> Outcome fails Refusal {
   }
 
   at = @position_for(field, value)
+  group = @schema.slots[at].group
   var entries = copy @entries
-  edit group = entries.get_or_insert(@schema.slots[at].group, [])
-  group.retain(entry => entry.value != value and @cells[at] != :filled(entry.value))
-  group.push(Entry { field, value })
+  entries.retain(
+    filed => filed.group != group
+      or (filed.entry.value != value and @cells[at] != :filled(filed.entry.value))
+  )
+  entries.push(Filed { group, entry: Entry { field, value } })
   outcome = @outcome(at, entries)
-  spec before = entered(@entries, @schema.slots[at].group)
+  spec before = entered(@entries, group)
   proof {
     lemmas.parks_all_but_its_value(self, field)
     lemmas.parks_all_but_its_value(outcome.record, field)
@@ -281,8 +268,9 @@ pub fn Record.clear(self, field: Str) -> Outcome fails Refusal {
   // Every entry that fits has to go, or an older one would appear in the field.
   applying = applying_rules(slot, @cells)
   var entries = copy @entries
-  entries.get_or_insert(slot.group, [])
-    .retain(entry => not fits(slot, applying, @cells, entry.value))
+  entries.retain(
+    filed => filed.group != slot.group or not fits(slot, applying, @cells, filed.entry.value)
+  )
   outcome = @outcome(at, entries)
   spec before = entered(@entries, slot.group)
   proof {
@@ -401,10 +389,9 @@ internal spec fn Record.has_just(self, schema: Schema, values: Map<Text, Value>)
   identical(@schema, schema) and every field: Text { @value_of(field) == values.get(field) }
 }
 
-// The draft has the record's entries and no others, with equivalent ones in the same order.
+// The draft has the record's entries and no others, in the same order.
 internal spec fn Record.is_saved_as(self, draft: [Entry]) -> Bool {
-  (every entry in draft { @schema.positions.has(entry.field) })
-    and every group: Size { entered(@entries, group) == drafted(@schema, draft, group) }
+  draft == @entries.map(filed => filed.entry)
 }
 
 // The last value that was entered in this field or an equivalent one.

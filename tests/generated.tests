@@ -267,8 +267,7 @@ test "made-up drafts and damaged records are read as the model reads them" (seed
     model.log = make_draft(edit rng, paths)
     record = Record.from_draft(schema, model.log)
     expect record.values() == model.values()
-    expect record.draft().sorted_by(entry => entry.field)
-      == model.log.sorted_by(entry => entry.field)
+    expect record.draft() == model.log
 
     expect_load(schema, model, record.values())
     for path in paths + ["unknown"] {

@@ -119,10 +119,11 @@ pub fn Model.clear(edit self, path: Str) {
 }
 
 // The choices that a changed field rests on, and that stayed as they were, go to the end of the
-// log.
+// log, where only the field's own entry is newer.
 fn Model.choose_again(edit self, path: Str, before: Map<Text, Value>) {
   grounds = @grounds(path)
-  kept = @values().filter((field, shown) => grounds.has(field) and before.get(field) == shown)
+  kept = @values()
+    .filter((field, shown) => field == path or (grounds.has(field) and before.get(field) == shown))
   @log = @log.sorted_by(
     entry => kept.any(
       (field, shown) => @are_equivalent(entry.field, field) and entry.value == shown

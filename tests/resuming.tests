@@ -1,7 +1,7 @@
 // Drafts that are resumed after their description has changed.
 import json
-import rekind { Description, Entry, Record, Schema }
-import ./samples { card_or_bank, filled, holder, linked, owner, shown }
+import rekind { Description, Entry, Field, Record, Schema, Variant }
+import ./samples { after, card_or_bank, filled, holder, linked, owner, payment, shown }
 
 fn resume(record: Record, description: Description) -> Record {
   Record.from_draft(Schema(description), json.decode<List<Entry>>(json.encode(record.draft())))
@@ -20,4 +20,80 @@ test "when two fields are joined, the value that was entered last wins" {
   resumed = resume(each(record, resume(record, card_or_bank())), linked(card_or_bank()))
   expect shown(resumed) == "method=card method.card.holder=Cy"
   expect resumed.parked() == [Entry { field: owner, value: :text("Bo") }]
+}
+
+test "a later value that doesn't fit is parked, and wins where it does" {
+  record = filled(card_or_bank(), [
+    ("method", "bank"),
+    (owner, "Al"),
+    ("method", "card"),
+    (holder, "Cy"),
+    ("method", "bank"),
+    (owner, "Annabel Lee"),
+    ("method", "card"),
+  ])
+
+  resumed = resume(record, linked(card_or_bank()))
+  expect resumed.get(holder) == :text("Cy")
+  expect after(resumed, [("method", "bank")]).get(owner) == :text("Annabel Lee")
+}
+
+fn delivery(take equivalences: List<List<Text>>) -> Description {
+  home = Variant { name: "home", fields: [Field.text("zip")] }
+  to = Field.one_of("to", [home, Variant { name: "depot" }])
+  carriers = ["post", "van"].map(name => Variant { name, fields: [to] })
+  Description { fields: [Field.one_of("by", carriers)], equivalences }
+}
+
+test "a choice that was made again counts from then" {
+  record = filled(delivery([]), [
+    ("by", "post"),
+    ("by.post.to", "home"),
+    ("by", "van"),
+    ("by.van.to", "depot"),
+    ("by", "post"),
+  ])
+
+  joined = delivery([["by.post.to", "by.van.to"]])
+  expect shown(resume(record, joined)) == "by=post by.post.to=depot"
+  expect shown(resume(after(record, [("by.post.to", "home")]), joined)) == "by=post by.post.to=home"
+  expect shown(resume(after(record, [("by.post.to.home.zip", "101")]), joined))
+    == "by=post by.post.to=home by.post.to.home.zip=101"
+}
+
+test "an entry is newer than the choices that it made again" {
+  record = filled(delivery([["by.post.to", "by.van.to"]]), [
+    ("by", "van"),
+    ("by.van.to", "home"),
+    ("by", "post"),
+    ("by.post.to.home.zip", "101"),
+  ])
+
+  resumed = resume(record, delivery([["by.post.to.home.zip", "by.van.to"]]))
+  expect after(resumed, [("by.post.to", "home")]).get("by.post.to.home.zip") == :text("101")
+}
+
+test "resuming parks what no longer fits, and refuses a removed field" {
+  card = filled(payment(), [("method", "card"), (holder, "Ann B. Lee")])
+  resumed = resume(card, card_or_bank())
+  expect shown(resumed) == "method=card"
+  expect resumed.parked() == [Entry { field: holder, value: :text("Ann B. Lee") }]
+  expect resume(card.enter("cents", :number(5)).record, card_or_bank()) fails :unknown_field(
+    "cents"
+  )
+}
+
+// An earlier version wrote this, after Bo and then Cy were entered. It listed each field's entries
+// together.
+const unordered_draft = `[{"field":"method","value":{"text":"card"}},`
+  + `{"field":"method.card.holder","value":{"text":"Cy"}},`
+  + `{"field":"method.bank.owner","value":{"text":"Bo"}}]`
+
+test "a draft that has no order across fields still opens, in the order that it's listed" {
+  draft = json.decode<List<Entry>>(unordered_draft)
+  record = Record.from_draft(Schema(card_or_bank()), draft)
+  expect shown(record) == "method=card method.card.holder=Cy"
+  expect record.parked() == [Entry { field: owner, value: :text("Bo") }]
+  expect resume(record, linked(card_or_bank())).parked()
+    == [Entry { field: holder, value: :text("Cy") }]
 }
