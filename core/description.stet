@@ -36,6 +36,9 @@ pub type Flaw =
   | unknown_path(Text)
   | nothing_fits(field: Text)
 
+  // An option or a variant is named "". Nobody could choose it, since an empty text is no value.
+  | empty_option(field: Text)
+
   // Two equivalent fields could be in a record at once, so one would overwrite the other.
   | active_together(Text, Text)
 
@@ -52,6 +55,7 @@ Flaw is Shown {
       :duplicate_path(path) => "{path} is described twice"
       :unknown_path(path) => "there's no field {path}"
       :nothing_fits(field) => "no value could ever fit in {field}"
+      :empty_option(field) => "{field} has an option whose name is empty"
       :active_together(a, b) => "{a} and {b} are equivalent, but a record could have both at once"
       :not_a_choice(field) => "{field} is in a table, but isn't a choice"
       :unknown_option(field, option) => "{field} has no option {option}"
@@ -158,6 +162,7 @@ fn add_fields(
     path = "{prefix}{field.name}"
     if flat.has(path) { fail :duplicate_path(path) }
     if field.domain.is_empty() { fail :nothing_fits(path) }
+    if field.domain is :choice(options) and options.has("") { fail :empty_option(path) }
     flat[path] = FlatField {
       path,
       domain: field.domain,

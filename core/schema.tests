@@ -33,6 +33,15 @@ test "a field that could never be filled in is refused" {
   expect schema_of([field]) fails :nothing_fits("a")
 }
 
+test "an option or a variant has to have a name" {
+  field = each(Field.choice("a", ["", "x"]), Field.one_of("a", [Variant { name: "" }]))
+  expect schema_of([field]) fails :empty_option("a")
+
+  nested = Field.one_of("kind", [Variant { name: "x", fields: [field.optional()] }])
+  expect schema_of([nested]) fails :empty_option("kind.x.a")
+  expect schema_of([Field.choice("a", [" "])]) succeeds
+}
+
 // Both `a` and `b` have the variants x and y, and each of those has the fields f and g.
 fn with_equivalences(take equivalences: List<List<Text>>) -> Schema {
   variants = ["x", "y"].map(name => Variant { name, fields: [Field.text("f"), Field.text("g")] })

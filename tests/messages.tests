@@ -17,6 +17,7 @@ test "a refusal says what's wrong, without the value that was typed" {
 test "a flaw names the fields at fault" {
   expect "{Flaw.cycle(["a", "b"])}" == "these fields depend on each other: a, b"
   expect "{Flaw.unknown_option("a", "z")}" == "a has no option z"
+  expect "{Flaw.empty_option("a")}" == "a has an option whose name is empty"
 }
 
 test "a table that depends on nothing names no choice" {

@@ -74,9 +74,6 @@ test "an empty text is carried and lost like any other, where clearing leaves no
 }
 
 test "a required field that can only be an empty text is always needed" {
-  description = Description {
-    fields: [each(Field.text("a", max_chars: 0), Field.choice("a", [""]))],
-  }
-
+  description = Description { fields: [Field.text("a", max_chars: 0)] }
   expect filled(description, [("a", "")]).needed() == ["a"]
 }
