@@ -57,7 +57,8 @@ add `.optional()`. Its path is its name, after the field and the variant that it
   is empty. If a field has several tables, each has to allow its choice.
 
 `Schema(description)` fails with a `Flaw` if there's a mistake, such as an unknown path or option,
-or tables that form a cycle. Make a schema once, and share it among records.
+an option or a variant whose name is empty, or tables that form a cycle. Make a schema once, and
+share it among records.
 
 ## Changing one
 No call edits a record. The three changes each return an `Outcome { record, needed, losses }`, or
@@ -78,8 +79,9 @@ A field *rests on* the `one_of`s around it and the choices in its tables, on tho
 equivalents, and on all that those rest on. Changing a field counts as making those choices again,
 so that a parked choice can't push one out at the next switch, and the user's entry with it.
 
-Call `clear` for a box that the user has emptied, since an empty text is carried like any other
-value.
+An empty text is no value, so you can pass on a form's blank boxes as they come. Giving one to
+`enter` or `switch`, for a field of any kind, does just what `clear` does. `load` and `from_draft`
+pass over one, unless its field is unknown. A text of spaces is a value.
 
 A draft lists its values in the order that they were entered, so keep that order. Under the same
 description, it comes back as it was. Under a changed one, `from_draft` parks what no longer fits,

@@ -5,6 +5,11 @@ import ./report { Loss }
 import ./schema { Rule, Schema, Slot, rests_on }
 import ./value { Domain, Value }
 
+// An empty text is no value.
+internal spec fn unless_empty(value: Value?) -> Value? {
+  if value == :text("") { none } else { value }
+}
+
 internal spec fn value_at(cells: [Cell], at: Int) -> Value? {
   if 0 <= at < cells.size and cells[at] is :filled(value) { value } else { none }
 }
@@ -97,6 +102,10 @@ internal spec fn comes_after(list: [Entry], newer: Value, older: Value) -> Bool 
 // Each entry is kept with the group of the field that it was entered in.
 internal spec fn is_filed_by_group(schema: Schema, entries: Entries) -> Bool {
   every filed in entries { schema.group_of(filed.entry.field) == filed.group }
+}
+
+internal spec fn has_no_empty_text(entries: Entries) -> Bool {
+  every filed in entries { filed.entry.value != :text("") }
 }
 
 // `shown` is the last of the entries that the field allows, or none if it allows none of them.

@@ -1,14 +1,16 @@
 // Rules about several calls. Each is a function that makes those calls, and is only here to be
 // proved.
 import ./cells { Entry }
-import ./definitions { comes_after, entered, group_shows, value_at }
+import ./definitions { comes_after, entered, group_shows, unless_empty, value_at }
 import ./lemmas
 import ./record { Outcome, Record }
 import ./schema { Schema, rests_on }
 import ./value { Value }
 
-// Enters a value, as a switch does, or clears the field if it's none.
+// Enters a value, as a switch does, or clears the field if it's none or an empty text.
 pub data Change { field: Text, value: Value? }
+
+spec fn Change.new_value(self) -> Value? { unless_empty(@value) }
 
 // After any change that's accepted, the field can be put back as it was, and then so is every
 // value.
@@ -34,6 +36,7 @@ pub fn away_and_back(record: Record, change: Change) -> Bool {
 // Its field, or an equivalent one, holds it whenever that field can. That's so until the user
 // builds on another value, which came back while this one didn't fit.
 pub fn enter_then_change(record: Record, field: Str, value: Value, changes: [Change]) -> Record {
+  require value != :text("")
   claim succeeds == record.accepts(field, value)
   claim if succeeds { holds_wherever_it_fits(result, field, value) }
 
@@ -93,6 +96,7 @@ pub fn enter_then_change_any(
   value: Value,
   changes: [Change],
 ) -> Record {
+  require value != :text("")
   claim succeeds == record.accepts(field, value)
   claim if succeeds and any entry in result.entries_for(field) { entry.value == value } {
     every other: Text {
@@ -168,7 +172,7 @@ pub fn parked_values_outlast(record: Record, change: Change) -> Record {
       if record.is_parked(entry) {
         result.is_parked(entry)
           or result.shows(entry.field, entry.value)
-          or (change.value is none and takes_up(record, change, entry))
+          or (change.new_value() is none and takes_up(record, change, entry))
       }
     }
   }
@@ -225,6 +229,7 @@ pub fn save_and_resume(record: Record) -> Record {
 // Whatever schema a draft is resumed under, the value that was entered last is held wherever it
 // fits.
 pub fn enter_then_resume(record: Record, field: Str, value: Value, schema: Schema) -> Record {
+  require value != :text("")
   claim if succeeds { holds_wherever_it_fits(result, field, value) }
 
   Record.from_draft(schema, record.enter(field, value).record.draft())
@@ -246,10 +251,22 @@ pub fn store_and_load(record: Record) -> Bool {
   Record.load(record.schema, values).values() == values
 }
 
+// An empty text is never active, parked or in a draft, and no change lists one as a loss.
+pub fn empty_texts_are_nowhere(record: Record, change: Change) -> Bool {
+  claim result
+
+  empty = Value.text("")
+  losses = apply(record, change).losses catch _ { [] }
+  record.values().all((_, value) => value != empty)
+    and record.parked().all(entry => entry.value != empty)
+    and record.draft().all(entry => entry.value != empty)
+    and losses.all(loss => loss.value != empty)
+}
+
 // The change enters this parked value again, or clears a field that could hold it.
 spec fn takes_up(record: Record, change: Change, entry: Entry) -> Bool {
   record.schema.are_equivalent(change.field, entry.field)
-    and if change.value is some(value) {
+    and if change.new_value() is some(value) {
       entry.value == value
     } else {
       record.accepts(change.field, entry.value)
@@ -296,14 +313,15 @@ fn shows_another(record: Record, field: Str, value: Value) -> Bool {
 
 fn apply(record: Record, change: Change) -> Outcome {
   claim succeeds
-    == if change.value is some(value) {
+    == if change.new_value() is some(value) {
       record.accepts(change.field, value)
     } else {
       record.has_field(change.field)
     }
 
   claim if succeeds {
-    record.leads_to(result, change.field) and result.record.value_of(change.field) == change.value
+    record.leads_to(result, change.field)
+      and result.record.value_of(change.field) == change.new_value()
   }
 
   claim if succeeds {
@@ -316,7 +334,7 @@ fn apply(record: Record, change: Change) -> Outcome {
   }
 
   claim if succeeds {
-    record.keeps_order(result.record, change.field, change.value)
+    record.keeps_order(result.record, change.field, change.new_value())
   }
 
   outcome = if change.value is some(value) {

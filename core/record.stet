@@ -4,9 +4,9 @@ import ./cells {
   resolve,
 }
 import ./definitions {
-  all_fit, comes_after, differ_only_in, entered, group_shows, has_newest_grounds,
+  all_fit, comes_after, differ_only_in, entered, group_shows, has_newest_grounds, has_no_empty_text,
   has_no_options_left, has_one_of_each_group, is_allowed, is_filed_by_group, is_in_chosen_variant,
-  is_resolved, is_resolved_outside, keeps_other_groups, lists_losses, value_at,
+  is_resolved, is_resolved_outside, keeps_other_groups, lists_losses, unless_empty, value_at,
 }
 import ./lemmas
 import ./report { Loss }
@@ -23,6 +23,7 @@ pub type Record {
   claim is_resolved(@schema.slots, @entries, @cells)
   claim has_one_of_each_group(@schema.slots, @cells)
   claim is_filed_by_group(@schema, @entries)
+  claim has_no_empty_text(@entries)
 
   // It never holds a field or a choice that's forbidden.
   claim every at, slot in @schema.slots {
@@ -55,57 +56,62 @@ pub fn Record.new(schema: Schema) -> Record {
 }
 
 // A record that has exactly these values, such as one from a database. If the schema forbids any of
-// them, this fails, since parking it would be a loss that nobody was shown.
+// them, this fails, since parking it would be a loss that nobody was shown. An empty text is no
+// value, and is only refused if its field is unknown.
 pub fn Record.load(schema: Schema, values: Map<Text, Value>) -> Record fails Refusal {
   claim if succeeds {
-    result.has_just(schema, values) and every entry: Entry { not result.is_parked(entry) }
+    result.is_stored_as(schema, values) and every entry: Entry { not result.is_parked(entry) }
   }
 
   // It only refuses values that no record of this schema could have.
   claim if fails {
-    every record: Record { not record.has_just(schema, values) }
+    every record: Record { not record.is_stored_as(schema, values) }
   }
 
   draft = values.map((field, value) => Entry { field, value })
   prove every entry: Entry { draft.has(entry) == (values.get(entry.field) == entry.value) }
   record = Record.from_draft(schema, draft)
+  filled = values.filter((_, value) => not value.is_empty_text())
 
   // In the record's own cells, a stray value may have been carried into an equivalent field, and
   // then a sound field that depends on that one would be blamed.
-  cells = as_stored(schema, values)
+  cells = as_stored(schema, filled)
   prove every other: Record {
-    if other.has_just(schema, values) { all_fit(schema.slots, values, cells) }
+    if other.is_stored_as(schema, values) { all_fit(schema.slots, filled, cells) }
   } by {
-    lemmas.own_values_fit(other, values, cells)
+    lemmas.own_values_fit(other, filled, cells)
   }
 
   // In this order, a bad variant is blamed, and not the fields in it.
   for at, slot in schema.slots {
-    invariant all_fit(schema.slots[..at], values, cells)
+    invariant all_fit(schema.slots[..at], filled, cells)
 
-    value = values.get(slot.path) else continue
+    value = filled.get(slot.path) else continue
     if cells[at] is :absent { fail :inactive_field(slot.path) }
     if misfit(slot, cells, value) is some(why) { fail :misfit(slot.path, why) }
   }
 
-  proof lemmas.fitting_values_are_active(record, values, cells)
+  proof lemmas.fitting_values_are_active(record, filled, cells)
   record
 }
 
-// Takes up a record where `draft` left it. A value that the schema doesn't allow stays parked.
+// Takes up a record where `draft` left it. A value that the schema doesn't allow stays parked, and
+// an empty text is left out.
 pub fn Record.from_draft(schema: Schema, draft: [Entry]) -> Record fails Refusal {
   claim succeeds == every entry in draft { schema.positions.has(entry.field) }
   claim if succeeds {
-    identical(result.schema, schema) and result.is_saved_as(draft)
+    identical(result.schema, schema)
+      and result.is_saved_as(draft.filter(entry => entry.value != :text("")))
   }
 
-  entries =
+  var entries =
     draft.map(entry => Filed { group: schema.slots[position(schema, entry.field)].group, entry })
+  entries.retain(filed => not filed.entry.value.is_empty_text())
   record_of(schema, entries)
 }
 
 fn record_of(schema: Schema, take entries: Entries) -> Record {
-  proved require is_filed_by_group(schema, entries)
+  proved require is_filed_by_group(schema, entries) and has_no_empty_text(entries)
 
   cells = resolve(schema, entries)
   Record { schema, entries, cells }
@@ -204,16 +210,27 @@ pub fn Record.needed(self) -> List<Text> {
   report.needed(@schema.slots, @cells)
 }
 
-// Chooses a variant of a `one_of` field, or an option of a `choice`.
+// Chooses a variant of a `one_of` field, or an option of a `choice`. An empty text clears it.
 pub fn Record.switch(self, field: Str, to: Str) -> Outcome fails Refusal {
-  claim succeeds == @accepts(field, :text(to))
+  claim succeeds == if to == "" { @has_field(field) } else { @accepts(field, :text(to)) }
   claim if succeeds { identical(result, @enter(field, :text(to))) }
 
   @enter(field, :text(to))
 }
 
-// Puts a value in a field, in place of what it had.
+// Puts a value in a field, in place of what it had. An empty text clears a field of any kind.
 pub fn Record.enter(self, field: Str, value: Value) -> Outcome fails Refusal {
+  spec is_empty = value == :text("")
+  claim succeeds == if is_empty { @has_field(field) } else { @accepts(field, value) }
+  claim if succeeds {
+    identical(result, if is_empty { @clear(field) } else { @fill(field, value) })
+  }
+
+  if value.is_empty_text() { @clear(field) } else { @fill(field, value) }
+}
+
+fn Record.fill(self, field: Str, value: Value) -> Outcome fails Refusal {
+  proved require value != :text("")
   claim succeeds == @accepts(field, value)
   claim if succeeds {
     @leads_to(result, field) and result.record.value_of(field) == value
@@ -290,7 +307,7 @@ pub fn Record.clear(self, field: Str) -> Outcome fails Refusal {
 fn Record.outcome(self, changed: Size, take entries: Entries) -> Outcome {
   proved require changed < @cells.size and @cells[changed] is not :absent
   proved require differ_only_in(@schema.slots[changed].group, @entries, entries)
-  proved require is_filed_by_group(@schema, entries)
+  proved require is_filed_by_group(@schema, entries) and has_no_empty_text(entries)
   claim @leads_to(result, @schema.slots[changed].path)
   claim entered(result.record.entries, @schema.slots[changed].group)
     == entered(old entries, @schema.slots[changed].group)
@@ -389,6 +406,13 @@ internal spec fn Record.has_just(self, schema: Schema, values: Map<Text, Value>)
   identical(@schema, schema) and every field: Text { @value_of(field) == values.get(field) }
 }
 
+// The same, for values that may also have an empty text for any of the schema's fields.
+spec fn Record.is_stored_as(self, schema: Schema, values: Map<Text, Value>) -> Bool {
+  identical(@schema, schema)
+    and (every field, _ in values { schema.positions.has(field) })
+    and every field: Text { @value_of(field) == unless_empty(values.get(field)) }
+}
+
 // The draft has the record's entries and no others, in the same order.
 internal spec fn Record.is_saved_as(self, draft: [Entry]) -> Bool {
   draft == @entries.map(filed => filed.entry)
@@ -431,7 +455,5 @@ spec fn Record.lists_needs(self, needed: [Text]) -> Bool {
 }
 
 spec fn Record.lacks(self, field: Str) -> Bool {
-  @has_field(field)
-    and @slot_of(field).is_required
-    and (@value_of(field) is none or @value_of(field) == :text(""))
+  @has_field(field) and @slot_of(field).is_required and @value_of(field) is none
 }

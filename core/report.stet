@@ -71,28 +71,19 @@ fn reason_lost(slots: [Slot], cells: [Cell], target: Size?, value: Value) -> Rea
 internal fn needed(slots: [Slot], cells: [Cell]) -> List<Text> {
   proved require cells.size == slots.size
   claim every at, slot in slots {
-    if slot.is_required and is_blank(cells[at]) { result.has(slot.path) }
+    if slot.is_required and cells[at] is :empty { result.has(slot.path) }
   }
 
   claim every path in result {
     any at, slot in slots {
-      slot.path == path and slot.is_required and is_blank(cells[at])
+      slot.path == path and slot.is_required and cells[at] is :empty
     }
   }
 
   var needed = List<Text>()
   for at, slot in slots {
-    if slot.is_required and is_blank(cells[at]) { needed.push(slot.path) }
+    if slot.is_required and cells[at] is :empty { needed.push(slot.path) }
   }
 
   needed
-}
-
-// A form sends an empty text when the user deletes what they typed, which isn't an answer.
-fn is_blank(cell: Cell) -> Bool {
-  match cell {
-    :absent | :unavailable => false
-    :empty => true
-    :filled(value) => value is :text(text) and text.is_empty()
-  }
 }

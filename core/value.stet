@@ -16,6 +16,9 @@ Value is Shown {
   }
 }
 
+// Forms post an empty text for each box that's left blank, so that's no value.
+internal fn Value.is_empty_text(self) -> Bool { self is :text(text) and text.is_empty() }
+
 // The values that a field could ever hold, whatever else has been chosen.
 pub type Domain = text(max_chars: Size?) | number(min: Int, max: Int) | flag | choice(Set<Text>)
 

@@ -201,7 +201,7 @@ test "a record agrees with the model, and each change can be taken straight back
 
     accepted = values.filter(value => model.accepts(field, value))
     value = if accepted.is_empty() or rng.below(8) == 0 {
-      none
+      pick(edit rng, [none, some(Value.text(""))])
     } else {
       some(pick(edit rng, accepted))
     }
@@ -249,14 +249,20 @@ fn expect_load(schema: Schema, model: Model, stored: Map<Text, Value>) {
     return
   }
 
-  expect faults.is_empty() and record.values() == stored and record.parked().is_empty()
+  expect faults.is_empty() and record.parked().is_empty()
+  expect record.values() == stored.filter((_, value) => value != :text(""))
 }
 
-fn make_draft(edit rng: Rng, paths: [Text]) -> List<Entry> {
-  List.filled_by(rng.below(20 * paths.size), _ => Entry {
+// Resumes a made-up draft, and gives the model the same entries.
+fn make_record(edit rng: Rng, edit model: Model, schema: Schema) -> Record {
+  paths = model.plans.keys()
+  draft = List.filled_by(rng.below(20 * paths.size), _ => Entry {
     field: pick(edit rng, paths),
     value: pick(edit rng, values),
   })
+
+  model.log = draft.filter(entry => entry.value != :text(""))
+  Record.from_draft(schema, draft)
 }
 
 test "made-up drafts and damaged records are read as the model reads them" (seed: u32) {
@@ -264,8 +270,7 @@ test "made-up drafts and damaged records are read as the model reads them" (seed
   schema = make_schema(edit rng, edit model)
   paths = model.plans.keys()
   for _ in 0..10 {
-    model.log = make_draft(edit rng, paths)
-    record = Record.from_draft(schema, model.log)
+    record = make_record(edit rng, edit model, schema)
     expect record.values() == model.values()
     expect record.draft() == model.log
 
@@ -312,8 +317,7 @@ test "no switch loses the last entry to a value that was parked before it" (seed
   var rng = random.new(seed), model = Model {}
   schema = make_schema(edit rng, edit model)
   for _ in 0..30 {
-    model.log = make_draft(edit rng, model.plans.keys())
-    record = Record.from_draft(schema, model.log)
+    record = make_record(edit rng, edit model, schema)
     for field in record.fields() {
       accepted = values.filter(value => model.accepts(field, value))
       if accepted.is_empty() { continue }

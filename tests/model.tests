@@ -44,6 +44,7 @@ pub fn Model.misfit(self, path: Str, value: Value) -> Misfit? {
 pub fn Model.refusal(self, path: Str, value: Value?) -> Refusal? {
   if not @plans.has(path) { return :unknown_field(path) }
   if not @has_field(path) { return :inactive_field(path) }
+  if value == :text("") { return none }
   :misfit(path, try @misfit(path, try value))
 }
 
@@ -52,10 +53,14 @@ pub fn Model.faults_in(self, stored: Map<Text, Value>) -> List<Refusal> {
   var alone = Model { ..self, log: [] }
   for field, _ in @plans {
     alone.plans[field].meaning = field
-    if stored.get(field) is some(value) { alone.log.push(Entry { field, value }) }
+    if stored.get(field) is some(value) and value != :text("") {
+      alone.log.push(Entry { field, value })
+    }
   }
 
-  stored.filter_map((field, value) => alone.refusal(field, value))
+  stored
+    .filter((field, value) => value != :text("") or not @plans.has(field))
+    .filter_map((field, value) => alone.refusal(field, value))
 }
 
 fn Model.table_allows(self, table: Table, option: Text) -> Bool {
@@ -77,10 +82,7 @@ fn Model.is_open(self, path: Str) -> Bool {
 }
 
 pub fn Model.is_needed(self, path: Str) -> Bool {
-  value = @value(path)
-  @plans[path].is_required
-    and @has_field(path)
-    and (value == :text("") or (value is none and @is_open(path)))
+  @plans[path].is_required and @has_field(path) and @value(path) is none and @is_open(path)
 }
 
 pub fn Model.values(self) -> Map<Text, Value> {
@@ -104,6 +106,7 @@ pub fn Model.parked(self) -> List<Entry> {
 }
 
 pub fn Model.enter(edit self, path: Str, value: Value) {
+  if value == :text("") { return @clear(path) }
   before = @values()
   replaced = @value(path)
   @log = @log.filter(entry => not (@are_equivalent(entry.field, path) and entry.value == replaced))

@@ -2,11 +2,6 @@
 import rekind { Description, Field, Record, Schema, Table, Variant }
 import ./samples { after, filled, payment, row, shown, words }
 
-const holder = "method.card.holder"
-const owner = "method.bank.owner"
-
-fn linked_payment() -> Description { Description { ..payment(), equivalences: [[holder, owner]] } }
-
 test "a variant that returns can bring a table that rules out a later entry" {
   cordless = Variant { name: "cordless", fields: [Field.choice("cell", ["lithium"])] }
   drill = Variant {
@@ -61,19 +56,4 @@ test "nothing is needed when two tables leave a required choice no option" {
 
   record = filled(description, [("to", "island"), ("cell", "lithium")])
   expect record.needed().is_empty() and record.get("by") is none
-}
-
-test "an empty text is carried and lost like any other, where clearing leaves nothing" {
-  card = filled(linked_payment(), [("method", "bank"), (owner, "Annabel Lee"), ("method", "card")])
-  expect card.clear(holder).record.switch("method", "bank").record.get(owner)
-    == :text("Annabel Lee")
-
-  outcome = after(card, [(holder, ""), ("method.card.number", "")]).switch("method", "bank")
-  expect outcome.record.get(owner) == :text("")
-  expect outcome.losses.map(loss => loss.field) == ["method.card.number"]
-}
-
-test "a required field that can only be an empty text is always needed" {
-  description = Description { fields: [Field.text("a", max_chars: 0)] }
-  expect filled(description, [("a", "")]).needed() == ["a"]
 }
