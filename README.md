@@ -91,6 +91,12 @@ earlier version of this package still opens, but it only recorded the order amon
 already equivalent. If others are joined, the one of its values that's listed later wins, which may
 be the older. Saving it again doesn't mend that.
 
+`needed` lists each required field of the record that's empty, unless it's *let off*. A choice is
+let off when one table that applies leaves it nothing by itself: the table's choices are all made
+and it allows nothing for them, or one of them is itself let off. So a country with no regions needs
+no region. If tables each offer something but agree on nothing, the choice is needed though it has
+no options, and the user has to change one that it depends on.
+
 Each `Loss` has its `field`, its `value` and a `reason`. A loss's text and a draft both hold values
 that the user has switched away from, such as a card number, so keep them out of logs. Fields are
 listed in the order that they were described, except that a choice is moved ahead of any field that

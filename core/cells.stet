@@ -2,9 +2,9 @@
 // variant was entered, and moves no other value, which is why switching back restores them all.
 import json { Json }
 import ./definitions {
-  confirms_grounds, has_applying_rules, has_no_options_left, has_one_of_each_group, is_allowed,
-  is_as_stored, is_by_group, is_filed_by_group, is_in_chosen_variant, is_resolved, is_right,
-  is_stored_cell, row_matches, table_allows,
+  confirms_grounds, has_applying_rules, has_one_of_each_group, is_allowed, is_as_stored,
+  is_by_group, is_filed_by_group, is_in_chosen_variant, is_resolved, is_right, is_stored_cell,
+  row_matches, table_allows, table_lets_off,
 }
 import ./lemmas
 import ./schema { Rule, Schema, Slot }
@@ -20,9 +20,9 @@ internal data Filed { group: Size, entry: Entry }
 // all groups, since a draft may be resumed under a schema that joins some of them.
 internal type Entries = List<Filed>
 
-// The state of one field. It's absent if its variant isn't chosen, and unavailable if what has been
-// chosen leaves it no options, as with the regions of a country that has none.
-internal type Cell = absent | unavailable | empty | filled(Value)
+// The state of one field. It's absent if its variant isn't chosen, and let off if one table leaves
+// it nothing by itself, as with the regions of a country that has none.
+internal type Cell = absent | let_off | empty | filled(Value)
 
 // Returns a cell for each slot. A field only depends on earlier ones, so one pass follows a change
 // all the way down.
@@ -120,7 +120,7 @@ fn cell_for(slot: Slot, cells: [Cell], groups: Map<Size, List<read Entry>>) -> C
     return :filled(newest.value)
   }
 
-  if is_unavailable(slot, applying, cells) { :unavailable } else { :empty }
+  if slot.rules.any(rule => leaves_nothing(rule, cells)) { :let_off } else { :empty }
 }
 
 fn is_present(slot: Slot, cells: [Cell]) -> Bool {
@@ -167,37 +167,32 @@ fn applies(rule: Rule, cells: [Cell]) -> Bool {
 fn allows(rule: Rule, cells: [Cell], option: Str) -> Bool {
   claim result == table_allows(rule, cells, option)
 
-  if not applies(rule, cells) { return true }
+  not applies(rule, cells) or (offered(rule, cells) is some(options) and options.has(option))
+}
+
+fn leaves_nothing(rule: Rule, cells: [Cell]) -> Bool {
+  claim result == table_lets_off(rule, cells)
+
+  if not applies(rule, cells) { return false }
+  if rule.parents.any(parent => cells[parent] is :let_off) { return true }
+  if rule.parents.any(parent => cells[parent] is :empty) { return false }
+  options = offered(rule, cells) else return true
+  options.is_empty()
+}
+
+// Returns the options in the table's row for what's chosen, or none if there's no such row.
+fn offered(rule: Rule, cells: [Cell]) -> read Set<Text>? {
+  claim every option: Text {
+    (result is some(listed) and listed.has(option)) == any when, options in rule.allowed {
+      row_matches(when, rule.parents, cells) and options.has(option)
+    }
+  }
 
   var chosen = List<Text>()
-  for parent in rule.parents { chosen.push(cells[parent].choice() else return false) }
+  for parent in rule.parents { chosen.push(try cells[parent].choice()) }
 
   prove every when, _ in rule.allowed { row_matches(when, rule.parents, cells) == (when == chosen) }
-  rule.allowed.get(chosen) is some(options) and options.has(option)
-}
-
-// A table that's waiting for a choice may yet allow any option, so it doesn't count against one.
-fn is_unavailable(slot: Slot, applying: [Size], cells: [Cell]) -> Bool {
-  proved require has_applying_rules(applying, slot, cells)
-  claim if result {
-    every value: Value { not is_allowed(slot, cells, value) }
-  }
-
-  claim if has_no_options_left(slot, cells) { result }
-
-  :choice(options) = slot.domain else return false
-  prove every option in options {
-    is_allowed(slot, cells, :text(option))
-      == every rule in slot.rules { table_allows(rule, cells, option) }
-  }
-
-  settled = applying.filter(at => not is_waiting(slot.rules[at], cells))
-  not options.any(option => settled.all(at => allows(slot.rules[at], cells, option)))
-}
-
-fn is_waiting(rule: Rule, cells: [Cell]) -> Bool {
-  rule.parents.any(parent => cells[parent] is :empty)
-    and rule.parents.all(parent => cells[parent] is not :unavailable)
+  rule.allowed.get(chosen)
 }
 
 fn Cell.choice(self) -> Text? {

@@ -18,6 +18,10 @@ internal spec fn is_absent(cells: [Cell], at: Int) -> Bool {
   0 <= at < cells.size and cells[at] is :absent
 }
 
+internal spec fn is_let_off(cells: [Cell], at: Int) -> Bool {
+  0 <= at < cells.size and cells[at] is :let_off
+}
+
 spec fn is_chosen(cells: [Cell], at: Int, option: Text) -> Bool {
   value_at(cells, at) is some(:text(chosen)) and chosen == option
 }
@@ -40,6 +44,11 @@ internal spec fn is_in_domain(domain: Domain, value: Value) -> Bool {
 internal spec fn row_matches(when: [Text], parents: [Size], cells: [Cell]) -> Bool {
   when.size == parents.size
     and every column in 0..when.size { is_chosen(cells, parents[column], when[column]) }
+}
+
+// All the choices that the table depends on are in the record.
+internal spec fn table_applies(rule: Rule, cells: [Cell]) -> Bool {
+  every parent in rule.parents { not is_absent(cells, parent) }
 }
 
 // The table doesn't apply, or the row for what's chosen lists the option.
@@ -65,15 +74,18 @@ internal spec fn is_allowed(slot: Slot, cells: [Cell], value: Value) -> Bool {
     }
 }
 
-// A choice that allows nothing, though none of the choices that it depends on is still to be made.
-internal spec fn has_no_options_left(slot: Slot, cells: [Cell]) -> Bool {
-  slot.domain is :choice(_)
-    and (every value: Value { not is_allowed(slot, cells, value) })
-    and every rule in slot.rules {
-      every parent in rule.parents {
-        is_absent(cells, parent) or value_at(cells, parent) is not none
-      }
-    }
+// The table applies, and leaves its field nothing by itself. Either its choices are all made and it
+// allows nothing for them, or one of them is let off.
+internal spec fn table_lets_off(rule: Rule, cells: [Cell]) -> Bool {
+  are_made = every parent in rule.parents { value_at(cells, parent) is not none }
+  allows_nothing = every option: Text { not table_allows(rule, cells, option) }
+  table_applies(rule, cells)
+    and ((are_made and allows_nothing) or any parent in rule.parents { is_let_off(cells, parent) })
+}
+
+// One of the field's tables lets it off. Tables that only disagree don't.
+internal spec fn tables_let_off(slot: Slot, cells: [Cell]) -> Bool {
+  any rule in slot.rules { table_lets_off(rule, cells) }
 }
 
 // What has been entered in a group of equivalent fields, oldest first.
@@ -128,8 +140,8 @@ internal spec fn is_newest_allowed(
 // `cell` is the right one for this field, given the other cells.
 internal spec fn is_right(cell: Cell, slot: Slot, cells: [Cell], entries: Entries) -> Bool {
   if cell is :absent { return not is_in_chosen_variant(slot, cells) }
-  if cell is :unavailable and any value: Value { is_allowed(slot, cells, value) } { return false }
-  if cell is :empty and has_no_options_left(slot, cells) { return false }
+  if cell is :let_off and not tables_let_off(slot, cells) { return false }
+  if cell is :empty and tables_let_off(slot, cells) { return false }
   shown: Value? = if cell is :filled(value) { value } else { none }
   is_in_chosen_variant(slot, cells)
     and is_newest_allowed(slot, cells, entered(entries, slot.group), shown)

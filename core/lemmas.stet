@@ -2,9 +2,9 @@
 import ./cells { Cell, Entries, Entry }
 import ./definitions {
   all_fit, comes_after, confirms_grounds, differ_only_in, entered, has_newest_grounds,
-  has_no_options_left, has_one_of_each_group, is_absent, is_allowed, is_as_stored,
-  is_filed_by_group, is_in_chosen_variant, is_resolved, is_resolved_outside, is_right,
-  keeps_other_groups, kept_ground, makes_newest, value_at,
+  has_one_of_each_group, is_absent, is_allowed, is_as_stored, is_filed_by_group,
+  is_in_chosen_variant, is_resolved, is_resolved_outside, is_right, keeps_other_groups, kept_ground,
+  makes_newest, tables_let_off, value_at,
 }
 import ./record { Record }
 import ./schema { Schema, Slot, depends_only_before }
@@ -21,7 +21,6 @@ internal proof fn later_cells_are_ignored(slot: Slot, a: [Cell], b: [Cell], end:
   require agree_before(a, b, end), depends_only_before(slot, end)
   claim is_in_chosen_variant(slot, a) == is_in_chosen_variant(slot, b)
   claim every value: Value { is_allowed(slot, a, value) == is_allowed(slot, b, value) }
-  claim has_no_options_left(slot, a) == has_no_options_left(slot, b)
 }
 
 internal proof fn stays_right(slot: Slot, cells: [Cell], entries: Entries, at: Size) {
@@ -31,6 +30,7 @@ internal proof fn stays_right(slot: Slot, cells: [Cell], entries: Entries, at: S
   claim is_right(cells[at], slot, cells, entries)
 
   later_cells_are_ignored(slot, cells[..at], cells, at)
+  prove tables_let_off(slot, cells[..at]) == tables_let_off(slot, cells)
 }
 
 // If the `shared` entries account for all but one field's group, nothing before that field can

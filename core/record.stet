@@ -5,8 +5,8 @@ import ./cells {
 }
 import ./definitions {
   all_fit, comes_after, differ_only_in, entered, group_shows, has_newest_grounds, has_no_empty_text,
-  has_no_options_left, has_one_of_each_group, is_allowed, is_filed_by_group, is_in_chosen_variant,
-  is_resolved, is_resolved_outside, keeps_other_groups, lists_losses, unless_empty, value_at,
+  has_one_of_each_group, is_allowed, is_filed_by_group, is_in_chosen_variant, is_resolved,
+  is_resolved_outside, keeps_other_groups, lists_losses, tables_let_off, unless_empty, value_at,
 }
 import ./lemmas
 import ./report { Loss }
@@ -441,19 +441,14 @@ internal spec fn Record.leads_to(self, outcome: Outcome, field: Str) -> Bool {
     and next.lists_needs(outcome.needed)
 }
 
-// Only required fields that are in the record and blank are listed, and never a choice that has no
-// options left. None that could be filled in is left out.
+// Just the required fields that the record lacks are listed.
 spec fn Record.lists_needs(self, needed: [Text]) -> Bool {
-  (every field in needed {
-    @lacks(field) and not has_no_options_left(@slot_of(field), @cells)
-  })
-    and every field: Text {
-      every value: Value {
-        if @lacks(field) and @accepts(field, value) { needed.has(field) }
-      }
-    }
+  every field: Text {
+    needed.has(field) == (@lacks(field) and @slot_of(field).is_required)
+  }
 }
 
+// The field is in the record, has no value and isn't let off.
 spec fn Record.lacks(self, field: Str) -> Bool {
-  @has_field(field) and @slot_of(field).is_required and @value_of(field) is none
+  @has_field(field) and @value_of(field) is none and not tables_let_off(@slot_of(field), @cells)
 }

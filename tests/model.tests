@@ -71,18 +71,23 @@ fn Model.table_allows(self, table: Table, option: Text) -> Bool {
   )
 }
 
-// Whether the field has options now, or may have once the user has made the choices before it.
-fn Model.is_open(self, path: Str) -> Bool {
-  :choice(options) = @plans[path].kind else return true
-  options.any(option => @tables.filter(table => table.field == path).all(table => {
-    unchosen = table.depends_on.filter(parent => @value(parent) is none)
-    @table_allows(table, option)
-      or (not unchosen.is_empty() and unchosen.all(parent => @is_open(parent)))
-  }))
+fn Model.applying_tables(self, path: Str) -> List<Table> {
+  @tables.filter(
+    table => table.field == path and table.depends_on.all(parent => @has_field(parent))
+  )
+}
+
+fn Model.is_let_off(self, path: Str) -> Bool {
+  :choice(options) = @plans[path].kind else return false
+  @value(path) is none and @applying_tables(path).any(table => {
+    are_made = table.depends_on.all(parent => @value(parent) is not none)
+    (are_made and not options.any(option => @table_allows(table, option)))
+      or table.depends_on.any(parent => @is_let_off(parent))
+  })
 }
 
 pub fn Model.is_needed(self, path: Str) -> Bool {
-  @plans[path].is_required and @has_field(path) and @value(path) is none and @is_open(path)
+  @plans[path].is_required and @has_field(path) and @value(path) is none and not @is_let_off(path)
 }
 
 pub fn Model.values(self) -> Map<Text, Value> {

@@ -40,20 +40,3 @@ test "a required choice is needed while it waits for an optional one, which isn'
   record = filled(description, [])
   expect record.needed() == ["region"] and record.options("region").is_empty()
 }
-
-test "nothing is needed when two tables leave a required choice no option" {
-  description = Description {
-    fields: [
-      Field.choice("to", ["island"]),
-      Field.choice("cell", ["lithium"]),
-      Field.choice("by", words("air road")),
-    ],
-    tables: [
-      Table { field: "by", depends_on: ["to"], rows: [row("island", "air")] },
-      Table { field: "by", depends_on: ["cell"], rows: [row("lithium", "road")] },
-    ],
-  }
-
-  record = filled(description, [("to", "island"), ("cell", "lithium")])
-  expect record.needed().is_empty() and record.get("by") is none
-}
