@@ -97,6 +97,10 @@ and it allows nothing for them, or one of them is itself let off. So a country w
 no region. If tables each offer something but agree on nothing, the choice is needed though it has
 no options, and the user has to change one that it depends on.
 
+`needed` also lists each empty choice that a needed one is *waiting for*, which is one that it
+depends on through a table that applies, and so on up the chain. An optional field is listed for no
+other reason. Each is listed once, in the order of `fields`.
+
 Each `Loss` has its `field`, its `value` and a `reason`. A loss's text and a draft both hold values
 that the user has switched away from, such as a card number, so keep them out of logs. Fields are
 listed in the order that they were described, except that a choice is moved ahead of any field that

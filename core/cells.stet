@@ -160,7 +160,7 @@ internal fn fits(slot: Slot, applying: [Size], cells: [Cell], value: Value) -> B
   applying.all(at => allows(slot.rules[at], cells, option))
 }
 
-fn applies(rule: Rule, cells: [Cell]) -> Bool {
+internal fn applies(rule: Rule, cells: [Cell]) -> Bool {
   rule.parents.all(parent => cells[parent] is not :absent)
 }
 

@@ -323,3 +323,19 @@ internal spec fn lists_losses(
       }
     }
 }
+
+// The choice is still to be made, and the field depends on it through a table that applies.
+internal spec fn waits_for(slot: Slot, cells: [Cell], choice: Size) -> Bool {
+  cells.get(choice) is some(:empty)
+    and any rule in slot.rules { table_applies(rule, cells) and rule.parents.has(choice) }
+}
+
+// A field is marked just when it's empty and required, or a marked one from `start` on waits for
+// it.
+internal spec fn marks_needs(marks: [Bool], slots: [Slot], cells: [Cell], start: Size) -> Bool {
+  marks.size == slots.size and cells.size == slots.size and every at, slot in slots {
+    marks[at]
+      == ((cells[at] is :empty and slot.is_required)
+        or any other in start..slots.size { marks[other] and waits_for(slots[other], cells, at) })
+  }
+}

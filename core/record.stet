@@ -6,7 +6,8 @@ import ./cells {
 import ./definitions {
   all_fit, comes_after, differ_only_in, entered, group_shows, has_newest_grounds, has_no_empty_text,
   has_one_of_each_group, is_allowed, is_filed_by_group, is_in_chosen_variant, is_resolved,
-  is_resolved_outside, keeps_other_groups, lists_losses, tables_let_off, unless_empty, value_at,
+  is_resolved_outside, keeps_other_groups, lists_losses, table_applies, tables_let_off,
+  unless_empty, value_at,
 }
 import ./lemmas
 import ./report { Loss }
@@ -173,6 +174,7 @@ pub fn Record.draft(self) -> List<Entry> {
 // The paths of the fields that the chosen variants have, whether or not they're filled in.
 pub fn Record.fields(self) -> List<Text> {
   claim every field: Text { result.has(field) == @has_field(field) }
+  claim @schema.is_in_order(result)
 
   var fields = List<Text>()
   for at, cell in @cells {
@@ -203,11 +205,18 @@ pub fn Record.options(self, field: Str) -> List<Text> fails Refusal {
   options.keys().filter(option => fits(slot, applying, @cells, :text(option)))
 }
 
-// The paths of the required fields that still have to be filled in.
+// The paths of the fields that still have to be filled in: the required ones that are empty and
+// aren't let off, and the empty choices that those are waiting for, even if they're optional.
 pub fn Record.needed(self) -> List<Text> {
   claim @lists_needs(result)
 
-  report.needed(@schema.slots, @cells)
+  var needed = List<Text>()
+  needs = report.needs(@schema, @cells)
+  for at, is_needed in needs {
+    if is_needed { needed.push(@schema.slots[at].path) }
+  }
+
+  needed
 }
 
 // Chooses a variant of a `one_of` field, or an option of a `choice`. An empty text clears it.
@@ -441,11 +450,22 @@ internal spec fn Record.leads_to(self, outcome: Outcome, field: Str) -> Bool {
     and next.lists_needs(outcome.needed)
 }
 
-// Just the required fields that the record lacks are listed.
+// A field is listed just when it's required and the record lacks it, or a listed one is waiting for
+// it. Each is listed once, in the schema's order.
 spec fn Record.lists_needs(self, needed: [Text]) -> Bool {
-  every field: Text {
-    needed.has(field) == (@lacks(field) and @slot_of(field).is_required)
-  }
+  (every field: Text {
+    needed.has(field)
+      == ((@lacks(field) and @slot_of(field).is_required)
+        or any other in needed { @waits_for(other, field) })
+  }) and @schema.is_in_order(needed)
+}
+
+// The choice has no value, and the field depends on it through a table that applies.
+spec fn Record.waits_for(self, field: Str, choice: Str) -> Bool {
+  @schema.positions.has(field)
+    and @schema.positions.get(choice) is some(at)
+    and @value_of(choice) is none
+    and any rule in @slot_of(field).rules { table_applies(rule, @cells) and rule.parents.has(at) }
 }
 
 // The field is in the record, has no value and isn't let off.

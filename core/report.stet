@@ -1,8 +1,8 @@
 // What a user is told about a change: the values that it takes away, and the fields left to fill
 // in.
-import ./cells { Cell, misfit }
-import ./definitions { group_shows, has_one_of_each_group, lists_losses }
-import ./schema { Slot }
+import ./cells { Cell, applies, misfit }
+import ./definitions { group_shows, has_one_of_each_group, lists_losses, marks_needs, waits_for }
+import ./schema { Schema, Slot }
 import ./value { Misfit, Value }
 
 // A value that was in the record, and that a change parks.
@@ -68,22 +68,32 @@ fn reason_lost(slots: [Slot], cells: [Cell], target: Size?, value: Value) -> Rea
   }
 }
 
-internal fn needed(slots: [Slot], cells: [Cell]) -> List<Text> {
-  proved require cells.size == slots.size
-  claim every at, slot in slots {
-    if slot.is_required and cells[at] is :empty { result.has(slot.path) }
+// Returns whether each field is needed. A choice comes before the fields that depend on it, so one
+// pass from the end follows each chain all the way up.
+internal fn needs(schema: Schema, cells: [Cell]) -> List<Bool> {
+  proved require cells.size == schema.slots.size
+  claim marks_needs(result, schema.slots, cells, 0)
+
+  var needs = List.filled_by(cells.size, at => cells[at] is :empty and schema.slots[at].is_required)
+  for at, slot in reverse schema.slots {
+    invariant marks_needs(needs, schema.slots, cells, at)
+
+    if not needs[at] { continue }
+    for choice in awaited(slot, cells) { needs[choice] = true }
   }
 
-  claim every path in result {
-    any at, slot in slots {
-      slot.path == path and slot.is_required and cells[at] is :empty
-    }
+  needs
+}
+
+// Returns the positions of the empty choices that a field is waiting for.
+fn awaited(slot: Slot, cells: [Cell]) -> List<Size> {
+  claim every choice: Size { result.has(choice) == waits_for(slot, cells, choice) }
+
+  var choices = List<Size>()
+  for rule in slot.rules {
+    if applies(rule, cells) { choices.extend(rule.parents) }
   }
 
-  var needed = List<Text>()
-  for at, slot in slots {
-    if slot.is_required and cells[at] is :empty { needed.push(slot.path) }
-  }
-
-  needed
+  choices.retain(choice => cells[choice] is :empty)
+  choices
 }

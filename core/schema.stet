@@ -288,6 +288,15 @@ internal spec fn Schema.are_equivalent(self, a: Str, b: Str) -> Bool {
   @positions.has(a) and @group_of(a) == @group_of(b)
 }
 
+// The paths are in the order of their slots, and none is there twice.
+internal spec fn Schema.is_in_order(self, paths: [Text]) -> Bool {
+  every j in 0..paths.size {
+    every i in 0..j {
+      @positions.get(paths[i]) is some(a) and @positions.get(paths[j]) is some(b) and a < b
+    }
+  }
+}
+
 internal spec fn is_index_of(positions: Map<Text, Size>, slots: [Slot]) -> Bool {
   (every path, at in positions { at < slots.size and slots[at].path == path })
     and every at, slot in slots { positions.get(slot.path) == at }

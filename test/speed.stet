@@ -73,6 +73,22 @@ fn one_long_chain() -> Shape {
   Shape { name: "one long chain", description, draft: paths.map(path => entry(path, "a")) }
 }
 
+// The brand waits for a chain of optional choices, which each wait for the two before them.
+fn one_waiting_chain() -> Shape {
+  paths = names("f") + ["brand"]
+  description = Description {
+    fields: names("f").map(name => Field.choice(name, ["a"]).optional())
+      + [Field.choice("brand", ["a"])],
+    tables: List.filled_by(size - 1, n => Table {
+      field: paths[n + 2],
+      depends_on: [paths[n], paths[n + 1]],
+      rows: [Row { when: ["a", "a"], allow: ["a"] }],
+    }),
+  }
+
+  Shape { name: "one waiting chain", description, draft: [entry("f0", "a")] }
+}
+
 // The best of three runs, since the machine may be busy.
 fn time_of<E>(work: fn() fails E) -> Duration fails E {
   var best = 24h
@@ -112,6 +128,7 @@ fn main() -> u8 {
     many_waiting_tables(),
     one_long_table(),
     one_long_chain(),
+    one_waiting_chain(),
   ]
   slow = shapes.flat_map(shape => slow_calls(shape))
   for line in slow { Console.print(line) }

@@ -150,7 +150,7 @@ fn expect_agreement(outcome: Outcome, model: Model) {
   paths = model.plans.keys()
   expect outcome.record.values() == model.values()
   expect outcome.record.fields().sorted() == paths.filter(path => model.has_field(path)).sorted()
-  expect outcome.needed.sorted() == paths.filter(path => model.is_needed(path)).sorted()
+  expect outcome.needed == outcome.record.fields().filter(path => model.is_needed(path))
   expect outcome.record.parked().sorted_by(entry => entry.field)
     == model.parked().sorted_by(entry => entry.field)
   fields = outcome.record.fields()

@@ -87,7 +87,13 @@ fn Model.is_let_off(self, path: Str) -> Bool {
 }
 
 pub fn Model.is_needed(self, path: Str) -> Bool {
-  @plans[path].is_required and @has_field(path) and @value(path) is none and not @is_let_off(path)
+  if not @has_field(path) or @value(path) is not none { return false }
+  (@plans[path].is_required and not @is_let_off(path))
+    or @tables.any(
+      table => table.depends_on.any(parent => parent == path)
+        and @applying_tables(table.field).has(table)
+        and @is_needed(table.field)
+    )
 }
 
 pub fn Model.values(self) -> Map<Text, Value> {

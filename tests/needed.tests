@@ -1,4 +1,4 @@
-import rekind { Description, Field, Table }
+import rekind { Description, Field, Table, Variant }
 import ./samples { filled, row, words }
 
 // Only a plane reaches the island, lithium can't fly, and a pickup has no carrier.
@@ -38,4 +38,78 @@ test "a row that allows nothing lets a choice off, as a missing row does" {
   var description = parcel()
   description.tables[0].rows.push(row("pickup", ""))
   expect filled(description, [("to", "pickup")]).needed() == ["cell"]
+}
+
+test "an optional choice whose tables disagree is needed if a required one waits for it" {
+  var description = parcel()
+  description.fields[2] = description.fields[2].optional()
+  description.fields.push(Field.choice("service", words("express standard")))
+  description.tables.push(Table {
+    field: "service",
+    depends_on: ["by"],
+    rows: [row("air", "express"), row("road", "standard")],
+  })
+
+  expect filled(description, [("to", "island"), ("cell", "lithium")]).needed() == ["by", "service"]
+  expect filled(description, [("to", "pickup"), ("cell", "lithium")]).needed().is_empty()
+}
+
+// Only the city is required.
+fn address() -> Description {
+  Description {
+    fields: [
+      Field.choice("country", words("US SG")).optional(),
+      Field.choice("region", ["TX"]).optional(),
+      Field.choice("city", ["Austin"]),
+    ],
+    tables: [
+      Table { field: "region", depends_on: ["country"], rows: [row("US", "TX")] },
+      Table { field: "city", depends_on: ["region"], rows: [row("TX", "Austin")] },
+    ],
+  }
+}
+
+test "the choices that a needed one waits for are needed, all the way up" {
+  expect filled(address(), []).needed() == ["country", "region", "city"]
+  expect filled(address(), [("country", "US")]).needed() == ["region", "city"]
+  expect filled(address(), [("country", "SG")]).needed().is_empty()
+}
+
+test "a choice isn't needed if only optional ones wait for it" {
+  var description = address()
+  description.fields[2] = description.fields[2].optional()
+  expect filled(description, []).needed().is_empty()
+}
+
+test "a choice that several wait for is listed once, in the order of the fields" {
+  var description = address()
+  description.fields.reverse()
+  description.tables.push(Table {
+    field: "city",
+    depends_on: ["region", "country"],
+    rows: [row("TX US", "Austin")],
+  })
+
+  expect filled(description, []).needed() == ["country", "region", "city"]
+}
+
+test "nothing waits for a choice through a table that doesn't apply" {
+  battery = Variant { name: "battery", fields: [Field.choice("cell", ["lithium"]).optional()] }
+  description = Description {
+    fields: [
+      Field.choice("to", ["island"]).optional(),
+      Field.one_of("goods", [battery]).optional(),
+      Field.choice("by", ["sea"]),
+    ],
+    tables: [
+      Table {
+        field: "by",
+        depends_on: ["to", "goods.battery.cell"],
+        rows: [row("island lithium", "sea")],
+      },
+    ],
+  }
+
+  expect filled(description, []).needed() == ["by"]
+  expect filled(description, [("goods", "battery")]).needed() == ["to", "goods.battery.cell", "by"]
 }

@@ -25,7 +25,7 @@ test "choosing the same variant, or replacing a value, loses nothing" {
   expect paid_by_card().clear("cents").losses.is_empty()
 }
 
-test "an optional field is never needed" {
+test "an optional field that nothing waits for isn't needed" {
   expect paid_by_card().get("method.card.remember") is none
   expect paid_by_card().needed().is_empty()
 }

@@ -176,6 +176,35 @@ test "if a returning choice rules out a later one, that one is parked and listed
   expect outcome.record.switch("goods.battery.cell", "alkaline").record.get("by") == :text("air")
 }
 
+test "a variant that returns can bring a table that rules out a later entry" {
+  cordless = Variant { name: "cordless", fields: [Field.choice("cell", ["lithium"])] }
+  drill = Variant {
+    name: "drill",
+    fields: [Field.one_of("power", [cordless, Variant { name: "mains" }])],
+  }
+
+  cell = "goods.drill.power.cordless.cell"
+  description = Description {
+    fields: [
+      Field.one_of("goods", [drill, Variant { name: "book" }]),
+      Field.choice("by", words("air road")),
+    ],
+    tables: [Table { field: "by", depends_on: [cell], rows: [row("lithium", "road")] }],
+  }
+
+  fresh = filled(description, [("goods", "book"), ("by", "air")])
+  expect fresh.switch("goods", "drill").losses.is_empty()
+
+  record = filled(description, [
+    ("goods", "drill"),
+    ("goods.drill.power", "cordless"),
+    (cell, "lithium"),
+    ("goods", "book"),
+    ("by", "air"),
+  ])
+  expect record.switch("goods", "drill").losses.map(loss => loss.field) == ["by"]
+}
+
 // A card takes either currency, and an account is in one of them.
 fn payout(texts: [(Str, Str)]) -> Record {
   description = Description {
