@@ -2,9 +2,10 @@
 // variant was entered, and moves no other value, which is why switching back restores them all.
 import json { Json }
 import ./definitions {
-  confirms_grounds, has_applying_rules, has_one_of_each_group, is_allowed, is_as_stored,
-  is_by_group, is_filed_by_group, is_in_chosen_variant, is_resolved, is_right, is_stored_cell,
-  row_matches, table_allows, table_lets_off,
+  confirms_grounds, differ_only_in, has_applying_rules, has_one_of_each_group, is_allowed,
+  is_as_stored, is_by_group, is_newest, group_shows, kept_ground, makes_newest, entered, value_at,
+  is_in_chosen_variant, is_resolved, is_right, is_stored_cell, row_matches, table_allows,
+  table_lets_off,
 }
 import ./lemmas
 import ./schema { Rule, Schema, Slot }
@@ -54,9 +55,41 @@ internal fn by_group(entries: Entries) -> Map<Size, List<read Entry>> {
     invariant is_by_group(groups, entries[..done])
 
     groups.get_or_insert(filed.group, []).push(filed.entry)
+    proof lemmas.entered_grows(entries[..done], filed)
   }
 
   groups
+}
+
+// Adds an entry in place of its field's value, and of any in its group that's the same.
+internal fn replace_entry(edit entries: Entries, cell: Cell, take new: Filed) {
+  spec added = old new
+  claim entered(entries, added.group)
+    == entered(old entries, added.group)
+        .filter(entry => entry.value != added.entry.value and cell != :filled(entry.value))
+      + [added.entry]
+  claim differ_only_in(added.group, old entries, entries)
+  claim entries.last() == added and is_newest(entries, added.group, added.entry.value)
+  claim every filed in entries { filed == added or (old entries).has(filed) }
+
+  entries.retain(
+    filed => filed.group != new.group
+      or (filed.entry.value != new.entry.value and cell != :filled(filed.entry.value))
+  )
+  spec kept = entered(entries, new.group)
+  proof {
+    lemmas.dropping_from_one_group(
+      old entries,
+      filed => filed.group != new.group
+        or (filed.entry.value != new.entry.value and cell != :filled(filed.entry.value)),
+      new.group,
+      entry => entry.value != new.entry.value and cell != :filled(entry.value),
+    )
+    lemmas.entered_grows(entries, new)
+    lemmas.last_is_newest(kept, new.entry)
+  }
+
+  entries.push(new)
 }
 
 // Counts the choices that a changed field rests on as made again. Otherwise a parked choice that's
@@ -72,20 +105,87 @@ internal fn confirm_grounds(
 ) {
   spec slots = schema.slots
   proved require before.size == slots.size and has_one_of_each_group(slots, after)
-  claim confirms_grounds(slots, old entries, entries, before, after, changed, slots.size)
-  claim if is_filed_by_group(schema, old entries) { is_filed_by_group(schema, entries) }
+  proved require every at, slot in slots {
+    if slot.group == changed and value_at(after, at) is some(value) {
+      is_newest(entries, changed, value)
+    }
+  }
+
+  claim confirms_grounds(slots, old entries, entries, before, after, changed)
+  claim every filed in entries { (old entries).has(filed) }
+  claim if (old entries).last() is some(last)
+      and last.group == changed
+      and group_shows(slots, after, changed, last.entry.value) {
+    entries.last() == last
+  }
 
   grounds = schema.grounds(changed)
   var renewed = Map<Size, read Value>()
   for at, cell in after {
+    invariant every done in 0..at {
+      if value_at(after, done) is some(value)
+          and (slots[done].group == changed
+            or kept_ground(slots, before, after, changed, done) is not none) {
+        renewed.get(slots[done].group) == value
+      }
+    }
+
+    invariant every group, value in renewed {
+      any done in 0..at {
+        slots[done].group == group
+          and value_at(after, done) == value
+          and (group == changed or kept_ground(slots, before, after, changed, done) is not none)
+      }
+    }
+
     group = schema.slots[at].group
     if cell is :filled(value) and grounds.has(group) and (group == changed or cell == before[at]) {
       renewed[group] = value
     }
   }
 
+  make_newest(edit entries, renewed)
+}
+
+// Moves the entries that have their group's value in `renewed` after all the others.
+fn make_newest(edit entries: Entries, renewed: Map<Size, read Value>) {
+  claim every group: Size {
+    if renewed.get(group) is some(value) {
+      makes_newest(entered(old entries, group), entered(entries, group), value)
+    } else {
+      entered(entries, group) == entered(old entries, group)
+    }
+  }
+
+  claim every filed in entries { (old entries).has(filed) }
+  claim if (old entries).last() is some(last) and renewed.get(last.group) == last.entry.value {
+    entries.last() == last
+  }
+
   newest = entries.filter(filed => renewed.get(filed.group) == filed.entry.value)
   entries.retain(filed => renewed.get(filed.group) != filed.entry.value)
+  prove every group: Size {
+    if renewed.get(group) is some(value) {
+      makes_newest(entered(old entries, group), entered(entries + newest, group), value)
+    } else {
+      entered(entries + newest, group) == entered(old entries, group)
+    }
+  } by {
+    lemmas.entered_joins(entries, newest, group)
+    lemmas.entered_filters(
+      old entries,
+      filed => renewed.get(filed.group) == filed.entry.value,
+      group,
+      entry => renewed.get(group) == entry.value,
+    )
+    lemmas.entered_filters(
+      old entries,
+      filed => renewed.get(filed.group) != filed.entry.value,
+      group,
+      entry => renewed.get(group) != entry.value,
+    )
+  }
+
   entries.append(newest)
 }
 

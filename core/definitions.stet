@@ -90,6 +90,8 @@ internal spec fn tables_let_off(slot: Slot, cells: [Cell]) -> Bool {
 
 // What has been entered in a group of equivalent fields, oldest first.
 internal spec fn entered(entries: [Filed], group: Size) -> [Entry] {
+  opaque
+
   entries.filter(filed => filed.group == group).map(filed => filed.entry)
 }
 
@@ -217,7 +219,14 @@ internal spec fn makes_newest(list: [Entry], next: [Entry], value: Value) -> Boo
   next == list.filter(entry => entry.value != value) + list.filter(entry => entry.value == value)
 }
 
-// Each such choice before `end` is now the newest of its group, and no other group has changed.
+// No other value of the group was entered after this one.
+internal spec fn is_newest(entries: Entries, group: Size, value: Value) -> Bool {
+  opaque
+
+  makes_newest(entered(entries, group), entered(entries, group), value)
+}
+
+// Each such choice is now the newest of its group, and no other group has changed.
 internal spec fn confirms_grounds(
   slots: [Slot],
   entries: Entries,
@@ -225,18 +234,15 @@ internal spec fn confirms_grounds(
   before: [Cell],
   after: [Cell],
   changed: Size,
-  end: Int,
 ) -> Bool {
   (every at, slot in slots {
-    if at < end and kept_ground(slots, before, after, changed, at) is some(value) {
+    if kept_ground(slots, before, after, changed, at) is some(value) {
       makes_newest(entered(entries, slot.group), entered(next, slot.group), value)
     }
   })
     and every group: Size {
       entered(next, group) == entered(entries, group) or any at, slot in slots {
-        at < end
-          and slot.group == group
-          and kept_ground(slots, before, after, changed, at) is not none
+        slot.group == group and kept_ground(slots, before, after, changed, at) is not none
       }
     }
 }

@@ -17,6 +17,7 @@ spec fn Change.new_value(self) -> Value? { unless_empty(@value) }
 pub fn away_and_back(record: Record, change: Change) -> Bool {
   claim succeeds and result
 
+  proof lemmas.shows_no_empty_text(record)
   away = apply(record, change) catch _ { return true }
   back = apply(away.record, Change { field: change.field, value: record.get(change.field) }).record
   proof lemmas.cells_agree(
@@ -189,6 +190,7 @@ pub fn parked_away_and_back(record: Record, change: Change) -> Record {
     }
   }
 
+  proof lemmas.shows_no_empty_text(record)
   away = apply(record, change).record
   back = apply(away, Change { field: change.field, value: record.get(change.field) }).record
   proof lemmas.cells_agree(
@@ -232,7 +234,11 @@ pub fn enter_then_resume(record: Record, field: Str, value: Value, schema: Schem
   require value != :text("")
   claim if succeeds { holds_wherever_it_fits(result, field, value) }
 
-  Record.from_draft(schema, record.enter(field, value).record.draft())
+  draft = record.enter(field, value).record.draft()
+  resumed = Record.from_draft(schema, draft)
+  prove resumed.is_saved_as(draft)
+  proof lemmas.draft_ends_with_newest(resumed, Entry { field, value })
+  resumed
 }
 
 // A draft that's resumed under any schema and saved again is the same draft.
@@ -247,6 +253,7 @@ pub fn resume_and_save(record: Record, schema: Schema) -> Bool {
 pub fn store_and_load(record: Record) -> Bool {
   claim succeeds and result
 
+  proof lemmas.shows_no_empty_text(record)
   values = record.values()
   Record.load(record.schema, values).values() == values
 }
@@ -255,6 +262,7 @@ pub fn store_and_load(record: Record) -> Bool {
 pub fn empty_texts_are_nowhere(record: Record, change: Change) -> Bool {
   claim result
 
+  proof lemmas.shows_no_empty_text(record)
   empty = Value.text("")
   losses = apply(record, change).losses catch _ { [] }
   record.values().all((_, value) => value != empty)

@@ -1,10 +1,10 @@
 // Facts that the proofs about a record share.
-import ./cells { Cell, Entries, Entry }
+import ./cells { Cell, Entries, Entry, Filed }
 import ./definitions {
   all_fit, comes_after, confirms_grounds, differ_only_in, entered, has_newest_grounds,
   has_one_of_each_group, is_absent, is_allowed, is_as_stored, is_filed_by_group,
-  is_in_chosen_variant, is_resolved, is_resolved_outside, is_right, keeps_other_groups, kept_ground,
-  makes_newest, tables_let_off, value_at,
+  is_in_chosen_variant, is_newest, is_resolved, is_resolved_outside, is_right, keeps_other_groups,
+  kept_ground, makes_newest, tables_let_off, value_at,
 }
 import ./record { Record }
 import ./schema { Schema, Slot, depends_only_before }
@@ -61,6 +61,11 @@ internal proof fn cells_agree(
   }
 }
 
+internal proof fn last_is_newest(list: [Entry], last: Entry) {
+  require every entry in list { entry.value != last.value }
+  claim makes_newest(list + [last], list + [last], last.value)
+}
+
 proof fn newest_keeps_the_rest(list: [Entry], next: [Entry], value: Value) {
   require makes_newest(list, next, value), any entry in list { entry.value == value }
   claim next.last()?.value == value
@@ -83,7 +88,7 @@ internal proof fn confirming_changes_no_cell(
   after: [Cell],
   changed: Size,
 ) {
-  require confirms_grounds(slots, entries, next, before, after, changed, slots.size)
+  require confirms_grounds(slots, entries, next, before, after, changed)
   require has_one_of_each_group(slots, before), has_one_of_each_group(slots, after)
   require is_resolved_outside(changed, slots, entries, before), is_resolved(slots, entries, after)
   claim entered(next, changed) == entered(entries, changed)
@@ -169,6 +174,76 @@ internal proof fn parked_for_has(record: Record, field: Str) {
   }
 }
 
+internal proof fn entered_has(entries: [Filed], group: Size) {
+  claim every entry: Entry {
+    entered(entries, group).has(entry) == entries.has(Filed { group, entry })
+  }
+
+  unfold entered(entries, group)
+}
+
+internal proof fn entered_joins(first: [Filed], second: [Filed], group: Size) {
+  claim entered(first + second, group) == entered(first, group) + entered(second, group)
+
+  unfold entered(first + second, group)
+  unfold entered(first, group)
+  unfold entered(second, group)
+}
+
+internal proof fn entered_grows(entries: [Filed], filed: Filed) {
+  claim every group: Size {
+    entered(entries + [filed], group)
+      == if group == filed.group {
+        entered(entries, group) + [filed.entry]
+      } else {
+        entered(entries, group)
+      }
+  } by {
+    entered_joins(entries, [filed], group)
+    unfold entered([filed], group)
+  }
+}
+
+// Filtering all the entries filters each group's.
+internal proof fn entered_filters(
+  entries: [Filed],
+  keep: fn(Filed) -> Bool,
+  group: Size,
+  keep_entry: fn(Entry) -> Bool,
+) {
+  require every filed in entries {
+    filed.group != group or keep(filed) == keep_entry(filed.entry)
+  }
+
+  claim entered(entries.filter(keep), group) == entered(entries, group).filter(keep_entry)
+
+  unfold entered(entries.filter(keep), group)
+  unfold entered(entries, group)
+}
+
+// Dropping some of one group's entries leaves the other groups alone.
+internal proof fn dropping_from_one_group(
+  entries: [Filed],
+  keep: fn(Filed) -> Bool,
+  group: Size,
+  keep_entry: fn(Entry) -> Bool,
+) {
+  require every filed in entries {
+    keep(filed) == (filed.group != group or keep_entry(filed.entry))
+  }
+
+  claim entered(entries.filter(keep), group) == entered(entries, group).filter(keep_entry)
+  claim every other: Size {
+    if other != group {
+      entered(entries.filter(keep), other) == entered(entries, other)
+    }
+  } by {
+    entered_filters(entries, keep, other, _ => true)
+  }
+
+  entered_filters(entries, keep, group, keep_entry)
+}
+
 // The entries settle every cell.
 proof fn same_entries_same_cells(
   schema: Schema,
@@ -227,6 +302,28 @@ internal proof fn own_values_fit(record: Record, values: Map<Text, Value>, store
     }
   } by {
     later_cells_are_ignored(slot, stored, record.cells, at)
+  }
+}
+
+internal proof fn shows_no_empty_text(record: Record) {
+  claim every at, slot in record.schema.slots { value_at(record.cells, at) != :text("") } by {
+    entered_has(record.entries, slot.group)
+  }
+}
+
+internal proof fn draft_ends_with_newest(record: Record, entry: Entry) {
+  require record.entries.last()?.entry == entry
+  claim record.newest_entry(entry.field) == entry.value
+
+  end = record.entries.size - 1
+  entered_grows(record.entries[..end], record.entries[end])
+  prove record.entries[..end] + [record.entries[end]] == record.entries
+}
+
+internal proof fn remembers_its_draft(record: Record, draft: [Entry]) {
+  require record.is_saved_as(draft)
+  claim every entry: Entry { record.remembers(entry) == draft.has(entry) } by {
+    if record.schema.group_of(entry.field) is some(group) { entered_has(record.entries, group) }
   }
 }
 

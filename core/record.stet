@@ -1,13 +1,13 @@
 // A record that's being filled in, and the changes that a user can make to it.
 import ./cells {
   Cell, Entries, Entry, Filed, applying_rules, as_stored, by_group, confirm_grounds, fits, misfit,
-  resolve,
+  replace_entry, resolve,
 }
 import ./definitions {
   all_fit, comes_after, differ_only_in, entered, group_shows, has_newest_grounds, has_no_empty_text,
-  has_one_of_each_group, is_allowed, is_filed_by_group, is_in_chosen_variant, is_resolved,
-  is_resolved_outside, keeps_other_groups, lists_losses, table_applies, tables_let_off,
-  unless_empty, value_at,
+  has_one_of_each_group, is_allowed, is_filed_by_group, is_in_chosen_variant, is_newest,
+  is_newest_allowed, is_resolved, waits_for, is_resolved_outside, keeps_other_groups, lists_losses,
+  table_applies, tables_let_off, unless_empty, value_at,
 }
 import ./lemmas
 import ./report { Loss }
@@ -73,6 +73,8 @@ pub fn Record.load(schema: Schema, values: Map<Text, Value>) -> Record fails Ref
   prove every entry: Entry { draft.has(entry) == (values.get(entry.field) == entry.value) }
   record = Record.from_draft(schema, draft)
   filled = values.filter((_, value) => not value.is_empty_text())
+  prove every field: Text { filled.get(field) == unless_empty(values.get(field)) }
+  proof lemmas.remembers_its_draft(record, draft.filter(entry => entry.value != :text("")))
 
   // In the record's own cells, a stray value may have been carried into an equivalent field, and
   // then a sound field that depends on that one would be blamed.
@@ -105,9 +107,15 @@ pub fn Record.from_draft(schema: Schema, draft: [Entry]) -> Record fails Refusal
       and result.is_saved_as(draft.filter(entry => entry.value != :text("")))
   }
 
-  var entries =
-    draft.map(entry => Filed { group: schema.slots[position(schema, entry.field)].group, entry })
-  entries.retain(filed => not filed.entry.value.is_empty_text())
+  var entries: Entries = []
+  for done, entry in draft {
+    invariant entries.map(filed => filed.entry)
+      == draft[..done].filter(kept => kept.value != :text(""))
+
+    group = schema.slots[position(schema, entry.field)].group
+    if not entry.value.is_empty_text() { entries.push(Filed { group, entry }) }
+  }
+
   record_of(schema, entries)
 }
 
@@ -152,10 +160,32 @@ pub fn Record.parked(self) -> List<Entry> {
   claim every entry: Entry { result.has(entry) == @is_parked(entry) }
 
   active = report.active_field_of_each_group(@schema.slots, @cells)
+  groups = by_group(@entries)
   var parked = List<Entry>()
-  for group, entries in by_group(@entries) {
+  for group, entries in groups {
+    invariant every entry in parked { @is_parked(entry) }
+    invariant every done, list in groups {
+      _rest.has(done)
+        or every entry in list { parked.has(entry) or @shows(entry.field, entry.value) }
+    }
+
     shown = if active.get(group) is some(at) { @cells[at] } else { :absent }
-    for entry in entries {
+    proof lemmas.entered_has(@entries, group)
+    prove every entry in entries { entered(@entries, group).has(entry) }
+    prove every entry in entries { @schema.group_of(entry.field) == group }
+    prove every entry in entries { @remembers(entry) }
+    prove every entry in entries {
+      @shows(entry.field, entry.value) == (shown == :filled(entry.value))
+    }
+
+    spec earlier = parked
+    for done, entry in entries {
+      invariant every listed in parked { @is_parked(listed) }
+      invariant every listed in earlier { parked.has(listed) }
+      invariant every at in 0..done {
+        parked.has(entries[at]) or shown == :filled(entries[at].value)
+      }
+
       if shown != :filled(entry.value) { parked.push(entry) }
     }
   }
@@ -213,9 +243,28 @@ pub fn Record.needed(self) -> List<Text> {
   var needed = List<Text>()
   needs = report.needs(@schema, @cells)
   for at, is_needed in needs {
+    invariant every field: Text {
+      needed.has(field) == (@schema.positions.get(field) is some(i) and i < at and needs[i])
+    }
+
+    invariant @schema.is_in_order(needed)
+
     if is_needed { needed.push(@schema.slots[at].path) }
   }
 
+  prove every field: Text {
+    @lacks(field) == (@schema.positions.get(field) is some(at) and @cells[at] is :empty)
+  }
+
+  prove every at in 0..needs.size { not needs[at] or @cells[at] is :empty }
+  prove every field in needed {
+    every choice: Text {
+      @waits_for(field, choice)
+        == (@schema.positions.get(choice) is some(at) and waits_for(@slot_of(field), @cells, at))
+    }
+  }
+
+  prove every at, slot in @schema.slots { needs[at] == needed.has(slot.path) }
   needed
 }
 
@@ -246,6 +295,10 @@ fn Record.fill(self, field: Str, value: Value) -> Outcome fails Refusal {
   }
 
   claim if succeeds { result.record.newest_entry(field) == value }
+  claim if succeeds {
+    result.record.entries.last()?.entry == Entry { field, value }
+  }
+
   claim if succeeds { @keeps_order(result.record, field, value) }
 
   // The field's other parked values stay, in their order, and the replaced one doesn't join them.
@@ -256,11 +309,7 @@ fn Record.fill(self, field: Str, value: Value) -> Outcome fails Refusal {
   at = @position_for(field, value)
   group = @schema.slots[at].group
   var entries = copy @entries
-  entries.retain(
-    filed => filed.group != group
-      or (filed.entry.value != value and @cells[at] != :filled(filed.entry.value))
-  )
-  entries.push(Filed { group, entry: Entry { field, value } })
+  replace_entry(edit entries, @cells[at], Filed { group, entry: Entry { field, value } })
   outcome = @outcome(at, entries)
   spec before = entered(@entries, group)
   proof {
@@ -297,6 +346,14 @@ pub fn Record.clear(self, field: Str) -> Outcome fails Refusal {
   entries.retain(
     filed => filed.group != slot.group or not fits(slot, applying, @cells, filed.entry.value)
   )
+  proof lemmas.dropping_from_one_group(
+    @entries,
+    filed => filed.group != slot.group or not @accepts(field, filed.entry.value),
+    slot.group,
+    entry => not @accepts(field, entry.value),
+  )
+  prove entries
+    == @entries.filter(filed => filed.group != slot.group or not @accepts(field, filed.entry.value))
   outcome = @outcome(at, entries)
   spec before = entered(@entries, slot.group)
   proof {
@@ -317,6 +374,19 @@ fn Record.outcome(self, changed: Size, take entries: Entries) -> Outcome {
   proved require changed < @cells.size and @cells[changed] is not :absent
   proved require differ_only_in(@schema.slots[changed].group, @entries, entries)
   proved require is_filed_by_group(@schema, entries) and has_no_empty_text(entries)
+  spec slot = @schema.slots[changed]
+  proved require every value: Value {
+    if is_newest_allowed(slot, @cells, entered(entries, slot.group), value) {
+      is_newest(entries, slot.group, value)
+    }
+  }
+
+  claim if (old entries).last() is some(last)
+      and last.group == slot.group
+      and result.record.value_of(slot.path) == last.entry.value {
+    result.record.entries.last() == last
+  }
+
   claim @leads_to(result, @schema.slots[changed].path)
   claim entered(result.record.entries, @schema.slots[changed].group)
     == entered(old entries, @schema.slots[changed].group)

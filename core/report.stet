@@ -79,7 +79,17 @@ internal fn needs(schema: Schema, cells: [Cell]) -> List<Bool> {
     invariant marks_needs(needs, schema.slots, cells, at)
 
     if not needs[at] { continue }
-    for choice in awaited(slot, cells) { needs[choice] = true }
+    choices = awaited(slot, cells)
+    spec marked = needs
+    prove every choice in choices { choice < at }
+    for done, choice in choices {
+      invariant needs.size == marked.size
+      invariant every other in 0..needs.size {
+        needs[other] == (marked[other] or choices[..done].has(other))
+      }
+
+      needs[choice] = true
+    }
   }
 
   needs
