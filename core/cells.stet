@@ -3,9 +3,9 @@
 import json { Json }
 import ./definitions {
   confirms_grounds, differ_only_in, has_applying_rules, has_one_of_each_group, is_allowed,
-  is_as_stored, is_by_group, is_newest, group_shows, kept_ground, makes_newest, entered, value_at,
-  is_in_chosen_variant, is_resolved, is_right, is_stored_cell, row_matches, table_allows,
-  table_lets_off,
+  is_as_stored, is_by_group, is_later, is_newest, is_renewed, puts_renewed_last, group_shows,
+  kept_ground, makes_newest, entered, value_at, is_in_chosen_variant, is_resolved, is_right,
+  is_stored_cell, row_matches, table_allows, table_lets_off,
 }
 import ./lemmas
 import ./schema { Rule, Schema, Slot }
@@ -71,6 +71,11 @@ internal fn replace_entry(edit entries: Entries, cell: Cell, take new: Filed) {
   claim differ_only_in(added.group, old entries, entries)
   claim entries.last() == added and is_newest(entries, added.group, added.entry.value)
   claim every filed in entries { filed == added or (old entries).has(filed) }
+  claim every newer: Filed {
+    every older: Filed {
+      if is_later(entries, newer, older) { newer == added or is_later(old entries, newer, older) }
+    }
+  }
 
   entries.retain(
     filed => filed.group != new.group
@@ -84,6 +89,11 @@ internal fn replace_entry(edit entries: Entries, cell: Cell, take new: Filed) {
         or (filed.entry.value != new.entry.value and cell != :filled(filed.entry.value)),
       new.group,
       entry => entry.value != new.entry.value and cell != :filled(entry.value),
+    )
+    lemmas.filter_keeps_later(
+      old entries,
+      filed => filed.group != new.group
+        or (filed.entry.value != new.entry.value and cell != :filled(filed.entry.value)),
     )
     lemmas.entered_grows(entries, new)
     lemmas.last_is_newest(kept, new.entry)
@@ -112,6 +122,7 @@ internal fn confirm_grounds(
   }
 
   claim confirms_grounds(slots, old entries, entries, before, after, changed)
+  claim puts_renewed_last(slots, old entries, entries, before, after, changed)
   claim every filed in entries { (old entries).has(filed) }
   claim if (old entries).last() is some(last)
       and last.group == changed
@@ -144,6 +155,13 @@ internal fn confirm_grounds(
     }
   }
 
+  prove every filed: Filed {
+    is_renewed(slots, before, after, changed, filed)
+      == (renewed.get(filed.group) == filed.entry.value)
+  } by {
+    unfold is_renewed(slots, before, after, changed, filed)
+  }
+
   make_newest(edit entries, renewed)
 }
 
@@ -162,6 +180,15 @@ fn make_newest(edit entries: Entries, renewed: Map<Size, read Value>) {
     entries.last() == last
   }
 
+  claim every newer: Filed {
+    every older: Filed {
+      if is_later(entries, newer, older) and renewed.get(newer.group) != newer.entry.value {
+        is_later(old entries, newer, older) and renewed.get(older.group) != older.entry.value
+      }
+    }
+  }
+
+  proof lemmas.filter_keeps_later(entries, filed => renewed.get(filed.group) != filed.entry.value)
   newest = entries.filter(filed => renewed.get(filed.group) == filed.entry.value)
   entries.retain(filed => renewed.get(filed.group) != filed.entry.value)
   prove every group: Size {

@@ -247,6 +247,50 @@ internal spec fn confirms_grounds(
     }
 }
 
+// A change entered this value, or made this choice again.
+internal spec fn is_renewed(
+  slots: [Slot],
+  before: [Cell],
+  after: [Cell],
+  changed: Size,
+  filed: Filed,
+) -> Bool {
+  opaque
+
+  any at, slot in slots {
+    slot.group == filed.group
+      and value_at(after, at) == filed.entry.value
+      and (slot.group == changed or kept_ground(slots, before, after, changed, at) is not none)
+  }
+}
+
+// The first entry is later than the second, whatever their groups.
+internal spec fn is_later(entries: [Filed], newer: Filed, older: Filed) -> Bool {
+  any j in 0..entries.size {
+    entries[j] == newer and any i in 0..j { entries[i] == older }
+  }
+}
+
+// What a change renews is later than all else, and the rest keep their order.
+internal spec fn puts_renewed_last(
+  slots: [Slot],
+  entries: Entries,
+  next: Entries,
+  before: [Cell],
+  after: [Cell],
+  changed: Size,
+) -> Bool {
+  opaque
+
+  every newer: Filed {
+    every older: Filed {
+      if is_later(next, newer, older) and not is_renewed(slots, before, after, changed, newer) {
+        is_later(entries, newer, older) and not is_renewed(slots, before, after, changed, older)
+      }
+    }
+  }
+}
+
 // The groups outside the changed one have the same entries. One only moves ahead of another if it
 // was active, and the changed group rests on it.
 internal spec fn keeps_other_groups(

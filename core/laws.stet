@@ -1,7 +1,10 @@
 // Rules about several calls. Each is a function that makes those calls, and is only here to be
 // proved.
-import ./cells { Entry }
-import ./definitions { comes_after, entered, group_shows, unless_empty, value_at }
+import ./cells { Entry, Filed }
+import ./definitions {
+  comes_after, entered, group_shows, is_later, is_renewed, puts_renewed_last, unless_empty,
+  value_at,
+}
 import ./lemmas
 import ./record { Outcome, Record }
 import ./schema { Schema, rests_on }
@@ -241,6 +244,125 @@ pub fn enter_then_resume(record: Record, field: Str, value: Value, schema: Schem
   resumed
 }
 
+// Nor does any older value overwrite one that these changes entered, or a choice that they made
+// again. While that's in the draft, a field that can hold it has a value from these changes.
+pub fn change_then_resume(record: Record, changes: [Change], schema: Schema) -> ProofOnly<Bool> {
+  claim if succeeds { result }
+
+  var current = record
+  spec var recent: List<Entry> = []
+  for change in changes {
+    invariant ends_with(current.entries, recent)
+
+    next = apply(current, change).record catch _ { continue }
+    proof recent_stay_last(current, next, change.field, recent)
+    spec recent = recent + renewed_by(current, next, change.field)
+    current = next
+  }
+
+  draft = current.draft()
+  resumed = Record.from_draft(schema, draft)
+  prove resumed.is_saved_as(draft)
+  prove ends_with(resumed.entries, recent)
+  prove every entry in draft { resumed.remembers(entry) } by {
+    lemmas.remembers_its_draft(resumed, draft)
+  }
+
+  prove every entry in draft {
+    every field: Text {
+      if recent.has(entry)
+          and schema.are_equivalent(entry.field, field)
+          and resumed.accepts(field, entry.value) {
+        has_one_of(resumed, field, recent)
+      }
+    }
+  } by {
+    recent_win(resumed, recent, entry, field)
+  }
+
+  proof_only(
+    every entry in draft {
+      every field: Text {
+        if recent.has(entry)
+            and schema.are_equivalent(entry.field, field)
+            and resumed.accepts(field, entry.value) {
+          has_one_of(resumed, field, recent)
+        }
+      }
+    }
+  )
+}
+
+// The value that a change to this field entered, and the choices that it made again.
+spec fn renewed_by(record: Record, next: Record, field: Str) -> [Entry] {
+  group = record.schema.group_of(field) else return []
+  next.entries
+    .filter(filed => is_renewed(record.schema.slots, record.cells, next.cells, group, filed))
+    .map(filed => filed.entry)
+}
+
+// The field's value is that of one of these entries, which was made in it or an equivalent field.
+spec fn has_one_of(record: Record, field: Str, entries: [Entry]) -> Bool {
+  any entry in entries {
+    record.schema.are_equivalent(entry.field, field) and record.value_of(field) == entry.value
+  }
+}
+
+// Whatever comes after a recent entry is recent too.
+spec fn ends_with(entries: [Filed], recent: [Entry]) -> Bool {
+  every j in 0..entries.size {
+    every i in 0..j {
+      recent.has(entries[j].entry) or not recent.has(entries[i].entry)
+    }
+  }
+}
+
+proof fn recent_stay_last(record: Record, next: Record, field: Str, recent: [Entry]) {
+  require ends_with(record.entries, recent), record.keeps_draft_order(next, field)
+  claim ends_with(next.entries, recent + renewed_by(record, next, field))
+
+  if record.schema.group_of(field) is some(group) {
+    unfold puts_renewed_last(
+      record.schema.slots, record.entries, next.entries, record.cells, next.cells, group,
+    )
+    prove every filed in next.entries {
+      renewed_by(record, next, field).has(filed.entry)
+        == is_renewed(record.schema.slots, record.cells, next.cells, group, filed)
+    }
+
+    prove every j in 0..next.entries.size {
+      every i in 0..j { is_later(next.entries, next.entries[j], next.entries[i]) }
+    }
+  }
+}
+
+proof fn recent_win(record: Record, recent: [Entry], entry: Entry, field: Str) {
+  require ends_with(record.entries, recent), record.remembers(entry), recent.has(entry)
+  require record.schema.are_equivalent(entry.field, field), record.accepts(field, entry.value)
+  claim has_one_of(record, field, recent)
+
+  if record.schema.group_of(field) is some(group) {
+    unfold entered(record.entries, group)
+    lemmas.filter_keeps_later(record.entries, filed => filed.group == group)
+    own = record.entries.filter(filed => filed.group == group)
+    prove every j in 0..own.size {
+      every i in 0..j { is_later(own, own[j], own[i]) }
+    }
+
+    prove ends_with(own, recent)
+    list = entered(record.entries, group)
+    prove every j in 0..list.size {
+      every i in 0..j { recent.has(list[j]) or not recent.has(list[i]) }
+    }
+
+    prove every listed in list { record.schema.are_equivalent(listed.field, field) }
+    prove record.value_of(field) is not none
+    prove any listed in list {
+      recent.has(listed) and record.value_of(field) == listed.value
+    }
+  }
+}
+
 // A draft that's resumed under any schema and saved again is the same draft.
 pub fn resume_and_save(record: Record, schema: Schema) -> Bool {
   claim if succeeds { result }
@@ -343,6 +465,7 @@ fn apply(record: Record, change: Change) -> Outcome {
 
   claim if succeeds {
     record.keeps_order(result.record, change.field, change.new_value())
+      and record.keeps_draft_order(result.record, change.field)
   }
 
   outcome = if change.value is some(value) {

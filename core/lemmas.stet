@@ -3,7 +3,7 @@ import ./cells { Cell, Entries, Entry, Filed }
 import ./definitions {
   all_fit, comes_after, confirms_grounds, differ_only_in, entered, has_newest_grounds,
   has_one_of_each_group, is_absent, is_allowed, is_as_stored, is_filed_by_group,
-  is_in_chosen_variant, is_newest, is_resolved, is_resolved_outside, is_right, keeps_other_groups,
+  is_in_chosen_variant, is_later, is_resolved, is_resolved_outside, is_right, keeps_other_groups,
   kept_ground, makes_newest, tables_let_off, value_at,
 }
 import ./record { Record }
@@ -170,6 +170,14 @@ internal proof fn parked_for_has(record: Record, field: Str) {
   claim every entry: Entry {
     if record.schema.are_equivalent(field, entry.field) {
       record.is_parked(entry) == record.parked_for(field).has(entry)
+    }
+  }
+}
+
+internal proof fn filter_keeps_later(entries: [Filed], keep: fn(Filed) -> Bool) {
+  claim every newer: Filed {
+    every older: Filed {
+      if is_later(entries.filter(keep), newer, older) { is_later(entries, newer, older) }
     }
   }
 }

@@ -7,7 +7,7 @@ import ./definitions {
   all_fit, comes_after, differ_only_in, entered, group_shows, has_newest_grounds, has_no_empty_text,
   has_one_of_each_group, is_allowed, is_filed_by_group, is_in_chosen_variant, is_newest,
   is_newest_allowed, is_resolved, waits_for, is_resolved_outside, keeps_other_groups, lists_losses,
-  table_applies, tables_let_off, unless_empty, value_at,
+  puts_renewed_last, is_renewed, table_applies, tables_let_off, unless_empty, value_at,
 }
 import ./lemmas
 import ./report { Loss }
@@ -300,6 +300,7 @@ fn Record.fill(self, field: Str, value: Value) -> Outcome fails Refusal {
   }
 
   claim if succeeds { @keeps_order(result.record, field, value) }
+  claim if succeeds { @keeps_draft_order(result.record, field) }
 
   // The field's other parked values stay, in their order, and the replaced one doesn't join them.
   claim if succeeds {
@@ -311,6 +312,11 @@ fn Record.fill(self, field: Str, value: Value) -> Outcome fails Refusal {
   var entries = copy @entries
   replace_entry(edit entries, @cells[at], Filed { group, entry: Entry { field, value } })
   outcome = @outcome(at, entries)
+  prove is_renewed(@schema.slots, @cells, outcome.record.cells, group, Filed {
+    group,
+    entry: Entry { field, value },
+  })
+
   spec before = entered(@entries, group)
   proof {
     lemmas.parks_all_but_its_value(self, field)
@@ -330,6 +336,7 @@ pub fn Record.clear(self, field: Str) -> Outcome fails Refusal {
   }
 
   claim if succeeds { @keeps_order(result.record, field, none) }
+  claim if succeeds { @keeps_draft_order(result.record, field) }
 
   // Its parked values that it couldn't hold stay, in their order, and no others do.
   claim if succeeds {
@@ -365,6 +372,10 @@ pub fn Record.clear(self, field: Str) -> Outcome fails Refusal {
     == before.filter(entry => not @accepts(field, entry.value))
   prove outcome.record.value_of(field) is none
   prove outcome.record.parked_for(field) == entered(outcome.record.entries, slot.group)
+  proof lemmas.filter_keeps_later(
+    @entries,
+    filed => filed.group != slot.group or not @accepts(field, filed.entry.value),
+  )
   proof lemmas.clearing_keeps_the_rest(self, field, before)
   proof lemmas.filter_keeps_order(before, entry => not @accepts(field, entry.value))
   outcome
@@ -388,6 +399,14 @@ fn Record.outcome(self, changed: Size, take entries: Entries) -> Outcome {
   }
 
   claim @leads_to(result, @schema.slots[changed].path)
+  claim puts_renewed_last(
+    @schema.slots,
+    old entries,
+    result.record.entries,
+    @cells,
+    result.record.cells,
+    slot.group,
+  )
   claim entered(result.record.entries, @schema.slots[changed].group)
     == entered(old entries, @schema.slots[changed].group)
   claim every value: Value {
@@ -473,6 +492,12 @@ internal spec fn Record.keeps_order(self, next: Record, field: Str, value: Value
       }
     }
   }
+}
+
+// In the whole draft, only what a change to this field enters or makes again moves, to the end.
+internal spec fn Record.keeps_draft_order(self, next: Record, field: Str) -> Bool {
+  @schema.group_of(field) is some(group)
+    and puts_renewed_last(@schema.slots, @entries, next.entries, @cells, next.cells, group)
 }
 
 // What's parked for this field and its equivalents, oldest first.
