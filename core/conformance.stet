@@ -67,10 +67,6 @@ proof fn same_fields(
 ) {
   require is_of(record, description, values)
   claim record.has_field(path) == includes(description, values, path)
-
-  prove every field in all_fields(description) {
-    if field.path == path { is_selected(field, values) == record.has_field(path) }
-  }
 }
 
 proof fn same_rows(
@@ -88,7 +84,6 @@ proof fn same_rows(
       are_chosen(table.depends_on, row.when, values) and row.allow.has(option)
     }
 
-  unfold has_rows(rule.allowed, table.rows)
   prove every when: List<Text> {
     row_matches(when, rule.parents, record.cells) == are_chosen(table.depends_on, when, values)
   }

@@ -252,6 +252,7 @@ pub fn change_then_resume(record: Record, changes: [Change], schema: Schema) -> 
   var current = record
   spec var recent: List<Entry> = []
   for change in changes {
+    // What a change renews goes to the end, and all else keeps its order.
     invariant ends_with(current.entries, recent)
 
     next = apply(current, change).record catch _ { continue }
@@ -262,7 +263,6 @@ pub fn change_then_resume(record: Record, changes: [Change], schema: Schema) -> 
 
   draft = current.draft()
   resumed = Record.from_draft(schema, draft)
-  prove resumed.is_saved_as(draft)
   prove ends_with(resumed.entries, recent)
   prove every entry in draft { resumed.remembers(entry) } by {
     lemmas.remembers_its_draft(resumed, draft)
@@ -322,9 +322,6 @@ proof fn recent_stay_last(record: Record, next: Record, field: Str, recent: [Ent
   claim ends_with(next.entries, recent + renewed_by(record, next, field))
 
   if record.schema.group_of(field) is some(group) {
-    unfold puts_renewed_last(
-      record.schema.slots, record.entries, next.entries, record.cells, next.cells, group,
-    )
     prove every filed in next.entries {
       renewed_by(record, next, field).has(filed.entry)
         == is_renewed(record.schema.slots, record.cells, next.cells, group, filed)

@@ -30,7 +30,6 @@ internal proof fn stays_right(slot: Slot, cells: [Cell], entries: Entries, at: S
   claim is_right(cells[at], slot, cells, entries)
 
   later_cells_are_ignored(slot, cells[..at], cells, at)
-  prove tables_let_off(slot, cells[..at]) == tables_let_off(slot, cells)
 }
 
 // If the `shared` entries account for all but one field's group, nothing before that field can
@@ -186,16 +185,10 @@ internal proof fn entered_has(entries: [Filed], group: Size) {
   claim every entry: Entry {
     entered(entries, group).has(entry) == entries.has(Filed { group, entry })
   }
-
-  unfold entered(entries, group)
 }
 
 internal proof fn entered_joins(first: [Filed], second: [Filed], group: Size) {
   claim entered(first + second, group) == entered(first, group) + entered(second, group)
-
-  unfold entered(first + second, group)
-  unfold entered(first, group)
-  unfold entered(second, group)
 }
 
 internal proof fn entered_grows(entries: [Filed], filed: Filed) {
@@ -206,9 +199,6 @@ internal proof fn entered_grows(entries: [Filed], filed: Filed) {
       } else {
         entered(entries, group)
       }
-  } by {
-    entered_joins(entries, [filed], group)
-    unfold entered([filed], group)
   }
 }
 
@@ -322,17 +312,11 @@ internal proof fn shows_no_empty_text(record: Record) {
 internal proof fn draft_ends_with_newest(record: Record, entry: Entry) {
   require record.entries.last()?.entry == entry
   claim record.newest_entry(entry.field) == entry.value
-
-  end = record.entries.size - 1
-  entered_grows(record.entries[..end], record.entries[end])
-  prove record.entries[..end] + [record.entries[end]] == record.entries
 }
 
 internal proof fn remembers_its_draft(record: Record, draft: [Entry]) {
   require record.is_saved_as(draft)
-  claim every entry: Entry { record.remembers(entry) == draft.has(entry) } by {
-    if record.schema.group_of(entry.field) is some(group) { entered_has(record.entries, group) }
-  }
+  claim every entry: Entry { record.remembers(entry) == draft.has(entry) }
 }
 
 spec fn remembers_just(record: Record, values: Map<Text, Value>) -> Bool {

@@ -83,7 +83,6 @@ internal fn needs(schema: Schema, cells: [Cell]) -> List<Bool> {
     spec marked = needs
     prove every choice in choices { choice < at }
     for done, choice in choices {
-      invariant needs.size == marked.size
       invariant every other in 0..needs.size {
         needs[other] == (marked[other] or choices[..done].has(other))
       }
