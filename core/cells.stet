@@ -2,10 +2,10 @@
 // variant was entered, and moves no other value, which is why switching back restores them all.
 import json { Json }
 import ./definitions {
-  confirms_grounds, differ_only_in, has_applying_rules, has_one_of_each_group, is_allowed,
-  is_as_stored, is_by_group, is_later, is_newest, is_renewed, puts_renewed_last, group_shows,
-  kept_ground, makes_newest, entered, value_at, is_in_chosen_variant, is_resolved, is_right,
-  is_stored_cell, row_matches, table_allows, table_lets_off,
+  confirms_grounds, differ_only_in, entered, group_shows, has_applying_rules, has_one_of_each_group,
+  is_allowed, is_as_stored, is_by_group, is_in_chosen_variant, is_later, is_newest, is_renewed,
+  is_resolved, is_right, is_stored_cell, kept_ground, makes_newest, puts_renewed_last, row_matches,
+  table_allows, table_lets_off, value_at,
 }
 import ./lemmas
 import ./schema { Rule, Schema, Slot }

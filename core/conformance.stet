@@ -1,16 +1,11 @@
 // The rule that a record holds nothing forbidden, in terms of the description that a user wrote and
 // the values that they get back. It's only here to be proved.
-import ./definitions {
-  is_absent, is_allowed, is_in_chosen_variant, is_in_domain, row_matches, table_allows,
-}
+import ./definitions { is_absent, row_matches, table_allows }
 import ./description { Description, Table }
-import ./layout { are_rules_for, has_fields_of, has_rows, has_tables_of, is_rule_for, is_slot_for }
-import ./meaning {
-  Described, all_fields, are_chosen, includes, is_selected, permits, rows_list, table_permits,
-  tables_on,
-}
+import ./layout { are_rules_for, has_fields_of, has_tables_of, is_rule_for }
+import ./meaning { are_chosen, includes, permits, table_permits, tables_on }
 import ./record { Record }
-import ./schema { Rule, Schema, Slot }
+import ./schema { Rule, Schema }
 import ./value { Value }
 
 // Any record of a description's schema has just the fields that the description includes, accepts

@@ -2,8 +2,7 @@
 // proved.
 import ./cells { Entry, Filed }
 import ./definitions {
-  comes_after, entered, group_shows, is_later, is_renewed, puts_renewed_last, unless_empty,
-  value_at,
+  comes_after, entered, group_shows, is_later, is_renewed, unless_empty, value_at,
 }
 import ./lemmas
 import ./record { Outcome, Record }
@@ -269,95 +268,20 @@ pub fn change_then_resume(record: Record, changes: [Change], schema: Schema) -> 
   }
 
   prove every entry in draft {
-    every field: Text {
-      if recent.has(entry)
-          and schema.are_equivalent(entry.field, field)
-          and resumed.accepts(field, entry.value) {
-        has_one_of(resumed, field, recent)
-      }
-    }
+    every field: Text { yields_only_to(recent, resumed, entry, field) }
   } by {
-    recent_win(resumed, recent, entry, field)
+    if recent.has(entry)
+        and schema.are_equivalent(entry.field, field)
+        and resumed.accepts(field, entry.value) {
+      recent_win(resumed, recent, entry, field)
+    }
   }
 
   proof_only(
     every entry in draft {
-      every field: Text {
-        if recent.has(entry)
-            and schema.are_equivalent(entry.field, field)
-            and resumed.accepts(field, entry.value) {
-          has_one_of(resumed, field, recent)
-        }
-      }
+      every field: Text { yields_only_to(recent, resumed, entry, field) }
     }
   )
-}
-
-// The value that a change to this field entered, and the choices that it made again.
-spec fn renewed_by(record: Record, next: Record, field: Str) -> [Entry] {
-  group = record.schema.group_of(field) else return []
-  next.entries
-    .filter(filed => is_renewed(record.schema.slots, record.cells, next.cells, group, filed))
-    .map(filed => filed.entry)
-}
-
-// The field's value is that of one of these entries, which was made in it or an equivalent field.
-spec fn has_one_of(record: Record, field: Str, entries: [Entry]) -> Bool {
-  any entry in entries {
-    record.schema.are_equivalent(entry.field, field) and record.value_of(field) == entry.value
-  }
-}
-
-// Whatever comes after a recent entry is recent too.
-spec fn ends_with(entries: [Filed], recent: [Entry]) -> Bool {
-  every j in 0..entries.size {
-    every i in 0..j {
-      recent.has(entries[j].entry) or not recent.has(entries[i].entry)
-    }
-  }
-}
-
-proof fn recent_stay_last(record: Record, next: Record, field: Str, recent: [Entry]) {
-  require ends_with(record.entries, recent), record.keeps_draft_order(next, field)
-  claim ends_with(next.entries, recent + renewed_by(record, next, field))
-
-  if record.schema.group_of(field) is some(group) {
-    prove every filed in next.entries {
-      renewed_by(record, next, field).has(filed.entry)
-        == is_renewed(record.schema.slots, record.cells, next.cells, group, filed)
-    }
-
-    prove every j in 0..next.entries.size {
-      every i in 0..j { is_later(next.entries, next.entries[j], next.entries[i]) }
-    }
-  }
-}
-
-proof fn recent_win(record: Record, recent: [Entry], entry: Entry, field: Str) {
-  require ends_with(record.entries, recent), record.remembers(entry), recent.has(entry)
-  require record.schema.are_equivalent(entry.field, field), record.accepts(field, entry.value)
-  claim has_one_of(record, field, recent)
-
-  if record.schema.group_of(field) is some(group) {
-    unfold entered(record.entries, group)
-    lemmas.filter_keeps_later(record.entries, filed => filed.group == group)
-    own = record.entries.filter(filed => filed.group == group)
-    prove every j in 0..own.size {
-      every i in 0..j { is_later(own, own[j], own[i]) }
-    }
-
-    prove ends_with(own, recent)
-    list = entered(record.entries, group)
-    prove every j in 0..list.size {
-      every i in 0..j { recent.has(list[j]) or not recent.has(list[i]) }
-    }
-
-    prove every listed in list { record.schema.are_equivalent(listed.field, field) }
-    prove record.value_of(field) is not none
-    prove any listed in list {
-      recent.has(listed) and record.value_of(field) == listed.value
-    }
-  }
 }
 
 // A draft that's resumed under any schema and saved again is the same draft.
@@ -477,4 +401,78 @@ fn apply(record: Record, change: Change) -> Outcome {
   }
 
   outcome
+}
+
+// The value that a change to this field entered, and the choices that it made again.
+spec fn renewed_by(record: Record, next: Record, field: Str) -> [Entry] {
+  group = record.schema.group_of(field) else return []
+  next.entries
+    .filter(filed => is_renewed(record.schema.slots, record.cells, next.cells, group, filed))
+    .map(filed => filed.entry)
+}
+
+// If the entry is recent and the field could show it, the field has a recent value.
+spec fn yields_only_to(recent: [Entry], record: Record, entry: Entry, field: Str) -> Bool {
+  could_show =
+    record.schema.are_equivalent(entry.field, field) and record.accepts(field, entry.value)
+  not (recent.has(entry) and could_show) or has_one_of(record, field, recent)
+}
+
+// The field's value is that of one of these entries, which was made in it or an equivalent field.
+spec fn has_one_of(record: Record, field: Str, entries: [Entry]) -> Bool {
+  any entry in entries {
+    record.schema.are_equivalent(entry.field, field) and record.value_of(field) == entry.value
+  }
+}
+
+// Whatever comes after a recent entry is recent too.
+spec fn ends_with(entries: [Filed], recent: [Entry]) -> Bool {
+  every j in 0..entries.size {
+    every i in 0..j {
+      recent.has(entries[j].entry) or not recent.has(entries[i].entry)
+    }
+  }
+}
+
+proof fn recent_stay_last(record: Record, next: Record, field: Str, recent: [Entry]) {
+  require ends_with(record.entries, recent), record.keeps_draft_order(next, field)
+  claim ends_with(next.entries, recent + renewed_by(record, next, field))
+
+  if record.schema.group_of(field) is some(group) {
+    prove every filed in next.entries {
+      renewed_by(record, next, field).has(filed.entry)
+        == is_renewed(record.schema.slots, record.cells, next.cells, group, filed)
+    }
+
+    prove every j in 0..next.entries.size {
+      every i in 0..j { is_later(next.entries, next.entries[j], next.entries[i]) }
+    }
+  }
+}
+
+proof fn recent_win(record: Record, recent: [Entry], entry: Entry, field: Str) {
+  require ends_with(record.entries, recent), record.remembers(entry), recent.has(entry)
+  require record.schema.are_equivalent(entry.field, field), record.accepts(field, entry.value)
+  claim has_one_of(record, field, recent)
+
+  if record.schema.group_of(field) is some(group) {
+    unfold entered(record.entries, group)
+    lemmas.filter_keeps_later(record.entries, filed => filed.group == group)
+    own = record.entries.filter(filed => filed.group == group)
+    prove every j in 0..own.size {
+      every i in 0..j { is_later(own, own[j], own[i]) }
+    }
+
+    prove ends_with(own, recent)
+    list = entered(record.entries, group)
+    prove every j in 0..list.size {
+      every i in 0..j { recent.has(list[j]) or not recent.has(list[i]) }
+    }
+
+    prove every listed in list { record.schema.are_equivalent(listed.field, field) }
+    prove record.value_of(field) is not none
+    prove any listed in list {
+      recent.has(listed) and record.value_of(field) == listed.value
+    }
+  }
 }

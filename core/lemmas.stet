@@ -1,10 +1,9 @@
 // Facts that the proofs about a record share.
 import ./cells { Cell, Entries, Entry, Filed }
 import ./definitions {
-  all_fit, comes_after, confirms_grounds, differ_only_in, entered, has_newest_grounds,
-  has_one_of_each_group, is_absent, is_allowed, is_as_stored, is_filed_by_group,
-  is_in_chosen_variant, is_later, is_resolved, is_resolved_outside, is_right, keeps_other_groups,
-  kept_ground, makes_newest, tables_let_off, value_at,
+  all_fit, comes_after, confirms_grounds, entered, has_newest_grounds, has_one_of_each_group,
+  is_absent, is_allowed, is_as_stored, is_in_chosen_variant, is_later, is_resolved,
+  is_resolved_outside, is_right, keeps_other_groups, kept_ground, makes_newest, value_at,
 }
 import ./record { Record }
 import ./schema { Schema, Slot, depends_only_before }

@@ -6,8 +6,8 @@ import ./cells {
 import ./definitions {
   all_fit, comes_after, differ_only_in, entered, group_shows, has_newest_grounds, has_no_empty_text,
   has_one_of_each_group, is_allowed, is_filed_by_group, is_in_chosen_variant, is_newest,
-  is_newest_allowed, is_resolved, waits_for, is_resolved_outside, keeps_other_groups, lists_losses,
-  puts_renewed_last, is_renewed, table_applies, tables_let_off, unless_empty, value_at,
+  is_newest_allowed, is_renewed, is_resolved, is_resolved_outside, keeps_other_groups, lists_losses,
+  puts_renewed_last, table_applies, tables_let_off, unless_empty, value_at, waits_for,
 }
 import ./lemmas
 import ./report { Loss }
@@ -287,6 +287,7 @@ pub fn Record.enter(self, field: Str, value: Value) -> Outcome fails Refusal {
   if value.is_empty_text() { @clear(field) } else { @fill(field, value) }
 }
 
+// Enters a value that isn't an empty text.
 fn Record.fill(self, field: Str, value: Value) -> Outcome fails Refusal {
   proved require value != :text("")
   claim succeeds == @accepts(field, value)

@@ -1,7 +1,7 @@
 // What a user is told about a change: the values that it takes away, and the fields left to fill
 // in.
 import ./cells { Cell, applies, misfit }
-import ./definitions { group_shows, has_one_of_each_group, lists_losses, marks_needs, waits_for }
+import ./definitions { has_one_of_each_group, lists_losses, marks_needs, waits_for }
 import ./schema { Schema, Slot }
 import ./value { Misfit, Value }
 
