@@ -71,7 +71,7 @@ fail with a `Refusal` if the field or the value is forbidden.
 | `clear(field)` | Empties a field. |
 | `get(field)`, `values()` | Return active values. `values()` is what to store or submit. |
 | `fields()`, `options(field)`, `needed()` | Say what to show, what to offer and what's left to fill in. |
-| `parked()` | Lists the values that are set aside. |
+| `parked()` | Lists the values that are set aside, with equivalent ones together. |
 | `Record.load(schema, values)` | Starts from stored values, and fails if one is forbidden. |
 | `draft()`, `Record.from_draft(schema, draft)` | Save and resume an unfinished record. A draft can be written as JSON. |
 
@@ -114,8 +114,8 @@ These hold for every description that `Schema` accepts, and every record of it.
 - The schema has just the fields, variants, limits, tables and rows that you described. Two fields
   are equivalent just when a list, or a chain of lists, joins them.
 - A record never holds a field whose variant isn't chosen, or a value that your description forbids.
-  A change is accepted just when its field is in the record and its value is allowed. `fields` lists
-  just those fields, and `options` just the options that a choice would accept.
+  A change is accepted just when its field is in the record, and its value is allowed or is an empty
+  text. `fields` lists just those fields, and `options` just the options that a choice could hold.
 - After any change, the field can be put straight back, and then every active value is as it was.
   The same values are parked too, apart from any that the change entered again or cleared away.
 - Once a value is entered, no older parked value takes its place. Until it's replaced or cleared,
@@ -130,13 +130,20 @@ These hold for every description that `Schema` accepts, and every record of it.
 - After a change, each parked value is still parked or has become active. The one exception is that
   `clear` forgets those of that field and its equivalents that the field could hold. The value that
   a change replaces or clears isn't parked. `parked` lists all that's parked, and nothing else.
-- `needed` has only required fields that are in the record and blank, and has all of those that can
-  be filled in now. It has no choice that's left with no options once its dependencies are chosen.
-- `load` gives a record with just the stored values, and nothing parked. It only refuses values that
-  no record could have, so it never refuses a record's own `values()`.
-- `from_draft` keeps every entry of a draft, and only refuses one that names an unknown field. A
-  record's own draft gives the same active and parked values, with equivalent ones in the same
-  order.
+- `needed` has just the required fields of the record that are empty and aren't let off, and the
+  empty choices that a needed one is waiting for. It has each once, in the order of `fields`.
+- An empty text is never active, parked, in a record's draft or listed as a loss. Entering one gives
+  the same outcome as `clear`, and is refused just when that is.
+- `load` gives a record with just the stored values, apart from empty texts, and nothing parked. It
+  only refuses an unknown field, or values that no record could have, so it never refuses a record's
+  own `values()`.
+- `from_draft` keeps every entry of a draft in its order, apart from empty texts, and only refuses
+  one that names an unknown field. A record's own draft gives the same active and parked values,
+  with equivalent ones in the same order. Resuming it under any description and saving it again
+  gives the same draft.
+- Whatever description a record's draft is resumed under, the last value that was entered is held
+  wherever it fits. No other value in it that a change entered, or made again, gives way to an older
+  one in a field that could show it.
 
 core/meaning.stet defines what a description permits, and core/conformance.stet and core/laws.stet
 state the rules that span several calls. The proofs rely on the claims of Stet's std and `graph`.
@@ -150,10 +157,10 @@ the rules above, that tests:
   that never applies
 - that the switch after an entry keeps the entry if it would with nothing parked, unless a parked
   choice returns where the user has settled on none (see NOTES.md)
-- the reason for a loss or a refusal, and which field `load` blames
-- whether a choice with no options is needed while a choice that it depends on is still empty
-- that a change lists nothing twice, the order of the losses and the options, and that a choice is
+- the reason for a loss or a refusal, which is `clear`'s for an empty text, and which field `load`
+  blames
+- that a change lists no loss twice, the order of the losses and the options, and that a choice is
   listed before the fields that depend on it
 
 Only examples test the other flaws, the rest of the fields' order, the messages' words and a draft's
-JSON. test/speed.stet times the calls on schemas of several shapes.
+JSON, old or new. test/speed.stet times the calls on schemas of several shapes.
