@@ -1,21 +1,27 @@
 # Notes
 
 ## Open questions
-None.
+- A field with a unit may have changed between a text and a number since a draft was saved. Should
+  its drafted "3" or 3 still be read? The ticket gives both a meaning wherever there's a unit, so for
+  now it is, and the field shows it in its new type. Without a unit it's parked.
 
 ## What must always hold
 1. My record never holds a field or a choice that its current variants and choices forbid.
-2. If I switch away and straight back, every value is as it was.
-3. A parked value never overwrites something that I entered since, even when I resume my draft after
-   the fields were made equivalent. A returning choice may still rule such an entry out, as below.
+2. If I switch away and straight back, every value is as it was, and is spelled as it was.
+3. A parked value never overwrites something that I entered since, in whatever words or unit, even
+   when I resume my draft after the fields were made equivalent. A returning choice may still rule
+   such an entry out, as below.
 4. No value leaves my record in a change without being listed as a loss, and a listed value is
-   parked.
+   parked. One that's carried as a different value is listed as translated.
 5. I'm told exactly which fields I still have to fill in. If nothing is needed, every required field
    in my record has a value or is let off. If a choice is needed, so is every empty choice that it's
    waiting for.
 6. A parked value is kept until it's active again, unless I clear a field that it would appear in.
 7. My stored values load just as they were, and my draft comes back with its parked values too.
 8. An empty text is never active, parked, in a new draft or listed as a loss.
+9. A carried value means exactly what I entered, however many variants it has passed through.
+
+In all these rules, and those below, two values are the same if they mean the same.
 
 ## Other rules
 The owner has settled these.
@@ -48,7 +54,14 @@ The owner has settled these.
 
 These are smaller.
 - The value that a user replaces or clears isn't a loss, and isn't parked.
-- A value is carried as it is. It's never cut short, rounded or converted to another type.
+- A value is never cut short or rounded. Only a translation changes its spelling or its type, so the
+  "3" in a text with no unit isn't the number 3.
+- A value that its field's translation doesn't cover is only the same as itself, in that field. A text
+  with a unit doesn't take "2.5" from another field either.
+- The reason for a loss goes by the field that was on screen and the target, wherever the value was
+  first entered. If either has a translation, a wrong type or a missing option is no exact
+  translation.
+- Words that list no option are still a translation, so they don't cover a removed option.
 - Replacing a carried value replaces it for all its equivalent fields, so the old one never returns.
 - Clearing a field also forgets any parked value that would otherwise appear in it. This is the only
   way that a parked value is forgotten.
