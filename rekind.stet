@@ -16,6 +16,7 @@ pub type Field = description.Field
 pub type Variant = description.Variant
 pub type Table = description.Table
 pub type Row = description.Row
+pub type Translation = description.Translation
 pub type Flaw = description.Flaw
 pub type Schema = schema.Schema
 

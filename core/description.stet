@@ -1,7 +1,7 @@
 // How a caller describes a kind of record. A field is named by its path, which is its own name at
 // the top of the record, and "method.card.holder" in the variant "card" of the field "method".
 import ./meaning { Described, all_fields, described, tables_on }
-import ./value { Domain }
+import ./value { Domain, Value }
 
 pub data Description {
   fields: List<Field>,
@@ -11,6 +11,9 @@ pub data Description {
   equivalences: List<List<Text>> = [],
 
   tables: List<Table> = [],
+
+  // A field may have one. A value in a field without one means itself.
+  translations: List<Translation> = [],
 }
 
 // A field is required, unless it's marked `optional()`.
@@ -30,6 +33,20 @@ pub data Table { field: Text, depends_on: List<Text>, rows: List<Row> }
 // `when` has an option for each path in `depends_on`. Rows with the same `when` add up.
 pub data Row { when: List<Text>, allow: List<Text> }
 
+// Says what a field's values mean, so that an equivalent field can show them in its own terms.
+pub type Translation =
+  // What some options of a `choice` or a `one_of` mean. Each of the others means its own name.
+  | words(field: Text, meanings: Map<Text, Value>)
+
+  // A `number`, or a `text` that's exactly a number, means itself times the unit.
+  | unit(field: Text, unit: Int)
+
+internal fn Translation.field(self) -> Str {
+  match self {
+    :words(field, _) | :unit(field, _) => field
+  }
+}
+
 // A mistake in a description.
 pub type Flaw =
   | duplicate_path(Text)
@@ -42,12 +59,21 @@ pub type Flaw =
   // Two equivalent fields could be in a record at once, so one would overwrite the other.
   | active_together(Text, Text)
 
+  // A table or a translation names an option that the field doesn't have.
+  | unknown_option(field: Text, option: Text)
+
   // These are about a table.
   | not_a_choice(field: Text)
-  | unknown_option(field: Text, option: Text)
   | wrong_width(field: Text, when: List<Text>)
   | never_applies(field: Text)
   | cycle(fields: List<Text>)
+
+  // These are about a translation.
+  | unsuited_translation(field: Text)
+  | second_translation(field: Text)
+  | unit_below_one(field: Text)
+  | empty_meaning(field: Text, option: Text)
+  | same_meaning(field: Text, first: Text, second: Text)
 
 Flaw is Shown {
   fn text(self) -> Text {
@@ -62,6 +88,11 @@ Flaw is Shown {
       :wrong_width(field, when) => "the row {when} for {field} needs one option for each dependency"
       :never_applies(field) => "no record could have {field} and all that its table depends on"
       :cycle(fields) => "these fields depend on each other: {fields.join(", ")}"
+      :unsuited_translation(field) => "the translation for {field} doesn't suit its kind"
+      :second_translation(field) => "{field} has more than one translation"
+      :unit_below_one(field) => "the unit of {field} is less than 1"
+      :empty_meaning(field, option) => "the option {option} of {field} means an empty text"
+      :same_meaning(field, a, b) => "the options {a} and {b} of {field} mean the same"
     }
   }
 }

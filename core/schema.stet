@@ -6,6 +6,7 @@ import ./layout {
   is_slot_for,
 }
 import ./meaning { is_closed }
+import ./terms { Terms, terms_by_path }
 import ./value { Domain }
 
 // One variant of the `one_of` field at the position `selector`.
@@ -25,6 +26,7 @@ internal data Slot {
   within: List<Branch>,  // The field is part of a record while all of these are chosen.
   group: Size,           // Equivalent fields have the same number.
   rules: List<Rule>,
+  terms: Terms,
 }
 
 // Copies of a schema share its memory, so every record can hold one.
@@ -45,6 +47,7 @@ pub fn Schema.new(description: Description) -> Schema fails Flaw {
 
   fields = description.flatten()
   groups = number_groups(fields, description.equivalences)
+  terms = terms_by_path(fields, description.translations)
   var slots = List<Slot>(), positions = Map<Text, Size>()
   order = dependency_order(fields)
   for done, index in order {
@@ -59,7 +62,7 @@ pub fn Schema.new(description: Description) -> Schema fails Flaw {
 
     field = fields.value_at(index)
     if positions.has(field.path) { panic("a topological order has each field once") }
-    slots.push(slot_for(field, groups[index], positions))
+    slots.push(slot_for(field, groups[index], terms.get(field.path) else :plain, positions))
     positions[field.path] = slots.size - 1
   }
 
@@ -154,7 +157,7 @@ fn dependency_order(fields: Map<Text, FlatField>) -> List<u32> fails Flaw {
 }
 
 // `positions` has the fields that have been laid out so far.
-fn slot_for(field: FlatField, group: Size, positions: Map<Text, Size>) -> Slot {
+fn slot_for(field: FlatField, group: Size, terms: Terms, positions: Map<Text, Size>) -> Slot {
   claim is_slot_for(result, field.outline(), positions) and result.group == group
   claim are_rules_for(result.rules, field.tables, positions)
   claim every end: Int {
@@ -170,6 +173,7 @@ fn slot_for(field: FlatField, group: Size, positions: Map<Text, Size>) -> Slot {
     within,
     group,
     rules,
+    terms,
   }
 }
 

@@ -20,6 +20,14 @@ test "a flaw names the fields at fault" {
   expect "{Flaw.empty_option("a")}" == "a has an option whose name is empty"
 }
 
+test "a flaw in a translation names its field" {
+  expect "{Flaw.unsuited_translation("a")}" == "the translation for a doesn't suit its kind"
+  expect "{Flaw.second_translation("a")}" == "a has more than one translation"
+  expect "{Flaw.unit_below_one("a")}" == "the unit of a is less than 1"
+  expect "{Flaw.empty_meaning("a", "x")}" == "the option x of a means an empty text"
+  expect "{Flaw.same_meaning("a", "x", "y")}" == "the options x and y of a mean the same"
+}
+
 test "a table that depends on nothing names no choice" {
   expect "{Refusal.misfit("a", :ruled_out([]))}" == "the value for a isn't offered"
 }

@@ -1,5 +1,5 @@
 // Descriptions and helpers that the other tests share.
-import rekind { Description, Field, Record, Row, Schema, Value, Variant }
+import rekind { Description, Field, Record, Row, Schema, Translation, Value, Variant }
 
 pub fn payment() -> Description {
   card = Variant {
@@ -43,6 +43,56 @@ pub fn card_or_bank() -> Description {
 // Makes a payment's holder and owner equivalent.
 pub fn linked(description: Description) -> Description {
   Description { ..description, equivalences: [[holder, owner]] }
+}
+
+// A shirt and a coat have the same four fields, each in its own terms.
+pub fn product() -> Description {
+  shirt = Variant {
+    name: "shirt",
+    fields: [
+      Field.choice("size", words("S M L XL")),
+      Field.number("grams"),
+      Field.text("pack"),
+      Field.choice("gift", words("Yes No")),
+    ],
+  }
+
+  coat = Variant {
+    name: "coat",
+    fields: [
+      Field.choice("size", words("Small Medium Large")),
+      Field.number("kg", min: 0, max: 50),
+      Field.number("pack"),
+      Field.flag("gift"),
+    ],
+  }
+
+  Description {
+    fields: [Field.one_of("kind", [shirt, coat, Variant { name: "mug" }])],
+    equivalences: [
+      ["kind.shirt.size", "kind.coat.size"],
+      [grams, kg],
+      ["kind.shirt.pack", "kind.coat.pack"],
+      ["kind.shirt.gift", "kind.coat.gift"],
+    ],
+    translations: [
+      means("kind.shirt.size", [
+        ("S", :text("Small")),
+        ("M", :text("Medium")),
+        ("L", :text("Large")),
+      ]),
+      :unit(kg, 1000),
+      :unit("kind.shirt.pack", 1),
+      means("kind.shirt.gift", [("Yes", :flag(true)), ("No", :flag(false))]),
+    ],
+  }
+}
+
+pub const grams = "kind.shirt.grams"
+pub const kg = "kind.coat.kg"
+
+pub fn means(field: Str, meanings: [(Text, Value)]) -> Translation {
+  :words(field, Map.of_pairs(copy meanings))
 }
 
 // Starts a record, and enters these texts in order.
