@@ -1,6 +1,18 @@
-// What the values of one field mean.
+// What the values of one field mean, and how that field says a meaning.
 import ./description { FlatField, Flaw, Translation }
+import ./schema { Slot }
 import ./value { Value }
+
+// Two values of equivalent fields are the same if these are equal.
+internal type Meaning =
+  | text(Text)
+  | flag(Bool)
+
+  // A number times its unit may not fit in an Int, and still be said in another unit.
+  | number(i128)
+
+  // The field's translation doesn't cover the value, so no value of another field is the same.
+  | uncovered(field: Text, value: Value)
 
 internal type Unit = Int where it >= 1
 
@@ -11,6 +23,61 @@ internal type Terms = plain | words(Frozen<Words>) | unit(Unit)
 internal type Words {
   internal readonly meanings: Map<Text, Value>,
   internal readonly options: Map<Value, Text>,
+}
+
+internal fn meaning_of(slot: Slot, value: Value) -> Meaning {
+  match slot.terms {
+    :plain => itself(value)
+    :words(words) if value is :text(option) and words.meanings.get(option) is some(meaning) =>
+      itself(meaning)
+    :unit(unit) if number_in(value) is some(number) => :number(i128(number) * unit)
+    :words(_) | :unit(_) => :uncovered(slot.path, value)
+  }
+}
+
+// Returns the value that has exactly this meaning in the field, or none if there's no such value.
+// The field's limits and tables may still forbid it.
+internal fn say(slot: Slot, meaning: Meaning) -> Value? {
+  if meaning is :uncovered(_, value) {
+    return if meaning_of(slot, value) == meaning { value } else { none }
+  }
+
+  match slot.terms {
+    :plain => as_value(meaning)
+    :words(words) => :text(try words.options.get(try as_value(meaning)))
+    :unit(unit) => {
+      :number(amount) = meaning else return none
+      if amount % unit != 0 { return none }
+      number = try Int.of(amount / unit)
+      if slot.domain is :number(_, _) { :number(number) } else { :text("{number}") }
+    }
+  }
+}
+
+fn itself(value: Value) -> Meaning {
+  match value {
+    :text(text) => :text(text)
+    :number(number) => :number(number)
+    :flag(flag) => :flag(flag)
+  }
+}
+
+fn as_value(meaning: Meaning) -> Value? {
+  match meaning {
+    :text(text) => :text(text)
+    :number(number) => :number(try Int.of(number))
+    :flag(flag) => :flag(flag)
+    :uncovered(_, _) => none
+  }
+}
+
+// A text such as "03" or "+3" doesn't count, since it would come back spelled another way.
+fn number_in(value: Value) -> Int? {
+  match value {
+    :number(number) => number
+    :text(text) if text.to_int() is some(number) and text == "{number}" => number
+    :text(_) | :flag(_) => none
+  }
 }
 
 // Returns the terms of each field that has a translation.
