@@ -2,20 +2,21 @@
 // variant was entered, and moves no other value, which is why switching back restores them all.
 import json { Json }
 import ./definitions {
-  confirms_grounds, differ_only_in, entered, group_shows, has_applying_rules, has_one_of_each_group,
-  is_allowed, is_as_stored, is_by_group, is_in_chosen_variant, is_later, is_newest, is_renewed,
-  is_resolved, is_right, is_stored_cell, kept_ground, makes_newest, puts_renewed_last, row_matches,
-  table_allows, table_lets_off, value_at,
+  can_hold, confirms_grounds, differ_only_in, entered, group_shows, has_applying_rules,
+  has_one_of_each_group, is_allowed, is_as_stored, is_by_group, is_in_chosen_variant, is_later,
+  is_newest, is_renewed, is_resolved, is_right, is_stored_cell, kept_ground, makes_newest,
+  meaning_at, meaning_in, puts_renewed_last, row_matches, table_allows, table_lets_off, value_at,
 }
 import ./lemmas
 import ./schema { Rule, Schema, Slot }
+import ./terms { Meaning, meaning_of, say }
 import ./value { Misfit, Value }
 
 // A value, and the field that it was entered in.
 pub data Entry is Json { field: Text, value: Value }
 
-// An entry, and the group of equivalent fields that its own is in.
-internal data Filed { group: Size, entry: Entry }
+// An entry, the group of equivalent fields that its own is in, and what it means in its own.
+internal data Filed { group: Size, meaning: Meaning, entry: Entry }
 
 // All that has been entered, oldest first. An entry that no cell shows is parked. The order spans
 // all groups, since a draft may be resumed under a schema that joins some of them.
@@ -47,29 +48,29 @@ internal fn resolve(schema: Schema, entries: Entries) -> List<Cell> {
 }
 
 // Returns what has been entered in each group, oldest first.
-internal fn by_group(entries: Entries) -> Map<Size, List<read Entry>> {
+internal fn by_group(entries: Entries) -> Map<Size, List<read Filed>> {
   claim is_by_group(result, entries)
 
-  var groups = Map<Size, List<read Entry>>()
+  var groups = Map<Size, List<read Filed>>()
   for done, filed in entries {
     invariant is_by_group(groups, entries[..done])
 
-    groups.get_or_insert(filed.group, []).push(filed.entry)
+    groups.get_or_insert(filed.group, []).push(filed)
     proof lemmas.entered_grows(entries[..done], filed)
   }
 
   groups
 }
 
-// Adds an entry in place of its field's value, and of any in its group that's the same.
-internal fn replace_entry(edit entries: Entries, cell: Cell, take new: Filed) {
+// Adds an entry in place of those in its group that mean the same as it, or as the replaced value.
+internal fn replace_entry(edit entries: Entries, replaced: Meaning?, take new: Filed) {
   spec added = old new
   claim entered(entries, added.group)
     == entered(old entries, added.group)
-        .filter(entry => entry.value != added.entry.value and cell != :filled(entry.value))
-      + [added.entry]
+        .filter(filed => filed.meaning != added.meaning and filed.meaning != replaced)
+      + [added]
   claim differ_only_in(added.group, old entries, entries)
-  claim entries.last() == added and is_newest(entries, added.group, added.entry.value)
+  claim entries.last() == added and is_newest(entries, added.group, added.meaning)
   claim every filed in entries { filed == added or (old entries).has(filed) }
   claim every newer: Filed {
     every older: Filed {
@@ -79,24 +80,24 @@ internal fn replace_entry(edit entries: Entries, cell: Cell, take new: Filed) {
 
   entries.retain(
     filed => filed.group != new.group
-      or (filed.entry.value != new.entry.value and cell != :filled(filed.entry.value))
+      or (filed.meaning != new.meaning and filed.meaning != replaced)
   )
   spec kept = entered(entries, new.group)
   proof {
     lemmas.dropping_from_one_group(
       old entries,
       filed => filed.group != new.group
-        or (filed.entry.value != new.entry.value and cell != :filled(filed.entry.value)),
+        or (filed.meaning != new.meaning and filed.meaning != replaced),
       new.group,
-      entry => entry.value != new.entry.value and cell != :filled(entry.value),
+      filed => filed.meaning != new.meaning and filed.meaning != replaced,
     )
     lemmas.filter_keeps_later(
       old entries,
       filed => filed.group != new.group
-        or (filed.entry.value != new.entry.value and cell != :filled(filed.entry.value)),
+        or (filed.meaning != new.meaning and filed.meaning != replaced),
     )
     lemmas.entered_grows(entries, new)
-    lemmas.last_is_newest(kept, new.entry)
+    lemmas.last_is_newest(kept, new)
   }
 
   entries.push(new)
@@ -116,8 +117,8 @@ internal fn confirm_grounds(
   spec slots = schema.slots
   proved require before.size == slots.size and has_one_of_each_group(slots, after)
   proved require every at, slot in slots {
-    if slot.group == changed and value_at(after, at) is some(value) {
-      is_newest(entries, changed, value)
+    if slot.group == changed and meaning_at(slots, after, at) is some(meaning) {
+      is_newest(entries, changed, meaning)
     }
   }
 
@@ -126,38 +127,37 @@ internal fn confirm_grounds(
   claim every filed in entries { (old entries).has(filed) }
   claim if (old entries).last() is some(last)
       and last.group == changed
-      and group_shows(slots, after, changed, last.entry.value) {
+      and group_shows(slots, after, changed, last.meaning) {
     entries.last() == last
   }
 
   grounds = schema.grounds(changed)
-  var renewed = Map<Size, read Value>()
+  var renewed = Map<Size, Meaning>()
   for at, cell in after {
     invariant every done in 0..at {
-      if value_at(after, done) is some(value)
+      if meaning_at(slots, after, done) is some(meaning)
           and (slots[done].group == changed
             or kept_ground(slots, before, after, changed, done) is not none) {
-        renewed.get(slots[done].group) == value
+        renewed.get(slots[done].group) == meaning
       }
     }
 
-    invariant every group, value in renewed {
+    invariant every group, meaning in renewed {
       any done in 0..at {
         slots[done].group == group
-          and value_at(after, done) == value
+          and meaning_at(slots, after, done) == meaning
           and (group == changed or kept_ground(slots, before, after, changed, done) is not none)
       }
     }
 
     group = schema.slots[at].group
     if cell is :filled(value) and grounds.has(group) and (group == changed or cell == before[at]) {
-      renewed[group] = value
+      renewed[group] = meaning_of(schema.slots[at], value)
     }
   }
 
   prove every filed: Filed {
-    is_renewed(slots, before, after, changed, filed)
-      == (renewed.get(filed.group) == filed.entry.value)
+    is_renewed(slots, before, after, changed, filed) == (renewed.get(filed.group) == filed.meaning)
   } by {
     unfold is_renewed(slots, before, after, changed, filed)
   }
@@ -165,35 +165,35 @@ internal fn confirm_grounds(
   make_newest(edit entries, renewed)
 }
 
-// Moves the entries that have their group's value in `renewed` after all the others.
-fn make_newest(edit entries: Entries, renewed: Map<Size, read Value>) {
+// Moves the entries that have their group's meaning in `renewed` after all the others.
+fn make_newest(edit entries: Entries, renewed: Map<Size, Meaning>) {
   claim every group: Size {
-    if renewed.get(group) is some(value) {
-      makes_newest(entered(old entries, group), entered(entries, group), value)
+    if renewed.get(group) is some(meaning) {
+      makes_newest(entered(old entries, group), entered(entries, group), meaning)
     } else {
       entered(entries, group) == entered(old entries, group)
     }
   }
 
   claim every filed in entries { (old entries).has(filed) }
-  claim if (old entries).last() is some(last) and renewed.get(last.group) == last.entry.value {
+  claim if (old entries).last() is some(last) and renewed.get(last.group) == last.meaning {
     entries.last() == last
   }
 
   claim every newer: Filed {
     every older: Filed {
-      if is_later(entries, newer, older) and renewed.get(newer.group) != newer.entry.value {
-        is_later(old entries, newer, older) and renewed.get(older.group) != older.entry.value
+      if is_later(entries, newer, older) and renewed.get(newer.group) != newer.meaning {
+        is_later(old entries, newer, older) and renewed.get(older.group) != older.meaning
       }
     }
   }
 
-  proof lemmas.filter_keeps_later(entries, filed => renewed.get(filed.group) != filed.entry.value)
-  newest = entries.filter(filed => renewed.get(filed.group) == filed.entry.value)
-  entries.retain(filed => renewed.get(filed.group) != filed.entry.value)
+  proof lemmas.filter_keeps_later(entries, filed => renewed.get(filed.group) != filed.meaning)
+  newest = entries.filter(filed => renewed.get(filed.group) == filed.meaning)
+  entries.retain(filed => renewed.get(filed.group) != filed.meaning)
   prove every group: Size {
-    if renewed.get(group) is some(value) {
-      makes_newest(entered(old entries, group), entered(entries + newest, group), value)
+    if renewed.get(group) is some(meaning) {
+      makes_newest(entered(old entries, group), entered(entries + newest, group), meaning)
     } else {
       entered(entries + newest, group) == entered(old entries, group)
     }
@@ -201,15 +201,15 @@ fn make_newest(edit entries: Entries, renewed: Map<Size, read Value>) {
     lemmas.entered_joins(entries, newest, group)
     lemmas.entered_filters(
       old entries,
-      filed => renewed.get(filed.group) == filed.entry.value,
+      filed => renewed.get(filed.group) == filed.meaning,
       group,
-      entry => renewed.get(group) == entry.value,
+      filed => renewed.get(group) == filed.meaning,
     )
     lemmas.entered_filters(
       old entries,
-      filed => renewed.get(filed.group) != filed.entry.value,
+      filed => renewed.get(filed.group) != filed.meaning,
       group,
-      entry => renewed.get(group) != entry.value,
+      filed => renewed.get(group) != filed.meaning,
     )
   }
 
@@ -234,17 +234,18 @@ internal fn as_stored(schema: Schema, values: Map<Text, Value>) -> List<Cell> {
   cells
 }
 
-// A field shows the newest of its group's entries that fits in it.
-fn cell_for(slot: Slot, cells: [Cell], groups: Map<Size, List<read Entry>>) -> Cell {
+// A field shows the newest of its group's entries that it can hold, in its own terms.
+fn cell_for(slot: Slot, cells: [Cell], groups: Map<Size, List<read Filed>>) -> Cell {
   claim every entries: Entries {
     if is_by_group(groups, entries) { is_right(result, slot, cells, entries) }
   }
 
   if not is_present(slot, cells) { return :absent }
   applying = applying_rules(slot, cells)
-  if groups.get(slot.group) is some(group)
-      and group.last_where(entry => fits(slot, applying, cells, entry.value)) is some(newest) {
-    return :filled(newest.value)
+  if groups.get(slot.group) is some(group) {
+    for filed in reverse group {
+      if held(slot, applying, cells, filed.meaning) is some(value) { return :filled(value) }
+    }
   }
 
   if slot.rules.any(rule => leaves_nothing(rule, cells)) { :let_off } else { :empty }
@@ -277,6 +278,20 @@ internal fn applying_rules(slot: Slot, cells: [Cell]) -> List<Size> {
   }
 
   applying
+}
+
+// Returns the value that the field would hold for this meaning, or none if it can't hold it.
+internal fn held(slot: Slot, applying: [Size], cells: [Cell], meaning: Meaning) -> Value? {
+  claim if has_applying_rules(applying, slot, cells) {
+    if result is some(value) {
+      is_allowed(slot, cells, value) and meaning_in(slot, value) == meaning
+    } else {
+      not can_hold(slot, cells, meaning)
+    }
+  }
+
+  value = try say(slot, meaning)
+  if fits(slot, applying, cells, value) { value } else { none }
 }
 
 internal fn fits(slot: Slot, applying: [Size], cells: [Cell], value: Value) -> Bool {
@@ -320,6 +335,10 @@ fn offered(rule: Rule, cells: [Cell]) -> read Set<Text>? {
 
   prove every when, _ in rule.allowed { row_matches(when, rule.parents, cells) == (when == chosen) }
   rule.allowed.get(chosen)
+}
+
+internal fn Cell.meaning(self, slot: Slot) -> Meaning? {
+  if self is :filled(value) { meaning_of(slot, value) } else { none }
 }
 
 fn Cell.choice(self) -> Text? {

@@ -1,8 +1,9 @@
-// What the claims about a record mean by "allowed" and "newest". These are never compiled, and call
-// none of the code that they judge.
-import ./cells { Cell, Entries, Entry, Filed }
+// What the claims about a record mean by "allowed", "the same" and "newest". These are never
+// compiled, and call none of the code that they judge.
+import ./cells { Cell, Entries, Filed }
 import ./report { Loss }
 import ./schema { Rule, Schema, Slot, rests_on }
+import ./terms { Meaning }
 import ./value { Domain, Value }
 
 // An empty text is no value.
@@ -12,6 +13,43 @@ internal spec fn unless_empty(value: Value?) -> Value? {
 
 internal spec fn value_at(cells: [Cell], at: Int) -> Value? {
   if 0 <= at < cells.size and cells[at] is :filled(value) { value } else { none }
+}
+
+// What a value means in a field.
+internal spec fn meaning_in(slot: Slot, value: Value) -> Meaning {
+  opaque
+
+  match slot.terms {
+    :plain => plain_meaning(value)
+    :words(words) if value is :text(option) and words.meanings.get(option) is some(word) =>
+      plain_meaning(word)
+    :unit(unit) if counted(value) is some(number) => :number(number * unit)
+    else => :uncovered(slot.path, value)
+  }
+}
+
+internal spec fn plain_meaning(value: Value) -> Meaning {
+  match value {
+    :text(text) => :text(text)
+    :number(number) => :number(number)
+    :flag(flag) => :flag(flag)
+  }
+}
+
+// The value is this number, or is just the text that shows it.
+internal spec fn counted(value: Value) -> Int? {
+  if value is :number(number) { return number }
+  :text(text) = value else return none
+  number = try parsed_int(text)
+  if Int.min_value() <= number <= Int.max_value() and text == signed_decimal(number) {
+    number
+  } else {
+    none
+  }
+}
+
+internal spec fn meaning_at(slots: [Slot], cells: [Cell], at: Int) -> Meaning? {
+  meaning_in(try slots.get(at), try value_at(cells, at))
 }
 
 internal spec fn is_absent(cells: [Cell], at: Int) -> Bool {
@@ -74,6 +112,13 @@ internal spec fn is_allowed(slot: Slot, cells: [Cell], value: Value) -> Bool {
     }
 }
 
+// The field allows a value that has exactly this meaning.
+internal spec fn can_hold(slot: Slot, cells: [Cell], meaning: Meaning) -> Bool {
+  any value: Value {
+    meaning_in(slot, value) == meaning and is_allowed(slot, cells, value)
+  }
+}
+
 // The table applies, and leaves its field nothing by itself. Either its choices are all made and it
 // allows nothing for them, or one of them is let off.
 internal spec fn table_lets_off(rule: Rule, cells: [Cell]) -> Bool {
@@ -89,17 +134,17 @@ internal spec fn tables_let_off(slot: Slot, cells: [Cell]) -> Bool {
 }
 
 // What has been entered in a group of equivalent fields, oldest first.
-internal spec fn entered(entries: [Filed], group: Size) -> [Entry] {
+internal spec fn entered(entries: [Filed], group: Size) -> [Filed] {
   opaque
 
-  entries.filter(filed => filed.group == group).map(filed => filed.entry)
+  entries.filter(filed => filed.group == group)
 }
 
-internal spec fn is_by_group(groups: Map<Size, List<read Entry>>, entries: [Filed]) -> Bool {
+internal spec fn is_by_group(groups: Map<Size, List<read Filed>>, entries: [Filed]) -> Bool {
   every group: Size {
     if groups.get(group) is some(list) {
       list.size == entered(entries, group).size
-        and every at, entry in list { entry == entered(entries, group)[at] }
+        and every at, filed in list { filed == entered(entries, group)[at] }
     } else {
       entered(entries, group).is_empty()
     }
@@ -107,35 +152,39 @@ internal spec fn is_by_group(groups: Map<Size, List<read Entry>>, entries: [File
 }
 
 // The first value was entered later than the second.
-internal spec fn comes_after(list: [Entry], newer: Value, older: Value) -> Bool {
+internal spec fn comes_after(list: [Filed], newer: Meaning, older: Meaning) -> Bool {
   any j in 0..list.size {
-    list[j].value == newer and any i in 0..j { list[i].value == older }
+    list[j].meaning == newer and any i in 0..j { list[i].meaning == older }
   }
 }
 
-// Each entry is kept with the group of the field that it was entered in.
+// Each entry is kept with the group of the field that it was entered in, and what it means there.
 internal spec fn is_filed_by_group(schema: Schema, entries: Entries) -> Bool {
-  every filed in entries { schema.group_of(filed.entry.field) == filed.group }
+  every filed in entries {
+    schema.group_of(filed.entry.field) == filed.group
+      and schema.meaning(filed.entry.field, filed.entry.value) == filed.meaning
+  }
 }
 
 internal spec fn has_no_empty_text(entries: Entries) -> Bool {
   every filed in entries { filed.entry.value != :text("") }
 }
 
-// `shown` is the last of the entries that the field allows, or none if it allows none of them.
+// `shown` means the same as the last of the entries that the field can hold, or is none if it can
+// hold none of them.
 internal spec fn is_newest_allowed(
   slot: Slot,
   cells: [Cell],
-  list: [Entry],
+  list: [Filed],
   shown: Value?,
 ) -> Bool {
   if shown is some(value) {
     is_allowed(slot, cells, value) and any at in 0..list.size {
-      list[at].value == value
-        and every later in at + 1..list.size { not is_allowed(slot, cells, list[later].value) }
+      list[at].meaning == meaning_in(slot, value)
+        and every later in at + 1..list.size { not can_hold(slot, cells, list[later].meaning) }
     }
   } else {
-    every entry in list { not is_allowed(slot, cells, entry.value) }
+    every filed in list { not can_hold(slot, cells, filed.meaning) }
   }
 }
 
@@ -196,34 +245,36 @@ internal spec fn is_resolved_outside(
   }
 }
 
-// The value of a choice that the changed group rests on, if the change left it as it was.
+// The meaning of a choice that the changed group rests on, if the change left it as it was.
 internal spec fn kept_ground(
   slots: [Slot],
   before: [Cell],
   after: [Cell],
   changed: Size,
   at: Int,
-) -> Value? {
+) -> Meaning? {
   group = (try slots.get(at)).group
   if group != changed
       and rests_on(slots, changed, group)
       and value_at(before, at) == value_at(after, at) {
-    value_at(after, at)
+    meaning_at(slots, after, at)
   } else {
     none
   }
 }
 
 // The same entries in the same order, except that this value is now the newest.
-internal spec fn makes_newest(list: [Entry], next: [Entry], value: Value) -> Bool {
-  next == list.filter(entry => entry.value != value) + list.filter(entry => entry.value == value)
+internal spec fn makes_newest(list: [Filed], next: [Filed], meaning: Meaning) -> Bool {
+  next
+    == list.filter(filed => filed.meaning != meaning)
+      + list.filter(filed => filed.meaning == meaning)
 }
 
 // No other value of the group was entered after this one.
-internal spec fn is_newest(entries: Entries, group: Size, value: Value) -> Bool {
+internal spec fn is_newest(entries: Entries, group: Size, meaning: Meaning) -> Bool {
   opaque
 
-  makes_newest(entered(entries, group), entered(entries, group), value)
+  makes_newest(entered(entries, group), entered(entries, group), meaning)
 }
 
 // Each such choice is now the newest of its group, and no other group has changed.
@@ -236,8 +287,8 @@ internal spec fn confirms_grounds(
   changed: Size,
 ) -> Bool {
   (every at, slot in slots {
-    if kept_ground(slots, before, after, changed, at) is some(value) {
-      makes_newest(entered(entries, slot.group), entered(next, slot.group), value)
+    if kept_ground(slots, before, after, changed, at) is some(meaning) {
+      makes_newest(entered(entries, slot.group), entered(next, slot.group), meaning)
     }
   })
     and every group: Size {
@@ -259,7 +310,7 @@ internal spec fn is_renewed(
 
   any at, slot in slots {
     slot.group == filed.group
-      and value_at(after, at) == filed.entry.value
+      and meaning_at(slots, after, at) == filed.meaning
       and (slot.group == changed or kept_ground(slots, before, after, changed, at) is not none)
   }
 }
@@ -304,15 +355,15 @@ internal spec fn keeps_other_groups(
     group == changed
       or entered(next, group) == entered(entries, group)
       or (rests_on(slots, changed, group)
-        and (every entry: Entry {
-          entered(next, group).has(entry) == entered(entries, group).has(entry)
+        and (every filed: Filed {
+          entered(next, group).has(filed) == entered(entries, group).has(filed)
         })
-        and entered(next, group).last()?.value is some(value)
-        and group_shows(slots, cells, group, value)
-        and every newer: Value {
-          every older: Value {
+        and entered(next, group).last()?.meaning is some(meaning)
+        and group_shows(slots, cells, group, meaning)
+        and every newer: Meaning {
+          every older: Meaning {
             if comes_after(entered(next, group), newer, older) {
-              newer == value or comes_after(entered(entries, group), newer, older)
+              newer == meaning or comes_after(entered(entries, group), newer, older)
             }
           }
         })
@@ -328,8 +379,8 @@ internal spec fn has_newest_grounds(
   entries: Entries,
 ) -> Bool {
   every at, slot in slots {
-    if kept_ground(slots, before, after, changed, at) is some(value) {
-      entered(entries, slot.group).last()?.value == value
+    if kept_ground(slots, before, after, changed, at) is some(meaning) {
+      entered(entries, slot.group).last()?.meaning == meaning
     }
   }
 }
@@ -343,9 +394,11 @@ internal spec fn has_one_of_each_group(slots: [Slot], cells: [Cell]) -> Bool {
   }
 }
 
-// A field of this group has the value.
-internal spec fn group_shows(slots: [Slot], cells: [Cell], group: Size, value: Value) -> Bool {
-  any at, slot in slots { slot.group == group and value_at(cells, at) == value }
+// A field of this group has a value with this meaning.
+internal spec fn group_shows(slots: [Slot], cells: [Cell], group: Size, meaning: Meaning) -> Bool {
+  any at, slot in slots {
+    slot.group == group and meaning_at(slots, cells, at) == meaning
+  }
 }
 
 // The losses are just the values that are no longer in their own field or an equivalent one, apart
@@ -360,7 +413,7 @@ internal spec fn lists_losses(
   (every at, slot in slots {
     if at != changed
         and value_at(before, at) is some(value)
-        and not group_shows(slots, after, slot.group, value) {
+        and not group_shows(slots, after, slot.group, meaning_in(slot, value)) {
       any loss in losses { loss.field == slot.path and loss.value == value }
     }
   })
@@ -369,7 +422,7 @@ internal spec fn lists_losses(
         at != changed
           and loss.field == slot.path
           and value_at(before, at) == loss.value
-          and not group_shows(slots, after, slot.group, loss.value)
+          and not group_shows(slots, after, slot.group, meaning_in(slot, loss.value))
       }
     }
 }

@@ -1,18 +1,24 @@
 // Rules about several calls. Each is a function that makes those calls, and is only here to be
-// proved.
+// proved. Where they speak of a value, any that means the same will do, unless they compare the
+// `values()` of two records.
 import ./cells { Entry, Filed }
 import ./definitions {
-  comes_after, entered, group_shows, is_later, is_renewed, unless_empty, value_at,
+  comes_after, entered, group_shows, is_later, is_renewed, meaning_at, unless_empty,
 }
 import ./lemmas
 import ./record { Outcome, Record }
 import ./schema { Schema, rests_on }
+import ./terms { Meaning, meaning_of }
 import ./value { Value }
 
 // Enters a value, as a switch does, or clears the field if it's none or an empty text.
 pub data Change { field: Text, value: Value? }
 
 spec fn Change.new_value(self) -> Value? { unless_empty(@value) }
+
+spec fn Change.meaning(self, schema: Schema) -> Meaning? {
+  schema.meaning(@field, try @new_value())
+}
 
 // After any change that's accepted, the field can be put back as it was, and then so is every
 // value.
@@ -67,12 +73,14 @@ pub fn build_then_change(
 }
 
 fn change_others(record: Record, field: Str, value: Value, changes: [Change]) -> Record {
-  proved require record.newest_entry(field) == value
+  spec meaning = record.schema.meaning(field, value)
+  proved require record.newest_entry(field) == meaning
+  claim identical(result.schema, record.schema)
   claim holds_wherever_it_fits(result, field, value)
 
   var current = record
   for change in changes {
-    invariant identical(current.schema, record.schema) and current.newest_entry(field) == value
+    invariant identical(current.schema, record.schema) and current.newest_entry(field) == meaning
 
     if are_equivalent(record, field, change.field) { continue }
     if builds_on(current, change, field) and shows_another(current, field, value) { continue }
@@ -83,9 +91,10 @@ fn change_others(record: Record, field: Str, value: Value, changes: [Change]) ->
 }
 
 spec fn holds_wherever_it_fits(record: Record, field: Str, value: Value) -> Bool {
+  meaning = record.schema.meaning(field, value)
   every other: Text {
-    if record.schema.are_equivalent(field, other) and record.accepts(other, value) {
-      record.value_of(other) == value
+    if record.schema.are_equivalent(field, other) and record.can_hold(other, meaning) {
+      record.meaning_shown(other) == meaning
     }
   }
 }
@@ -100,12 +109,13 @@ pub fn enter_then_change_any(
   changes: [Change],
 ) -> Record {
   require value != :text("")
+  spec meaning = record.schema.meaning(field, value)
   claim succeeds == record.accepts(field, value)
-  claim if succeeds and any entry in result.entries_for(field) { entry.value == value } {
+  claim if succeeds and any filed in result.entries_for(field) { filed.meaning == meaning } {
     every other: Text {
-      if record.schema.are_equivalent(field, other) and result.accepts(other, value) {
-        result.value_of(other) is some(shown)
-          and (shown == value or enters(record, changes, field, shown))
+      if record.schema.are_equivalent(field, other) and result.can_hold(other, meaning) {
+        result.meaning_shown(other) is some(shown)
+          and (shown == meaning or enters(record, changes, field, shown))
       }
     }
   }
@@ -113,9 +123,9 @@ pub fn enter_then_change_any(
   var current = record.enter(field, value).record
   for change in changes {
     invariant identical(current.schema, record.schema)
-    invariant every newer: Value {
-      if comes_after(current.entries_for(field), newer, value) {
-        newer == value or enters(record, changes, field, newer)
+    invariant every newer: Meaning {
+      if comes_after(current.entries_for(field), newer, meaning) {
+        newer == meaning or enters(record, changes, field, newer)
       }
     }
 
@@ -127,9 +137,9 @@ pub fn enter_then_change_any(
 }
 
 // One of the changes enters the value in this field or an equivalent one.
-spec fn enters(record: Record, changes: [Change], field: Str, value: Value) -> Bool {
+spec fn enters(record: Record, changes: [Change], field: Str, meaning: Meaning) -> Bool {
   any change in changes {
-    change.value == value and record.schema.are_equivalent(field, change.field)
+    change.meaning(record.schema) == meaning and record.schema.are_equivalent(field, change.field)
   }
 }
 
@@ -142,18 +152,18 @@ pub fn losses_are_parked(record: Record, change: Change) -> ProofOnly<Bool> {
   spec slots = record.schema.slots
   spec changed = record.schema.positions[change.field]
   prove every at, slot in slots {
-    if at != changed and value_at(record.cells, at) is some(value) {
+    if at != changed and meaning_at(slots, record.cells, at) is some(meaning) {
       slot.group != slots[changed].group
-        and any entry in entered(outcome.record.entries, slot.group) { entry.value == value }
+        and any filed in entered(outcome.record.entries, slot.group) { filed.meaning == meaning }
     }
   }
 
   prove every at, slot in slots {
     if at != changed
-        and value_at(record.cells, at) is some(value)
-        and not group_shows(slots, outcome.record.cells, slot.group, value) {
+        and meaning_at(slots, record.cells, at) is some(meaning)
+        and not group_shows(slots, outcome.record.cells, slot.group, meaning) {
       any entry in parked {
-        entry.value == value and record.schema.are_equivalent(entry.field, slot.path)
+        record.meant(entry) == meaning and record.schema.are_equivalent(entry.field, slot.path)
       }
     }
   }
@@ -161,7 +171,8 @@ pub fn losses_are_parked(record: Record, change: Change) -> ProofOnly<Bool> {
   proof_only(
     every loss in outcome.losses {
       any entry in parked {
-        entry.value == loss.value and record.schema.are_equivalent(entry.field, loss.field)
+        record.meant(entry) == record.schema.meaning(loss.field, loss.value)
+          and record.schema.are_equivalent(entry.field, loss.field)
       }
     }
   )
@@ -174,7 +185,7 @@ pub fn parked_values_outlast(record: Record, change: Change) -> Record {
     every entry: Entry {
       if record.is_parked(entry) {
         result.is_parked(entry)
-          or result.shows(entry.field, entry.value)
+          or result.shows(entry.field, record.meant(entry))
           or (change.new_value() is none and takes_up(record, change, entry))
       }
     }
@@ -206,7 +217,7 @@ pub fn parked_away_and_back(record: Record, change: Change) -> Record {
     record.cells.size,
   )
   prove every entry: Entry {
-    back.shows(entry.field, entry.value) == record.shows(entry.field, entry.value)
+    back.shows(entry.field, record.meant(entry)) == record.shows(entry.field, record.meant(entry))
   }
 
   back
@@ -272,7 +283,7 @@ pub fn change_then_resume(record: Record, changes: [Change], schema: Schema) -> 
   } by {
     if recent.has(entry)
         and schema.are_equivalent(entry.field, field)
-        and resumed.accepts(field, entry.value) {
+        and resumed.can_hold(field, resumed.meant(entry)) {
       recent_win(resumed, recent, entry, field)
     }
   }
@@ -317,10 +328,10 @@ pub fn empty_texts_are_nowhere(record: Record, change: Change) -> Bool {
 // The change enters this parked value again, or clears a field that could hold it.
 spec fn takes_up(record: Record, change: Change, entry: Entry) -> Bool {
   record.schema.are_equivalent(change.field, entry.field)
-    and if change.new_value() is some(value) {
-      entry.value == value
+    and if change.meaning(record.schema) is some(meaning) {
+      record.meant(entry) == meaning
     } else {
-      record.accepts(change.field, entry.value)
+      record.can_hold(change.field, record.meant(entry))
     }
 }
 
@@ -348,13 +359,15 @@ fn builds_on(record: Record, change: Change, choice: Str) -> Bool {
 
 // Some other value is active in this field or an equivalent one.
 fn shows_another(record: Record, field: Str, value: Value) -> Bool {
-  claim result == any other: Value { other != value and record.shows(field, other) }
+  claim result == any other: Meaning {
+    other != record.schema.meaning(field, value) and record.shows(field, other)
+  }
 
   at = record.schema.positions.get(field) else return false
   for position, slot in record.schema.slots {
     if slot.group == record.schema.slots[at].group
         and record.cells[position] is :filled(other)
-        and other != value {
+        and meaning_of(slot, other) != meaning_of(record.schema.slots[at], value) {
       return true
     }
   }
@@ -385,7 +398,7 @@ fn apply(record: Record, change: Change) -> Outcome {
   }
 
   claim if succeeds {
-    record.keeps_order(result.record, change.field, change.new_value())
+    record.keeps_order(result.record, change.field, change.meaning(record.schema))
       and record.keeps_draft_order(result.record, change.field)
   }
 
@@ -414,14 +427,16 @@ spec fn renewed_by(record: Record, next: Record, field: Str) -> [Entry] {
 // If the entry is recent and the field could show it, the field has a recent value.
 spec fn yields_only_to(recent: [Entry], record: Record, entry: Entry, field: Str) -> Bool {
   could_show =
-    record.schema.are_equivalent(entry.field, field) and record.accepts(field, entry.value)
+    record.schema.are_equivalent(entry.field, field) and record.can_hold(field, record.meant(entry))
   not (recent.has(entry) and could_show) or has_one_of(record, field, recent)
 }
 
-// The field's value is that of one of these entries, which was made in it or an equivalent field.
+// The field's value means the same as one of these entries, which was made in it or an equivalent
+// field.
 spec fn has_one_of(record: Record, field: Str, entries: [Entry]) -> Bool {
   any entry in entries {
-    record.schema.are_equivalent(entry.field, field) and record.value_of(field) == entry.value
+    record.schema.are_equivalent(entry.field, field)
+      and record.meaning_shown(field) == record.meant(entry)
   }
 }
 
@@ -452,27 +467,27 @@ proof fn recent_stay_last(record: Record, next: Record, field: Str, recent: [Ent
 
 proof fn recent_win(record: Record, recent: [Entry], entry: Entry, field: Str) {
   require ends_with(record.entries, recent), record.remembers(entry), recent.has(entry)
-  require record.schema.are_equivalent(entry.field, field), record.accepts(field, entry.value)
+  require record.schema.are_equivalent(entry.field, field),
+    record.can_hold(field, record.meant(entry))
   claim has_one_of(record, field, recent)
 
   if record.schema.group_of(field) is some(group) {
     unfold entered(record.entries, group)
     lemmas.filter_keeps_later(record.entries, filed => filed.group == group)
-    own = record.entries.filter(filed => filed.group == group)
+    own = entered(record.entries, group)
     prove every j in 0..own.size {
       every i in 0..j { is_later(own, own[j], own[i]) }
     }
 
     prove ends_with(own, recent)
-    list = entered(record.entries, group)
-    prove every j in 0..list.size {
-      every i in 0..j { recent.has(list[j]) or not recent.has(list[i]) }
+    prove every filed in own {
+      record.schema.are_equivalent(filed.entry.field, field)
+        and record.meant(filed.entry) == filed.meaning
     }
 
-    prove every listed in list { record.schema.are_equivalent(listed.field, field) }
     prove record.value_of(field) is not none
-    prove any listed in list {
-      recent.has(listed) and record.value_of(field) == listed.value
+    prove any filed in own {
+      recent.has(filed.entry) and record.meaning_shown(field) == filed.meaning
     }
   }
 }

@@ -1,12 +1,14 @@
 // Facts that the proofs about a record share.
 import ./cells { Cell, Entries, Entry, Filed }
 import ./definitions {
-  all_fit, comes_after, confirms_grounds, entered, has_newest_grounds, has_one_of_each_group,
-  is_absent, is_allowed, is_as_stored, is_in_chosen_variant, is_later, is_resolved,
-  is_resolved_outside, is_right, keeps_other_groups, kept_ground, makes_newest, value_at,
+  all_fit, can_hold, comes_after, confirms_grounds, entered, has_newest_grounds,
+  has_one_of_each_group, is_absent, is_allowed, is_as_stored, is_in_chosen_variant, is_later,
+  is_resolved, is_resolved_outside, is_right, keeps_other_groups, kept_ground, makes_newest,
+  value_at,
 }
 import ./record { Record }
 import ./schema { Schema, Slot, depends_only_before }
+import ./terms { Meaning }
 import ./value { Value }
 
 internal spec fn agree_before(a: [Cell], b: [Cell], end: Int) -> Bool {
@@ -20,6 +22,7 @@ internal proof fn later_cells_are_ignored(slot: Slot, a: [Cell], b: [Cell], end:
   require agree_before(a, b, end), depends_only_before(slot, end)
   claim is_in_chosen_variant(slot, a) == is_in_chosen_variant(slot, b)
   claim every value: Value { is_allowed(slot, a, value) == is_allowed(slot, b, value) }
+  claim every meaning: Meaning { can_hold(slot, a, meaning) == can_hold(slot, b, meaning) }
 }
 
 internal proof fn stays_right(slot: Slot, cells: [Cell], entries: Entries, at: Size) {
@@ -59,22 +62,22 @@ internal proof fn cells_agree(
   }
 }
 
-internal proof fn last_is_newest(list: [Entry], last: Entry) {
-  require every entry in list { entry.value != last.value }
-  claim makes_newest(list + [last], list + [last], last.value)
+internal proof fn last_is_newest(list: [Filed], last: Filed) {
+  require every filed in list { filed.meaning != last.meaning }
+  claim makes_newest(list + [last], list + [last], last.meaning)
 }
 
-proof fn newest_keeps_the_rest(list: [Entry], next: [Entry], value: Value) {
-  require makes_newest(list, next, value), any entry in list { entry.value == value }
-  claim next.last()?.value == value
-  claim every entry: Entry { next.has(entry) == list.has(entry) }
-  claim every newer: Value {
-    every older: Value {
-      if comes_after(next, newer, older) { newer == value or comes_after(list, newer, older) }
+proof fn newest_keeps_the_rest(list: [Filed], next: [Filed], meaning: Meaning) {
+  require makes_newest(list, next, meaning), any filed in list { filed.meaning == meaning }
+  claim next.last()?.meaning == meaning
+  claim every filed: Filed { next.has(filed) == list.has(filed) }
+  claim every newer: Meaning {
+    every older: Meaning {
+      if comes_after(next, newer, older) { newer == meaning or comes_after(list, newer, older) }
     }
   }
 
-  filter_keeps_order(list, entry => entry.value != value)
+  filter_keeps_order(list, filed => filed.meaning != meaning)
 }
 
 // Making an active value the newest changes no cell, from before the change or after it.
@@ -95,22 +98,22 @@ internal proof fn confirming_changes_no_cell(
   claim has_newest_grounds(changed, slots, before, after, next)
 
   prove every at, slot in slots {
-    if kept_ground(slots, before, after, changed, at) is some(value) {
-      entered(next, slot.group).last()?.value == value
-        and (every entry: Entry {
-          entered(next, slot.group).has(entry) == entered(entries, slot.group).has(entry)
+    if kept_ground(slots, before, after, changed, at) is some(meaning) {
+      entered(next, slot.group).last()?.meaning == meaning
+        and (every filed: Filed {
+          entered(next, slot.group).has(filed) == entered(entries, slot.group).has(filed)
         })
-        and every newer: Value {
-          every older: Value {
+        and every newer: Meaning {
+          every older: Meaning {
             if comes_after(entered(next, slot.group), newer, older) {
-              newer == value or comes_after(entered(entries, slot.group), newer, older)
+              newer == meaning or comes_after(entered(entries, slot.group), newer, older)
             }
           }
         }
     }
   } by {
-    if kept_ground(slots, before, after, changed, at) is some(value) {
-      newest_keeps_the_rest(entered(entries, slot.group), entered(next, slot.group), value)
+    if kept_ground(slots, before, after, changed, at) is some(meaning) {
+      newest_keeps_the_rest(entered(entries, slot.group), entered(next, slot.group), meaning)
     }
   }
 }
@@ -118,56 +121,56 @@ internal proof fn confirming_changes_no_cell(
 // A field that's in the record is the only one of its equivalents that can show a value.
 internal proof fn parks_all_but_its_value(record: Record, field: Str) {
   require record.has_field(field)
-  claim every value: Value {
-    record.shows(field, value) == (record.value_of(field) == value)
+  claim every meaning: Meaning {
+    record.shows(field, meaning) == (record.meaning_shown(field) == meaning)
   }
 
   claim record.schema.group_of(field) is some(group)
-    and record.parked_for(field) == without(entered(record.entries, group), record.value_of(field))
+    and record.parked_for(field)
+      == without(entered(record.entries, group), record.meaning_shown(field))
 }
 
-internal spec fn without(list: [Entry], value: Value?) -> [Entry] {
-  list.filter(entry => entry.value != value)
+internal spec fn without(list: [Filed], meaning: Meaning?) -> [Filed] {
+  list.filter(filed => filed.meaning != meaning)
 }
 
-internal proof fn replacing_keeps_the_rest(list: [Entry], cell: Cell, shown: Value?, new: Entry) {
-  require shown == value_at([cell], 0)
+internal proof fn replacing_keeps_the_rest(list: [Filed], shown: Meaning?, new: Filed) {
   claim without(
-    list.filter(entry => entry.value != new.value and cell != :filled(entry.value)) + [new],
-    new.value,
-  ) == without(list, shown).filter(entry => entry.value != new.value)
+    list.filter(filed => filed.meaning != new.meaning and filed.meaning != shown) + [new],
+    new.meaning,
+  ) == without(list, shown).filter(filed => filed.meaning != new.meaning)
 }
 
-internal proof fn filter_keeps_order(list: [Entry], keep: fn(Entry) -> Bool) {
-  claim every newer: Value {
-    every older: Value {
+internal proof fn filter_keeps_order(list: [Filed], keep: fn(Filed) -> Bool) {
+  claim every newer: Meaning {
+    every older: Meaning {
       if comes_after(list.filter(keep), newer, older) { comes_after(list, newer, older) }
     }
   }
 }
 
-internal proof fn replacing_keeps_order(list: [Entry], cell: Cell, new: Entry) {
-  spec kept = list.filter(entry => entry.value != new.value and cell != :filled(entry.value))
-  claim every newer: Value {
-    every older: Value {
+internal proof fn replacing_keeps_order(list: [Filed], shown: Meaning?, new: Filed) {
+  spec kept = list.filter(filed => filed.meaning != new.meaning and filed.meaning != shown)
+  claim every newer: Meaning {
+    every older: Meaning {
       if comes_after(kept + [new], newer, older) {
-        older != new.value and (newer == new.value or comes_after(list, newer, older))
+        older != new.meaning and (newer == new.meaning or comes_after(list, newer, older))
       }
     }
   }
 }
 
-internal proof fn clearing_keeps_the_rest(record: Record, field: Str, list: [Entry]) {
-  require if record.value_of(field) is some(value) { record.accepts(field, value) }
-  claim without(list, record.value_of(field))
-      .filter(entry => not record.accepts(field, entry.value))
-    == list.filter(entry => not record.accepts(field, entry.value))
+internal proof fn clearing_keeps_the_rest(record: Record, field: Str, list: [Filed]) {
+  require if record.meaning_shown(field) is some(meaning) { record.can_hold(field, meaning) }
+  claim without(list, record.meaning_shown(field))
+      .filter(filed => not record.can_hold(field, filed.meaning))
+    == list.filter(filed => not record.can_hold(field, filed.meaning))
 }
 
 internal proof fn parked_for_has(record: Record, field: Str) {
   claim every entry: Entry {
     if record.schema.are_equivalent(field, entry.field) {
-      record.is_parked(entry) == record.parked_for(field).has(entry)
+      record.is_parked(entry) == any filed in record.parked_for(field) { filed.entry == entry }
     }
   }
 }
@@ -181,8 +184,8 @@ internal proof fn filter_keeps_later(entries: [Filed], keep: fn(Filed) -> Bool) 
 }
 
 internal proof fn entered_has(entries: [Filed], group: Size) {
-  claim every entry: Entry {
-    entered(entries, group).has(entry) == entries.has(Filed { group, entry })
+  claim every filed: Filed {
+    entered(entries, group).has(filed) == (filed.group == group and entries.has(filed))
   }
 }
 
@@ -194,7 +197,7 @@ internal proof fn entered_grows(entries: [Filed], filed: Filed) {
   claim every group: Size {
     entered(entries + [filed], group)
       == if group == filed.group {
-        entered(entries, group) + [filed.entry]
+        entered(entries, group) + [filed]
       } else {
         entered(entries, group)
       }
@@ -206,11 +209,9 @@ internal proof fn entered_filters(
   entries: [Filed],
   keep: fn(Filed) -> Bool,
   group: Size,
-  keep_entry: fn(Entry) -> Bool,
+  keep_entry: fn(Filed) -> Bool,
 ) {
-  require every filed in entries {
-    filed.group != group or keep(filed) == keep_entry(filed.entry)
-  }
+  require every filed in entries { filed.group != group or keep(filed) == keep_entry(filed) }
 
   claim entered(entries.filter(keep), group) == entered(entries, group).filter(keep_entry)
 
@@ -223,11 +224,9 @@ internal proof fn dropping_from_one_group(
   entries: [Filed],
   keep: fn(Filed) -> Bool,
   group: Size,
-  keep_entry: fn(Entry) -> Bool,
+  keep_entry: fn(Filed) -> Bool,
 ) {
-  require every filed in entries {
-    keep(filed) == (filed.group != group or keep_entry(filed.entry))
-  }
+  require every filed in entries { keep(filed) == (filed.group != group or keep_entry(filed)) }
 
   claim entered(entries.filter(keep), group) == entered(entries, group).filter(keep_entry)
   claim every other: Size {
@@ -271,8 +270,8 @@ internal proof fn same_entries_same_values(a: Record, b: Record, field: Str) {
   if a.schema.group_of(field) is some(group) {
     filter_same(
       entered(a.entries, group),
-      entry => not a.shows(field, entry.value),
-      entry => not b.shows(field, entry.value),
+      filed => not a.shows(field, filed.meaning),
+      filed => not b.shows(field, filed.meaning),
     )
   }
 }
@@ -310,7 +309,7 @@ internal proof fn shows_no_empty_text(record: Record) {
 
 internal proof fn draft_ends_with_newest(record: Record, entry: Entry) {
   require record.entries.last()?.entry == entry
-  claim record.newest_entry(entry.field) == entry.value
+  claim record.newest_entry(entry.field) == record.meant(entry)
 }
 
 internal proof fn remembers_its_draft(record: Record, draft: [Entry]) {
@@ -338,8 +337,8 @@ proof fn fitting_values_agree(record: Record, values: Map<Text, Value>, stored: 
     fitting_values_agree(record, values, stored, at)
     later_cells_are_ignored(slot, stored, record.cells, at)
     if not is_absent(stored, at) {
-      prove every entry in entered(record.entries, slot.group) {
-        values.get(slot.path) == entry.value
+      prove every filed in entered(record.entries, slot.group) {
+        filed.entry.field == slot.path and values.get(slot.path) == filed.entry.value
       }
 
       if values.get(slot.path) is some(value) {

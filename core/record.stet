@@ -1,17 +1,19 @@
 // A record that's being filled in, and the changes that a user can make to it.
 import ./cells {
-  Cell, Entries, Entry, Filed, applying_rules, as_stored, by_group, confirm_grounds, fits, misfit,
-  replace_entry, resolve,
+  Cell, Entries, Entry, Filed, applying_rules, as_stored, by_group, confirm_grounds, fits, held,
+  misfit, replace_entry, resolve,
 }
 import ./definitions {
-  all_fit, comes_after, differ_only_in, entered, group_shows, has_newest_grounds, has_no_empty_text,
-  has_one_of_each_group, is_allowed, is_filed_by_group, is_in_chosen_variant, is_newest,
-  is_newest_allowed, is_renewed, is_resolved, is_resolved_outside, keeps_other_groups, lists_losses,
-  puts_renewed_last, table_applies, tables_let_off, unless_empty, value_at, waits_for,
+  all_fit, can_hold, comes_after, differ_only_in, entered, group_shows, has_newest_grounds,
+  has_no_empty_text, has_one_of_each_group, is_allowed, is_filed_by_group, is_in_chosen_variant,
+  is_newest, is_newest_allowed, is_renewed, is_resolved, is_resolved_outside, keeps_other_groups,
+  lists_losses, meaning_at, meaning_in, puts_renewed_last, table_applies, tables_let_off,
+  unless_empty, value_at, waits_for,
 }
 import ./lemmas
 import ./report { Loss }
 import ./schema { Schema, Slot }
+import ./terms { Meaning, meaning_of }
 import ./value { Misfit, Value }
 
 // The active values of a record, and its parked ones. No call edits a record: a change returns a
@@ -112,11 +114,19 @@ pub fn Record.from_draft(schema: Schema, draft: [Entry]) -> Record fails Refusal
     invariant entries.map(filed => filed.entry)
       == draft[..done].filter(kept => kept.value != :text(""))
 
-    group = schema.slots[position(schema, entry.field)].group
-    if not entry.value.is_empty_text() { entries.push(Filed { group, entry }) }
+    slot = schema.slots[position(schema, entry.field)]
+    if not entry.value.is_empty_text() { entries.push(file(slot, entry.value)) }
   }
 
   record_of(schema, entries)
+}
+
+fn file(slot: Slot, value: Value) -> Filed {
+  Filed {
+    group: slot.group,
+    meaning: meaning_of(slot, value),
+    entry: Entry { field: slot.path, value },
+  }
 }
 
 fn record_of(schema: Schema, take entries: Entries) -> Record {
@@ -165,28 +175,27 @@ pub fn Record.parked(self) -> List<Entry> {
   for group, entries in groups {
     invariant every entry in parked { @is_parked(entry) }
     invariant every done, list in groups {
-      _rest.has(done)
-        or every entry in list { parked.has(entry) or @shows(entry.field, entry.value) }
+      _rest.has(done) or every filed in list {
+        parked.has(filed.entry) or @shows(filed.entry.field, filed.meaning)
+      }
     }
 
-    shown = if active.get(group) is some(at) { @cells[at] } else { :absent }
+    shown = if active.get(group) is some(at) { @cells[at].meaning(@schema.slots[at]) } else { none }
     proof lemmas.entered_has(@entries, group)
-    prove every entry in entries { entered(@entries, group).has(entry) }
-    prove every entry in entries { @schema.group_of(entry.field) == group }
-    prove every entry in entries { @remembers(entry) }
-    prove every entry in entries {
-      @shows(entry.field, entry.value) == (shown == :filled(entry.value))
-    }
+    prove every filed in entries { entered(@entries, group).has(filed) }
+    prove every filed in entries { @schema.group_of(filed.entry.field) == group }
+    prove every filed in entries { @remembers(filed.entry) }
+    prove every filed in entries { @is_parked(filed.entry) == (filed.meaning != shown) }
 
     spec earlier = parked
-    for done, entry in entries {
+    for done, filed in entries {
       invariant every listed in parked { @is_parked(listed) }
       invariant every listed in earlier { parked.has(listed) }
       invariant every at in 0..done {
-        parked.has(entries[at]) or shown == :filled(entries[at].value)
+        parked.has(entries[at].entry) or entries[at].meaning == shown
       }
 
-      if shown != :filled(entry.value) { parked.push(entry) }
+      if filed.meaning != shown { parked.push(filed.entry) }
     }
   }
 
@@ -290,40 +299,39 @@ pub fn Record.enter(self, field: Str, value: Value) -> Outcome fails Refusal {
 // Enters a value that isn't an empty text.
 fn Record.fill(self, field: Str, value: Value) -> Outcome fails Refusal {
   proved require value != :text("")
+  spec meaning = @schema.meaning(field, value)
   claim succeeds == @accepts(field, value)
   claim if succeeds {
     @leads_to(result, field) and result.record.value_of(field) == value
   }
 
-  claim if succeeds { result.record.newest_entry(field) == value }
+  claim if succeeds { result.record.newest_entry(field) == meaning }
   claim if succeeds {
     result.record.entries.last()?.entry == Entry { field, value }
   }
 
-  claim if succeeds { @keeps_order(result.record, field, value) }
+  claim if succeeds { @keeps_order(result.record, field, meaning) }
   claim if succeeds { @keeps_draft_order(result.record, field) }
 
   // The field's other parked values stay, in their order, and the replaced one doesn't join them.
   claim if succeeds {
-    result.record.parked_for(field) == @parked_for(field).filter(entry => entry.value != value)
+    result.record.parked_for(field) == @parked_for(field).filter(filed => filed.meaning != meaning)
   }
 
   at = @position_for(field, value)
-  group = @schema.slots[at].group
+  slot = @schema.slots[at]
   var entries = copy @entries
-  replace_entry(edit entries, @cells[at], Filed { group, entry: Entry { field, value } })
+  replace_entry(edit entries, @cells[at].meaning(slot), file(slot, value))
   outcome = @outcome(at, entries)
-  prove is_renewed(@schema.slots, @cells, outcome.record.cells, group, Filed {
-    group,
-    entry: Entry { field, value },
-  })
+  spec new = Filed { group: slot.group, meaning, entry: Entry { field, value } }
+  prove is_renewed(@schema.slots, @cells, outcome.record.cells, slot.group, new)
 
-  spec before = entered(@entries, group)
+  spec before = entered(@entries, slot.group)
   proof {
     lemmas.parks_all_but_its_value(self, field)
     lemmas.parks_all_but_its_value(outcome.record, field)
-    lemmas.replacing_keeps_the_rest(before, @cells[at], @value_of(field), Entry { field, value })
-    lemmas.replacing_keeps_order(before, @cells[at], Entry { field, value })
+    lemmas.replacing_keeps_the_rest(before, @meaning_shown(field), new)
+    lemmas.replacing_keeps_order(before, @meaning_shown(field), new)
   }
 
   outcome
@@ -342,7 +350,7 @@ pub fn Record.clear(self, field: Str) -> Outcome fails Refusal {
   // Its parked values that it couldn't hold stay, in their order, and no others do.
   claim if succeeds {
     result.record.parked_for(field)
-      == @parked_for(field).filter(entry => not @accepts(field, entry.value))
+      == @parked_for(field).filter(filed => not @can_hold(field, filed.meaning))
   }
 
   at = @active_position(field)
@@ -352,16 +360,16 @@ pub fn Record.clear(self, field: Str) -> Outcome fails Refusal {
   applying = applying_rules(slot, @cells)
   var entries = copy @entries
   entries.retain(
-    filed => filed.group != slot.group or not fits(slot, applying, @cells, filed.entry.value)
+    filed => filed.group != slot.group or held(slot, applying, @cells, filed.meaning) is none
   )
   proof lemmas.dropping_from_one_group(
     @entries,
-    filed => filed.group != slot.group or not @accepts(field, filed.entry.value),
+    filed => filed.group != slot.group or not @can_hold(field, filed.meaning),
     slot.group,
-    entry => not @accepts(field, entry.value),
+    filed => not @can_hold(field, filed.meaning),
   )
   prove entries
-    == @entries.filter(filed => filed.group != slot.group or not @accepts(field, filed.entry.value))
+    == @entries.filter(filed => filed.group != slot.group or not @can_hold(field, filed.meaning))
   outcome = @outcome(at, entries)
   spec before = entered(@entries, slot.group)
   proof {
@@ -370,15 +378,15 @@ pub fn Record.clear(self, field: Str) -> Outcome fails Refusal {
   }
 
   prove entered(outcome.record.entries, slot.group)
-    == before.filter(entry => not @accepts(field, entry.value))
+    == before.filter(filed => not @can_hold(field, filed.meaning))
   prove outcome.record.value_of(field) is none
   prove outcome.record.parked_for(field) == entered(outcome.record.entries, slot.group)
   proof lemmas.filter_keeps_later(
     @entries,
-    filed => filed.group != slot.group or not @accepts(field, filed.entry.value),
+    filed => filed.group != slot.group or not @can_hold(field, filed.meaning),
   )
   proof lemmas.clearing_keeps_the_rest(self, field, before)
-  proof lemmas.filter_keeps_order(before, entry => not @accepts(field, entry.value))
+  proof lemmas.filter_keeps_order(before, filed => not @can_hold(field, filed.meaning))
   outcome
 }
 
@@ -389,13 +397,13 @@ fn Record.outcome(self, changed: Size, take entries: Entries) -> Outcome {
   spec slot = @schema.slots[changed]
   proved require every value: Value {
     if is_newest_allowed(slot, @cells, entered(entries, slot.group), value) {
-      is_newest(entries, slot.group, value)
+      is_newest(entries, slot.group, meaning_in(slot, value))
     }
   }
 
   claim if (old entries).last() is some(last)
       and last.group == slot.group
-      and result.record.value_of(slot.path) == last.entry.value {
+      and result.record.meaning_shown(slot.path) == last.meaning {
     result.record.entries.last() == last
   }
 
@@ -450,6 +458,10 @@ internal spec fn Record.value_of(self, field: Str) -> Value? {
   value_at(@cells, try @schema.positions.get(field))
 }
 
+internal spec fn Record.meaning_shown(self, field: Str) -> Meaning? {
+  meaning_at(@schema.slots, @cells, try @schema.positions.get(field))
+}
+
 spec fn Record.slot_of(self, field: Str) -> Slot {
   require @schema.positions.has(field)
 
@@ -464,32 +476,43 @@ internal spec fn Record.accepts(self, field: Str, value: Value) -> Bool {
   @has_field(field) and is_allowed(@slot_of(field), @cells, value)
 }
 
-// The entry was made, and hasn't been replaced or cleared since.
-internal spec fn Record.remembers(self, entry: Entry) -> Bool {
-  @schema.group_of(entry.field) is some(group) and entered(@entries, group).has(entry)
+// The field accepts a value that has this meaning.
+internal spec fn Record.can_hold(self, field: Str, meaning: Meaning) -> Bool {
+  @has_field(field) and can_hold(@slot_of(field), @cells, meaning)
 }
 
-// The value is active in this field, or in an equivalent one.
-internal spec fn Record.shows(self, field: Str, value: Value) -> Bool {
-  @schema.group_of(field) is some(group) and group_shows(@schema.slots, @cells, group, value)
+// What an entry means in the field that it was entered in.
+internal spec fn Record.meant(self, entry: Entry) -> Meaning {
+  @schema.meaning(entry.field, entry.value)
+}
+
+// The entry was made, and hasn't been replaced or cleared since.
+internal spec fn Record.remembers(self, entry: Entry) -> Bool {
+  @schema.group_of(entry.field) is some(group)
+    and entered(@entries, group).has(Filed { group, meaning: @meant(entry), entry })
+}
+
+// A value with this meaning is active in this field, or in an equivalent one.
+internal spec fn Record.shows(self, field: Str, meaning: Meaning) -> Bool {
+  @schema.group_of(field) is some(group) and group_shows(@schema.slots, @cells, group, meaning)
 }
 
 internal spec fn Record.is_parked(self, entry: Entry) -> Bool {
-  @remembers(entry) and not @shows(entry.field, entry.value)
+  @remembers(entry) and not @shows(entry.field, @meant(entry))
 }
 
 // What has been entered in this field and its equivalents, oldest first.
-internal spec fn Record.entries_for(self, field: Str) -> [Entry] {
+internal spec fn Record.entries_for(self, field: Str) -> [Filed] {
   group = @schema.group_of(field) else return []
   entered(@entries, group)
 }
 
 // Of this field's entries, only one that has just been made can overtake another.
-internal spec fn Record.keeps_order(self, next: Record, field: Str, value: Value?) -> Bool {
-  every newer: Value {
-    every older: Value {
+internal spec fn Record.keeps_order(self, next: Record, field: Str, made: Meaning?) -> Bool {
+  every newer: Meaning {
+    every older: Meaning {
       if comes_after(next.entries_for(field), newer, older) {
-        older != value and (newer == value or comes_after(@entries_for(field), newer, older))
+        older != made and (newer == made or comes_after(@entries_for(field), newer, older))
       }
     }
   }
@@ -502,8 +525,8 @@ internal spec fn Record.keeps_draft_order(self, next: Record, field: Str) -> Boo
 }
 
 // What's parked for this field and its equivalents, oldest first.
-internal spec fn Record.parked_for(self, field: Str) -> [Entry] {
-  @entries_for(field).filter(entry => not @shows(field, entry.value))
+internal spec fn Record.parked_for(self, field: Str) -> [Filed] {
+  @entries_for(field).filter(filed => not @shows(field, filed.meaning))
 }
 
 // It's a record of this schema, whose active values are these and no others.
@@ -523,9 +546,9 @@ internal spec fn Record.is_saved_as(self, draft: [Entry]) -> Bool {
   draft == @entries.map(filed => filed.entry)
 }
 
-// The last value that was entered in this field or an equivalent one.
-internal spec fn Record.newest_entry(self, field: Str) -> Value? {
-  @entries_for(field).last()?.value
+// The meaning of the last value that was entered in this field or an equivalent one.
+internal spec fn Record.newest_entry(self, field: Str) -> Meaning? {
+  @entries_for(field).last()?.meaning
 }
 
 // What holds of any change to a field. It keeps all that was entered for other fields, and the
@@ -538,6 +561,7 @@ internal spec fn Record.leads_to(self, outcome: Outcome, field: Str) -> Bool {
   identical(next.schema, @schema)
     and next.has_field(field)
     and (every value: Value { next.accepts(field, value) == @accepts(field, value) })
+    and (every meaning: Meaning { next.can_hold(field, meaning) == @can_hold(field, meaning) })
     and keeps_other_groups(group, @schema.slots, @cells, @entries, next.entries)
     and has_newest_grounds(group, @schema.slots, @cells, next.cells, next.entries)
     and is_resolved_outside(group, @schema.slots, @entries, next.cells)

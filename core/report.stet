@@ -3,13 +3,20 @@
 import ./cells { Cell, applies, misfit }
 import ./definitions { has_one_of_each_group, lists_losses, marks_needs, waits_for }
 import ./schema { Schema, Slot }
+import ./terms { meaning_of, say }
 import ./value { Misfit, Value }
 
-// A value that was in the record, and that a change parks.
+// A value that a change parks, as it was shown and with the field that showed it.
 pub data Loss { field: Text, value: Value, reason: Reason }
 
 // A `target` is the field that would have had the value: its own, or an equivalent one.
-pub type Reason = no_field | misfit(target: Text, why: Misfit) | newer_entry(target: Text)
+pub type Reason =
+  | no_field
+  | misfit(target: Text, why: Misfit)
+  | newer_entry(target: Text)
+
+  // The target has no way to say the value, and one of the two fields has a translation.
+  | no_exact_translation(target: Text)
 
 Loss is Shown {
   fn text(self) -> Text {
@@ -19,6 +26,7 @@ Loss is Shown {
       :misfit(target, why) if target == @field => "{subject} {why}"
       :misfit(target, why) => "{subject} can't go in {target}, as it {why}"
       :newer_entry(target) => "{subject} gives way to a value that was entered later for {target}"
+      :no_exact_translation(target) => "{subject} has no exact translation for {target}"
     }
   }
 }
@@ -35,7 +43,8 @@ internal fn losses(slots: [Slot], before: [Cell], after: [Cell], changed: Size) 
 
     if at != changed
         and cell is :filled(value)
-        and reason_lost(slots, after, targets.get(slots[at].group), value) is some(reason) {
+        and reason_lost(slots, after, slots[at], value, targets.get(slots[at].group))
+          is some(reason) {
       losses.push(Loss { field: slots[at].path, value, reason })
     }
   }
@@ -56,15 +65,18 @@ internal fn active_field_of_each_group(slots: [Slot], cells: [Cell]) -> Map<Size
   active
 }
 
-// Returns none if the value is in the field at `target`, and so isn't lost.
-fn reason_lost(slots: [Slot], cells: [Cell], target: Size?, value: Value) -> Reason? {
+// Returns none if the field at `target` has a value that means the same, so that it isn't lost.
+fn reason_lost(slots: [Slot], cells: [Cell], source: Slot, value: Value, target: Size?) -> Reason? {
   at = target else return :no_field
-  if cells[at] == :filled(value) { return none }
   slot = slots[at]
-  if misfit(slot, cells, value) is some(why) {
-    :misfit(slot.path, why)
+  said = say(slot, meaning_of(source, value)) else return :no_exact_translation(slot.path)
+  if cells[at] == :filled(said) { return none }
+  why = misfit(slot, cells, said) else return :newer_entry(slot.path)
+  has_translation = source.terms is not :plain or slot.terms is not :plain
+  if has_translation and why is :wrong_type | :not_an_option {
+    :no_exact_translation(slot.path)
   } else {
-    :newer_entry(slot.path)
+    :misfit(slot.path, why)
   }
 }
 

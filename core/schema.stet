@@ -1,13 +1,14 @@
 // A description that has been checked, with its fields laid out in one numbered list.
 import graph
+import ./definitions { meaning_in }
 import ./description { Description, FlatField, Flaw, Table, is_by_path, outline }
 import ./layout {
   are_rules_for, has_equivalences_of, has_fields_of, has_rows, has_tables_of, is_rule_for,
   is_slot_for,
 }
 import ./meaning { is_closed }
-import ./terms { Terms, terms_by_path }
-import ./value { Domain }
+import ./terms { Meaning, Terms, terms_by_path }
+import ./value { Domain, Value }
 
 // One variant of the `one_of` field at the position `selector`.
 internal data Branch { selector: Size, variant: Text }
@@ -285,6 +286,11 @@ fn forks_before(first: [Branch], second: [Branch]) -> Bool {
 
 internal spec fn Schema.group_of(self, path: Str) -> Size? {
   @slots[try @positions.get(path)].group
+}
+
+internal spec fn Schema.meaning(self, path: Text, value: Value) -> Meaning {
+  at = @positions.get(path) else return :uncovered(path, value)
+  meaning_in(@slots[at], value)
 }
 
 // Every field is equivalent to itself.

@@ -1,4 +1,5 @@
 // What the values of one field mean, and how that field says a meaning.
+import ./definitions { counted, is_in_domain, meaning_in }
 import ./description { FlatField, Flaw, Translation }
 import ./schema { Slot }
 import ./value { Value }
@@ -26,6 +27,8 @@ internal type Words {
 }
 
 internal fn meaning_of(slot: Slot, value: Value) -> Meaning {
+  claim result == meaning_in(slot, value)
+
   match slot.terms {
     :plain => itself(value)
     :words(words) if value is :text(option) and words.meanings.get(option) is some(meaning) =>
@@ -38,6 +41,11 @@ internal fn meaning_of(slot: Slot, value: Value) -> Meaning {
 // Returns the value that has exactly this meaning in the field, or none if there's no such value.
 // The field's limits and tables may still forbid it.
 internal fn say(slot: Slot, meaning: Meaning) -> Value? {
+  claim if result is some(value) { meaning_in(slot, value) == meaning }
+  claim every value: Value {
+    if is_in_domain(slot.domain, value) and meaning_in(slot, value) == meaning { result == value }
+  }
+
   if meaning is :uncovered(_, value) {
     return if meaning_of(slot, value) == meaning { value } else { none }
   }
@@ -73,6 +81,8 @@ fn as_value(meaning: Meaning) -> Value? {
 
 // A text such as "03" or "+3" doesn't count, since it would come back spelled another way.
 fn number_in(value: Value) -> Int? {
+  claim result == counted(value)
+
   match value {
     :number(number) => number
     :text(text) if text.to_int() is some(number) and text == "{number}" => number

@@ -180,6 +180,7 @@ fn expect_losses(before: Record, changed: Str, outcome: Outcome, model: Model) {
       :no_field => expect target.is_empty()
       :misfit(field, why) => expect target == [field] and model.misfit(field, loss.value) == why
       :newer_entry(field) => expect target == [field] and model.accepts(field, loss.value)
+      :no_exact_translation(_) => expect false
     }
   }
 }

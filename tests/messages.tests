@@ -7,6 +7,11 @@ test "a loss names both fields when a value can't be carried" {
   expect "{older}" == "a (true) gives way to a value that was entered later for b"
 }
 
+test "a loss with no exact translation names the target" {
+  loss = Loss { field: "grams", value: :number(2500), reason: :no_exact_translation("kg") }
+  expect "{loss}" == "grams (2500) has no exact translation for kg"
+}
+
 test "a refusal says what's wrong, without the value that was typed" {
   expect "{Refusal.misfit("a", :too_long(1))}" == "the value for a is longer than 1 character"
   expect "{Refusal.misfit("a", :ruled_out(["b", "c"]))}"
