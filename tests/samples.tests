@@ -45,9 +45,8 @@ pub fn linked(description: Description) -> Description {
   Description { ..description, equivalences: [[holder, owner]] }
 }
 
-// A shirt and a coat have the same four fields, each in its own terms.
-pub fn product() -> Description {
-  shirt = Variant {
+pub fn shirt_variant() -> Variant {
+  Variant {
     name: "shirt",
     fields: [
       Field.choice("size", words("S M L XL")),
@@ -56,8 +55,10 @@ pub fn product() -> Description {
       Field.choice("gift", words("Yes No")),
     ],
   }
+}
 
-  coat = Variant {
+pub fn coat_variant() -> Variant {
+  Variant {
     name: "coat",
     fields: [
       Field.choice("size", words("Small Medium Large")),
@@ -66,9 +67,12 @@ pub fn product() -> Description {
       Field.flag("gift"),
     ],
   }
+}
 
+// A shirt and a coat have the same four fields, each in its own terms.
+pub fn product() -> Description {
   Description {
-    fields: [Field.one_of("kind", [shirt, coat, Variant { name: "mug" }])],
+    fields: [Field.one_of("kind", [shirt_variant(), coat_variant(), Variant { name: "mug" }])],
     equivalences: [
       ["kind.shirt.size", "kind.coat.size"],
       [grams, kg],

@@ -1,5 +1,8 @@
-import rekind { Entry, Loss, Record, Schema, Value }
-import ./samples { after, filled, grams, kg, product }
+import json
+import rekind { Description, Entry, Field, Loss, Record, Schema, Table, Value, Variant }
+import ./samples {
+  after, coat_variant, filled, grams, kg, means, product, row, shirt_variant, shown, words,
+}
 
 fn shirt(size: Str, weight: Int, pack: Str, gift: Str) -> Record {
   Record.load(
@@ -100,4 +103,183 @@ test "a caller uses a field's own terms" {
   expect after(record, [("kind.shirt.size", "Small")]) fails :misfit(_, :not_an_option)
   expect record.enter("kind.shirt.pack", :number(3)) fails :misfit(_, :wrong_type)
   expect record.enter("kind.shirt.gift", :flag(true)) fails :misfit(_, :wrong_type)
+}
+
+test "entering a parked value again in another unit takes it up" {
+  // The coat's 2 kg is parked behind a newer 3 kg, and then 2000 grams is entered.
+  draft = [Entry { field: "kind", value: :text("shirt") }]
+    + [2, 3].map(number => Entry { field: kg, value: :number(number) })
+  again = Record.from_draft(Schema(product()), draft).enter(grams, :number(2000)).record
+  expect again.draft().filter(entry => entry.field != "kind")
+    == [Entry { field: grams, value: :number(2000) }]
+}
+
+const uk = "sizing.uk.size"
+const us = "sizing.us.size"
+
+fn shoe() -> Description {
+  sizing = Field.one_of("sizing", [
+    Variant { name: "uk", fields: [Field.choice("size", words("7 8"))] },
+    Variant { name: "us", fields: [Field.choice("size", words("8 9"))] },
+  ])
+
+  Description {
+    fields: [Field.choice("line", words("full slim")), sizing],
+    equivalences: [[uk, us]],
+    tables: [
+      Table { field: us, depends_on: ["line"], rows: [row("full", "8 9"), row("slim", "8")] },
+    ],
+    translations: [
+      means(uk, [("7", :number(41)), ("8", :number(42))]),
+      means(us, [("8", :number(41)), ("9", :number(42))]),
+    ],
+  }
+}
+
+test "meaning decides and not spelling, and a table uses its field's own terms" {
+  record = filled(shoe(), [("line", "full"), ("sizing", "uk"), (uk, "8"), ("sizing", "us")])
+  expect record.get(us) == :text("9")
+
+  slim = record.switch("line", "slim")
+  expect slim.record.get(us) is none
+  expect slim.losses
+    == [Loss { field: us, value: :text("9"), reason: :misfit(us, :ruled_out(["line"])) }]
+  expect slim.record.parked() == [Entry { field: uk, value: :text("8") }]
+}
+
+// A van calls a home a door.
+fn delivery() -> Description {
+  variants = [("post", "home"), ("van", "door")].map(((name, home)) => Variant {
+    name,
+    fields: [
+      Field.one_of("to", [
+        Variant { name: home, fields: [Field.text("zip")] },
+        Variant { name: "depot" },
+      ]),
+    ],
+  })
+
+  Description {
+    fields: [Field.one_of("by", variants)],
+    equivalences: [["by.post.to", "by.van.to"], [zip, "by.van.to.door.zip"]],
+    translations: [means("by.van.to", [("door", :text("home"))])],
+  }
+}
+
+const zip = "by.post.to.home.zip"
+
+fn posted_home(description: Description) -> Record {
+  filled(description, [("by", "post"), ("by.post.to", "home"), (zip, "101")])
+}
+
+test "a variant is translated, and then the fields in it are carried" {
+  van = posted_home(delivery()).switch("by", "van")
+  expect shown(van.record) == "by=van by.van.to=door by.van.to.door.zip=101"
+  expect van.losses.is_empty()
+
+  post = after(van.record, [("by.van.to", "depot"), ("by", "post")])
+  expect shown(post) == "by=post by.post.to=depot"
+  expect post.parked() == [Entry { field: zip, value: :text("101") }]
+}
+
+test "the fields in a translated variant need their own equivalence" {
+  description = Description { ..delivery(), equivalences: [["by.post.to", "by.van.to"]] }
+  expect posted_home(description).switch("by", "van").losses
+    == [Loss { field: zip, value: :text("101"), reason: :no_field }]
+}
+
+test "a translated choice is made again, and stays as it was entered" {
+  // The post's zip is parked here, so the choice is seen to move past it.
+  description = Description { ..delivery(), equivalences: [["by.post.to", "by.van.to"]] }
+  record = after(posted_home(description), [("by", "van"), ("by.van.to.door.zip", "202")])
+  expect record.draft().map(entry => "{entry.field}={entry.value}")
+    == ["{zip}=101", "by.post.to=home", "by=van", "by.van.to.door.zip=202"]
+}
+
+// A record in the first of three variants, whose `n` has this value.
+fn counted(number: Int) -> Record {
+  description = Description {
+    fields: [
+      Field.one_of("v", [
+        Variant { name: "a", fields: [Field.number("n")] },
+        Variant { name: "b", fields: [Field.number("n")] },
+        Variant { name: "c", fields: [Field.text("n")] },
+      ]),
+    ],
+    equivalences: [["v.a.n", "v.b.n", "v.c.n"]],
+    translations: [:unit("v.a.n", 6), :unit("v.b.n", 4), :unit("v.c.n", 6)],
+  }
+
+  filled(description, [("v", "a")]).enter("v.a.n", :number(number)).record
+}
+
+test "a number passes exactly through units that don't divide each other" {
+  b = after(counted(-2), [("v", "b")])
+  expect b.get("v.b.n") == :number(-3)
+  expect after(b, [("v", "c")]).get("v.c.n") == :text("-2")
+}
+
+test "a result that isn't whole, or is out of range, still reaches a field that can say it" {
+  number = each(1, 9223372036854775806)
+  b = counted(number).switch("v", "b")
+  expect b.losses
+    == [Loss { field: "v.a.n", value: :number(number), reason: :no_exact_translation("v.b.n") }]
+  expect after(b.record, [("v", "c")]).get("v.c.n") == :text("{number}")
+}
+
+test "a text that a unit doesn't cover stays with its own field" {
+  c = after(counted(2), [("v", "c"), ("v.c.n", "2.5")])
+  variant = each("a", "b")
+  away = after(c, [("v", variant)])
+  expect shown(away) == "v={variant}"
+  expect after(away, [("v", "c")]).get("v.c.n") == :text("2.5")
+}
+
+fn resume_coat(description: Description) -> Record {
+  draft = as_kind(shirt("M", 2000, "3", "Yes"), "coat").draft()
+  Record.from_draft(Schema(description), json.decode<List<Entry>>(json.encode(draft)))
+}
+
+test "a draft has each value as it was entered" {
+  resumed = resume_coat(product())
+  expect resumed.draft()
+    == entries(shirt("M", 2000, "3", "Yes"))[1..] + [Entry { field: "kind", value: :text("coat") }]
+  expect entries(resumed)[1..] == coat
+}
+
+test "a draft is read by the translations that resume it" {
+  var description = product()
+  description.translations[1] = :unit(kg, 500)
+  expect resume_coat(description).get(kg) == :number(4)
+}
+
+// A product with only these fields in its shirt, and the coat as it was.
+fn with_shirt(take fields: List<Field>) -> Description {
+  var description = product()
+  description.fields = [Field.one_of("kind", [Variant { name: "shirt", fields }, coat_variant()])]
+  description
+}
+
+test "a drafted option that has been removed isn't carried" {
+  var fields = shirt_variant().fields
+  fields[0] = Field.choice("size", words("S L XL"))
+  var description = with_shirt(fields)
+  description.translations[0] =
+    means("kind.shirt.size", [("S", :text("Small")), ("L", :text("Large"))])
+  resumed = resume_coat(description)
+  expect resumed.get("kind.coat.size") is none
+  expect resumed.parked() == [Entry { field: "kind.shirt.size", value: :text("M") }]
+
+  // Nor does it mean its own name, though the coat has such an option.
+  draft = [
+    Entry { field: "kind", value: :text("coat") },
+    Entry { field: "kind.shirt.size", value: :text("Medium") },
+  ]
+  expect shown(Record.from_draft(Schema(description), draft)) == "kind=coat"
+}
+
+test "a unit still reads a drafted text after its field has become a number" {
+  var fields = shirt_variant().fields
+  fields[2] = Field.number("pack")
+  expect as_kind(resume_coat(with_shirt(fields)), "shirt").get("kind.shirt.pack") == :number(3)
 }
