@@ -29,3 +29,4 @@ pub type Outcome = record.Outcome
 pub type Refusal = record.Refusal
 pub type Loss = report.Loss
 pub type Reason = report.Reason
+pub type Translated = report.Translated

@@ -1,7 +1,7 @@
 // What the claims about a record mean by "allowed", "the same" and "newest". These are never
 // compiled, and call none of the code that they judge.
 import ./cells { Cell, Entries, Filed }
-import ./report { Loss }
+import ./report { Loss, Translated }
 import ./schema { Rule, Schema, Slot, rests_on }
 import ./terms { Meaning }
 import ./value { Domain, Value }
@@ -394,6 +394,13 @@ internal spec fn has_one_of_each_group(slots: [Slot], cells: [Cell]) -> Bool {
   }
 }
 
+// The map has the position of each group's field that's in the record.
+internal spec fn has_active_fields(active: Map<Size, Size>, slots: [Slot], cells: [Cell]) -> Bool {
+  cells.size == slots.size
+    and (every group, at in active { at < slots.size and slots[at].group == group })
+    and every at, slot in slots { cells[at] is :absent or active.get(slot.group) == at }
+}
+
 // A field of this group has a value with this meaning.
 internal spec fn group_shows(slots: [Slot], cells: [Cell], group: Size, meaning: Meaning) -> Bool {
   any at, slot in slots {
@@ -425,6 +432,27 @@ internal spec fn lists_losses(
           and not group_shows(slots, after, slot.group, meaning_in(slot, loss.value))
       }
     }
+}
+
+// The items are just the values that an equivalent field now has as a different value, which means
+// the same.
+internal spec fn lists_translated(
+  items: [Translated],
+  slots: [Slot],
+  before: [Cell],
+  after: [Cell],
+) -> Bool {
+  every item: Translated {
+    items.has(item) == any at, source in slots {
+      source.path == item.field and value_at(before, at) == item.value and any to, target in slots {
+        target.path == item.target
+          and value_at(after, to) == item.new_value
+          and target.group == source.group
+          and item.new_value != item.value
+          and meaning_in(target, item.new_value) == meaning_in(source, item.value)
+      }
+    }
+  }
 }
 
 // The choice is still to be made, and the field depends on it through a table that applies.

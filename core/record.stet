@@ -7,11 +7,11 @@ import ./definitions {
   all_fit, can_hold, comes_after, differ_only_in, entered, group_shows, has_newest_grounds,
   has_no_empty_text, has_one_of_each_group, is_allowed, is_filed_by_group, is_in_chosen_variant,
   is_newest, is_newest_allowed, is_renewed, is_resolved, is_resolved_outside, keeps_other_groups,
-  lists_losses, meaning_at, meaning_in, puts_renewed_last, table_applies, tables_let_off,
-  unless_empty, value_at, waits_for,
+  lists_losses, lists_translated, meaning_at, meaning_in, puts_renewed_last, table_applies,
+  tables_let_off, unless_empty, value_at, waits_for,
 }
 import ./lemmas
-import ./report { Loss }
+import ./report { Loss, Translated }
 import ./schema { Schema, Slot }
 import ./terms { Meaning, meaning_of }
 import ./value { Misfit, Value }
@@ -35,8 +35,14 @@ pub type Record {
     }
   }
 
-// What a change would lead to. Show the losses, and keep `record` if the user confirms.
-pub data Outcome { record: Record, needed: List<Text>, losses: List<Loss> }
+// What a change would lead to. Show what's lost and what's translated, and keep `record` if the
+// user confirms.
+pub data Outcome {
+  record: Record,
+  needed: List<Text>,
+  losses: List<Loss>,
+  translated: List<Translated>,
+}
 
 // Why a call was refused. A field is inactive if its variant isn't chosen.
 pub type Refusal = unknown_field(Text) | inactive_field(Text) | misfit(field: Text, why: Misfit)
@@ -427,12 +433,14 @@ fn Record.outcome(self, changed: Size, take entries: Entries) -> Outcome {
   cells = resolve(@schema, entries)
   proof lemmas.cells_agree(@schema, @entries, @cells, entries, cells, @entries, changed, changed)
   proof lemmas.later_cells_are_ignored(@schema.slots[changed], @cells, cells, changed)
-  losses = report.losses(@schema.slots, @cells, cells, changed)
+  targets = report.active_field_of_each_group(@schema.slots, cells)
+  losses = report.losses(@schema.slots, @cells, cells, targets, changed)
+  translated = report.translated(@schema.slots, @cells, cells, targets)
 
   confirm_grounds(@schema, edit entries, @cells, cells, group)
   proof lemmas.confirming_changes_no_cell(@schema.slots, old entries, entries, @cells, cells, group)
   record = Record { schema: @schema, entries, cells }
-  Outcome { needed: record.needed(), losses, record }
+  Outcome { needed: record.needed(), losses, translated, record }
 }
 
 fn position(schema: Schema, field: Str) -> Size fails Refusal {
@@ -567,6 +575,7 @@ internal spec fn Record.leads_to(self, outcome: Outcome, field: Str) -> Bool {
     and is_resolved_outside(group, @schema.slots, @entries, next.cells)
     and is_resolved_outside(group, @schema.slots, next.entries, @cells)
     and lists_losses(outcome.losses, @schema.slots, @cells, next.cells, changed)
+    and lists_translated(outcome.translated, @schema.slots, @cells, next.cells)
     and next.lists_needs(outcome.needed)
 }
 

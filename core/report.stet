@@ -1,7 +1,9 @@
-// What a user is told about a change: the values that it takes away, and the fields left to fill
-// in.
+// What a user is told about a change: the values that it takes away or translates, and the fields
+// left to fill in.
 import ./cells { Cell, applies, misfit }
-import ./definitions { has_one_of_each_group, lists_losses, marks_needs, waits_for }
+import ./definitions {
+  has_active_fields, has_one_of_each_group, lists_losses, lists_translated, marks_needs, waits_for,
+}
 import ./schema { Schema, Slot }
 import ./terms { meaning_of, say }
 import ./value { Misfit, Value }
@@ -31,12 +33,24 @@ Loss is Shown {
   }
 }
 
+// A value that was in `field`, and that the equivalent field `target` now shows as `new_value`.
+pub data Translated { field: Text, value: Value, target: Text, new_value: Value }
+
+Translated is Shown {
+  fn text(self) -> Text { "{@field} ({@value}) becomes {@target} ({@new_value})" }
+}
+
 // The field at `changed` isn't listed, since the user replaced its value on purpose.
-internal fn losses(slots: [Slot], before: [Cell], after: [Cell], changed: Size) -> List<Loss> {
-  proved require before.size == slots.size and has_one_of_each_group(slots, after)
+internal fn losses(
+  slots: [Slot],
+  before: [Cell],
+  after: [Cell],
+  targets: Map<Size, Size>,
+  changed: Size,
+) -> List<Loss> {
+  proved require before.size == slots.size and has_active_fields(targets, slots, after)
   claim lists_losses(result, slots, before, after, changed)
 
-  targets = active_field_of_each_group(slots, after)
   var losses = List<Loss>()
   for at, cell in before {
     invariant lists_losses(losses, slots, before[..at], after, changed)
@@ -52,10 +66,40 @@ internal fn losses(slots: [Slot], before: [Cell], after: [Cell], changed: Size) 
   losses
 }
 
+internal fn translated(
+  slots: [Slot],
+  before: [Cell],
+  after: [Cell],
+  targets: Map<Size, Size>,
+) -> List<Translated> {
+  proved require before.size == slots.size and has_active_fields(targets, slots, after)
+  claim lists_translated(result, slots, before, after)
+
+  var translated = List<Translated>()
+  for at, cell in before {
+    invariant lists_translated(translated, slots, before[..at], after)
+
+    :filled(value) = cell else continue
+    if after[at] == cell { continue }
+    target = targets.get(slots[at].group) else continue
+    if after[target] is :filled(new_value)
+        and new_value != value
+        and meaning_of(slots[target], new_value) == meaning_of(slots[at], value) {
+      translated.push(Translated {
+        field: slots[at].path,
+        value,
+        target: slots[target].path,
+        new_value,
+      })
+    }
+  }
+
+  translated
+}
+
 internal fn active_field_of_each_group(slots: [Slot], cells: [Cell]) -> Map<Size, Size> {
   proved require has_one_of_each_group(slots, cells)
-  claim every group, at in result { at < slots.size and slots[at].group == group }
-  claim every at, slot in slots { cells[at] is :absent or result.get(slot.group) == at }
+  claim has_active_fields(result, slots, cells)
 
   var active = Map<Size, Size>()
   for at, cell in cells {

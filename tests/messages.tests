@@ -1,4 +1,4 @@
-import rekind { Flaw, Loss, Refusal }
+import rekind { Flaw, Loss, Refusal, Translated }
 
 test "a loss names both fields when a value can't be carried" {
   misfit = Loss { field: "a", value: :number(12), reason: :misfit("b", :too_large(9)) }
@@ -10,6 +10,11 @@ test "a loss names both fields when a value can't be carried" {
 test "a loss with no exact translation names the target" {
   loss = Loss { field: "grams", value: :number(2500), reason: :no_exact_translation("kg") }
   expect "{loss}" == "grams (2500) has no exact translation for kg"
+}
+
+test "a translated value is shown with both fields and both values" {
+  item = Translated { field: "grams", value: :number(2000), target: "kg", new_value: :number(2) }
+  expect "{item}" == "grams (2000) becomes kg (2)"
 }
 
 test "a refusal says what's wrong, without the value that was typed" {

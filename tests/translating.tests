@@ -1,5 +1,5 @@
 import json
-import rekind { Description, Entry, Field, Loss, Record, Schema, Table, Value, Variant }
+import rekind { Description, Entry, Field, Loss, Record, Schema, Table, Translated, Value, Variant }
 import ./samples {
   after, coat_variant, filled, grams, kg, means, product, row, shirt_variant, shown, words,
 }
@@ -35,6 +35,25 @@ test "a coat shows a shirt's values in its own terms" {
   expect entries(outcome.record)[1..] == coat
   expect outcome.losses.is_empty() and outcome.needed.is_empty()
   expect outcome.record.parked().is_empty()
+}
+
+test "each value that's carried as a different one is listed, in the order of the fields" {
+  expect shirt("M", 2000, "3", "Yes").switch("kind", "coat").translated.map(item => "{item}") == [
+    "kind.shirt.size (M) becomes kind.coat.size (Medium)",
+    "kind.shirt.grams (2000) becomes kind.coat.kg (2)",
+    "kind.shirt.pack (3) becomes kind.coat.pack (3)",
+    "kind.shirt.gift (Yes) becomes kind.coat.gift (true)",
+  ]
+}
+
+test "a value that's lost, replaced, brought back or carried as it is isn't listed as translated" {
+  record = as_kind(shirt("M", 0, "3", "Yes"), "coat")
+  expect record.switch("kind", "shirt").translated.map(item => item.field)
+    == ["kind.coat.size", "kind.coat.pack", "kind.coat.gift"]
+  expect record.enter(kg, :number(3)).translated.is_empty()
+
+  mug = as_kind(shirt("M", 2000, "3", "Yes"), "coat").switch("kind", "mug")
+  expect mug.translated.is_empty() and mug.record.switch("kind", "shirt").translated.is_empty()
 }
 
 test "a loss is what was on screen, and what's parked is what was entered" {
@@ -176,6 +195,14 @@ test "a variant is translated, and then the fields in it are carried" {
   van = posted_home(delivery()).switch("by", "van")
   expect shown(van.record) == "by=van by.van.to=door by.van.to.door.zip=101"
   expect van.losses.is_empty()
+  expect van.translated == [
+    Translated {
+      field: "by.post.to",
+      value: :text("home"),
+      target: "by.van.to",
+      new_value: :text("door"),
+    },
+  ]
 
   post = after(van.record, [("by.van.to", "depot"), ("by", "post")])
   expect shown(post) == "by=post by.post.to=depot"
