@@ -1,6 +1,9 @@
 // Makes up descriptions, changes their records at random, and checks every rule after each change.
 import random { Rng }
-import rekind { Description, Entry, Field, Outcome, Record, Row, Schema, Table, Value, Variant }
+import rekind {
+  Description, Entry, Field, Outcome, Record, Row, Schema, Table, Translated, Translation, Value,
+  Variant,
+}
 import ./model { Kind, Model, Plan }
 
 // With so few names, a value often fits in another field.
@@ -13,7 +16,11 @@ const values: List<Value> = [
   :text(""),
   :text("é"),
   :text("longer than any limit"),
+  :text("2"),
+  :text("02"),
+  :text("-1"),
   :number(Int.min_value()),
+  :number(-2),
   :number(0),
   :number(1),
   :number(2),
@@ -50,7 +57,7 @@ fn make_fields(edit rng: Rng, edit model: Model, home: (Text, Text)?, depth: Int
     }
 
     is_required = rng.below(4) > 0
-    model.plans[path] = Plan { kind, is_required, home, meaning: path }
+    model.plans[path] = Plan { kind, is_required, home, group: path }
     fields.push(if is_required { field } else { field.optional() })
   }
 
@@ -68,7 +75,7 @@ fn try_equivalence(edit rng: Rng, edit model: Model, edit description: Descripti
   }
 
   description = tried
-  for path in merged { model.plans[path].meaning = merged[0] }
+  for path in merged { model.plans[path].group = merged[0] }
 }
 
 // Tries to add a table, which the schema has to refuse just when the model does.
@@ -115,6 +122,46 @@ fn try_table(edit rng: Rng, edit model: Model, edit description: Description) {
   model.tables = tried.tables
 }
 
+// What an option may be given as its meaning.
+const meanings: List<Value> = [
+  :text("a"),
+  :text("b"),
+  :text("2"),
+  :number(1),
+  :number(2),
+  :flag(true),
+]
+
+// Gives most fields a new translation or none, unless the schema has to refuse it.
+fn translate(edit rng: Rng, edit model: Model, edit description: Description) {
+  for path in model.plans.keys() {
+    if rng.below(4) == 0 { continue }
+    model.plans[path].translation = match copy model.plans[path].kind {
+      _ if rng.below(4) == 0 => none
+      :text(_) | :number(_, _) => :unit(path, pick(edit rng, [1, 1, 2, 2, 3, Int.max_value()]))
+      :choice(options) => try_words(edit rng, description, path, options)
+      :flag => none
+    }
+  }
+
+  description.translations = model.plans.filter_map((_, plan) => plan.translation)
+}
+
+fn try_words(edit rng: Rng, description: Description, path: Str, options: [Text]) -> Translation? {
+  listed =
+    Map.of_pairs(some_names(edit rng, options).map(option => (option, pick(edit rng, meanings))))
+  translation = Translation.words(path, listed)
+  if Set.of(options.map(option => listed.get(option) else Value.text(option))).size
+      == options.size {
+    return translation
+  }
+
+  expect Schema(Description { ..description, translations: [translation] }) fails :same_meaning(
+    blamed, _, _,
+  ) and blamed == path
+  none
+}
+
 fn make_description(edit rng: Rng, edit model: Model, equivalence_tries: Int) -> Description {
   var description = Description { fields: make_fields(edit rng, edit model, none, 0) }
   for _ in 0..equivalence_tries { try_equivalence(edit rng, edit model, edit description) }
@@ -122,8 +169,11 @@ fn make_description(edit rng: Rng, edit model: Model, equivalence_tries: Int) ->
   description
 }
 
+// Each test runs both with translations and without.
 fn make_schema(edit rng: Rng, edit model: Model) -> Schema {
-  Schema(make_description(edit rng, edit model, 60))
+  var description = make_description(edit rng, edit model, 60)
+  if each(false, true) { translate(edit rng, edit model, edit description) }
+  Schema(description)
 }
 
 fn put(record: Record, field: Str, value: Value?) -> Outcome {
@@ -163,26 +213,36 @@ fn expect_agreement(outcome: Outcome, model: Model) {
   }
 }
 
-fn expect_losses(before: Record, changed: Str, outcome: Outcome, model: Model) {
-  after = outcome.record.values()
-  gone = before.values().filter(
-    (field, value) => field != changed
-      and not after.any((target, shown) => shown == value and model.are_equivalent(field, target))
-  )
-  expect outcome.losses.map(loss => (loss.field, loss.value)) == gone.into_list()
-  for loss in outcome.losses {
-    expect_whole("{loss}")
-    expect outcome.record.parked()
-      .any(entry => entry.value == loss.value and model.are_equivalent(entry.field, loss.field))
+fn active(record: Record) -> List<Entry> {
+  record.values().map((field, value) => Entry { field, value })
+}
 
-    target = outcome.record.fields().filter(field => model.are_equivalent(field, loss.field))
-    match loss.reason {
-      :no_field => expect target.is_empty()
-      :misfit(field, why) => expect target == [field] and model.misfit(field, loss.value) == why
-      :newer_entry(field) => expect target == [field] and model.accepts(field, loss.value)
-      :no_exact_translation(_) => expect false
-    }
+fn expect_losses(before: Record, changed: Str, outcome: Outcome, model: Model) {
+  after = active(outcome.record)
+  gone = active(before)
+    .filter(was => was.field != changed and not after.any(now => model.are_same(was, now)))
+  expect outcome.losses.map(loss => Entry { field: loss.field, value: loss.value }) == gone
+  for at, loss in outcome.losses {
+    expect_whole("{loss}")
+    expect outcome.record.parked().any(entry => model.are_same(entry, gone[at]))
+    expect loss.reason == model.reason_lost(gone[at])
   }
+}
+
+fn expect_translated(before: Record, outcome: Outcome, model: Model) {
+  after = active(outcome.record)
+  expect outcome.translated
+    == active(before)
+      .flat_map(
+        was => after
+          .filter(now => now.value != was.value and model.are_same(was, now))
+          .map(now => Translated {
+            field: was.field,
+            value: was.value,
+            target: now.field,
+            new_value: now.value,
+          })
+      )
 }
 
 test "a record agrees with the model, and each change can be taken straight back" (seed: u32) {
@@ -212,6 +272,7 @@ test "a record agrees with the model, and each change can be taken straight back
 
     expect_agreement(outcome, model)
     expect_losses(record, field, outcome, model)
+    expect_translated(record, outcome, model)
     expect put(outcome.record, field, record.get(field)).record.values() == record.values()
 
     record = outcome.record
@@ -221,7 +282,10 @@ test "a record agrees with the model, and each change can be taken straight back
 }
 
 // The model has no drafts. It just goes on with its log, so it knows what was entered last.
-test "what was entered last wins, whichever fields are joined while a draft is saved" (seed: u32) {
+test "what was entered last wins, whatever is joined or translated while a draft is saved" (
+  seed: u32,
+) {
+  is_translated = each(false, true)
   var rng = random.new(seed), model = Model {}
   var description = make_description(edit rng, edit model, 0)
   var record = Record(Schema(description))
@@ -237,6 +301,7 @@ test "what was entered last wins, whichever fields are joined while a draft is s
 
     for _ in 0..2 {
       for _ in 0..rng.below(30) { try_equivalence(edit rng, edit model, edit description) }
+      if is_translated { translate(edit rng, edit model, edit description) }
       record = Record.from_draft(Schema(description), record.draft())
       expect record.values() == model.values()
     }
@@ -299,7 +364,7 @@ fn expect_entry_to_last(schema: Schema, model: Model, before: Record, entry: Ent
       real = record.switch(choice, option).record
       plain = bare.switch(choice, option).record
       for target, value in plain.values() {
-        if value != entry.value or not model.are_equivalent(target, entry.field) { continue }
+        if not model.are_same(entry, Entry { field: target, value }) { continue }
 
         // A parked choice may still return where the user has settled on none. See NOTES.md.
         has_open_choice = plain.fields().any(

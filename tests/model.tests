@@ -1,11 +1,18 @@
 // A slow, plain model of a record, which shares no logic with the package. It keeps one log of what
 // was entered, and answers each question by recursion on paths.
-import rekind { Entry, Misfit, Refusal, Table, Value }
+import rekind { Entry, Misfit, Reason, Refusal, Table, Translation, Value }
 
 pub type Kind = text(max_chars: Size?) | number(min: Int, max: Int) | flag | choice(List<Text>)
 
-// `home` is the path and the variant of the `one_of` that the field is directly in.
-pub data Plan { kind: Kind, is_required: Bool, home: (Text, Text)?, meaning: Text }
+// `home` is the path and the variant of the `one_of` that the field is directly in. Equivalent
+// fields have the same `group`.
+pub data Plan {
+  kind: Kind,
+  is_required: Bool,
+  home: (Text, Text)?,
+  group: Text,
+  translation: Translation? = none,
+}
 
 pub data Model { plans: Map<Text, Plan> = Map(), tables: List<Table> = [], log: List<Entry> = [] }
 
@@ -14,13 +21,80 @@ pub fn Model.has_field(self, path: Str) -> Bool {
   @value(selector) == :text(variant)
 }
 
-pub fn Model.are_equivalent(self, a: Str, b: Str) -> Bool { @plans[a].meaning == @plans[b].meaning }
+pub fn Model.are_equivalent(self, a: Str, b: Str) -> Bool { @plans[a].group == @plans[b].group }
 
 pub fn Model.value(self, path: Str) -> Value? {
   if not @has_field(path) { return none }
-  @log.last_where(
-    entry => @are_equivalent(entry.field, path) and @accepts(path, entry.value)
-  )?.value
+  @held(path, try @log.last_where(entry => @held(path, entry) is not none))
+}
+
+// What an entry means, spelled out with its type, or none if the field's translation doesn't cover
+// the value.
+fn Model.meaning(self, entry: Entry) -> Text? {
+  plan = @plans[entry.field]
+  match plan.translation {
+    none => typed(entry.value)
+    some(:words(_, meanings)) => {
+      :choice(options) = plan.kind else return none
+      option = try options.first_where(option => entry.value == :text(option))
+      typed(meanings.get(option) else entry.value)
+    }
+    some(:unit(_, unit)) => {
+      number = try "{entry.value}".to_int()
+      if "{number}" != "{entry.value}" { return none }
+      "number {i128(number) * unit}"
+    }
+  }
+}
+
+fn typed(value: Value) -> Text {
+  match value {
+    :text(text) => "text {text}"
+    :number(number) => "number {number}"
+    :flag(flag) => "flag {flag}"
+  }
+}
+
+pub fn Model.are_same(self, a: Entry, b: Entry) -> Bool {
+  if not @are_equivalent(a.field, b.field) { return false }
+  a == b or (@meaning(a) is some(meaning) and @meaning(b) == meaning)
+}
+
+// Tries each value of the field's type that could be the same, whatever its limits and tables.
+fn Model.said(self, path: Str, entry: Entry) -> Value? {
+  if not @are_equivalent(entry.field, path) { return none }
+  rest = (@meaning(entry) else "").cut(' ').1 else ""
+  unit = if @plans[path].translation is some(:unit(_, unit)) { unit } else { 1 }
+  rounded = (Int.of(i128.parse(rest) / unit) catch _ { none }) else 0
+  candidates: List<Value> = match @plans[path].kind {
+    :text(_) => [:text(rest), :text("{rounded}"), :text("{entry.value}")]
+    :number(_, _) => [:number(rounded)]
+    :flag => [:flag(false), :flag(true)]
+    :choice(options) => options.map(option => Value.text(option))
+  }
+
+  candidates.first_where(value => @are_same(entry, Entry { field: path, value }))
+}
+
+fn Model.held(self, path: Str, entry: Entry) -> Value? {
+  value = try @said(path, entry)
+  if @accepts(path, value) { value } else { none }
+}
+
+// Why a value that was on screen is in no field now.
+pub fn Model.reason_lost(self, lost: Entry) -> Reason {
+  fields = @plans.keys().filter(path => @has_field(path) and @are_equivalent(path, lost.field))
+  [target] = fields else return :no_field
+  said = @said(target, lost)
+  if said is none and [lost.field, target].any(path => @plans[path].translation is not none) {
+    return :no_exact_translation(target)
+  }
+
+  if @misfit(target, said else lost.value) is some(why) {
+    :misfit(target, why)
+  } else {
+    :newer_entry(target)
+  }
 }
 
 pub fn Model.accepts(self, path: Str, value: Value) -> Bool { @misfit(path, value) is none }
@@ -52,7 +126,8 @@ pub fn Model.refusal(self, path: Str, value: Value?) -> Refusal? {
 pub fn Model.faults_in(self, stored: Map<Text, Value>) -> List<Refusal> {
   var alone = Model { ..self, log: [] }
   for field, _ in @plans {
-    alone.plans[field].meaning = field
+    alone.plans[field].group = field
+    alone.plans[field].translation = none
     if stored.get(field) is some(value) and value != :text("") {
       alone.log.push(Entry { field, value })
     }
@@ -106,11 +181,7 @@ pub fn Model.parked(self) -> List<Entry> {
   var parked = List<Entry>()
   for at, entry in @log {
     others = shown + @log[at + 1..]
-    if not others.any(
-      other => other.value == entry.value and @are_equivalent(other.field, entry.field)
-    ) {
-      parked.push(entry)
-    }
+    if not others.any(other => @are_same(other, entry)) { parked.push(entry) }
   }
 
   parked
@@ -119,16 +190,17 @@ pub fn Model.parked(self) -> List<Entry> {
 pub fn Model.enter(edit self, path: Str, value: Value) {
   if value == :text("") { return @clear(path) }
   before = @values()
-  replaced = @value(path)
-  @log = @log.filter(entry => not (@are_equivalent(entry.field, path) and entry.value == replaced))
+  if @value(path) is some(replaced) {
+    @log = @log.filter(entry => not @are_same(entry, Entry { field: path, value: replaced }))
+  }
+
   @log.push(Entry { field: path, value })
   @choose_again(path, before)
 }
 
 pub fn Model.clear(edit self, path: Str) {
   before = @values()
-  @log =
-    @log.filter(entry => not (@are_equivalent(entry.field, path) and @accepts(path, entry.value)))
+  @log = @log.filter(entry => @held(path, entry) is none)
   @choose_again(path, before)
 }
 
@@ -138,11 +210,8 @@ fn Model.choose_again(edit self, path: Str, before: Map<Text, Value>) {
   grounds = @grounds(path)
   kept = @values()
     .filter((field, shown) => field == path or (grounds.has(field) and before.get(field) == shown))
-  @log = @log.sorted_by(
-    entry => kept.any(
-      (field, shown) => @are_equivalent(entry.field, field) and entry.value == shown
-    )
-  )
+  @log =
+    @log.sorted_by(entry => kept.any((field, value) => @are_same(entry, Entry { field, value })))
 }
 
 // The field, its equivalents and their parents, then theirs, and so on.
