@@ -1,6 +1,6 @@
 // Checks that each call's time is in proportion to the size of the schema, whatever its shape.
 // Building the schema is the yardstick, so that the machine's speed doesn't matter.
-import rekind { Description, Entry, Field, Record, Row, Schema, Table, Variant }
+import rekind { Description, Entry, Field, Record, Row, Schema, Table, Translation, Value, Variant }
 
 const size = 20_000
 
@@ -89,6 +89,51 @@ fn one_waiting_chain() -> Shape {
   Shape { name: "one waiting chain", description, draft: [entry("f0", "a")] }
 }
 
+// Two brands number their lines in opposite orders. Every line of the first has been entered, and
+// the second allows none.
+fn many_words() -> Shape {
+  variants = ["a", "b"].map(name => Variant { name, fields: [Field.choice("line", names("l"))] })
+  description = Description {
+    fields: [Field.one_of("brand", variants)],
+    equivalences: [["brand.a.line", "brand.b.line"]],
+    tables: [Table { field: "brand.b.line", depends_on: [], rows: [] }],
+    translations: [
+      :words("brand.a.line", Map.of_pairs(List.filled_by(size, n => ("l{n}", Value.number(n))))),
+      :words(
+        "brand.b.line",
+        Map.of_pairs(List.filled_by(size, n => ("l{n}", Value.number(size - n)))),
+      ),
+    ],
+  }
+
+  Shape {
+    name: "many words",
+    description,
+    draft: [entry("brand", "b")] + names("l").map(line => entry("brand.a.line", line)),
+  }
+}
+
+// Entering the draft's first value switches the brand, and translates every field.
+fn many_units() -> Shape {
+  description = Description {
+    fields: [
+      Field.one_of("brand", [
+        Variant { name: "a", fields: names("f").map(name => Field.text(name)) },
+        Variant { name: "b", fields: names("f").map(name => Field.number(name)) },
+      ]),
+    ],
+    equivalences: List.filled_by(size, n => ["brand.a.f{n}", "brand.b.f{n}"]),
+    translations: names("brand.a.f").map(path => Translation.unit(path, 1000)),
+  }
+
+  Shape {
+    name: "many units",
+    description,
+    draft: [entry("brand", "b"), entry("brand", "a")]
+      + names("brand.a.f").map(path => entry(path, "7")),
+  }
+}
+
 // The best of three runs, since the machine may be busy.
 fn time_of<E>(work: fn() fails E) -> Duration fails E {
   var best = 24h
@@ -129,6 +174,8 @@ fn main() -> u8 {
     one_long_table(),
     one_long_chain(),
     one_waiting_chain(),
+    many_words(),
+    many_units(),
   ]
   slow = shapes.flat_map(shape => slow_calls(shape))
   for line in slow { Console.print(line) }
