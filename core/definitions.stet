@@ -79,6 +79,12 @@ internal spec fn is_in_domain(domain: Domain, value: Value) -> Bool {
   }
 }
 
+internal spec fn is_within_domains(slots: [Slot], cells: [Cell]) -> Bool {
+  every at, slot in slots {
+    if value_at(cells, at) is some(value) { is_in_domain(slot.domain, value) }
+  }
+}
+
 internal spec fn row_matches(when: [Text], parents: [Size], cells: [Cell]) -> Bool {
   when.size == parents.size
     and every column in 0..when.size { is_chosen(cells, parents[column], when[column]) }

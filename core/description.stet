@@ -42,6 +42,8 @@ pub type Translation =
   | unit(field: Text, unit: Int)
 
 internal fn Translation.field(self) -> Str {
+  claim self is :words(path, _) | :unit(path, _) and result == path
+
   match self {
     :words(field, _) | :unit(field, _) => field
   }
@@ -157,12 +159,14 @@ internal fn Description.flatten(self) -> Map<Text, FlatField> fails Flaw {
   }
 
   claim if succeeds { has_tables(result, @tables) }
+  claim if succeeds { has_no_empty_option(result) }
 
   var flat = Map<Text, FlatField>()
   add_fields(edit flat, @fields, "", [])
   for done, table in @tables {
     invariant identical(outline(flat), all_fields(self)) and is_by_path(flat)
     invariant has_tables(flat, @tables[..done])
+    invariant has_no_empty_option(flat)
 
     check_table(flat, table)
     flat[table.field].tables.push(table)
@@ -183,6 +187,7 @@ fn add_fields(
 
   claim if succeeds and is_by_path(old flat) { is_by_path(flat) }
   claim if succeeds and has_tables(old flat, []) { has_tables(flat, []) }
+  claim if succeeds and has_no_empty_option(old flat) { has_no_empty_option(flat) }
 
   for done, field in fields {
     invariant identical(
@@ -261,6 +266,12 @@ internal spec fn outline(flat: Map<Text, FlatField>) -> [Described] {
 
 internal spec fn is_by_path(flat: Map<Text, FlatField>) -> Bool {
   every path, field in flat { field.path == path }
+}
+
+internal spec fn has_no_empty_option(flat: Map<Text, FlatField>) -> Bool {
+  every _, field in flat {
+    if field.domain is :choice(options) { not options.has("") }
+  }
 }
 
 internal spec fn has_tables(flat: Map<Text, FlatField>, tables: [Table]) -> Bool {

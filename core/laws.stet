@@ -16,6 +16,8 @@ pub data Change { field: Text, value: Value? }
 
 spec fn Change.new_value(self) -> Value? { unless_empty(@value) }
 
+spec fn Change.makes(self, entry: Entry) -> Bool { @field == entry.field and @value == entry.value }
+
 spec fn Change.meaning(self, schema: Schema) -> Meaning? {
   schema.meaning(@field, try @new_value())
 }
@@ -141,6 +143,46 @@ spec fn enters(record: Record, changes: [Change], field: Str, meaning: Meaning) 
   any change in changes {
     change.meaning(record.schema) == meaning and record.schema.are_equivalent(field, change.field)
   }
+}
+
+// However many variants a value passes through, it means exactly what was entered in its field or
+// an equivalent one, either before these changes or by one of them. The draft has it as it was
+// entered.
+pub fn carrying_keeps_meaning(record: Record, changes: [Change]) -> Record {
+  claim identical(result.schema, record.schema)
+  claim every field: Text { means_an_entry(result, field) }
+  claim every filed in result.entries { was_entered(record, changes, filed) }
+
+  var current = record
+  for change in changes {
+    invariant identical(current.schema, record.schema)
+    invariant every filed in current.entries { was_entered(record, changes, filed) }
+
+    current = apply(current, change).record catch _ { continue }
+  }
+
+  prove every field: Text { means_an_entry(current, field) } by {
+    values_come_from_entries(current, field)
+  }
+
+  current
+}
+
+// If the field has a value, it means what an entry does in its own field, which is an equivalent
+// one.
+spec fn means_an_entry(record: Record, field: Text) -> Bool {
+  opaque
+
+  value = record.value_of(field) else return true
+  any filed in record.entries {
+    record.schema.are_equivalent(filed.entry.field, field)
+      and record.meant(filed.entry) == record.schema.meaning(field, value)
+  }
+}
+
+// The record had the entry already, or one of the changes put just that value in just that field.
+spec fn was_entered(record: Record, changes: [Change], filed: Filed) -> Bool {
+  record.entries.has(filed) or any change in changes { change.makes(filed.entry) }
 }
 
 // A value that's listed as a loss is parked for its own field or an equivalent one.
@@ -317,6 +359,7 @@ pub fn empty_texts_are_nowhere(record: Record, change: Change) -> Bool {
   claim result
 
   proof lemmas.shows_no_empty_text(record)
+  proof lemmas.parks_no_empty_text(record)
   empty = Value.text("")
   losses = apply(record, change).losses catch _ { [] }
   record.values().all((_, value) => value != empty)
@@ -402,6 +445,10 @@ fn apply(record: Record, change: Change) -> Outcome {
       and record.keeps_draft_order(result.record, change.field)
   }
 
+  claim if succeeds {
+    every filed in result.record.entries { record.entries.has(filed) or change.makes(filed.entry) }
+  }
+
   outcome = if change.value is some(value) {
     record.enter(change.field, value)
   } else {
@@ -445,6 +492,22 @@ spec fn ends_with(entries: [Filed], recent: [Entry]) -> Bool {
   every j in 0..entries.size {
     every i in 0..j {
       recent.has(entries[j].entry) or not recent.has(entries[i].entry)
+    }
+  }
+}
+
+proof fn values_come_from_entries(record: Record, field: Text) {
+  claim means_an_entry(record, field)
+
+  unfold means_an_entry(record, field)
+  if record.schema.group_of(field) is some(group) and record.value_of(field) is some(value) {
+    lemmas.entered_has(record.entries, group)
+    prove any filed in entered(record.entries, group) {
+      filed.meaning == record.schema.meaning(field, value)
+    }
+
+    prove any filed in record.entries {
+      filed.group == group and filed.meaning == record.schema.meaning(field, value)
     }
   }
 }

@@ -1,7 +1,9 @@
 // What it means for a schema to have all that a description says, and nothing more.
-import ./description { Description, Row, Table }
+import ./description { Description, Row, Table, Translation }
 import ./meaning { Described, all_fields, is_closed, rows_list, tables_on }
 import ./schema { Rule, Schema, Slot }
+import ./terms { Terms, Words }
+import ./value { Domain, Value }
 
 // The slot has the field's path and limits, and is in the same variants.
 internal spec fn is_slot_for(slot: Slot, field: Described, positions: Map<Text, Size>) -> Bool {
@@ -62,6 +64,36 @@ internal spec fn has_tables_of(
     and every slot in slots {
       are_rules_for(slot.rules, tables_on(description.tables, slot.path), positions)
     }
+}
+
+// Each option means what's listed for it, or else its own name. No other text has a meaning.
+internal spec fn has_words(words: Words, options: Set<Text>, listed: Map<Text, Value>) -> Bool {
+  every option: Text {
+    if options.has(option) {
+      words.meanings.get(option) == (listed.get(option) else Value.text(option))
+    } else {
+      not words.meanings.has(option)
+    }
+  }
+}
+
+internal spec fn are_terms_for(terms: Terms, domain: Domain, translation: Translation) -> Bool {
+  opaque
+
+  match translation {
+    :words(_, listed) =>
+      terms is :words(words) and domain is :choice(options) and has_words(words, options, listed)
+    :unit(_, unit) => terms is :unit(own) and own == unit and domain is :text(_) | :number(_, _)
+  }
+}
+
+// The slot has the terms of its field's translation, or is plain if there's none.
+internal spec fn is_translated_by(slot: Slot, translations: [Translation]) -> Bool {
+  (every translation in translations {
+    translation.field() != slot.path or are_terms_for(slot.terms, slot.domain, translation)
+  })
+    and (slot.terms is :plain
+      or any translation in translations { translation.field() == slot.path })
 }
 
 // Fields that are listed together are equivalent, and only a chain of lists makes any two so.

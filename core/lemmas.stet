@@ -4,7 +4,7 @@ import ./definitions {
   all_fit, can_hold, comes_after, confirms_grounds, entered, has_newest_grounds,
   has_one_of_each_group, is_absent, is_allowed, is_as_stored, is_in_chosen_variant, is_later,
   is_resolved, is_resolved_outside, is_right, keeps_other_groups, kept_ground, makes_newest,
-  value_at,
+  is_in_domain, meaning_in, value_at,
 }
 import ./record { Record }
 import ./schema { Schema, Slot, depends_only_before }
@@ -15,6 +15,24 @@ internal spec fn agree_before(a: [Cell], b: [Cell], end: Int) -> Bool {
   every at in 0..end {
     value_at(a, at) == value_at(b, at) and is_absent(a, at) == is_absent(b, at)
   }
+}
+
+// A field has only one way to say each meaning.
+internal proof fn one_spelling(slot: Slot) {
+  claim every a: Value {
+    every b: Value {
+      if is_in_domain(slot.domain, a)
+          and is_in_domain(slot.domain, b)
+          and meaning_in(slot, a) == meaning_in(slot, b) {
+        a == b
+      }
+    }
+  }
+}
+
+// No other value means the same as an empty text, in any field.
+proof fn only_empty_means_empty(a: Slot, b: Slot, value: Value) {
+  claim if meaning_in(a, :text("")) == meaning_in(b, value) { value == :text("") }
 }
 
 // The cells after a field make no difference to it.
@@ -59,6 +77,7 @@ internal proof fn cells_agree(
     slot = schema.slots[at]
     cells_agree(schema, a_entries, a, b_entries, b, shared, changed, at)
     later_cells_are_ignored(slot, a, b, at)
+    one_spelling(slot)
   }
 }
 
@@ -169,8 +188,10 @@ internal proof fn clearing_keeps_the_rest(record: Record, field: Str, list: [Fil
 
 internal proof fn parked_for_has(record: Record, field: Str) {
   claim every entry: Entry {
-    if record.schema.are_equivalent(field, entry.field) {
-      record.is_parked(entry) == any filed in record.parked_for(field) { filed.entry == entry }
+    if record.schema.are_equivalent(field, entry.field)
+        and record.schema.group_of(field) is some(group) {
+      record.is_parked(entry)
+        == record.parked_for(field).has(Filed { group, meaning: record.meant(entry), entry })
     }
   }
 }
@@ -258,6 +279,7 @@ proof fn same_entries_same_cells(
   if end > 0 {
     same_entries_same_cells(schema, a_entries, a, b_entries, b, end - 1)
     later_cells_are_ignored(schema.slots[end - 1], a, b, end - 1)
+    one_spelling(schema.slots[end - 1])
   }
 }
 
@@ -304,6 +326,19 @@ internal proof fn own_values_fit(record: Record, values: Map<Text, Value>, store
 internal proof fn shows_no_empty_text(record: Record) {
   claim every at, slot in record.schema.slots { value_at(record.cells, at) != :text("") } by {
     entered_has(record.entries, slot.group)
+    prove every filed in record.entries { filed.meaning != meaning_in(slot, :text("")) } by {
+      if record.schema.positions.get(filed.entry.field) is some(own) {
+        only_empty_means_empty(slot, record.schema.slots[own], filed.entry.value)
+      }
+    }
+  }
+}
+
+internal proof fn parks_no_empty_text(record: Record) {
+  claim every entry: Entry {
+    if record.is_parked(entry) { entry.value != :text("") }
+  } by {
+    if record.schema.group_of(entry.field) is some(group) { entered_has(record.entries, group) }
   }
 }
 
@@ -336,6 +371,8 @@ proof fn fitting_values_agree(record: Record, values: Map<Text, Value>, stored: 
     slot = record.schema.slots[at]
     fitting_values_agree(record, values, stored, at)
     later_cells_are_ignored(slot, stored, record.cells, at)
+    one_spelling(slot)
+    entered_has(record.entries, slot.group)
     if not is_absent(stored, at) {
       prove every filed in entered(record.entries, slot.group) {
         filed.entry.field == slot.path and values.get(slot.path) == filed.entry.value

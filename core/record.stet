@@ -316,6 +316,12 @@ fn Record.fill(self, field: Str, value: Value) -> Outcome fails Refusal {
     result.record.entries.last()?.entry == Entry { field, value }
   }
 
+  claim if succeeds {
+    every filed in result.record.entries {
+      @entries.has(filed) or filed.entry == Entry { field, value }
+    }
+  }
+
   claim if succeeds { @keeps_order(result.record, field, meaning) }
   claim if succeeds { @keeps_draft_order(result.record, field) }
 
@@ -328,7 +334,12 @@ fn Record.fill(self, field: Str, value: Value) -> Outcome fails Refusal {
   slot = @schema.slots[at]
   var entries = copy @entries
   replace_entry(edit entries, @cells[at].meaning(slot), file(slot, value))
+  prove entered(entries, slot.group).last()?.meaning == meaning
+  prove can_hold(slot, @cells, meaning)
   outcome = @outcome(at, entries)
+  prove outcome.record.meaning_shown(field) == meaning
+  proof lemmas.one_spelling(slot)
+  prove outcome.record.value_of(field) == value
   spec new = Filed { group: slot.group, meaning, entry: Entry { field, value } }
   prove is_renewed(@schema.slots, @cells, outcome.record.cells, slot.group, new)
 
@@ -348,6 +359,10 @@ pub fn Record.clear(self, field: Str) -> Outcome fails Refusal {
   claim succeeds == @has_field(field)
   claim if succeeds {
     @leads_to(result, field) and result.record.value_of(field) is none
+  }
+
+  claim if succeeds {
+    every filed in result.record.entries { @entries.has(filed) }
   }
 
   claim if succeeds { @keeps_order(result.record, field, none) }
@@ -413,6 +428,7 @@ fn Record.outcome(self, changed: Size, take entries: Entries) -> Outcome {
     result.record.entries.last() == last
   }
 
+  claim every filed in result.record.entries { (old entries).has(filed) }
   claim @leads_to(result, @schema.slots[changed].path)
   claim puts_renewed_last(
     @schema.slots,

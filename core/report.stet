@@ -2,7 +2,8 @@
 // left to fill in.
 import ./cells { Cell, applies, misfit }
 import ./definitions {
-  has_active_fields, has_one_of_each_group, lists_losses, lists_translated, marks_needs, waits_for,
+  has_active_fields, has_one_of_each_group, is_within_domains, lists_losses, lists_translated,
+  marks_needs, waits_for,
 }
 import ./schema { Schema, Slot }
 import ./terms { meaning_of, say }
@@ -49,6 +50,7 @@ internal fn losses(
   changed: Size,
 ) -> List<Loss> {
   proved require before.size == slots.size and has_active_fields(targets, slots, after)
+  proved require is_within_domains(slots, after)
   claim lists_losses(result, slots, before, after, changed)
 
   var losses = List<Loss>()

@@ -4,7 +4,7 @@ import ./definitions { meaning_in }
 import ./description { Description, FlatField, Flaw, Table, is_by_path, outline }
 import ./layout {
   are_rules_for, has_equivalences_of, has_fields_of, has_rows, has_tables_of, is_rule_for,
-  is_slot_for,
+  is_slot_for, is_translated_by,
 }
 import ./meaning { is_closed }
 import ./terms { Meaning, Terms, terms_by_path }
@@ -45,6 +45,9 @@ pub fn Schema.new(description: Description) -> Schema fails Flaw {
   claim if succeeds { has_fields_of(description, result.slots, result.positions) }
   claim if succeeds { has_tables_of(description, result.slots, result.positions) }
   claim if succeeds { has_equivalences_of(description, result) }
+  claim if succeeds {
+    every slot in result.slots { is_translated_by(slot, description.translations) }
+  }
 
   fields = description.flatten()
   groups = number_groups(fields, description.equivalences)
@@ -60,6 +63,8 @@ pub fn Schema.new(description: Description) -> Schema fails Flaw {
     invariant every at, slot in slots {
       are_rules_for(slot.rules, fields.value_at(order[at]).tables, positions)
     }
+
+    invariant every slot in slots { is_translated_by(slot, description.translations) }
 
     field = fields.value_at(index)
     if positions.has(field.path) { panic("a topological order has each field once") }
@@ -160,6 +165,7 @@ fn dependency_order(fields: Map<Text, FlatField>) -> List<u32> fails Flaw {
 // `positions` has the fields that have been laid out so far.
 fn slot_for(field: FlatField, group: Size, terms: Terms, positions: Map<Text, Size>) -> Slot {
   claim is_slot_for(result, field.outline(), positions) and result.group == group
+  claim identical(result.terms, terms)
   claim are_rules_for(result.rules, field.tables, positions)
   claim every end: Int {
     if every _, at in positions { at < end } { depends_only_before(result, end) }

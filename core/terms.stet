@@ -1,6 +1,7 @@
 // What the values of one field mean, and how that field says a meaning.
 import ./definitions { counted, is_in_domain, meaning_in }
-import ./description { FlatField, Flaw, Translation }
+import ./description { FlatField, Flaw, Translation, has_no_empty_option }
+import ./layout { are_terms_for, has_words }
 import ./schema { Slot }
 import ./value { Value }
 
@@ -25,6 +26,9 @@ internal type Words {
   internal readonly meanings: Map<Text, Value>,
   internal readonly options: Map<Value, Text>,
 }
+  claim every option, meaning in @meanings { @options.get(meaning) == option }
+  claim every meaning, option in @options { @meanings.get(option) == meaning }
+  claim every option, meaning in @meanings { option != "" and meaning != :text("") }
 
 internal fn meaning_of(slot: Slot, value: Value) -> Meaning {
   claim result == meaning_in(slot, value)
@@ -95,8 +99,13 @@ internal fn terms_by_path(
   fields: Map<Text, FlatField>,
   translations: [Translation],
 ) -> Map<Text, Terms> fails Flaw {
+  proved require has_no_empty_option(fields)
+  claim if succeeds { has_terms(result, fields, translations) }
+
   var terms = Map<Text, Terms>()
-  for translation in translations {
+  for done, translation in translations {
+    invariant has_terms(terms, fields, translations[..done])
+
     path = translation.field()
     field = fields.get(path) else fail :unknown_path(path)
     if terms.has(path) { fail :second_translation(path) }
@@ -107,6 +116,9 @@ internal fn terms_by_path(
 }
 
 fn terms_for(field: FlatField, translation: Translation) -> Terms fails Flaw {
+  proved require if field.domain is :choice(options) { not options.has("") }
+  claim if succeeds { are_terms_for(result, field.domain, translation) }
+
   match translation {
     :words(_, listed) => {
       :choice(options) = field.domain else fail :unsuited_translation(field.path)
@@ -121,12 +133,26 @@ fn terms_for(field: FlatField, translation: Translation) -> Terms fails Flaw {
 
 // If two options meant the same, the one that the user chose could come back as the other.
 fn words_for(path: Str, offered: Set<Text>, listed: Map<Text, Value>) -> Words fails Flaw {
+  proved require not offered.has("")
+  claim if succeeds { has_words(result, offered, listed) }
+
   for option, _ in listed {
     if not offered.has(option) { fail :unknown_option(path, option) }
   }
 
   var meanings = Map<Text, Value>(), options = Map<Value, Text>()
   for option in offered {
+    invariant every name, word in meanings { options.get(word) == name }
+    invariant every word, name in options { meanings.get(name) == word }
+    invariant every name, word in meanings {
+      offered.has(name)
+        and not _rest.has(name)
+        and word != :text("")
+        and word == (listed.get(name) else Value.text(name))
+    }
+
+    invariant every name in offered { _rest.has(name) or meanings.has(name) }
+
     meaning = listed.get(option) else Value.text(option)
     if meaning.is_empty_text() { fail :empty_meaning(path, option) }
     if options.get(meaning) is some(other) { fail :same_meaning(path, other, option) }
@@ -135,4 +161,20 @@ fn words_for(path: Str, offered: Set<Text>, listed: Map<Text, Value>) -> Words f
   }
 
   Words { meanings, options }
+}
+
+// Each field that has a translation has its terms, and no other field has any.
+internal spec fn has_terms(
+  terms: Map<Text, Terms>,
+  fields: Map<Text, FlatField>,
+  translations: [Translation],
+) -> Bool {
+  (every translation in translations {
+    fields.get(translation.field()) is some(field)
+      and terms.get(translation.field()) is some(own)
+      and are_terms_for(own, field.domain, translation)
+  })
+    and every path, _ in terms {
+      any translation in translations { translation.field() == path }
+    }
 }
