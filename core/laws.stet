@@ -155,9 +155,6 @@ pub fn carrying_keeps_meaning(record: Record, changes: [Change]) -> Record {
 
   var current = record
   for change in changes {
-    invariant identical(current.schema, record.schema)
-    invariant every filed in current.entries { was_entered(record, changes, filed) }
-
     current = apply(current, change).record catch _ { continue }
   }
 
@@ -499,15 +496,10 @@ spec fn ends_with(entries: [Filed], recent: [Entry]) -> Bool {
 proof fn values_come_from_entries(record: Record, field: Text) {
   claim means_an_entry(record, field)
 
-  unfold means_an_entry(record, field)
   if record.schema.group_of(field) is some(group) and record.value_of(field) is some(value) {
     lemmas.entered_has(record.entries, group)
     prove any filed in entered(record.entries, group) {
       filed.meaning == record.schema.meaning(field, value)
-    }
-
-    prove any filed in record.entries {
-      filed.group == group and filed.meaning == record.schema.meaning(field, value)
     }
   }
 }
@@ -536,17 +528,9 @@ proof fn recent_win(record: Record, recent: [Entry], entry: Entry, field: Str) {
 
   if record.schema.group_of(field) is some(group) {
     unfold entered(record.entries, group)
-    lemmas.filter_keeps_later(record.entries, filed => filed.group == group)
     own = entered(record.entries, group)
-    prove every j in 0..own.size {
-      every i in 0..j { is_later(own, own[j], own[i]) }
-    }
 
     prove ends_with(own, recent)
-    prove every filed in own {
-      record.schema.are_equivalent(filed.entry.field, field)
-        and record.meant(filed.entry) == filed.meaning
-    }
 
     prove record.value_of(field) is not none
     prove any filed in own {

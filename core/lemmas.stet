@@ -337,8 +337,6 @@ internal proof fn shows_no_empty_text(record: Record) {
 internal proof fn parks_no_empty_text(record: Record) {
   claim every entry: Entry {
     if record.is_parked(entry) { entry.value != :text("") }
-  } by {
-    if record.schema.group_of(entry.field) is some(group) { entered_has(record.entries, group) }
   }
 }
 

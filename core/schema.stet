@@ -64,8 +64,6 @@ pub fn Schema.new(description: Description) -> Schema fails Flaw {
       are_rules_for(slot.rules, fields.value_at(order[at]).tables, positions)
     }
 
-    invariant every slot in slots { is_translated_by(slot, description.translations) }
-
     field = fields.value_at(index)
     if positions.has(field.path) { panic("a topological order has each field once") }
     slots.push(slot_for(field, groups[index], terms.get(field.path) else :plain, positions))

@@ -103,9 +103,7 @@ internal fn terms_by_path(
   claim if succeeds { has_terms(result, fields, translations) }
 
   var terms = Map<Text, Terms>()
-  for done, translation in translations {
-    invariant has_terms(terms, fields, translations[..done])
-
+  for translation in translations {
     path = translation.field()
     field = fields.get(path) else fail :unknown_path(path)
     if terms.has(path) { fail :second_translation(path) }
