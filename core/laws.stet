@@ -145,12 +145,27 @@ spec fn enters(record: Record, changes: [Change], field: Str, meaning: Meaning) 
   }
 }
 
-// However many variants a value passes through, it means exactly what was entered in its field or
-// an equivalent one, either before these changes or by one of them. The draft has it as it was
-// entered.
-pub fn carrying_keeps_meaning(record: Record, changes: [Change]) -> Record {
+// However many variants a value has passed through, it means exactly what one of the record's
+// entries does, in the field that it was entered in. That's its own field or an equivalent one.
+pub proof fn carrying_keeps_meaning(record: Record, field: Text) {
+  claim if record.value_of(field) is some(value) {
+    any filed in record.entries {
+      record.schema.are_equivalent(filed.entry.field, field)
+        and record.meant(filed.entry) == record.schema.meaning(field, value)
+    }
+  }
+
+  if record.schema.group_of(field) is some(group) and record.value_of(field) is some(value) {
+    lemmas.entered_has(record.entries, group)
+    prove any filed in entered(record.entries, group) {
+      filed.meaning == record.schema.meaning(field, value)
+    }
+  }
+}
+
+// Those entries are the draft, and no change rewrites one or makes one up.
+pub fn entries_stay_as_entered(record: Record, changes: [Change]) -> Record {
   claim identical(result.schema, record.schema)
-  claim every field: Text { means_an_entry(result, field) }
   claim every filed in result.entries { was_entered(record, changes, filed) }
 
   var current = record
@@ -158,23 +173,7 @@ pub fn carrying_keeps_meaning(record: Record, changes: [Change]) -> Record {
     current = apply(current, change).record catch _ { continue }
   }
 
-  prove every field: Text { means_an_entry(current, field) } by {
-    values_come_from_entries(current, field)
-  }
-
   current
-}
-
-// If the field has a value, it means what an entry does in its own field, which is an equivalent
-// one.
-spec fn means_an_entry(record: Record, field: Text) -> Bool {
-  opaque
-
-  value = record.value_of(field) else return true
-  any filed in record.entries {
-    record.schema.are_equivalent(filed.entry.field, field)
-      and record.meant(filed.entry) == record.schema.meaning(field, value)
-  }
 }
 
 // The record had the entry already, or one of the changes put just that value in just that field.
@@ -493,17 +492,6 @@ spec fn ends_with(entries: [Filed], recent: [Entry]) -> Bool {
   }
 }
 
-proof fn values_come_from_entries(record: Record, field: Text) {
-  claim means_an_entry(record, field)
-
-  if record.schema.group_of(field) is some(group) and record.value_of(field) is some(value) {
-    lemmas.entered_has(record.entries, group)
-    prove any filed in entered(record.entries, group) {
-      filed.meaning == record.schema.meaning(field, value)
-    }
-  }
-}
-
 proof fn recent_stay_last(record: Record, next: Record, field: Str, recent: [Entry]) {
   require ends_with(record.entries, recent), record.keeps_draft_order(next, field)
   claim ends_with(next.entries, recent + renewed_by(record, next, field))
@@ -529,9 +517,7 @@ proof fn recent_win(record: Record, recent: [Entry], entry: Entry, field: Str) {
   if record.schema.group_of(field) is some(group) {
     unfold entered(record.entries, group)
     own = entered(record.entries, group)
-
     prove ends_with(own, recent)
-
     prove record.value_of(field) is not none
     prove any filed in own {
       recent.has(filed.entry) and record.meaning_shown(field) == filed.meaning
