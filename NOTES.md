@@ -2,8 +2,8 @@
 
 ## Open questions
 - A field with a unit may have changed between a text and a number since a draft was saved. Should
-  its drafted "3" or 3 still be read? The ticket gives both a meaning wherever there's a unit, so for
-  now it is, and the field shows it in its new type. Without a unit it's parked.
+  its drafted "3" or 3 still be read? The ticket gives both a meaning wherever there's a unit, so
+  for now it is, and the field shows it in its new type. Without a unit it's parked.
 
 ## What must always hold
 1. My record never holds a field or a choice that its current variants and choices forbid.
@@ -56,8 +56,8 @@ These are smaller.
 - The value that a user replaces or clears isn't a loss, and isn't parked.
 - A value is never cut short or rounded. Only a translation changes its spelling or its type, so the
   "3" in a text with no unit isn't the number 3.
-- A value that its field's translation doesn't cover is only the same as itself, in that field. A text
-  with a unit doesn't take "2.5" from another field either.
+- A value that its field's translation doesn't cover is only the same as itself, in that field. A
+  text with a unit doesn't take "2.5" from another field either.
 - The reason for a loss goes by the field that was on screen and the target, wherever the value was
   first entered. If either has a translation, a wrong type or a missing option is no exact
   translation.

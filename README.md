@@ -1,8 +1,8 @@
 # rekind
 Switches a record between variants, as when a user changes a payment method or a product's category.
-It carries over the values that fit, parks the rest and clears the dependent choices that no longer
-make sense, all the way down through nested variants. You get the new record, the fields that are
-still needed and the losses to show before the user confirms.
+It carries over the values that fit, in each field's own words or unit, parks the rest and clears
+the dependent choices that no longer make sense, all the way down through nested variants. You get
+the new record, the fields that are still needed and the losses to show before the user confirms.
 
 Add it with `stet add PATH/TO/rekind local/rekind`. It does no input or output.
 
@@ -49,20 +49,75 @@ add `.optional()`. Its path is its name, after the field and the variant that it
 `method.card.holder`. A field that every variant has goes outside the `one_of`.
 
 - **An equivalence** lists fields that mean the same thing. They have to be in different variants of
-  some `one_of`. Each shows the newest value entered in any of them that fits it. Fields that only
-  share a name aren't equivalent, and nor are the fields inside two equivalent `one_of`s until you
-  list them too.
+  some `one_of`. Each shows the newest value entered in any of them that it can say exactly, and
+  that fits it. Fields that only share a name aren't equivalent, and nor are the fields inside two
+  equivalent `one_of`s, translated or not, until you list them too.
 - **A table** limits a `choice` or a `one_of` by one or more others. It applies while those are all
   part of the record, and then allows only what a matching row lists, so it allows nothing while one
   is empty. If a field has several tables, each has to allow its choice.
+- **A translation** says what a field's values mean, as below.
 
 `Schema(description)` fails with a `Flaw` if there's a mistake, such as an unknown path or option,
 an option or a variant whose name is empty, or tables that form a cycle. Make a schema once, and
 share it among records.
 
+## Translating values
+```stet
+import local/rekind { Description, Field, Record, Schema, Variant }
+
+fn main() {
+  shirt = Variant { name: "shirt", fields: [Field.choice("size", ["M"]), Field.number("grams")] }
+  coat = Variant { name: "coat", fields: [Field.choice("size", ["Medium"]), Field.number("kg")] }
+  schema = Schema(Description {
+    fields: [Field.one_of("kind", [shirt, coat])],
+    equivalences: [["kind.shirt.size", "kind.coat.size"], ["kind.shirt.grams", "kind.coat.kg"]],
+    translations: [
+      :words("kind.shirt.size", Map.of_pairs([("M", :text("Medium"))])),
+      :unit("kind.coat.kg", 1000),
+    ],
+  })
+
+  var record = Record(schema).switch("kind", "shirt").record
+  record = record.switch("kind.shirt.size", "M").record
+  for grams in [2000, 2500] {
+    outcome = record.enter("kind.shirt.grams", :number(grams)).record.switch("kind", "coat")
+    for item in outcome.translated { Console.print("{item}") }
+    for loss in outcome.losses { Console.print("{loss}") }
+  }
+}
+```
+```text
+kind.shirt.size (M) becomes kind.coat.size (Medium)
+kind.shirt.grams (2000) becomes kind.coat.kg (2)
+kind.shirt.size (M) becomes kind.coat.size (Medium)
+kind.shirt.grams (2500) has no exact translation for kind.coat.kg
+```
+A field may have one `Translation`. A value in a field without one means itself.
+
+- **`:words`**, for a `choice` or a `one_of`, give some options a meaning: a text that isn't empty,
+  a number or a flag. An option that isn't listed means its own name.
+- **A `:unit`**, for a `number` or a `text`, is a whole number of 1 or more. A number there means
+  itself times the unit. So does a text that's exactly a number as the package shows one, such as
+  "3" or "-12".
+
+**There's no rounding.** A field can't say a result that isn't whole, or is beyond the range of an
+Int. **There's no merging of options** either, so it's a `Flaw` if two options of a field mean the
+same. So is a translation that has an unknown field or option, doesn't suit the field's kind or is
+its second, a unit below 1, and a meaning that's an empty text.
+
+Meaning decides, and not spelling, so a UK 8 isn't a US 8. Two values are the same if they mean the
+same, whether they're replaced, entered again, cleared, chosen again, parked or lost. A value that
+its field's translation doesn't cover, such as "03", "2.5" or a drafted option that has been
+removed, is never carried to another field. Its own still takes it if it fits.
+
+Calls and tables always use a field's own terms. Parked values and drafts keep each value as it was
+entered, with that field, and a draft is read by the translations of the description that resumes
+it. So if you change a unit, the numbers that were drafted in that field change their meaning.
+
 ## Changing one
-No call edits a record. The three changes each return an `Outcome { record, needed, losses }`, or
-fail with a `Refusal` if the field or the value is forbidden.
+No call edits a record. The three changes each return an
+`Outcome { record, needed, losses, translated }`, or fail with a `Refusal` if the field or the value
+is forbidden.
 
 | Call | What it does |
 |-|-|
@@ -70,10 +125,11 @@ fail with a `Refusal` if the field or the value is forbidden.
 | `enter(field, value)` | Enters a `:text(…)`, a `:number(…)` or a `:flag(…)`. |
 | `clear(field)` | Empties a field. |
 | `get(field)`, `values()` | Return active values. `values()` is what to store or submit. |
-| `fields()`, `options(field)`, `needed()` | Say what to show, what to offer and what's left to fill in. |
-| `parked()` | Lists the values that are set aside, with equivalent ones together. |
-| `Record.load(schema, values)` | Starts from stored values, and fails if one is forbidden. |
-| `draft()`, `Record.from_draft(schema, draft)` | Save and resume an unfinished record. A draft can be written as JSON. |
+| `fields()`, `options(field)`, `needed()` | Say what to show, what to offer and what's left to fill
+in. | | `parked()` | Lists the values that are set aside, with equivalent ones together. | |
+`Record.load(schema, values)` | Starts from stored values, and fails if one is forbidden. | |
+`draft()`, `Record.from_draft(schema, draft)` | Save and resume an unfinished record. A draft can be
+written as JSON. |
 
 A field *rests on* the `one_of`s around it and the choices in its tables, on those of its
 equivalents, and on all that those rest on. Changing a field counts as making those choices again,
@@ -101,23 +157,37 @@ no options, and the user has to change one that it depends on.
 depends on through a table that applies, and so on up the chain. An optional field is listed for no
 other reason. Each is listed once, in the order of `fields`.
 
-Each `Loss` has its `field`, its `value` and a `reason`. A loss's text and a draft both hold values
-that the user has switched away from, such as a card number, so keep them out of logs. Fields are
-listed in the order that they were described, except that a choice is moved ahead of any field that
-depends on it. Choices that are moved for one table come in the order of its `depends_on`.
+Each `Loss` has the `field` and the `value` that were on screen, and a `reason`. That's
+`:no_exact_translation(target)` if the target has no way to say the value, and either field has a
+translation. A translated value that breaks a limit or a table is a `:misfit`, like any other.
+
+A carried value isn't a loss, but the user may want to check it. So `translated` lists each active
+value that's now a different value in an equivalent field, as a
+`Translated { field, value, target, new_value }`, in the same order as the losses.
+
+Both lists and a draft hold values that the user has entered, such as a card number, so keep them
+and their texts out of logs. Fields are listed in the order that they were described, except that a
+choice is moved ahead of any field that depends on it. Choices that are moved for one table come in
+the order of its `depends_on`.
 
 A change takes time in proportion to the size of the schema, and of what has been entered. With
 5,000 categories and 105,000 fields, that's a few milliseconds.
 
 ## What's proved
-These hold for every description that `Schema` accepts, and every record of it.
-- The schema has just the fields, variants, limits, tables and rows that you described. Two fields
-  are equivalent just when a list, or a chain of lists, joins them.
+These hold for every description that `Schema` accepts, and every record of it. Where they follow a
+value from one field to another, it's the value that means the same there.
+- The schema has just the fields, variants, limits, tables and rows that you described, and each
+  field has just the translation that you gave it. Two fields are equivalent just when a list, or a
+  chain of lists, joins them.
+- A field shows the newest entry, of its own or its equivalents', for which it allows a value that
+  means exactly the same. So a carried value means what was entered, however many variants it has
+  passed through. No change rewrites an entry, or adds any but the one that was made.
 - A record never holds a field whose variant isn't chosen, or a value that your description forbids.
   A change is accepted just when its field is in the record, and its value is allowed or is an empty
   text. `fields` lists just those fields, and `options` just the options that a choice could hold.
-- After any change, the field can be put straight back, and then every active value is as it was.
-  The same values are parked too, apart from any that the change entered again or cleared away.
+- After any change, the field can be put straight back, and then every active value is as it was,
+  and spelled as it was. The same values are parked too, apart from any that the change entered
+  again or cleared away.
 - Once a value is entered, no older parked value takes its place. Until it's replaced or cleared,
   its field or an equivalent one holds it whenever that field can, unless it holds a value that was
   entered since. That ends if the user changes a field that rests on it while it shows another
@@ -127,6 +197,8 @@ These hold for every description that `Schema` accepts, and every record of it.
   another value of it as above.
 - The losses are just the values that a change takes out of the record, apart from the one that it
   replaces or clears. Each is parked, under its own field or an equivalent one.
+- `translated` has just the active values that an equivalent field now has as a different value
+  with the same meaning.
 - After a change, each parked value is still parked or has become active. The one exception is that
   `clear` forgets those of that field and its equivalents that the field could hold. The value that
   a change replaces or clears isn't parked. `parked` lists all that's parked, and nothing else.
@@ -145,22 +217,22 @@ These hold for every description that `Schema` accepts, and every record of it.
   wherever it fits. No other value in it that a change entered, or made again, gives way to an older
   one in a field that could show it.
 
-core/meaning.stet defines what a description permits, and core/conformance.stet and core/laws.stet
-state the rules that span several calls. The proofs rely on the claims of Stet's std and `graph`.
-They cover the calls that return, so nothing is proved about panics. That a schema has no field
-twice is checked as it's built.
+core/meaning.stet defines what a description permits, and core/definitions.stet what a value means.
+core/conformance.stet and core/laws.stet state the rules that span several calls. The proofs rely on
+the claims of Stet's std and `graph`. They cover the calls that return, so nothing is proved about
+panics. That a schema has no field twice is checked as it's built.
 
 ## What's only tested
-Generated descriptions, changes, drafts and damaged records are compared with a plain model. Beside
-the rules above, that tests:
-- that `Schema` accepts a sound description, and when it refuses an equivalence, a cycle or a table
-  that never applies
+Generated descriptions, changes, drafts and damaged records are compared with a plain model, both
+with translations and without. Beside the rules above, that tests:
+- that `Schema` accepts a sound description, and when it refuses an equivalence, a cycle, a table
+  that never applies or two options that mean the same
 - that the switch after an entry keeps the entry if it would with nothing parked, unless a parked
   choice returns where the user has settled on none (see NOTES.md)
 - the reason for a loss or a refusal, which is `clear`'s for an empty text, and which field `load`
   blames
-- that a change lists no loss twice, the order of the losses and the options, and that a choice is
-  listed before the fields that depend on it
+- that a change lists no loss or translated value twice, the order of those and of the options, and
+  that a choice is listed before the fields that depend on it
 
 Only examples test the other flaws, the rest of the fields' order, the messages' words and a draft's
 JSON, old or new. test/speed.stet times the calls on schemas of several shapes.
