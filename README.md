@@ -125,11 +125,11 @@ is forbidden.
 | `enter(field, value)` | Enters a `:text(…)`, a `:number(…)` or a `:flag(…)`. |
 | `clear(field)` | Empties a field. |
 | `get(field)`, `values()` | Return active values. `values()` is what to store or submit. |
-| `fields()`, `options(field)`, `needed()` | Say what to show, what to offer and what's left to fill
-in. | | `parked()` | Lists the values that are set aside, with equivalent ones together. | |
-`Record.load(schema, values)` | Starts from stored values, and fails if one is forbidden. | |
-`draft()`, `Record.from_draft(schema, draft)` | Save and resume an unfinished record. A draft can be
-written as JSON. |
+| `fields()`, `options(field)`, `needed()` | Say what to show, to offer and to ask for. |
+| `parked()` | Lists the values that are set aside, with equivalent ones together. |
+| `Record.load(schema, values)` | Starts from stored values, and fails if one is forbidden. |
+| `draft()` | Saves an unfinished record. A draft can be written as JSON. |
+| `Record.from_draft(schema, draft)` | Resumes one. |
 
 A field *rests on* the `one_of`s around it and the choices in its tables, on those of its
 equivalents, and on all that those rest on. Changing a field counts as making those choices again,
