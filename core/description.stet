@@ -16,11 +16,12 @@ pub data Description {
   translations: List<Translation> = [],
 }
 
-// A field is required, unless it's marked `optional()`.
+// A field is required, unless it's marked `optional()`. It isn't secret, unless it's marked so.
 pub type Field {
   internal readonly name: Text,
   internal readonly domain: Domain,
   internal readonly is_required: Bool = true,
+  internal readonly is_secret: Bool = false,
   internal readonly variants: List<Variant> = [],
 }
 
@@ -58,6 +59,9 @@ pub type Flaw =
   // An option or a variant is named "". Nobody could choose it, since an empty text is no value.
   | empty_option(field: Text)
 
+  // A field is marked as secret, but isn't a text or a number.
+  | unsuited_secret(field: Text)
+
   // Two equivalent fields could be in a record at once, so one would overwrite the other.
   | active_together(Text, Text)
 
@@ -84,6 +88,7 @@ Flaw is Shown {
       :unknown_path(path) => "there's no field {path}"
       :nothing_fits(field) => "no value could ever fit in {field}"
       :empty_option(field) => "{field} has an option whose name is empty"
+      :unsuited_secret(field) => "{field} is secret, but isn't a text or a number"
       :active_together(a, b) => "{a} and {b} are equivalent, but a record could have both at once"
       :not_a_choice(field) => "{field} is in a table, but isn't a choice"
       :unknown_option(field, option) => "{field} has no option {option}"
@@ -130,7 +135,8 @@ pub fn Field.choice(take name: Text, take options: List<Text>) -> Field {
 
 // A choice whose options each bring fields of their own into the record.
 pub fn Field.one_of(take name: Text, take variants: List<Variant>) -> Field {
-  claim result.name == old name and result.is_required and identical(result.variants, old variants)
+  claim result.name == old name and identical(result.variants, old variants)
+  claim result.is_required and not result.is_secret
   claim result.offers_just((old variants).map(variant => variant.name))
 
   Field { name, domain: :choice(Set.of(variants.map(variant => variant.name))), variants }
@@ -143,11 +149,20 @@ pub fn Field.optional(take self) -> Field {
   Field { ..self, is_required: false }
 }
 
+// Keeps what's entered in a text or a number out of drafts. It changes nothing else.
+pub fn Field.secret(take self) -> Field {
+  claim result.is_secret
+    and identical(Field { ..result, is_secret: (old self).is_secret }, old self)
+
+  Field { ..self, is_secret: true }
+}
+
 // `within` has the path and the variant of each `one_of` around the field, outermost first.
 internal data FlatField {
   path: Text,
   domain: Domain,
   is_required: Bool,
+  is_secret: Bool,
   within: List<(Text, Text)>,
   tables: List<Table> = [],
 }
@@ -199,10 +214,12 @@ fn add_fields(
     if flat.has(path) { fail :duplicate_path(path) }
     if field.domain.is_empty() { fail :nothing_fits(path) }
     if field.domain is :choice(options) and options.has("") { fail :empty_option(path) }
+    if field.is_secret and field.domain is :choice(_) | :flag { fail :unsuited_secret(path) }
     flat[path] = FlatField {
       path,
       domain: field.domain,
       is_required: field.is_required,
+      is_secret: field.is_secret,
       within: copy within,
     }
 
@@ -249,7 +266,7 @@ fn check_option(field: FlatField, option: Str) fails Flaw {
 // The claims above are written in terms of these definitions.
 
 spec fn Field.is_plain(self, name: Str) -> Bool {
-  @name == name and @is_required and @variants.is_empty()
+  @name == name and @is_required and not @is_secret and @variants.is_empty()
 }
 
 spec fn Field.offers_just(self, options: [Text]) -> Bool {
@@ -257,7 +274,13 @@ spec fn Field.offers_just(self, options: [Text]) -> Bool {
 }
 
 internal spec fn FlatField.outline(self) -> Described {
-  Described { path: @path, domain: @domain, is_required: @is_required, within: @within }
+  Described {
+    path: @path,
+    domain: @domain,
+    is_required: @is_required,
+    is_secret: @is_secret,
+    within: @within,
+  }
 }
 
 internal spec fn outline(flat: Map<Text, FlatField>) -> [Described] {

@@ -5,11 +5,12 @@ import ./schema { Rule, Schema, Slot }
 import ./terms { Terms, Words }
 import ./value { Domain, Value }
 
-// The slot has the field's path and limits, and is in the same variants.
+// The slot has the field's path, limits and marks, and is in the same variants.
 internal spec fn is_slot_for(slot: Slot, field: Described, positions: Map<Text, Size>) -> Bool {
   slot.path == field.path
     and identical(slot.domain, field.domain)
     and slot.is_required == field.is_required
+    and slot.is_secret == field.is_secret
     and slot.within.size == field.within.size
     and every depth, branch in slot.within {
       positions.get(field.within[depth].0) == branch.selector

@@ -9,6 +9,7 @@ internal spec data Described {
   path: Text,
   domain: Domain,
   is_required: Bool,
+  is_secret: Bool,
   within: List<(Text, Text)>,
 }
 
@@ -20,7 +21,15 @@ internal spec fn all_fields(description: Description) -> [Described] {
 internal spec fn described(fields: [Field], prefix: Str, within: [(Text, Text)]) -> [Described] {
   fields.flat_map(field => {
     path = prefix + field.name
-    [Described { path, domain: field.domain, is_required: field.is_required, within }]
+    [
+      Described {
+        path,
+        domain: field.domain,
+        is_required: field.is_required,
+        is_secret: field.is_secret,
+        within,
+      },
+    ]
       + field.variants.flat_map(
         variant => described(
           variant.fields,

@@ -24,6 +24,7 @@ internal data Slot {
   path: Text,
   domain: Domain,
   is_required: Bool,
+  is_secret: Bool,
   within: List<Branch>,  // The field is part of a record while all of these are chosen.
   group: Size,           // Equivalent fields have the same number.
   rules: List<Rule>,
@@ -175,6 +176,7 @@ fn slot_for(field: FlatField, group: Size, terms: Terms, positions: Map<Text, Si
     path: field.path,
     domain: field.domain,
     is_required: field.is_required,
+    is_secret: field.is_secret,
     within,
     group,
     rules,

@@ -42,6 +42,26 @@ test "an option or a variant has to have a name" {
   expect schema_of([Field.choice("a", [" "])]) succeeds
 }
 
+test "a text or a number can be secret, whether it's required or optional" {
+  field = each(Field.text("a"), Field.number("a"))
+  schema = schema_of([each(field.secret().optional(), field.optional().secret()), Field.text("b")])
+  expect schema.slots.map(slot => (slot.is_secret, slot.is_required))
+    == [(true, false), (false, true)]
+  expect schema_of([field.secret()]).slots.all(slot => slot.is_secret and slot.is_required)
+}
+
+test "no other kind of field can be secret" {
+  field = each(
+    Field.one_of("method", [Variant { name: "card" }]),
+    Field.choice("method", ["card"]),
+    Field.flag("method"),
+  ).secret()
+  expect schema_of([field]) fails :unsuited_secret("method")
+
+  nested = Field.one_of("kind", [Variant { name: "x", fields: [field.optional()] }])
+  expect schema_of([nested]) fails :unsuited_secret("kind.x.method")
+}
+
 // Both `a` and `b` have the variants x and y, and each of those has the fields f and g.
 fn with_equivalences(take equivalences: List<List<Text>>) -> Schema {
   variants = ["x", "y"].map(name => Variant { name, fields: [Field.text("f"), Field.text("g")] })
