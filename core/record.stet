@@ -13,6 +13,7 @@ import ./definitions {
 import ./lemmas
 import ./report { Loss, Translated }
 import ./schema { Schema, Slot }
+import ./secrets { Secrets, is_secret }
 import ./terms { Meaning, meaning_of }
 import ./value { Misfit, Value }
 
@@ -22,6 +23,7 @@ pub type Record {
   internal readonly schema: Schema,
   internal readonly entries: Entries,
   internal readonly cells: List<Cell>,
+  internal readonly secrets: Secrets,
 }
   claim is_resolved(@schema.slots, @entries, @cells)
   claim has_one_of_each_group(@schema.slots, @cells)
@@ -61,7 +63,7 @@ Refusal is Shown {
 pub fn Record.new(schema: Schema) -> Record {
   claim identical(result.schema, schema) and result.is_saved_as([])
 
-  record_of(schema, [])
+  record_of(schema, [], Set())
 }
 
 // A record that has exactly these values, such as one from a database. If the schema forbids any of
@@ -115,31 +117,30 @@ pub fn Record.from_draft(schema: Schema, draft: [Entry]) -> Record fails Refusal
       and result.is_saved_as(draft.filter(entry => entry.value != :text("")))
   }
 
-  var entries: Entries = []
+  var entries: Entries = [], secrets = Secrets()
   for done, entry in draft {
     invariant entries.map(filed => filed.entry)
       == draft[..done].filter(kept => kept.value != :text(""))
 
     slot = schema.slots[position(schema, entry.field)]
-    if not entry.value.is_empty_text() { entries.push(file(slot, entry.value)) }
+    if not entry.value.is_empty_text() { entries.push(file(slot, entry.value, edit secrets)) }
   }
 
-  record_of(schema, entries)
+  record_of(schema, entries, secrets)
 }
 
-fn file(slot: Slot, value: Value) -> Filed {
-  Filed {
-    group: slot.group,
-    meaning: meaning_of(slot, value),
-    entry: Entry { field: slot.path, value },
-  }
+// Makes an entry, and notes its value as a secret if the field is one.
+fn file(slot: Slot, value: Value, edit secrets: Secrets) -> Filed {
+  meaning = meaning_of(slot, value)
+  if slot.is_secret { secrets.add((slot.group, meaning)) }
+  Filed { group: slot.group, meaning, entry: Entry { field: slot.path, value } }
 }
 
-fn record_of(schema: Schema, take entries: Entries) -> Record {
+fn record_of(schema: Schema, take entries: Entries, take secrets: Secrets) -> Record {
   proved require is_filed_by_group(schema, entries) and has_no_empty_text(entries)
 
   cells = resolve(schema, entries)
-  Record { schema, entries, cells }
+  Record { schema, entries, cells, secrets }
 }
 
 // Returns a field's active value, or none if it's empty or its variant isn't chosen.
@@ -208,12 +209,12 @@ pub fn Record.parked(self) -> List<Entry> {
   parked
 }
 
-// Every value, active or parked, for saving a record that isn't finished. Keep them in this order,
-// which is the order that they were entered in.
+// The active and parked values, for saving a record that isn't finished. Secret ones are left out.
+// Keep them in this order, which is the order that they were entered in.
 pub fn Record.draft(self) -> List<Entry> {
-  claim @is_saved_as(result)
+  claim if @secrets.is_empty() { @is_saved_as(result) }
 
-  @entries.map(filed => filed.entry)
+  @entries.filter_map(filed => if is_secret(@secrets, filed) { none } else { filed.entry })
 }
 
 // The paths of the fields that the chosen variants have, whether or not they're filled in.
@@ -332,11 +333,11 @@ fn Record.fill(self, field: Str, value: Value) -> Outcome fails Refusal {
 
   at = @position_for(field, value)
   slot = @schema.slots[at]
-  var entries = copy @entries
-  replace_entry(edit entries, @cells[at].meaning(slot), file(slot, value))
+  var entries = copy @entries, secrets = copy @secrets
+  replace_entry(edit entries, @cells[at].meaning(slot), file(slot, value, edit secrets))
   prove entered(entries, slot.group).last()?.meaning == meaning
   prove can_hold(slot, @cells, meaning)
-  outcome = @outcome(at, entries)
+  outcome = @outcome(at, entries, secrets)
   prove outcome.record.meaning_shown(field) == meaning
   proof lemmas.one_spelling(slot)
   prove outcome.record.value_of(field) == value
@@ -391,7 +392,7 @@ pub fn Record.clear(self, field: Str) -> Outcome fails Refusal {
   )
   prove entries
     == @entries.filter(filed => filed.group != slot.group or not @can_hold(field, filed.meaning))
-  outcome = @outcome(at, entries)
+  outcome = @outcome(at, entries, @secrets)
   spec before = entered(@entries, slot.group)
   proof {
     lemmas.parks_all_but_its_value(self, field)
@@ -411,7 +412,7 @@ pub fn Record.clear(self, field: Str) -> Outcome fails Refusal {
   outcome
 }
 
-fn Record.outcome(self, changed: Size, take entries: Entries) -> Outcome {
+fn Record.outcome(self, changed: Size, take entries: Entries, take secrets: Secrets) -> Outcome {
   proved require changed < @cells.size and @cells[changed] is not :absent
   proved require differ_only_in(@schema.slots[changed].group, @entries, entries)
   proved require is_filed_by_group(@schema, entries) and has_no_empty_text(entries)
@@ -455,7 +456,7 @@ fn Record.outcome(self, changed: Size, take entries: Entries) -> Outcome {
 
   confirm_grounds(@schema, edit entries, @cells, cells, group)
   proof lemmas.confirming_changes_no_cell(@schema.slots, old entries, entries, @cells, cells, group)
-  record = Record { schema: @schema, entries, cells }
+  record = Record { schema: @schema, entries, cells, secrets }
   Outcome { needed: record.needed(), losses, translated, record }
 }
 
