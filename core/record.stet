@@ -13,7 +13,7 @@ import ./definitions {
 import ./lemmas
 import ./report { Loss, Translated }
 import ./schema { Schema, Slot }
-import ./secrets { Secrets, is_secret }
+import ./secrets { Secrets, drafted }
 import ./terms { Meaning, meaning_of }
 import ./value { Misfit, Value }
 
@@ -209,12 +209,14 @@ pub fn Record.parked(self) -> List<Entry> {
   parked
 }
 
-// The active and parked values, for saving a record that isn't finished. Secret ones are left out.
-// Keep them in this order, which is the order that they were entered in.
+// The active and parked values, for saving a record that isn't finished. Secret ones are left out,
+// and so are older parked ones that could take their place. Keep the rest in this order, which is
+// the order that they were entered in.
 pub fn Record.draft(self) -> List<Entry> {
   claim if @secrets.is_empty() { @is_saved_as(result) }
 
-  @entries.filter_map(filed => if is_secret(@secrets, filed) { none } else { filed.entry })
+  if @secrets.is_empty() { return @entries.map(filed => filed.entry) }
+  drafted(@schema, @entries, @cells, @secrets)
 }
 
 // The paths of the fields that the chosen variants have, whether or not they're filled in.

@@ -1,12 +1,53 @@
-// Which of a record's values are secret, and so are kept out of its draft.
-import ./cells { Filed }
-import ./terms { Meaning }
+// Which of a record's values are secret, and what a draft has once they're left out.
+import ./cells { Cell, Entries, Entry }
+import ./report { active_field_of_each_group }
+import ./schema { Schema, Slot }
+import ./terms { Meaning, say }
 
 // The group and the meaning of each value that has been entered in a secret field. One that's
 // replaced or cleared stays here, since it may be put back in an equivalent field that isn't
 // secret.
 internal type Secrets = Set<(Size, Meaning)>
 
-internal fn is_secret(secrets: Secrets, filed: Filed) -> Bool {
-  secrets.has((filed.group, filed.meaning))
+// Returns the entries without the secret ones. An older parked value is left out too if it could
+// take a secret's place, since the user would resume with it and not be asked again.
+internal fn drafted(
+  schema: Schema,
+  entries: Entries,
+  cells: [Cell],
+  secrets: Secrets,
+) -> List<Entry> {
+  slots = schema.slots
+  active = active_field_of_each_group(slots, cells)
+  var draft = List<Entry>()
+
+  // For each group, the fields that its later secrets were entered in or are shown in.
+  var places = Map<Size, Set<Size>>()
+  for filed in reverse entries {
+    shown_in = showing(slots, cells, active.get(filed.group), filed.meaning)
+    if secrets.has((filed.group, filed.meaning)) {
+      edit own = places.get_or_insert(filed.group, Set())
+      own.add(schema.positions[filed.entry.field])
+      if shown_in is some(at) { own.add(at) }
+    } else if shown_in is not none
+        or not could_take(slots, places.get(filed.group), filed.meaning) {
+      draft.push(filed.entry)
+    }
+  }
+
+  draft.reverse()
+  draft
+}
+
+// Returns the position of a group's active field, if its value has this meaning.
+fn showing(slots: [Slot], cells: [Cell], active: Size?, meaning: Meaning) -> Size? {
+  at = try active
+  if cells[at].meaning(slots[at]) == meaning { at } else { none }
+}
+
+// Tables are ignored, since what they allow may change after the draft is resumed.
+fn could_take(slots: [Slot], places: read Set<Size>?, meaning: Meaning) -> Bool {
+  (places else return false).any(
+    at => say(slots[at], meaning) is some(value) and slots[at].domain.misfit(value) is none
+  )
 }

@@ -142,3 +142,59 @@ test "the same text in an unrelated field isn't secret" {
   card = filled(payment(), [("method", "card"), (number, "4242"), (holder, "4242")])
   expect card.draft() == [entry("method", "card"), entry(holder, "4242")]
 }
+
+// The debit's "555555" is too long for the card, so it's parked when the secret is entered.
+fn card_after_debit() -> Record {
+  filled(mixed(), [
+    ("method", "debit"),
+    (debit_number, "555555"),
+    ("method", "card"),
+    (number, "4242"),
+  ])
+}
+
+test "an older parked value doesn't take the place of a secret that's on screen" {
+  debit = after(card_after_debit(), [("method", "debit")])
+  expect debit.get(debit_number) == :text("4242")
+  expect debit.parked() == [entry(debit_number, "555555")]
+
+  resumed = resume(debit, mixed())
+  expect shown(resumed) == "method=debit" and resumed.needed() == [debit_number]
+}
+
+test "an older parked value stays in the draft if it can't take the secret's place" {
+  card = card_after_debit()
+  expect card.draft() == [entry(debit_number, "555555"), entry("method", "card")]
+  expect resume(card, mixed()).needed() == [holder, number, code]
+}
+
+fn numbered(take entries: List<Entry>, method: Str) -> Record {
+  secret_number = Field.text("number").secret()
+  description =
+    payment_with(secret_number, Field.number("code"), Field.text("number", max_chars: 2))
+  Record.from_draft(Schema(description), entries + [entry("method", method)])
+}
+
+test "an older parked value doesn't take the place of a secret that's parked" {
+  method = each("card", "bank")
+  record = numbered([entry(debit_number, "55"), entry(number, "4242")], method)
+  expect record.draft() == [entry("method", method)]
+}
+
+test "a value that's active, or newer than the secret, stays in the draft" {
+  plain = entry(debit_number, "55")
+  secret = entry(number, "4242")
+  expect numbered([plain, secret], "debit").draft() == [plain, entry("method", "debit")]
+  expect numbered([secret, plain], "bank").draft() == [plain, entry("method", "bank")]
+}
+
+test "a draft has no trace of a secret, so a field that's joined to it later fills its place" {
+  record = filled(payment(), [
+    ("method", "bank"),
+    ("method.bank.iban", "DE89"),
+    ("method", "card"),
+    (number, "4242"),
+  ])
+  joined = Description { ..payment(), equivalences: [[number, "method.bank.iban"]] }
+  expect resume(record, joined).get(number) == :text("DE89")
+}
