@@ -134,6 +134,31 @@ fn many_units() -> Shape {
   }
 }
 
+// Every brand has the same two fields, and both were filled in under each. All the pins are secret,
+// and so are the later half of the codes, whose place the earlier ones could take.
+fn many_secrets() -> Shape {
+  variants = List.filled_by(size, n => Variant {
+    name: "c{n}",
+    fields: [
+      Field.number("pin").secret(),
+      if n < size / 2 { Field.text("code") } else { Field.text("code").secret() },
+    ],
+  })
+
+  description = Description {
+    fields: [Field.one_of("brand", variants)],
+    equivalences: ["pin", "code"].map(name => List.filled_by(size, n => "brand.c{n}.{name}")),
+  }
+
+  Shape {
+    name: "many secrets",
+    description,
+    draft: [entry("brand", "c0")]
+      + List.filled_by(size, n => Entry { field: "brand.c{n}.pin", value: :number(n) })
+      + List.filled_by(size, n => entry("brand.c{n}.code", "{n}")),
+  }
+}
+
 // The best of three runs, since the machine may be busy.
 fn time_of<E>(work: fn() fails E) -> Duration fails E {
   var best = 24h
@@ -176,6 +201,7 @@ fn main() -> u8 {
     one_waiting_chain(),
     many_words(),
     many_units(),
+    many_secrets(),
   ]
   slow = shapes.flat_map(shape => slow_calls(shape))
   for line in slow { Console.print(line) }

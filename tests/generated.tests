@@ -58,7 +58,8 @@ fn make_fields(edit rng: Rng, edit model: Model, home: (Text, Text)?, depth: Int
 
     is_required = rng.below(4) > 0
     model.plans[path] = Plan { kind, is_required, home, group: path }
-    fields.push(if is_required { field } else { field.optional() })
+    marked = if model.secret_fields.has(path) { field.secret() } else { field }
+    fields.push(if is_required { marked } else { marked.optional() })
   }
 
   fields
@@ -320,14 +321,15 @@ fn expect_load(schema: Schema, model: Model, stored: Map<Text, Value>) {
 }
 
 // Resumes a made-up draft, and gives the model the same entries.
-fn make_record(edit rng: Rng, edit model: Model, schema: Schema) -> Record {
+fn make_record(edit rng: Rng, edit model: Model, schema: Schema, per_field: Int = 20) -> Record {
   paths = model.plans.keys()
-  draft = List.filled_by(rng.below(20 * paths.size), _ => Entry {
+  draft = List.filled_by(rng.below(per_field * paths.size), _ => Entry {
     field: pick(edit rng, paths),
     value: pick(edit rng, values),
   })
 
   model.log = draft.filter(entry => entry.value != :text(""))
+  model.history = model.log
   Record.from_draft(schema, draft)
 }
 
@@ -389,5 +391,69 @@ test "no switch loses the last entry to a value that was parked before it" (seed
       if accepted.is_empty() { continue }
       expect_entry_to_last(schema, model, record, Entry { field, value: pick(edit rng, accepted) })
     }
+  }
+}
+
+// Returns a schema with no secret field, and the same one with about half of its texts and numbers
+// marked.
+fn make_twins(edit rng: Rng, edit model: Model) -> (Schema, Schema) {
+  var replay = copy rng
+  var description = make_description(edit rng, edit model, 60)
+  if each(false, true) { translate(edit rng, edit model, edit description) }
+  for path, plan in model.plans {
+    if plan.kind is :text(_) | :number(_, _) and rng.below(2) == 0 { model.secret_fields.add(path) }
+  }
+
+  var marks = Model { secret_fields: model.secret_fields }
+  fields = make_fields(edit replay, edit marks, none, 0)
+  (Schema(description), Schema(Description { ..description, fields }))
+}
+
+fn expect_same_outcome(marked: Outcome, plain: Outcome) {
+  expect marked.losses == plain.losses and marked.translated == plain.translated
+  expect marked.needed == plain.needed and marked.record.fields() == plain.record.fields()
+  expect active(marked.record) == active(plain.record)
+  expect marked.record.parked() == plain.record.parked()
+  for field in plain.record.fields() {
+    expect marked.record.options(field) == plain.record.options(field)
+  }
+}
+
+// The secret values are gone and nothing has taken their place. If one was carried into a choice,
+// more may change along with that.
+fn expect_resumed_without_secrets(schema: Schema, model: Model, record: Record) {
+  secrets = active(record).filter(entry => model.is_secret(entry))
+  if secrets.any(entry => model.plans[entry.field].kind is :choice(_)) { return }
+  expect active(Record.from_draft(schema, record.draft()))
+    == active(record).filter(entry => not secrets.has(entry))
+}
+
+test "marking fields as secret changes a record's draft, and nothing else" (seed: u32) {
+  var rng = random.new(seed), model = Model {}
+  (plain_schema, schema) = make_twins(edit rng, edit model)
+  var plain = if each(false, true) {
+    make_record(edit rng, edit model, plain_schema, 3)
+  } else {
+    Record(plain_schema)
+  }
+
+  var record = Record.from_draft(schema, plain.draft())
+  for _ in 0..30 {
+    field = pick(edit rng, record.fields())
+    accepted = values.filter(value => model.accepts(field, value))
+    value = pick(edit rng, accepted.map(value => some(value)) + [none])
+    expect_same_answer(record, model, field, pick(edit rng, values))
+    outcome = put(record, field, value)
+    plain_outcome = put(plain, field, value)
+    expect_same_outcome(outcome, plain_outcome)
+
+    record = outcome.record
+    plain = plain_outcome.record
+    if value is some(entered) { model.enter(field, entered) } else { model.clear(field) }
+
+    expect record.draft() == model.without_secrets(plain.draft())
+    expect record.draft().all(entry => not model.secret_fields.has(entry.field))
+    expect_resumed_without_secrets(schema, model, record)
+    expect Record.load(schema, record.values()).values() == plain.values()
   }
 }
