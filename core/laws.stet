@@ -261,17 +261,23 @@ pub fn parked_away_and_back(record: Record, change: Change) -> Record {
   back
 }
 
-// A record's draft can always be taken up, and gives the same values, both active and parked.
+// A record's draft can always be taken up. If it had no secrets to leave out, it gives the same
+// values, both active and parked.
 pub fn save_and_resume(record: Record) -> Record {
-  claim succeeds and every field: Text {
-    result.value_of(field) == record.value_of(field)
-      and result.parked_for(field) == record.parked_for(field)
+  claim succeeds
+  claim if succeeds and record.secrets.is_empty() {
+    every field: Text {
+      result.value_of(field) == record.value_of(field)
+        and result.parked_for(field) == record.parked_for(field)
+    }
   }
 
   resumed = Record.from_draft(record.schema, record.draft())
   prove every field: Text {
-    resumed.value_of(field) == record.value_of(field)
-      and resumed.parked_for(field) == record.parked_for(field)
+    if record.secrets.is_empty() {
+      resumed.value_of(field) == record.value_of(field)
+        and resumed.parked_for(field) == record.parked_for(field)
+    }
   } by {
     lemmas.same_entries_same_values(record, resumed, field)
   }
@@ -280,15 +286,23 @@ pub fn save_and_resume(record: Record) -> Record {
 }
 
 // Whatever schema a draft is resumed under, the value that was entered last is held wherever it
-// fits.
+// fits, unless it's a secret.
 pub fn enter_then_resume(record: Record, field: Str, value: Value, schema: Schema) -> Record {
   require value != :text("")
-  claim if succeeds { holds_wherever_it_fits(result, field, value) }
+  spec is_secret = record.schema.is_secret(field) or record.is_secret(Entry { field, value })
+  claim if succeeds and not is_secret { holds_wherever_it_fits(result, field, value) }
 
-  draft = record.enter(field, value).record.draft()
+  entered_last = record.enter(field, value).record
+  draft = entered_last.draft()
   resumed = Record.from_draft(schema, draft)
-  prove resumed.is_saved_as(draft)
-  proof lemmas.draft_ends_with_newest(resumed, Entry { field, value })
+  prove resumed.has_entries(draft)
+  prove if not is_secret {
+    resumed.newest_entry(field) == resumed.meant(Entry { field, value })
+  } by {
+    lemmas.drafts_its_last_entry(entered_last, 0)
+    lemmas.draft_ends_with_newest(resumed, Entry { field, value })
+  }
+
   resumed
 }
 
@@ -311,6 +325,7 @@ pub fn change_then_resume(record: Record, changes: [Change], schema: Schema) -> 
 
   draft = current.draft()
   resumed = Record.from_draft(schema, draft)
+  proof drafted_end_with(current, recent, 0)
   prove ends_with(resumed.entries, recent)
   prove every entry in draft { resumed.remembers(entry) } by {
     lemmas.remembers_its_draft(resumed, draft)
@@ -333,12 +348,52 @@ pub fn change_then_resume(record: Record, changes: [Change], schema: Schema) -> 
   )
 }
 
-// A draft that's resumed under any schema and saved again is the same draft.
+// A draft that's resumed under any schema and saved again is the same draft, unless that schema
+// makes one of its fields secret.
 pub fn resume_and_save(record: Record, schema: Schema) -> Bool {
-  claim if succeeds { result }
+  claim if succeeds and every entry in record.draft() { not schema.is_secret(entry.field) } {
+    result
+  }
 
   draft = record.draft()
-  Record.from_draft(schema, draft).draft() == draft
+  resumed = Record.from_draft(schema, draft)
+  prove resumed.has_entries(draft)
+  prove if every entry in draft { not schema.is_secret(entry.field) } {
+    resumed.secrets.is_empty()
+  } by {
+    prove every filed in resumed.entries { draft.has(filed.entry) }
+    prove every secret in resumed.secrets { not resumed.secrets.has((secret.0, secret.1)) }
+  }
+
+  resumed.draft() == draft
+}
+
+// Once a value is entered in a secret field, no later draft has it, in that field or an equivalent
+// one, in whatever words or unit.
+pub fn enter_secret_then_save(
+  record: Record,
+  field: Str,
+  value: Value,
+  changes: [Change],
+) -> List<Entry> {
+  require value != :text("")
+  spec meaning = record.schema.meaning(field, value)
+  claim succeeds == record.accepts(field, value)
+  claim if succeeds and record.schema.is_secret(field) {
+    every entry in result {
+      not record.schema.are_equivalent(field, entry.field) or record.meant(entry) != meaning
+    }
+  }
+
+  var current = record.enter(field, value).record
+  for change in changes {
+    invariant identical(current.schema, record.schema)
+    invariant current.is_secret(Entry { field, value }) or not record.schema.is_secret(field)
+
+    current = apply(current, change).record catch _ { continue }
+  }
+
+  current.draft()
 }
 
 // A record's values can always be loaded again, and all come back.
@@ -439,6 +494,7 @@ fn apply(record: Record, change: Change) -> Outcome {
   claim if succeeds {
     record.keeps_order(result.record, change.field, change.meaning(record.schema))
       and record.keeps_draft_order(result.record, change.field)
+      and record.keeps_secrets(result.record, change.field, change.meaning(record.schema))
   }
 
   claim if succeeds {
@@ -506,6 +562,14 @@ proof fn recent_stay_last(record: Record, next: Record, field: Str, recent: [Ent
       every i in 0..j { is_later(next.entries, next.entries[j], next.entries[i]) }
     }
   }
+}
+
+proof fn drafted_end_with(record: Record, recent: [Entry], start: Size) {
+  require ends_with(record.entries, recent)
+  claim ends_with(record.drafted_from(start), recent)
+  decreases record.entries.size - start
+
+  if start < record.entries.size { drafted_end_with(record, recent, start + 1) }
 }
 
 proof fn recent_win(record: Record, recent: [Entry], entry: Entry, field: Str) {

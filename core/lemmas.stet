@@ -1,10 +1,10 @@
 // Facts that the proofs about a record share.
 import ./cells { Cell, Entries, Entry, Filed }
 import ./definitions {
-  all_fit, can_hold, comes_after, confirms_grounds, entered, has_newest_grounds,
-  has_one_of_each_group, is_absent, is_allowed, is_as_stored, is_in_chosen_variant, is_later,
-  is_resolved, is_resolved_outside, is_right, keeps_other_groups, kept_ground, makes_newest,
-  is_in_domain, meaning_in, value_at,
+  all_fit, is_secret, is_drafted, can_hold, comes_after, confirms_grounds, entered,
+  has_newest_grounds, has_one_of_each_group, is_absent, is_allowed, is_as_stored,
+  is_in_chosen_variant, is_later, is_resolved, is_resolved_outside, is_right, keeps_other_groups,
+  kept_ground, makes_newest, is_in_domain, meaning_in, value_at,
 }
 import ./record { Record }
 import ./schema { Schema, Slot, depends_only_before }
@@ -346,7 +346,7 @@ internal proof fn draft_ends_with_newest(record: Record, entry: Entry) {
 }
 
 internal proof fn remembers_its_draft(record: Record, draft: [Entry]) {
-  require record.is_saved_as(draft)
+  require record.has_entries(draft)
   claim every entry: Entry { record.remembers(entry) == draft.has(entry) }
 }
 
@@ -402,4 +402,25 @@ internal proof fn fitting_values_are_active(
   prove every entry: Entry { not record.is_parked(entry) } by {
     prove record.value_of(entry.field) == values.get(entry.field)
   }
+}
+
+internal proof fn drafts_all_without_secrets(record: Record, start: Size) {
+  require record.secrets.is_empty(), start <= record.entries.size
+  claim record.drafted_from(start) == record.entries[start..]
+  decreases record.entries.size - start
+
+  if start < record.entries.size {
+    unfold is_drafted(record.schema.slots, record.entries, record.cells, record.secrets, start)
+    drafts_all_without_secrets(record, start + 1)
+  }
+}
+
+internal proof fn drafts_its_last_entry(record: Record, start: Size) {
+  require start < record.entries.size
+  require record.entries.last() is some(last) and not is_secret(record.secrets, last)
+  claim record.drafted_from(start).last() == record.entries.last()
+  decreases record.entries.size - start
+
+  unfold is_drafted(record.schema.slots, record.entries, record.cells, record.secrets, start)
+  if start + 1 < record.entries.size { drafts_its_last_entry(record, start + 1) }
 }

@@ -4,11 +4,12 @@ import ./cells {
   misfit, replace_entry, resolve,
 }
 import ./definitions {
-  all_fit, can_hold, comes_after, differ_only_in, entered, group_shows, has_newest_grounds,
-  has_no_empty_text, has_one_of_each_group, is_allowed, is_filed_by_group, is_in_chosen_variant,
-  is_newest, is_newest_allowed, is_renewed, is_resolved, is_resolved_outside, keeps_other_groups,
-  lists_losses, lists_translated, meaning_at, meaning_in, puts_renewed_last, table_applies,
-  tables_let_off, unless_empty, value_at, waits_for,
+  all_fit, are_secrets_of, drafted_from, is_secret, knows_secrets, can_hold, comes_after,
+  differ_only_in, entered, group_shows, has_newest_grounds, has_no_empty_text,
+  has_one_of_each_group, is_allowed, is_filed_by_group, is_in_chosen_variant, is_newest,
+  is_newest_allowed, is_renewed, is_resolved, is_resolved_outside, keeps_other_groups, lists_losses,
+  lists_translated, meaning_at, meaning_in, puts_renewed_last, table_applies, tables_let_off,
+  unless_empty, value_at, waits_for,
 }
 import ./lemmas
 import ./report { Loss, Translated }
@@ -29,6 +30,7 @@ pub type Record {
   claim has_one_of_each_group(@schema.slots, @cells)
   claim is_filed_by_group(@schema, @entries)
   claim has_no_empty_text(@entries)
+  claim knows_secrets(@schema, @entries, @secrets)
 
   // It never holds a field or a choice that's forbidden.
   claim every at, slot in @schema.slots {
@@ -61,7 +63,7 @@ Refusal is Shown {
 
 // A record with nothing entered.
 pub fn Record.new(schema: Schema) -> Record {
-  claim identical(result.schema, schema) and result.is_saved_as([])
+  claim identical(result.schema, schema) and result.has_entries([]) and result.secrets.is_empty()
 
   record_of(schema, [], Set())
 }
@@ -73,6 +75,8 @@ pub fn Record.load(schema: Schema, values: Map<Text, Value>) -> Record fails Ref
   claim if succeeds {
     result.is_stored_as(schema, values) and every entry: Entry { not result.is_parked(entry) }
   }
+
+  claim if succeeds { are_secrets_of(result.secrets, schema, result.entries) }
 
   // It only refuses values that no record of this schema could have.
   claim if fails {
@@ -114,13 +118,16 @@ pub fn Record.from_draft(schema: Schema, draft: [Entry]) -> Record fails Refusal
   claim succeeds == every entry in draft { schema.positions.has(entry.field) }
   claim if succeeds {
     identical(result.schema, schema)
-      and result.is_saved_as(draft.filter(entry => entry.value != :text("")))
+      and result.has_entries(draft.filter(entry => entry.value != :text("")))
   }
+
+  claim if succeeds { are_secrets_of(result.secrets, schema, result.entries) }
 
   var entries: Entries = [], secrets = Secrets()
   for done, entry in draft {
     invariant entries.map(filed => filed.entry)
       == draft[..done].filter(kept => kept.value != :text(""))
+    invariant are_secrets_of(secrets, schema, entries)
 
     slot = schema.slots[position(schema, entry.field)]
     if not entry.value.is_empty_text() { entries.push(file(slot, entry.value, edit secrets)) }
@@ -138,6 +145,7 @@ fn file(slot: Slot, value: Value, edit secrets: Secrets) -> Filed {
 
 fn record_of(schema: Schema, take entries: Entries, take secrets: Secrets) -> Record {
   proved require is_filed_by_group(schema, entries) and has_no_empty_text(entries)
+  proved require knows_secrets(schema, entries, secrets)
 
   cells = resolve(schema, entries)
   Record { schema, entries, cells, secrets }
@@ -213,9 +221,15 @@ pub fn Record.parked(self) -> List<Entry> {
 // and so are older parked ones that could take their place. Keep the rest in this order, which is
 // the order that they were entered in.
 pub fn Record.draft(self) -> List<Entry> {
-  claim if @secrets.is_empty() { @is_saved_as(result) }
+  claim result == @drafted_from(0).map(filed => filed.entry)
+  claim every entry in result { not @schema.is_secret(entry.field) and not @is_secret(entry) }
+  claim if @secrets.is_empty() { @has_entries(result) }
 
-  if @secrets.is_empty() { return @entries.map(filed => filed.entry) }
+  if @secrets.is_empty() {
+    proof lemmas.drafts_all_without_secrets(self, 0)
+    return @entries.map(filed => filed.entry)
+  }
+
   drafted(@schema, @entries, @cells, @secrets)
 }
 
@@ -325,6 +339,7 @@ fn Record.fill(self, field: Str, value: Value) -> Outcome fails Refusal {
     }
   }
 
+  claim if succeeds { @keeps_secrets(result.record, field, meaning) }
   claim if succeeds { @keeps_order(result.record, field, meaning) }
   claim if succeeds { @keeps_draft_order(result.record, field) }
 
@@ -368,6 +383,7 @@ pub fn Record.clear(self, field: Str) -> Outcome fails Refusal {
     every filed in result.record.entries { @entries.has(filed) }
   }
 
+  claim if succeeds { @keeps_secrets(result.record, field, none) }
   claim if succeeds { @keeps_order(result.record, field, none) }
   claim if succeeds { @keeps_draft_order(result.record, field) }
 
@@ -394,7 +410,7 @@ pub fn Record.clear(self, field: Str) -> Outcome fails Refusal {
   )
   prove entries
     == @entries.filter(filed => filed.group != slot.group or not @can_hold(field, filed.meaning))
-  outcome = @outcome(at, entries, @secrets)
+  outcome = @outcome(at, entries, copy @secrets)
   spec before = entered(@entries, slot.group)
   proof {
     lemmas.parks_all_but_its_value(self, field)
@@ -418,6 +434,7 @@ fn Record.outcome(self, changed: Size, take entries: Entries, take secrets: Secr
   proved require changed < @cells.size and @cells[changed] is not :absent
   proved require differ_only_in(@schema.slots[changed].group, @entries, entries)
   proved require is_filed_by_group(@schema, entries) and has_no_empty_text(entries)
+  proved require knows_secrets(@schema, entries, secrets)
   spec slot = @schema.slots[changed]
   proved require every value: Value {
     if is_newest_allowed(slot, @cells, entered(entries, slot.group), value) {
@@ -432,6 +449,7 @@ fn Record.outcome(self, changed: Size, take entries: Entries, take secrets: Secr
   }
 
   claim every filed in result.record.entries { (old entries).has(filed) }
+  claim identical(result.record.secrets, old secrets)
   claim @leads_to(result, @schema.slots[changed].path)
   claim puts_renewed_last(
     @schema.slots,
@@ -568,9 +586,29 @@ spec fn Record.is_stored_as(self, schema: Schema, values: Map<Text, Value>) -> B
     and every field: Text { @value_of(field) == unless_empty(values.get(field)) }
 }
 
-// The draft has the record's entries and no others, in the same order.
-internal spec fn Record.is_saved_as(self, draft: [Entry]) -> Bool {
+// These are the record's entries and no others, in the same order.
+internal spec fn Record.has_entries(self, draft: [Entry]) -> Bool {
   draft == @entries.map(filed => filed.entry)
+}
+
+internal spec fn Record.drafted_from(self, start: Int) -> [Filed] {
+  drafted_from(@schema.slots, @entries, @cells, @secrets, start)
+}
+
+// A value that means the same has been entered in a secret field: its own, or an equivalent one.
+internal spec fn Record.is_secret(self, entry: Entry) -> Bool {
+  @schema.group_of(entry.field) is some(group) and @secrets.has((group, @meant(entry)))
+}
+
+// No secret is forgotten, and the only new one is a value that has just been put in a secret field.
+internal spec fn Record.keeps_secrets(self, next: Record, field: Str, made: Meaning?) -> Bool {
+  every group: Size {
+    every meaning: Meaning {
+      next.secrets.has((group, meaning))
+        == (@secrets.has((group, meaning))
+          or (@schema.is_secret(field) and @schema.group_of(field) == group and made == meaning))
+    }
+  }
 }
 
 // The meaning of the last value that was entered in this field or an equivalent one.

@@ -299,6 +299,10 @@ internal spec fn Schema.meaning(self, path: Text, value: Value) -> Meaning {
   meaning_in(@slots[at], value)
 }
 
+internal spec fn Schema.is_secret(self, path: Str) -> Bool {
+  @positions.get(path) is some(at) and @slots[at].is_secret
+}
+
 // Every field is equivalent to itself.
 internal spec fn Schema.are_equivalent(self, a: Str, b: Str) -> Bool {
   @positions.has(a) and @group_of(a) == @group_of(b)

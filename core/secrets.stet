@@ -1,5 +1,9 @@
 // Which of a record's values are secret, and what a draft has once they're left out.
 import ./cells { Cell, Entries, Entry }
+import ./definitions {
+  drafted_from, group_shows, has_one_of_each_group, is_drafted, is_filed_by_group, is_place_of,
+  is_secret, is_within_limits,
+}
 import ./report { active_field_of_each_group }
 import ./schema { Schema, Slot }
 import ./terms { Meaning, say }
@@ -17,13 +21,29 @@ internal fn drafted(
   cells: [Cell],
   secrets: Secrets,
 ) -> List<Entry> {
+  proved require has_one_of_each_group(schema.slots, cells) and is_filed_by_group(schema, entries)
+  claim result == drafted_from(schema.slots, entries, cells, secrets, 0).map(filed => filed.entry)
+
   slots = schema.slots
   active = active_field_of_each_group(slots, cells)
   var draft = List<Entry>()
 
   // For each group, the fields that its later secrets were entered in or are shown in.
   var places = Map<Size, Set<Size>>()
-  for filed in reverse entries {
+  for index, filed in reverse entries {
+    invariant draft.reversed()
+      == drafted_from(slots, entries, cells, secrets, index).map(kept => kept.entry)
+    invariant every group: Size {
+      every at: Size {
+        (places.get(group) is some(own) and own.has(at)) == any later in index..entries.size {
+          entries[later].group == group
+            and is_secret(secrets, entries[later])
+            and is_place_of(slots, cells, at, entries[later])
+        }
+      }
+    }
+
+    proof { unfold is_drafted(slots, entries, cells, secrets, index) }
     shown_in = showing(slots, cells, active.get(filed.group), filed.meaning)
     if secrets.has((filed.group, filed.meaning)) {
       edit own = places.get_or_insert(filed.group, Set())
@@ -47,6 +67,10 @@ fn showing(slots: [Slot], cells: [Cell], active: Size?, meaning: Meaning) -> Siz
 
 // Tables are ignored, since what they allow may change after the draft is resumed.
 fn could_take(slots: [Slot], places: read Set<Size>?, meaning: Meaning) -> Bool {
+  claim result
+    == (places is some(own)
+      and any at in own { at < slots.size and is_within_limits(slots[at], meaning) })
+
   (places else return false).any(
     at => say(slots[at], meaning) is some(value) and slots[at].domain.misfit(value) is none
   )
