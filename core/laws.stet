@@ -7,6 +7,7 @@ import ./definitions {
 }
 import ./lemmas
 import ./record { Outcome, Record }
+import ./resuming { agree_but_for_secrets, nothing_depends_on_secrets, only_secrets_go }
 import ./schema { Schema, rests_on }
 import ./terms { Meaning, meaning_of }
 import ./value { Value }
@@ -283,6 +284,32 @@ pub fn save_and_resume(record: Record) -> Record {
   }
 
   resumed
+}
+
+// Where there are secrets, each field that showed one is empty on resuming, so nothing has taken
+// its place, and every other field has the value that it had. That's unless a secret was carried
+// into a choice that other fields depend on, which they then follow.
+pub fn save_secrets_and_resume(record: Record) -> Record {
+  claim succeeds
+  claim if succeeds and nothing_depends_on_secrets(record) {
+    every field: Text { result.value_of(field) == unless_secret(record, field) }
+  }
+
+  resumed = Record.from_draft(record.schema, record.draft())
+  prove resumed.has_entries(record.draft())
+  prove resumed.entries == record.drafted_from(0)
+  prove if nothing_depends_on_secrets(record) {
+    agree_but_for_secrets(record, resumed, record.cells.size)
+  } by {
+    only_secrets_go(record, resumed, record.cells.size)
+  }
+
+  resumed
+}
+
+spec fn unless_secret(record: Record, field: Text) -> Value? {
+  value = try record.value_of(field)
+  if record.is_secret(Entry { field, value }) { none } else { value }
 }
 
 // Whatever schema a draft is resumed under, the value that was entered last is held wherever it
