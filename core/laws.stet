@@ -157,7 +157,6 @@ pub proof fn carrying_keeps_meaning(record: Record, field: Text) {
   }
 
   if record.schema.group_of(field) is some(group) and record.value_of(field) is some(value) {
-    lemmas.entered_has(record.entries, group)
     prove any filed in entered(record.entries, group) {
       filed.meaning == record.schema.meaning(field, value)
     }
@@ -322,7 +321,6 @@ pub fn enter_then_resume(record: Record, field: Str, value: Value, schema: Schem
   entered_last = record.enter(field, value).record
   draft = entered_last.draft()
   resumed = Record.from_draft(schema, draft)
-  prove resumed.has_entries(draft)
   prove if not is_secret {
     resumed.newest_entry(field) == resumed.meant(Entry { field, value })
   } by {
@@ -609,7 +607,6 @@ proof fn recent_win(record: Record, recent: [Entry], entry: Entry, field: Str) {
     unfold entered(record.entries, group)
     own = entered(record.entries, group)
     prove ends_with(own, recent)
-    prove record.value_of(field) is not none
     prove any filed in own {
       recent.has(filed.entry) and record.meaning_shown(field) == filed.meaning
     }

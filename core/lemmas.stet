@@ -409,10 +409,7 @@ internal proof fn drafts_all_without_secrets(record: Record, start: Size) {
   claim record.drafted_from(start) == record.entries[start..]
   decreases record.entries.size - start
 
-  if start < record.entries.size {
-    unfold is_drafted(record.schema.slots, record.entries, record.cells, record.secrets, start)
-    drafts_all_without_secrets(record, start + 1)
-  }
+  if start < record.entries.size { drafts_all_without_secrets(record, start + 1) }
 }
 
 internal proof fn drafts_its_last_entry(record: Record, start: Size) {
@@ -421,6 +418,5 @@ internal proof fn drafts_its_last_entry(record: Record, start: Size) {
   claim record.drafted_from(start).last() == record.entries.last()
   decreases record.entries.size - start
 
-  unfold is_drafted(record.schema.slots, record.entries, record.cells, record.secrets, start)
   if start + 1 < record.entries.size { drafts_its_last_entry(record, start + 1) }
 }

@@ -125,6 +125,7 @@ pub fn Record.from_draft(schema: Schema, draft: [Entry]) -> Record fails Refusal
 
   var entries: Entries = [], secrets = Secrets()
   for done, entry in draft {
+    // The draft's order is kept, and its secret values are too.
     invariant entries.map(filed => filed.entry)
       == draft[..done].filter(kept => kept.value != :text(""))
     invariant are_secrets_of(secrets, schema, entries)

@@ -49,7 +49,6 @@ internal proof fn only_secrets_go(record: Record, resumed: Record, end: Size) {
       shows_newest(resumed, at)
       if shows_secret(record, at) {
         nothing_takes_its_place(record, at)
-        prove value_at(resumed.cells, at) is none
       } else if meaning_at(record.schema.slots, record.cells, at) is some(meaning) {
         stays_newest(record, at, meaning, 0)
         prove meaning_at(record.schema.slots, resumed.cells, at) == meaning
@@ -117,8 +116,6 @@ proof fn nothing_takes_its_place(record: Record, at: Size) {
     if suits(record, at, filed) {
       not is_drafted(record.schema.slots, record.entries, record.cells, record.secrets, index)
     }
-  } by {
-    unfold is_drafted(record.schema.slots, record.entries, record.cells, record.secrets, index)
   }
 }
 
@@ -132,7 +129,6 @@ proof fn stays_newest(record: Record, at: Size, meaning: Meaning, start: Size) {
   if is_last_to_suit(record, at, record.entries[start + 1..], meaning) {
     stays_newest(record, at, meaning, start + 1)
   } else {
-    unfold is_drafted(record.schema.slots, record.entries, record.cells, record.secrets, start)
     prove is_drafted(record.schema.slots, record.entries, record.cells, record.secrets, start)
   }
 }
