@@ -45,8 +45,9 @@ demo/main.stet goes on to a nested variant, and switches back.
 ## Describing a record
 A field is a `Field.text` (with an optional `max_chars`), a whole `number` (with `min` and `max`), a
 `flag`, a `choice` or a `one_of`, whose variants have fields of their own. It's required unless you
-add `.optional()`. Its path is its name, after the field and the variant that it's in, as in
-`method.card.holder`. A field that every variant has goes outside the `one_of`.
+add `.optional()`, and `.secret()` keeps a text or a number out of drafts. Its path is its name,
+after the field and the variant that it's in, as in `method.card.holder`. A field that every variant
+has goes outside the `one_of`.
 
 - **An equivalence** lists fields that mean the same thing. They have to be in different variants of
   some `one_of`. Each shows the newest value entered in any of them that it can say exactly, and
@@ -140,12 +141,12 @@ An empty text is no value, so you can pass on a form's blank boxes as they come.
 pass over one, unless its field is unknown. A text of spaces is a value.
 
 A draft lists its values in the order that they were entered, so keep that order. Under the same
-description, it comes back as it was. Under a changed one, `from_draft` parks what no longer fits,
-refuses a removed field and lists no losses. If fields have been joined, the value that was entered
-last wins wherever it fits, and a choice that was made again counts from then. A draft from an
-earlier version of this package still opens, but it only recorded the order among fields that were
-already equivalent. If others are joined, the one of its values that's listed later wins, which may
-be the older. Saving it again doesn't mend that.
+description, it comes back as it was, apart from secrets. Under a changed one, `from_draft` parks
+what no longer fits, refuses a removed field and lists no losses. If fields have been joined, the
+value that was entered last wins wherever it fits, and a choice that was made again counts from
+then. A draft from an earlier version of this package still opens, but it only recorded the order
+among fields that were already equivalent. If others are joined, the one of its values that's listed
+later wins, which may be the older. Saving it again doesn't mend that.
 
 `needed` lists each required field of the record that's empty, unless it's *let off*. A choice is
 let off when one table that applies leaves it nothing by itself: the table's choices are all made
@@ -165,20 +166,54 @@ A carried value isn't a loss, but the user may want to check it. So `translated`
 value that's now a different value in an equivalent field, as a
 `Translated { field, value, target, new_value }`, in the same order as the losses.
 
-Both lists and a draft hold values that the user has entered, such as a card number, so keep them
-and their texts out of logs. Fields are listed in the order that they were described, except that a
-choice is moved ahead of any field that depends on it. Choices that are moved for one table come in
-the order of its `depends_on`.
+Both lists and a draft hold values that the user has entered, and the lists even hold secret ones,
+so keep them and their texts out of logs. Fields are listed in the order that they were described,
+except that a choice is moved ahead of any field that depends on it. Choices that are moved for one
+table come in the order of its `depends_on`.
 
 A change takes time in proportion to the size of the schema, and of what has been entered. With
 5,000 categories and 105,000 fields, that's a few milliseconds.
 
+## Keeping secrets out of drafts
+```stet
+import local/rekind { Description, Field, Record, Schema }
+
+fn main() {
+  schema = Schema(Description { fields: [Field.text("holder"), Field.text("number").secret()] })
+  var record = Record(schema).enter("holder", :text("Ann")).record
+  record = record.enter("number", :text("4242")).record
+
+  draft = record.draft()
+  for entry in draft { Console.print("saved: {entry.field} = {entry.value}") }
+  Console.print("needed: {Record.from_draft(schema, draft).needed().join(", ")}")
+}
+```
+```text
+saved: holder = Ann
+needed: number
+```
+A `text` or a `number` may be marked `.secret()`, whether it's required or optional. Marking any
+other kind is the `Flaw` `:unsuited_secret(field)`. A draft leaves out every value that was entered
+or loaded in a secret field, active or parked, so a user who resumes is asked for it again if it's
+required. A draft from before the field was marked still opens with the value, and is saved again
+without it.
+
+**The mark only affects drafts.** In the record, a secret value is carried, parked and restored like
+any other, and it's in `values()`, `parked()`, the losses and `translated`.
+
+**Mark a secret field's equivalents too.** If you leave one unmarked:
+- A value that's entered there is drafted, even once it's carried into the secret field. One that
+  was entered in the secret field isn't, even if it's carried out or entered again. But `load` only
+  knows the field that it's given a value in.
+- A draft also leaves out an older parked value that could take a secret's place on resuming. The
+  time for that grows with those parked values times the equivalent fields that hold a secret.
+
 ## What's proved
 These hold for every description that `Schema` accepts, and every record of it. Where they follow a
 value from one field to another, it's the value that means the same there.
-- The schema has just the fields, variants, limits, tables and rows that you described, and each
-  field has just the translation that you gave it. Two fields are equivalent just when a list, or a
-  chain of lists, joins them.
+- The schema has just the fields, variants, limits, marks, tables and rows that you described, and
+  each field has just the translation that you gave it. Two fields are equivalent just when a list,
+  or a chain of lists, joins them.
 - A field shows the newest entry, of its own or its equivalents', for which it allows a value that
   means exactly the same. So a carried value means what was entered, however many variants it has
   passed through. No change rewrites an entry, or adds any but the one that was made.
@@ -210,12 +245,19 @@ value from one field to another, it's the value that means the same there.
   only refuses an unknown field, or values that no record could have, so it never refuses a record's
   own `values()`.
 - `from_draft` keeps every entry of a draft in its order, apart from empty texts, and only refuses
-  one that names an unknown field. A record's own draft gives the same active and parked values,
-  with equivalent ones in the same order. Resuming it under any description and saving it again
-  gives the same draft.
+  one that names an unknown field. If a record has had no secret value, its draft gives the same
+  active and parked values, with equivalent ones in the same order. Resuming any record's draft and
+  saving it again gives the same draft, under any description in which none of its fields is secret.
 - Whatever description a record's draft is resumed under, the last value that was entered is held
-  wherever it fits. No other value in it that a change entered, or made again, gives way to an older
-  one in a field that could show it.
+  wherever it fits, unless it's a secret. No other value in it that a change entered, or made again,
+  gives way to an older one in a field that could show it.
+- A draft has nothing in a secret field. Once a value is entered, loaded or resumed in one, no
+  changes can put it in a draft under an equivalent field either. A draft has all the record's other
+  entries in their order, apart from older parked ones that are within the limits of the field that
+  an equivalent secret was entered in or is shown in. With no secret field, it has them all.
+- On resuming under the same description, each field that showed a secret is empty, and every other
+  has the value that it had. That's proved where no field depends on one that shows a secret, which
+  could only be a choice that a secret was carried into.
 
 core/meaning.stet defines what a description permits, and core/definitions.stet what a value means.
 core/conformance.stet and core/laws.stet state the rules that span several calls. The proofs rely on
@@ -229,6 +271,7 @@ with translations and without. Beside the rules above, that tests:
   that never applies or two options that mean the same
 - that the switch after an entry keeps the entry if it would with nothing parked, unless a parked
   choice returns where the user has settled on none (see NOTES.md)
+- that marking fields as secret changes no answer of a record, apart from its draft
 - the reason for a loss or a refusal, which is `clear`'s for an empty text, and which field `load`
   blames
 - that a change lists no loss or translated value twice, the order of those and of the options, and
