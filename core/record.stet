@@ -77,6 +77,11 @@ pub fn Record.load(schema: Schema, values: Map<Text, Value>) -> Record fails Ref
   }
 
   claim if succeeds { are_secrets_of(result.secrets, schema, result.entries) }
+  claim if succeeds {
+    every field, value in values {
+      if schema.is_secret(field) and value != :text("") { result.is_secret(Entry { field, value }) }
+    }
+  }
 
   // It only refuses values that no record of this schema could have.
   claim if fails {
