@@ -223,13 +223,12 @@ value from one field to another, it's the value that means the same there.
 - After any change, the field can be put straight back, and then every active value is as it was,
   and spelled as it was. The same values are parked too, apart from any that the change entered
   again or cleared away.
-- Once a value is entered, no older parked value takes its place. Until it's replaced or cleared,
-  its field or an equivalent one holds it whenever that field can, unless it holds a value that was
-  entered since. That ends if the user changes a field that rests on it while it shows another
-  value, which then counts as the newer one.
-- A change protects each choice that its field rests on, unless it altered that choice itself. The
-  choice is then held wherever it fits, until the user changes it or an equivalent one, or builds on
-  another value of it as above.
+- No older parked value takes an entry's place in a field that could hold the entry. Until the entry
+  is replaced or cleared, such a field has it or a value that was entered since. Where it doesn't
+  fit, as when a returning choice rules it out, an older value may show. If the user then changes a
+  field that rests on that older value, it counts as the newer one.
+- Changing a field counts as entering each choice that it rests on again, unless the change altered
+  that choice. The rule above then protects the choice too.
 - The losses are just the values that a change takes out of the record, apart from the one that it
   replaces or clears. Each is parked, under its own field or an equivalent one.
 - `translated` has just the active values that an equivalent field now has as a different value
@@ -245,19 +244,27 @@ value from one field to another, it's the value that means the same there.
   only refuses an unknown field, or values that no record could have, so it never refuses a record's
   own `values()`.
 - `from_draft` keeps every entry of a draft in its order, apart from empty texts, and only refuses
-  one that names an unknown field. If a record has had no secret value, its draft gives the same
-  active and parked values, with equivalent ones in the same order. Resuming any record's draft and
-  saving it again gives the same draft, under any description in which none of its fields is secret.
+  one that names an unknown field. Resuming a record's draft and saving it again gives the same
+  draft, under any description that marks none of the draft's fields as secret.
+- If a record has had no secret value, resuming its draft under the same description gives the same
+  active and parked values, with equivalent ones in the same order.
 - Whatever description a record's draft is resumed under, the last value that was entered is held
   wherever it fits, unless it's a secret. No other value in it that a change entered, or made again,
   gives way to an older one in a field that could show it.
-- A draft has nothing in a secret field. Once a value is entered, loaded or resumed in one, no
-  changes can put it in a draft under an equivalent field either. A draft has all the record's other
-  entries in their order, apart from older parked ones that are within the limits of the field that
-  an equivalent secret was entered in or is shown in. With no secret field, it has them all.
-- On resuming under the same description, each field that showed a secret is empty, and every other
-  has the value that it had. That's proved where no field depends on one that shows a secret, which
-  could only be a choice that a secret was carried into.
+- A draft has nothing in a secret field. A *secret* is a value that was entered, loaded or resumed
+  in one, and no changes to that record can put it in a draft under an equivalent field either. A
+  new record from `load` doesn't know the old one's secrets, so it drafts one that had been carried
+  into an unmarked field.
+- A draft has all the record's other entries, in their order, with one exception. It leaves out a
+  parked value that's older than an equivalent secret, and is within the limits of the field that
+  shows that secret, or of the one that it was last entered in.
+- Straight after resuming under the same description, each field that showed a secret is empty, and
+  every other has the value that it had. That isn't proved if a secret was carried into a choice
+  that other fields depend on.
+
+**It isn't proved that a secret is asked for again after resuming and then switching.** If one of
+its field's equivalents is unmarked, an older value may fill the field instead. REVIEWS.md has the
+cases, one of which is a bug.
 
 core/meaning.stet defines what a description permits, and core/definitions.stet what a value means.
 core/conformance.stet and core/laws.stet state the rules that span several calls. The proofs rely on
