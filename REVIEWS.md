@@ -63,3 +63,54 @@ six, and the bug too.
 7. **A record keeps every secret that was replaced or cleared, even if it has no equivalent.** If a
    form calls `enter` at each keystroke, typing 4,000 characters takes 2.5 s in all in a secret
    field, and 10 ms in an unmarked one. Typing 8,000 takes 29 s, though no call took over 14 ms.
+
+## 2027-01-08, at b666ae7
+I found no new bug. The code hasn't changed since the review above, so its bug is still open. I left
+out secrets with unmarked equivalents, which that review covers.
+
+### What I tried
+The calls all went through a caller that added the package.
+- 180,000 random descriptions, over half of them with a mistake, against a check of my own. `Schema`
+  accepted just the sound ones.
+- 15,000 drafts, each resumed after random edits to its description's equivalences, tables,
+  translations, kinds, limits, options, marks or order. Every drafted value was active or parked,
+  and saving again left out only those of fields that had become secret.
+- 380,000 random changes, each made again under a shuffled description that lists its tables and
+  equivalences twice. The values and drafts agreed. Each was also repeated and then taken back,
+  which found gap 2 below.
+- A draft's JSON cut short at each byte, written twice, or with a fraction, a number out of range or
+  a repeated key. All were refused. One with each entry twice, or inside another, resumes properly.
+- 64 tasks that share a schema and start from one record, README.md's three examples, and
+  `stet release`. All passed.
+- A tree of 333,000 fields that's 7 variants deep, 1,000 nested variants, a table of 490,000 rows
+  and 100,000 secrets joined in pairs. No schema took over 2 s, and no change over 40 ms. A table's
+  width does multiply the time for each parked value or option, which is more than README.md says.
+  But with 20,000 of those, it takes 3,000 columns to reach 1.7 s, and no real table is that wide.
+
+### For the owner to decide
+I saw each of these, and README.md or NOTES.md allows it. The first two are the nearest to bugs.
+In both, a `currency` depends on a `country`: DE allows EUR, US allows USD, and CH allows both.
+Choose DE, EUR, US, USD, CH and DE, so that EUR has come back by itself. Going back to CH gives USD.
+**Should a blank for an empty field, or a repeated switch, count as making other choices again?**
+1. **A blank box lets a parked value beat a later entry.** Add an optional choice `plan` that
+   depends on the currency, and is empty. Before going back, enter an empty text in it, as README.md
+   says that a form may. CH then has EUR, USD stays parked and nothing is listed, though the user
+   only switched away and back.
+2. **So can a double click.** Put both fields in a card, and equivalent ones in a bank, where the
+   country depends on the currency instead. In the card, make the last switch to DE twice. CH again
+   has EUR. It has USD if the bank's table is removed, though the bank was never chosen.
+3. **A changed description can swap a value on screen for an older one, with nothing needed or
+   listed.** The form looks ready to submit. Should `from_draft` report that, or ask again?
+   - A card allows JPY and USD, and a bank allows USD but not JPY. Choose card, JPY, bank, USD and
+     card, enter the amount 50, and save. Remove the option USD. The draft resumes as 50 JPY.
+   - Enter "Annabel Lee" as a bank's owner, and "Bo" as a card's equivalent holder, which has
+     `max_chars: 8`. Switch to bank, which shows "Bo", and save. Remove the equivalence. The owner
+     resumes as "Annabel Lee".
+4. **A slip in a table lets a required choice off, and isn't a flaw.** Give `region` one table with
+   just the US's row and another with just Australia's. No record can ever have a region, and one
+   with only the US needs nothing. Nor does a payment need a currency if its method has no row.
+5. **Removing a variant refuses the drafts of users who had left it.** Enter "Ann" in a card, switch
+   to bank and save. With the card removed, that draft is refused. A caller who drops the unknown
+   entry would lose the bank's owner too, since "Ann" is only saved under the card.
+6. **`max_chars` counts code points, which no document says.** With a limit of 4, "José" is refused
+   as too long if its accent is a code point of its own.
