@@ -1,7 +1,7 @@
 // Secret fields, whose values stay out of drafts.
 import json
 import rekind { Description, Entry, Field, Record, Schema, Value, Variant }
-import ./samples { after, filled, holder, owner, shown }
+import ./samples { after, filled, holder, owner, shown, words }
 
 const number = "method.card.number"
 const code = "method.card.code"
@@ -197,4 +197,42 @@ test "a draft has no trace of a secret, so a field that's joined to it later fil
   ])
   joined = Description { ..payment(), equivalences: [[number, "method.bank.iban"]] }
   expect resume(record, joined).get(number) == :text("DE89")
+}
+
+const gift_number = "method.gift.number"
+
+// A gift card, a debit card and a card, whose numbers are equivalent through the debit's.
+fn three_cards(marked: [Text]) -> Description {
+  variants = ["gift", "debit", "card"].map(name => {
+    field = if name == "debit" { Field.text("number", max_chars: 4) } else { Field.text("number") }
+    Variant { name, fields: [if marked.has(name) { field.secret() } else { field }] }
+  })
+
+  Description {
+    fields: [Field.one_of("method", variants)],
+    equivalences: [[number, debit_number], [debit_number, gift_number]],
+  }
+}
+
+test "whichever of its equivalents are marked, a secret number is asked for again" {
+  description = three_cards(words(each("card", "card debit", "card gift", "card debit gift")))
+  schema = Schema(description) catch _ { return }
+  debit = after(Record(schema), [
+    ("method", "gift"),
+    (gift_number, "GIFT-777"),
+    ("method", "debit"),
+    (debit_number, "5555"),
+    ("method", "card"),
+    (number, "4242"),
+    ("method", "debit"),
+    (debit_number, "4242"),
+  ])
+
+  resumed = resume(debit, description)
+  expect resumed.switch("method", "card").needed == [number]
+  expect resumed.switch("method", "gift").needed == [gift_number]
+  expect shown(resumed) == "method=debit" and resumed.needed() == [debit_number]
+  expect resumed.parked().is_empty()
+  expect debit.draft() == [entry("method", "debit")]
+  expect Record.load(schema, debit.values()).draft() == [entry("method", "debit")]
 }
