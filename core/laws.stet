@@ -421,6 +421,33 @@ pub fn enter_secret_then_save(
   current.draft()
 }
 
+// A draft has no value of a secret field or its equivalents. So after resuming, they're all empty,
+// with nothing parked, whatever the user goes on to do with other fields.
+pub fn resume_secret_then_change(record: Record, field: Str, changes: [Change]) -> Record {
+  spec is_secret = record.schema.is_secret(field)
+  claim succeeds
+  claim if is_secret {
+    every entry in record.draft() { not record.schema.are_equivalent(field, entry.field) }
+  }
+
+  claim if succeeds and is_secret {
+    result.parked_for(field).is_empty() and every other: Text {
+      if record.schema.are_equivalent(field, other) { result.value_of(other) is none }
+    }
+  }
+
+  var current = Record.from_draft(record.schema, record.draft())
+  for change in changes {
+    invariant identical(current.schema, record.schema)
+    invariant current.entries_for(field).is_empty() or not is_secret
+
+    if are_equivalent(record, field, change.field) { continue }
+    current = apply(current, change).record catch _ { continue }
+  }
+
+  current
+}
+
 // A record's values can always be loaded again, and all come back.
 pub fn store_and_load(record: Record) -> Bool {
   claim succeeds and result

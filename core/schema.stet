@@ -40,6 +40,7 @@ pub type Schema {
   claim is_index_of(@positions, @slots)
   claim every at, slot in @slots { depends_only_before(slot, at) }
   claim keeps_equivalents_apart(@slots)
+  claim marks_equivalents_alike(@slots)
   claim lists_parent_groups(@parent_groups, @slots)
 
 pub fn Schema.new(description: Description) -> Schema fails Flaw {
@@ -338,6 +339,13 @@ internal spec fn keeps_equivalents_apart(slots: [Slot]) -> Bool {
         }
       }
     }
+  }
+}
+
+// Equivalent fields are all secret, or none of them is.
+spec fn marks_equivalents_alike(slots: [Slot]) -> Bool {
+  every a in slots {
+    every b in slots { a.group != b.group or a.is_secret == b.is_secret }
   }
 }
 
