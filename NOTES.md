@@ -1,23 +1,14 @@
 # Notes
 
 ## Open questions
-Each is about a secret field that's equivalent to one that isn't secret.
-- Should a draft give up a parked value, to keep it out of a secret's place? The ticket says that a
-  draft is otherwise as today. But with the secret gone, an older parked value could fill its field
-  on resuming, and the customer wouldn't be asked again. That breaks rule 3, so for now a draft
-  leaves out such a value too, as `clear` would forget it.
-- Should a secret value stay secret if it's entered again in the equivalent field, as when a form
-  posts a box that was filled by carrying? For now it does, by rule 10.
-- What if the two fields are only made equivalent after a draft is saved? A draft has no trace of a
-  secret, so the other field's value is then carried into the secret one, even if it's the older.
-  Keeping rule 3 there would take a new format for drafts.
+None.
 
 ## What must always hold
 1. My record never holds a field or a choice that its current variants and choices forbid.
 2. If I switch away and straight back, every value is as it was, and is spelled as it was.
 3. A parked value never overwrites something that I entered since, in whatever words or unit, even
    when I resume my draft after the fields were made equivalent. A returning choice may still rule
-   such an entry out, as below, and the last open question is about a secret that wasn't saved.
+   such an entry out, as below, and a draft has no trace of a secret that I entered.
 4. No value leaves my record in a change without being listed as a loss, and a listed value is
    parked. One that's carried as a different value is listed as translated.
 5. I'm told exactly which fields I still have to fill in. If nothing is needed, every required field
@@ -25,11 +16,12 @@ Each is about a secret field that's equivalent to one that isn't secret.
    waiting for.
 6. A parked value is kept until it's active again, unless I clear a field that it would appear in.
 7. My stored values load just as they were, and my draft comes back with its parked values too,
-   apart from secret values and the parked ones that would take their place.
+   apart from secret values.
 8. An empty text is never active, parked, in a new draft or listed as a loss.
 9. A carried value means exactly what I entered, however many variants it has passed through.
-10. A draft never holds a value that I entered in a secret field.
-11. Marking a field as secret changes no answer of a record, apart from its draft.
+10. A draft never holds a value of a secret field or its equivalents, so they're all empty when I
+    resume under the same description.
+11. Marking fields as secret changes no answer of a record, apart from its draft.
 
 In all these rules, and those below, two values are the same if they mean the same.
 
@@ -63,6 +55,8 @@ The owner has settled these.
   refuses the whole draft if it has a removed field.
 - If a field with a unit has changed between a text and a number since a draft was saved, its
   drafted "3" or 3 is still read, and shown in the new type. Without a unit it's parked.
+- A value that was drafted before its field was marked may be carried into a secret field, even if a
+  later secret was entered there and wasn't saved.
 
 These are smaller.
 - The value that a user replaces or clears isn't a loss, and isn't parked.
@@ -80,11 +74,3 @@ These are smaller.
 - When `load` refuses a record, it names a field that's at fault given the other stored values.
 - `Schema` accepts a text with `max_chars: 0`. It can hold nothing, so it's always needed if it's
   required.
-- A value is secret by where it was entered or loaded, and not by where it's shown. One that's only
-  carried into a secret field is still drafted, and one that's carried out of it isn't.
-- A value stays secret in a field and its equivalents even after it's replaced or cleared, in case
-  it's put back. The same text in an unrelated field isn't secret. A record that's loaded or resumed
-  only knows of the secrets that it's given.
-- A parked value would take a secret's place if it's an older one of the same or an equivalent
-  field, and is within the limits of the field that the secret was entered in or is shown in. An
-  active value that isn't secret is always drafted.

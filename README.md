@@ -195,18 +195,15 @@ needed: number
 A `text` or a `number` may be marked `.secret()`, whether it's required or optional. Marking any
 other kind is the `Flaw` `:unsuited_secret(field)`. A draft leaves out every value that was entered
 or loaded in a secret field, active or parked, so a user who resumes is asked for it again if it's
-required. A draft from before the field was marked still opens with the value, and is saved again
-without it.
+required. A draft from before the field was marked still opens with the value, which may then be
+carried into another secret field. It's saved again without it.
 
 **The mark only affects drafts.** In the record, a secret value is carried, parked and restored like
 any other, and it's in `values()`, `parked()`, the losses and `translated`.
 
-**Mark a secret field's equivalents too.** If you leave one unmarked:
-- A value that's entered there is drafted, even once it's carried into the secret field. One that
-  was entered in the secret field isn't, even if it's carried out or entered again. But `load` only
-  knows the field that it's given a value in.
-- A draft also leaves out an older parked value that could take a secret's place on resuming. The
-  time for that grows with those parked values times the equivalent fields that hold a secret.
+**Mark a secret field's equivalents too.** If it's equivalent to a field that isn't secret, directly
+or through a chain, that's the `Flaw` `:unmarked_equivalent(secret, unmarked)`. So it can't be
+equivalent to a choice or a `one_of`.
 
 ## What's proved
 These hold for every description that `Schema` accepts, and every record of it. Where they follow a
@@ -261,10 +258,6 @@ value from one field to another, it's the value that means the same there.
 - Straight after resuming under the same description, each field that showed a secret is empty, and
   every other has the value that it had. That isn't proved if a secret was carried into a choice
   that other fields depend on.
-
-**It isn't proved that a secret is asked for again after resuming and then switching.** If one of
-its field's equivalents is unmarked, an older value may fill the field instead. REVIEWS.md has the
-cases, one of which is a bug.
 
 core/meaning.stet defines what a description permits, and core/definitions.stet what a value means.
 core/conformance.stet and core/laws.stet state the rules that span several calls. The proofs rely on

@@ -62,6 +62,9 @@ pub type Flaw =
   // A field is marked as secret, but isn't a text or a number.
   | unsuited_secret(field: Text)
 
+  // A secret field is equivalent to one that isn't, directly or through a chain.
+  | unmarked_equivalent(secret: Text, unmarked: Text)
+
   // Two equivalent fields could be in a record at once, so one would overwrite the other.
   | active_together(Text, Text)
 
@@ -89,6 +92,7 @@ Flaw is Shown {
       :nothing_fits(field) => "no value could ever fit in {field}"
       :empty_option(field) => "{field} has an option whose name is empty"
       :unsuited_secret(field) => "{field} is secret, but isn't a text or a number"
+      :unmarked_equivalent(a, b) => "{a} is secret, but its equivalent {b} isn't"
       :active_together(a, b) => "{a} and {b} are equivalent, but a record could have both at once"
       :not_a_choice(field) => "{field} is in a table, but isn't a choice"
       :unknown_option(field, option) => "{field} has no option {option}"
@@ -149,7 +153,7 @@ pub fn Field.optional(take self) -> Field {
   Field { ..self, is_required: false }
 }
 
-// Keeps what's entered in a text or a number out of drafts. It changes nothing else.
+// Keeps what's entered in a text or a number out of drafts. Its equivalents have to be marked too.
 pub fn Field.secret(take self) -> Field {
   claim result.is_secret
     and identical(Field { ..result, is_secret: (old self).is_secret }, old self)

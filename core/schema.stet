@@ -78,6 +78,7 @@ pub fn Schema.new(description: Description) -> Schema fails Flaw {
   }
 
   check_equivalents(slots)
+  check_marks(slots)
   Schema {
     parent_groups: Frozen.of(parent_groups_of(slots)),
     slots: Frozen.of(slots),
@@ -270,6 +271,28 @@ fn check_equivalents(slots: [Slot]) fails Flaw {
       if slots[order[b]].group == second.group { precedes(slots[order[b]].within, second.within) }
     } by {
       precedes_is_transitive(slots[order[b]].within, first.within, second.within)
+    }
+  }
+}
+
+// Fails if a secret field is equivalent to one that isn't, whose values a draft would keep.
+fn check_marks(slots: [Slot]) fails Flaw {
+  claim succeeds == marks_equivalents_alike(slots)
+
+  var secrets = Map<Size, Size>()
+  for at, slot in slots {
+    invariant every group, secret in secrets {
+      secret < at and slots[secret].is_secret and slots[secret].group == group
+    }
+
+    invariant every done in slots[..at] { secrets.has(done.group) or not done.is_secret }
+
+    if slot.is_secret { secrets[slot.group] = at }
+  }
+
+  for slot in slots {
+    if not slot.is_secret and secrets.get(slot.group) is some(at) {
+      fail :unmarked_equivalent(slots[at].path, slot.path)
     }
   }
 }

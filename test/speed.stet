@@ -134,15 +134,12 @@ fn many_units() -> Shape {
   }
 }
 
-// Every brand has the same two fields, and both were filled in under each. All the pins are secret,
-// and so are the later half of the codes, whose place the earlier ones could take.
+// Every brand has the same two fields, and both were filled in under each. The pins are secret, and
+// the codes aren't.
 fn many_secrets() -> Shape {
   variants = List.filled_by(size, n => Variant {
     name: "c{n}",
-    fields: [
-      Field.number("pin").secret(),
-      if n < size / 2 { Field.text("code") } else { Field.text("code").secret() },
-    ],
+    fields: [Field.number("pin").secret(), Field.text("code")],
   })
 
   description = Description {

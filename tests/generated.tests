@@ -329,7 +329,6 @@ fn make_record(edit rng: Rng, edit model: Model, schema: Schema, per_field: Int 
   })
 
   model.log = draft.filter(entry => entry.value != :text(""))
-  model.history = model.log
   Record.from_draft(schema, draft)
 }
 
@@ -394,19 +393,40 @@ test "no switch loses the last entry to a value that was parked before it" (seed
   }
 }
 
-// Returns a schema with no secret field, and the same one with about half of its texts and numbers
-// marked.
+// The same fields as `rng` made before, with these ones marked as secret.
+fn with_secrets(description: Description, rng: Rng, secret_fields: Set<Text>) -> Description {
+  var replay = copy rng, marks = Model { secret_fields }
+  Description { ..description, fields: make_fields(edit replay, edit marks, none, 0) }
+}
+
+// Returns a schema with no secret field, and the same one with some of its texts and numbers
+// marked. Each try marks one field alone, and then with the equivalents that can be marked. The
+// schema has to refuse those just when they leave one out.
 fn make_twins(edit rng: Rng, edit model: Model) -> (Schema, Schema) {
-  var replay = copy rng
-  var description = make_description(edit rng, edit model, 60)
+  equivalence_tries = pick(edit rng, [15, 60])
+  start = copy rng
+  var description = make_description(edit rng, edit model, equivalence_tries)
   if each(false, true) { translate(edit rng, edit model, edit description) }
-  for path, plan in model.plans {
-    if plan.kind is :text(_) | :number(_, _) and rng.below(2) == 0 { model.secret_fields.add(path) }
+  markable = model.plans.keys().filter(path => model.plans[path].kind is :text(_) | :number(_, _))
+  for path in markable {
+    if rng.below(3) == 0 { continue }
+    for marked in [[path], markable.filter(other => model.are_equivalent(path, other))] {
+      tried = Model { ..model, secret_fields: model.secret_fields.union(Set.of(marked)) }
+      left_out =
+        model.plans.keys().filter(other => tried.is_secret(other) != tried.secret_fields.has(other))
+      if left_out.is_empty() {
+        model = tried
+      } else {
+        mixed = with_secrets(description, start, tried.secret_fields)
+        expect Schema(mixed) fails :unmarked_equivalent(secret, unmarked)
+          and tried.secret_fields.has(secret)
+          and left_out.has(unmarked)
+          and model.are_equivalent(secret, unmarked)
+      }
+    }
   }
 
-  var marks = Model { secret_fields: model.secret_fields }
-  fields = make_fields(edit replay, edit marks, none, 0)
-  (Schema(description), Schema(Description { ..description, fields }))
+  (Schema(description), Schema(with_secrets(description, start, model.secret_fields)))
 }
 
 fn expect_same_outcome(marked: Outcome, plain: Outcome) {
@@ -419,13 +439,11 @@ fn expect_same_outcome(marked: Outcome, plain: Outcome) {
   }
 }
 
-// The secret values are gone and nothing has taken their place. If one was carried into a choice,
-// more may change along with that.
+// The secret values are gone, and nothing has taken their place or is parked to do so.
 fn expect_resumed_without_secrets(schema: Schema, model: Model, record: Record) {
-  secrets = active(record).filter(entry => model.is_secret(entry))
-  if secrets.any(entry => model.plans[entry.field].kind is :choice(_)) { return }
-  expect active(Record.from_draft(schema, record.draft()))
-    == active(record).filter(entry => not secrets.has(entry))
+  resumed = Record.from_draft(schema, record.draft())
+  expect active(resumed) == active(record).filter(entry => not model.is_secret(entry.field))
+  expect resumed.parked().all(entry => not model.is_secret(entry.field))
 }
 
 test "marking fields as secret changes a record's draft, and nothing else" (seed: u32) {
@@ -451,8 +469,7 @@ test "marking fields as secret changes a record's draft, and nothing else" (seed
     plain = plain_outcome.record
     if value is some(entered) { model.enter(field, entered) } else { model.clear(field) }
 
-    expect record.draft() == model.without_secrets(plain.draft())
-    expect record.draft().all(entry => not model.secret_fields.has(entry.field))
+    expect record.draft() == plain.draft().filter(entry => not model.is_secret(entry.field))
     expect_resumed_without_secrets(schema, model, record)
     expect Record.load(schema, record.values()).values() == plain.values()
   }

@@ -29,6 +29,7 @@ test "a flaw names the fields at fault" {
   expect "{Flaw.unknown_option("a", "z")}" == "a has no option z"
   expect "{Flaw.empty_option("a")}" == "a has an option whose name is empty"
   expect "{Flaw.unsuited_secret("a")}" == "a is secret, but isn't a text or a number"
+  expect "{Flaw.unmarked_equivalent("a", "b")}" == "a is secret, but its equivalent b isn't"
 }
 
 test "a flaw in a translation names its field" {

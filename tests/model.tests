@@ -19,7 +19,6 @@ pub data Model {
   tables: List<Table> = [],
   secret_fields: Set<Text> = Set(),
   log: List<Entry> = [],
-  history: List<Entry> = [],  // The log, with all that has been replaced or cleared.
 }
 
 pub fn Model.has_field(self, path: Str) -> Bool {
@@ -193,27 +192,9 @@ pub fn Model.parked(self) -> List<Entry> {
   parked
 }
 
-pub fn Model.is_secret(self, entry: Entry) -> Bool {
-  @history.any(other => @secret_fields.has(other.field) and @are_same(other, entry))
-}
-
-// What's left of the draft that the record would have if no field were secret.
-pub fn Model.without_secrets(self, draft: [Entry]) -> List<Entry> {
-  shown = @values().map((field, value) => Entry { field, value })
-  var kept = List<Entry>()
-  for at, entry in draft {
-    places = draft[at + 1..]
-      .filter(later => @are_equivalent(later.field, entry.field) and @is_secret(later))
-      .flat_map(secret => shown.filter(other => @are_same(other, secret)) + [secret])
-    is_active = shown.any(other => @are_same(other, entry))
-    could_return = places.any(
-      place => @said(place.field, entry) is some(value)
-        and @misfit(place.field, value) is none | some(:ruled_out(_))
-    )
-    if not @is_secret(entry) and (is_active or not could_return) { kept.push(entry) }
-  }
-
-  kept
+// The field is secret, or is equivalent to one that is.
+pub fn Model.is_secret(self, path: Str) -> Bool {
+  @secret_fields.any(secret => @are_equivalent(secret, path))
 }
 
 pub fn Model.enter(edit self, path: Str, value: Value) {
@@ -224,7 +205,6 @@ pub fn Model.enter(edit self, path: Str, value: Value) {
   }
 
   @log.push(Entry { field: path, value })
-  @history.push(Entry { field: path, value })
   @choose_again(path, before)
 }
 

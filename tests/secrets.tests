@@ -103,100 +103,9 @@ test "a drafted value that its secret field can't hold isn't saved again" {
   expect Record.from_draft(Schema(payment()), draft).draft() == [entry("method", "card")]
 }
 
-// The card's number is secret and short, and the debit's is neither.
-fn mixed() -> Description {
-  payment_with(
-    Field.text("number", max_chars: 4).secret(),
-    Field.number("code").secret(),
-    Field.text("number"),
-  )
-}
-
-test "a value is secret by where it was entered, and not by where it's shown" {
-  debit = filled(mixed(), [("method", "card"), (number, "4242"), ("method", "debit")])
-  expect debit.get(debit_number) == :text("4242")
-  expect debit.draft() == [entry("method", "debit")]
-
-  card = filled(mixed(), [("method", "debit"), (debit_number, "5555"), ("method", "card")])
-  expect card.draft() == [entry(debit_number, "5555"), entry("method", "card")]
-  expect after(card, [(number, "5555")]).draft() == [entry("method", "card")]
-}
-
-test "a secret value stays secret when it's entered again in an equivalent field" {
-  debit = filled(mixed(), [("method", "card"), (number, "4242"), ("method", "debit")])
-  again = after(debit, [(debit_number, each("4242", "9", "")), (debit_number, "4242")])
-  expect again.draft() == [entry("method", "debit")]
-  expect after(again, [(debit_number, "9")]).draft()
-    == [entry("method", "debit"), entry(debit_number, "9")]
-}
-
-test "a secret value stays secret in another unit" {
-  description = Description { ..mixed(), translations: [:unit(number, 10), :unit(debit_number, 1)] }
-  debit = filled(description, [("method", "card"), (number, "42"), ("method", "debit")])
-  expect debit.get(debit_number) == :text("420")
-  expect after(debit, [(debit_number, "420")]).draft() == [entry("method", "debit")]
-  expect after(debit, [(debit_number, "42")]).draft().has(entry(debit_number, "42"))
-}
-
 test "the same text in an unrelated field isn't secret" {
   card = filled(payment(), [("method", "card"), (number, "4242"), (holder, "4242")])
   expect card.draft() == [entry("method", "card"), entry(holder, "4242")]
-}
-
-// The debit's "555555" is too long for the card, so it's parked when the secret is entered.
-fn card_after_debit() -> Record {
-  filled(mixed(), [
-    ("method", "debit"),
-    (debit_number, "555555"),
-    ("method", "card"),
-    (number, "4242"),
-  ])
-}
-
-test "an older parked value doesn't take the place of a secret that's on screen" {
-  debit = after(card_after_debit(), [("method", "debit")])
-  expect debit.get(debit_number) == :text("4242")
-  expect debit.parked() == [entry(debit_number, "555555")]
-
-  resumed = resume(debit, mixed())
-  expect shown(resumed) == "method=debit" and resumed.needed() == [debit_number]
-}
-
-test "an older parked value stays in the draft if it can't take the secret's place" {
-  card = card_after_debit()
-  expect card.draft() == [entry(debit_number, "555555"), entry("method", "card")]
-  expect resume(card, mixed()).needed() == [holder, number, code]
-}
-
-fn numbered(take entries: List<Entry>, method: Str) -> Record {
-  secret_number = Field.text("number").secret()
-  description =
-    payment_with(secret_number, Field.number("code"), Field.text("number", max_chars: 2))
-  Record.from_draft(Schema(description), entries + [entry("method", method)])
-}
-
-test "an older parked value doesn't take the place of a secret that's parked" {
-  method = each("card", "bank")
-  record = numbered([entry(debit_number, "55"), entry(number, "4242")], method)
-  expect record.draft() == [entry("method", method)]
-}
-
-test "a value that's active, or newer than the secret, stays in the draft" {
-  plain = entry(debit_number, "55")
-  secret = entry(number, "4242")
-  expect numbered([plain, secret], "debit").draft() == [plain, entry("method", "debit")]
-  expect numbered([secret, plain], "bank").draft() == [plain, entry("method", "bank")]
-}
-
-test "a draft has no trace of a secret, so a field that's joined to it later fills its place" {
-  record = filled(payment(), [
-    ("method", "bank"),
-    ("method.bank.iban", "DE89"),
-    ("method", "card"),
-    (number, "4242"),
-  ])
-  joined = Description { ..payment(), equivalences: [[number, "method.bank.iban"]] }
-  expect resume(record, joined).get(number) == :text("DE89")
 }
 
 const gift_number = "method.gift.number"
@@ -216,7 +125,7 @@ fn three_cards(marked: [Text]) -> Description {
 
 test "whichever of its equivalents are marked, a secret number is asked for again" {
   description = three_cards(words(each("card", "card debit", "card gift", "card debit gift")))
-  schema = Schema(description) catch _ { return }
+  schema = Schema(description) catch :unmarked_equivalent(_, _) { return }
   debit = after(Record(schema), [
     ("method", "gift"),
     (gift_number, "GIFT-777"),
@@ -235,4 +144,33 @@ test "whichever of its equivalents are marked, a secret number is asked for agai
   expect resumed.parked().is_empty()
   expect debit.draft() == [entry("method", "debit")]
   expect Record.load(schema, debit.values()).draft() == [entry("method", "debit")]
+}
+
+test "a secret field's equivalents have to be secret too, all along a chain" {
+  expect Schema(three_cards(["card", "debit"])) fails :unmarked_equivalent(secret, unmarked)
+    and [number, debit_number].has(secret)
+    and unmarked == gift_number
+  expect Schema(three_cards(each([], ["gift", "debit", "card"]))) succeeds
+}
+
+test "a secret field can't be equivalent to a choice or a one_of" {
+  other = each(Field.choice("number", ["a"]), Field.one_of("number", [Variant { name: "a" }]))
+  description = payment_with(Field.text("number").secret(), Field.number("code"), other)
+  expect Schema(description) fails :unmarked_equivalent(secret, unmarked)
+    and (secret, unmarked) == (number, debit_number)
+}
+
+test "a value that was drafted before its field was marked may be carried into a secret field" {
+  draft = [entry(gift_number, "GIFT-777"), entry("method", "debit")]
+  resumed = Record.from_draft(Schema(three_cards(["gift", "debit", "card"])), draft)
+  expect resumed.parked() == [entry(gift_number, "GIFT-777")]
+  expect resumed.draft() == [entry("method", "debit")]
+  expect after(resumed, [("method", "card")]).get(number) == :text("GIFT-777")
+}
+
+test "a draft has no trace of a secret, so a field that's marked and joined later fills its place" {
+  record = filled(three_cards([]), [("method", "gift"), (gift_number, "GIFT-777")])
+  apart = Description { ..three_cards(["card"]), equivalences: [] }
+  card = after(resume(record, apart), [("method", "card"), (number, "4242")])
+  expect resume(card, three_cards(["gift", "debit", "card"])).get(number) == :text("GIFT-777")
 }
