@@ -188,6 +188,24 @@ fn slow_calls(shape: Shape) -> List<Text> {
     .map(((call, took)) => "with {shape.name}, {call} took {took}, and the limit is {limit}")
 }
 
+// Enters a text as a form does, at each keystroke.
+fn time_to_type(field: Field) -> Duration {
+  schema = Schema(Description { fields: [field] })
+  time_of(() => {
+    var record = Record(schema)
+    for count in 1..=4000 {
+      record = record.enter("text", :text("x".repeat(count))).record
+    }
+  })
+}
+
+// Here the yardstick is the same field without the mark.
+fn slow_typing() -> List<Text> {
+  limit = time_to_type(Field.text("text")) * max_ratio
+  took = time_to_type(Field.text("text").secret())
+  if took > limit { ["typing a secret took {took}, and the limit is {limit}"] } else { [] }
+}
+
 fn main() -> u8 {
   shapes = [
     table_for_each_category(),
@@ -200,7 +218,7 @@ fn main() -> u8 {
     many_units(),
     many_secrets(),
   ]
-  slow = shapes.flat_map(shape => slow_calls(shape))
+  slow = shapes.flat_map(shape => slow_calls(shape)) + slow_typing()
   for line in slow { Console.print(line) }
   if slow.is_empty() { 0 } else { 1 }
 }

@@ -108,6 +108,14 @@ test "the same text in an unrelated field isn't secret" {
   expect card.draft() == [entry("method", "card"), entry(holder, "4242")]
 }
 
+test "a secret that's entered at each keystroke leaves just its last text" {
+  var record = Record(Schema(Description { fields: [Field.text("pin").secret()] }))
+  for count in 1..=4000 { record = after(record, [("pin", "x".repeat(count))]) }
+
+  expect record.get("pin") == :text("x".repeat(4000))
+  expect record.parked().is_empty() and record.draft().is_empty()
+}
+
 const gift_number = "method.gift.number"
 
 // A gift card, a debit card and a card, whose numbers are equivalent through the debit's.
