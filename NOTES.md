@@ -59,7 +59,8 @@ The owner has settled these.
   later secret was entered there and wasn't saved.
 
 These are smaller.
-- The value that a user replaces or clears isn't a loss, and isn't parked.
+- The value that a user replaces or clears isn't a loss, and the record keeps nothing of it, even if
+  it was secret.
 - A value is never cut short or rounded. Only a translation changes its spelling or its type, so the
   "3" in a text with no unit isn't the number 3.
 - A value that its field's translation doesn't cover is only the same as itself, in that field. A

@@ -3,7 +3,6 @@
 import ./cells { Cell, Entries, Filed }
 import ./report { Loss, Translated }
 import ./schema { Rule, Schema, Slot, rests_on }
-import ./secrets { Secrets }
 import ./terms { Meaning }
 import ./value { Domain, Value }
 
@@ -476,85 +475,4 @@ internal spec fn marks_needs(marks: [Bool], slots: [Slot], cells: [Cell], start:
       == ((cells[at] is :empty and slot.is_required)
         or any other in start..slots.size { marks[other] and waits_for(slots[other], cells, at) })
   }
-}
-
-// A value that means the same has been entered in a secret field of the entry's group.
-internal spec fn is_secret(secrets: Secrets, filed: Filed) -> Bool {
-  secrets.has((filed.group, filed.meaning))
-}
-
-// The secrets are just what these entries put in secret fields.
-internal spec fn are_secrets_of(secrets: Secrets, schema: Schema, entries: Entries) -> Bool {
-  every group: Size {
-    every meaning: Meaning {
-      secrets.has((group, meaning)) == any filed in entries {
-        schema.is_secret(filed.entry.field) and filed.group == group and filed.meaning == meaning
-      }
-    }
-  }
-}
-
-// Each entry in a secret field is among the secrets, and there are none without such a field.
-internal spec fn knows_secrets(schema: Schema, entries: Entries, secrets: Secrets) -> Bool {
-  (every filed in entries {
-    is_secret(secrets, filed) or not schema.is_secret(filed.entry.field)
-  }) and (secrets.is_empty() or any slot in schema.slots { slot.is_secret })
-}
-
-// The field at this position is the one that the entry was made in, or the one that shows it.
-internal spec fn is_place_of(slots: [Slot], cells: [Cell], at: Int, filed: Filed) -> Bool {
-  slots.get(at) is some(slot)
-    and slot.group == filed.group
-    and (slot.path == filed.entry.field or meaning_at(slots, cells, at) == filed.meaning)
-}
-
-// The field's limits allow a value that has this meaning, whatever its tables say.
-internal spec fn is_within_limits(slot: Slot, meaning: Meaning) -> Bool {
-  any value: Value {
-    meaning_in(slot, value) == meaning and is_in_domain(slot.domain, value)
-  }
-}
-
-// The entry at this index isn't secret. It's active, or else couldn't take a later secret's place.
-internal spec fn is_drafted(
-  slots: [Slot],
-  entries: Entries,
-  cells: [Cell],
-  secrets: Secrets,
-  index: Int,
-) -> Bool {
-  opaque
-
-  filed = entries.get(index) else return false
-  could_return = any at, slot in slots {
-    slot.group == filed.group
-      and is_within_limits(slot, filed.meaning)
-      and any later in index + 1..entries.size {
-        is_secret(secrets, entries[later]) and is_place_of(slots, cells, at, entries[later])
-      }
-  }
-
-  not is_secret(secrets, filed)
-    and (group_shows(slots, cells, filed.group, filed.meaning) or not could_return)
-}
-
-// The entries from `start` on that belong in a draft, in their order.
-internal spec fn drafted_from(
-  slots: [Slot],
-  entries: Entries,
-  cells: [Cell],
-  secrets: Secrets,
-  start: Int,
-) -> [Filed] {
-  claim every filed in result {
-    any index in start..entries.size {
-      entries.get(index) == filed and is_drafted(slots, entries, cells, secrets, index)
-    }
-  }
-
-  decreases entries.size - start
-
-  filed = entries.get(start) else return []
-  rest = drafted_from(slots, entries, cells, secrets, start + 1)
-  if is_drafted(slots, entries, cells, secrets, start) { [filed] + rest } else { rest }
 }

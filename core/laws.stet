@@ -7,7 +7,7 @@ import ./definitions {
 }
 import ./lemmas
 import ./record { Outcome, Record }
-import ./resuming { agree_but_for_secrets, nothing_depends_on_secrets, only_secrets_go }
+import ./resuming { nothing_depends_on_secrets, other_values_stay }
 import ./schema { Schema, rests_on }
 import ./terms { Meaning, meaning_of }
 import ./value { Value }
@@ -261,61 +261,39 @@ pub fn parked_away_and_back(record: Record, change: Change) -> Record {
   back
 }
 
-// A record's draft can always be taken up. If it had no secrets to leave out, it gives the same
-// values, both active and parked.
+// A record's draft can always be taken up. Each field that isn't secret then has the same values,
+// both active and parked.
 pub fn save_and_resume(record: Record) -> Record {
   claim succeeds
-  claim if succeeds and record.secrets.is_empty() {
+  claim if succeeds and nothing_depends_on_secrets(record.schema.slots) {
     every field: Text {
-      result.value_of(field) == record.value_of(field)
-        and result.parked_for(field) == record.parked_for(field)
+      record.schema.is_secret(field) or has_same_values(record, result, field)
     }
-  }
-
-  resumed = Record.from_draft(record.schema, record.draft())
-  prove every field: Text {
-    if record.secrets.is_empty() {
-      resumed.value_of(field) == record.value_of(field)
-        and resumed.parked_for(field) == record.parked_for(field)
-    }
-  } by {
-    lemmas.same_entries_same_values(record, resumed, field)
-  }
-
-  resumed
-}
-
-// Where there are secrets, each field that showed one is empty on resuming, so nothing has taken
-// its place, and every other field has the value that it had. That's unless a secret was carried
-// into a choice that other fields depend on, which they then follow.
-pub fn save_secrets_and_resume(record: Record) -> Record {
-  claim succeeds
-  claim if succeeds and nothing_depends_on_secrets(record) {
-    every field: Text { result.value_of(field) == unless_secret(record, field) }
   }
 
   resumed = Record.from_draft(record.schema, record.draft())
   prove resumed.has_entries(record.draft())
-  prove resumed.entries == record.drafted_from(0)
-  prove if nothing_depends_on_secrets(record) {
-    agree_but_for_secrets(record, resumed, record.cells.size)
+  prove resumed.entries == record.drafted()
+  prove every field: Text {
+    if nothing_depends_on_secrets(record.schema.slots) and not record.schema.is_secret(field) {
+      has_same_values(record, resumed, field)
+    }
   } by {
-    only_secrets_go(record, resumed, record.cells.size)
+    other_values_stay(record, resumed, field)
   }
 
   resumed
 }
 
-spec fn unless_secret(record: Record, field: Text) -> Value? {
-  value = try record.value_of(field)
-  if record.is_secret(Entry { field, value }) { none } else { value }
+spec fn has_same_values(a: Record, b: Record, field: Str) -> Bool {
+  a.value_of(field) == b.value_of(field) and a.parked_for(field) == b.parked_for(field)
 }
 
 // Whatever schema a draft is resumed under, the value that was entered last is held wherever it
 // fits, unless it's a secret.
 pub fn enter_then_resume(record: Record, field: Str, value: Value, schema: Schema) -> Record {
   require value != :text("")
-  spec is_secret = record.schema.is_secret(field) or record.is_secret(Entry { field, value })
+  spec is_secret = record.schema.is_secret(field)
   claim if succeeds and not is_secret { holds_wherever_it_fits(result, field, value) }
 
   entered_last = record.enter(field, value).record
@@ -324,7 +302,6 @@ pub fn enter_then_resume(record: Record, field: Str, value: Value, schema: Schem
   prove if not is_secret {
     resumed.newest_entry(field) == resumed.meant(Entry { field, value })
   } by {
-    lemmas.drafts_its_last_entry(entered_last, 0)
     lemmas.draft_ends_with_newest(resumed, Entry { field, value })
   }
 
@@ -350,7 +327,6 @@ pub fn change_then_resume(record: Record, changes: [Change], schema: Schema) -> 
 
   draft = current.draft()
   resumed = Record.from_draft(schema, draft)
-  proof drafted_end_with(current, recent, 0)
   prove ends_with(resumed.entries, recent)
   prove every entry in draft { resumed.remembers(entry) } by {
     lemmas.remembers_its_draft(resumed, draft)
@@ -383,42 +359,7 @@ pub fn resume_and_save(record: Record, schema: Schema) -> Bool {
   draft = record.draft()
   resumed = Record.from_draft(schema, draft)
   prove resumed.has_entries(draft)
-  prove if every entry in draft { not schema.is_secret(entry.field) } {
-    resumed.secrets.is_empty()
-  } by {
-    prove every filed in resumed.entries { draft.has(filed.entry) }
-    prove every secret in resumed.secrets { not resumed.secrets.has((secret.0, secret.1)) }
-  }
-
   resumed.draft() == draft
-}
-
-// Once a value is entered in a secret field, no later draft has it, in that field or an equivalent
-// one, in whatever words or unit.
-pub fn enter_secret_then_save(
-  record: Record,
-  field: Str,
-  value: Value,
-  changes: [Change],
-) -> List<Entry> {
-  require value != :text("")
-  spec meaning = record.schema.meaning(field, value)
-  claim succeeds == record.accepts(field, value)
-  claim if succeeds and record.schema.is_secret(field) {
-    every entry in result {
-      not record.schema.are_equivalent(field, entry.field) or record.meant(entry) != meaning
-    }
-  }
-
-  var current = record.enter(field, value).record
-  for change in changes {
-    invariant identical(current.schema, record.schema)
-    invariant current.is_secret(Entry { field, value }) or not record.schema.is_secret(field)
-
-    current = apply(current, change).record catch _ { continue }
-  }
-
-  current.draft()
 }
 
 // A draft has no value of a secret field or its equivalents. So after resuming, they're all empty,
@@ -546,7 +487,6 @@ fn apply(record: Record, change: Change) -> Outcome {
   claim if succeeds {
     record.keeps_order(result.record, change.field, change.meaning(record.schema))
       and record.keeps_draft_order(result.record, change.field)
-      and record.keeps_secrets(result.record, change.field, change.meaning(record.schema))
   }
 
   claim if succeeds {
@@ -614,14 +554,6 @@ proof fn recent_stay_last(record: Record, next: Record, field: Str, recent: [Ent
       every i in 0..j { is_later(next.entries, next.entries[j], next.entries[i]) }
     }
   }
-}
-
-proof fn drafted_end_with(record: Record, recent: [Entry], start: Size) {
-  require ends_with(record.entries, recent)
-  claim ends_with(record.drafted_from(start), recent)
-  decreases record.entries.size - start
-
-  if start < record.entries.size { drafted_end_with(record, recent, start + 1) }
 }
 
 proof fn recent_win(record: Record, recent: [Entry], entry: Entry, field: Str) {

@@ -1,10 +1,10 @@
 // Facts that the proofs about a record share.
 import ./cells { Cell, Entries, Entry, Filed }
 import ./definitions {
-  all_fit, is_secret, is_drafted, can_hold, comes_after, confirms_grounds, entered,
-  has_newest_grounds, has_one_of_each_group, is_absent, is_allowed, is_as_stored,
-  is_in_chosen_variant, is_later, is_resolved, is_resolved_outside, is_right, keeps_other_groups,
-  kept_ground, makes_newest, is_in_domain, meaning_in, value_at,
+  all_fit, can_hold, comes_after, confirms_grounds, entered, has_newest_grounds,
+  has_one_of_each_group, is_absent, is_allowed, is_as_stored, is_in_chosen_variant, is_later,
+  is_resolved, is_resolved_outside, is_right, keeps_other_groups, kept_ground, makes_newest,
+  is_in_domain, meaning_in, value_at,
 }
 import ./record { Record }
 import ./schema { Schema, Slot, depends_only_before }
@@ -261,43 +261,6 @@ internal proof fn dropping_from_one_group(
   entered_filters(entries, keep, group, keep_entry)
 }
 
-// The entries settle every cell.
-proof fn same_entries_same_cells(
-  schema: Schema,
-  a_entries: Entries,
-  a: [Cell],
-  b_entries: Entries,
-  b: [Cell],
-  end: Size,
-) {
-  require is_resolved(schema.slots, a_entries, a), is_resolved(schema.slots, b_entries, b)
-  require end <= a.size,
-    every group: Size { entered(a_entries, group) == entered(b_entries, group) }
-  claim agree_before(a, b, end)
-  decreases end
-
-  if end > 0 {
-    same_entries_same_cells(schema, a_entries, a, b_entries, b, end - 1)
-    later_cells_are_ignored(schema.slots[end - 1], a, b, end - 1)
-    one_spelling(schema.slots[end - 1])
-  }
-}
-
-internal proof fn same_entries_same_values(a: Record, b: Record, field: Str) {
-  require identical(a.schema, b.schema)
-  require every group: Size { entered(a.entries, group) == entered(b.entries, group) }
-  claim a.value_of(field) == b.value_of(field) and a.parked_for(field) == b.parked_for(field)
-
-  same_entries_same_cells(a.schema, a.entries, a.cells, b.entries, b.cells, a.cells.size)
-  if a.schema.group_of(field) is some(group) {
-    filter_same(
-      entered(a.entries, group),
-      filed => not a.shows(field, filed.meaning),
-      filed => not b.shows(field, filed.meaning),
-    )
-  }
-}
-
 proof fn own_values_agree(record: Record, values: Map<Text, Value>, stored: [Cell], end: Size) {
   require record.has_just(record.schema, values),
     is_as_stored(record.schema.slots, values, stored),
@@ -402,21 +365,4 @@ internal proof fn fitting_values_are_active(
   prove every entry: Entry { not record.is_parked(entry) } by {
     prove record.value_of(entry.field) == values.get(entry.field)
   }
-}
-
-internal proof fn drafts_all_without_secrets(record: Record, start: Size) {
-  require record.secrets.is_empty(), start <= record.entries.size
-  claim record.drafted_from(start) == record.entries[start..]
-  decreases record.entries.size - start
-
-  if start < record.entries.size { drafts_all_without_secrets(record, start + 1) }
-}
-
-internal proof fn drafts_its_last_entry(record: Record, start: Size) {
-  require start < record.entries.size
-  require record.entries.last() is some(last) and not is_secret(record.secrets, last)
-  claim record.drafted_from(start).last() == record.entries.last()
-  decreases record.entries.size - start
-
-  if start + 1 < record.entries.size { drafts_its_last_entry(record, start + 1) }
 }

@@ -4,17 +4,15 @@ import ./cells {
   misfit, replace_entry, resolve,
 }
 import ./definitions {
-  all_fit, are_secrets_of, drafted_from, is_secret, knows_secrets, can_hold, comes_after,
-  differ_only_in, entered, group_shows, has_newest_grounds, has_no_empty_text,
-  has_one_of_each_group, is_allowed, is_filed_by_group, is_in_chosen_variant, is_newest,
-  is_newest_allowed, is_renewed, is_resolved, is_resolved_outside, keeps_other_groups, lists_losses,
-  lists_translated, meaning_at, meaning_in, puts_renewed_last, table_applies, tables_let_off,
-  unless_empty, value_at, waits_for,
+  all_fit, can_hold, comes_after, differ_only_in, entered, group_shows, has_newest_grounds,
+  has_no_empty_text, has_one_of_each_group, is_allowed, is_filed_by_group, is_in_chosen_variant,
+  is_newest, is_newest_allowed, is_renewed, is_resolved, is_resolved_outside, keeps_other_groups,
+  lists_losses, lists_translated, meaning_at, meaning_in, puts_renewed_last, table_applies,
+  tables_let_off, unless_empty, value_at, waits_for,
 }
 import ./lemmas
 import ./report { Loss, Translated }
 import ./schema { Schema, Slot }
-import ./secrets { Secrets, drafted }
 import ./terms { Meaning, meaning_of }
 import ./value { Misfit, Value }
 
@@ -24,13 +22,11 @@ pub type Record {
   internal readonly schema: Schema,
   internal readonly entries: Entries,
   internal readonly cells: List<Cell>,
-  internal readonly secrets: Secrets,
 }
   claim is_resolved(@schema.slots, @entries, @cells)
   claim has_one_of_each_group(@schema.slots, @cells)
   claim is_filed_by_group(@schema, @entries)
   claim has_no_empty_text(@entries)
-  claim knows_secrets(@schema, @entries, @secrets)
 
   // It never holds a field or a choice that's forbidden.
   claim every at, slot in @schema.slots {
@@ -63,9 +59,9 @@ Refusal is Shown {
 
 // A record with nothing entered.
 pub fn Record.new(schema: Schema) -> Record {
-  claim identical(result.schema, schema) and result.has_entries([]) and result.secrets.is_empty()
+  claim identical(result.schema, schema) and result.has_entries([])
 
-  record_of(schema, [], Set())
+  record_of(schema, [])
 }
 
 // A record that has exactly these values, such as one from a database. If the schema forbids any of
@@ -74,13 +70,6 @@ pub fn Record.new(schema: Schema) -> Record {
 pub fn Record.load(schema: Schema, values: Map<Text, Value>) -> Record fails Refusal {
   claim if succeeds {
     result.is_stored_as(schema, values) and every entry: Entry { not result.is_parked(entry) }
-  }
-
-  claim if succeeds { are_secrets_of(result.secrets, schema, result.entries) }
-  claim if succeeds {
-    every field, value in values {
-      if schema.is_secret(field) and value != :text("") { result.is_secret(Entry { field, value }) }
-    }
   }
 
   // It only refuses values that no record of this schema could have.
@@ -126,35 +115,32 @@ pub fn Record.from_draft(schema: Schema, draft: [Entry]) -> Record fails Refusal
       and result.has_entries(draft.filter(entry => entry.value != :text("")))
   }
 
-  claim if succeeds { are_secrets_of(result.secrets, schema, result.entries) }
-
-  var entries: Entries = [], secrets = Secrets()
+  var entries: Entries = []
   for done, entry in draft {
-    // The draft's order is kept, and its secret values are too.
+    // The draft's order is kept.
     invariant entries.map(filed => filed.entry)
       == draft[..done].filter(kept => kept.value != :text(""))
-    invariant are_secrets_of(secrets, schema, entries)
 
     slot = schema.slots[position(schema, entry.field)]
-    if not entry.value.is_empty_text() { entries.push(file(slot, entry.value, edit secrets)) }
+    if not entry.value.is_empty_text() { entries.push(file(slot, entry.value)) }
   }
 
-  record_of(schema, entries, secrets)
+  record_of(schema, entries)
 }
 
-// Makes an entry, and notes its value as a secret if the field is one.
-fn file(slot: Slot, value: Value, edit secrets: Secrets) -> Filed {
-  meaning = meaning_of(slot, value)
-  if slot.is_secret { secrets.add((slot.group, meaning)) }
-  Filed { group: slot.group, meaning, entry: Entry { field: slot.path, value } }
+fn file(slot: Slot, value: Value) -> Filed {
+  Filed {
+    group: slot.group,
+    meaning: meaning_of(slot, value),
+    entry: Entry { field: slot.path, value },
+  }
 }
 
-fn record_of(schema: Schema, take entries: Entries, take secrets: Secrets) -> Record {
+fn record_of(schema: Schema, take entries: Entries) -> Record {
   proved require is_filed_by_group(schema, entries) and has_no_empty_text(entries)
-  proved require knows_secrets(schema, entries, secrets)
 
   cells = resolve(schema, entries)
-  Record { schema, entries, cells, secrets }
+  Record { schema, entries, cells }
 }
 
 // Returns a field's active value, or none if it's empty or its variant isn't chosen.
@@ -223,20 +209,15 @@ pub fn Record.parked(self) -> List<Entry> {
   parked
 }
 
-// The active and parked values, for saving a record that isn't finished. Secret ones are left out,
-// and so are older parked ones that could take their place. Keep the rest in this order, which is
-// the order that they were entered in.
+// The active and parked values, for saving a record that isn't finished. Secret ones are left out.
+// Keep the rest in this order, which is the order that they were entered in.
 pub fn Record.draft(self) -> List<Entry> {
-  claim result == @drafted_from(0).map(filed => filed.entry)
-  claim every entry in result { not @schema.is_secret(entry.field) and not @is_secret(entry) }
-  claim if @secrets.is_empty() { @has_entries(result) }
+  claim result == @drafted().map(filed => filed.entry)
+  claim every entry in result { not @schema.is_secret(entry.field) }
 
-  if @secrets.is_empty() {
-    proof lemmas.drafts_all_without_secrets(self, 0)
-    return @entries.map(filed => filed.entry)
-  }
-
-  drafted(@schema, @entries, @cells, @secrets)
+  @entries
+    .filter(filed => not @schema.slots[@schema.positions[filed.entry.field]].is_secret)
+    .map(filed => filed.entry)
 }
 
 // The paths of the fields that the chosen variants have, whether or not they're filled in.
@@ -345,7 +326,6 @@ fn Record.fill(self, field: Str, value: Value) -> Outcome fails Refusal {
     }
   }
 
-  claim if succeeds { @keeps_secrets(result.record, field, meaning) }
   claim if succeeds { @keeps_order(result.record, field, meaning) }
   claim if succeeds { @keeps_draft_order(result.record, field) }
 
@@ -356,11 +336,11 @@ fn Record.fill(self, field: Str, value: Value) -> Outcome fails Refusal {
 
   at = @position_for(field, value)
   slot = @schema.slots[at]
-  var entries = copy @entries, secrets = copy @secrets
-  replace_entry(edit entries, @cells[at].meaning(slot), file(slot, value, edit secrets))
+  var entries = copy @entries
+  replace_entry(edit entries, @cells[at].meaning(slot), file(slot, value))
   prove entered(entries, slot.group).last()?.meaning == meaning
   prove can_hold(slot, @cells, meaning)
-  outcome = @outcome(at, entries, secrets)
+  outcome = @outcome(at, entries)
   prove outcome.record.meaning_shown(field) == meaning
   proof lemmas.one_spelling(slot)
   prove outcome.record.value_of(field) == value
@@ -389,7 +369,6 @@ pub fn Record.clear(self, field: Str) -> Outcome fails Refusal {
     every filed in result.record.entries { @entries.has(filed) }
   }
 
-  claim if succeeds { @keeps_secrets(result.record, field, none) }
   claim if succeeds { @keeps_order(result.record, field, none) }
   claim if succeeds { @keeps_draft_order(result.record, field) }
 
@@ -416,7 +395,7 @@ pub fn Record.clear(self, field: Str) -> Outcome fails Refusal {
   )
   prove entries
     == @entries.filter(filed => filed.group != slot.group or not @can_hold(field, filed.meaning))
-  outcome = @outcome(at, entries, copy @secrets)
+  outcome = @outcome(at, entries)
   spec before = entered(@entries, slot.group)
   proof {
     lemmas.parks_all_but_its_value(self, field)
@@ -436,11 +415,10 @@ pub fn Record.clear(self, field: Str) -> Outcome fails Refusal {
   outcome
 }
 
-fn Record.outcome(self, changed: Size, take entries: Entries, take secrets: Secrets) -> Outcome {
+fn Record.outcome(self, changed: Size, take entries: Entries) -> Outcome {
   proved require changed < @cells.size and @cells[changed] is not :absent
   proved require differ_only_in(@schema.slots[changed].group, @entries, entries)
   proved require is_filed_by_group(@schema, entries) and has_no_empty_text(entries)
-  proved require knows_secrets(@schema, entries, secrets)
   spec slot = @schema.slots[changed]
   proved require every value: Value {
     if is_newest_allowed(slot, @cells, entered(entries, slot.group), value) {
@@ -455,7 +433,6 @@ fn Record.outcome(self, changed: Size, take entries: Entries, take secrets: Secr
   }
 
   claim every filed in result.record.entries { (old entries).has(filed) }
-  claim identical(result.record.secrets, old secrets)
   claim @leads_to(result, @schema.slots[changed].path)
   claim puts_renewed_last(
     @schema.slots,
@@ -482,7 +459,7 @@ fn Record.outcome(self, changed: Size, take entries: Entries, take secrets: Secr
 
   confirm_grounds(@schema, edit entries, @cells, cells, group)
   proof lemmas.confirming_changes_no_cell(@schema.slots, old entries, entries, @cells, cells, group)
-  record = Record { schema: @schema, entries, cells, secrets }
+  record = Record { schema: @schema, entries, cells }
   Outcome { needed: record.needed(), losses, translated, record }
 }
 
@@ -597,24 +574,9 @@ internal spec fn Record.has_entries(self, draft: [Entry]) -> Bool {
   draft == @entries.map(filed => filed.entry)
 }
 
-internal spec fn Record.drafted_from(self, start: Int) -> [Filed] {
-  drafted_from(@schema.slots, @entries, @cells, @secrets, start)
-}
-
-// A value that means the same has been entered in a secret field: its own, or an equivalent one.
-internal spec fn Record.is_secret(self, entry: Entry) -> Bool {
-  @schema.group_of(entry.field) is some(group) and @secrets.has((group, @meant(entry)))
-}
-
-// No secret is forgotten, and the only new one is a value that has just been put in a secret field.
-internal spec fn Record.keeps_secrets(self, next: Record, field: Str, made: Meaning?) -> Bool {
-  every group: Size {
-    every meaning: Meaning {
-      next.secrets.has((group, meaning))
-        == (@secrets.has((group, meaning))
-          or (@schema.is_secret(field) and @schema.group_of(field) == group and made == meaning))
-    }
-  }
+// The entries that belong in a draft.
+internal spec fn Record.drafted(self) -> [Filed] {
+  @entries.filter(filed => not @schema.is_secret(filed.entry.field))
 }
 
 // The meaning of the last value that was entered in this field or an equivalent one.
