@@ -44,6 +44,16 @@ pub fn away_and_back(record: Record, change: Change) -> Bool {
   back.values() == record.values()
 }
 
+// Clearing an empty field, or giving it an empty text, gives back the very same record. So it makes
+// no difference to any later answer or draft.
+pub fn blank_for_empty_field(record: Record, change: Change) -> Outcome {
+  spec is_idle = change.new_value() is none and record.value_of(change.field) is none
+  claim if is_idle { succeeds == record.has_field(change.field) }
+  claim if is_idle and succeeds { record.stays_as_it_is(result) }
+
+  apply(record, change)
+}
+
 // Once a value is entered, no changes to other fields can bring back a parked value in its place.
 // Its field, or an equivalent one, holds it whenever that field can. That's so until the user
 // builds on another value, which came back while this one didn't fit.

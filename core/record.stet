@@ -604,6 +604,11 @@ internal spec fn Record.leads_to(self, outcome: Outcome, field: Str) -> Bool {
     and next.lists_needs(outcome.needed)
 }
 
+// The outcome has this very record, and lists nothing as lost or translated.
+internal spec fn Record.stays_as_it_is(self, outcome: Outcome) -> Bool {
+  identical(outcome.record, self) and outcome.losses.is_empty() and outcome.translated.is_empty()
+}
+
 // A field is listed just when it's required and the record lacks it, or a listed one is waiting for
 // it. Each is listed once, in the schema's order.
 spec fn Record.lists_needs(self, needed: [Text]) -> Bool {
