@@ -22,6 +22,7 @@ None.
 10. A draft never holds a value of a secret field or its equivalents, so they're all empty when I
     resume under the same description.
 11. Marking fields as secret changes no answer of a record, apart from its draft.
+12. A blank for an empty field makes no difference to any later answer or draft.
 
 In all these rules, and those below, two values are the same if they mean the same.
 

@@ -135,6 +135,7 @@ is forbidden.
 A field *rests on* the `one_of`s around it and the choices in its tables, on those of its
 equivalents, and on all that those rest on. Changing a field counts as making those choices again,
 so that a parked choice can't push one out at the next switch, and the user's entry with it.
+Clearing a field that's already empty changes nothing, and makes no choice again.
 
 An empty text is no value, so you can pass on a form's blank boxes as they come. Giving one to
 `enter` or `switch`, for a field of any kind, does just what `clear` does. `load` and `from_draft`

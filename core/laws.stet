@@ -23,6 +23,11 @@ spec fn Change.meaning(self, schema: Schema) -> Meaning? {
   schema.meaning(@field, try @new_value())
 }
 
+// The change is a blank for an empty field.
+spec fn Change.is_idle(self, record: Record) -> Bool {
+  @new_value() is none and record.value_of(@field) is none
+}
+
 // After any change that's accepted, the field can be put back as it was, and then so is every
 // value.
 pub fn away_and_back(record: Record, change: Change) -> Bool {
@@ -65,8 +70,9 @@ pub fn enter_then_change(record: Record, field: Str, value: Value, changes: [Cha
   change_others(record.enter(field, value).record, field, value, changes)
 }
 
-// The same goes for each choice that a changed field rests on, unless the change itself altered
-// that choice. So no value that was parked by then can push it out, and the user's entry with it.
+// The same goes for each choice that a changed field rests on, unless the change is idle or itself
+// altered that choice. So no value that was parked by then can push it out, and the user's entry
+// with it.
 pub fn build_then_change(
   record: Record,
   change: Change,
@@ -82,18 +88,19 @@ pub fn build_then_change(
   }
 
   last = change_others(built, choice, option, changes)
-  proof_only(holds_wherever_it_fits(last, choice, option))
+  proof_only(change.is_idle(record) or holds_wherever_it_fits(last, choice, option))
 }
 
 fn change_others(record: Record, field: Str, value: Value, changes: [Change]) -> Record {
   spec meaning = record.schema.meaning(field, value)
-  proved require record.newest_entry(field) == meaning
+  spec is_newest = record.newest_entry(field) == meaning
   claim identical(result.schema, record.schema)
-  claim holds_wherever_it_fits(result, field, value)
+  claim if is_newest { holds_wherever_it_fits(result, field, value) }
 
   var current = record
   for change in changes {
-    invariant identical(current.schema, record.schema) and current.newest_entry(field) == meaning
+    invariant identical(current.schema, record.schema)
+    invariant current.newest_entry(field) == meaning or not is_newest
 
     if are_equivalent(record, field, change.field) { continue }
     if builds_on(current, change, field) and shows_another(current, field, value) { continue }
@@ -330,8 +337,8 @@ pub fn change_then_resume(record: Record, changes: [Change], schema: Schema) -> 
     invariant ends_with(current.entries, recent)
 
     next = apply(current, change).record catch _ { continue }
-    proof recent_stay_last(current, next, change.field, recent)
-    spec recent = recent + renewed_by(current, next, change.field)
+    proof recent_stay_last(current, next, change, recent)
+    spec recent = recent + renewed_by(current, next, change)
     current = next
   }
 
@@ -496,7 +503,14 @@ fn apply(record: Record, change: Change) -> Outcome {
 
   claim if succeeds {
     record.keeps_order(result.record, change.field, change.meaning(record.schema))
-      and record.keeps_draft_order(result.record, change.field)
+  }
+
+  claim if succeeds {
+    if change.is_idle(record) {
+      record.stays_as_it_is(result)
+    } else {
+      record.renews(result.record, change.field)
+    }
   }
 
   claim if succeeds {
@@ -517,9 +531,10 @@ fn apply(record: Record, change: Change) -> Outcome {
   outcome
 }
 
-// The value that a change to this field entered, and the choices that it made again.
-spec fn renewed_by(record: Record, next: Record, field: Str) -> [Entry] {
-  group = record.schema.group_of(field) else return []
+// The value that a change entered, and the choices that it made again.
+spec fn renewed_by(record: Record, next: Record, change: Change) -> [Entry] {
+  if change.is_idle(record) { return [] }
+  group = record.schema.group_of(change.field) else return []
   next.entries
     .filter(filed => is_renewed(record.schema.slots, record.cells, next.cells, group, filed))
     .map(filed => filed.entry)
@@ -550,13 +565,19 @@ spec fn ends_with(entries: [Filed], recent: [Entry]) -> Bool {
   }
 }
 
-proof fn recent_stay_last(record: Record, next: Record, field: Str, recent: [Entry]) {
-  require ends_with(record.entries, recent), record.keeps_draft_order(next, field)
-  claim ends_with(next.entries, recent + renewed_by(record, next, field))
+proof fn recent_stay_last(record: Record, next: Record, change: Change, recent: [Entry]) {
+  require ends_with(record.entries, recent)
+  require if change.is_idle(record) {
+    next.entries == record.entries
+  } else {
+    record.renews(next, change.field)
+  }
 
-  if record.schema.group_of(field) is some(group) {
+  claim ends_with(next.entries, recent + renewed_by(record, next, change))
+
+  if not change.is_idle(record) and record.schema.group_of(change.field) is some(group) {
     prove every filed in next.entries {
-      renewed_by(record, next, field).has(filed.entry)
+      renewed_by(record, next, change).has(filed.entry)
         == is_renewed(record.schema.slots, record.cells, next.cells, group, filed)
     }
 

@@ -327,7 +327,7 @@ fn Record.fill(self, field: Str, value: Value) -> Outcome fails Refusal {
   }
 
   claim if succeeds { @keeps_order(result.record, field, meaning) }
-  claim if succeeds { @keeps_draft_order(result.record, field) }
+  claim if succeeds { @renews(result.record, field) }
 
   // The field's other parked values stay, in their order, and the replaced one doesn't join them.
   claim if succeeds {
@@ -358,7 +358,8 @@ fn Record.fill(self, field: Str, value: Value) -> Outcome fails Refusal {
   outcome
 }
 
-// Empties a field. The value that it had is forgotten, and not parked.
+// Empties a field. The value that it had is forgotten, and not parked. If it had none, nothing
+// changes.
 pub fn Record.clear(self, field: Str) -> Outcome fails Refusal {
   claim succeeds == @has_field(field)
   claim if succeeds {
@@ -370,7 +371,9 @@ pub fn Record.clear(self, field: Str) -> Outcome fails Refusal {
   }
 
   claim if succeeds { @keeps_order(result.record, field, none) }
-  claim if succeeds { @keeps_draft_order(result.record, field) }
+  claim if succeeds {
+    if @value_of(field) is none { @stays_as_it_is(result) } else { @renews(result.record, field) }
+  }
 
   // Its parked values that it couldn't hold stay, in their order, and no others do.
   claim if succeeds {
@@ -379,6 +382,7 @@ pub fn Record.clear(self, field: Str) -> Outcome fails Refusal {
   }
 
   at = @active_position(field)
+  if @cells[at] is not :filled(_) { return @unchanged() }
   slot = @schema.slots[at]
 
   // Every entry that fits has to go, or an older one would appear in the field.
@@ -415,6 +419,15 @@ pub fn Record.clear(self, field: Str) -> Outcome fails Refusal {
   outcome
 }
 
+fn Record.unchanged(self) -> Outcome {
+  claim @stays_as_it_is(result)
+  claim every field: Text {
+    if @has_field(field) { @leads_to(result, field) }
+  }
+
+  Outcome { record: self, needed: @needed(), losses: [], translated: [] }
+}
+
 fn Record.outcome(self, changed: Size, take entries: Entries) -> Outcome {
   proved require changed < @cells.size and @cells[changed] is not :absent
   proved require differ_only_in(@schema.slots[changed].group, @entries, entries)
@@ -434,6 +447,9 @@ fn Record.outcome(self, changed: Size, take entries: Entries) -> Outcome {
 
   claim every filed in result.record.entries { (old entries).has(filed) }
   claim @leads_to(result, @schema.slots[changed].path)
+  claim has_newest_grounds(
+    slot.group, @schema.slots, @cells, result.record.cells, result.record.entries,
+  )
   claim puts_renewed_last(
     @schema.slots,
     old entries,
@@ -546,9 +562,11 @@ internal spec fn Record.keeps_order(self, next: Record, field: Str, made: Meanin
   }
 }
 
-// In the whole draft, only what a change to this field enters or makes again moves, to the end.
-internal spec fn Record.keeps_draft_order(self, next: Record, field: Str) -> Bool {
+// The choices that the field rests on count as made again. In the whole draft, only those and what
+// was entered move, to the end.
+internal spec fn Record.renews(self, next: Record, field: Str) -> Bool {
   @schema.group_of(field) is some(group)
+    and has_newest_grounds(group, @schema.slots, @cells, next.cells, next.entries)
     and puts_renewed_last(@schema.slots, @entries, next.entries, @cells, next.cells, group)
 }
 
@@ -584,9 +602,8 @@ internal spec fn Record.newest_entry(self, field: Str) -> Meaning? {
   @entries_for(field).last()?.meaning
 }
 
-// What holds of any change to a field. It keeps all that was entered for other fields, and the
-// choices that the field rests on count as made again. That has no say in what this change shows,
-// or in what taking it back would show.
+// What holds of any change to a field. It keeps all that was entered for other fields. The choices
+// that it makes again have no say in what it shows, or in what taking it back would show.
 internal spec fn Record.leads_to(self, outcome: Outcome, field: Str) -> Bool {
   changed = @schema.positions.get(field) else return false
   group = @schema.slots[changed].group
@@ -596,7 +613,6 @@ internal spec fn Record.leads_to(self, outcome: Outcome, field: Str) -> Bool {
     and (every value: Value { next.accepts(field, value) == @accepts(field, value) })
     and (every meaning: Meaning { next.can_hold(field, meaning) == @can_hold(field, meaning) })
     and keeps_other_groups(group, @schema.slots, @cells, @entries, next.entries)
-    and has_newest_grounds(group, @schema.slots, @cells, next.cells, next.entries)
     and is_resolved_outside(group, @schema.slots, @entries, next.cells)
     and is_resolved_outside(group, @schema.slots, next.entries, @cells)
     and lists_losses(outcome.losses, @schema.slots, @cells, next.cells, changed)

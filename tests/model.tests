@@ -209,6 +209,7 @@ pub fn Model.enter(edit self, path: Str, value: Value) {
 }
 
 pub fn Model.clear(edit self, path: Str) {
+  if @value(path) is none { return }
   before = @values()
   @log = @log.filter(entry => @held(path, entry) is none)
   @choose_again(path, before)
