@@ -1,5 +1,5 @@
 // Changes that should make no difference: a blank for an empty field, and a change made twice.
-import rekind { Description, Field, Outcome, Record, Table }
+import rekind { Description, Field, Outcome, Record, Table, Variant }
 import ./samples { after, filled, row, words }
 
 fn currency_table(country: Str, currency: Str) -> Table {
@@ -68,4 +68,54 @@ test "clearing a field that has a value makes its choices again" {
   record = after(subscription(), [("plan", "monthly"), ("country", "US"), ("currency", "USD")])
   cleared = after(record, [("country", "DE"), ("plan", "")])
   expect after(cleared, [("country", "CH")]).get("currency") == :text("EUR")
+}
+
+const card_country = "method.card.country"
+const card_currency = "method.card.currency"
+
+// In a card the currency depends on the country, and in a bank it's the other way around. So each
+// of the two rests on the other.
+fn card_payment() -> Record {
+  variants = ["card", "bank"].map(name => Variant { name, fields: country_and_currency() })
+  description = Description {
+    fields: [Field.one_of("method", variants), Field.text("note").optional()],
+    equivalences: [[card_country, "method.bank.country"], [card_currency, "method.bank.currency"]],
+    tables: [
+      currency_table(card_country, card_currency),
+      Table {
+        field: "method.bank.country",
+        depends_on: ["method.bank.currency"],
+        rows: [row("EUR", "DE CH"), row("USD", "US CH")],
+      },
+    ],
+  }
+
+  back_in_germany(
+    filled(description, [("note", "a gift"), ("method", "card")]),
+    card_country,
+    card_currency,
+  )
+}
+
+test "a double click is the same as one" {
+  record = card_payment()
+  again = each(record.switch(card_country, "DE"), record.enter(card_country, :text("DE")))
+  expect_dollars(again.record.switch(card_country, "CH"), card_currency)
+  expect_no_difference(again, record)
+}
+
+test "a blank for an empty field doesn't part two clicks" {
+  record = after(card_payment(), [
+    ("note", ""),
+    (card_country, "CH"),
+    (card_country, "US"),
+    (card_currency, "USD"),
+  ])
+  clicked = after(record, [(card_country, "DE"), ("note", ""), (card_country, "DE")])
+  expect_dollars(clicked.switch(card_country, "CH"), card_currency)
+}
+
+test "a change that's made again after another one makes its choices again" {
+  record = after(card_payment(), [("note", each("", "urgent")), (card_country, "DE")])
+  expect after(record, [(card_country, "CH")]).get(card_currency) == :text("EUR")
 }
