@@ -59,6 +59,16 @@ pub fn blank_for_empty_field(record: Record, change: Change) -> Outcome {
   apply(record, change)
 }
 
+// Any change can be made again at once. That gives back the very same record too.
+pub fn change_twice(record: Record, change: Change) -> ProofOnly<Bool> {
+  claim succeeds
+  claim if succeeds { result }
+
+  once = apply(record, change).record catch _ { return proof_only(true) }
+  twice = apply(once, change)
+  proof_only(once.stays_as_it_is(twice))
+}
+
 // Once a value is entered, no changes to other fields can bring back a parked value in its place.
 // Its field, or an equivalent one, holds it whenever that field can. That's so until the user
 // builds on another value, which came back while this one didn't fit.

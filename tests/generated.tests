@@ -246,7 +246,7 @@ fn expect_translated(before: Record, outcome: Outcome, model: Model) {
       )
 }
 
-test "a record agrees with the model, and each change can be taken straight back" (seed: u32) {
+test "a record agrees with the model, and each change can be repeated or taken back" (seed: u32) {
   var rng = random.new(seed), model = Model {}
   schema = make_schema(edit rng, edit model)
   var record = Record(schema)
@@ -275,6 +275,10 @@ test "a record agrees with the model, and each change can be taken straight back
     expect_losses(record, field, outcome, model)
     expect_translated(record, outcome, model)
     expect put(outcome.record, field, record.get(field)).record.values() == record.values()
+
+    again = put(outcome.record, field, value)
+    expect again.record.draft() == outcome.record.draft() and again.needed == outcome.needed
+    expect again.losses.is_empty() and again.translated.is_empty()
 
     record = outcome.record
     expect Record.load(schema, record.values()).values() == record.values()
