@@ -1,7 +1,10 @@
 # Notes
 
 ## Open questions
-None.
+- Is a change repeated "at once" if a draft is saved and resumed between the two clicks? For now it
+  isn't, so the second makes its choices again, as it always has. A draft doesn't say which change
+  was the last, and its format has to stay. It only matters where two choices rest on each other
+  through their equivalents.
 
 ## What must always hold
 1. My record never holds a field or a choice that its current variants and choices forbid.
@@ -22,7 +25,8 @@ None.
 10. A draft never holds a value of a secret field or its equivalents, so they're all empty when I
     resume under the same description.
 11. Marking fields as secret changes no answer of a record, apart from its draft.
-12. A blank for an empty field makes no difference to any later answer or draft.
+12. A blank for an empty field, or a change that I repeat at once, makes no difference to any later
+    answer or draft.
 
 In all these rules, and those below, two values are the same if they mean the same.
 
@@ -58,8 +62,11 @@ The owner has settled these.
   drafted "3" or 3 is still read, and shown in the new type. Without a unit it's parked.
 - A value that was drafted before its field was marked may be carried into a secret field, even if a
   later secret was entered there and wasn't saved.
+- Entering a value that came back by itself counts as entering it, though the field already shows it.
 
 These are smaller.
+- A blank for an empty field, or a change that's refused, doesn't part a change from its repeat. Any
+  other change does.
 - The value that a user replaces or clears isn't a loss, and the record keeps nothing of it, even if
   it was secret.
 - A value is never cut short or rounded. Only a translation changes its spelling or its type, so the

@@ -135,7 +135,12 @@ is forbidden.
 A field *rests on* the `one_of`s around it and the choices in its tables, on those of its
 equivalents, and on all that those rest on. Changing a field counts as making those choices again,
 so that a parked choice can't push one out at the next switch, and the user's entry with it.
-Clearing a field that's already empty changes nothing, and makes no choice again.
+
+Two sorts of change are *idle*: clearing a field that's already empty, and repeating the change that
+made the record, as with a double click. They give back the same record, list nothing as lost or
+translated, and make no choice again. Entering a value that came back by itself isn't idle. Nor is
+the first value that's entered after loading or resuming, since a draft doesn't say what the last
+change was.
 
 An empty text is no value, so you can pass on a form's blank boxes as they come. Giving one to
 `enter` or `switch`, for a field of any kind, does just what `clear` does. `load` and `from_draft`

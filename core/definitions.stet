@@ -164,6 +164,19 @@ internal spec fn comes_after(list: [Filed], newer: Meaning, older: Meaning) -> B
   }
 }
 
+// The last of all the entries put this field's value in it, and no other of its group means the
+// same.
+internal spec fn was_entered_last(slots: [Slot], entries: Entries, cells: [Cell], at: Int) -> Bool {
+  slots.get(at) is some(slot)
+    and entries.last() is some(last)
+    and last.entry.field == slot.path
+    and value_at(cells, at) == last.entry.value
+    and entered(entries, slot.group).last()?.meaning == last.meaning
+    and every newer: Meaning {
+      not comes_after(entered(entries, slot.group), newer, last.meaning)
+    }
+}
+
 // Each entry is kept with the group of the field that it was entered in, and what it means there.
 internal spec fn is_filed_by_group(schema: Schema, entries: Entries) -> Bool {
   every filed in entries {

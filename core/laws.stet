@@ -23,9 +23,10 @@ spec fn Change.meaning(self, schema: Schema) -> Meaning? {
   schema.meaning(@field, try @new_value())
 }
 
-// The change is a blank for an empty field.
+// The change is a blank for an empty field, or repeats the one that made the record.
 spec fn Change.is_idle(self, record: Record) -> Bool {
-  @new_value() is none and record.value_of(@field) is none
+  value = @new_value() else return record.value_of(@field) is none
+  record.has_just_entered(@field, value)
 }
 
 // After any change that's accepted, the field can be put back as it was, and then so is every
@@ -515,6 +516,7 @@ fn apply(record: Record, change: Change) -> Outcome {
     record.keeps_order(result.record, change.field, change.meaning(record.schema))
   }
 
+  claim if succeeds { change.is_idle(result.record) }
   claim if succeeds {
     if change.is_idle(record) {
       record.stays_as_it_is(result)

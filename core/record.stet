@@ -8,7 +8,7 @@ import ./definitions {
   has_no_empty_text, has_one_of_each_group, is_allowed, is_filed_by_group, is_in_chosen_variant,
   is_newest, is_newest_allowed, is_renewed, is_resolved, is_resolved_outside, keeps_other_groups,
   lists_losses, lists_translated, meaning_at, meaning_in, puts_renewed_last, table_applies,
-  tables_let_off, unless_empty, value_at, waits_for,
+  tables_let_off, unless_empty, value_at, waits_for, was_entered_last,
 }
 import ./lemmas
 import ./report { Loss, Translated }
@@ -22,11 +22,15 @@ pub type Record {
   internal readonly schema: Schema,
   internal readonly entries: Entries,
   internal readonly cells: List<Cell>,
+
+  // The position of the field that the last change filled, so that a repeat of it can be told.
+  internal readonly just_filled: Size? = none,
 }
   claim is_resolved(@schema.slots, @entries, @cells)
   claim has_one_of_each_group(@schema.slots, @cells)
   claim is_filed_by_group(@schema, @entries)
   claim has_no_empty_text(@entries)
+  claim if @just_filled is some(at) { was_entered_last(@schema.slots, @entries, @cells, at) }
 
   // It never holds a field or a choice that's forbidden.
   claim every at, slot in @schema.slots {
@@ -296,6 +300,7 @@ pub fn Record.switch(self, field: Str, to: Str) -> Outcome fails Refusal {
 }
 
 // Puts a value in a field, in place of what it had. An empty text clears a field of any kind.
+// Repeating the last change changes nothing.
 pub fn Record.enter(self, field: Str, value: Value) -> Outcome fails Refusal {
   spec is_empty = value == :text("")
   claim succeeds == if is_empty { @has_field(field) } else { @accepts(field, value) }
@@ -327,7 +332,14 @@ fn Record.fill(self, field: Str, value: Value) -> Outcome fails Refusal {
   }
 
   claim if succeeds { @keeps_order(result.record, field, meaning) }
-  claim if succeeds { @renews(result.record, field) }
+  claim if succeeds { result.record.has_just_entered(field, value) }
+  claim if succeeds {
+    if @has_just_entered(field, value) {
+      @stays_as_it_is(result)
+    } else {
+      @renews(result.record, field)
+    }
+  }
 
   // The field's other parked values stay, in their order, and the replaced one doesn't join them.
   claim if succeeds {
@@ -335,12 +347,15 @@ fn Record.fill(self, field: Str, value: Value) -> Outcome fails Refusal {
   }
 
   at = @position_for(field, value)
+
+  // A repeat would count the choices that came back the first time as made again.
+  if @just_filled == at and @cells[at] == :filled(value) { return @unchanged() }
   slot = @schema.slots[at]
   var entries = copy @entries
   replace_entry(edit entries, @cells[at].meaning(slot), file(slot, value))
   prove entered(entries, slot.group).last()?.meaning == meaning
   prove can_hold(slot, @cells, meaning)
-  outcome = @outcome(at, entries)
+  var outcome = @outcome(at, entries)
   prove outcome.record.meaning_shown(field) == meaning
   proof lemmas.one_spelling(slot)
   prove outcome.record.value_of(field) == value
@@ -355,6 +370,7 @@ fn Record.fill(self, field: Str, value: Value) -> Outcome fails Refusal {
     lemmas.replacing_keeps_order(before, @meaning_shown(field), new)
   }
 
+  outcome.record.just_filled = at
   outcome
 }
 
@@ -618,6 +634,11 @@ internal spec fn Record.leads_to(self, outcome: Outcome, field: Str) -> Bool {
     and lists_losses(outcome.losses, @schema.slots, @cells, next.cells, changed)
     and lists_translated(outcome.translated, @schema.slots, @cells, next.cells)
     and next.lists_needs(outcome.needed)
+}
+
+// The change that made this record entered this value in this field.
+internal spec fn Record.has_just_entered(self, field: Str, value: Value) -> Bool {
+  @just_filled is some(at) and @schema.positions.get(field) == at and @value_of(field) == value
 }
 
 // The outcome has this very record, and lists nothing as lost or translated.

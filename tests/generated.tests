@@ -282,7 +282,10 @@ test "a record agrees with the model, and each change can be repeated or taken b
 
     record = outcome.record
     expect Record.load(schema, record.values()).values() == record.values()
-    if rng.below(8) == 0 { record = Record.from_draft(schema, record.draft()) }
+    if rng.below(8) == 0 {
+      record = Record.from_draft(schema, record.draft())
+      model.resume()
+    }
   }
 }
 
@@ -308,6 +311,7 @@ test "what was entered last wins, whatever is joined or translated while a draft
       for _ in 0..rng.below(30) { try_equivalence(edit rng, edit model, edit description) }
       if is_translated { translate(edit rng, edit model, edit description) }
       record = Record.from_draft(Schema(description), record.draft())
+      model.resume()
       expect record.values() == model.values()
     }
   }

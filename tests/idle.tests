@@ -1,5 +1,5 @@
 // Changes that should make no difference: a blank for an empty field, and a change made twice.
-import rekind { Description, Field, Outcome, Record, Table, Variant }
+import rekind { Description, Field, Outcome, Record, Schema, Table, Variant }
 import ./samples { after, filled, row, words }
 
 fn currency_table(country: Str, currency: Str) -> Table {
@@ -75,9 +75,9 @@ const card_currency = "method.card.currency"
 
 // In a card the currency depends on the country, and in a bank it's the other way around. So each
 // of the two rests on the other.
-fn card_payment() -> Record {
+fn payment() -> Description {
   variants = ["card", "bank"].map(name => Variant { name, fields: country_and_currency() })
-  description = Description {
+  Description {
     fields: [Field.one_of("method", variants), Field.text("note").optional()],
     equivalences: [[card_country, "method.bank.country"], [card_currency, "method.bank.currency"]],
     tables: [
@@ -89,12 +89,11 @@ fn card_payment() -> Record {
       },
     ],
   }
+}
 
-  back_in_germany(
-    filled(description, [("note", "a gift"), ("method", "card")]),
-    card_country,
-    card_currency,
-  )
+fn card_payment() -> Record {
+  card = filled(payment(), [("note", "a gift"), ("method", "card")])
+  back_in_germany(card, card_country, card_currency)
 }
 
 test "a double click is the same as one" {
@@ -118,4 +117,11 @@ test "a blank for an empty field doesn't part two clicks" {
 test "a change that's made again after another one makes its choices again" {
   record = after(card_payment(), [("note", each("", "urgent")), (card_country, "DE")])
   expect after(record, [(card_country, "CH")]).get(card_currency) == :text("EUR")
+}
+
+test "a draft doesn't say what the last change was, so it isn't a repeat after resuming" {
+  record = card_payment()
+  resumed = Record.from_draft(Schema(payment()), record.draft())
+  expect after(resumed, [(card_country, "DE"), (card_country, "CH")]).get(card_currency)
+    == :text("EUR")
 }

@@ -19,6 +19,7 @@ pub data Model {
   tables: List<Table> = [],
   secret_fields: Set<Text> = Set(),
   log: List<Entry> = [],
+  last_change: Entry? = none,  // It's none after a clear, and in a record that has been resumed.
 }
 
 pub fn Model.has_field(self, path: Str) -> Bool {
@@ -199,6 +200,8 @@ pub fn Model.is_secret(self, path: Str) -> Bool {
 
 pub fn Model.enter(edit self, path: Str, value: Value) {
   if value == :text("") { return @clear(path) }
+  if @last_change == Entry { field: path, value } { return }
+  @last_change = Entry { field: path, value }
   before = @values()
   if @value(path) is some(replaced) {
     @log = @log.filter(entry => not @are_same(entry, Entry { field: path, value: replaced }))
@@ -208,8 +211,11 @@ pub fn Model.enter(edit self, path: Str, value: Value) {
   @choose_again(path, before)
 }
 
+pub fn Model.resume(edit self) { @last_change = none }
+
 pub fn Model.clear(edit self, path: Str) {
   if @value(path) is none { return }
+  @last_change = none
   before = @values()
   @log = @log.filter(entry => @held(path, entry) is none)
   @choose_again(path, before)
