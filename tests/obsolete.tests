@@ -1,0 +1,122 @@
+// Drafts with a value that no field could take under the description that resumes them.
+import rekind { Description, Entry, Field, Record, Schema, Table, Variant }
+import ./samples { after, filled, row, shown, words }
+
+fn resume(record: Record, description: Description) -> Record {
+  Record.from_draft(Schema(description), record.draft())
+}
+
+fn parked(record: Record) -> Text { record.parked().map(entry => "{entry.value}").join(" ") }
+
+fn payment(by_card: Str, by_bank: Str) -> Description {
+  Description {
+    fields: [
+      Field.one_of("method", [Variant { name: "card" }, Variant { name: "bank" }]),
+      Field.number("amount"),
+      Field.choice("currency", words("{by_card} {by_bank}")),
+    ],
+    tables: [
+      Table {
+        field: "currency",
+        depends_on: ["method"],
+        rows: [row("card", by_card), row("bank", by_bank)],
+      },
+    ],
+  }
+}
+
+// JPY was chosen for the card, and then another currency for the bank.
+fn fifty_by_card(later: Str) -> Record {
+  record = filled(payment("JPY USD", "USD EUR"), [
+    ("method", "card"),
+    ("currency", "JPY"),
+    ("method", "bank"),
+    ("currency", later),
+    ("method", "card"),
+  ])
+  record.enter("amount", :number(50)).record
+}
+
+test "if the currency on screen is withdrawn, an older one doesn't take its place" {
+  resumed = resume(fifty_by_card("USD"), payment("JPY", "EUR"))
+  expect shown(resumed) == "method=card amount=50"
+  expect resumed.needed() == ["currency"] and parked(resumed) == "USD"
+
+  again = resume(after(resumed, [("currency", "JPY")]), payment("JPY", "EUR"))
+  expect shown(again) == "method=card amount=50 currency=JPY" and parked(again) == "USD"
+}
+
+test "a value that's newer than an obsolete one is untouched" {
+  resumed = resume(fifty_by_card("USD"), payment("USD", "USD EUR"))
+  expect resumed.get("currency") == :text("USD") and parked(resumed) == "JPY"
+}
+
+test "a value that only a table rules out isn't obsolete, so an older one may show" {
+  resumed = resume(fifty_by_card("USD"), payment("JPY", "USD EUR"))
+  expect resumed.get("currency") == :text("JPY") and parked(resumed) == "USD"
+}
+
+test "an older value is forgotten even if it was on screen" {
+  record = fifty_by_card("EUR")
+  expect record.get("currency") == :text("JPY")
+
+  resumed = resume(record, payment("JPY USD", "USD"))
+  expect resumed.needed() == ["currency"] and parked(resumed) == "EUR"
+}
+
+test "an older value that's obsolete too stays parked" {
+  expect parked(resume(fifty_by_card("USD"), payment("EUR", "EUR"))) == "JPY USD"
+}
+
+const small = "order.small.count"
+const bulk = "order.bulk.count"
+
+fn order(small_max: Int, bulk_max: Int) -> Description {
+  Description {
+    fields: [
+      Field.one_of("order", [
+        Variant { name: "small", fields: [Field.number("count", 1, small_max)] },
+        Variant { name: "bulk", fields: [Field.number("count", 10, bulk_max)] },
+      ]),
+    ],
+    equivalences: [[small, bulk]],
+  }
+}
+
+fn five_then_eighty() -> Record {
+  five = filled(order(99, 99), [("order", "small")]).enter(small, :number(5)).record
+  eighty = after(five, [("order", "bulk")]).enter(bulk, :number(80)).record
+  after(eighty, [("order", "small")])
+}
+
+test "a value is obsolete once it's beyond the limits of all its equivalents" {
+  expect five_then_eighty().get(small) == :number(80)
+
+  resumed = resume(five_then_eighty(), order(50, 50))
+  expect resumed.needed() == [small] and parked(resumed) == "80"
+}
+
+test "a value that an equivalent field could take isn't obsolete" {
+  resumed = resume(five_then_eighty(), order(99, 50))
+  expect resumed.get(small) == :number(80) and parked(resumed) == "5"
+}
+
+test "whether a field could take a value goes by its translation" {
+  in_tens = Description { ..order(50, 50), translations: [:unit(small, 10)] }
+  expect resume(five_then_eighty(), in_tens).get(small) == :number(8)
+  expect parked(resume(five_then_eighty(), in_tens)) == "5"
+
+  in_threes = Description { ..order(99, 50), translations: [:unit(small, 3)] }
+  resumed = resume(five_then_eighty(), in_threes)
+  expect resumed.needed() == [small] and parked(resumed) == "80"
+}
+
+test "an older value may show once an equivalence is removed" {
+  apart = Description { ..order(99, 99), equivalences: [] }
+  expect resume(five_then_eighty(), apart).get(small) == :number(5)
+}
+
+test "an empty text in an old draft isn't an obsolete value" {
+  draft = ["USD", ""].map(text => Entry { field: "currency", value: :text(text) })
+  expect parked(Record.from_draft(Schema(payment("JPY", "USD")), draft)) == "USD"
+}
