@@ -489,3 +489,35 @@ internal spec fn marks_needs(marks: [Bool], slots: [Slot], cells: [Cell], start:
         or any other in start..slots.size { marks[other] and waits_for(slots[other], cells, at) })
   }
 }
+
+// The field's kind, options and limits allow a value that has this meaning, whatever its tables
+// say.
+internal spec fn is_within_limits(slot: Slot, meaning: Meaning) -> Bool {
+  any value: Value {
+    meaning_in(slot, value) == meaning and is_in_domain(slot.domain, value)
+  }
+}
+
+// Neither the entry's field nor any equivalent could take it.
+internal spec fn is_obsolete(slots: [Slot], filed: Filed) -> Bool {
+  opaque
+
+  every slot in slots {
+    slot.group != filed.group or not is_within_limits(slot, filed.meaning)
+  }
+}
+
+// Whatever is older than an obsolete entry of its group is obsolete too, and so can never be shown.
+internal spec fn has_obsolete_first(slots: [Slot], entries: [Filed]) -> Bool {
+  opaque
+
+  every newer: Filed {
+    every older: Filed {
+      if is_later(entries, newer, older)
+          and newer.group == older.group
+          and is_obsolete(slots, newer) {
+        is_obsolete(slots, older)
+      }
+    }
+  }
+}

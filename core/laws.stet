@@ -377,6 +377,29 @@ pub fn change_then_resume(record: Record, changes: [Change], schema: Schema) -> 
   )
 }
 
+// An older value never takes the place of an obsolete one, on resuming or after any changes. Its
+// field and the equivalents only ever show what was drafted after it, or has been entered since.
+pub fn resume_obsolete_then_change(
+  schema: Schema,
+  draft: [Entry],
+  index: Size,
+  changes: [Change],
+) -> Record {
+  require index < draft.size
+  spec obsolete = draft[index]
+  claim succeeds == every entry in draft { schema.positions.has(entry.field) }
+  claim if succeeds and schema.is_obsolete(obsolete) {
+    every field: Text {
+      if schema.are_equivalent(obsolete.field, field)
+          and result.meaning_shown(field) is some(shown) {
+        has_one_of(result, field, draft[index + 1..]) or enters(result, changes, field, shown)
+      }
+    }
+  }
+
+  entries_stay_as_entered(Record.from_draft(schema, draft), changes)
+}
+
 // A draft that's resumed under any schema and saved again is the same draft, unless that schema
 // makes one of its fields secret.
 pub fn resume_and_save(record: Record, schema: Schema) -> Bool {

@@ -5,10 +5,10 @@ import ./cells {
 }
 import ./definitions {
   all_fit, can_hold, comes_after, differ_only_in, entered, group_shows, has_newest_grounds,
-  has_no_empty_text, has_one_of_each_group, is_allowed, is_filed_by_group, is_in_chosen_variant,
-  is_newest, is_newest_allowed, is_renewed, is_resolved, is_resolved_outside, keeps_other_groups,
-  lists_losses, lists_translated, meaning_at, meaning_in, puts_renewed_last, table_applies,
-  tables_let_off, unless_empty, value_at, waits_for, was_entered_last,
+  has_no_empty_text, has_obsolete_first, has_one_of_each_group, is_allowed, is_filed_by_group,
+  is_in_chosen_variant, is_newest, is_newest_allowed, is_renewed, is_resolved, is_resolved_outside,
+  keeps_other_groups, lists_losses, lists_translated, meaning_at, meaning_in, puts_renewed_last,
+  table_applies, tables_let_off, unless_empty, value_at, waits_for, was_entered_last,
 }
 import ./lemmas
 import ./report { Loss, Translated }
@@ -30,6 +30,7 @@ pub type Record {
   claim has_one_of_each_group(@schema.slots, @cells)
   claim is_filed_by_group(@schema, @entries)
   claim has_no_empty_text(@entries)
+  claim has_obsolete_first(@schema.slots, @entries)
   claim if @just_filled is some(at) { was_entered_last(@schema.slots, @entries, @cells, at) }
 
   // It never holds a field or a choice that's forbidden.

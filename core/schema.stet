@@ -1,6 +1,7 @@
 // A description that has been checked, with its fields laid out in one numbered list.
 import graph
-import ./definitions { meaning_in }
+import ./cells { Entry, Filed }
+import ./definitions { is_obsolete, meaning_in }
 import ./description { Description, FlatField, Flaw, Table, is_by_path, outline }
 import ./layout {
   are_rules_for, has_equivalences_of, has_fields_of, has_rows, has_tables_of, is_rule_for,
@@ -325,6 +326,13 @@ internal spec fn Schema.meaning(self, path: Text, value: Value) -> Meaning {
 
 internal spec fn Schema.is_secret(self, path: Str) -> Bool {
   @positions.get(path) is some(at) and @slots[at].is_secret
+}
+
+// An empty text is no value, so it isn't an obsolete one.
+internal spec fn Schema.is_obsolete(self, entry: Entry) -> Bool {
+  entry.value != :text("")
+    and @group_of(entry.field) is some(group)
+    and is_obsolete(@slots, Filed { group, meaning: @meaning(entry.field, entry.value), entry })
 }
 
 // Every field is equivalent to itself.
