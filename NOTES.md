@@ -17,9 +17,10 @@
 5. I'm told exactly which fields I still have to fill in. If nothing is needed, every required field
    in my record has a value or is let off. If a choice is needed, so is every empty choice that it's
    waiting for.
-6. A parked value is kept until it's active again, unless I clear a field that it would appear in.
+6. A parked value is kept until it's active again, unless I clear a field that it would appear in,
+   or resume a draft in which it's older than an obsolete value.
 7. My stored values load just as they were, and my draft comes back with its parked values too,
-   apart from secret values.
+   apart from secret values and those that are forgotten for an obsolete one.
 8. An empty text is never active, parked, in a new draft or listed as a loss.
 9. A carried value means exactly what I entered, however many variants it has passed through.
 10. A draft never holds a value of a secret field or its equivalents, so they're all empty when I
@@ -27,6 +28,7 @@
 11. Marking fields as secret changes no answer of a record, apart from its draft.
 12. A blank for an empty field, or a change that I repeat at once, makes no difference to any later
     answer or draft.
+13. When I resume a draft, an older value never takes the place of an obsolete one.
 
 In all these rules, and those below, two values are the same if they mean the same.
 
@@ -58,6 +60,9 @@ The owner has settled these.
   its field is unknown, and no option or variant may have one as its name. Spaces are a value.
 - Resuming a draft under a changed description lists no losses, parks what no longer fits, and
   refuses the whole draft if it has a removed field.
+- A drafted value is obsolete if neither its field nor any equivalent could take it, going by kinds,
+  options, limits and translations, and ignoring tables. Resuming keeps it parked, and forgets each
+  older value of those fields that isn't obsolete too, even one that was on screen.
 - If a field with a unit has changed between a text and a number since a draft was saved, its
   drafted "3" or 3 is still read, and shown in the new type. Without a unit it's parked.
 - A value that was drafted before its field was marked may be carried into a secret field, even if a
@@ -79,7 +84,7 @@ These are smaller.
 - Words that list no option are still a translation, so they don't cover a removed option.
 - Replacing a carried value replaces it for all its equivalent fields, so the old one never returns.
 - Clearing a field also forgets any parked value that would otherwise appear in it. This is the only
-  way that a parked value is forgotten.
+  way that a change forgets a parked value.
 - When `load` refuses a record, it names a field that's at fault given the other stored values.
 - `Schema` accepts a text with `max_chars: 0`. It can hold nothing, so it's always needed if it's
   required.

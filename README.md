@@ -154,6 +154,16 @@ then. A draft from an earlier version of this package still opens, but it only r
 among fields that were already equivalent. If others are joined, the one of its values that's listed
 later wins, which may be the older. Saving it again doesn't mend that.
 
+A drafted value is *obsolete* if neither its field nor any equivalent could take it under the
+description that resumes it, going by their kinds, options, limits and translations, and ignoring
+tables. `from_draft` keeps it parked, and forgets each older value of that field and its equivalents
+that isn't obsolete too. So if you withdraw USD, a customer who had chosen it is asked for a
+currency, and doesn't get an older JPY. Newer values are untouched. A draft doesn't say what was on
+screen, which sets two limits:
+- A value that's forgotten may be the one that was on screen. The user is then asked again.
+- An older value may still show after other edits, such as a changed table or a removed equivalence,
+  with nothing needed or listed.
+
 `needed` lists each required field of the record that's empty, unless it's *let off*. A choice is
 let off when one table that applies leaves it nothing by itself: the table's choices are all made
 and it allows nothing for them, or one of them is itself let off. So a country with no regions needs
@@ -178,7 +188,9 @@ except that a choice is moved ahead of any field that depends on it. Choices tha
 table come in the order of its `depends_on`.
 
 A change takes time in proportion to the size of the schema, and of what has been entered. With
-5,000 categories and 105,000 fields, that's a few milliseconds.
+5,000 categories and 105,000 fields, that's a few milliseconds. So does resuming, except that a
+value that its own field can't take is tried once for each different pair of limits and unit among
+the equivalent texts and numbers.
 
 ## Keeping secrets out of drafts
 ```stet

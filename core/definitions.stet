@@ -521,3 +521,27 @@ internal spec fn has_obsolete_first(slots: [Slot], entries: [Filed]) -> Bool {
     }
   }
 }
+
+// The entry at this index isn't obsolete, and a later one of its group is.
+internal spec fn is_outdated(slots: [Slot], entries: [Filed], index: Int) -> Bool {
+  entries.get(index) is some(filed)
+    and not is_obsolete(slots, filed)
+    and any later in index + 1..entries.size {
+      entries[later].group == filed.group and is_obsolete(slots, entries[later])
+    }
+}
+
+// The entries from `start` on that aren't outdated, in their order.
+internal spec fn kept_from(slots: [Slot], entries: [Filed], start: Int) -> [Filed] {
+  claim every filed in result {
+    any index in start..entries.size {
+      entries.get(index) == filed and not is_outdated(slots, entries, index)
+    }
+  }
+
+  decreases entries.size - start
+
+  filed = entries.get(start) else return []
+  rest = kept_from(slots, entries, start + 1)
+  if is_outdated(slots, entries, start) { rest } else { [filed] + rest }
+}

@@ -7,10 +7,12 @@ import ./definitions {
   all_fit, can_hold, comes_after, differ_only_in, entered, group_shows, has_newest_grounds,
   has_no_empty_text, has_obsolete_first, has_one_of_each_group, is_allowed, is_filed_by_group,
   is_in_chosen_variant, is_newest, is_newest_allowed, is_renewed, is_resolved, is_resolved_outside,
-  keeps_other_groups, lists_losses, lists_translated, meaning_at, meaning_in, puts_renewed_last,
-  table_applies, tables_let_off, unless_empty, value_at, waits_for, was_entered_last,
+  keeps_other_groups, kept_from, lists_losses, lists_translated, meaning_at, meaning_in,
+  puts_renewed_last, table_applies, tables_let_off, unless_empty, value_at, waits_for,
+  was_entered_last,
 }
 import ./lemmas
+import ./obsolete { forget_outdated }
 import ./report { Loss, Translated }
 import ./schema { Schema, Slot }
 import ./terms { Meaning, meaning_of }
@@ -84,10 +86,9 @@ pub fn Record.load(schema: Schema, values: Map<Text, Value>) -> Record fails Ref
 
   draft = values.map((field, value) => Entry { field, value })
   prove every entry: Entry { draft.has(entry) == (values.get(entry.field) == entry.value) }
-  record = Record.from_draft(schema, draft)
+  entries = file_all(schema, draft)
   filled = values.filter((_, value) => not value.is_empty_text())
   prove every field: Text { filled.get(field) == unless_empty(values.get(field)) }
-  proof lemmas.remembers_its_draft(record, draft.filter(entry => entry.value != :text("")))
 
   // In the record's own cells, a stray value may have been carried into an equivalent field, and
   // then a sound field that depends on that one would be blamed.
@@ -107,30 +108,44 @@ pub fn Record.load(schema: Schema, values: Map<Text, Value>) -> Record fails Ref
     if misfit(slot, cells, value) is some(why) { fail :misfit(slot.path, why) }
   }
 
+  record = record_of(schema, entries)
+  proof lemmas.remembers_its_draft(record, draft.filter(entry => entry.value != :text("")))
   proof lemmas.fitting_values_are_active(record, filled, cells)
   record
 }
 
 // Takes up a record where `draft` left it. A value that the schema doesn't allow stays parked, and
-// an empty text is left out.
+// an empty text is left out. If a value is obsolete, so that neither its field nor any equivalent
+// could take it, the older ones that could take its place are forgotten.
 pub fn Record.from_draft(schema: Schema, draft: [Entry]) -> Record fails Refusal {
   claim succeeds == every entry in draft { schema.positions.has(entry.field) }
   claim if succeeds {
     identical(result.schema, schema)
-      and result.has_entries(draft.filter(entry => entry.value != :text("")))
+      and result.entries == kept_from(schema.slots, schema.entries_in(draft), 0)
+  }
+
+  var entries = file_all(schema, draft)
+  forget_outdated(schema, edit entries)
+  record_of(schema, entries)
+}
+
+fn file_all(schema: Schema, draft: [Entry]) -> Entries fails Refusal {
+  claim succeeds == every entry in draft { schema.positions.has(entry.field) }
+  claim if succeeds {
+    result == schema.entries_in(draft)
+      and is_filed_by_group(schema, result)
+      and has_no_empty_text(result)
   }
 
   var entries: Entries = []
   for done, entry in draft {
-    // The draft's order is kept.
-    invariant entries.map(filed => filed.entry)
-      == draft[..done].filter(kept => kept.value != :text(""))
+    invariant entries == schema.entries_in(draft[..done])
 
     slot = schema.slots[position(schema, entry.field)]
     if not entry.value.is_empty_text() { entries.push(file(slot, entry.value)) }
   }
 
-  record_of(schema, entries)
+  entries
 }
 
 fn file(slot: Slot, value: Value) -> Filed {
@@ -143,6 +158,7 @@ fn file(slot: Slot, value: Value) -> Filed {
 
 fn record_of(schema: Schema, take entries: Entries) -> Record {
   proved require is_filed_by_group(schema, entries) and has_no_empty_text(entries)
+  proved require has_obsolete_first(schema.slots, entries)
 
   cells = resolve(schema, entries)
   Record { schema, entries, cells }
@@ -442,13 +458,14 @@ fn Record.unchanged(self) -> Outcome {
     if @has_field(field) { @leads_to(result, field) }
   }
 
-  Outcome { record: self, needed: @needed(), losses: [], translated: [] }
+  Outcome { record: copy self, needed: @needed(), losses: [], translated: [] }
 }
 
 fn Record.outcome(self, changed: Size, take entries: Entries) -> Outcome {
   proved require changed < @cells.size and @cells[changed] is not :absent
   proved require differ_only_in(@schema.slots[changed].group, @entries, entries)
   proved require is_filed_by_group(@schema, entries) and has_no_empty_text(entries)
+  proved require has_obsolete_first(@schema.slots, entries)
   spec slot = @schema.slots[changed]
   proved require every value: Value {
     if is_newest_allowed(slot, @cells, entered(entries, slot.group), value) {

@@ -328,11 +328,19 @@ internal spec fn Schema.is_secret(self, path: Str) -> Bool {
   @positions.get(path) is some(at) and @slots[at].is_secret
 }
 
+// An entry of an unknown field is refused, so its group doesn't matter.
+internal spec fn Schema.filed(self, entry: Entry) -> Filed {
+  Filed { group: @group_of(entry.field) else 0, meaning: @meaning(entry.field, entry.value), entry }
+}
+
+// The draft's entries, apart from empty texts.
+internal spec fn Schema.entries_in(self, draft: [Entry]) -> [Filed] {
+  draft.filter(entry => entry.value != :text("")).map(entry => @filed(entry))
+}
+
 // An empty text is no value, so it isn't an obsolete one.
 internal spec fn Schema.is_obsolete(self, entry: Entry) -> Bool {
-  entry.value != :text("")
-    and @group_of(entry.field) is some(group)
-    and is_obsolete(@slots, Filed { group, meaning: @meaning(entry.field, entry.value), entry })
+  entry.value != :text("") and is_obsolete(@slots, @filed(entry))
 }
 
 // Every field is equivalent to itself.

@@ -156,6 +156,35 @@ fn many_secrets() -> Shape {
   }
 }
 
+// Every brand has a number, a text and a choice, with a few different limits among them. Each was
+// drafted with a value that no brand takes now.
+fn many_obsolete_values() -> Shape {
+  variants = List.filled_by(size, n => Variant {
+    name: "c{n}",
+    fields: [
+      Field.number("count", max: n % 3),
+      Field.text("code", n % 3),
+      Field.choice("line", ["l{n}"]),
+    ],
+  })
+
+  description = Description {
+    fields: [Field.one_of("brand", variants)],
+    equivalences: ["count", "code", "line"].map(
+      name => List.filled_by(size, n => "brand.c{n}.{name}")
+    ),
+  }
+
+  Shape {
+    name: "many obsolete values",
+    description,
+    draft: [entry("brand", "c0")]
+      + List.filled_by(size, n => Entry { field: "brand.c{n}.count", value: :number(n + 3) })
+      + List.filled_by(size, n => entry("brand.c{n}.code", "old{n}"))
+      + List.filled_by(size, n => entry("brand.c{n}.line", "old{n}")),
+  }
+}
+
 // The best of three runs, since the machine may be busy.
 fn time_of<E>(work: fn() fails E) -> Duration fails E {
   var best = 24h
@@ -217,6 +246,7 @@ fn main() -> u8 {
     many_words(),
     many_units(),
     many_secrets(),
+    many_obsolete_values(),
   ]
   slow = shapes.flat_map(shape => slow_calls(shape)) + slow_typing()
   for line in slow { Console.print(line) }

@@ -328,15 +328,21 @@ fn expect_load(schema: Schema, model: Model, stored: Map<Text, Value>) {
   expect record.values() == stored.filter((_, value) => value != :text(""))
 }
 
-// Resumes a made-up draft, and gives the model the same entries.
+// Resumes a made-up draft, and gives the model the same entries. Many made-up values are obsolete,
+// and would leave little else. So those that don't suit their own field are often put first.
 fn make_record(edit rng: Rng, edit model: Model, schema: Schema, per_field: Int = 20) -> Record {
   paths = model.plans.keys()
-  draft = List.filled_by(rng.below(per_field * paths.size), _ => Entry {
+  var draft = List.filled_by(rng.below(per_field * paths.size), _ => Entry {
     field: pick(edit rng, paths),
     value: pick(edit rng, values),
   })
 
+  if rng.below(4) > 0 {
+    draft.sort_by(entry => model.misfit_alone(entry.field, entry.value) is none)
+  }
+
   model.log = draft.filter(entry => entry.value != :text(""))
+  model.resume()
   Record.from_draft(schema, draft)
 }
 

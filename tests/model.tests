@@ -106,16 +106,20 @@ pub fn Model.reason_lost(self, lost: Entry) -> Reason {
 pub fn Model.accepts(self, path: Str, value: Value) -> Bool { @misfit(path, value) is none }
 
 pub fn Model.misfit(self, path: Str, value: Value) -> Misfit? {
+  if @misfit_alone(path, value) is some(why) { return why }
+  :text(option) = value else return none
+  against = @tables.filter(table => table.field == path and not @table_allows(table, option))
+  :ruled_out((try against.first()).depends_on)
+}
+
+// Why the field couldn't take the value, even if it had no tables.
+pub fn Model.misfit_alone(self, path: Str, value: Value) -> Misfit? {
   match (@plans[path].kind, value) {
     (:text(some(limit)), :text(text)) if text.char_list().size > limit => :too_long(limit)
     (:number(min, _), :number(number)) if number < min => :too_small(min)
     (:number(_, max), :number(number)) if number > max => :too_large(max)
     (:text(_), :text(_)) | (:number(_, _), :number(_)) | (:flag, :flag(_)) => none
-    (:choice(options), :text(option)) => {
-      if not options.has(option) { return :not_an_option }
-      against = @tables.filter(table => table.field == path and not @table_allows(table, option))
-      :ruled_out((try against.first()).depends_on)
-    }
+    (:choice(options), :text(option)) => if options.has(option) { none } else { :not_an_option }
     else => :wrong_type
   }
 }
@@ -211,7 +215,32 @@ pub fn Model.enter(edit self, path: Str, value: Value) {
   @choose_again(path, before)
 }
 
-pub fn Model.resume(edit self) { @last_change = none }
+// The entries that no field could take, whatever its tables say.
+fn Model.obsolete(self) -> Set<Entry> {
+  groups = @plans.keys().group_by(path => @plans[path].group)
+  Set.of(@log).filter(
+    entry => not groups[@plans[entry.field].group].any(
+      path => @said(path, entry) is some(value) and @misfit_alone(path, value) is none
+    )
+  )
+}
+
+// Each obsolete value forgets the older ones of its field and the equivalents, unless they're
+// obsolete too.
+pub fn Model.resume(edit self) {
+  obsolete = @obsolete()
+  var kept = List<Entry>()
+  for entry in @log {
+    if obsolete.has(entry) {
+      kept.retain(older => not @are_equivalent(older.field, entry.field) or obsolete.has(older))
+    }
+
+    kept.push(entry)
+  }
+
+  @log = kept
+  @last_change = none
+}
 
 pub fn Model.clear(edit self, path: Str) {
   if @value(path) is none { return }
