@@ -3,12 +3,17 @@
 // `values()` of two records.
 import ./cells { Entry, Filed }
 import ./definitions {
-  comes_after, entered, group_shows, is_later, is_renewed, meaning_at, unless_empty,
+  comes_after, entered, group_shows, has_obsolete_first, is_later, is_obsolete, is_outdated,
+  is_renewed, kept_from, meaning_at, unless_empty,
 }
 import ./lemmas
+import ./obsolete { keeps_all, keeps_the_rest }
 import ./record { Outcome, Record }
-import ./resuming { nothing_depends_on_secrets, other_values_stay }
-import ./schema { Schema, rests_on }
+import ./resuming {
+  drafts_whole_groups, keeps_only_newer, nothing_depends_on_secrets, other_values_stay,
+  reads_every_entry, resumes_whole_draft, shows_nothing_obsolete,
+}
+import ./schema { Schema, Slot, rests_on }
 import ./terms { Meaning, meaning_of }
 import ./value { Value }
 
@@ -299,9 +304,9 @@ pub fn save_and_resume(record: Record) -> Record {
     }
   }
 
-  resumed = Record.from_draft(record.schema, record.draft())
-  prove resumed.has_entries(record.draft())
-  prove resumed.entries == record.drafted()
+  draft = record.draft()
+  resumed = Record.from_draft(record.schema, draft)
+  proof resumes_whole_draft(record, draft)
   prove every field: Text {
     if nothing_depends_on_secrets(record.schema.slots) and not record.schema.is_secret(field) {
       has_same_values(record, resumed, field)
@@ -330,6 +335,9 @@ pub fn enter_then_resume(record: Record, field: Str, value: Value, schema: Schem
   prove if not is_secret {
     resumed.newest_entry(field) == resumed.meant(Entry { field, value })
   } by {
+    reads_every_entry(entered_last, schema, draft)
+    prove draft.last() == Entry { field, value }
+    keeps_the_rest(schema.slots, schema.entries_in(draft), 0)
     lemmas.draft_ends_with_newest(resumed, Entry { field, value })
   }
 
@@ -337,7 +345,8 @@ pub fn enter_then_resume(record: Record, field: Str, value: Value, schema: Schem
 }
 
 // Nor does any older value overwrite one that these changes entered, or a choice that they made
-// again. While that's in the draft, a field that can hold it has a value from these changes.
+// again. While that's in the draft, a field that can hold it has a value from these changes. It may
+// only be empty if the value was forgotten for a later one that's obsolete.
 pub fn change_then_resume(record: Record, changes: [Change], schema: Schema) -> ProofOnly<Bool> {
   claim if succeeds { result }
 
@@ -355,24 +364,13 @@ pub fn change_then_resume(record: Record, changes: [Change], schema: Schema) -> 
 
   draft = current.draft()
   resumed = Record.from_draft(schema, draft)
-  prove ends_with(resumed.entries, recent)
-  prove every entry in draft { resumed.remembers(entry) } by {
-    lemmas.remembers_its_draft(resumed, draft)
-  }
-
-  prove every entry in draft {
-    every field: Text { yields_only_to(recent, resumed, entry, field) }
-  } by {
-    if recent.has(entry)
-        and schema.are_equivalent(entry.field, field)
-        and resumed.can_hold(field, resumed.meant(entry)) {
-      recent_win(resumed, recent, entry, field)
-    }
-  }
-
+  spec drafted = draft.filter(entry => recent.has(entry))
+  prove ends_with(current.drafted(), recent)
+  prove every filed in current.drafted() { drafted.has(filed.entry) == recent.has(filed.entry) }
+  proof recent_outlast_resuming(current, draft, resumed, drafted)
   proof_only(
     every entry in draft {
-      every field: Text { yields_only_to(recent, resumed, entry, field) }
+      every field: Text { yields_only_to(drafted, resumed, entry, field) }
     }
   )
 }
@@ -381,35 +379,90 @@ pub fn change_then_resume(record: Record, changes: [Change], schema: Schema) -> 
 // field and the equivalents only ever show what was drafted after it, or has been entered since.
 pub fn resume_obsolete_then_change(
   schema: Schema,
-  draft: [Entry],
-  index: Size,
+  older: [Entry],
+  entry: Entry,
+  newer: [Entry],
   changes: [Change],
 ) -> Record {
-  require index < draft.size
-  spec obsolete = draft[index]
-  claim succeeds == every entry in draft { schema.positions.has(entry.field) }
-  claim if succeeds and schema.is_obsolete(obsolete) {
+  claim succeeds == every drafted in older + [entry] + newer { schema.positions.has(drafted.field) }
+  claim if succeeds and schema.is_obsolete(entry) {
     every field: Text {
-      if schema.are_equivalent(obsolete.field, field)
-          and result.meaning_shown(field) is some(shown) {
-        has_one_of(result, field, draft[index + 1..]) or enters(result, changes, field, shown)
+      if schema.are_equivalent(entry.field, field) and result.meaning_shown(field) is some(shown) {
+        has_one_of(result, field, newer) or enters(result, changes, field, shown)
       }
     }
   }
 
-  entries_stay_as_entered(Record.from_draft(schema, draft), changes)
+  draft = (copy older) + [entry] + (copy newer)
+  resumed = Record.from_draft(schema, draft)
+  spec group = schema.filed(entry).group
+  prove if schema.is_obsolete(entry) {
+    every filed in resumed.entries {
+      filed.group != group or is_obsolete(schema.slots, filed) or newer.has(filed.entry)
+    }
+  } by {
+    keeps_only_newer(schema, older, entry, newer)
+  }
+
+  last = entries_stay_as_entered(resumed, changes)
+  prove every field: Text {
+    if schema.is_obsolete(entry)
+        and schema.are_equivalent(entry.field, field)
+        and last.meaning_shown(field) is some(shown) {
+      has_one_of(last, field, newer) or enters(last, changes, field, shown)
+    }
+  } by {
+    shows_nothing_obsolete(last, field)
+  }
+
+  last
+}
+
+// Resuming keeps each obsolete value, parked.
+pub fn resume_obsolete(schema: Schema, draft: [Entry]) -> Record {
+  claim succeeds == every entry in draft { schema.positions.has(entry.field) }
+  claim if succeeds {
+    every entry in draft { result.is_parked(entry) or not schema.is_obsolete(entry) }
+  }
+
+  resumed = Record.from_draft(schema, draft)
+  proof keeps_the_rest(schema.slots, schema.entries_in(draft), 0)
+  prove every entry in draft {
+    if schema.is_obsolete(entry) { resumed.is_parked(entry) }
+  } by {
+    prove schema.entries_in(draft).has(schema.filed(entry))
+    prove resumed.entries.has(schema.filed(entry))
+    lemmas.entered_has(resumed.entries, schema.filed(entry).group)
+  }
+
+  resumed
 }
 
 // A draft that's resumed under any schema and saved again is the same draft, unless that schema
-// makes one of its fields secret.
+// makes one of its fields secret, or one of its values is forgotten for an obsolete one.
 pub fn resume_and_save(record: Record, schema: Schema) -> Bool {
-  claim if succeeds and every entry in record.draft() { not schema.is_secret(entry.field) } {
+  claim if succeeds
+      and (every entry in record.draft() { not schema.is_secret(entry.field) })
+      and has_obsolete_first(schema.slots, schema.entries_in(record.draft())) {
     result
   }
 
   draft = record.draft()
   resumed = Record.from_draft(schema, draft)
-  prove resumed.has_entries(draft)
+  prove if has_obsolete_first(schema.slots, schema.entries_in(draft)) {
+    resumed.has_entries(draft)
+  } by {
+    reads_every_entry(record, schema, draft)
+    keeps_all(schema.slots, schema.entries_in(draft), 0)
+  }
+
+  prove if resumed.has_entries(draft)
+      and every entry in draft { not schema.is_secret(entry.field) } {
+    resumed.drafted() == resumed.entries
+  } by {
+    prove every filed in resumed.entries { draft.has(filed.entry) }
+  }
+
   resumed.draft() == draft
 }
 
@@ -428,13 +481,27 @@ pub fn resume_secret_then_change(record: Record, field: Str, changes: [Change]) 
     }
   }
 
-  var current = Record.from_draft(record.schema, record.draft())
+  draft = record.draft()
+  var current = Record.from_draft(record.schema, draft)
+  proof resumes_whole_draft(record, draft)
+  proof {
+    if record.schema.positions.get(field) is some(at) {
+      drafts_whole_groups(record, record.schema.slots[at])
+    }
+  }
+
   for change in changes {
     invariant identical(current.schema, record.schema)
     invariant current.entries_for(field).is_empty() or not is_secret
 
     if are_equivalent(record, field, change.field) { continue }
-    current = apply(current, change).record catch _ { continue }
+    next = apply(current, change).record catch _ { continue }
+    prove every filed in next.entries_for(field) { current.entries_for(field).has(filed) }
+    prove if next.entries_for(field).first() is some(filed) {
+      current.entries_for(field).has(filed)
+    }
+
+    current = next
   }
 
   current
@@ -575,11 +642,14 @@ spec fn renewed_by(record: Record, next: Record, change: Change) -> [Entry] {
     .map(filed => filed.entry)
 }
 
-// If the entry is recent and the field could show it, the field has a recent value.
+// If the entry is recent and the field could show it, the field has a recent value, or else it's
+// empty and the entry has been forgotten.
 spec fn yields_only_to(recent: [Entry], record: Record, entry: Entry, field: Str) -> Bool {
   could_show =
     record.schema.are_equivalent(entry.field, field) and record.can_hold(field, record.meant(entry))
-  not (recent.has(entry) and could_show) or has_one_of(record, field, recent)
+  not (recent.has(entry) and could_show)
+    or has_one_of(record, field, recent)
+    or (record.meaning_shown(field) is none and not record.remembers(entry))
 }
 
 // The field's value means the same as one of these entries, which was made in it or an equivalent
@@ -618,6 +688,68 @@ proof fn recent_stay_last(record: Record, next: Record, change: Change, recent: 
 
     prove every j in 0..next.entries.size {
       every i in 0..j { is_later(next.entries, next.entries[j], next.entries[i]) }
+    }
+  }
+}
+
+proof fn kept_end_with(slots: [Slot], entries: [Filed], recent: [Entry], start: Size) {
+  require ends_with(entries, recent)
+  claim ends_with(kept_from(slots, entries, start), recent)
+  decreases entries.size - start
+
+  if start < entries.size { kept_end_with(slots, entries, recent, start + 1) }
+}
+
+proof fn recent_outlast_resuming(record: Record, draft: [Entry], resumed: Record, recent: [Entry]) {
+  spec entries = resumed.schema.entries_in(draft)
+
+  require ends_with(record.drafted(), recent), draft == record.drafted().map(filed => filed.entry)
+  require resumed.entries == kept_from(resumed.schema.slots, entries, 0)
+
+  claim every entry in draft {
+    every field: Text { yields_only_to(recent, resumed, entry, field) }
+  }
+
+  reads_every_entry(record, resumed.schema, draft)
+  prove ends_with(entries, recent)
+  prove entries.map(filed => filed.entry) == draft
+  prove every index, filed in entries {
+    every field: Text { yields_only_to(recent, resumed, filed.entry, field) }
+  } by {
+    outlasts_resuming(resumed, recent, entries, index, field)
+  }
+}
+
+proof fn outlasts_resuming(
+  resumed: Record,
+  recent: [Entry],
+  entries: [Filed],
+  index: Int,
+  field: Str,
+) {
+  spec slots = resumed.schema.slots
+
+  require resumed.entries == kept_from(slots, entries, 0), ends_with(entries, recent)
+  require 0 <= index < entries.size, resumed.schema.filed(entries[index].entry) == entries[index]
+
+  claim yields_only_to(recent, resumed, entries[index].entry, field)
+
+  filed = entries[index]
+  if recent.has(filed.entry)
+      and resumed.schema.are_equivalent(filed.entry.field, field)
+      and resumed.can_hold(field, filed.meaning) {
+    if resumed.remembers(filed.entry) {
+      kept_end_with(slots, entries, recent, 0)
+      recent_win(resumed, recent, filed.entry, field)
+    } else {
+      keeps_the_rest(slots, entries, 0)
+      lemmas.entered_has(resumed.entries, filed.group)
+      prove is_outdated(slots, entries, index)
+      prove every kept in resumed.entries {
+        kept.group != filed.group or is_obsolete(slots, kept) or recent.has(kept.entry)
+      }
+
+      shows_nothing_obsolete(resumed, field)
     }
   }
 }

@@ -1,9 +1,14 @@
 // A drafted value is obsolete if neither its field nor any equivalent could take it now. The user
 // may have had it on screen, so they're asked again, and not given an older value in its place.
-import ./cells { Entries }
-import ./definitions { is_filed_by_group, is_obsolete, is_within_limits, kept_from }
+import ./cells { Cell, Entries, Filed }
+import ./definitions {
+  has_obsolete_first, is_filed_by_group, is_in_domain, is_later, is_obsolete, is_outdated,
+  is_renewed, is_within_domains, is_within_limits, kept_from, meaning_in, puts_renewed_last,
+  value_at,
+}
 import ./schema { Schema, Slot }
 import ./terms { Meaning, Unit, meaning_of, say }
+import ./value { Value }
 
 // All that decides which values a text or a number could take from an equivalent field.
 type Limits = text(max_chars: Size?, unit: Unit?) | number(min: Int, max: Int, unit: Unit?)
@@ -16,7 +21,16 @@ internal fn forget_outdated(schema: Schema, edit entries: Entries) {
   obsolete = obsolete_meanings(schema, entries)
   var kept: Entries = [], outdated = Set<Size>()
   while entries.pop() is some(filed) {
-    if obsolete.get(filed.group) is some(meanings) and meanings.has(filed.meaning) {
+    invariant entries.size <= (old entries).size and entries == (old entries)[..entries.size]
+    invariant kept.reversed() == kept_from(schema.slots, old entries, entries.size)
+    invariant every group: Size {
+      outdated.has(group) == any later in entries.size..(old entries).size {
+        (old entries)[later].group == group and is_obsolete(schema.slots, (old entries)[later])
+      }
+    }
+
+    prove filed == (old entries)[entries.size]
+    if lists(obsolete, filed.group, filed.meaning) {
       outdated.add(filed.group)
       kept.push(filed)
     } else if not outdated.has(filed.group) {
@@ -34,25 +48,61 @@ internal fn forget_outdated(schema: Schema, edit entries: Entries) {
 fn obsolete_meanings(schema: Schema, entries: Entries) -> Map<Size, Set<Meaning>> {
   proved require is_filed_by_group(schema, entries)
   claim every filed in entries {
-    (result.get(filed.group) is some(meanings) and meanings.has(filed.meaning))
-      == is_obsolete(schema.slots, filed)
+    lists(result, filed.group, filed.meaning) == is_obsolete(schema.slots, filed)
   }
 
+  spec slots = schema.slots
   var untaken = Map<Size, Set<Meaning>>()
-  for filed in entries {
-    if not could_take(schema.slots[schema.positions[filed.entry.field]], filed.meaning) {
+  for done, filed in entries {
+    invariant every earlier in entries[..done] {
+      lists(untaken, earlier.group, earlier.meaning) or not is_obsolete(slots, earlier)
+    }
+
+    invariant lists_only_shared(untaken, slots)
+
+    own = schema.slots[schema.positions[filed.entry.field]]
+    if not could_take(own, filed.meaning) {
+      proof only_its_own_field_takes(schema, filed)
       untaken.get_or_insert(filed.group, Set()).add(filed.meaning)
     }
   }
 
   var tried = Set<(Size, Limits)>()
-  for slot in schema.slots {
+  for done, slot in schema.slots {
+    invariant every filed in entries {
+      lists(untaken, filed.group, filed.meaning) or not is_obsolete(slots, filed)
+    }
+
+    invariant lists_only_shared(untaken, slots)
+    invariant every at in 0..done {
+      every meaning: Meaning {
+        not lists(untaken, slots[at].group, meaning) or not is_within_limits(slots[at], meaning)
+      }
+    }
+
+    invariant every key in tried {
+      any at in 0..done { slots[at].group == key.0 and limits_of(slots[at]) == key.1 }
+    }
+
     edit meanings = untaken.get(slot.group) else continue
-    if limits_of(slot) is some(limits) and not tried.add((slot.group, limits)) { continue }
+    if limits_of(slot) is some(limits) and not tried.add((slot.group, limits)) {
+      prove every at in 0..done {
+        if limits_of(slots[at]) == limits { takes_all_of(slots[at], slot) }
+      } by {
+        same_limits_take_the_same(slots[at], slot)
+      }
+
+      continue
+    }
+
     remove_taken(edit meanings, slot)
   }
 
   untaken
+}
+
+fn lists(by_group: Map<Size, Set<Meaning>>, group: Size, meaning: Meaning) -> Bool {
+  by_group.get(group) is some(meanings) and meanings.has(meaning)
 }
 
 fn limits_of(slot: Slot) -> Limits? {
@@ -75,12 +125,22 @@ fn remove_taken(edit meanings: Set<Meaning>, slot: Slot) {
     meanings.has(meaning) == ((old meanings).has(meaning) and not is_within_limits(slot, meaning))
   }
 
-  match slot.domain {
-    :choice(options) => for option in options {
+  if slot.domain is :choice(options) {
+    for option in options {
+      invariant every meaning: Meaning {
+        meanings.has(meaning)
+          == ((old meanings).has(meaning) and every done in options {
+            _rest.has(done) or meaning_in(slot, :text(done)) != meaning
+          })
+      }
+
       meanings.swap_remove(meaning_of(slot, :text(option)))
     }
-    :flag => for flag in [false, true] { meanings.swap_remove(meaning_of(slot, :flag(flag))) }
-    :text(_) | :number(_, _) => meanings.retain(meaning => not could_take(slot, meaning))
+  } else if slot.domain is :flag {
+    meanings.swap_remove(meaning_of(slot, :flag(false)))
+    meanings.swap_remove(meaning_of(slot, :flag(true)))
+  } else {
+    meanings.retain(meaning => not could_take(slot, meaning))
   }
 }
 
@@ -88,4 +148,112 @@ fn could_take(slot: Slot, meaning: Meaning) -> Bool {
   claim result == is_within_limits(slot, meaning)
 
   say(slot, meaning) is some(value) and slot.domain.misfit(value) is none
+}
+
+// No field could take a listed value that its own translation doesn't cover.
+spec fn lists_only_shared(untaken: Map<Size, Set<Meaning>>, slots: [Slot]) -> Bool {
+  every slot in slots {
+    every meaning: Meaning {
+      if lists(untaken, slot.group, meaning) and meaning is :uncovered(_, _) {
+        not is_within_limits(slot, meaning)
+      }
+    }
+  }
+}
+
+proof fn only_its_own_field_takes(schema: Schema, filed: Filed) {
+  require schema.meaning(filed.entry.field, filed.entry.value) == filed.meaning
+  claim every slot in schema.slots {
+    if filed.meaning is :uncovered(_, _) and is_within_limits(slot, filed.meaning) {
+      slot.path == filed.entry.field
+    }
+  }
+}
+
+// The first field could take whatever the second could take from an equivalent.
+spec fn takes_all_of(first: Slot, second: Slot) -> Bool {
+  every meaning: Meaning {
+    if meaning is not :uncovered(_, _) and is_within_limits(second, meaning) {
+      is_within_limits(first, meaning)
+    }
+  }
+}
+
+proof fn same_limits_take_the_same(first: Slot, second: Slot) {
+  require limits_of(second) is some(limits) and limits_of(first) == limits
+  claim takes_all_of(first, second)
+
+  prove every value: Value {
+    is_in_domain(first.domain, value) == is_in_domain(second.domain, value)
+      and (meaning_in(second, value) is :uncovered(_, _)
+        or meaning_in(first, value) == meaning_in(second, value))
+  }
+}
+
+internal proof fn obsolete_come_first(slots: [Slot], entries: [Filed], start: Size) {
+  claim has_obsolete_first(slots, kept_from(slots, entries, start))
+  decreases entries.size - start
+
+  if start < entries.size {
+    obsolete_come_first(slots, entries, start + 1)
+    rest = kept_from(slots, entries, start + 1)
+    if not is_outdated(slots, entries, start) {
+      prove every filed in rest {
+        if filed.group == entries[start].group and is_obsolete(slots, filed) {
+          is_obsolete(slots, entries[start])
+        }
+      }
+
+      prove every newer: Filed {
+        every older: Filed {
+          if is_later([entries[start]] + rest, newer, older) {
+            is_later(rest, newer, older) or (older == entries[start] and rest.has(newer))
+          }
+        }
+      }
+    }
+  }
+}
+
+// Resuming only forgets something if an entry is outdated.
+internal proof fn keeps_all(slots: [Slot], entries: [Filed], start: Size) {
+  require has_obsolete_first(slots, entries), start <= entries.size
+  claim kept_from(slots, entries, start) == entries[start..]
+  decreases entries.size - start
+
+  if start < entries.size {
+    keeps_all(slots, entries, start + 1)
+    prove every later in start + 1..entries.size {
+      is_later(entries, entries[later], entries[start])
+    }
+  }
+}
+
+internal proof fn keeps_the_rest(slots: [Slot], entries: [Filed], start: Size) {
+  claim every index in start..entries.size {
+    is_outdated(slots, entries, index) or kept_from(slots, entries, start).has(entries[index])
+  }
+
+  claim if start < entries.size { kept_from(slots, entries, start).last() == entries.last() }
+  decreases entries.size - start
+
+  if start < entries.size { keeps_the_rest(slots, entries, start + 1) }
+}
+
+// What a change renews is active, so it isn't obsolete.
+internal proof fn renewing_keeps_obsolete_first(
+  slots: [Slot],
+  entries: Entries,
+  next: Entries,
+  before: [Cell],
+  after: [Cell],
+  changed: Size,
+) {
+  require has_obsolete_first(slots, entries), is_within_domains(slots, after)
+  require puts_renewed_last(slots, entries, next, before, after, changed)
+  claim has_obsolete_first(slots, next)
+
+  prove every filed: Filed {
+    if is_renewed(slots, before, after, changed, filed) { not is_obsolete(slots, filed) }
+  }
 }

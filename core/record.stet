@@ -12,7 +12,7 @@ import ./definitions {
   was_entered_last,
 }
 import ./lemmas
-import ./obsolete { forget_outdated }
+import ./obsolete { forget_outdated, obsolete_come_first, renewing_keeps_obsolete_first }
 import ./report { Loss, Translated }
 import ./schema { Schema, Slot }
 import ./terms { Meaning, meaning_of }
@@ -125,6 +125,7 @@ pub fn Record.from_draft(schema: Schema, draft: [Entry]) -> Record fails Refusal
   }
 
   var entries = file_all(schema, draft)
+  proof obsolete_come_first(schema.slots, entries, 0)
   forget_outdated(schema, edit entries)
   record_of(schema, entries)
 }
@@ -509,6 +510,7 @@ fn Record.outcome(self, changed: Size, take entries: Entries) -> Outcome {
 
   confirm_grounds(@schema, edit entries, @cells, cells, group)
   proof lemmas.confirming_changes_no_cell(@schema.slots, old entries, entries, @cells, cells, group)
+  proof renewing_keeps_obsolete_first(@schema.slots, old entries, entries, @cells, cells, group)
   record = Record { schema: @schema, entries, cells }
   Outcome { needed: record.needed(), losses, translated, record }
 }

@@ -1,8 +1,14 @@
-// Why a record that's resumed without its secrets has all of its other values.
-import ./definitions { can_hold, entered, is_absent, is_allowed, is_in_chosen_variant, value_at }
+// Facts about a resumed record: why it has all its values but the secret ones, and why it shows
+// none that's older than an obsolete one.
+import ./cells { Entry, Filed }
+import ./definitions {
+  can_hold, entered, has_obsolete_first, is_obsolete, is_outdated, kept_from, is_absent, is_allowed,
+  is_in_chosen_variant, value_at,
+}
 import ./lemmas
+import ./obsolete { keeps_all }
 import ./record { Record }
-import ./schema { Slot }
+import ./schema { Schema, Slot }
 import ./terms { Meaning }
 import ./value { Value }
 
@@ -13,6 +19,27 @@ internal spec fn nothing_depends_on_secrets(slots: [Slot]) -> Bool {
         every parent in rule.parents { slots.get(parent)?.is_secret == false }
       }
   }
+}
+
+// A record's draft has no empty text to pass over.
+internal proof fn reads_every_entry(record: Record, schema: Schema, draft: [Entry]) {
+  require draft == record.drafted().map(filed => filed.entry)
+  claim schema.entries_in(draft) == draft.map(entry => schema.filed(entry))
+
+  prove every entry in draft { entry.value != :text("") }
+  prove draft.filter(entry => entry.value != :text("")) == draft
+}
+
+// Under its own schema, nothing in a record's draft is forgotten.
+internal proof fn resumes_whole_draft(record: Record, draft: [Entry]) {
+  require draft == record.drafted().map(filed => filed.entry)
+  claim kept_from(record.schema.slots, record.schema.entries_in(draft), 0) == record.drafted()
+
+  reads_every_entry(record, record.schema, draft)
+  prove every filed in record.drafted() { record.schema.filed(filed.entry) == filed }
+  prove record.schema.entries_in(draft) == record.drafted()
+  lemmas.filter_keeps_later(record.entries, filed => not record.schema.is_secret(filed.entry.field))
+  keeps_all(record.schema.slots, record.drafted(), 0)
 }
 
 // A field's equivalents are marked as it is, so a draft has all of their entries or none.
@@ -86,4 +113,32 @@ internal proof fn other_values_stay(record: Record, resumed: Record, field: Str)
       filed => not resumed.shows(field, filed.meaning),
     )
   }
+}
+
+internal proof fn shows_nothing_obsolete(record: Record, field: Str) {
+  claim if record.meaning_shown(field) is some(shown) {
+    any filed in record.entries {
+      record.schema.group_of(field) == filed.group
+        and filed.meaning == shown
+        and not is_obsolete(record.schema.slots, filed)
+    }
+  }
+
+  if record.schema.group_of(field) is some(group) { lemmas.entered_has(record.entries, group) }
+}
+
+internal proof fn keeps_only_newer(schema: Schema, older: [Entry], entry: Entry, newer: [Entry]) {
+  require schema.is_obsolete(entry)
+
+  spec entries = schema.entries_in(older + [entry] + newer)
+  claim every filed in kept_from(schema.slots, entries, 0) {
+    filed.group != schema.filed(entry).group
+      or is_obsolete(schema.slots, filed)
+      or newer.has(filed.entry)
+  }
+
+  index = schema.entries_in(older).size
+  prove entries == schema.entries_in(older) + [schema.filed(entry)] + schema.entries_in(newer)
+  prove entries[index] == schema.filed(entry)
+  prove every later in index + 1..entries.size { newer.has(entries[later].entry) }
 }
