@@ -167,6 +167,8 @@ internal spec fn comes_after(list: [Filed], newer: Meaning, older: Meaning) -> B
 // The last of all the entries put this field's value in it, and no other of its group means the
 // same.
 internal spec fn was_entered_last(slots: [Slot], entries: Entries, cells: [Cell], at: Int) -> Bool {
+  opaque
+
   slots.get(at) is some(slot)
     and entries.last() is some(last)
     and last.entry.field == slot.path

@@ -10,8 +10,8 @@ import ./lemmas
 import ./obsolete { keeps_all, keeps_the_rest }
 import ./record { Outcome, Record }
 import ./resuming {
-  drafts_whole_groups, keeps_only_newer, nothing_depends_on_secrets, other_values_stay,
-  reads_every_entry, resumes_whole_draft, shows_nothing_obsolete,
+  drafts_whole_groups, keeps_only_newer, other_values_stay, reads_every_entry, resumes_whole_draft,
+  shows_nothing_obsolete,
 }
 import ./schema { Schema, Slot, rests_on }
 import ./terms { Meaning, meaning_of }
@@ -237,6 +237,8 @@ pub fn losses_are_parked(record: Record, change: Change) -> ProofOnly<Bool> {
         record.meant(entry) == meaning and record.schema.are_equivalent(entry.field, slot.path)
       }
     }
+  } by {
+    lemmas.parks_what_isnt_shown(outcome.record, parked, slot.path)
   }
 
   proof_only(
@@ -298,7 +300,7 @@ pub fn parked_away_and_back(record: Record, change: Change) -> Record {
 // both active and parked.
 pub fn save_and_resume(record: Record) -> Record {
   claim succeeds
-  claim if succeeds and nothing_depends_on_secrets(record.schema.slots) {
+  claim if succeeds {
     every field: Text {
       record.schema.is_secret(field) or has_same_values(record, result, field)
     }
@@ -308,9 +310,7 @@ pub fn save_and_resume(record: Record) -> Record {
   resumed = Record.from_draft(record.schema, draft)
   proof resumes_whole_draft(record, draft)
   prove every field: Text {
-    if nothing_depends_on_secrets(record.schema.slots) and not record.schema.is_secret(field) {
-      has_same_values(record, resumed, field)
-    }
+    if not record.schema.is_secret(field) { has_same_values(record, resumed, field) }
   } by {
     other_values_stay(record, resumed, field)
   }
@@ -692,8 +692,8 @@ proof fn recent_stay_last(record: Record, next: Record, change: Change, recent: 
   }
 }
 
-proof fn kept_end_with(slots: [Slot], entries: [Filed], recent: [Entry], start: Size) {
-  require ends_with(entries, recent)
+proof fn kept_end_with(slots: [Slot], entries: [Filed], recent: [Entry], start: Int) {
+  require ends_with(entries, recent), start >= 0
   claim ends_with(kept_from(slots, entries, start), recent)
   decreases entries.size - start
 
@@ -713,6 +713,7 @@ proof fn recent_outlast_resuming(record: Record, draft: [Entry], resumed: Record
   reads_every_entry(record, resumed.schema, draft)
   prove ends_with(entries, recent)
   prove entries.map(filed => filed.entry) == draft
+  prove every filed in entries { resumed.schema.filed(filed.entry) == filed }
   prove every index, filed in entries {
     every field: Text { yields_only_to(recent, resumed, filed.entry, field) }
   } by {

@@ -196,6 +196,18 @@ internal proof fn parked_for_has(record: Record, field: Str) {
   }
 }
 
+internal proof fn parks_what_isnt_shown(record: Record, parked: [Entry], field: Str) {
+  require every entry: Entry { parked.has(entry) == record.is_parked(entry) }
+  claim every filed in record.entries_for(field) {
+    record.shows(field, filed.meaning)
+      or (parked.has(filed.entry)
+        and record.meant(filed.entry) == filed.meaning
+        and record.schema.are_equivalent(filed.entry.field, field))
+  }
+
+  if record.schema.group_of(field) is some(group) { entered_has(record.entries, group) }
+}
+
 internal proof fn filter_keeps_later(entries: [Filed], keep: fn(Filed) -> Bool) {
   claim every newer: Filed {
     every older: Filed {

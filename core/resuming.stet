@@ -12,15 +12,6 @@ import ./schema { Schema, Slot }
 import ./terms { Meaning }
 import ./value { Value }
 
-internal spec fn nothing_depends_on_secrets(slots: [Slot]) -> Bool {
-  every slot in slots {
-    (every branch in slot.within { slots.get(branch.selector)?.is_secret == false })
-      and every rule in slot.rules {
-        every parent in rule.parents { slots.get(parent)?.is_secret == false }
-      }
-  }
-}
-
 // A record's draft has no empty text to pass over.
 internal proof fn reads_every_entry(record: Record, schema: Schema, draft: [Entry]) {
   require draft == record.drafted().map(filed => filed.entry)
@@ -67,7 +58,7 @@ spec fn agree_but_for_secrets(record: Record, resumed: Record, end: Int) -> Bool
 
 proof fn only_secrets_go(record: Record, resumed: Record, end: Size) {
   require identical(resumed.schema, record.schema), resumed.entries == record.drafted()
-  require nothing_depends_on_secrets(record.schema.slots), end <= record.cells.size
+  require end <= record.cells.size
   claim agree_but_for_secrets(record, resumed, end)
   decreases end
 
@@ -82,9 +73,7 @@ proof fn only_secrets_go(record: Record, resumed: Record, end: Size) {
 }
 
 proof fn allows_the_same(record: Record, resumed: Record, at: Size) {
-  require at < record.cells.size,
-    nothing_depends_on_secrets(record.schema.slots),
-    agree_but_for_secrets(record, resumed, at)
+  require at < record.cells.size, agree_but_for_secrets(record, resumed, at)
 
   spec slot = record.schema.slots[at]
   claim is_in_chosen_variant(slot, resumed.cells) == is_in_chosen_variant(slot, record.cells)
@@ -99,7 +88,7 @@ proof fn allows_the_same(record: Record, resumed: Record, at: Size) {
 
 internal proof fn other_values_stay(record: Record, resumed: Record, field: Str) {
   require identical(resumed.schema, record.schema), resumed.entries == record.drafted()
-  require nothing_depends_on_secrets(record.schema.slots), not record.schema.is_secret(field)
+  require not record.schema.is_secret(field)
   claim resumed.value_of(field) == record.value_of(field)
   claim resumed.parked_for(field) == record.parked_for(field)
 

@@ -2,7 +2,9 @@
 import graph
 import ./cells { Entry, Filed }
 import ./definitions { is_obsolete, meaning_in }
-import ./description { Description, FlatField, Flaw, Table, is_by_path, outline }
+import ./description {
+  Description, FlatField, Flaw, Table, depends_on_no_secret, is_by_path, outline,
+}
 import ./layout {
   are_rules_for, has_equivalences_of, has_fields_of, has_rows, has_tables_of, is_rule_for,
   is_slot_for, is_translated_by,
@@ -42,6 +44,7 @@ pub type Schema {
   claim every at, slot in @slots { depends_only_before(slot, at) }
   claim keeps_equivalents_apart(@slots)
   claim marks_equivalents_alike(@slots)
+  claim nothing_depends_on_secrets(@slots)
   claim lists_parent_groups(@parent_groups, @slots)
 
 pub fn Schema.new(description: Description) -> Schema fails Flaw {
@@ -78,6 +81,7 @@ pub fn Schema.new(description: Description) -> Schema fails Flaw {
     positions.get(fields.key_at(index)) is some(at) and slots[at].group == groups[index]
   }
 
+  proof secrets_have_no_dependents(fields, order, slots, positions)
   check_equivalents(slots)
   check_marks(slots)
   Schema {
@@ -383,8 +387,21 @@ internal spec fn keeps_equivalents_apart(slots: [Slot]) -> Bool {
 
 // Equivalent fields are all secret, or none of them is.
 spec fn marks_equivalents_alike(slots: [Slot]) -> Bool {
+  opaque
+
   every a in slots {
     every b in slots { a.group != b.group or a.is_secret == b.is_secret }
+  }
+}
+
+spec fn nothing_depends_on_secrets(slots: [Slot]) -> Bool {
+  opaque
+
+  every slot in slots {
+    (every branch in slot.within { slots.get(branch.selector)?.is_secret == false })
+      and every rule in slot.rules {
+        every parent in rule.parents { slots.get(parent)?.is_secret == false }
+      }
   }
 }
 
@@ -426,6 +443,27 @@ internal spec fn rests_on(slots: [Slot], group: Size, ground: Size) -> Bool {
   every groups: Set<Size> {
     if groups.has(group) and has_all_parents(slots, groups) { groups.has(ground) }
   }
+}
+
+proof fn secrets_have_no_dependents(
+  fields: Map<Text, FlatField>,
+  order: [u32],
+  slots: [Slot],
+  positions: Map<Text, Size>,
+) {
+  require depends_on_no_secret(fields),
+    is_by_path(fields),
+    is_index_of(positions, slots),
+    slots.size == order.size
+  require every at, slot in slots {
+    order[at] < fields.size
+      and is_slot_for(slot, fields.value_at(order[at]).outline(), positions)
+      and are_rules_for(slot.rules, fields.value_at(order[at]).tables, positions)
+  }
+
+  claim nothing_depends_on_secrets(slots)
+
+  prove every slot in slots { fields.get(slot.path)?.is_secret == slot.is_secret }
 }
 
 proof fn search_finds_grounds(slots: [Slot], group: Size, found: [Size], end: Size) {
