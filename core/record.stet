@@ -66,7 +66,7 @@ Refusal is Shown {
 
 // A record with nothing entered.
 pub fn Record.new(schema: Schema) -> Record {
-  claim identical(result.schema, schema) and result.has_entries([])
+  claim identical(result.schema, schema) and result.has_entries([]) and result.just_filled is none
 
   record_of(schema, [])
 }
@@ -78,6 +78,8 @@ pub fn Record.load(schema: Schema, values: Map<Text, Value>) -> Record fails Ref
   claim if succeeds {
     result.is_stored_as(schema, values) and every entry: Entry { not result.is_parked(entry) }
   }
+
+  claim if succeeds { result.just_filled is none }
 
   // It only refuses values that no record of this schema could have.
   claim if fails {
@@ -122,6 +124,7 @@ pub fn Record.from_draft(schema: Schema, draft: [Entry]) -> Record fails Refusal
   claim if succeeds {
     identical(result.schema, schema)
       and result.entries == kept_from(schema.slots, schema.entries_in(draft), 0)
+      and result.just_filled is none
   }
 
   var entries = file_all(schema, draft)
@@ -406,7 +409,11 @@ pub fn Record.clear(self, field: Str) -> Outcome fails Refusal {
 
   claim if succeeds { @keeps_order(result.record, field, none) }
   claim if succeeds {
-    if @value_of(field) is none { @stays_as_it_is(result) } else { @renews(result.record, field) }
+    if @value_of(field) is none {
+      @stays_as_it_is(result)
+    } else {
+      @renews(result.record, field) and result.record.just_filled is none
+    }
   }
 
   // Its parked values that it couldn't hold stay, in their order, and no others do.
@@ -481,7 +488,7 @@ fn Record.outcome(self, changed: Size, take entries: Entries) -> Outcome {
   }
 
   claim every filed in result.record.entries { (old entries).has(filed) }
-  claim @leads_to(result, @schema.slots[changed].path)
+  claim @leads_to(result, @schema.slots[changed].path) and result.record.just_filled is none
   claim has_newest_grounds(
     slot.group, @schema.slots, @cells, result.record.cells, result.record.entries,
   )
