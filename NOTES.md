@@ -37,9 +37,9 @@ The owner has settled these.
 - Only a declared equivalence carries a value. A card's `number` never becomes a bank account's
   `number` just because they share a name.
 - If a field could take either the value on screen or a parked one, it gets the one that was entered
-  last. A choice counts as entered again whenever the user changes a field that rests on it. So the
-  one on screen only gives way if it has come back by itself and nothing has been built on it since.
-  It's then parked and listed as a loss.
+  last. A choice counts as entered again whenever the user changes a field that rests on it, apart
+  from rule 12. So the one on screen only gives way if it has come back by itself and nothing has
+  been built on it since. It's then parked and listed as a loss.
 - A parked value may return while a later one doesn't fit. Go from Texas to New South Wales and back
   to the US, and Texas returns. The later value is parked, listed as a loss, and comes back when it
   fits.
@@ -67,7 +67,7 @@ The owner has settled these.
   drafted "3" or 3 is still read, and shown in the new type. Without a unit it's parked.
 - A value that was drafted before its field was marked may be carried into a secret field, even if a
   later secret was entered there and wasn't saved.
-- Entering a value that came back by itself counts as entering it, though the field already shows it.
+- Entering a value that came back by itself counts as entering it, though it's already shown.
 
 These are smaller.
 - A blank for an empty field, or a change that's refused, doesn't part a change from its repeat. Any

@@ -189,8 +189,8 @@ table come in the order of its `depends_on`.
 
 A change takes time in proportion to the size of the schema, and of what has been entered. With
 5,000 categories and 105,000 fields, that's a few milliseconds. So does resuming, except that a
-value that its own field can't take is tried once for each different pair of limits and unit among
-the equivalent texts and numbers.
+value that its own field can't take is tried against each equivalent text or number whose limits or
+unit differ from the others'.
 
 ## Keeping secrets out of drafts
 ```stet
@@ -217,7 +217,8 @@ required. A draft from before the field was marked still opens with the value, w
 carried into another secret field. It's saved again without it.
 
 **The mark only affects drafts.** In the record, a secret value is carried, parked and restored like
-any other, and it's in `values()`, `parked()`, the losses and `translated`.
+any other, and it's in `values()`, `parked()`, the losses and `translated`. The new record keeps
+nothing of one that's replaced or cleared.
 
 **Mark a secret field's equivalents too.** If it's equivalent to a field that isn't secret, directly
 or through a chain, that's the `Flaw` `:unmarked_equivalent(secret, unmarked)`. So it can't be
@@ -228,7 +229,7 @@ These hold for every description that `Schema` accepts, and every record of it. 
 value from one field to another, it's the value that means the same there.
 - The schema has just the fields, variants, limits, marks, tables and rows that you described, and
   each field has just the translation that you gave it. Two fields are equivalent just when a list,
-  or a chain of lists, joins them.
+  or a chain of lists, joins them. A secret field's equivalents are all secret.
 - A field shows the newest entry, of its own or its equivalents', for which it allows a value that
   means exactly the same. So a carried value means what was entered, however many variants it has
   passed through. No change rewrites an entry, or adds any but the one that was made.
@@ -242,8 +243,10 @@ value from one field to another, it's the value that means the same there.
   is replaced or cleared, such a field has it or a value that was entered since. Where it doesn't
   fit, as when a returning choice rules it out, an older value may show. If the user then changes a
   field that rests on that older value, it counts as the newer one.
-- Changing a field counts as entering each choice that it rests on again, unless the change altered
-  that choice. The rule above then protects the choice too.
+- Changing a field counts as entering each choice that it rests on again, unless the change is idle
+  or altered that choice. The rule above then protects the choice too.
+- A blank for an empty field gives back the very same record, and lists nothing as lost or
+  translated. So does any change that's made a second time at once, and it's never refused.
 - The losses are just the values that a change takes out of the record, apart from the one that it
   replaces or clears. Each is parked, under its own field or an equivalent one.
 - `translated` has just the active values that an equivalent field now has as a different value
@@ -258,24 +261,20 @@ value from one field to another, it's the value that means the same there.
 - `load` gives a record with just the stored values, apart from empty texts, and nothing parked. It
   only refuses an unknown field, or values that no record could have, so it never refuses a record's
   own `values()`.
-- `from_draft` keeps every entry of a draft in its order, apart from empty texts, and only refuses
-  one that names an unknown field. Resuming a record's draft and saving it again gives the same
-  draft, under any description that marks none of the draft's fields as secret.
-- If a record has had no secret value, resuming its draft under the same description gives the same
-  active and parked values, with equivalent ones in the same order.
+- `from_draft` keeps every entry of a draft in its order, apart from empty texts and the values that
+  it forgets for an obsolete one. It only refuses a draft that names an unknown field.
+- Each obsolete value is parked on resuming. Then and after any changes, its field and the
+  equivalents only show what was drafted after it, or has been entered since.
+- Resuming a record's draft and saving it again gives the same draft, under any description that
+  marks none of the draft's fields as secret, and under which none of its values is forgotten.
+- Under the same description, each field that isn't secret resumes with the same active and parked
+  values, with equivalent ones in the same order.
 - Whatever description a record's draft is resumed under, the last value that was entered is held
   wherever it fits, unless it's a secret. No other value in it that a change entered, or made again,
   gives way to an older one in a field that could show it.
-- A draft has nothing in a secret field. A *secret* is a value that was entered, loaded or resumed
-  in one, and no changes to that record can put it in a draft under an equivalent field either. A
-  new record from `load` doesn't know the old one's secrets, so it drafts one that had been carried
-  into an unmarked field.
-- A draft has all the record's other entries, in their order, with one exception. It leaves out a
-  parked value that's older than an equivalent secret, and is within the limits of the field that
-  shows that secret, or of the one that it was last entered in.
-- Straight after resuming under the same description, each field that showed a secret is empty, and
-  every other has the value that it had. That isn't proved if a secret was carried into a choice
-  that other fields depend on.
+- A draft has no value of a secret field or its equivalents, and has all the record's other entries,
+  in their order. After resuming under the same description, those fields are empty and have nothing
+  parked, whatever is then done with the others.
 
 core/meaning.stet defines what a description permits, and core/definitions.stet what a value means.
 core/conformance.stet and core/laws.stet state the rules that span several calls. The proofs rely on
@@ -286,7 +285,8 @@ panics. That a schema has no field twice is checked as it's built.
 Generated descriptions, changes, drafts and damaged records are compared with a plain model, both
 with translations and without. Beside the rules above, that tests:
 - that `Schema` accepts a sound description, and when it refuses an equivalence, a cycle, a table
-  that never applies or two options that mean the same
+  that never applies or two options that mean the same, and which fields it names for an unmarked
+  equivalent
 - that the switch after an entry keeps the entry if it would with nothing parked, unless a parked
   choice returns where the user has settled on none (see NOTES.md)
 - that marking fields as secret changes no answer of a record, apart from its draft
@@ -295,5 +295,7 @@ with translations and without. Beside the rules above, that tests:
 - that a change lists no loss or translated value twice, the order of those and of the options, and
   that a choice is listed before the fields that depend on it
 
-Only examples test the other flaws, the rest of the fields' order, the messages' words and a draft's
-JSON, old or new. test/speed.stet times the calls on schemas of several shapes.
+Another generated test compares whole records, to see that they keep nothing of a value that was
+replaced or cleared. Only examples test the other flaws, the rest of the fields' order, the
+messages' words and a draft's JSON, old or new. test/speed.stet times the calls on schemas of
+several shapes, and typing in a secret field.
