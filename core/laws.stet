@@ -459,8 +459,6 @@ pub fn resume_and_save(record: Record, schema: Schema) -> Bool {
   prove if resumed.has_entries(draft)
       and every entry in draft { not schema.is_secret(entry.field) } {
     resumed.drafted() == resumed.entries
-  } by {
-    prove every filed in resumed.entries { draft.has(filed.entry) }
   }
 
   resumed.draft() == draft
@@ -745,7 +743,6 @@ proof fn outlasts_resuming(
     } else {
       keeps_the_rest(slots, entries, 0)
       lemmas.entered_has(resumed.entries, filed.group)
-      prove is_outdated(slots, entries, index)
       prove every kept in resumed.entries {
         kept.group != filed.group or is_obsolete(slots, kept) or recent.has(kept.entry)
       }

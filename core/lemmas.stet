@@ -204,8 +204,6 @@ internal proof fn parks_what_isnt_shown(record: Record, parked: [Entry], field: 
         and record.meant(filed.entry) == filed.meaning
         and record.schema.are_equivalent(filed.entry.field, field))
   }
-
-  if record.schema.group_of(field) is some(group) { entered_has(record.entries, group) }
 }
 
 internal proof fn filter_keeps_later(entries: [Filed], keep: fn(Filed) -> Bool) {

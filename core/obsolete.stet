@@ -8,7 +8,6 @@ import ./definitions {
 }
 import ./schema { Schema, Slot }
 import ./terms { Meaning, Unit, meaning_of, say }
-import ./value { Value }
 
 // All that decides which values a text or a number could take from an equivalent field.
 type Limits = text(max_chars: Size?, unit: Unit?) | number(min: Int, max: Int, unit: Unit?)
@@ -182,37 +181,13 @@ spec fn takes_all_of(first: Slot, second: Slot) -> Bool {
 proof fn same_limits_take_the_same(first: Slot, second: Slot) {
   require limits_of(second) is some(limits) and limits_of(first) == limits
   claim takes_all_of(first, second)
-
-  prove every value: Value {
-    is_in_domain(first.domain, value) == is_in_domain(second.domain, value)
-      and (meaning_in(second, value) is :uncovered(_, _)
-        or meaning_in(first, value) == meaning_in(second, value))
-  }
 }
 
 internal proof fn obsolete_come_first(slots: [Slot], entries: [Filed], start: Size) {
   claim has_obsolete_first(slots, kept_from(slots, entries, start))
   decreases entries.size - start
 
-  if start < entries.size {
-    obsolete_come_first(slots, entries, start + 1)
-    rest = kept_from(slots, entries, start + 1)
-    if not is_outdated(slots, entries, start) {
-      prove every filed in rest {
-        if filed.group == entries[start].group and is_obsolete(slots, filed) {
-          is_obsolete(slots, entries[start])
-        }
-      }
-
-      prove every newer: Filed {
-        every older: Filed {
-          if is_later([entries[start]] + rest, newer, older) {
-            is_later(rest, newer, older) or (older == entries[start] and rest.has(newer))
-          }
-        }
-      }
-    }
-  }
+  if start < entries.size { obsolete_come_first(slots, entries, start + 1) }
 }
 
 // Resuming only forgets something if an entry is outdated.
@@ -221,12 +196,7 @@ internal proof fn keeps_all(slots: [Slot], entries: [Filed], start: Size) {
   claim kept_from(slots, entries, start) == entries[start..]
   decreases entries.size - start
 
-  if start < entries.size {
-    keeps_all(slots, entries, start + 1)
-    prove every later in start + 1..entries.size {
-      is_later(entries, entries[later], entries[start])
-    }
-  }
+  if start < entries.size { keeps_all(slots, entries, start + 1) }
 }
 
 internal proof fn keeps_the_rest(slots: [Slot], entries: [Filed], start: Size) {
@@ -252,8 +222,4 @@ internal proof fn renewing_keeps_obsolete_first(
   require has_obsolete_first(slots, entries), is_within_domains(slots, after)
   require puts_renewed_last(slots, entries, next, before, after, changed)
   claim has_obsolete_first(slots, next)
-
-  prove every filed: Filed {
-    if is_renewed(slots, before, after, changed, filed) { not is_obsolete(slots, filed) }
-  }
 }

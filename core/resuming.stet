@@ -18,7 +18,6 @@ internal proof fn reads_every_entry(record: Record, schema: Schema, draft: [Entr
   claim schema.entries_in(draft) == draft.map(entry => schema.filed(entry))
 
   prove every entry in draft { entry.value != :text("") }
-  prove draft.filter(entry => entry.value != :text("")) == draft
 }
 
 // Under its own schema, nothing in a record's draft is forgotten.
@@ -27,7 +26,6 @@ internal proof fn resumes_whole_draft(record: Record, draft: [Entry]) {
   claim kept_from(record.schema.slots, record.schema.entries_in(draft), 0) == record.drafted()
 
   reads_every_entry(record, record.schema, draft)
-  prove every filed in record.drafted() { record.schema.filed(filed.entry) == filed }
   prove record.schema.entries_in(draft) == record.drafted()
   lemmas.filter_keeps_later(record.entries, filed => not record.schema.is_secret(filed.entry.field))
   keeps_all(record.schema.slots, record.drafted(), 0)
@@ -128,6 +126,5 @@ internal proof fn keeps_only_newer(schema: Schema, older: [Entry], entry: Entry,
 
   index = schema.entries_in(older).size
   prove entries == schema.entries_in(older) + [schema.filed(entry)] + schema.entries_in(newer)
-  prove entries[index] == schema.filed(entry)
   prove every later in index + 1..entries.size { newer.has(entries[later].entry) }
 }

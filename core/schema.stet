@@ -462,8 +462,6 @@ proof fn secrets_have_no_dependents(
   }
 
   claim nothing_depends_on_secrets(slots)
-
-  prove every slot in slots { fields.get(slot.path)?.is_secret == slot.is_secret }
 }
 
 proof fn search_finds_grounds(slots: [Slot], group: Size, found: [Size], end: Size) {
