@@ -3,8 +3,8 @@
 // `values()` of two records.
 import ./cells { Entry, Filed }
 import ./definitions {
-  comes_after, entered, group_shows, has_obsolete_first, is_later, is_obsolete, is_outdated,
-  is_renewed, kept_from, meaning_at, unless_empty,
+  comes_after, entered, group_shows, has_obsolete_first, is_later, is_obsolete, is_renewed,
+  kept_from, meaning_at, unless_empty,
 }
 import ./lemmas
 import ./obsolete { keeps_all, keeps_the_rest }
@@ -464,15 +464,18 @@ pub fn resume_and_save(record: Record, schema: Schema) -> Bool {
   resumed.draft() == draft
 }
 
-// A draft has no value of a secret field or its equivalents. So after resuming, they're all empty,
-// with nothing parked, whatever the user goes on to do with other fields.
+// A draft has no value of a secret field or its equivalents.
+pub proof fn drafts_hold_no_secret(record: Record, field: Text) {
+  claim if record.schema.is_secret(field) {
+    every entry in record.draft() { not record.schema.are_equivalent(field, entry.field) }
+  }
+}
+
+// After resuming, a secret field and its equivalents are all empty, with nothing parked, whatever
+// the user goes on to do with other fields.
 pub fn resume_secret_then_change(record: Record, field: Str, changes: [Change]) -> Record {
   spec is_secret = record.schema.is_secret(field)
   claim succeeds
-  claim if is_secret {
-    every entry in record.draft() { not record.schema.are_equivalent(field, entry.field) }
-  }
-
   claim if succeeds and is_secret {
     result.parked_for(field).is_empty() and every other: Text {
       if record.schema.are_equivalent(field, other) { result.value_of(other) is none }
@@ -623,12 +626,29 @@ fn apply(record: Record, change: Change) -> Outcome {
     record.clear(change.field)
   }
 
-  proof {
-    lemmas.parked_for_has(record, change.field)
-    lemmas.parked_for_has(outcome.record, change.field)
+  proof parks_all_but_those_taken_up(record, outcome.record, change)
+  outcome
+}
+
+proof fn parks_all_but_those_taken_up(record: Record, next: Record, change: Change) {
+  spec parked = record.parked_for(change.field)
+
+  require identical(next.schema, record.schema)
+  require next.parked_for(change.field)
+    == if change.meaning(record.schema) is some(meaning) {
+      parked.filter(filed => filed.meaning != meaning)
+    } else {
+      parked.filter(filed => not record.can_hold(change.field, filed.meaning))
+    }
+
+  claim every entry: Entry {
+    if record.schema.are_equivalent(change.field, entry.field) {
+      next.is_parked(entry) == (record.is_parked(entry) and not takes_up(record, change, entry))
+    }
   }
 
-  outcome
+  lemmas.parked_for_has(record, change.field)
+  lemmas.parked_for_has(next, change.field)
 }
 
 // The value that a change entered, and the choices that it made again.

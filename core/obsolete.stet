@@ -2,9 +2,8 @@
 // may have had it on screen, so they're asked again, and not given an older value in its place.
 import ./cells { Cell, Entries, Filed }
 import ./definitions {
-  has_obsolete_first, is_filed_by_group, is_in_domain, is_later, is_obsolete, is_outdated,
-  is_renewed, is_within_domains, is_within_limits, kept_from, meaning_in, puts_renewed_last,
-  value_at,
+  has_obsolete_first, is_filed_by_group, is_obsolete, is_outdated, is_within_domains,
+  is_within_limits, kept_from, meaning_in, puts_renewed_last,
 }
 import ./schema { Schema, Slot }
 import ./terms { Meaning, Unit, meaning_of, say }
@@ -42,8 +41,8 @@ internal fn forget_outdated(schema: Schema, edit entries: Entries) {
 }
 
 // Returns what each group's obsolete entries mean. A group may have a field from each of thousands
-// of variants, so they're only tried for a value that its own field can't take, and then only one
-// of those that have the same limits is.
+// of variants, so they're only tried for a value that its own field can't take, and one is skipped
+// if another had the same limits.
 fn obsolete_meanings(schema: Schema, entries: Entries) -> Map<Size, Set<Meaning>> {
   proved require is_filed_by_group(schema, entries)
   claim every filed in entries {
@@ -149,7 +148,9 @@ fn could_take(slot: Slot, meaning: Meaning) -> Bool {
   say(slot, meaning) is some(value) and slot.domain.misfit(value) is none
 }
 
-// No field could take a listed value that its own translation doesn't cover.
+// The rest is only here for the proofs.
+
+// No field could take a listed value that its own field's translation doesn't cover.
 spec fn lists_only_shared(untaken: Map<Size, Set<Meaning>>, slots: [Slot]) -> Bool {
   every slot in slots {
     every meaning: Meaning {

@@ -1,9 +1,8 @@
 // Facts about a resumed record: why it has all its values but the secret ones, and why it shows
 // none that's older than an obsolete one.
-import ./cells { Entry, Filed }
+import ./cells { Entry }
 import ./definitions {
-  can_hold, entered, has_obsolete_first, is_obsolete, is_outdated, kept_from, is_absent, is_allowed,
-  is_in_chosen_variant, value_at,
+  can_hold, entered, is_obsolete, kept_from, is_absent, is_allowed, is_in_chosen_variant, value_at,
 }
 import ./lemmas
 import ./obsolete { keeps_all }

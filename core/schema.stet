@@ -2,9 +2,7 @@
 import graph
 import ./cells { Entry, Filed }
 import ./definitions { is_obsolete, meaning_in }
-import ./description {
-  Description, FlatField, Flaw, Table, depends_on_no_secret, is_by_path, outline,
-}
+import ./description { Description, FlatField, Flaw, Table, depends_on_no_secret, is_by_path }
 import ./layout {
   are_rules_for, has_equivalences_of, has_fields_of, has_rows, has_tables_of, is_rule_for,
   is_slot_for, is_translated_by,
