@@ -1,4 +1,5 @@
-import rekind { Flaw, Loss, Refusal, Translated }
+import rekind { Description, Field, Flaw, Loss, Refusal, Schema, Table, Translated, Variant }
+import ./samples { row }
 
 test "a loss names both fields when a value can't be carried" {
   misfit = Loss { field: "a", value: :number(12), reason: :misfit("b", :too_large(9)) }
@@ -30,6 +31,43 @@ test "a flaw names the fields at fault" {
   expect "{Flaw.empty_option("a")}" == "a has an option whose name is empty"
   expect "{Flaw.unsuited_secret("a")}" == "a is secret, but isn't a text or a number"
   expect "{Flaw.unmarked_equivalent("a", "b")}" == "a is secret, but its equivalent b isn't"
+}
+
+fn flaw_in(
+  take fields: List<Field>,
+  take equivalences: List<List<Text>> = [],
+  take tables: List<Table> = [],
+) -> Text {
+  _ = Schema(Description { fields, equivalences, tables }) catch flaw { return "{flaw}" }
+  "no flaw"
+}
+
+fn choice(name: Str) -> Field { Field.choice(name, ["x"]) }
+
+test "a flaw in a field or an equivalence says what's wrong" {
+  expect flaw_in([Field.text("a"), Field.flag("a")]) == "a is described twice"
+  expect flaw_in([Field.number("a", min: 2, max: 1)]) == "no value could ever fit in a"
+  expect flaw_in([Field.text("a")], [["a", "z"]]) == "there's no field z"
+}
+
+test "equivalents that a record could have at once are blamed before a missing mark" {
+  expect flaw_in([Field.text("a").secret(), Field.text("b")], [["a", "b"]])
+    == "a and b are equivalent, but a record could have both at once"
+}
+
+test "a flaw in a table says what's wrong" {
+  b_on_a = Table { field: "b", depends_on: ["a"], rows: [] }
+  expect flaw_in([Field.text("a"), choice("b")], tables: [b_on_a])
+    == "a is in a table, but isn't a choice"
+  expect flaw_in([choice("a"), choice("b")], tables: [Table { ..b_on_a, rows: [row("x x", "x")] }])
+    == `the row ["x", "x"] for b needs one option for each dependency`
+
+  k = Field.one_of("k", [
+    Variant { name: "x", fields: [choice("a")] },
+    Variant { name: "y", fields: [choice("b")] },
+  ])
+  expect flaw_in([k], tables: [Table { field: "k.x.a", depends_on: ["k.y.b"], rows: [] }])
+    == "no record could have k.x.a and all that its table depends on"
 }
 
 test "a flaw in a translation names its field" {

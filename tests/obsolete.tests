@@ -46,6 +46,16 @@ test "if the currency on screen is withdrawn, an older one doesn't take its plac
   expect shown(again) == "method=card amount=50 currency=JPY" and parked(again) == "USD"
 }
 
+test "an obsolete value outlasts clearing its field, and returns when its option does" {
+  resumed = resume(fifty_by_card("USD"), payment("JPY", "EUR"))
+  cleared = after(resumed, [("currency", "JPY")]).clear("currency").record
+  expect cleared.needed() == ["currency"] and parked(cleared) == "USD"
+
+  again = resume(cleared, payment("JPY USD", "USD EUR"))
+  expect again.get("currency") == :text("USD")
+  expect again.parked().is_empty() and again.needed().is_empty()
+}
+
 test "a value that's newer than an obsolete one is untouched" {
   resumed = resume(fifty_by_card("USD"), payment("USD", "USD EUR"))
   expect resumed.get("currency") == :text("USD") and parked(resumed) == "JPY"
@@ -119,4 +129,38 @@ test "an older value may show once an equivalence is removed" {
 test "an empty text in an old draft isn't an obsolete value" {
   draft = ["USD", ""].map(text => Entry { field: "currency", value: :text(text) })
   expect parked(Record.from_draft(Schema(payment("JPY", "USD")), draft)) == "USD"
+}
+
+// Near is by road. Far is by the given variant, which is road again once sea has been removed.
+fn freight(far_by: Str) -> Description {
+  variants = [Variant { name: "road", fields: [Field.text("note")] }, Variant { name: "sea" }]
+  Description {
+    fields: [
+      Field.choice("to", words("near far")),
+      Field.one_of(
+        "by",
+        variants.filter(variant => variant.name == "road" or variant.name == far_by),
+      ),
+    ],
+    tables: [
+      Table { field: "by", depends_on: ["to"], rows: [row("near", "road"), row("far", far_by)] },
+    ],
+  }
+}
+
+test "the fields of a variant that's forgotten for an obsolete one stay parked" {
+  record = filled(freight("sea"), [
+    ("to", "near"),
+    ("by", "road"),
+    ("by.road.note", "gate 4"),
+    ("to", "far"),
+    ("by", "sea"),
+  ])
+
+  resumed = resume(record, freight("road"))
+  expect shown(resumed) == "to=far" and resumed.needed() == ["by"]
+  expect parked(resumed) == "gate 4 sea"
+
+  by_road = after(resumed, [("by", "road")])
+  expect by_road.get("by.road.note") == :text("gate 4") and parked(by_road) == "sea"
 }

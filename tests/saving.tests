@@ -1,6 +1,6 @@
 import json
 import rekind { Description, Entry, Field, Record, Schema, Value, Variant }
-import ./samples { after, paid_by_card, paid_by_sepa, payment }
+import ./samples { after, paid_by_card, paid_by_sepa, payment, shown }
 
 fn stored(texts: [(Str, Str)]) -> Map<Text, Value> {
   Map.of(texts, ((field, text)) => (copy field, Value.text(text)))
@@ -83,4 +83,19 @@ test "a draft that was tampered with can't make a forbidden value active" {
   expect Record.from_draft(Schema(payment()), [
     Entry { field: "tip", value: :number(5) },
   ]) fails :unknown_field("tip")
+}
+
+test "a draft's JSON has each field and value, in the order that they were entered" {
+  schema =
+    Schema(Description { fields: [Field.text("name"), Field.number("count"), Field.flag("gift")] })
+
+  named = after(Record(schema), [("name", "Ann")])
+  record = named.enter("count", :number(-3)).record.enter("gift", :flag(false)).record
+  saved = json.encode(record.draft())
+  expect saved
+    == `[{"field":"name","value":{"text":"Ann"}},{"field":"count","value":{"number":-3}},`
+      + `{"field":"gift","value":{"flag":false}}]`
+
+  resumed = Record.from_draft(schema, json.decode<List<Entry>>(saved))
+  expect shown(resumed) == "name=Ann count=-3 gift=false" and resumed.needed().is_empty()
 }

@@ -77,6 +77,23 @@ test "a draft leaves out a secret value that's carried" {
   expect resumed.parked() == [entry(holder, "Ann")]
 }
 
+test "a secret value is translated like any other, and stays out of the draft" {
+  fields = [Field.number("limit").secret()]
+  description = Description {
+    fields: [Field.one_of("pay", ["euros", "cents"].map(name => Variant { name, fields }))],
+    equivalences: [["pay.euros.limit", "pay.cents.limit"]],
+    translations: [:unit("pay.euros.limit", 100)],
+  }
+
+  euros = filled(description, [("pay", "euros")]).enter("pay.euros.limit", :number(5)).record
+  cents = euros.switch("pay", "cents")
+  expect cents.record.get("pay.cents.limit") == :number(500) and cents.losses.is_empty()
+  expect cents.translated.map(item => "{item}")
+    == ["pay.euros.limit (5) becomes pay.cents.limit (500)"]
+  expect cents.record.draft() == [entry("pay", "cents")]
+  expect resume(cents.record, description).needed() == ["pay.cents.limit"]
+}
+
 test "a draft leaves out a secret value that was loaded" {
   loaded = Record.load(Schema(payment()), anns_card(payment()).values())
   expect shown(loaded) == all_four

@@ -1,5 +1,5 @@
-import rekind { Record, Schema }
-import ./samples { after, paid_by_card, paid_by_sepa, payment, shown }
+import rekind { Description, Field, Record, Schema }
+import ./samples { after, filled, paid_by_card, paid_by_sepa, payment, shown }
 
 test "a new record has only the fields that are outside every variant" {
   record = Record(Schema(payment()))
@@ -56,4 +56,10 @@ test "a forbidden field or value is refused" {
   expect record.clear("method.bank.owner") fails :inactive_field("method.bank.owner")
   expect record.enter("holder", :text("Ann")) fails :unknown_field("holder")
   expect record.get("holder") fails :unknown_field("holder")
+}
+
+test "a text's limit counts code points" {
+  record = filled(Description { fields: [Field.text("name", max_chars: 4)] }, [])
+  expect after(record, [("name", "Jos\u{e9}")]).get("name") == :text("Jos\u{e9}")
+  expect after(record, [("name", "Jose\u{301}")]) fails :misfit("name", :too_long(4))
 }
