@@ -1,14 +1,14 @@
 // Works out the active record from all that the user has entered. A switch only changes which
 // variant was entered, and moves no other value, which is why switching back restores them all.
 import json { Json }
-import ./definitions {
+import ./lemmas
+import ./schema { Rule, Schema, Slot }
+import ./spec/definitions {
   can_hold, confirms_grounds, differ_only_in, entered, group_shows, has_applying_rules,
   has_one_of_each_group, is_allowed, is_as_stored, is_by_group, is_in_chosen_variant, is_later,
   is_newest, is_renewed, is_resolved, is_right, is_stored_cell, kept_ground, makes_newest,
-  meaning_at, meaning_in, puts_renewed_last, row_matches, table_allows, table_lets_off, value_at,
+  meaning_at, meaning_in, puts_renewed_last, row_matches, table_allows, table_lets_off,
 }
-import ./lemmas
-import ./schema { Rule, Schema, Slot }
 import ./terms { Meaning, meaning_of, say }
 import ./value { Misfit, Value }
 

@@ -1,11 +1,11 @@
 // The rule that a record holds nothing forbidden, in terms of the description that a user wrote and
 // the values that they get back. It's only here to be proved.
-import ./definitions { is_absent, row_matches, table_allows }
 import ./description { Description, Table }
-import ./layout { are_rules_for, has_fields_of, has_tables_of, is_rule_for }
-import ./meaning { are_chosen, includes, permits, table_permits, tables_on }
 import ./record { Record }
 import ./schema { Rule, Schema }
+import ./spec/definitions { is_absent, row_matches, table_allows }
+import ./spec/descriptions { are_chosen, includes, permits, table_permits, tables_on }
+import ./spec/layout { are_rules_for, has_fields_of, has_tables_of, is_rule_for }
 import ./value { Value }
 
 // Any record of a description's schema has just the fields that the description includes, accepts

@@ -1,6 +1,6 @@
 // How a caller describes a kind of record. A field is named by its path, which is its own name at
 // the top of the record, and "method.card.holder" in the variant "card" of the field "method".
-import ./meaning { Described, all_fields, described, tables_on }
+import ./spec/descriptions { Described, all_fields, described, tables_on }
 import ./value { Domain, Value }
 
 pub data Description {

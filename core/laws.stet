@@ -2,10 +2,6 @@
 // proved. Where they speak of a value, any that means the same will do, unless they compare the
 // `values()` of two records.
 import ./cells { Entry, Filed }
-import ./definitions {
-  comes_after, entered, group_shows, has_obsolete_first, is_later, is_obsolete, is_renewed,
-  kept_from, meaning_at, unless_empty,
-}
 import ./lemmas
 import ./obsolete { keeps_all, keeps_the_rest }
 import ./record { Outcome, Record }
@@ -14,6 +10,10 @@ import ./resuming {
   shows_nothing_obsolete,
 }
 import ./schema { Schema, Slot, rests_on }
+import ./spec/definitions {
+  comes_after, entered, group_shows, has_obsolete_first, is_later, is_obsolete, is_renewed,
+  kept_from, meaning_at, unless_empty,
+}
 import ./terms { Meaning, meaning_of }
 import ./value { Value }
 

@@ -1,13 +1,13 @@
 // Facts that the proofs about a record share.
 import ./cells { Cell, Entries, Entry, Filed }
-import ./definitions {
-  all_fit, can_hold, comes_after, confirms_grounds, entered, has_newest_grounds,
-  has_one_of_each_group, is_absent, is_allowed, is_as_stored, is_in_chosen_variant, is_later,
-  is_resolved, is_resolved_outside, is_right, keeps_other_groups, kept_ground, makes_newest,
-  is_in_domain, meaning_in, value_at,
-}
 import ./record { Record }
 import ./schema { Schema, Slot, depends_only_before }
+import ./spec/definitions {
+  all_fit, can_hold, comes_after, confirms_grounds, entered, has_newest_grounds,
+  has_one_of_each_group, is_absent, is_allowed, is_as_stored, is_in_chosen_variant, is_in_domain,
+  is_later, is_resolved, is_resolved_outside, is_right, keeps_other_groups, kept_ground,
+  makes_newest, meaning_in, value_at,
+}
 import ./terms { Meaning }
 import ./value { Value }
 

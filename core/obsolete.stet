@@ -1,11 +1,11 @@
 // A drafted value is obsolete if neither its field nor any equivalent could take it now. The user
 // may have had it on screen, so they're asked again, and not given an older value in its place.
 import ./cells { Cell, Entries, Filed }
-import ./definitions {
+import ./schema { Schema, Slot }
+import ./spec/definitions {
   has_obsolete_first, is_filed_by_group, is_obsolete, is_outdated, is_within_domains,
   is_within_limits, kept_from, meaning_in, puts_renewed_last,
 }
-import ./schema { Schema, Slot }
 import ./terms { Meaning, Unit, meaning_of, say }
 
 // All that decides which values a text or a number could take from an equivalent field.

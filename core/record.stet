@@ -3,7 +3,11 @@ import ./cells {
   Cell, Entries, Entry, Filed, applying_rules, as_stored, by_group, confirm_grounds, fits, held,
   misfit, replace_entry, resolve,
 }
-import ./definitions {
+import ./lemmas
+import ./obsolete { forget_outdated, obsolete_come_first, renewing_keeps_obsolete_first }
+import ./report { Loss, Translated }
+import ./schema { Schema, Slot }
+import ./spec/definitions {
   all_fit, can_hold, comes_after, differ_only_in, entered, group_shows, has_newest_grounds,
   has_no_empty_text, has_obsolete_first, has_one_of_each_group, is_allowed, is_filed_by_group,
   is_in_chosen_variant, is_newest, is_newest_allowed, is_renewed, is_resolved, is_resolved_outside,
@@ -11,10 +15,6 @@ import ./definitions {
   puts_renewed_last, table_applies, tables_let_off, unless_empty, value_at, waits_for,
   was_entered_last,
 }
-import ./lemmas
-import ./obsolete { forget_outdated, obsolete_come_first, renewing_keeps_obsolete_first }
-import ./report { Loss, Translated }
-import ./schema { Schema, Slot }
 import ./terms { Meaning, meaning_of }
 import ./value { Misfit, Value }
 

@@ -1,11 +1,11 @@
 // What a user is told about a change: the values that it takes away or translates, and the fields
 // left to fill in.
 import ./cells { Cell, applies, misfit }
-import ./definitions {
+import ./schema { Schema, Slot }
+import ./spec/definitions {
   has_active_fields, has_one_of_each_group, is_within_domains, lists_losses, lists_translated,
   marks_needs, waits_for,
 }
-import ./schema { Schema, Slot }
 import ./terms { meaning_of, say }
 import ./value { Misfit, Value }
 

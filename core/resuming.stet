@@ -1,13 +1,13 @@
 // Facts about a resumed record: why it has all its values but the secret ones, and why it shows
 // none that's older than an obsolete one.
 import ./cells { Entry }
-import ./definitions {
-  can_hold, entered, is_obsolete, kept_from, is_absent, is_allowed, is_in_chosen_variant, value_at,
-}
 import ./lemmas
 import ./obsolete { keeps_all }
 import ./record { Record }
 import ./schema { Schema, Slot }
+import ./spec/definitions {
+  can_hold, entered, is_absent, is_allowed, is_in_chosen_variant, is_obsolete, kept_from, value_at,
+}
 import ./terms { Meaning }
 import ./value { Value }
 

@@ -1,13 +1,13 @@
 // A description that has been checked, with its fields laid out in one numbered list.
 import graph
 import ./cells { Entry, Filed }
-import ./definitions { is_obsolete, meaning_in }
 import ./description { Description, FlatField, Flaw, Table, depends_on_no_secret, is_by_path }
-import ./layout {
+import ./spec/definitions { is_obsolete, meaning_in }
+import ./spec/descriptions { is_closed }
+import ./spec/layout {
   are_rules_for, has_equivalences_of, has_fields_of, has_rows, has_tables_of, is_rule_for,
   is_slot_for, is_translated_by,
 }
-import ./meaning { is_closed }
 import ./terms { Meaning, Terms, terms_by_path }
 import ./value { Domain, Value }
 

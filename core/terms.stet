@@ -1,8 +1,8 @@
 // What the values of one field mean, and how that field says a meaning.
-import ./definitions { counted, is_in_domain, meaning_in }
 import ./description { FlatField, Flaw, Translation, has_no_empty_option }
-import ./layout { are_terms_for, has_words }
 import ./schema { Slot }
+import ./spec/definitions { counted, is_in_domain, meaning_in }
+import ./spec/layout { are_terms_for, has_words }
 import ./value { Value }
 
 // Two values of equivalent fields are the same if these are equal.

@@ -1,22 +1,22 @@
 // What the claims about a record mean by "allowed", "the same" and "newest". These are never
 // compiled, and call none of the code that they judge.
-import ./cells { Cell, Entries, Filed }
-import ./report { Loss, Translated }
-import ./schema { Rule, Schema, Slot, rests_on }
-import ./terms { Meaning }
-import ./value { Domain, Value }
+import ../cells { Cell, Entries, Filed }
+import ../report { Loss, Translated }
+import ../schema { Rule, Schema, Slot, rests_on }
+import ../terms { Meaning }
+import ../value { Domain, Value }
 
 // An empty text is no value.
-internal spec fn unless_empty(value: Value?) -> Value? {
+pub spec fn unless_empty(value: Value?) -> Value? {
   if value == :text("") { none } else { value }
 }
 
-internal spec fn value_at(cells: [Cell], at: Int) -> Value? {
+pub spec fn value_at(cells: [Cell], at: Int) -> Value? {
   if 0 <= at < cells.size and cells[at] is :filled(value) { value } else { none }
 }
 
 // What a value means in a field.
-internal spec fn meaning_in(slot: Slot, value: Value) -> Meaning {
+pub spec fn meaning_in(slot: Slot, value: Value) -> Meaning {
   opaque
 
   match slot.terms {
@@ -28,7 +28,7 @@ internal spec fn meaning_in(slot: Slot, value: Value) -> Meaning {
   }
 }
 
-internal spec fn plain_meaning(value: Value) -> Meaning {
+pub spec fn plain_meaning(value: Value) -> Meaning {
   match value {
     :text(text) => :text(text)
     :number(number) => :number(number)
@@ -37,7 +37,7 @@ internal spec fn plain_meaning(value: Value) -> Meaning {
 }
 
 // The value is this number, or is just the text that shows it.
-internal spec fn counted(value: Value) -> Int? {
+pub spec fn counted(value: Value) -> Int? {
   if value is :number(number) { return number }
   :text(text) = value else return none
   number = try parsed_int(text)
@@ -48,15 +48,15 @@ internal spec fn counted(value: Value) -> Int? {
   }
 }
 
-internal spec fn meaning_at(slots: [Slot], cells: [Cell], at: Int) -> Meaning? {
+pub spec fn meaning_at(slots: [Slot], cells: [Cell], at: Int) -> Meaning? {
   meaning_in(try slots.get(at), try value_at(cells, at))
 }
 
-internal spec fn is_absent(cells: [Cell], at: Int) -> Bool {
+pub spec fn is_absent(cells: [Cell], at: Int) -> Bool {
   0 <= at < cells.size and cells[at] is :absent
 }
 
-internal spec fn is_let_off(cells: [Cell], at: Int) -> Bool {
+pub spec fn is_let_off(cells: [Cell], at: Int) -> Bool {
   0 <= at < cells.size and cells[at] is :let_off
 }
 
@@ -65,11 +65,11 @@ spec fn is_chosen(cells: [Cell], at: Int, option: Text) -> Bool {
 }
 
 // Every variant that the field is in is chosen.
-internal spec fn is_in_chosen_variant(slot: Slot, cells: [Cell]) -> Bool {
+pub spec fn is_in_chosen_variant(slot: Slot, cells: [Cell]) -> Bool {
   every branch in slot.within { is_chosen(cells, branch.selector, branch.variant) }
 }
 
-internal spec fn is_in_domain(domain: Domain, value: Value) -> Bool {
+pub spec fn is_in_domain(domain: Domain, value: Value) -> Bool {
   match value {
     :text(text) => (domain is :choice(options) and options.has(text))
       or (domain is :text(max_chars)
@@ -79,37 +79,37 @@ internal spec fn is_in_domain(domain: Domain, value: Value) -> Bool {
   }
 }
 
-internal spec fn is_within_domains(slots: [Slot], cells: [Cell]) -> Bool {
+pub spec fn is_within_domains(slots: [Slot], cells: [Cell]) -> Bool {
   every at, slot in slots {
     if value_at(cells, at) is some(value) { is_in_domain(slot.domain, value) }
   }
 }
 
-internal spec fn row_matches(when: [Text], parents: [Size], cells: [Cell]) -> Bool {
+pub spec fn row_matches(when: [Text], parents: [Size], cells: [Cell]) -> Bool {
   when.size == parents.size
     and every column in 0..when.size { is_chosen(cells, parents[column], when[column]) }
 }
 
 // All the choices that the table depends on are in the record.
-internal spec fn table_applies(rule: Rule, cells: [Cell]) -> Bool {
+pub spec fn table_applies(rule: Rule, cells: [Cell]) -> Bool {
   every parent in rule.parents { not is_absent(cells, parent) }
 }
 
 // The table doesn't apply, or the row for what's chosen lists the option.
-internal spec fn table_allows(rule: Rule, cells: [Cell], option: Str) -> Bool {
+pub spec fn table_allows(rule: Rule, cells: [Cell], option: Str) -> Bool {
   (any parent in rule.parents { is_absent(cells, parent) }) or any when, options in rule.allowed {
     row_matches(when, rule.parents, cells) and options.has(option)
   }
 }
 
 // The indexes leave out no table that applies.
-internal spec fn has_applying_rules(indexes: [Size], slot: Slot, cells: [Cell]) -> Bool {
+pub spec fn has_applying_rules(indexes: [Size], slot: Slot, cells: [Cell]) -> Bool {
   (every at in indexes { at < slot.rules.size }) and every at, rule in slot.rules {
     indexes.has(at) or any parent in rule.parents { is_absent(cells, parent) }
   }
 }
 
-internal spec fn is_allowed(slot: Slot, cells: [Cell], value: Value) -> Bool {
+pub spec fn is_allowed(slot: Slot, cells: [Cell], value: Value) -> Bool {
   is_in_domain(slot.domain, value)
     and if value is :text(option) {
       every rule in slot.rules { table_allows(rule, cells, option) }
@@ -119,7 +119,7 @@ internal spec fn is_allowed(slot: Slot, cells: [Cell], value: Value) -> Bool {
 }
 
 // The field allows a value that has exactly this meaning.
-internal spec fn can_hold(slot: Slot, cells: [Cell], meaning: Meaning) -> Bool {
+pub spec fn can_hold(slot: Slot, cells: [Cell], meaning: Meaning) -> Bool {
   any value: Value {
     meaning_in(slot, value) == meaning and is_allowed(slot, cells, value)
   }
@@ -127,7 +127,7 @@ internal spec fn can_hold(slot: Slot, cells: [Cell], meaning: Meaning) -> Bool {
 
 // The table applies, and leaves its field nothing by itself. Either its choices are all made and it
 // allows nothing for them, or one of them is let off.
-internal spec fn table_lets_off(rule: Rule, cells: [Cell]) -> Bool {
+pub spec fn table_lets_off(rule: Rule, cells: [Cell]) -> Bool {
   are_made = every parent in rule.parents { value_at(cells, parent) is not none }
   allows_nothing = every option: Text { not table_allows(rule, cells, option) }
   table_applies(rule, cells)
@@ -135,18 +135,18 @@ internal spec fn table_lets_off(rule: Rule, cells: [Cell]) -> Bool {
 }
 
 // One of the field's tables lets it off. Tables that only disagree don't.
-internal spec fn tables_let_off(slot: Slot, cells: [Cell]) -> Bool {
+pub spec fn tables_let_off(slot: Slot, cells: [Cell]) -> Bool {
   any rule in slot.rules { table_lets_off(rule, cells) }
 }
 
 // What has been entered in a group of equivalent fields, oldest first.
-internal spec fn entered(entries: [Filed], group: Size) -> [Filed] {
+pub spec fn entered(entries: [Filed], group: Size) -> [Filed] {
   opaque
 
   entries.filter(filed => filed.group == group)
 }
 
-internal spec fn is_by_group(groups: Map<Size, List<read Filed>>, entries: [Filed]) -> Bool {
+pub spec fn is_by_group(groups: Map<Size, List<read Filed>>, entries: [Filed]) -> Bool {
   every group: Size {
     if groups.get(group) is some(list) {
       list.size == entered(entries, group).size
@@ -158,7 +158,7 @@ internal spec fn is_by_group(groups: Map<Size, List<read Filed>>, entries: [File
 }
 
 // The first value was entered later than the second.
-internal spec fn comes_after(list: [Filed], newer: Meaning, older: Meaning) -> Bool {
+pub spec fn comes_after(list: [Filed], newer: Meaning, older: Meaning) -> Bool {
   any j in 0..list.size {
     list[j].meaning == newer and any i in 0..j { list[i].meaning == older }
   }
@@ -166,7 +166,7 @@ internal spec fn comes_after(list: [Filed], newer: Meaning, older: Meaning) -> B
 
 // The last of all the entries put this field's value in it, and no other of its group means the
 // same.
-internal spec fn was_entered_last(slots: [Slot], entries: Entries, cells: [Cell], at: Int) -> Bool {
+pub spec fn was_entered_last(slots: [Slot], entries: Entries, cells: [Cell], at: Int) -> Bool {
   opaque
 
   slots.get(at) is some(slot)
@@ -180,25 +180,20 @@ internal spec fn was_entered_last(slots: [Slot], entries: Entries, cells: [Cell]
 }
 
 // Each entry is kept with the group of the field that it was entered in, and what it means there.
-internal spec fn is_filed_by_group(schema: Schema, entries: Entries) -> Bool {
+pub spec fn is_filed_by_group(schema: Schema, entries: Entries) -> Bool {
   every filed in entries {
     schema.group_of(filed.entry.field) == filed.group
       and schema.meaning(filed.entry.field, filed.entry.value) == filed.meaning
   }
 }
 
-internal spec fn has_no_empty_text(entries: Entries) -> Bool {
+pub spec fn has_no_empty_text(entries: Entries) -> Bool {
   every filed in entries { filed.entry.value != :text("") }
 }
 
 // `shown` means the same as the last of the entries that the field can hold, or is none if it can
 // hold none of them.
-internal spec fn is_newest_allowed(
-  slot: Slot,
-  cells: [Cell],
-  list: [Filed],
-  shown: Value?,
-) -> Bool {
+pub spec fn is_newest_allowed(slot: Slot, cells: [Cell], list: [Filed], shown: Value?) -> Bool {
   if shown is some(value) {
     is_allowed(slot, cells, value) and any at in 0..list.size {
       list[at].meaning == meaning_in(slot, value)
@@ -210,7 +205,7 @@ internal spec fn is_newest_allowed(
 }
 
 // `cell` is the right one for this field, given the other cells.
-internal spec fn is_right(cell: Cell, slot: Slot, cells: [Cell], entries: Entries) -> Bool {
+pub spec fn is_right(cell: Cell, slot: Slot, cells: [Cell], entries: Entries) -> Bool {
   if cell is :absent { return not is_in_chosen_variant(slot, cells) }
   if cell is :let_off and not tables_let_off(slot, cells) { return false }
   if cell is :empty and tables_let_off(slot, cells) { return false }
@@ -219,13 +214,13 @@ internal spec fn is_right(cell: Cell, slot: Slot, cells: [Cell], entries: Entrie
     and is_newest_allowed(slot, cells, entered(entries, slot.group), shown)
 }
 
-internal spec fn is_resolved(slots: [Slot], entries: Entries, cells: [Cell]) -> Bool {
+pub spec fn is_resolved(slots: [Slot], entries: Entries, cells: [Cell]) -> Bool {
   cells.size == slots.size
     and every at in 0..slots.size { is_right(cells[at], slots[at], cells, entries) }
 }
 
 // `cell` has the field's stored value, unless the field's variant isn't chosen.
-internal spec fn is_stored_cell(
+pub spec fn is_stored_cell(
   cell: Cell,
   slot: Slot,
   cells: [Cell],
@@ -236,13 +231,13 @@ internal spec fn is_stored_cell(
   is_in_chosen_variant(slot, cells) and shown == values.get(slot.path)
 }
 
-internal spec fn is_as_stored(slots: [Slot], values: Map<Text, Value>, cells: [Cell]) -> Bool {
+pub spec fn is_as_stored(slots: [Slot], values: Map<Text, Value>, cells: [Cell]) -> Bool {
   cells.size == slots.size
     and every at in 0..slots.size { is_stored_cell(cells[at], slots[at], cells, values) }
 }
 
 // Every stored value is in a field that's in the record and allows it.
-internal spec fn all_fit(slots: [Slot], values: Map<Text, Value>, cells: [Cell]) -> Bool {
+pub spec fn all_fit(slots: [Slot], values: Map<Text, Value>, cells: [Cell]) -> Bool {
   every at, slot in slots {
     if values.get(slot.path) is some(value) {
       not is_absent(cells, at) and is_allowed(slot, cells, value)
@@ -250,12 +245,12 @@ internal spec fn all_fit(slots: [Slot], values: Map<Text, Value>, cells: [Cell])
   }
 }
 
-internal spec fn differ_only_in(group: Size, a: Entries, b: Entries) -> Bool {
+pub spec fn differ_only_in(group: Size, a: Entries, b: Entries) -> Bool {
   every other: Size { other == group or entered(a, other) == entered(b, other) }
 }
 
 // Outside one group, these entries would give the same cells.
-internal spec fn is_resolved_outside(
+pub spec fn is_resolved_outside(
   group: Size,
   slots: [Slot],
   entries: Entries,
@@ -267,7 +262,7 @@ internal spec fn is_resolved_outside(
 }
 
 // The meaning of a choice that the changed group rests on, if the change left it as it was.
-internal spec fn kept_ground(
+pub spec fn kept_ground(
   slots: [Slot],
   before: [Cell],
   after: [Cell],
@@ -285,21 +280,21 @@ internal spec fn kept_ground(
 }
 
 // The same entries in the same order, except that this value is now the newest.
-internal spec fn makes_newest(list: [Filed], next: [Filed], meaning: Meaning) -> Bool {
+pub spec fn makes_newest(list: [Filed], next: [Filed], meaning: Meaning) -> Bool {
   next
     == list.filter(filed => filed.meaning != meaning)
       + list.filter(filed => filed.meaning == meaning)
 }
 
 // No other value of the group was entered after this one.
-internal spec fn is_newest(entries: Entries, group: Size, meaning: Meaning) -> Bool {
+pub spec fn is_newest(entries: Entries, group: Size, meaning: Meaning) -> Bool {
   opaque
 
   makes_newest(entered(entries, group), entered(entries, group), meaning)
 }
 
 // Each such choice is now the newest of its group, and no other group has changed.
-internal spec fn confirms_grounds(
+pub spec fn confirms_grounds(
   slots: [Slot],
   entries: Entries,
   next: Entries,
@@ -320,7 +315,7 @@ internal spec fn confirms_grounds(
 }
 
 // A change entered this value, or made this choice again.
-internal spec fn is_renewed(
+pub spec fn is_renewed(
   slots: [Slot],
   before: [Cell],
   after: [Cell],
@@ -337,14 +332,14 @@ internal spec fn is_renewed(
 }
 
 // The first entry is later than the second, whatever their groups.
-internal spec fn is_later(entries: [Filed], newer: Filed, older: Filed) -> Bool {
+pub spec fn is_later(entries: [Filed], newer: Filed, older: Filed) -> Bool {
   any j in 0..entries.size {
     entries[j] == newer and any i in 0..j { entries[i] == older }
   }
 }
 
 // What a change renews is later than all else, and the rest keep their order.
-internal spec fn puts_renewed_last(
+pub spec fn puts_renewed_last(
   slots: [Slot],
   entries: Entries,
   next: Entries,
@@ -365,7 +360,7 @@ internal spec fn puts_renewed_last(
 
 // The groups outside the changed one have the same entries. One only moves ahead of another if it
 // was active, and the changed group rests on it.
-internal spec fn keeps_other_groups(
+pub spec fn keeps_other_groups(
   changed: Size,
   slots: [Slot],
   cells: [Cell],
@@ -392,7 +387,7 @@ internal spec fn keeps_other_groups(
 }
 
 // Each choice that the changed group rests on, and that's as it was, is the newest of its group.
-internal spec fn has_newest_grounds(
+pub spec fn has_newest_grounds(
   changed: Size,
   slots: [Slot],
   before: [Cell],
@@ -407,7 +402,7 @@ internal spec fn has_newest_grounds(
 }
 
 // No two equivalent fields are in the record together.
-internal spec fn has_one_of_each_group(slots: [Slot], cells: [Cell]) -> Bool {
+pub spec fn has_one_of_each_group(slots: [Slot], cells: [Cell]) -> Bool {
   cells.size == slots.size and every i, a in slots {
     every j, b in slots {
       i == j or a.group != b.group or cells[i] is :absent or cells[j] is :absent
@@ -416,14 +411,14 @@ internal spec fn has_one_of_each_group(slots: [Slot], cells: [Cell]) -> Bool {
 }
 
 // The map has the position of each group's field that's in the record.
-internal spec fn has_active_fields(active: Map<Size, Size>, slots: [Slot], cells: [Cell]) -> Bool {
+pub spec fn has_active_fields(active: Map<Size, Size>, slots: [Slot], cells: [Cell]) -> Bool {
   cells.size == slots.size
     and (every group, at in active { at < slots.size and slots[at].group == group })
     and every at, slot in slots { cells[at] is :absent or active.get(slot.group) == at }
 }
 
 // A field of this group has a value with this meaning.
-internal spec fn group_shows(slots: [Slot], cells: [Cell], group: Size, meaning: Meaning) -> Bool {
+pub spec fn group_shows(slots: [Slot], cells: [Cell], group: Size, meaning: Meaning) -> Bool {
   any at, slot in slots {
     slot.group == group and meaning_at(slots, cells, at) == meaning
   }
@@ -431,7 +426,7 @@ internal spec fn group_shows(slots: [Slot], cells: [Cell], group: Size, meaning:
 
 // The losses are just the values that are no longer in their own field or an equivalent one, apart
 // from the one that the user changed.
-internal spec fn lists_losses(
+pub spec fn lists_losses(
   losses: [Loss],
   slots: [Slot],
   before: [Cell],
@@ -457,7 +452,7 @@ internal spec fn lists_losses(
 
 // The items are just the values that an equivalent field now has as a different value, which means
 // the same.
-internal spec fn lists_translated(
+pub spec fn lists_translated(
   items: [Translated],
   slots: [Slot],
   before: [Cell],
@@ -477,14 +472,14 @@ internal spec fn lists_translated(
 }
 
 // The choice is still to be made, and the field depends on it through a table that applies.
-internal spec fn waits_for(slot: Slot, cells: [Cell], choice: Size) -> Bool {
+pub spec fn waits_for(slot: Slot, cells: [Cell], choice: Size) -> Bool {
   cells.get(choice) is some(:empty)
     and any rule in slot.rules { table_applies(rule, cells) and rule.parents.has(choice) }
 }
 
 // A field is marked just when it's empty and required, or a marked one from `start` on waits for
 // it.
-internal spec fn marks_needs(marks: [Bool], slots: [Slot], cells: [Cell], start: Size) -> Bool {
+pub spec fn marks_needs(marks: [Bool], slots: [Slot], cells: [Cell], start: Size) -> Bool {
   marks.size == slots.size and cells.size == slots.size and every at, slot in slots {
     marks[at]
       == ((cells[at] is :empty and slot.is_required)
@@ -494,14 +489,14 @@ internal spec fn marks_needs(marks: [Bool], slots: [Slot], cells: [Cell], start:
 
 // The field's kind, options and limits allow a value that has this meaning, whatever its tables
 // say.
-internal spec fn is_within_limits(slot: Slot, meaning: Meaning) -> Bool {
+pub spec fn is_within_limits(slot: Slot, meaning: Meaning) -> Bool {
   any value: Value {
     meaning_in(slot, value) == meaning and is_in_domain(slot.domain, value)
   }
 }
 
 // Neither the entry's field nor any equivalent could take it.
-internal spec fn is_obsolete(slots: [Slot], filed: Filed) -> Bool {
+pub spec fn is_obsolete(slots: [Slot], filed: Filed) -> Bool {
   opaque
 
   every slot in slots {
@@ -510,7 +505,7 @@ internal spec fn is_obsolete(slots: [Slot], filed: Filed) -> Bool {
 }
 
 // Whatever is older than an obsolete entry of its group is obsolete too, and so can never be shown.
-internal spec fn has_obsolete_first(slots: [Slot], entries: [Filed]) -> Bool {
+pub spec fn has_obsolete_first(slots: [Slot], entries: [Filed]) -> Bool {
   opaque
 
   every newer: Filed {
@@ -525,7 +520,7 @@ internal spec fn has_obsolete_first(slots: [Slot], entries: [Filed]) -> Bool {
 }
 
 // The entry at this index isn't obsolete, and a later one of its group is.
-internal spec fn is_outdated(slots: [Slot], entries: [Filed], index: Int) -> Bool {
+pub spec fn is_outdated(slots: [Slot], entries: [Filed], index: Int) -> Bool {
   entries.get(index) is some(filed)
     and not is_obsolete(slots, filed)
     and any later in index + 1..entries.size {
@@ -534,7 +529,7 @@ internal spec fn is_outdated(slots: [Slot], entries: [Filed], index: Int) -> Boo
 }
 
 // The entries from `start` on that aren't outdated, in their order.
-internal spec fn kept_from(slots: [Slot], entries: [Filed], start: Int) -> [Filed] {
+pub spec fn kept_from(slots: [Slot], entries: [Filed], start: Int) -> [Filed] {
   claim every filed in result {
     any index in start..entries.size {
       entries.get(index) == filed and not is_outdated(slots, entries, index)

@@ -1,11 +1,11 @@
 // What a description says, in terms of its own paths. These are never compiled, and call none of
 // the code that builds a schema.
+import ../description { Description, Field, Row, Table }
+import ../value { Domain, Value }
 import ./definitions { is_in_domain }
-import ./description { Description, Field, Row, Table }
-import ./value { Domain, Value }
 
 // `within` has the path and the variant of each `one_of` around the field, outermost first.
-internal spec data Described {
+pub spec data Described {
   path: Text,
   domain: Domain,
   is_required: Bool,
@@ -14,11 +14,11 @@ internal spec data Described {
 }
 
 // Every field of every variant, however deep.
-internal spec fn all_fields(description: Description) -> [Described] {
+pub spec fn all_fields(description: Description) -> [Described] {
   described(description.fields, "", [])
 }
 
-internal spec fn described(fields: [Field], prefix: Str, within: [(Text, Text)]) -> [Described] {
+pub spec fn described(fields: [Field], prefix: Str, within: [(Text, Text)]) -> [Described] {
   fields.flat_map(field => {
     path = prefix + field.name
     [
@@ -40,18 +40,18 @@ internal spec fn described(fields: [Field], prefix: Str, within: [(Text, Text)])
   })
 }
 
-internal spec fn tables_on(tables: [Table], path: Str) -> [Table] {
+pub spec fn tables_on(tables: [Table], path: Str) -> [Table] {
   tables.filter(table => table.field == path)
 }
 
 // Some row lists the option for these choices.
-internal spec fn rows_list(rows: [Row], when: [Text], option: Text) -> Bool {
+pub spec fn rows_list(rows: [Row], when: [Text], option: Text) -> Bool {
   any row in rows { row.when == when and row.allow.has(option) }
 }
 
 // No list of equivalent fields has one path in this set and another outside it. So no chain of
 // lists leads out of the set.
-internal spec fn is_closed(paths: Set<Text>, equivalences: [List<Text>]) -> Bool {
+pub spec fn is_closed(paths: Set<Text>, equivalences: [List<Text>]) -> Bool {
   every list in equivalences {
     every a in list {
       every b in list { paths.has(a) == paths.has(b) }
@@ -65,23 +65,23 @@ spec fn is_chosen(path: Text, option: Text, values: Map<Text, Value>) -> Bool {
   values.get(path) is some(:text(chosen)) and chosen == option
 }
 
-internal spec fn are_chosen(paths: [Text], options: [Text], values: Map<Text, Value>) -> Bool {
+pub spec fn are_chosen(paths: [Text], options: [Text], values: Map<Text, Value>) -> Bool {
   paths.size == options.size
     and every at in 0..paths.size { is_chosen(paths[at], options[at], values) }
 }
 
 // Every variant around the field is chosen.
-internal spec fn is_selected(field: Described, values: Map<Text, Value>) -> Bool {
+pub spec fn is_selected(field: Described, values: Map<Text, Value>) -> Bool {
   every home in field.within { is_chosen(home.0, home.1, values) }
 }
 
 // A field with this path is described, and is part of the record.
-internal spec fn includes(description: Description, values: Map<Text, Value>, path: Str) -> Bool {
+pub spec fn includes(description: Description, values: Map<Text, Value>, path: Str) -> Bool {
   any field in all_fields(description) { field.path == path and is_selected(field, values) }
 }
 
 // The table doesn't apply, or a row for what's chosen lists the option.
-internal spec fn table_permits(
+pub spec fn table_permits(
   description: Description,
   values: Map<Text, Value>,
   table: Table,
@@ -94,7 +94,7 @@ internal spec fn table_permits(
 }
 
 // The field is part of the record, and its limits and all of its tables allow the value.
-internal spec fn permits(
+pub spec fn permits(
   description: Description,
   values: Map<Text, Value>,
   path: Str,

@@ -1,12 +1,12 @@
 // What it means for a schema to have all that a description says, and nothing more.
-import ./description { Description, Row, Table, Translation }
-import ./meaning { Described, all_fields, is_closed, rows_list, tables_on }
-import ./schema { Rule, Schema, Slot }
-import ./terms { Terms, Words }
-import ./value { Domain, Value }
+import ../description { Description, Row, Table, Translation }
+import ../schema { Rule, Schema, Slot }
+import ../terms { Terms, Words }
+import ../value { Domain, Value }
+import ./descriptions { Described, all_fields, is_closed, rows_list, tables_on }
 
 // The slot has the field's path, limits and marks, and is in the same variants.
-internal spec fn is_slot_for(slot: Slot, field: Described, positions: Map<Text, Size>) -> Bool {
+pub spec fn is_slot_for(slot: Slot, field: Described, positions: Map<Text, Size>) -> Bool {
   slot.path == field.path
     and identical(slot.domain, field.domain)
     and slot.is_required == field.is_required
@@ -18,7 +18,7 @@ internal spec fn is_slot_for(slot: Slot, field: Described, positions: Map<Text, 
     }
 }
 
-internal spec fn has_fields_of(
+pub spec fn has_fields_of(
   description: Description,
   slots: [Slot],
   positions: Map<Text, Size>,
@@ -32,14 +32,14 @@ internal spec fn has_fields_of(
 }
 
 // The rule looks at the table's choices, and allows just what its rows list.
-internal spec fn is_rule_for(rule: Rule, table: Table, positions: Map<Text, Size>) -> Bool {
+pub spec fn is_rule_for(rule: Rule, table: Table, positions: Map<Text, Size>) -> Bool {
   rule.depends_on == table.depends_on
     and rule.parents.size == table.depends_on.size
     and (every column, parent in rule.parents { positions.get(table.depends_on[column]) == parent })
     and has_rows(rule.allowed, table.rows)
 }
 
-internal spec fn has_rows(allowed: Map<List<Text>, Set<Text>>, rows: [Row]) -> Bool {
+pub spec fn has_rows(allowed: Map<List<Text>, Set<Text>>, rows: [Row]) -> Bool {
   opaque
 
   every when: List<Text> {
@@ -49,12 +49,12 @@ internal spec fn has_rows(allowed: Map<List<Text>, Set<Text>>, rows: [Row]) -> B
   }
 }
 
-internal spec fn are_rules_for(rules: [Rule], tables: [Table], positions: Map<Text, Size>) -> Bool {
+pub spec fn are_rules_for(rules: [Rule], tables: [Table], positions: Map<Text, Size>) -> Bool {
   rules.size == tables.size and every at, rule in rules { is_rule_for(rule, tables[at], positions) }
 }
 
 // Every table is on a choice, and a slot has a rule for each of its tables.
-internal spec fn has_tables_of(
+pub spec fn has_tables_of(
   description: Description,
   slots: [Slot],
   positions: Map<Text, Size>,
@@ -68,7 +68,7 @@ internal spec fn has_tables_of(
 }
 
 // Each option means what's listed for it, or else its own name. No other text has a meaning.
-internal spec fn has_words(words: Words, options: Set<Text>, listed: Map<Text, Value>) -> Bool {
+pub spec fn has_words(words: Words, options: Set<Text>, listed: Map<Text, Value>) -> Bool {
   every option: Text {
     if options.has(option) {
       words.meanings.get(option) == (listed.get(option) else Value.text(option))
@@ -78,7 +78,7 @@ internal spec fn has_words(words: Words, options: Set<Text>, listed: Map<Text, V
   }
 }
 
-internal spec fn are_terms_for(terms: Terms, domain: Domain, translation: Translation) -> Bool {
+pub spec fn are_terms_for(terms: Terms, domain: Domain, translation: Translation) -> Bool {
   opaque
 
   match translation {
@@ -89,7 +89,7 @@ internal spec fn are_terms_for(terms: Terms, domain: Domain, translation: Transl
 }
 
 // The slot has the terms of its field's translation, or is plain if there's none.
-internal spec fn is_translated_by(slot: Slot, translations: [Translation]) -> Bool {
+pub spec fn is_translated_by(slot: Slot, translations: [Translation]) -> Bool {
   (every translation in translations {
     translation.field() != slot.path or are_terms_for(slot.terms, slot.domain, translation)
   })
@@ -98,7 +98,7 @@ internal spec fn is_translated_by(slot: Slot, translations: [Translation]) -> Bo
 }
 
 // Fields that are listed together are equivalent, and only a chain of lists makes any two so.
-internal spec fn has_equivalences_of(description: Description, schema: Schema) -> Bool {
+pub spec fn has_equivalences_of(description: Description, schema: Schema) -> Bool {
   (every list in description.equivalences {
     every a in list {
       every b in list { schema.are_equivalent(a, b) }
