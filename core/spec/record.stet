@@ -1,0 +1,158 @@
+// What the claims about a record's calls are written in. These speak of fields by their paths, and
+// are never compiled.
+part of record
+
+internal spec fn Record.value_of(self, field: Str) -> Value? {
+  value_at(@cells, try @schema.positions.get(field))
+}
+
+internal spec fn Record.meaning_shown(self, field: Str) -> Meaning? {
+  meaning_at(@schema.slots, @cells, try @schema.positions.get(field))
+}
+
+spec fn Record.slot_of(self, field: Str) -> Slot {
+  require @schema.positions.has(field)
+
+  @schema.slots[@schema.positions[field]]
+}
+
+internal spec fn Record.has_field(self, field: Str) -> Bool {
+  @schema.positions.get(field) is some(at) and is_in_chosen_variant(@schema.slots[at], @cells)
+}
+
+internal spec fn Record.accepts(self, field: Str, value: Value) -> Bool {
+  @has_field(field) and is_allowed(@slot_of(field), @cells, value)
+}
+
+// The field accepts a value that has this meaning.
+internal spec fn Record.can_hold(self, field: Str, meaning: Meaning) -> Bool {
+  @has_field(field) and can_hold(@slot_of(field), @cells, meaning)
+}
+
+// What an entry means in the field that it was entered in.
+internal spec fn Record.meant(self, entry: Entry) -> Meaning {
+  @schema.meaning(entry.field, entry.value)
+}
+
+// The entry was made, and hasn't been replaced or cleared since.
+internal spec fn Record.remembers(self, entry: Entry) -> Bool {
+  @schema.group_of(entry.field) is some(group)
+    and entered(@entries, group).has(Filed { group, meaning: @meant(entry), entry })
+}
+
+// A value with this meaning is active in this field, or in an equivalent one.
+internal spec fn Record.shows(self, field: Str, meaning: Meaning) -> Bool {
+  @schema.group_of(field) is some(group) and group_shows(@schema.slots, @cells, group, meaning)
+}
+
+internal spec fn Record.is_parked(self, entry: Entry) -> Bool {
+  @remembers(entry) and not @shows(entry.field, @meant(entry))
+}
+
+// What has been entered in this field and its equivalents, oldest first.
+internal spec fn Record.entries_for(self, field: Str) -> [Filed] {
+  group = @schema.group_of(field) else return []
+  entered(@entries, group)
+}
+
+// Of this field's entries, only one that has just been made can overtake another.
+internal spec fn Record.keeps_order(self, next: Record, field: Str, made: Meaning?) -> Bool {
+  every newer: Meaning {
+    every older: Meaning {
+      if comes_after(next.entries_for(field), newer, older) {
+        older != made and (newer == made or comes_after(@entries_for(field), newer, older))
+      }
+    }
+  }
+}
+
+// The choices that the field rests on count as made again. In the whole draft, only those and what
+// was entered move, to the end.
+internal spec fn Record.renews(self, next: Record, field: Str) -> Bool {
+  @schema.group_of(field) is some(group)
+    and has_newest_grounds(group, @schema.slots, @cells, next.cells, next.entries)
+    and puts_renewed_last(@schema.slots, @entries, next.entries, @cells, next.cells, group)
+}
+
+// What's parked for this field and its equivalents, oldest first.
+internal spec fn Record.parked_for(self, field: Str) -> [Filed] {
+  @entries_for(field).filter(filed => not @shows(field, filed.meaning))
+}
+
+// It's a record of this schema, whose active values are these and no others.
+internal spec fn Record.has_just(self, schema: Schema, values: Map<Text, Value>) -> Bool {
+  identical(@schema, schema) and every field: Text { @value_of(field) == values.get(field) }
+}
+
+// The same, for values that may also have an empty text for any of the schema's fields.
+spec fn Record.is_stored_as(self, schema: Schema, values: Map<Text, Value>) -> Bool {
+  identical(@schema, schema)
+    and (every field, _ in values { schema.positions.has(field) })
+    and every field: Text { @value_of(field) == unless_empty(values.get(field)) }
+}
+
+// These are the record's entries and no others, in the same order.
+internal spec fn Record.has_entries(self, draft: [Entry]) -> Bool {
+  draft == @entries.map(filed => filed.entry)
+}
+
+// The entries that belong in a draft.
+internal spec fn Record.drafted(self) -> [Filed] {
+  @entries.filter(filed => not @schema.is_secret(filed.entry.field))
+}
+
+// The meaning of the last value that was entered in this field or an equivalent one.
+internal spec fn Record.newest_entry(self, field: Str) -> Meaning? {
+  @entries_for(field).last()?.meaning
+}
+
+// What holds of any change to a field. It keeps all that was entered for other fields. The choices
+// that it makes again have no say in what it shows, or in what taking it back would show.
+internal spec fn Record.leads_to(self, outcome: Outcome, field: Str) -> Bool {
+  changed = @schema.positions.get(field) else return false
+  group = @schema.slots[changed].group
+  next = outcome.record
+  identical(next.schema, @schema)
+    and next.has_field(field)
+    and (every value: Value { next.accepts(field, value) == @accepts(field, value) })
+    and (every meaning: Meaning { next.can_hold(field, meaning) == @can_hold(field, meaning) })
+    and keeps_other_groups(group, @schema.slots, @cells, @entries, next.entries)
+    and is_resolved_outside(group, @schema.slots, @entries, next.cells)
+    and is_resolved_outside(group, @schema.slots, next.entries, @cells)
+    and lists_losses(outcome.losses, @schema.slots, @cells, next.cells, changed)
+    and lists_translated(outcome.translated, @schema.slots, @cells, next.cells)
+    and next.lists_needs(outcome.needed)
+}
+
+// The change that made this record entered this value in this field.
+internal spec fn Record.has_just_entered(self, field: Str, value: Value) -> Bool {
+  @just_filled is some(at) and @schema.positions.get(field) == at and @value_of(field) == value
+}
+
+// The outcome has this very record, and lists nothing as lost or translated.
+internal spec fn Record.stays_as_it_is(self, outcome: Outcome) -> Bool {
+  identical(outcome.record, self) and outcome.losses.is_empty() and outcome.translated.is_empty()
+}
+
+// A field is listed just when it's required and the record lacks it, or a listed one is waiting for
+// it. Each is listed once, in the schema's order.
+spec fn Record.lists_needs(self, needed: [Text]) -> Bool {
+  (every field: Text {
+    needed.has(field)
+      == ((@lacks(field) and @slot_of(field).is_required)
+        or any other in needed { @waits_for(other, field) })
+  }) and @schema.is_in_order(needed)
+}
+
+// The choice has no value, and the field depends on it through a table that applies.
+spec fn Record.waits_for(self, field: Str, choice: Str) -> Bool {
+  @schema.positions.has(field)
+    and @schema.positions.get(choice) is some(at)
+    and @value_of(choice) is none
+    and any rule in @slot_of(field).rules { table_applies(rule, @cells) and rule.parents.has(at) }
+}
+
+// The field is in the record, has no value and isn't let off.
+spec fn Record.lacks(self, field: Str) -> Bool {
+  @has_field(field) and @value_of(field) is none and not tables_let_off(@slot_of(field), @cells)
+}
