@@ -107,7 +107,7 @@ same. So is a translation that has an unknown field or option, doesn't suit the 
 its second, a unit below 1, and a meaning that's an empty text.
 
 Meaning decides, and not spelling, so a UK 8 isn't a US 8. Two values are the same if they mean the
-same, whether they're replaced, entered again, cleared, chosen again, parked or lost. A value that
+same, whether they're replaced, entered again, cleared, renewed, parked or lost. A value that
 its field's translation doesn't cover, such as "03", "2.5" or a drafted option that has been
 removed, is never carried to another field. Its own still takes it if it fits.
 
@@ -133,12 +133,12 @@ is forbidden.
 | `Record.from_draft(schema, draft)` | Resumes one. |
 
 A field *rests on* the `one_of`s around it and the choices in its tables, on those of its
-equivalents, and on all that those rest on. Changing a field counts as making those choices again,
-so that a parked choice can't push one out at the next switch, and the user's entry with it.
+equivalents, and on all that those rest on. Changing a field *renews* those choices, so that they
+count as just entered, and so that a parked choice can't push one out at the next switch, and the user's entry with it.
 
 Two sorts of change are *idle*: clearing a field that's already empty, and repeating the change that
 made the record, as with a double click. They give back the same record, list nothing as lost or
-translated, and make no choice again. Entering a value that came back by itself isn't idle. Nor is
+translated, and renew no choice. Entering a value that came back by itself isn't idle. Nor is
 the first value that's entered after loading or resuming, since a draft doesn't say what the last
 change was.
 
@@ -149,7 +149,7 @@ pass over one, unless its field is unknown. A text of spaces is a value.
 A draft lists its values in the order that they were entered, so keep that order. Under the same
 description, it comes back as it was, apart from secrets. Under a changed one, `from_draft` parks
 what no longer fits, refuses a removed field and lists no losses. If fields have been joined, the
-value that was entered last wins wherever it fits, and a choice that was made again counts from
+value that was entered last wins wherever it fits, and a choice that was renewed counts from
 then. A draft from an earlier version of this package still opens, but it only recorded the order
 among fields that were already equivalent. If others are joined, the one of its values that's listed
 later wins, which may be the older. Saving it again doesn't mend that.
@@ -243,7 +243,7 @@ value from one field to another, it's the value that means the same there.
   is replaced or cleared, such a field has it or a value that was entered since. Where it doesn't
   fit, as when a returning choice rules it out, an older value may show. If the user then changes a
   field that rests on that older value, it counts as the newer one.
-- Changing a field counts as entering each choice that it rests on again, unless the change is idle
+- Changing a field renews each choice that it rests on, unless the change is idle
   or altered that choice. The rule above then protects the choice too.
 - A blank for an empty field gives back the very same record, and lists nothing as lost or
   translated. So does any change that's made a second time at once, and it's never refused.
@@ -270,7 +270,7 @@ value from one field to another, it's the value that means the same there.
 - Under the same description, each field that isn't secret resumes with the same active and parked
   values, with equivalent ones in the same order.
 - Whatever description a record's draft is resumed under, the last value that was entered is held
-  wherever it fits, unless it's a secret. No other value in it that a change entered, or made again,
+  wherever it fits, unless it's a secret. No other value in it that a change entered or renewed
   gives way to an older one in a field that could show it.
 - A draft has no value of a secret field or its equivalents, and has all the record's other entries,
   in their order. After resuming under the same description, those fields are empty and have nothing

@@ -4,10 +4,10 @@ import json { Json }
 import ./lemmas
 import ./schema { Rule, Schema, Slot }
 import ./spec/definitions {
-  can_hold, confirms_grounds, differ_only_in, entered, group_shows, has_applying_rules,
-  has_one_of_each_group, is_allowed, is_as_stored, is_by_group, is_in_chosen_variant, is_later,
-  is_newest, is_renewed, is_resolved, is_right, is_stored_cell, kept_ground, makes_newest,
-  meaning_at, meaning_in, puts_renewed_last, row_matches, table_allows, table_lets_off,
+  can_hold, differ_only_in, entered, group_shows, has_applying_rules, has_one_of_each_group,
+  is_allowed, is_as_stored, is_by_group, is_in_chosen_variant, is_later, is_newest, is_renewed,
+  is_resolved, is_right, is_stored_cell, kept_ground, makes_newest, meaning_at, meaning_in,
+  puts_renewed_last, renews_grounds, row_matches, table_allows, table_lets_off,
 }
 import ./terms { Meaning, meaning_of, say }
 import ./value { Misfit, Value }
@@ -103,11 +103,11 @@ internal fn replace_entry(edit entries: Entries, replaced: Meaning?, take new: F
   entries.push(new)
 }
 
-// Counts the choices that a changed field rests on as made again. Otherwise a parked choice that's
-// newer could push one out at the next switch, and the user's entry with it. A choice that the
-// change itself brought back is left alone, so that the change can be taken back. The user's entry
-// moves along with the choices, and so stays the newest of all.
-internal fn confirm_grounds(
+// Renews the choices that a changed field rests on, so that they count as just entered. Otherwise a
+// parked choice that's newer could push one out at the next switch, and the user's entry with it. A
+// choice that the change itself brought back is left alone, so that the change can be taken back.
+// The user's entry is renewed along with the choices, and so stays the newest of all.
+internal fn renew_grounds(
   schema: Schema,
   edit entries: Entries,
   before: [Cell],
@@ -122,7 +122,7 @@ internal fn confirm_grounds(
     }
   }
 
-  claim confirms_grounds(slots, old entries, entries, before, after, changed)
+  claim renews_grounds(slots, old entries, entries, before, after, changed)
   claim puts_renewed_last(slots, old entries, entries, before, after, changed)
   claim every filed in entries { (old entries).has(filed) }
   claim if (old entries).last() is some(last)

@@ -67,7 +67,7 @@ fn Record.fill(self, field: Str, value: Value) -> Outcome fails Refusal {
 
   at = @position_for(field, value)
 
-  // A repeat would count the choices that came back the first time as made again.
+  // A repeat would renew the choices that came back the first time.
   if @just_filled == at and @cells[at] == :filled(value) { return @unchanged() }
   slot = @schema.slots[at]
   var entries = copy @entries
@@ -213,8 +213,8 @@ fn Record.outcome(self, changed: Size, take entries: Entries) -> Outcome {
   losses = report.losses(@schema.slots, @cells, cells, targets, changed)
   translated = report.translated(@schema.slots, @cells, cells, targets)
 
-  confirm_grounds(@schema, edit entries, @cells, cells, group)
-  proof lemmas.confirming_changes_no_cell(@schema.slots, old entries, entries, @cells, cells, group)
+  renew_grounds(@schema, edit entries, @cells, cells, group)
+  proof lemmas.renewing_changes_no_cell(@schema.slots, old entries, entries, @cells, cells, group)
   proof renewing_keeps_obsolete_first(@schema.slots, old entries, entries, @cells, cells, group)
   record = Record { schema: @schema, entries, cells }
   Outcome { needed: record.needed(), losses, translated, record }

@@ -344,9 +344,9 @@ pub fn enter_then_resume(record: Record, field: Str, value: Value, schema: Schem
   resumed
 }
 
-// Nor does any older value overwrite one that these changes entered, or a choice that they made
-// again. While that's in the draft, a field that can hold it has a value from these changes. It may
-// only be empty if the value was forgotten for a later one that's obsolete.
+// Nor does any older value overwrite one that these changes entered, or a choice that they
+// renewed. While that's in the draft, a field that can hold it has a value from these changes. It
+// may only be empty if the value was forgotten for a later one that's obsolete.
 pub fn change_then_resume(record: Record, changes: [Change], schema: Schema) -> ProofOnly<Bool> {
   claim if succeeds { result }
 
@@ -651,7 +651,7 @@ proof fn parks_all_but_those_taken_up(record: Record, next: Record, change: Chan
   lemmas.parked_for_has(next, change.field)
 }
 
-// The value that a change entered, and the choices that it made again.
+// The value that a change entered, and the choices that it renewed.
 spec fn renewed_by(record: Record, next: Record, change: Change) -> [Entry] {
   if change.is_idle(record) { return [] }
   group = record.schema.group_of(change.field) else return []

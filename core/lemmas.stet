@@ -3,10 +3,10 @@ import ./cells { Cell, Entries, Entry, Filed }
 import ./record { Record }
 import ./schema { Schema, Slot, depends_only_before }
 import ./spec/definitions {
-  all_fit, can_hold, comes_after, confirms_grounds, entered, has_newest_grounds,
-  has_one_of_each_group, is_absent, is_allowed, is_as_stored, is_in_chosen_variant, is_in_domain,
-  is_later, is_resolved, is_resolved_outside, is_right, keeps_other_groups, kept_ground,
-  makes_newest, meaning_in, value_at,
+  all_fit, can_hold, comes_after, entered, has_newest_grounds, has_one_of_each_group, is_absent,
+  is_allowed, is_as_stored, is_in_chosen_variant, is_in_domain, is_later, is_resolved,
+  is_resolved_outside, is_right, keeps_other_groups, kept_ground, makes_newest, meaning_in,
+  renews_grounds, value_at,
 }
 import ./terms { Meaning }
 import ./value { Value }
@@ -100,7 +100,7 @@ proof fn newest_keeps_the_rest(list: [Filed], next: [Filed], meaning: Meaning) {
 }
 
 // Making an active value the newest changes no cell, from before the change or after it.
-internal proof fn confirming_changes_no_cell(
+internal proof fn renewing_changes_no_cell(
   slots: [Slot],
   entries: Entries,
   next: Entries,
@@ -108,7 +108,7 @@ internal proof fn confirming_changes_no_cell(
   after: [Cell],
   changed: Size,
 ) {
-  require confirms_grounds(slots, entries, next, before, after, changed)
+  require renews_grounds(slots, entries, next, before, after, changed)
   require has_one_of_each_group(slots, before), has_one_of_each_group(slots, after)
   require is_resolved_outside(changed, slots, entries, before), is_resolved(slots, entries, after)
   claim entered(next, changed) == entered(entries, changed)

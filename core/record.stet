@@ -2,8 +2,8 @@
 part changes, saving, spec/record
 
 import ./cells {
-  Cell, Entries, Entry, Filed, applying_rules, as_stored, by_group, confirm_grounds, fits, held,
-  misfit, replace_entry, resolve,
+  Cell, Entries, Entry, Filed, applying_rules, as_stored, by_group, fits, held, misfit,
+  renew_grounds, replace_entry, resolve,
 }
 import ./lemmas
 import ./obsolete { forget_outdated, obsolete_come_first, renewing_keeps_obsolete_first }

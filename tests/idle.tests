@@ -52,19 +52,19 @@ fn expect_dollars(swiss: Outcome, currency: Str) {
   expect swiss.losses.map(loss => loss.value) == [:text("EUR")]
 }
 
-test "a blank for an empty field makes no choice again" {
+test "a blank for an empty field renews no choice" {
   record = subscription()
   blank = each(record.enter("plan", :text("")), record.switch("plan", ""), record.clear("plan"))
   expect_dollars(blank.record.switch("country", "CH"), "currency")
   expect_no_difference(blank, record)
 }
 
-test "entering a value that came back by itself, or building on it, makes that choice again" {
+test "entering a value that came back by itself, or building on it, renews that choice" {
   record = after(subscription(), [each(("currency", "EUR"), ("plan", "monthly"))])
   expect after(record, [("country", "CH")]).get("currency") == :text("EUR")
 }
 
-test "clearing a field that has a value makes its choices again" {
+test "clearing a field that has a value renews its choices" {
   record = after(subscription(), [("plan", "monthly"), ("country", "US"), ("currency", "USD")])
   cleared = after(record, [("country", "DE"), ("plan", "")])
   expect after(cleared, [("country", "CH")]).get("currency") == :text("EUR")
@@ -114,7 +114,7 @@ test "a blank for an empty field doesn't part two clicks" {
   expect_dollars(clicked.switch(card_country, "CH"), card_currency)
 }
 
-test "a change that's made again after another one makes its choices again" {
+test "a change that's made again after another one renews its choices" {
   record = after(card_payment(), [("note", each("", "urgent")), (card_country, "DE")])
   expect after(record, [(card_country, "CH")]).get(card_currency) == :text("EUR")
 }

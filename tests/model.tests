@@ -212,7 +212,7 @@ pub fn Model.enter(edit self, path: Str, value: Value) {
   }
 
   @log.push(Entry { field: path, value })
-  @choose_again(path, before)
+  @renew_grounds(path, before)
 }
 
 // The entries that no field could take, whatever its tables say.
@@ -247,12 +247,12 @@ pub fn Model.clear(edit self, path: Str) {
   @last_change = none
   before = @values()
   @log = @log.filter(entry => @held(path, entry) is none)
-  @choose_again(path, before)
+  @renew_grounds(path, before)
 }
 
 // The choices that a changed field rests on, and that stayed as they were, go to the end of the
 // log, where only the field's own entry is newer.
-fn Model.choose_again(edit self, path: Str, before: Map<Text, Value>) {
+fn Model.renew_grounds(edit self, path: Str, before: Map<Text, Value>) {
   grounds = @grounds(path)
   kept = @values()
     .filter((field, shown) => field == path or (grounds.has(field) and before.get(field) == shown))

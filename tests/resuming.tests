@@ -45,7 +45,7 @@ fn delivery(take equivalences: List<List<Text>>) -> Description {
   Description { fields: [Field.one_of("by", carriers)], equivalences }
 }
 
-test "a choice that was made again counts from then" {
+test "a choice that was renewed counts from then" {
   record = filled(delivery([]), [
     ("by", "post"),
     ("by.post.to", "home"),
@@ -61,7 +61,7 @@ test "a choice that was made again counts from then" {
     == "by=post by.post.to=home by.post.to.home.zip=101"
 }
 
-test "an entry is newer than the choices that it made again" {
+test "an entry is newer than the choices that it renewed" {
   record = filled(delivery([["by.post.to", "by.van.to"]]), [
     ("by", "van"),
     ("by.van.to", "home"),

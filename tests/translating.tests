@@ -215,7 +215,7 @@ test "the fields in a translated variant need their own equivalence" {
     == [Loss { field: zip, value: :text("101"), reason: :no_field }]
 }
 
-test "a translated choice is made again, and stays as it was entered" {
+test "a translated choice is renewed, and stays as it was entered" {
   // The post's zip is parked here, so the choice is seen to move past it.
   description = Description { ..delivery(), equivalences: [["by.post.to", "by.van.to"]] }
   record = after(posted_home(description), [("by", "van"), ("by.van.to.door.zip", "202")])

@@ -294,7 +294,7 @@ pub spec fn is_newest(entries: Entries, group: Size, meaning: Meaning) -> Bool {
 }
 
 // Each such choice is now the newest of its group, and no other group has changed.
-pub spec fn confirms_grounds(
+pub spec fn renews_grounds(
   slots: [Slot],
   entries: Entries,
   next: Entries,
@@ -314,7 +314,7 @@ pub spec fn confirms_grounds(
     }
 }
 
-// A change entered this value, or made this choice again.
+// A change entered this value, or renewed this choice.
 pub spec fn is_renewed(
   slots: [Slot],
   before: [Cell],

@@ -66,7 +66,7 @@ internal spec fn Record.keeps_order(self, next: Record, field: Str, made: Meanin
   }
 }
 
-// The choices that the field rests on count as made again. In the whole draft, only those and what
+// The choices that the field rests on are renewed. Of all the record's entries, only those and what
 // was entered move, to the end.
 internal spec fn Record.renews(self, next: Record, field: Str) -> Bool {
   @schema.group_of(field) is some(group)
@@ -107,7 +107,7 @@ internal spec fn Record.newest_entry(self, field: Str) -> Meaning? {
 }
 
 // What holds of any change to a field. It keeps all that was entered for other fields. The choices
-// that it makes again have no say in what it shows, or in what taking it back would show.
+// that it renews have no say in what it shows, or in what taking it back would show.
 internal spec fn Record.leads_to(self, outcome: Outcome, field: Str) -> Bool {
   changed = @schema.positions.get(field) else return false
   group = @schema.slots[changed].group
