@@ -5,9 +5,9 @@ import ./lemmas
 import ./schema { Rule, Schema, Slot }
 import ./spec/definitions {
   can_hold, differ_only_in, entered, group_shows, has_applying_rules, has_one_of_each_group,
-  is_allowed, is_as_stored, is_by_group, is_in_chosen_variant, is_later, is_newest, is_renewed,
-  is_resolved, is_right, is_stored_cell, kept_ground, makes_newest, meaning_at, meaning_in,
-  puts_renewed_last, renews_grounds, row_matches, table_allows, table_lets_off,
+  is_allowed, is_as_stored, is_by_group, is_in_chosen_variant, is_last_of_group, is_later,
+  is_renewal, is_renewed, is_resolved, is_right, is_stored_cell, kept_ground, meaning_at,
+  meaning_in, puts_renewed_last, renews_grounds, row_matches, table_allows, table_lets_off,
 }
 import ./terms { Meaning, meaning_of, say }
 import ./value { Misfit, Value }
@@ -70,7 +70,7 @@ internal fn replace_entry(edit entries: Entries, replaced: Meaning?, take new: F
         .filter(filed => filed.meaning != added.meaning and filed.meaning != replaced)
       + [added]
   claim differ_only_in(added.group, old entries, entries)
-  claim entries.last() == added and is_newest(entries, added.group, added.meaning)
+  claim entries.last() == added and is_last_of_group(entries, added.group, added.meaning)
   claim every filed in entries { filed == added or (old entries).has(filed) }
   claim every newer: Filed {
     every older: Filed {
@@ -97,7 +97,7 @@ internal fn replace_entry(edit entries: Entries, replaced: Meaning?, take new: F
         or (filed.meaning != new.meaning and filed.meaning != replaced),
     )
     lemmas.entered_grows(entries, new)
-    lemmas.last_is_newest(kept, new)
+    lemmas.last_needs_no_renewal(kept, new)
   }
 
   entries.push(new)
@@ -118,7 +118,7 @@ internal fn renew_grounds(
   proved require before.size == slots.size and has_one_of_each_group(slots, after)
   proved require every at, slot in slots {
     if slot.group == changed and meaning_at(slots, after, at) is some(meaning) {
-      is_newest(entries, changed, meaning)
+      is_last_of_group(entries, changed, meaning)
     }
   }
 
@@ -162,14 +162,14 @@ internal fn renew_grounds(
     unfold is_renewed(slots, before, after, changed, filed)
   }
 
-  make_newest(edit entries, renewed)
+  move_to_end(edit entries, renewed)
 }
 
 // Moves the entries that have their group's meaning in `renewed` after all the others.
-fn make_newest(edit entries: Entries, renewed: Map<Size, Meaning>) {
+fn move_to_end(edit entries: Entries, renewed: Map<Size, Meaning>) {
   claim every group: Size {
     if renewed.get(group) is some(meaning) {
-      makes_newest(entered(old entries, group), entered(entries, group), meaning)
+      is_renewal(entered(old entries, group), entered(entries, group), meaning)
     } else {
       entered(entries, group) == entered(old entries, group)
     }
@@ -193,7 +193,7 @@ fn make_newest(edit entries: Entries, renewed: Map<Size, Meaning>) {
   entries.retain(filed => renewed.get(filed.group) != filed.meaning)
   prove every group: Size {
     if renewed.get(group) is some(meaning) {
-      makes_newest(entered(old entries, group), entered(entries + newest, group), meaning)
+      is_renewal(entered(old entries, group), entered(entries + newest, group), meaning)
     } else {
       entered(entries + newest, group) == entered(old entries, group)
     }

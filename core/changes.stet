@@ -174,8 +174,8 @@ fn Record.outcome(self, changed: Size, take entries: Entries) -> Outcome {
   proved require has_obsolete_first(@schema.slots, entries)
   spec slot = @schema.slots[changed]
   proved require every value: Value {
-    if is_newest_allowed(slot, @cells, entered(entries, slot.group), value) {
-      is_newest(entries, slot.group, meaning_in(slot, value))
+    if should_show(slot, @cells, entered(entries, slot.group), value) {
+      is_last_of_group(entries, slot.group, meaning_in(slot, value))
     }
   }
 

@@ -179,14 +179,16 @@ internal fn Description.flatten(self) -> Map<Text, FlatField> fails Flaw {
   }
 
   claim if succeeds { has_tables(result, @tables) }
-  claim if succeeds { has_no_empty_option(result) and depends_on_no_secret(result) }
+  claim if succeeds { has_no_empty_option(result) and has_no_secret_choice(result) }
+  claim if succeeds { depends_only_on_choices(result) }
 
   var flat = Map<Text, FlatField>()
   add_fields(edit flat, @fields, "", [])
   for done, table in @tables {
     invariant identical(outline(flat), all_fields(self)) and is_by_path(flat)
     invariant has_tables(flat, @tables[..done])
-    invariant has_no_empty_option(flat) and depends_on_no_secret(flat)
+    invariant has_no_empty_option(flat) and has_no_secret_choice(flat)
+    invariant depends_only_on_choices(flat)
 
     check_table(flat, table)
     flat[table.field].tables.push(table)
@@ -208,9 +210,10 @@ fn add_fields(
   claim if succeeds and is_by_path(old flat) { is_by_path(flat) }
   claim if succeeds and has_tables(old flat, []) { has_tables(flat, []) }
   claim if succeeds and has_no_empty_option(old flat) { has_no_empty_option(flat) }
-  spec is_sound = depends_on_no_secret(old flat)
+  claim if succeeds and has_no_secret_choice(old flat) { has_no_secret_choice(flat) }
+  spec is_sound = depends_only_on_choices(old flat)
     and every home in within { is_choice(old flat, home.0) }
-  claim if succeeds and is_sound { depends_on_no_secret(flat) }
+  claim if succeeds and is_sound { depends_only_on_choices(flat) }
   claim every path: Text { is_choice(flat, path) or not is_choice(old flat, path) }
 
   for done, field in fields {
@@ -219,7 +222,7 @@ fn add_fields(
       outline(old flat) + described(fields[..done], prefix, within),
     )
     invariant every known: Text { is_choice(flat, known) or not is_choice(old flat, known) }
-    invariant depends_on_no_secret(flat) or not is_sound
+    invariant depends_only_on_choices(flat) or not is_sound
 
     path = "{prefix}{field.name}"
     if flat.has(path) { fail :duplicate_path(path) }
@@ -237,7 +240,7 @@ fn add_fields(
     var seen = Set<Text>()
     for variant in field.variants {
       invariant every known: Text { is_choice(flat, known) or not is_choice(old flat, known) }
-      invariant depends_on_no_secret(flat) or not is_sound
+      invariant depends_only_on_choices(flat) or not is_sound
       invariant field.variants.is_empty() or is_choice(flat, path)
 
       if not seen.add(variant.name) { fail :duplicate_path("{path}.{variant.name}") }
@@ -320,14 +323,15 @@ internal spec fn is_choice(flat: Map<Text, FlatField>, path: Text) -> Bool {
   flat.get(path) is some(field) and field.domain is :choice(_)
 }
 
-// Fields only depend on choices, and no choice is secret.
-internal spec fn depends_on_no_secret(flat: Map<Text, FlatField>) -> Bool {
+internal spec fn has_no_secret_choice(flat: Map<Text, FlatField>) -> Bool {
+  every _, field in flat { not field.is_secret or field.domain is not :choice(_) }
+}
+
+internal spec fn depends_only_on_choices(flat: Map<Text, FlatField>) -> Bool {
   every _, field in flat {
-    (not field.is_secret or field.domain is not :choice(_))
-      and (every home in field.within { is_choice(flat, home.0) })
-      and every table in field.tables {
-        every path in table.depends_on { is_choice(flat, path) }
-      }
+    (every home in field.within { is_choice(flat, home.0) }) and every table in field.tables {
+      every path in table.depends_on { is_choice(flat, path) }
+    }
   }
 }
 

@@ -109,14 +109,14 @@ pub fn build_then_change(
 
 fn change_others(record: Record, field: Str, value: Value, changes: [Change]) -> Record {
   spec meaning = record.schema.meaning(field, value)
-  spec is_newest = record.newest_entry(field) == meaning
+  spec is_last_entry = record.newest_entry(field) == meaning
   claim identical(result.schema, record.schema)
-  claim if is_newest { holds_wherever_it_fits(result, field, value) }
+  claim if is_last_entry { holds_wherever_it_fits(result, field, value) }
 
   var current = record
   for change in changes {
     invariant identical(current.schema, record.schema)
-    invariant current.newest_entry(field) == meaning or not is_newest
+    invariant current.newest_entry(field) == meaning or not is_last_entry
 
     if are_equivalent(record, field, change.field) { continue }
     if builds_on(current, change, field) and shows_another(current, field, value) { continue }
@@ -196,7 +196,7 @@ pub proof fn carrying_keeps_meaning(record: Record, field: Text) {
   }
 }
 
-// Those entries are the draft, and no change rewrites one or makes one up.
+// No change rewrites one of a record's entries, or makes one up.
 pub fn entries_stay_as_entered(record: Record, changes: [Change]) -> Record {
   claim identical(result.schema, record.schema)
   claim every filed in result.entries { was_entered(record, changes, filed) }
@@ -338,7 +338,7 @@ pub fn enter_then_resume(record: Record, field: Str, value: Value, schema: Schem
     reads_every_entry(entered_last, schema, draft)
     prove draft.last() == Entry { field, value }
     keeps_the_rest(schema.slots, schema.entries_in(draft), 0)
-    lemmas.draft_ends_with_newest(resumed, Entry { field, value })
+    lemmas.last_entry_is_newest(resumed, Entry { field, value })
   }
 
   resumed

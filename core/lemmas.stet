@@ -4,9 +4,9 @@ import ./record { Record }
 import ./schema { Schema, Slot, depends_only_before }
 import ./spec/definitions {
   all_fit, can_hold, comes_after, entered, has_newest_grounds, has_one_of_each_group, is_absent,
-  is_allowed, is_as_stored, is_in_chosen_variant, is_in_domain, is_later, is_resolved,
-  is_resolved_outside, is_right, keeps_other_groups, kept_ground, makes_newest, meaning_in,
-  renews_grounds, value_at,
+  is_allowed, is_as_stored, is_in_chosen_variant, is_in_domain, is_later, is_renewal, is_resolved,
+  is_resolved_outside, is_right, keeps_other_groups, kept_ground, meaning_in, renews_grounds,
+  value_at,
 }
 import ./terms { Meaning }
 import ./value { Value }
@@ -81,13 +81,13 @@ internal proof fn cells_agree(
   }
 }
 
-internal proof fn last_is_newest(list: [Filed], last: Filed) {
+internal proof fn last_needs_no_renewal(list: [Filed], last: Filed) {
   require every filed in list { filed.meaning != last.meaning }
-  claim makes_newest(list + [last], list + [last], last.meaning)
+  claim is_renewal(list + [last], list + [last], last.meaning)
 }
 
-proof fn newest_keeps_the_rest(list: [Filed], next: [Filed], meaning: Meaning) {
-  require makes_newest(list, next, meaning), any filed in list { filed.meaning == meaning }
+proof fn renewal_keeps_the_rest(list: [Filed], next: [Filed], meaning: Meaning) {
+  require is_renewal(list, next, meaning), any filed in list { filed.meaning == meaning }
   claim next.last()?.meaning == meaning
   claim every filed: Filed { next.has(filed) == list.has(filed) }
   claim every newer: Meaning {
@@ -132,7 +132,7 @@ internal proof fn renewing_changes_no_cell(
     }
   } by {
     if kept_ground(slots, before, after, changed, at) is some(meaning) {
-      newest_keeps_the_rest(entered(entries, slot.group), entered(next, slot.group), meaning)
+      renewal_keeps_the_rest(entered(entries, slot.group), entered(next, slot.group), meaning)
     }
   }
 }
@@ -313,14 +313,14 @@ internal proof fn parks_no_empty_text(record: Record) {
   }
 }
 
-internal proof fn draft_ends_with_newest(record: Record, entry: Entry) {
+internal proof fn last_entry_is_newest(record: Record, entry: Entry) {
   require record.entries.last()?.entry == entry
   claim record.newest_entry(entry.field) == record.meant(entry)
 }
 
-internal proof fn remembers_its_draft(record: Record, draft: [Entry]) {
-  require record.has_entries(draft)
-  claim every entry: Entry { record.remembers(entry) == draft.has(entry) }
+internal proof fn remembers_its_entries(record: Record, entries: [Entry]) {
+  require record.has_entries(entries)
+  claim every entry: Entry { record.remembers(entry) == entries.has(entry) }
 }
 
 spec fn remembers_just(record: Record, values: Map<Text, Value>) -> Bool {

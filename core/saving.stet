@@ -41,7 +41,7 @@ pub fn Record.load(schema: Schema, values: Map<Text, Value>) -> Record fails Ref
   }
 
   record = record_of(schema, entries)
-  proof lemmas.remembers_its_draft(record, draft.filter(entry => entry.value != :text("")))
+  proof lemmas.remembers_its_entries(record, draft.filter(entry => entry.value != :text("")))
   proof lemmas.fitting_values_are_active(record, filled, cells)
   record
 }

@@ -1,7 +1,9 @@
 // A description that has been checked, with its fields laid out in one numbered list.
 import graph
 import ./cells { Entry, Filed }
-import ./description { Description, FlatField, Flaw, Table, depends_on_no_secret, is_by_path }
+import ./description {
+  Description, FlatField, Flaw, Table, depends_only_on_choices, has_no_secret_choice, is_by_path,
+}
 import ./spec/definitions { is_obsolete, meaning_in }
 import ./spec/descriptions { is_closed }
 import ./spec/layout {
@@ -449,7 +451,8 @@ proof fn secrets_have_no_dependents(
   slots: [Slot],
   positions: Map<Text, Size>,
 ) {
-  require depends_on_no_secret(fields),
+  require has_no_secret_choice(fields),
+    depends_only_on_choices(fields),
     is_by_path(fields),
     is_index_of(positions, slots),
     slots.size == order.size

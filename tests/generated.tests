@@ -107,13 +107,13 @@ fn try_table(edit rng: Rng, edit model: Model, edit description: Description) {
     return
   }
 
-  if parents.any(parent => model.rests_on(parent.0, field)) {
+  if parents.any(parent => model.descends_from(parent.0, field)) {
     // Each field that's blamed is on a way from the new table back to its own field.
     expect Schema(tried) fails :cycle(blamed)
       and blamed.has(field)
       and blamed.all(
-        path => model.rests_on(path, field)
-          and parents.any(parent => model.rests_on(parent.0, path))
+        path => model.descends_from(path, field)
+          and parents.any(parent => model.descends_from(parent.0, path))
       )
     return
   }
@@ -383,7 +383,7 @@ fn expect_entry_to_last(schema: Schema, model: Model, before: Record, entry: Ent
 
         // A parked choice may still return where the user has settled on none. See NOTES.md.
         has_open_choice = plain.fields().any(
-          field => model.rests_on(target, field)
+          field => model.descends_from(target, field)
             and real.get(field) != plain.get(field)
             and (plain.get(field) is none
               or brought_back.any(other => model.are_equivalent(field, other)))

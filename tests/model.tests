@@ -289,7 +289,8 @@ pub fn Model.parents(self, path: Str) -> List<Text> {
   parents
 }
 
-// Whether `other` is this field, a parent of it, a parent of one of those, and so on.
-pub fn Model.rests_on(self, path: Str, other: Str) -> Bool {
-  path == other or @parents(path).any(parent => @rests_on(parent, other))
+// Whether `other` is this field, a parent of it, a parent of one of those, and so on. Unlike
+// `grounds`, this ignores equivalents.
+pub fn Model.descends_from(self, path: Str, other: Str) -> Bool {
+  path == other or @parents(path).any(parent => @descends_from(parent, other))
 }

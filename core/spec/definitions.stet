@@ -193,7 +193,7 @@ pub spec fn has_no_empty_text(entries: Entries) -> Bool {
 
 // `shown` means the same as the last of the entries that the field can hold, or is none if it can
 // hold none of them.
-pub spec fn is_newest_allowed(slot: Slot, cells: [Cell], list: [Filed], shown: Value?) -> Bool {
+pub spec fn should_show(slot: Slot, cells: [Cell], list: [Filed], shown: Value?) -> Bool {
   if shown is some(value) {
     is_allowed(slot, cells, value) and any at in 0..list.size {
       list[at].meaning == meaning_in(slot, value)
@@ -211,7 +211,7 @@ pub spec fn is_right(cell: Cell, slot: Slot, cells: [Cell], entries: Entries) ->
   if cell is :empty and tables_let_off(slot, cells) { return false }
   shown: Value? = if cell is :filled(value) { value } else { none }
   is_in_chosen_variant(slot, cells)
-    and is_newest_allowed(slot, cells, entered(entries, slot.group), shown)
+    and should_show(slot, cells, entered(entries, slot.group), shown)
 }
 
 pub spec fn is_resolved(slots: [Slot], entries: Entries, cells: [Cell]) -> Bool {
@@ -279,18 +279,18 @@ pub spec fn kept_ground(
   }
 }
 
-// The same entries in the same order, except that this value is now the newest.
-pub spec fn makes_newest(list: [Filed], next: [Filed], meaning: Meaning) -> Bool {
+// `next` has the same entries in the same order, except that those with this meaning are now last.
+pub spec fn is_renewal(list: [Filed], next: [Filed], meaning: Meaning) -> Bool {
   next
     == list.filter(filed => filed.meaning != meaning)
       + list.filter(filed => filed.meaning == meaning)
 }
 
 // No other value of the group was entered after this one.
-pub spec fn is_newest(entries: Entries, group: Size, meaning: Meaning) -> Bool {
+pub spec fn is_last_of_group(entries: Entries, group: Size, meaning: Meaning) -> Bool {
   opaque
 
-  makes_newest(entered(entries, group), entered(entries, group), meaning)
+  is_renewal(entered(entries, group), entered(entries, group), meaning)
 }
 
 // Each such choice is now the newest of its group, and no other group has changed.
@@ -304,7 +304,7 @@ pub spec fn renews_grounds(
 ) -> Bool {
   (every at, slot in slots {
     if kept_ground(slots, before, after, changed, at) is some(meaning) {
-      makes_newest(entered(entries, slot.group), entered(next, slot.group), meaning)
+      is_renewal(entered(entries, slot.group), entered(next, slot.group), meaning)
     }
   })
     and every group: Size {

@@ -91,9 +91,10 @@ spec fn Record.is_stored_as(self, schema: Schema, values: Map<Text, Value>) -> B
     and every field: Text { @value_of(field) == unless_empty(values.get(field)) }
 }
 
-// These are the record's entries and no others, in the same order.
-internal spec fn Record.has_entries(self, draft: [Entry]) -> Bool {
-  draft == @entries.map(filed => filed.entry)
+// These are the record's entries and no others, in the same order. Unlike a draft, they include any
+// secret ones.
+internal spec fn Record.has_entries(self, entries: [Entry]) -> Bool {
+  entries == @entries.map(filed => filed.entry)
 }
 
 // The entries that belong in a draft.
