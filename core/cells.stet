@@ -4,10 +4,11 @@ import json { Json }
 import ./lemmas
 import ./schema { Rule, Schema, Slot }
 import ./spec/definitions {
-  can_hold, differ_only_in, entered, group_shows, has_applying_rules, has_one_of_each_group,
-  is_allowed, is_as_stored, is_by_group, is_in_chosen_variant, is_last_of_group, is_later,
-  is_renewal, is_renewed, is_resolved, is_right, is_stored_cell, kept_ground, meaning_at,
+  can_hold, entered, group_shows, has_applying_rules, has_one_of_each_group, is_allowed,
+  is_as_stored, is_by_group, is_in_chosen_variant, is_last_of_group, is_later, is_renewal,
+  is_renewed, is_replacement, is_resolved, is_right, is_stored_cell, kept_ground, meaning_at,
   meaning_in, puts_renewed_last, renews_grounds, row_matches, table_allows, table_lets_off,
+  without_fitting,
 }
 import ./terms { Meaning, meaning_of, say }
 import ./value { Misfit, Value }
@@ -64,19 +65,7 @@ internal fn by_group(entries: Entries) -> Map<Size, List<read Filed>> {
 
 // Adds an entry in place of those in its group that mean the same as it, or as the replaced value.
 internal fn replace_entry(edit entries: Entries, replaced: Meaning?, take new: Filed) {
-  spec added = old new
-  claim entered(entries, added.group)
-    == entered(old entries, added.group)
-        .filter(filed => filed.meaning != added.meaning and filed.meaning != replaced)
-      + [added]
-  claim differ_only_in(added.group, old entries, entries)
-  claim entries.last() == added and is_last_of_group(entries, added.group, added.meaning)
-  claim every filed in entries { filed == added or (old entries).has(filed) }
-  claim every newer: Filed {
-    every older: Filed {
-      if is_later(entries, newer, older) { newer == added or is_later(old entries, newer, older) }
-    }
-  }
+  claim is_replacement(old entries, entries, replaced, old new)
 
   entries.retain(
     filed => filed.group != new.group
@@ -101,6 +90,16 @@ internal fn replace_entry(edit entries: Entries, replaced: Meaning?, take new: F
   }
 
   entries.push(new)
+}
+
+// Forgets every entry that the field could show. If one stayed, it would appear in the field.
+internal fn forget_fitting(edit entries: Entries, slot: Slot, cells: [Cell]) {
+  claim entries == without_fitting(old entries, slot, cells)
+
+  applying = applying_rules(slot, cells)
+  entries.retain(
+    filed => filed.group != slot.group or held(slot, applying, cells, filed.meaning) is none
+  )
 }
 
 // Renews the choices that a changed field rests on, so that they count as just entered. Otherwise a

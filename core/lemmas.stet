@@ -1,12 +1,15 @@
 // Facts that the proofs about a record share.
+part lemmas/changes
+
 import ./cells { Cell, Entries, Entry, Filed }
-import ./record { Record }
+import ./record { Outcome, Record }
 import ./schema { Schema, Slot, depends_only_before }
 import ./spec/definitions {
-  all_fit, can_hold, comes_after, entered, has_newest_grounds, has_one_of_each_group, is_absent,
-  is_allowed, is_as_stored, is_in_chosen_variant, is_in_domain, is_later, is_renewal, is_resolved,
-  is_resolved_outside, is_right, keeps_other_groups, kept_ground, meaning_in, renews_grounds,
-  value_at,
+  all_fit, can_hold, comes_after, differ_only_in, ends_with_value, entered, has_newest_grounds,
+  has_obsolete_first, has_one_of_each_group, is_absent, is_allowed, is_as_stored,
+  is_in_chosen_variant, is_in_domain, is_last_of_group, is_later, is_renewal, is_renewed,
+  is_replacement, is_resolved, is_resolved_outside, is_right, is_within_domains, keeps_other_groups,
+  kept_ground, meaning_in, puts_renewed_last, renews_grounds, value_at, without_fitting,
 }
 import ./terms { Meaning }
 import ./value { Value }
@@ -81,109 +84,12 @@ internal proof fn cells_agree(
   }
 }
 
-internal proof fn last_needs_no_renewal(list: [Filed], last: Filed) {
-  require every filed in list { filed.meaning != last.meaning }
-  claim is_renewal(list + [last], list + [last], last.meaning)
-}
-
-proof fn renewal_keeps_the_rest(list: [Filed], next: [Filed], meaning: Meaning) {
-  require is_renewal(list, next, meaning), any filed in list { filed.meaning == meaning }
-  claim next.last()?.meaning == meaning
-  claim every filed: Filed { next.has(filed) == list.has(filed) }
-  claim every newer: Meaning {
-    every older: Meaning {
-      if comes_after(next, newer, older) { newer == meaning or comes_after(list, newer, older) }
-    }
-  }
-
-  filter_keeps_order(list, filed => filed.meaning != meaning)
-}
-
-// Making an active value the newest changes no cell, from before the change or after it.
-internal proof fn renewing_changes_no_cell(
-  slots: [Slot],
-  entries: Entries,
-  next: Entries,
-  before: [Cell],
-  after: [Cell],
-  changed: Size,
-) {
-  require renews_grounds(slots, entries, next, before, after, changed)
-  require has_one_of_each_group(slots, before), has_one_of_each_group(slots, after)
-  require is_resolved_outside(changed, slots, entries, before), is_resolved(slots, entries, after)
-  claim entered(next, changed) == entered(entries, changed)
-  claim is_resolved_outside(changed, slots, next, before) and is_resolved(slots, next, after)
-  claim keeps_other_groups(changed, slots, before, entries, next)
-  claim has_newest_grounds(changed, slots, before, after, next)
-
-  prove every at, slot in slots {
-    if kept_ground(slots, before, after, changed, at) is some(meaning) {
-      entered(next, slot.group).last()?.meaning == meaning
-        and (every filed: Filed {
-          entered(next, slot.group).has(filed) == entered(entries, slot.group).has(filed)
-        })
-        and every newer: Meaning {
-          every older: Meaning {
-            if comes_after(entered(next, slot.group), newer, older) {
-              newer == meaning or comes_after(entered(entries, slot.group), newer, older)
-            }
-          }
-        }
-    }
-  } by {
-    if kept_ground(slots, before, after, changed, at) is some(meaning) {
-      renewal_keeps_the_rest(entered(entries, slot.group), entered(next, slot.group), meaning)
-    }
-  }
-}
-
-// A field that's in the record is the only one of its equivalents that can show a value.
-internal proof fn parks_all_but_its_value(record: Record, field: Str) {
-  require record.has_field(field)
-  claim every meaning: Meaning {
-    record.shows(field, meaning) == (record.meaning_shown(field) == meaning)
-  }
-
-  claim record.schema.group_of(field) is some(group)
-    and record.parked_for(field)
-      == without(entered(record.entries, group), record.meaning_shown(field))
-}
-
-internal spec fn without(list: [Filed], meaning: Meaning?) -> [Filed] {
-  list.filter(filed => filed.meaning != meaning)
-}
-
-internal proof fn replacing_keeps_the_rest(list: [Filed], shown: Meaning?, new: Filed) {
-  claim without(
-    list.filter(filed => filed.meaning != new.meaning and filed.meaning != shown) + [new],
-    new.meaning,
-  ) == without(list, shown).filter(filed => filed.meaning != new.meaning)
-}
-
 internal proof fn filter_keeps_order(list: [Filed], keep: fn(Filed) -> Bool) {
   claim every newer: Meaning {
     every older: Meaning {
       if comes_after(list.filter(keep), newer, older) { comes_after(list, newer, older) }
     }
   }
-}
-
-internal proof fn replacing_keeps_order(list: [Filed], shown: Meaning?, new: Filed) {
-  spec kept = list.filter(filed => filed.meaning != new.meaning and filed.meaning != shown)
-  claim every newer: Meaning {
-    every older: Meaning {
-      if comes_after(kept + [new], newer, older) {
-        older != new.meaning and (newer == new.meaning or comes_after(list, newer, older))
-      }
-    }
-  }
-}
-
-internal proof fn clearing_keeps_the_rest(record: Record, field: Str, list: [Filed]) {
-  require if record.meaning_shown(field) is some(meaning) { record.can_hold(field, meaning) }
-  claim without(list, record.meaning_shown(field))
-      .filter(filed => not record.can_hold(field, filed.meaning))
-    == list.filter(filed => not record.can_hold(field, filed.meaning))
 }
 
 internal proof fn parked_for_has(record: Record, field: Str) {

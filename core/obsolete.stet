@@ -1,10 +1,10 @@
 // A drafted value is obsolete if neither its field nor any equivalent could take it now. The user
 // may have had it on screen, so they're asked again, and not given an older value in its place.
-import ./cells { Cell, Entries, Filed }
+import ./cells { Entries, Filed }
 import ./schema { Schema, Slot }
 import ./spec/definitions {
-  has_obsolete_first, is_filed_by_group, is_obsolete, is_outdated, is_within_domains,
-  is_within_limits, kept_from, meaning_in, puts_renewed_last,
+  has_obsolete_first, is_filed_by_group, is_obsolete, is_outdated, is_within_limits, kept_from,
+  meaning_in,
 }
 import ./terms { Meaning, Unit, meaning_of, say }
 
@@ -209,18 +209,4 @@ internal proof fn keeps_the_rest(slots: [Slot], entries: [Filed], start: Size) {
   decreases entries.size - start
 
   if start < entries.size { keeps_the_rest(slots, entries, start + 1) }
-}
-
-// What a change renews is active, so it isn't obsolete.
-internal proof fn renewing_keeps_obsolete_first(
-  slots: [Slot],
-  entries: Entries,
-  next: Entries,
-  before: [Cell],
-  after: [Cell],
-  changed: Size,
-) {
-  require has_obsolete_first(slots, entries), is_within_domains(slots, after)
-  require puts_renewed_last(slots, entries, next, before, after, changed)
-  claim has_obsolete_first(slots, next)
 }

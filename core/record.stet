@@ -2,20 +2,20 @@
 part changes, saving, spec/record
 
 import ./cells {
-  Cell, Entries, Entry, Filed, applying_rules, as_stored, by_group, fits, held, misfit,
+  Cell, Entries, Entry, Filed, applying_rules, as_stored, by_group, fits, forget_fitting, misfit,
   renew_grounds, replace_entry, resolve,
 }
 import ./lemmas
-import ./obsolete { forget_outdated, obsolete_come_first, renewing_keeps_obsolete_first }
+import ./obsolete { forget_outdated, obsolete_come_first }
 import ./report { Loss, Translated }
 import ./schema { Schema, Slot }
 import ./spec/definitions {
-  all_fit, can_hold, comes_after, differ_only_in, entered, group_shows, has_newest_grounds,
-  has_no_empty_text, has_obsolete_first, has_one_of_each_group, is_allowed, is_filed_by_group,
-  is_in_chosen_variant, is_last_of_group, is_renewed, is_resolved, is_resolved_outside,
-  keeps_other_groups, kept_from, lists_losses, lists_translated, meaning_at, meaning_in,
-  puts_renewed_last, should_show, table_applies, tables_let_off, unless_empty, value_at, waits_for,
-  was_entered_last,
+  all_fit, can_hold, comes_after, differ_only_in, ends_with_value, entered, group_shows,
+  has_newest_grounds, has_no_empty_text, has_obsolete_first, has_one_of_each_group, is_absent,
+  is_allowed, is_filed_by_group, is_in_chosen_variant, is_last_of_group, is_resolved,
+  is_resolved_outside, keeps_other_groups, kept_from, lists_losses, lists_translated, meaning_at,
+  meaning_in, puts_renewed_last, should_show, table_applies, tables_let_off, unless_empty, value_at,
+  waits_for, was_entered_last,
 }
 import ./terms { Meaning, meaning_of }
 import ./value { Misfit, Value }

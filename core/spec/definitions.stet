@@ -164,19 +164,25 @@ pub spec fn comes_after(list: [Filed], newer: Meaning, older: Meaning) -> Bool {
   }
 }
 
-// The last of all the entries put this field's value in it, and no other of its group means the
+// The last of all the entries put this value in this field, and no other of its group means the
 // same.
-pub spec fn was_entered_last(slots: [Slot], entries: Entries, cells: [Cell], at: Int) -> Bool {
-  opaque
-
-  slots.get(at) is some(slot)
-    and entries.last() is some(last)
+pub spec fn ends_with_value(entries: Entries, slot: Slot, value: Value) -> Bool {
+  entries.last() is some(last)
     and last.entry.field == slot.path
-    and value_at(cells, at) == last.entry.value
+    and last.entry.value == value
     and entered(entries, slot.group).last()?.meaning == last.meaning
     and every newer: Meaning {
       not comes_after(entered(entries, slot.group), newer, last.meaning)
     }
+}
+
+// The field's value is the one that the entries end with.
+pub spec fn was_entered_last(slots: [Slot], entries: Entries, cells: [Cell], at: Int) -> Bool {
+  opaque
+
+  slots.get(at) is some(slot)
+    and value_at(cells, at) is some(value)
+    and ends_with_value(entries, slot, value)
 }
 
 // Each entry is kept with the group of the field that it was entered in, and what it means there.
@@ -247,6 +253,34 @@ pub spec fn all_fit(slots: [Slot], values: Map<Text, Value>, cells: [Cell]) -> B
 
 pub spec fn differ_only_in(group: Size, a: Entries, b: Entries) -> Bool {
   every other: Size { other == group or entered(a, other) == entered(b, other) }
+}
+
+// `next` ends with the new entry. It lacks those of its group that mean the same as it, or as the
+// replaced value, and has the others in their order.
+pub spec fn is_replacement(
+  entries: Entries,
+  next: Entries,
+  replaced: Meaning?,
+  new: Filed,
+) -> Bool {
+  entered(next, new.group)
+      == entered(entries, new.group)
+          .filter(filed => filed.meaning != new.meaning and filed.meaning != replaced)
+        + [new]
+    and differ_only_in(new.group, entries, next)
+    and next.last() == new
+    and is_last_of_group(next, new.group, new.meaning)
+    and (every filed in next { filed == new or entries.has(filed) })
+    and every newer: Filed {
+      every older: Filed {
+        if is_later(next, newer, older) { newer == new or is_later(entries, newer, older) }
+      }
+    }
+}
+
+// The entries, apart from those of the field's group that it can hold.
+pub spec fn without_fitting(entries: Entries, slot: Slot, cells: [Cell]) -> [Filed] {
+  entries.filter(filed => filed.group != slot.group or not can_hold(slot, cells, filed.meaning))
 }
 
 // Outside one group, these entries would give the same cells.

@@ -10,7 +10,7 @@ internal spec fn Record.meaning_shown(self, field: Str) -> Meaning? {
   meaning_at(@schema.slots, @cells, try @schema.positions.get(field))
 }
 
-spec fn Record.slot_of(self, field: Str) -> Slot {
+internal spec fn Record.slot_of(self, field: Str) -> Slot {
   require @schema.positions.has(field)
 
   @schema.slots[@schema.positions[field]]
@@ -123,6 +123,72 @@ internal spec fn Record.leads_to(self, outcome: Outcome, field: Str) -> Bool {
     and lists_losses(outcome.losses, @schema.slots, @cells, next.cells, changed)
     and lists_translated(outcome.translated, @schema.slots, @cells, next.cells)
     and next.lists_needs(outcome.needed)
+}
+
+// What holds of the next record when a value is entered.
+internal spec fn Record.fills(self, next: Record, field: Str, value: Value) -> Bool {
+  entry = Entry { field, value }
+  meaning = @meant(entry)
+  next.value_of(field) == value
+    and next.has_just_entered(field, value)
+    and next.newest_entry(field) == meaning
+    and next.entries.last()?.entry == entry
+    and (every filed in next.entries { @entries.has(filed) or filed.entry == entry })
+    and @keeps_order(next, field, meaning)
+    // The field's other parked values stay, in their order, and the replaced one doesn't join them.
+    and next.parked_for(field) == @parked_for(field).filter(filed => filed.meaning != meaning)
+}
+
+// What holds of the next record when a field is cleared.
+internal spec fn Record.empties(self, next: Record, field: Str) -> Bool {
+  next.value_of(field) is none
+    and (@value_of(field) is none or next.just_filled is none)
+    and (every filed in next.entries { @entries.has(filed) })
+    and @keeps_order(next, field, none)
+    // Its parked values that it couldn't hold stay, in their order, and no others do.
+    and next.parked_for(field) == @unfit_for(field, @parked_for(field))
+}
+
+// The entries that the field can't hold.
+internal spec fn Record.unfit_for(self, field: Str, list: [Filed]) -> [Filed] {
+  list.filter(filed => not @can_hold(field, filed.meaning))
+}
+
+// An idle change leaves the record as it is. Any other renews the choices that its field rests on.
+internal spec fn Record.renews_unless(self, is_idle: Bool, outcome: Outcome, field: Str) -> Bool {
+  if is_idle { @stays_as_it_is(outcome) } else { @renews(outcome.record, field) }
+}
+
+// These would do as a record's entries, and only differ from this one's in the group of an active
+// field. If they give that field a value, it's the last of them all.
+internal spec fn Record.is_edit(self, changed: Size, entries: Entries) -> Bool {
+  slot = @schema.slots.get(changed) else return false
+  not is_absent(@cells, changed)
+    and differ_only_in(slot.group, @entries, entries)
+    and is_filed_by_group(@schema, entries)
+    and has_no_empty_text(entries)
+    and has_obsolete_first(@schema.slots, entries)
+    and every value: Value {
+      if should_show(slot, @cells, entered(entries, slot.group), value) {
+        ends_with_value(entries, slot, value)
+          and is_last_of_group(entries, slot.group, meaning_in(slot, value))
+      }
+    }
+}
+
+// The next record has no entries but these, and only those that the change renews have moved. It
+// counts the field as just filled if it has a value.
+internal spec fn Record.takes_edit(self, next: Record, changed: Size, entries: Entries) -> Bool {
+  slot = @schema.slots.get(changed) else return false
+  (every filed in next.entries { entries.has(filed) })
+    and entered(next.entries, slot.group) == entered(entries, slot.group)
+    and has_newest_grounds(slot.group, @schema.slots, @cells, next.cells, next.entries)
+    and puts_renewed_last(@schema.slots, entries, next.entries, @cells, next.cells, slot.group)
+    and if value_at(next.cells, changed) is none {
+      next.just_filled is none
+    } else {
+      next.just_filled == changed and next.entries.last() == entries.last()
+    }
 }
 
 // The change that made this record entered this value in this field.
