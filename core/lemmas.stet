@@ -1,5 +1,5 @@
 // Facts that the proofs about a record share.
-part lemmas/changes
+part lemmas/changes, lemmas/loading, lemmas/reading
 
 import ./cells { Cell, Entries, Entry, Filed }
 import ./record { Outcome, Record }
@@ -9,7 +9,8 @@ import ./spec/definitions {
   has_obsolete_first, has_one_of_each_group, is_absent, is_allowed, is_as_stored,
   is_in_chosen_variant, is_in_domain, is_last_of_group, is_later, is_renewal, is_renewed,
   is_replacement, is_resolved, is_resolved_outside, is_right, is_within_domains, keeps_other_groups,
-  kept_ground, meaning_in, puts_renewed_last, renews_grounds, value_at, without_fitting,
+  kept_ground, marks_needs, meaning_in, puts_renewed_last, renews_grounds, value_at, waits_for,
+  without_fitting,
 }
 import ./terms { Meaning }
 import ./value { Value }
@@ -92,26 +93,6 @@ internal proof fn filter_keeps_order(list: [Filed], keep: fn(Filed) -> Bool) {
   }
 }
 
-internal proof fn parked_for_has(record: Record, field: Str) {
-  claim every entry: Entry {
-    if record.schema.are_equivalent(field, entry.field)
-        and record.schema.group_of(field) is some(group) {
-      record.is_parked(entry)
-        == record.parked_for(field).has(Filed { group, meaning: record.meant(entry), entry })
-    }
-  }
-}
-
-internal proof fn parks_what_isnt_shown(record: Record, parked: [Entry], field: Str) {
-  require every entry: Entry { parked.has(entry) == record.is_parked(entry) }
-  claim every filed in record.entries_for(field) {
-    record.shows(field, filed.meaning)
-      or (parked.has(filed.entry)
-        and record.meant(filed.entry) == filed.meaning
-        and record.schema.are_equivalent(filed.entry.field, field))
-  }
-}
-
 internal proof fn filter_keeps_later(entries: [Filed], keep: fn(Filed) -> Bool) {
   claim every newer: Filed {
     every older: Filed {
@@ -177,31 +158,6 @@ internal proof fn dropping_from_one_group(
   entered_filters(entries, keep, group, keep_entry)
 }
 
-proof fn own_values_agree(record: Record, values: Map<Text, Value>, stored: [Cell], end: Size) {
-  require record.has_just(record.schema, values),
-    is_as_stored(record.schema.slots, values, stored),
-    end <= stored.size
-  claim agree_before(stored, record.cells, end)
-  decreases end
-
-  if end > 0 { own_values_agree(record, values, stored, end - 1) }
-}
-
-// A record's own values pass the checks that `load` makes.
-internal proof fn own_values_fit(record: Record, values: Map<Text, Value>, stored: [Cell]) {
-  require record.has_just(record.schema, values), is_as_stored(record.schema.slots, values, stored)
-  claim all_fit(record.schema.slots, values, stored)
-
-  own_values_agree(record, values, stored, stored.size)
-  prove every at, slot in record.schema.slots {
-    if values.get(slot.path) is some(value) {
-      not is_absent(stored, at) and is_allowed(slot, stored, value)
-    }
-  } by {
-    later_cells_are_ignored(slot, stored, record.cells, at)
-  }
-}
-
 internal proof fn shows_no_empty_text(record: Record) {
   claim every at, slot in record.schema.slots { value_at(record.cells, at) != :text("") } by {
     entered_has(record.entries, slot.group)
@@ -222,63 +178,4 @@ internal proof fn parks_no_empty_text(record: Record) {
 internal proof fn last_entry_is_newest(record: Record, entry: Entry) {
   require record.entries.last()?.entry == entry
   claim record.newest_entry(entry.field) == record.meant(entry)
-}
-
-internal proof fn remembers_its_entries(record: Record, entries: [Entry]) {
-  require record.has_entries(entries)
-  claim every entry: Entry { record.remembers(entry) == entries.has(entry) }
-}
-
-spec fn remembers_just(record: Record, values: Map<Text, Value>) -> Bool {
-  every entry: Entry {
-    record.remembers(entry) == (values.get(entry.field) == entry.value)
-  }
-}
-
-proof fn fitting_values_agree(record: Record, values: Map<Text, Value>, stored: [Cell], end: Size) {
-  require remembers_just(record, values), is_as_stored(record.schema.slots, values, stored)
-  require all_fit(record.schema.slots, values, stored),
-    has_one_of_each_group(record.schema.slots, stored),
-    end <= stored.size
-  claim agree_before(stored, record.cells, end)
-  decreases end
-
-  if end > 0 {
-    at = end - 1
-    slot = record.schema.slots[at]
-    fitting_values_agree(record, values, stored, at)
-    later_cells_are_ignored(slot, stored, record.cells, at)
-    one_spelling(slot)
-    entered_has(record.entries, slot.group)
-    if not is_absent(stored, at) {
-      prove every filed in entered(record.entries, slot.group) {
-        filed.entry.field == slot.path and values.get(slot.path) == filed.entry.value
-      }
-
-      if values.get(slot.path) is some(value) {
-        prove record.remembers(Entry { field: slot.path, value })
-      }
-    }
-  }
-}
-
-// If stored values pass the checks that `load` makes, entering them all gives just those values.
-internal proof fn fitting_values_are_active(
-  record: Record,
-  values: Map<Text, Value>,
-  stored: [Cell],
-) {
-  require remembers_just(record, values), is_as_stored(record.schema.slots, values, stored)
-  require all_fit(record.schema.slots, values, stored)
-  claim record.has_just(record.schema, values)
-  claim every entry: Entry { not record.is_parked(entry) }
-
-  fitting_values_agree(record, values, stored, stored.size)
-  prove every field: Text { record.value_of(field) == values.get(field) } by {
-    if values.get(field) is some(value) { prove record.remembers(Entry { field, value }) }
-  }
-
-  prove every entry: Entry { not record.is_parked(entry) } by {
-    prove record.value_of(entry.field) == values.get(entry.field)
-  }
 }

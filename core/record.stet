@@ -15,7 +15,7 @@ import ./spec/definitions {
   is_allowed, is_filed_by_group, is_in_chosen_variant, is_last_of_group, is_resolved,
   is_resolved_outside, keeps_other_groups, kept_from, lists_losses, lists_translated, meaning_at,
   meaning_in, puts_renewed_last, should_show, table_applies, tables_let_off, unless_empty, value_at,
-  waits_for, was_entered_last,
+  was_entered_last,
 }
 import ./terms { Meaning, meaning_of }
 import ./value { Misfit, Value }
@@ -125,10 +125,8 @@ pub fn Record.parked(self) -> List<Entry> {
     }
 
     shown = if active.get(group) is some(at) { @cells[at].meaning(@schema.slots[at]) } else { none }
-    proof lemmas.entered_has(@entries, group)
+    proof lemmas.remembers_its_group(self, group)
     prove every filed in entries { entered(@entries, group).has(filed) }
-    prove every filed in entries { @schema.group_of(filed.entry.field) == group }
-    prove every filed in entries { @remembers(filed.entry) }
     prove every filed in entries { @is_parked(filed.entry) == (filed.meaning != shown) }
 
     spec earlier = parked
@@ -197,19 +195,7 @@ pub fn Record.needed(self) -> List<Text> {
     if is_needed { needed.push(@schema.slots[at].path) }
   }
 
-  prove every field: Text {
-    @lacks(field) == (@schema.positions.get(field) is some(at) and @cells[at] is :empty)
-  }
-
-  prove every at in 0..needs.size { not needs[at] or @cells[at] is :empty }
-  prove every field in needed {
-    every choice: Text {
-      @waits_for(field, choice)
-        == (@schema.positions.get(choice) is some(at) and waits_for(@slot_of(field), @cells, at))
-    }
-  }
-
-  prove every at, slot in @schema.slots { needs[at] == needed.has(slot.path) }
+  proof lemmas.marked_fields_are_needed(self, needs, needed)
   needed
 }
 

@@ -16,9 +16,12 @@ pub fn Record.load(schema: Schema, values: Map<Text, Value>) -> Record fails Ref
     every record: Record { not record.is_stored_as(schema, values) }
   }
 
-  draft = values.map((field, value) => Entry { field, value })
-  prove every entry: Entry { draft.has(entry) == (values.get(entry.field) == entry.value) }
-  entries = file_all(schema, draft)
+  stored = values.map((field, value) => Entry { field, value })
+  prove every entry: Entry {
+    stored.has(entry) == (values.get(entry.field) == entry.value)
+  }
+
+  entries = file_all(schema, stored)
   filled = values.filter((_, value) => not value.is_empty_text())
   prove every field: Text { filled.get(field) == unless_empty(values.get(field)) }
 
@@ -41,7 +44,7 @@ pub fn Record.load(schema: Schema, values: Map<Text, Value>) -> Record fails Ref
   }
 
   record = record_of(schema, entries)
-  proof lemmas.remembers_its_entries(record, draft.filter(entry => entry.value != :text("")))
+  proof lemmas.remembers_its_entries(record, stored.filter(entry => entry.value != :text("")))
   proof lemmas.fitting_values_are_active(record, filled, cells)
   record
 }

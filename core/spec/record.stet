@@ -203,7 +203,7 @@ internal spec fn Record.stays_as_it_is(self, outcome: Outcome) -> Bool {
 
 // A field is listed just when it's required and the record lacks it, or a listed one is waiting for
 // it. Each is listed once, in the schema's order.
-spec fn Record.lists_needs(self, needed: [Text]) -> Bool {
+internal spec fn Record.lists_needs(self, needed: [Text]) -> Bool {
   (every field: Text {
     needed.has(field)
       == ((@lacks(field) and @slot_of(field).is_required)
@@ -212,7 +212,7 @@ spec fn Record.lists_needs(self, needed: [Text]) -> Bool {
 }
 
 // The choice has no value, and the field depends on it through a table that applies.
-spec fn Record.waits_for(self, field: Str, choice: Str) -> Bool {
+internal spec fn Record.waits_for(self, field: Str, choice: Str) -> Bool {
   @schema.positions.has(field)
     and @schema.positions.get(choice) is some(at)
     and @value_of(choice) is none
@@ -220,6 +220,6 @@ spec fn Record.waits_for(self, field: Str, choice: Str) -> Bool {
 }
 
 // The field is in the record, has no value and isn't let off.
-spec fn Record.lacks(self, field: Str) -> Bool {
+internal spec fn Record.lacks(self, field: Str) -> Bool {
   @has_field(field) and @value_of(field) is none and not tables_let_off(@slot_of(field), @cells)
 }

@@ -1,0 +1,58 @@
+// Why a record lists just what it has parked, and just what it needs.
+part of lemmas
+
+internal proof fn remembers_its_group(record: Record, group: Size) {
+  claim every filed in entered(record.entries, group) {
+    record.schema.group_of(filed.entry.field) == group
+      and record.meant(filed.entry) == filed.meaning
+      and record.remembers(filed.entry)
+  }
+
+  entered_has(record.entries, group)
+}
+
+internal proof fn parked_for_has(record: Record, field: Str) {
+  claim every entry: Entry {
+    if record.schema.are_equivalent(field, entry.field)
+        and record.schema.group_of(field) is some(group) {
+      record.is_parked(entry)
+        == record.parked_for(field).has(Filed { group, meaning: record.meant(entry), entry })
+    }
+  }
+}
+
+internal proof fn parks_what_isnt_shown(record: Record, parked: [Entry], field: Str) {
+  require every entry: Entry { parked.has(entry) == record.is_parked(entry) }
+  claim every filed in record.entries_for(field) {
+    record.shows(field, filed.meaning)
+      or (parked.has(filed.entry)
+        and record.meant(filed.entry) == filed.meaning
+        and record.schema.are_equivalent(filed.entry.field, field))
+  }
+}
+
+internal proof fn marked_fields_are_needed(record: Record, needs: [Bool], needed: [Text]) {
+  require marks_needs(needs, record.schema.slots, record.cells, 0),
+    record.schema.is_in_order(needed)
+  require every field: Text {
+    needed.has(field) == (record.schema.positions.get(field) is some(at) and needs[at])
+  }
+
+  claim record.lists_needs(needed)
+
+  prove every field: Text {
+    record.lacks(field)
+      == (record.schema.positions.get(field) is some(at) and record.cells[at] is :empty)
+  }
+
+  prove every at in 0..needs.size { not needs[at] or record.cells[at] is :empty }
+  prove every field in needed {
+    every choice: Text {
+      record.waits_for(field, choice)
+        == (record.schema.positions.get(choice) is some(at)
+          and waits_for(record.slot_of(field), record.cells, at))
+    }
+  }
+
+  prove every at, slot in record.schema.slots { needs[at] == needed.has(slot.path) }
+}
