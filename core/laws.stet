@@ -11,8 +11,10 @@ import ./resuming {
 }
 import ./schema { Schema, Slot, rests_on }
 import ./spec/definitions {
-  comes_after, entered, group_shows, has_obsolete_first, is_later, is_obsolete, is_renewed,
-  kept_from, meaning_at, unless_empty,
+  comes_after, entered, group_shows, is_later, is_renewed, meaning_at, unless_empty,
+}
+import ./spec/drafts {
+  as_filed, entries_in, has_obsolete_first, has_obsolete_value, is_obsolete, kept_from,
 }
 import ./terms { Meaning, meaning_of }
 import ./value { Value }
@@ -337,7 +339,7 @@ pub fn enter_then_resume(record: Record, field: Str, value: Value, schema: Schem
   } by {
     reads_every_entry(entered_last, schema, draft)
     prove draft.last() == Entry { field, value }
-    keeps_the_rest(schema.slots, schema.entries_in(draft), 0)
+    keeps_the_rest(schema.slots, entries_in(schema, draft), 0)
     lemmas.last_entry_is_newest(resumed, Entry { field, value })
   }
 
@@ -385,7 +387,7 @@ pub fn resume_obsolete_then_change(
   changes: [Change],
 ) -> Record {
   claim succeeds == every drafted in older + [entry] + newer { schema.positions.has(drafted.field) }
-  claim if succeeds and schema.is_obsolete(entry) {
+  claim if succeeds and has_obsolete_value(schema, entry) {
     every field: Text {
       if schema.are_equivalent(entry.field, field) and result.meaning_shown(field) is some(shown) {
         has_one_of(result, field, newer) or enters(result, changes, field, shown)
@@ -395,8 +397,8 @@ pub fn resume_obsolete_then_change(
 
   draft = (copy older) + [entry] + (copy newer)
   resumed = Record.from_draft(schema, draft)
-  spec group = schema.filed(entry).group
-  prove if schema.is_obsolete(entry) {
+  spec group = as_filed(schema, entry).group
+  prove if has_obsolete_value(schema, entry) {
     every filed in resumed.entries {
       filed.group != group or is_obsolete(schema.slots, filed) or newer.has(filed.entry)
     }
@@ -406,7 +408,7 @@ pub fn resume_obsolete_then_change(
 
   last = entries_stay_as_entered(resumed, changes)
   prove every field: Text {
-    if schema.is_obsolete(entry)
+    if has_obsolete_value(schema, entry)
         and schema.are_equivalent(entry.field, field)
         and last.meaning_shown(field) is some(shown) {
       has_one_of(last, field, newer) or enters(last, changes, field, shown)
@@ -422,17 +424,19 @@ pub fn resume_obsolete_then_change(
 pub fn resume_obsolete(schema: Schema, draft: [Entry]) -> Record {
   claim succeeds == every entry in draft { schema.positions.has(entry.field) }
   claim if succeeds {
-    every entry in draft { result.is_parked(entry) or not schema.is_obsolete(entry) }
+    every entry in draft {
+      result.is_parked(entry) or not has_obsolete_value(schema, entry)
+    }
   }
 
   resumed = Record.from_draft(schema, draft)
-  proof keeps_the_rest(schema.slots, schema.entries_in(draft), 0)
+  proof keeps_the_rest(schema.slots, entries_in(schema, draft), 0)
   prove every entry in draft {
-    if schema.is_obsolete(entry) { resumed.is_parked(entry) }
+    if has_obsolete_value(schema, entry) { resumed.is_parked(entry) }
   } by {
-    prove schema.entries_in(draft).has(schema.filed(entry))
-    prove resumed.entries.has(schema.filed(entry))
-    lemmas.entered_has(resumed.entries, schema.filed(entry).group)
+    prove entries_in(schema, draft).has(as_filed(schema, entry))
+    prove resumed.entries.has(as_filed(schema, entry))
+    lemmas.entered_has(resumed.entries, as_filed(schema, entry).group)
   }
 
   resumed
@@ -443,17 +447,17 @@ pub fn resume_obsolete(schema: Schema, draft: [Entry]) -> Record {
 pub fn resume_and_save(record: Record, schema: Schema) -> Bool {
   claim if succeeds
       and (every entry in record.draft() { not schema.is_secret(entry.field) })
-      and has_obsolete_first(schema.slots, schema.entries_in(record.draft())) {
+      and has_obsolete_first(schema.slots, entries_in(schema, record.draft())) {
     result
   }
 
   draft = record.draft()
   resumed = Record.from_draft(schema, draft)
-  prove if has_obsolete_first(schema.slots, schema.entries_in(draft)) {
+  prove if has_obsolete_first(schema.slots, entries_in(schema, draft)) {
     resumed.has_entries(draft)
   } by {
     reads_every_entry(record, schema, draft)
-    keeps_all(schema.slots, schema.entries_in(draft), 0)
+    keeps_all(schema.slots, entries_in(schema, draft), 0)
   }
 
   prove if resumed.has_entries(draft)
@@ -719,7 +723,7 @@ proof fn kept_end_with(slots: [Slot], entries: [Filed], recent: [Entry], start: 
 }
 
 proof fn recent_outlast_resuming(record: Record, draft: [Entry], resumed: Record, recent: [Entry]) {
-  spec entries = resumed.schema.entries_in(draft)
+  spec entries = entries_in(resumed.schema, draft)
 
   require ends_with(record.drafted(), recent), draft == record.drafted().map(filed => filed.entry)
   require resumed.entries == kept_from(resumed.schema.slots, entries, 0)
@@ -731,7 +735,7 @@ proof fn recent_outlast_resuming(record: Record, draft: [Entry], resumed: Record
   reads_every_entry(record, resumed.schema, draft)
   prove ends_with(entries, recent)
   prove entries.map(filed => filed.entry) == draft
-  prove every filed in entries { resumed.schema.filed(filed.entry) == filed }
+  prove every filed in entries { as_filed(resumed.schema, filed.entry) == filed }
   prove every index, filed in entries {
     every field: Text { yields_only_to(recent, resumed, filed.entry, field) }
   } by {
@@ -749,7 +753,8 @@ proof fn outlasts_resuming(
   spec slots = resumed.schema.slots
 
   require resumed.entries == kept_from(slots, entries, 0), ends_with(entries, recent)
-  require 0 <= index < entries.size, resumed.schema.filed(entries[index].entry) == entries[index]
+  require 0 <= index < entries.size,
+    as_filed(resumed.schema, entries[index].entry) == entries[index]
 
   claim yields_only_to(recent, resumed, entries[index].entry, field)
 

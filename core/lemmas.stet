@@ -6,12 +6,12 @@ import ./record { Outcome, Record }
 import ./schema { Schema, Slot, depends_only_before }
 import ./spec/definitions {
   all_fit, can_hold, comes_after, differ_only_in, ends_with_value, entered, has_newest_grounds,
-  has_obsolete_first, has_one_of_each_group, is_absent, is_allowed, is_as_stored,
-  is_in_chosen_variant, is_in_domain, is_last_of_group, is_later, is_renewal, is_renewed,
-  is_replacement, is_resolved, is_resolved_outside, is_right, is_within_domains, keeps_other_groups,
-  kept_ground, marks_needs, meaning_in, puts_renewed_last, renews_grounds, value_at, waits_for,
-  without_fitting,
+  has_one_of_each_group, is_absent, is_allowed, is_as_stored, is_in_chosen_variant, is_in_domain,
+  is_last_of_group, is_later, is_renewal, is_renewed, is_replacement, is_resolved,
+  is_resolved_outside, is_right, is_within_domains, keeps_other_groups, kept_ground, marks_needs,
+  meaning_in, puts_renewed_last, renews_grounds, value_at, waits_for, without_fitting,
 }
+import ./spec/drafts { as_filed, has_obsolete_first }
 import ./terms { Meaning }
 import ./value { Value }
 

@@ -2,10 +2,8 @@
 // may have had it on screen, so they're asked again, and not given an older value in its place.
 import ./cells { Entries, Filed }
 import ./schema { Schema, Slot }
-import ./spec/definitions {
-  has_obsolete_first, is_filed_by_group, is_obsolete, is_outdated, is_within_limits, kept_from,
-  meaning_in,
-}
+import ./spec/definitions { is_filed_by_group, meaning_in }
+import ./spec/drafts { has_obsolete_first, is_obsolete, is_outdated, is_within_limits, kept_from }
 import ./terms { Meaning, Unit, meaning_of, say }
 
 // All that decides which values a text or a number could take from an equivalent field.

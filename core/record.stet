@@ -11,12 +11,12 @@ import ./report { Loss, Translated }
 import ./schema { Schema, Slot }
 import ./spec/definitions {
   all_fit, can_hold, comes_after, differ_only_in, ends_with_value, entered, group_shows,
-  has_newest_grounds, has_no_empty_text, has_obsolete_first, has_one_of_each_group, is_absent,
-  is_allowed, is_filed_by_group, is_in_chosen_variant, is_last_of_group, is_resolved,
-  is_resolved_outside, keeps_other_groups, kept_from, lists_losses, lists_translated, meaning_at,
-  meaning_in, puts_renewed_last, should_show, table_applies, tables_let_off, unless_empty, value_at,
-  was_entered_last,
+  has_newest_grounds, has_no_empty_text, has_one_of_each_group, is_absent, is_allowed,
+  is_filed_by_group, is_in_chosen_variant, is_last_of_group, is_resolved, is_resolved_outside,
+  keeps_other_groups, lists_losses, lists_translated, meaning_at, meaning_in, puts_renewed_last,
+  should_show, table_applies, tables_let_off, unless_empty, value_at, was_entered_last,
 }
+import ./spec/drafts { entries_in, has_obsolete_first, kept_from }
 import ./terms { Meaning, meaning_of }
 import ./value { Misfit, Value }
 

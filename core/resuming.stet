@@ -6,15 +6,16 @@ import ./obsolete { keeps_all }
 import ./record { Record }
 import ./schema { Schema, Slot }
 import ./spec/definitions {
-  can_hold, entered, is_absent, is_allowed, is_in_chosen_variant, is_obsolete, kept_from, value_at,
+  can_hold, entered, is_absent, is_allowed, is_in_chosen_variant, value_at,
 }
+import ./spec/drafts { as_filed, entries_in, has_obsolete_value, is_obsolete, kept_from }
 import ./terms { Meaning }
 import ./value { Value }
 
 // A record's draft has no empty text to pass over.
 internal proof fn reads_every_entry(record: Record, schema: Schema, draft: [Entry]) {
   require draft == record.drafted().map(filed => filed.entry)
-  claim schema.entries_in(draft) == draft.map(entry => schema.filed(entry))
+  claim entries_in(schema, draft) == draft.map(entry => as_filed(schema, entry))
 
   prove every entry in draft { entry.value != :text("") }
 }
@@ -22,10 +23,10 @@ internal proof fn reads_every_entry(record: Record, schema: Schema, draft: [Entr
 // Under its own schema, nothing in a record's draft is forgotten.
 internal proof fn resumes_whole_draft(record: Record, draft: [Entry]) {
   require draft == record.drafted().map(filed => filed.entry)
-  claim kept_from(record.schema.slots, record.schema.entries_in(draft), 0) == record.drafted()
+  claim kept_from(record.schema.slots, entries_in(record.schema, draft), 0) == record.drafted()
 
   reads_every_entry(record, record.schema, draft)
-  prove record.schema.entries_in(draft) == record.drafted()
+  prove entries_in(record.schema, draft) == record.drafted()
   lemmas.filter_keeps_later(record.entries, filed => not record.schema.is_secret(filed.entry.field))
   keeps_all(record.schema.slots, record.drafted(), 0)
 }
@@ -114,16 +115,16 @@ internal proof fn shows_nothing_obsolete(record: Record, field: Str) {
 }
 
 internal proof fn keeps_only_newer(schema: Schema, older: [Entry], entry: Entry, newer: [Entry]) {
-  require schema.is_obsolete(entry)
+  require has_obsolete_value(schema, entry)
 
-  spec entries = schema.entries_in(older + [entry] + newer)
+  spec entries = entries_in(schema, older + [entry] + newer)
   claim every filed in kept_from(schema.slots, entries, 0) {
-    filed.group != schema.filed(entry).group
+    filed.group != as_filed(schema, entry).group
       or is_obsolete(schema.slots, filed)
       or newer.has(filed.entry)
   }
 
-  index = schema.entries_in(older).size
-  prove entries == schema.entries_in(older) + [schema.filed(entry)] + schema.entries_in(newer)
+  index = entries_in(schema, older).size
+  prove entries == entries_in(schema, older) + [as_filed(schema, entry)] + entries_in(schema, newer)
   prove every later in index + 1..entries.size { newer.has(entries[later].entry) }
 }

@@ -67,7 +67,7 @@ pub fn Record.from_draft(schema: Schema, draft: [Entry]) -> Record fails Refusal
   claim succeeds == every entry in draft { schema.positions.has(entry.field) }
   claim if succeeds {
     identical(result.schema, schema)
-      and result.entries == kept_from(schema.slots, schema.entries_in(draft), 0)
+      and result.entries == kept_from(schema.slots, entries_in(schema, draft), 0)
       and result.just_filled is none
   }
 
@@ -80,14 +80,14 @@ pub fn Record.from_draft(schema: Schema, draft: [Entry]) -> Record fails Refusal
 fn file_all(schema: Schema, draft: [Entry]) -> Entries fails Refusal {
   claim succeeds == every entry in draft { schema.positions.has(entry.field) }
   claim if succeeds {
-    result == schema.entries_in(draft)
+    result == entries_in(schema, draft)
       and is_filed_by_group(schema, result)
       and has_no_empty_text(result)
   }
 
   var entries: Entries = []
   for done, entry in draft {
-    invariant entries == schema.entries_in(draft[..done])
+    invariant entries == entries_in(schema, draft[..done])
 
     slot = schema.slots[position(schema, entry.field)]
     if not entry.value.is_empty_text() { entries.push(file(slot, entry.value)) }

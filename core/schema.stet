@@ -1,10 +1,9 @@
 // A description that has been checked, with its fields laid out in one numbered list.
 import graph
-import ./cells { Entry, Filed }
 import ./description {
   Description, FlatField, Flaw, Table, depends_only_on_choices, has_no_secret_choice, is_by_path,
 }
-import ./spec/definitions { is_obsolete, meaning_in }
+import ./spec/definitions { meaning_in }
 import ./spec/descriptions { is_closed }
 import ./spec/layout {
   are_rules_for, has_equivalences_of, has_fields_of, has_rows, has_tables_of, is_rule_for,
@@ -330,21 +329,6 @@ internal spec fn Schema.meaning(self, path: Text, value: Value) -> Meaning {
 
 internal spec fn Schema.is_secret(self, path: Str) -> Bool {
   @positions.get(path) is some(at) and @slots[at].is_secret
-}
-
-// An entry of an unknown field is refused, so its group doesn't matter.
-internal spec fn Schema.filed(self, entry: Entry) -> Filed {
-  Filed { group: @group_of(entry.field) else 0, meaning: @meaning(entry.field, entry.value), entry }
-}
-
-// The draft's entries, apart from empty texts.
-internal spec fn Schema.entries_in(self, draft: [Entry]) -> [Filed] {
-  draft.filter(entry => entry.value != :text("")).map(entry => @filed(entry))
-}
-
-// An empty text is no value, so it isn't an obsolete one.
-internal spec fn Schema.is_obsolete(self, entry: Entry) -> Bool {
-  entry.value != :text("") and is_obsolete(@slots, @filed(entry))
 }
 
 // Every field is equivalent to itself.

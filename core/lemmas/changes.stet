@@ -5,7 +5,7 @@ part of lemmas
 internal proof fn replacing_fills(record: Record, field: Str, value: Value, entries: Entries) {
   spec at = record.schema.positions[field]
   spec slot = record.schema.slots[at]
-  spec new = record.schema.filed(Entry { field, value })
+  spec new = as_filed(record.schema, Entry { field, value })
 
   require record.accepts(field, value), value != :text("")
   require is_replacement(record.entries, entries, record.meaning_shown(field), new)
@@ -34,7 +34,7 @@ proof fn filled_record(
 ) {
   spec at = record.schema.positions[field]
   spec slot = record.schema.slots[at]
-  spec new = record.schema.filed(Entry { field, value })
+  spec new = as_filed(record.schema, Entry { field, value })
   spec next = outcome.record
 
   require record.accepts(field, value)

@@ -520,59 +520,3 @@ pub spec fn marks_needs(marks: [Bool], slots: [Slot], cells: [Cell], start: Size
         or any other in start..slots.size { marks[other] and waits_for(slots[other], cells, at) })
   }
 }
-
-// The field's kind, options and limits allow a value that has this meaning, whatever its tables
-// say.
-pub spec fn is_within_limits(slot: Slot, meaning: Meaning) -> Bool {
-  any value: Value {
-    meaning_in(slot, value) == meaning and is_in_domain(slot.domain, value)
-  }
-}
-
-// Neither the entry's field nor any equivalent could take it.
-pub spec fn is_obsolete(slots: [Slot], filed: Filed) -> Bool {
-  opaque
-
-  every slot in slots {
-    slot.group != filed.group or not is_within_limits(slot, filed.meaning)
-  }
-}
-
-// Whatever is older than an obsolete entry of its group is obsolete too, and so can never be shown.
-pub spec fn has_obsolete_first(slots: [Slot], entries: [Filed]) -> Bool {
-  opaque
-
-  every newer: Filed {
-    every older: Filed {
-      if is_later(entries, newer, older)
-          and newer.group == older.group
-          and is_obsolete(slots, newer) {
-        is_obsolete(slots, older)
-      }
-    }
-  }
-}
-
-// The entry at this index isn't obsolete, and a later one of its group is.
-pub spec fn is_outdated(slots: [Slot], entries: [Filed], index: Int) -> Bool {
-  entries.get(index) is some(filed)
-    and not is_obsolete(slots, filed)
-    and any later in index + 1..entries.size {
-      entries[later].group == filed.group and is_obsolete(slots, entries[later])
-    }
-}
-
-// The entries from `start` on that aren't outdated, in their order.
-pub spec fn kept_from(slots: [Slot], entries: [Filed], start: Int) -> [Filed] {
-  claim every filed in result {
-    any index in start..entries.size {
-      entries.get(index) == filed and not is_outdated(slots, entries, index)
-    }
-  }
-
-  decreases entries.size - start
-
-  filed = entries.get(start) else return []
-  rest = kept_from(slots, entries, start + 1)
-  if is_outdated(slots, entries, start) { rest } else { [filed] + rest }
-}
