@@ -1,40 +1,18 @@
 // Rules about several calls. Each is a function that makes those calls, and is only here to be
 // proved. Where they speak of a value, any that means the same will do, unless they compare the
 // `values()` of two records.
-import ./cells { Entry, Filed }
+import ./cells { Entry }
 import ./lemmas
-import ./obsolete { keeps_all, keeps_the_rest }
 import ./record { Outcome, Record }
-import ./resuming {
-  drafts_whole_groups, keeps_only_newer, other_values_stay, reads_every_entry, resumes_whole_draft,
-  shows_nothing_obsolete,
-}
-import ./schema { Schema, Slot, rests_on }
-import ./spec/definitions {
-  comes_after, entered, group_shows, is_later, is_renewed, meaning_at, unless_empty,
-}
+import ./schema { Schema, rests_on }
+import ./spec/changes { Change, enters, holds_wherever_it_fits, renewed_by, takes_up, was_entered }
+import ./spec/definitions { comes_after, entered, group_shows, meaning_at }
 import ./spec/drafts {
-  as_filed, entries_in, has_obsolete_first, has_obsolete_value, is_obsolete, kept_from,
+  as_filed, ends_with, entries_in, has_obsolete_first, has_obsolete_value, has_one_of,
+  has_same_values, is_obsolete, yields_only_to,
 }
 import ./terms { Meaning, meaning_of }
 import ./value { Value }
-
-// Enters a value, as a switch does, or clears the field if it's none or an empty text.
-pub data Change { field: Text, value: Value? }
-
-spec fn Change.new_value(self) -> Value? { unless_empty(@value) }
-
-spec fn Change.makes(self, entry: Entry) -> Bool { @field == entry.field and @value == entry.value }
-
-spec fn Change.meaning(self, schema: Schema) -> Meaning? {
-  schema.meaning(@field, try @new_value())
-}
-
-// The change is a blank for an empty field, or repeats the one that made the record.
-spec fn Change.is_idle(self, record: Record) -> Bool {
-  value = @new_value() else return record.value_of(@field) is none
-  record.has_just_entered(@field, value)
-}
 
 // After any change that's accepted, the field can be put back as it was, and then so is every
 // value.
@@ -128,15 +106,6 @@ fn change_others(record: Record, field: Str, value: Value, changes: [Change]) ->
   current
 }
 
-spec fn holds_wherever_it_fits(record: Record, field: Str, value: Value) -> Bool {
-  meaning = record.schema.meaning(field, value)
-  every other: Text {
-    if record.schema.are_equivalent(field, other) and record.can_hold(other, meaning) {
-      record.meaning_shown(other) == meaning
-    }
-  }
-}
-
 // That also holds across changes to equivalent fields. Until the user replaces or clears a value, a
 // field that can hold it has either that value or one that they've entered since. Here too, they
 // mustn't build on another value in the meantime.
@@ -174,13 +143,6 @@ pub fn enter_then_change_any(
   current
 }
 
-// One of the changes enters the value in this field or an equivalent one.
-spec fn enters(record: Record, changes: [Change], field: Str, meaning: Meaning) -> Bool {
-  any change in changes {
-    change.meaning(record.schema) == meaning and record.schema.are_equivalent(field, change.field)
-  }
-}
-
 // However many variants a value has passed through, it means exactly what one of the record's
 // entries does, in the field that it was entered in. That's its own field or an equivalent one.
 pub proof fn carrying_keeps_meaning(record: Record, field: Text) {
@@ -209,11 +171,6 @@ pub fn entries_stay_as_entered(record: Record, changes: [Change]) -> Record {
   }
 
   current
-}
-
-// The record had the entry already, or one of the changes put just that value in just that field.
-spec fn was_entered(record: Record, changes: [Change], filed: Filed) -> Bool {
-  record.entries.has(filed) or any change in changes { change.makes(filed.entry) }
 }
 
 // A value that's listed as a loss is parked for its own field or an equivalent one.
@@ -310,18 +267,14 @@ pub fn save_and_resume(record: Record) -> Record {
 
   draft = record.draft()
   resumed = Record.from_draft(record.schema, draft)
-  proof resumes_whole_draft(record, draft)
+  proof lemmas.resumes_whole_draft(record, draft)
   prove every field: Text {
     if not record.schema.is_secret(field) { has_same_values(record, resumed, field) }
   } by {
-    other_values_stay(record, resumed, field)
+    lemmas.other_values_stay(record, resumed, field)
   }
 
   resumed
-}
-
-spec fn has_same_values(a: Record, b: Record, field: Str) -> Bool {
-  a.value_of(field) == b.value_of(field) and a.parked_for(field) == b.parked_for(field)
 }
 
 // Whatever schema a draft is resumed under, the value that was entered last is held wherever it
@@ -337,9 +290,9 @@ pub fn enter_then_resume(record: Record, field: Str, value: Value, schema: Schem
   prove if not is_secret {
     resumed.newest_entry(field) == resumed.meant(Entry { field, value })
   } by {
-    reads_every_entry(entered_last, schema, draft)
+    lemmas.reads_every_entry(entered_last, schema, draft)
     prove draft.last() == Entry { field, value }
-    keeps_the_rest(schema.slots, entries_in(schema, draft), 0)
+    lemmas.keeps_the_rest(schema.slots, entries_in(schema, draft), 0)
     lemmas.last_entry_is_newest(resumed, Entry { field, value })
   }
 
@@ -359,7 +312,7 @@ pub fn change_then_resume(record: Record, changes: [Change], schema: Schema) -> 
     invariant ends_with(current.entries, recent)
 
     next = apply(current, change).record catch _ { continue }
-    proof recent_stay_last(current, next, change, recent)
+    proof lemmas.recent_stay_last(current, next, change, recent)
     spec recent = recent + renewed_by(current, next, change)
     current = next
   }
@@ -369,7 +322,7 @@ pub fn change_then_resume(record: Record, changes: [Change], schema: Schema) -> 
   spec drafted = draft.filter(entry => recent.has(entry))
   prove ends_with(current.drafted(), recent)
   prove every filed in current.drafted() { drafted.has(filed.entry) == recent.has(filed.entry) }
-  proof recent_outlast_resuming(current, draft, resumed, drafted)
+  proof lemmas.recent_outlast_resuming(current, draft, resumed, drafted)
   proof_only(
     every entry in draft {
       every field: Text { yields_only_to(drafted, resumed, entry, field) }
@@ -403,7 +356,7 @@ pub fn resume_obsolete_then_change(
       filed.group != group or is_obsolete(schema.slots, filed) or newer.has(filed.entry)
     }
   } by {
-    keeps_only_newer(schema, older, entry, newer)
+    lemmas.keeps_only_newer(schema, older, entry, newer)
   }
 
   last = entries_stay_as_entered(resumed, changes)
@@ -414,7 +367,7 @@ pub fn resume_obsolete_then_change(
       has_one_of(last, field, newer) or enters(last, changes, field, shown)
     }
   } by {
-    shows_nothing_obsolete(last, field)
+    lemmas.shows_nothing_obsolete(last, field)
   }
 
   last
@@ -430,7 +383,7 @@ pub fn resume_obsolete(schema: Schema, draft: [Entry]) -> Record {
   }
 
   resumed = Record.from_draft(schema, draft)
-  proof keeps_the_rest(schema.slots, entries_in(schema, draft), 0)
+  proof lemmas.keeps_the_rest(schema.slots, entries_in(schema, draft), 0)
   prove every entry in draft {
     if has_obsolete_value(schema, entry) { resumed.is_parked(entry) }
   } by {
@@ -456,8 +409,8 @@ pub fn resume_and_save(record: Record, schema: Schema) -> Bool {
   prove if has_obsolete_first(schema.slots, entries_in(schema, draft)) {
     resumed.has_entries(draft)
   } by {
-    reads_every_entry(record, schema, draft)
-    keeps_all(schema.slots, entries_in(schema, draft), 0)
+    lemmas.reads_every_entry(record, schema, draft)
+    lemmas.keeps_all(schema.slots, entries_in(schema, draft), 0)
   }
 
   prove if resumed.has_entries(draft)
@@ -488,10 +441,10 @@ pub fn resume_secret_then_change(record: Record, field: Str, changes: [Change]) 
 
   draft = record.draft()
   var current = Record.from_draft(record.schema, draft)
-  proof resumes_whole_draft(record, draft)
+  proof lemmas.resumes_whole_draft(record, draft)
   proof {
     if record.schema.positions.get(field) is some(at) {
-      drafts_whole_groups(record, record.schema.slots[at])
+      lemmas.drafts_whole_groups(record, record.schema.slots[at])
     }
   }
 
@@ -533,16 +486,6 @@ pub fn empty_texts_are_nowhere(record: Record, change: Change) -> Bool {
     and record.parked().all(entry => entry.value != empty)
     and record.draft().all(entry => entry.value != empty)
     and losses.all(loss => loss.value != empty)
-}
-
-// The change enters this parked value again, or clears a field that could hold it.
-spec fn takes_up(record: Record, change: Change, entry: Entry) -> Bool {
-  record.schema.are_equivalent(change.field, entry.field)
-    and if change.meaning(record.schema) is some(meaning) {
-      record.meant(entry) == meaning
-    } else {
-      record.can_hold(change.field, record.meant(entry))
-    }
 }
 
 fn are_equivalent(record: Record, a: Str, b: Str) -> Bool {
@@ -630,165 +573,6 @@ fn apply(record: Record, change: Change) -> Outcome {
     record.clear(change.field)
   }
 
-  proof parks_all_but_those_taken_up(record, outcome.record, change)
+  proof lemmas.parks_all_but_those_taken_up(record, outcome.record, change)
   outcome
-}
-
-proof fn parks_all_but_those_taken_up(record: Record, next: Record, change: Change) {
-  spec parked = record.parked_for(change.field)
-
-  require identical(next.schema, record.schema)
-  require next.parked_for(change.field)
-    == if change.meaning(record.schema) is some(meaning) {
-      parked.filter(filed => filed.meaning != meaning)
-    } else {
-      parked.filter(filed => not record.can_hold(change.field, filed.meaning))
-    }
-
-  claim every entry: Entry {
-    if record.schema.are_equivalent(change.field, entry.field) {
-      next.is_parked(entry) == (record.is_parked(entry) and not takes_up(record, change, entry))
-    }
-  }
-
-  lemmas.parked_for_has(record, change.field)
-  lemmas.parked_for_has(next, change.field)
-}
-
-// The value that a change entered, and the choices that it renewed.
-spec fn renewed_by(record: Record, next: Record, change: Change) -> [Entry] {
-  if change.is_idle(record) { return [] }
-  group = record.schema.group_of(change.field) else return []
-  next.entries
-    .filter(filed => is_renewed(record.schema.slots, record.cells, next.cells, group, filed))
-    .map(filed => filed.entry)
-}
-
-// If the entry is recent and the field could show it, the field has a recent value, or else it's
-// empty and the entry has been forgotten.
-spec fn yields_only_to(recent: [Entry], record: Record, entry: Entry, field: Str) -> Bool {
-  could_show =
-    record.schema.are_equivalent(entry.field, field) and record.can_hold(field, record.meant(entry))
-  not (recent.has(entry) and could_show)
-    or has_one_of(record, field, recent)
-    or (record.meaning_shown(field) is none and not record.remembers(entry))
-}
-
-// The field's value means the same as one of these entries, which was made in it or an equivalent
-// field.
-spec fn has_one_of(record: Record, field: Str, entries: [Entry]) -> Bool {
-  any entry in entries {
-    record.schema.are_equivalent(entry.field, field)
-      and record.meaning_shown(field) == record.meant(entry)
-  }
-}
-
-// Whatever comes after a recent entry is recent too.
-spec fn ends_with(entries: [Filed], recent: [Entry]) -> Bool {
-  every j in 0..entries.size {
-    every i in 0..j {
-      recent.has(entries[j].entry) or not recent.has(entries[i].entry)
-    }
-  }
-}
-
-proof fn recent_stay_last(record: Record, next: Record, change: Change, recent: [Entry]) {
-  require ends_with(record.entries, recent)
-  require if change.is_idle(record) {
-    next.entries == record.entries
-  } else {
-    record.renews(next, change.field)
-  }
-
-  claim ends_with(next.entries, recent + renewed_by(record, next, change))
-
-  if not change.is_idle(record) and record.schema.group_of(change.field) is some(group) {
-    prove every filed in next.entries {
-      renewed_by(record, next, change).has(filed.entry)
-        == is_renewed(record.schema.slots, record.cells, next.cells, group, filed)
-    }
-
-    prove every j in 0..next.entries.size {
-      every i in 0..j { is_later(next.entries, next.entries[j], next.entries[i]) }
-    }
-  }
-}
-
-proof fn kept_end_with(slots: [Slot], entries: [Filed], recent: [Entry], start: Int) {
-  require ends_with(entries, recent), start >= 0
-  claim ends_with(kept_from(slots, entries, start), recent)
-  decreases entries.size - start
-
-  if start < entries.size { kept_end_with(slots, entries, recent, start + 1) }
-}
-
-proof fn recent_outlast_resuming(record: Record, draft: [Entry], resumed: Record, recent: [Entry]) {
-  spec entries = entries_in(resumed.schema, draft)
-
-  require ends_with(record.drafted(), recent), draft == record.drafted().map(filed => filed.entry)
-  require resumed.entries == kept_from(resumed.schema.slots, entries, 0)
-
-  claim every entry in draft {
-    every field: Text { yields_only_to(recent, resumed, entry, field) }
-  }
-
-  reads_every_entry(record, resumed.schema, draft)
-  prove ends_with(entries, recent)
-  prove entries.map(filed => filed.entry) == draft
-  prove every filed in entries { as_filed(resumed.schema, filed.entry) == filed }
-  prove every index, filed in entries {
-    every field: Text { yields_only_to(recent, resumed, filed.entry, field) }
-  } by {
-    outlasts_resuming(resumed, recent, entries, index, field)
-  }
-}
-
-proof fn outlasts_resuming(
-  resumed: Record,
-  recent: [Entry],
-  entries: [Filed],
-  index: Int,
-  field: Str,
-) {
-  spec slots = resumed.schema.slots
-
-  require resumed.entries == kept_from(slots, entries, 0), ends_with(entries, recent)
-  require 0 <= index < entries.size,
-    as_filed(resumed.schema, entries[index].entry) == entries[index]
-
-  claim yields_only_to(recent, resumed, entries[index].entry, field)
-
-  filed = entries[index]
-  if recent.has(filed.entry)
-      and resumed.schema.are_equivalent(filed.entry.field, field)
-      and resumed.can_hold(field, filed.meaning) {
-    if resumed.remembers(filed.entry) {
-      kept_end_with(slots, entries, recent, 0)
-      recent_win(resumed, recent, filed.entry, field)
-    } else {
-      keeps_the_rest(slots, entries, 0)
-      lemmas.entered_has(resumed.entries, filed.group)
-      prove every kept in resumed.entries {
-        kept.group != filed.group or is_obsolete(slots, kept) or recent.has(kept.entry)
-      }
-
-      shows_nothing_obsolete(resumed, field)
-    }
-  }
-}
-
-proof fn recent_win(record: Record, recent: [Entry], entry: Entry, field: Str) {
-  require ends_with(record.entries, recent), record.remembers(entry), recent.has(entry)
-  require record.schema.are_equivalent(entry.field, field),
-    record.can_hold(field, record.meant(entry))
-  claim has_one_of(record, field, recent)
-
-  if record.schema.group_of(field) is some(group) {
-    unfold entered(record.entries, group)
-    own = entered(record.entries, group)
-    prove ends_with(own, recent)
-    prove any filed in own {
-      recent.has(filed.entry) and record.meaning_shown(field) == filed.meaning
-    }
-  }
 }

@@ -1,9 +1,10 @@
 // Facts that the proofs about a record share.
-part lemmas/changes, lemmas/loading, lemmas/reading
+part lemmas/changes, lemmas/loading, lemmas/reading, lemmas/resuming
 
 import ./cells { Cell, Entries, Entry, Filed }
 import ./record { Outcome, Record }
 import ./schema { Schema, Slot, depends_only_before }
+import ./spec/changes { Change, renewed_by, takes_up }
 import ./spec/definitions {
   all_fit, can_hold, comes_after, differ_only_in, ends_with_value, entered, has_newest_grounds,
   has_one_of_each_group, is_absent, is_allowed, is_as_stored, is_in_chosen_variant, is_in_domain,
@@ -11,7 +12,10 @@ import ./spec/definitions {
   is_resolved_outside, is_right, is_within_domains, keeps_other_groups, kept_ground, marks_needs,
   meaning_in, puts_renewed_last, renews_grounds, value_at, waits_for, without_fitting,
 }
-import ./spec/drafts { as_filed, has_obsolete_first }
+import ./spec/drafts {
+  as_filed, ends_with, entries_in, has_obsolete_first, has_obsolete_value, has_one_of, is_obsolete,
+  is_outdated, kept_from, yields_only_to,
+}
 import ./terms { Meaning }
 import ./value { Value }
 
@@ -173,9 +177,4 @@ internal proof fn parks_no_empty_text(record: Record) {
   claim every entry: Entry {
     if record.is_parked(entry) { entry.value != :text("") }
   }
-}
-
-internal proof fn last_entry_is_newest(record: Record, entry: Entry) {
-  require record.entries.last()?.entry == entry
-  claim record.newest_entry(entry.field) == record.meant(entry)
 }

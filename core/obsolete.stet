@@ -3,7 +3,7 @@
 import ./cells { Entries, Filed }
 import ./schema { Schema, Slot }
 import ./spec/definitions { is_filed_by_group, meaning_in }
-import ./spec/drafts { has_obsolete_first, is_obsolete, is_outdated, is_within_limits, kept_from }
+import ./spec/drafts { is_obsolete, is_within_limits, kept_from }
 import ./terms { Meaning, Unit, meaning_of, say }
 
 // All that decides which values a text or a number could take from an equivalent field.
@@ -180,31 +180,4 @@ spec fn takes_all_of(first: Slot, second: Slot) -> Bool {
 proof fn same_limits_take_the_same(first: Slot, second: Slot) {
   require limits_of(second) is some(limits) and limits_of(first) == limits
   claim takes_all_of(first, second)
-}
-
-internal proof fn obsolete_come_first(slots: [Slot], entries: [Filed], start: Size) {
-  claim has_obsolete_first(slots, kept_from(slots, entries, start))
-  decreases entries.size - start
-
-  if start < entries.size { obsolete_come_first(slots, entries, start + 1) }
-}
-
-// Resuming only forgets something if an entry is outdated.
-internal proof fn keeps_all(slots: [Slot], entries: [Filed], start: Size) {
-  require has_obsolete_first(slots, entries), start <= entries.size
-  claim kept_from(slots, entries, start) == entries[start..]
-  decreases entries.size - start
-
-  if start < entries.size { keeps_all(slots, entries, start + 1) }
-}
-
-internal proof fn keeps_the_rest(slots: [Slot], entries: [Filed], start: Size) {
-  claim every index in start..entries.size {
-    is_outdated(slots, entries, index) or kept_from(slots, entries, start).has(entries[index])
-  }
-
-  claim if start < entries.size { kept_from(slots, entries, start).last() == entries.last() }
-  decreases entries.size - start
-
-  if start < entries.size { keeps_the_rest(slots, entries, start + 1) }
 }

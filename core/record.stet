@@ -6,7 +6,7 @@ import ./cells {
   renew_grounds, replace_entry, resolve,
 }
 import ./lemmas
-import ./obsolete { forget_outdated, obsolete_come_first }
+import ./obsolete { forget_outdated }
 import ./report { Loss, Translated }
 import ./schema { Schema, Slot }
 import ./spec/definitions {

@@ -72,7 +72,7 @@ pub fn Record.from_draft(schema: Schema, draft: [Entry]) -> Record fails Refusal
   }
 
   var entries = file_all(schema, draft)
-  proof obsolete_come_first(schema.slots, entries, 0)
+  proof lemmas.obsolete_come_first(schema.slots, entries, 0)
   forget_outdated(schema, edit entries)
   record_of(schema, entries)
 }

@@ -11,7 +11,7 @@ internal proof fn remembers_its_group(record: Record, group: Size) {
   entered_has(record.entries, group)
 }
 
-internal proof fn parked_for_has(record: Record, field: Str) {
+proof fn parked_for_has(record: Record, field: Str) {
   claim every entry: Entry {
     if record.schema.are_equivalent(field, entry.field)
         and record.schema.group_of(field) is some(group) {
@@ -55,4 +55,25 @@ internal proof fn marked_fields_are_needed(record: Record, needs: [Bool], needed
   }
 
   prove every at, slot in record.schema.slots { needs[at] == needed.has(slot.path) }
+}
+
+internal proof fn parks_all_but_those_taken_up(record: Record, next: Record, change: Change) {
+  spec parked = record.parked_for(change.field)
+
+  require identical(next.schema, record.schema)
+  require next.parked_for(change.field)
+    == if change.meaning(record.schema) is some(meaning) {
+      parked.filter(filed => filed.meaning != meaning)
+    } else {
+      parked.filter(filed => not record.can_hold(change.field, filed.meaning))
+    }
+
+  claim every entry: Entry {
+    if record.schema.are_equivalent(change.field, entry.field) {
+      next.is_parked(entry) == (record.is_parked(entry) and not takes_up(record, change, entry))
+    }
+  }
+
+  parked_for_has(record, change.field)
+  parked_for_has(next, change.field)
 }

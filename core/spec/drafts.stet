@@ -1,6 +1,7 @@
 // What the claims about drafts are written in: how a schema reads one, which of its values are
 // obsolete, and which are kept. These are never compiled.
 import ../cells { Entry, Filed }
+import ../record { Record }
 import ../schema { Schema, Slot }
 import ../terms { Meaning }
 import ../value { Value }
@@ -79,4 +80,37 @@ pub spec fn kept_from(slots: [Slot], entries: [Filed], start: Int) -> [Filed] {
   filed = entries.get(start) else return []
   rest = kept_from(slots, entries, start + 1)
   if is_outdated(slots, entries, start) { rest } else { [filed] + rest }
+}
+
+// The field has the same active and parked values in both records.
+pub spec fn has_same_values(a: Record, b: Record, field: Str) -> Bool {
+  a.value_of(field) == b.value_of(field) and a.parked_for(field) == b.parked_for(field)
+}
+
+// The field's value means the same as one of these entries, which was made in it or an equivalent
+// field.
+pub spec fn has_one_of(record: Record, field: Str, entries: [Entry]) -> Bool {
+  any entry in entries {
+    record.schema.are_equivalent(entry.field, field)
+      and record.meaning_shown(field) == record.meant(entry)
+  }
+}
+
+// Whatever comes after a recent entry is recent too.
+pub spec fn ends_with(entries: [Filed], recent: [Entry]) -> Bool {
+  every j in 0..entries.size {
+    every i in 0..j {
+      recent.has(entries[j].entry) or not recent.has(entries[i].entry)
+    }
+  }
+}
+
+// If the entry is recent and the field could show it, the field has a recent value, or else it's
+// empty and the entry has been forgotten.
+pub spec fn yields_only_to(recent: [Entry], record: Record, entry: Entry, field: Str) -> Bool {
+  could_show =
+    record.schema.are_equivalent(entry.field, field) and record.can_hold(field, record.meant(entry))
+  not (recent.has(entry) and could_show)
+    or has_one_of(record, field, recent)
+    or (record.meaning_shown(field) is none and not record.remembers(entry))
 }
