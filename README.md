@@ -277,7 +277,7 @@ value from one field to another, it's the value that means the same there.
   parked, whatever is then done with the others.
 
 core/spec/ defines what a description permits, and what a value means.
-core/conformance.stet and core/laws.stet state the rules that span several calls. The proofs rely on
+core/laws/ states the rules that span several calls. The proofs rely on
 the claims of Stet's std and `graph`. They cover the calls that return, so nothing is proved about
 panics. That a schema has no field twice is checked as it's built.
 

@@ -1,21 +1,25 @@
 // Facts that the proofs about a record share.
-part lemmas/changes, lemmas/loading, lemmas/reading, lemmas/resuming
+part lemmas/changes, lemmas/conformance, lemmas/loading, lemmas/reading, lemmas/resuming
 
 import ./cells { Cell, Entries, Entry, Filed }
+import ./description { Description, Table }
 import ./record { Outcome, Record }
-import ./schema { Schema, Slot, depends_only_before }
-import ./spec/changes { Change, renewed_by, takes_up }
+import ./schema { Rule, Schema, Slot, depends_only_before }
+import ./spec/change { Change, renewed_by, takes_up }
 import ./spec/definitions {
-  all_fit, can_hold, comes_after, differ_only_in, ends_with_value, entered, has_newest_grounds,
-  has_one_of_each_group, is_absent, is_allowed, is_as_stored, is_in_chosen_variant, is_in_domain,
-  is_last_of_group, is_later, is_renewal, is_renewed, is_replacement, is_resolved,
-  is_resolved_outside, is_right, is_within_domains, keeps_other_groups, kept_ground, marks_needs,
-  meaning_in, puts_renewed_last, renews_grounds, value_at, waits_for, without_fitting,
+  all_fit, can_hold, comes_after, differ_only_in, ends_with_value, entered, group_shows,
+  has_newest_grounds, has_one_of_each_group, is_absent, is_allowed, is_as_stored,
+  is_in_chosen_variant, is_in_domain, is_last_of_group, is_later, is_renewal, is_renewed,
+  is_replacement, is_resolved, is_resolved_outside, is_right, is_within_domains, keeps_other_groups,
+  kept_ground, marks_needs, meaning_at, meaning_in, puts_renewed_last, renews_grounds, row_matches,
+  table_allows, value_at, waits_for, without_fitting,
 }
+import ./spec/descriptions { are_chosen, includes, permits, table_permits, tables_on }
 import ./spec/drafts {
   as_filed, ends_with, entries_in, has_obsolete_first, has_obsolete_value, has_one_of, is_obsolete,
   is_outdated, kept_from, yields_only_to,
 }
+import ./spec/layout { are_rules_for, has_fields_of, has_tables_of, is_rule_for }
 import ./terms { Meaning }
 import ./value { Value }
 

@@ -21,13 +21,46 @@ proof fn parked_for_has(record: Record, field: Str) {
   }
 }
 
-internal proof fn parks_what_isnt_shown(record: Record, parked: [Entry], field: Str) {
+proof fn parks_what_isnt_shown(record: Record, parked: [Entry], field: Str) {
   require every entry: Entry { parked.has(entry) == record.is_parked(entry) }
   claim every filed in record.entries_for(field) {
     record.shows(field, filed.meaning)
       or (parked.has(filed.entry)
         and record.meant(filed.entry) == filed.meaning
         and record.schema.are_equivalent(filed.entry.field, field))
+  }
+}
+
+// A value that a change takes out of another field is parked.
+internal proof fn parks_what_it_takes_out(
+  record: Record,
+  field: Str,
+  outcome: Outcome,
+  parked: [Entry],
+) {
+  spec slots = record.schema.slots
+  spec changed = record.schema.positions[field]
+
+  require record.leads_to(outcome, field), record.has_field(field)
+  require every entry: Entry { parked.has(entry) == outcome.record.is_parked(entry) }
+
+  claim every at, slot in slots {
+    if at != changed
+        and meaning_at(slots, record.cells, at) is some(meaning)
+        and not group_shows(slots, outcome.record.cells, slot.group, meaning) {
+      any entry in parked {
+        record.meant(entry) == meaning and record.schema.are_equivalent(entry.field, slot.path)
+      }
+    }
+  } by {
+    parks_what_isnt_shown(outcome.record, parked, slot.path)
+  }
+
+  prove every at, slot in slots {
+    if at != changed and meaning_at(slots, record.cells, at) is some(meaning) {
+      slot.group != slots[changed].group
+        and any filed in entered(outcome.record.entries, slot.group) { filed.meaning == meaning }
+    }
   }
 }
 
