@@ -1,10 +1,15 @@
 // Facts that the proofs about a record share.
-part lemmas/changes, lemmas/conformance, lemmas/loading, lemmas/reading, lemmas/resuming
+part lemmas/changes
+part lemmas/conformance
+part lemmas/loading
+part lemmas/reading
+part lemmas/resuming
+part lemmas/schemas
 
 import ./cells { Cell, Entries, Entry, Filed }
 import ./description { Description, Table }
 import ./record { Outcome, Record }
-import ./schema { Rule, Schema, Slot, depends_only_before }
+import ./schema { Branch, Rule, Schema, Slot, depends_only_before }
 import ./spec/change { Change, renewed_by, takes_up }
 import ./spec/definitions {
   all_fit, can_hold, comes_after, differ_only_in, ends_with_value, entered, group_shows,
@@ -19,6 +24,7 @@ import ./spec/drafts {
   as_filed, ends_with, entries_in, has_obsolete_first, has_obsolete_value, has_one_of, is_obsolete,
   is_outdated, kept_from, yields_only_to,
 }
+import ./spec/groups { precedes }
 import ./spec/layout { are_rules_for, has_fields_of, has_tables_of, is_rule_for }
 import ./terms { Meaning }
 import ./value { Value }

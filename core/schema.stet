@@ -3,8 +3,9 @@ import graph
 import ./description {
   Description, FlatField, Flaw, Table, depends_only_on_choices, has_no_secret_choice, is_by_path,
 }
+import ./equivalences { check_equivalents, check_marks, number_groups }
 import ./spec/definitions { meaning_in }
-import ./spec/descriptions { is_closed }
+import ./spec/groups { keeps_equivalents_apart, marks_equivalents_alike }
 import ./spec/layout {
   are_rules_for, has_equivalences_of, has_fields_of, has_rows, has_tables_of, is_rule_for,
   is_slot_for, is_translated_by,
@@ -207,115 +208,6 @@ fn rule_for(table: Table, positions: Map<Text, Size>) -> Rule {
   }
 }
 
-// Returns a number for each field, which it shares with its equivalents.
-fn number_groups(fields: Map<Text, FlatField>, equivalences: [List<Text>]) -> List<Size>
-    fails Flaw {
-  claim if succeeds { result.size == fields.size }
-  claim if succeeds {
-    every paths in equivalences { are_joined(paths, fields, result) }
-  }
-
-  claim if succeeds { joins_only_chains(equivalences, fields, result) }
-
-  var groups = graph.UnionFind()
-  for done, paths in equivalences {
-    invariant every list in equivalences[..done] {
-      are_joined(list, fields, roots(groups, fields.size))
-    }
-
-    invariant joins_only_chains(equivalences, fields, roots(groups, fields.size))
-
-    members = paths.map(path => fields.position(path) else fail Flaw.unknown_path(path))
-    for count, member in members {
-      invariant every list in equivalences[..done] {
-        are_joined(list, fields, roots(groups, fields.size))
-      }
-
-      invariant joins_only_chains(equivalences, fields, roots(groups, fields.size))
-      invariant every joined in members[..count] {
-        roots(groups, fields.size)[joined] == roots(groups, fields.size)[members[0]]
-      }
-
-      _ = groups.union(members[0], member)
-    }
-  }
-
-  groups.labels(fields.size)
-}
-
-// Fails if a record could have two equivalent fields at once. A group may have a field from each of
-// thousands of variants, so it's sorted, and then only neighbors have to be compared.
-fn check_equivalents(slots: [Slot]) fails Flaw {
-  claim if succeeds { keeps_equivalents_apart(slots) }
-
-  var order = List.filled_by(slots.size, at => at)
-  order.sort_by(
-    at => (slots[at].group, slots[at].within.map(branch => (branch.selector, branch.variant)))
-  )
-  prove every a in 0..order.size {
-    every b in 0..a { slots[order[b]].group <= slots[order[a]].group }
-  }
-
-  for rank in 1..order.size {
-    invariant every a in 0..min(rank, order.size) {
-      every b in 0..a {
-        if slots[order[b]].group == slots[order[a]].group {
-          precedes(slots[order[b]].within, slots[order[a]].within)
-        }
-      }
-    }
-
-    first = slots[order[rank - 1]]
-    second = slots[order[rank]]
-    if first.group == second.group and not forks_before(first.within, second.within) {
-      fail :active_together(first.path, second.path)
-    }
-
-    prove every b in 0..rank {
-      if slots[order[b]].group == second.group { precedes(slots[order[b]].within, second.within) }
-    } by {
-      precedes_is_transitive(slots[order[b]].within, first.within, second.within)
-    }
-  }
-}
-
-// Fails if a secret field is equivalent to one that isn't, whose values a draft would keep.
-fn check_marks(slots: [Slot]) fails Flaw {
-  claim succeeds == marks_equivalents_alike(slots)
-
-  var secrets = Map<Size, Size>()
-  for at, slot in slots {
-    invariant every group, secret in secrets {
-      secret < at and slots[secret].is_secret and slots[secret].group == group
-    }
-
-    invariant every done in slots[..at] { secrets.has(done.group) or not done.is_secret }
-
-    if slot.is_secret { secrets[slot.group] = at }
-  }
-
-  for slot in slots {
-    if not slot.is_secret and secrets.get(slot.group) is some(at) {
-      fail :unmarked_equivalent(slots[at].path, slot.path)
-    }
-  }
-}
-
-// Whether two fields part ways at a single `one_of`, with the first in the variant that sorts
-// first.
-fn forks_before(first: [Branch], second: [Branch]) -> Bool {
-  claim if result { precedes(first, second) }
-
-  for depth in 0..min(first.size, second.size) {
-    if first[depth].selector != second[depth].selector { return false }
-    if first[depth].variant != second[depth].variant {
-      return first[depth].variant < second[depth].variant
-    }
-  }
-
-  false
-}
-
 // The claims above are written in terms of these definitions.
 
 internal spec fn Schema.group_of(self, path: Str) -> Size? {
@@ -353,28 +245,6 @@ internal spec fn is_index_of(positions: Map<Text, Size>, slots: [Slot]) -> Bool 
 internal spec fn depends_only_before(slot: Slot, end: Int) -> Bool {
   (every branch in slot.within { branch.selector < end }) and every rule in slot.rules {
     every parent in rule.parents { parent < end }
-  }
-}
-
-// Any two equivalent fields need different variants of some `one_of`.
-internal spec fn keeps_equivalents_apart(slots: [Slot]) -> Bool {
-  every i, a in slots {
-    every j, b in slots {
-      if i != j and a.group == b.group {
-        any x in a.within {
-          any y in b.within { x.selector == y.selector and x.variant != y.variant }
-        }
-      }
-    }
-  }
-}
-
-// Equivalent fields are all secret, or none of them is.
-spec fn marks_equivalents_alike(slots: [Slot]) -> Bool {
-  opaque
-
-  every a in slots {
-    every b in slots { a.group != b.group or a.is_secret == b.is_secret }
   }
 }
 
@@ -459,49 +329,4 @@ proof fn search_finds_grounds(slots: [Slot], group: Size, found: [Size], end: Si
   decreases end
 
   if end > 0 { search_finds_grounds(slots, group, found, end - 1) }
-}
-
-spec fn root(groups: graph.UnionFind, member: Size) -> Size {
-  var searched = groups
-  searched.find(member)
-}
-
-spec fn roots(groups: graph.UnionFind, count: Size) -> [Size] {
-  range_list(0, count).map(member => root(groups, member))
-}
-
-spec fn are_joined(paths: [Text], fields: Map<Text, FlatField>, groups: [Size]) -> Bool {
-  groups.size == fields.size and every a in paths {
-    every b in paths {
-      fields.position(a) is some(i) and fields.position(b) is some(j) and groups[i] == groups[j]
-    }
-  }
-}
-
-spec fn joins_only_chains(
-  equivalences: [List<Text>],
-  fields: Map<Text, FlatField>,
-  groups: [Size],
-) -> Bool {
-  groups.size == fields.size and every paths: Set<Text> {
-    if is_closed(paths, equivalences) {
-      every i in 0..groups.size {
-        every j in 0..groups.size {
-          groups[i] != groups[j] or paths.has(fields.key_at(i)) == paths.has(fields.key_at(j))
-        }
-      }
-    }
-  }
-}
-
-spec fn precedes(first: [Branch], second: [Branch]) -> Bool {
-  any depth in 0..min(first.size, second.size) {
-    first[depth].selector == second[depth].selector
-      and first[depth].variant < second[depth].variant
-      and every above in 0..depth { first[above] == second[above] }
-  }
-}
-
-proof fn precedes_is_transitive(a: [Branch], b: [Branch], c: [Branch]) {
-  claim if precedes(a, b) and precedes(b, c) { precedes(a, c) }
 }
