@@ -1,6 +1,7 @@
 // Works out the active record from all that the user has entered. A switch only changes which
 // variant was entered, and moves no other value, which is why switching back restores them all.
 import json { Json }
+import ./grounds { grounds_of }
 import ./lemmas
 import ./schema { Rule, Schema, Slot }
 import ./spec/definitions {
@@ -130,7 +131,7 @@ internal fn renew_grounds(
     entries.last() == last
   }
 
-  grounds = schema.grounds(changed)
+  grounds = grounds_of(schema, changed)
   var renewed = Map<Size, Meaning>()
   for at, cell in after {
     invariant every done in 0..at {

@@ -1,4 +1,5 @@
-// Facts that the proofs about a record share.
+// The steps of the proofs, kept out of the code's way. This file has the facts about cells and
+// lists of entries that its parts share.
 part lemmas/changes
 part lemmas/conformance
 part lemmas/loading
@@ -7,9 +8,13 @@ part lemmas/resuming
 part lemmas/schemas
 
 import ./cells { Cell, Entries, Entry, Filed }
-import ./description { Description, Table }
+import ./description {
+  Description, FlatField, Table, depends_only_on_choices, has_no_secret_choice, is_by_path,
+}
 import ./record { Outcome, Record }
-import ./schema { Branch, Rule, Schema, Slot, depends_only_before }
+import ./schema {
+  Branch, Rule, Schema, Slot, depends_only_before, is_index_of, nothing_depends_on_secrets,
+}
 import ./spec/change { Change, renewed_by, takes_up }
 import ./spec/definitions {
   all_fit, can_hold, comes_after, differ_only_in, ends_with_value, entered, group_shows,
@@ -24,8 +29,8 @@ import ./spec/drafts {
   as_filed, ends_with, entries_in, has_obsolete_first, has_obsolete_value, has_one_of, is_obsolete,
   is_outdated, kept_from, yields_only_to,
 }
-import ./spec/groups { precedes }
-import ./spec/layout { are_rules_for, has_fields_of, has_tables_of, is_rule_for }
+import ./spec/groups { is_parent_group, precedes, rests_on }
+import ./spec/layout { are_rules_for, has_fields_of, has_tables_of, is_rule_for, is_slot_for }
 import ./terms { Meaning }
 import ./value { Value }
 

@@ -1,9 +1,10 @@
 // The calls that the laws share. This file promises nothing of its own.
 import ../cells { Entry }
+import ../grounds { grounds_of }
 import ../lemmas
 import ../record { Outcome, Record }
-import ../schema { rests_on }
 import ../spec/change { Change, holds_wherever_it_fits, takes_up }
+import ../spec/groups { rests_on }
 import ../terms { Meaning, meaning_of }
 import ../value { Value }
 
@@ -97,7 +98,7 @@ internal fn builds_on(record: Record, change: Change, choice: Str) -> Bool {
   schema.positions.get(change.field) is some(i)
     and schema.positions.get(choice) is some(j)
     and schema.slots[i].group != schema.slots[j].group
-    and schema.grounds(schema.slots[i].group).has(schema.slots[j].group)
+    and grounds_of(schema, schema.slots[i].group).has(schema.slots[j].group)
 }
 
 // Some other value is active in this field or an equivalent one.

@@ -2,9 +2,10 @@
 // compiled, and call none of the code that they judge.
 import ../cells { Cell, Entries, Filed }
 import ../report { Loss, Translated }
-import ../schema { Rule, Schema, Slot, rests_on }
+import ../schema { Rule, Schema, Slot }
 import ../terms { Meaning }
 import ../value { Domain, Value }
+import ./groups { rests_on }
 
 // An empty text is no value.
 pub spec fn unless_empty(value: Value?) -> Value? {

@@ -1,4 +1,5 @@
-// What the claims about groups of equivalent fields are written in. These are never compiled.
+// What the claims about groups of equivalent fields are written in: which fields share a group,
+// and which groups rest on others. These are never compiled.
 import graph
 import ../description { FlatField }
 import ../schema { Branch, Slot }
@@ -67,5 +68,45 @@ pub spec fn precedes(first: [Branch], second: [Branch]) -> Bool {
     first[depth].selector == second[depth].selector
       and first[depth].variant < second[depth].variant
       and every above in 0..depth { first[above] == second[above] }
+  }
+}
+
+// A field of the group is a `one_of` around this one, or a choice in one of its tables.
+pub spec fn depends_on(slots: [Slot], slot: Slot, group: Size) -> Bool {
+  (any branch in slot.within { slots.get(branch.selector)?.group == group })
+    or any rule in slot.rules {
+      any parent in rule.parents { slots.get(parent)?.group == group }
+    }
+}
+
+pub spec fn is_parent_group(slots: [Slot], child: Size, parent: Size) -> Bool {
+  any slot in slots { slot.group == child and depends_on(slots, slot, parent) }
+}
+
+pub spec fn lists_parent_groups(groups: Map<Size, Set<Size>>, slots: [Slot]) -> Bool {
+  opaque
+
+  every child: Size {
+    every parent: Size {
+      (groups.get(child) is some(parents) and parents.has(parent))
+        == is_parent_group(slots, child, parent)
+    }
+  }
+}
+
+pub spec fn has_all_parents(slots: [Slot], groups: Set<Size>) -> Bool {
+  every child in groups {
+    every parent: Size {
+      if is_parent_group(slots, child, parent) { groups.has(parent) }
+    }
+  }
+}
+
+// The groups are the same, or a chain of dependencies leads from the first to the second.
+pub spec fn rests_on(slots: [Slot], group: Size, ground: Size) -> Bool {
+  opaque
+
+  every groups: Set<Size> {
+    if groups.has(group) and has_all_parents(slots, groups) { groups.has(ground) }
   }
 }
