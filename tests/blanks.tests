@@ -1,24 +1,17 @@
 // Forms post an empty text for each box that's left blank.
-import rekind { Description, Entry, Field, Loss, Record, Schema, Value }
-import ./samples { after, card_or_bank, filled, holder, linked, owner, paid_by_card, shown }
+import rekind { Description, Field, Loss, Record, Schema }
+import ./helpers { after, draft_of, filled, load, shown }
+import ./samples { card_or_bank, holder, linked, owner, paid_by_card }
 
 const number = "method.card.number"
 const iban = "method.bank.iban"
 
-fn schema() -> Schema { Schema(linked(card_or_bank())) }
-
-fn load(texts: [(Str, Str)]) -> Record {
-  Record.load(schema(), Map.of(texts, ((field, text)) => (copy field, Value.text(text))))
-}
-
-fn resume(texts: [(Str, Str)]) -> Record {
-  Record.from_draft(schema(), texts.map(((field, text)) => Entry { field, value: :text(text) }))
-}
+fn form() -> Description { linked(card_or_bank()) }
 
 const posted: List<(Str, Str)> = [("method", "card"), (holder, ""), (number, "42"), (iban, "")]
 
 test "a blank box doesn't hide a parked value, and isn't a loss" {
-  record = filled(linked(card_or_bank()), [
+  record = filled(form(), [
     ("method", "bank"),
     (owner, "Annabel Lee"),
     ("method", "card"),
@@ -33,25 +26,28 @@ test "a blank box doesn't hide a parked value, and isn't a loss" {
 }
 
 test "an empty text that was stored or drafted isn't there, even in a variant that isn't chosen" {
-  record = each(load(posted), resume(posted))
+  record = each(load(form(), posted), Record.from_draft(Schema(form()), draft_of(posted)))
   expect shown(record) == "method=card method.card.number=42"
   expect record.parked().is_empty() and record.needed() == [holder]
   expect record.draft().map(entry => entry.field) == ["method", number]
 }
 
 test "an empty text in an old draft doesn't hide the value before it" {
-  expect resume([("method", "bank"), (owner, "Bo"), (holder, "")]).get(owner) == :text("Bo")
+  expect Record.from_draft(
+    Schema(form()),
+    draft_of([("method", "bank"), (owner, "Bo"), (holder, "")]),
+  ).get(owner) == :text("Bo")
 }
 
 test "an empty text is refused for an unknown field, and can't be entered in an inactive one" {
-  expect load(posted).enter(iban, :text("")) fails :inactive_field("method.bank.iban")
-  expect load(posted).switch("nope", "") fails :unknown_field("nope")
-  expect load([("nope", "")]) fails :unknown_field("nope")
-  expect resume([("nope", "")]) fails :unknown_field("nope")
+  expect load(form(), posted).enter(iban, :text("")) fails :inactive_field("method.bank.iban")
+  expect load(form(), posted).switch("nope", "") fails :unknown_field("nope")
+  expect load(form(), [("nope", "")]) fails :unknown_field("nope")
+  expect Record.from_draft(Schema(form()), draft_of([("nope", "")])) fails :unknown_field("nope")
 }
 
 test "switching to an empty text clears the variant" {
-  outcome = load(posted).switch("method", "")
+  outcome = load(form(), posted).switch("method", "")
   expect outcome.record.values().is_empty() and outcome.needed == ["method"]
   expect outcome.losses == [Loss { field: number, value: :text("42"), reason: :no_field }]
 }
@@ -65,7 +61,11 @@ test "an empty text clears a field of any kind" {
 
 test "a text of spaces is a value" {
   texts: List<(Str, Str)> = [("method", "card"), (holder, " ")]
-  record = each(load(texts), resume(texts), filled(card_or_bank(), texts))
+  record = each(
+    load(form(), texts),
+    Record.from_draft(Schema(form()), draft_of(texts)),
+    filled(card_or_bank(), texts),
+  )
   expect record.get(holder) == :text(" ") and record.needed() == [number]
 }
 

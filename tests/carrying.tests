@@ -1,12 +1,8 @@
-import rekind { Description, Field, Loss, Record, Schema, Table, Variant }
-import ./samples { after, filled, payment, row, shown, words }
+import rekind { Description, Field, Loss, Record, Table, Variant }
+import ./helpers { after, filled, resume, row, shown, words }
+import ./samples { delivery, destinations, holder, linked, owner, payment, post_zip, posted_home }
 
-const holder = "method.card.holder"
-const owner = "method.bank.owner"
-
-fn payment_with(texts: [(Str, Str)]) -> Record {
-  filled(Description { ..payment(), equivalences: [[holder, owner]] }, texts)
-}
+fn payment_with(texts: [(Str, Str)]) -> Record { filled(linked(payment()), texts) }
 
 test "a value moves to its equivalent field, and not to one that only shares its name" {
   record = payment_with([
@@ -117,7 +113,7 @@ fn colored_shirt() -> Record {
     ],
   }
 
-  after(Record.from_draft(Schema(description), shirt_then_shoe().draft()), [("kind", "shirt")])
+  after(resume(shirt_then_shoe(), description), [("kind", "shirt")])
 }
 
 test "an entry keeps the choice that an equivalent field rests on" {
@@ -146,21 +142,8 @@ test "a parked value that's entered again or cleared isn't parked when the field
 }
 
 test "a nested variant is carried too, and then the fields in it" {
-  address = Field.one_of("address", [Variant { name: "home", fields: [Field.text("zip")] }])
-  description = Description {
-    fields: [Field.one_of("by", ["post", "van"].map(name => Variant { name, fields: [address] }))],
-    equivalences: [
-      ["by.post.address", "by.van.address"],
-      ["by.post.address.home.zip", "by.van.address.home.zip"],
-    ],
-  }
-
-  record = filled(description, [
-    ("by", "post"),
-    ("by.post.address", "home"),
-    ("by.post.address.home.zip", "101"),
-  ])
+  record = posted_home(delivery([destinations, [post_zip, "by.van.to.home.zip"]]))
   outcome = record.switch("by", "van")
-  expect shown(outcome.record) == "by=van by.van.address=home by.van.address.home.zip=101"
+  expect shown(outcome.record) == "by=van by.van.to=home by.van.to.home.zip=101"
   expect outcome.losses.is_empty()
 }

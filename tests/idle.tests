@@ -1,6 +1,6 @@
 // Changes that should make no difference: a blank for an empty field, and a change made twice.
-import rekind { Description, Field, Outcome, Record, Schema, Table, Variant }
-import ./samples { after, filled, row, words }
+import rekind { Description, Field, Outcome, Record, Table, Variant }
+import ./helpers { after, filled, resume, row, words }
 
 fn currency_table(country: Str, currency: Str) -> Table {
   Table {
@@ -75,7 +75,7 @@ const card_currency = "method.card.currency"
 
 // In a card the currency depends on the country, and in a bank it's the other way around. So each
 // of the two rests on the other.
-fn payment() -> Description {
+fn two_way_payment() -> Description {
   variants = ["card", "bank"].map(name => Variant { name, fields: country_and_currency() })
   Description {
     fields: [Field.one_of("method", variants), Field.text("note").optional()],
@@ -92,7 +92,7 @@ fn payment() -> Description {
 }
 
 fn card_payment() -> Record {
-  card = filled(payment(), [("note", "a gift"), ("method", "card")])
+  card = filled(two_way_payment(), [("note", "a gift"), ("method", "card")])
   back_in_germany(card, card_country, card_currency)
 }
 
@@ -121,7 +121,7 @@ test "a change that's made again after another one renews its choices" {
 
 test "a draft doesn't say what the last change was, so it isn't a repeat after resuming" {
   record = card_payment()
-  resumed = Record.from_draft(Schema(payment()), record.draft())
+  resumed = resume(record, two_way_payment())
   expect after(resumed, [(card_country, "DE"), (card_country, "CH")]).get(card_currency)
     == :text("EUR")
 }

@@ -1,5 +1,5 @@
 import rekind { Description, Field, Flaw, Loss, Refusal, Schema, Table, Translated, Variant }
-import ./samples { row }
+import ./helpers { row }
 
 test "a loss names both fields when a value can't be carried" {
   misfit = Loss { field: "a", value: :number(12), reason: :misfit("b", :too_large(9)) }

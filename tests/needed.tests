@@ -1,8 +1,8 @@
 import rekind { Description, Field, Table, Variant }
-import ./samples { filled, row, words }
+import ./helpers { filled, row, words }
 
 // Only a plane reaches the island, lithium can't fly, and a pickup has no carrier.
-fn parcel() -> Description {
+fn island_parcel() -> Description {
   Description {
     fields: [
       Field.choice("to", words("island mainland pickup")),
@@ -25,23 +25,23 @@ fn parcel() -> Description {
 }
 
 test "a choice is needed when its tables each offer something, but agree on nothing" {
-  record = filled(parcel(), [("to", "island"), ("cell", "lithium")])
+  record = filled(island_parcel(), [("to", "island"), ("cell", "lithium")])
   expect record.needed() == ["by"] and record.options("by").is_empty()
 }
 
 test "a choice is let off when one table leaves it nothing, even while another is waiting" {
-  expect filled(parcel(), [("to", "pickup"), ("cell", "lithium")]).needed().is_empty()
-  expect filled(parcel(), [("to", "pickup")]).needed() == ["cell"]
+  expect filled(island_parcel(), [("to", "pickup"), ("cell", "lithium")]).needed().is_empty()
+  expect filled(island_parcel(), [("to", "pickup")]).needed() == ["cell"]
 }
 
 test "a row that allows nothing lets a choice off, as a missing row does" {
-  var description = parcel()
+  var description = island_parcel()
   description.tables[0].rows.push(row("pickup", ""))
   expect filled(description, [("to", "pickup")]).needed() == ["cell"]
 }
 
 test "an optional choice whose tables disagree is needed if a required one waits for it" {
-  var description = parcel()
+  var description = island_parcel()
   description.fields[2] = description.fields[2].optional()
   description.fields.push(Field.choice("service", words("express standard")))
   description.tables.push(Table {
@@ -55,7 +55,7 @@ test "an optional choice whose tables disagree is needed if a required one waits
 }
 
 // Only the city is required.
-fn address() -> Description {
+fn city_form() -> Description {
   Description {
     fields: [
       Field.choice("country", words("US SG")).optional(),
@@ -70,19 +70,19 @@ fn address() -> Description {
 }
 
 test "the choices that a needed one waits for are needed, all the way up" {
-  expect filled(address(), []).needed() == ["country", "region", "city"]
-  expect filled(address(), [("country", "US")]).needed() == ["region", "city"]
-  expect filled(address(), [("country", "SG")]).needed().is_empty()
+  expect filled(city_form(), []).needed() == ["country", "region", "city"]
+  expect filled(city_form(), [("country", "US")]).needed() == ["region", "city"]
+  expect filled(city_form(), [("country", "SG")]).needed().is_empty()
 }
 
 test "a choice isn't needed if only optional ones wait for it" {
-  var description = address()
+  var description = city_form()
   description.fields[2] = description.fields[2].optional()
   expect filled(description, []).needed().is_empty()
 }
 
 test "a choice that several wait for is listed once, in the order of the fields" {
-  var description = address()
+  var description = city_form()
   description.fields.reverse()
   description.tables.push(Table {
     field: "city",

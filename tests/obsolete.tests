@@ -1,14 +1,9 @@
 // Drafts with a value that no field could take under the description that resumes them.
 import rekind { Description, Entry, Field, Record, Schema, Table, Variant }
-import ./samples { after, filled, row, shown, words }
+import ./helpers { after, filled, parked, resume, row, shown, words }
 
-fn resume(record: Record, description: Description) -> Record {
-  Record.from_draft(Schema(description), record.draft())
-}
-
-fn parked(record: Record) -> Text { record.parked().map(entry => "{entry.value}").join(" ") }
-
-fn payment(by_card: Str, by_bank: Str) -> Description {
+// An amount, in one of the currencies that its method allows.
+fn currencies(by_card: Str, by_bank: Str) -> Description {
   Description {
     fields: [
       Field.one_of("method", [Variant { name: "card" }, Variant { name: "bank" }]),
@@ -27,7 +22,7 @@ fn payment(by_card: Str, by_bank: Str) -> Description {
 
 // JPY was chosen for the card, and then another currency for the bank.
 fn fifty_by_card(later: Str) -> Record {
-  record = filled(payment("JPY USD", "USD EUR"), [
+  record = filled(currencies("JPY USD", "USD EUR"), [
     ("method", "card"),
     ("currency", "JPY"),
     ("method", "bank"),
@@ -38,31 +33,31 @@ fn fifty_by_card(later: Str) -> Record {
 }
 
 test "if the currency on screen is withdrawn, an older one doesn't take its place" {
-  resumed = resume(fifty_by_card("USD"), payment("JPY", "EUR"))
+  resumed = resume(fifty_by_card("USD"), currencies("JPY", "EUR"))
   expect shown(resumed) == "method=card amount=50"
   expect resumed.needed() == ["currency"] and parked(resumed) == "USD"
 
-  again = resume(after(resumed, [("currency", "JPY")]), payment("JPY", "EUR"))
+  again = resume(after(resumed, [("currency", "JPY")]), currencies("JPY", "EUR"))
   expect shown(again) == "method=card amount=50 currency=JPY" and parked(again) == "USD"
 }
 
 test "an obsolete value outlasts clearing its field, and returns when its option does" {
-  resumed = resume(fifty_by_card("USD"), payment("JPY", "EUR"))
+  resumed = resume(fifty_by_card("USD"), currencies("JPY", "EUR"))
   cleared = after(resumed, [("currency", "JPY")]).clear("currency").record
   expect cleared.needed() == ["currency"] and parked(cleared) == "USD"
 
-  again = resume(cleared, payment("JPY USD", "USD EUR"))
+  again = resume(cleared, currencies("JPY USD", "USD EUR"))
   expect again.get("currency") == :text("USD")
   expect again.parked().is_empty() and again.needed().is_empty()
 }
 
 test "a value that's newer than an obsolete one is untouched" {
-  resumed = resume(fifty_by_card("USD"), payment("USD", "USD EUR"))
+  resumed = resume(fifty_by_card("USD"), currencies("USD", "USD EUR"))
   expect resumed.get("currency") == :text("USD") and parked(resumed) == "JPY"
 }
 
 test "a value that only a table rules out isn't obsolete, so an older one may show" {
-  resumed = resume(fifty_by_card("USD"), payment("JPY", "USD EUR"))
+  resumed = resume(fifty_by_card("USD"), currencies("JPY", "USD EUR"))
   expect resumed.get("currency") == :text("JPY") and parked(resumed) == "USD"
 }
 
@@ -70,12 +65,12 @@ test "an older value is forgotten even if it was on screen" {
   record = fifty_by_card("EUR")
   expect record.get("currency") == :text("JPY")
 
-  resumed = resume(record, payment("JPY USD", "USD"))
+  resumed = resume(record, currencies("JPY USD", "USD"))
   expect resumed.needed() == ["currency"] and parked(resumed) == "EUR"
 }
 
 test "an older value that's obsolete too stays parked" {
-  expect parked(resume(fifty_by_card("USD"), payment("EUR", "EUR"))) == "JPY USD"
+  expect parked(resume(fifty_by_card("USD"), currencies("EUR", "EUR"))) == "JPY USD"
 }
 
 const small = "order.small.count"
@@ -128,7 +123,7 @@ test "an older value may show once an equivalence is removed" {
 
 test "an empty text in an old draft isn't an obsolete value" {
   draft = ["USD", ""].map(text => Entry { field: "currency", value: :text(text) })
-  expect parked(Record.from_draft(Schema(payment("JPY", "USD")), draft)) == "USD"
+  expect parked(Record.from_draft(Schema(currencies("JPY", "USD")), draft)) == "USD"
 }
 
 // Near is by road. Far is by the given variant, which is road again once sea has been removed.

@@ -1,11 +1,8 @@
 // Drafts that are resumed after their description has changed.
 import json
-import rekind { Description, Entry, Field, Record, Schema, Variant }
-import ./samples { after, card_or_bank, filled, holder, linked, owner, payment, shown }
-
-fn resume(record: Record, description: Description) -> Record {
-  Record.from_draft(Schema(description), json.decode<List<Entry>>(json.encode(record.draft())))
-}
+import rekind { Entry, Record, Schema }
+import ./helpers { after, filled, resume, shown }
+import ./samples { card_or_bank, delivery, destinations, holder, linked, owner, payment, post_zip }
 
 test "when two fields are joined, the value that was entered last wins" {
   record = filled(card_or_bank(), [
@@ -38,13 +35,6 @@ test "a later value that doesn't fit is parked, and wins where it does" {
   expect after(resumed, [("method", "bank")]).get(owner) == :text("Annabel Lee")
 }
 
-fn delivery(take equivalences: List<List<Text>>) -> Description {
-  home = Variant { name: "home", fields: [Field.text("zip")] }
-  to = Field.one_of("to", [home, Variant { name: "depot" }])
-  carriers = ["post", "van"].map(name => Variant { name, fields: [to] })
-  Description { fields: [Field.one_of("by", carriers)], equivalences }
-}
-
 test "a choice that was renewed counts from then" {
   record = filled(delivery([]), [
     ("by", "post"),
@@ -54,23 +44,23 @@ test "a choice that was renewed counts from then" {
     ("by", "post"),
   ])
 
-  joined = delivery([["by.post.to", "by.van.to"]])
+  joined = delivery([destinations])
   expect shown(resume(record, joined)) == "by=post by.post.to=depot"
   expect shown(resume(after(record, [("by.post.to", "home")]), joined)) == "by=post by.post.to=home"
-  expect shown(resume(after(record, [("by.post.to.home.zip", "101")]), joined))
+  expect shown(resume(after(record, [(post_zip, "101")]), joined))
     == "by=post by.post.to=home by.post.to.home.zip=101"
 }
 
 test "an entry is newer than the choices that it renewed" {
-  record = filled(delivery([["by.post.to", "by.van.to"]]), [
+  record = filled(delivery([destinations]), [
     ("by", "van"),
     ("by.van.to", "home"),
     ("by", "post"),
-    ("by.post.to.home.zip", "101"),
+    (post_zip, "101"),
   ])
 
-  resumed = resume(record, delivery([["by.post.to.home.zip", "by.van.to"]]))
-  expect after(resumed, [("by.post.to", "home")]).get("by.post.to.home.zip") == :text("101")
+  resumed = resume(record, delivery([[post_zip, "by.van.to"]]))
+  expect after(resumed, [("by.post.to", "home")]).get(post_zip) == :text("101")
 }
 
 test "resuming parks what no longer fits, and refuses a removed field" {

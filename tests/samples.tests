@@ -1,5 +1,6 @@
-// Descriptions and helpers that the other tests share.
-import rekind { Description, Field, Record, Row, Schema, Translation, Value, Variant }
+// Descriptions and records that the example tests share.
+import rekind { Description, Field, Record, Variant }
+import ./helpers { filled, means, words }
 
 pub fn payment() -> Description {
   card = Variant {
@@ -95,21 +96,6 @@ pub fn product() -> Description {
 pub const grams = "kind.shirt.grams"
 pub const kg = "kind.coat.kg"
 
-pub fn means(field: Str, meanings: [(Text, Value)]) -> Translation {
-  :words(field, Map.of_pairs(copy meanings))
-}
-
-// Starts a record, and enters these texts in order.
-pub fn filled(description: Description, texts: [(Str, Str)]) -> Record {
-  after(Record(Schema(description)), texts)
-}
-
-pub fn after(record: Record, texts: [(Str, Str)]) -> Record {
-  var changed = copy record
-  for (field, text) in texts { changed = changed.enter(field, :text(text)).record }
-  changed
-}
-
 pub fn paid_by_card() -> Record {
   record = filled(payment(), [
     ("method", "card"),
@@ -128,12 +114,24 @@ pub fn paid_by_sepa() -> Record {
   ])
 }
 
-// The active values, on one line.
-pub fn shown(record: Record) -> Text {
-  record.values().map((field, value) => "{field}={value}").join(" ")
+// Both the post and a van go to a depot, or to a home that has a zip.
+pub fn delivery(take equivalences: List<List<Text>>, van_home: Str = "home") -> Description {
+  carriers = [("post", "home"), ("van", van_home)].map(((name, home)) => Variant {
+    name,
+    fields: [
+      Field.one_of("to", [
+        Variant { name: home, fields: [Field.text("zip")] },
+        Variant { name: "depot" },
+      ]),
+    ],
+  })
+
+  Description { fields: [Field.one_of("by", carriers)], equivalences }
 }
 
-// A row of a table, with spaces between its options.
-pub fn row(when: Str, allow: Str) -> Row { Row { when: words(when), allow: words(allow) } }
+pub const destinations: List<Text> = ["by.post.to", "by.van.to"]
+pub const post_zip = "by.post.to.home.zip"
 
-pub fn words(text: Str) -> List<Text> { text.words().map(word => copy word) }
+pub fn posted_home(description: Description) -> Record {
+  filled(description, [("by", "post"), ("by.post.to", "home"), (post_zip, "101")])
+}

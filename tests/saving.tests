@@ -1,12 +1,9 @@
 import json
-import rekind { Description, Entry, Field, Record, Schema, Value, Variant }
-import ./samples { after, paid_by_card, paid_by_sepa, payment, shown }
-
-fn stored(texts: [(Str, Str)]) -> Map<Text, Value> {
-  Map.of(texts, ((field, text)) => (copy field, Value.text(text)))
+import rekind { Description, Entry, Field, Record, Schema }
+import ./helpers { after, filled, load, resume, shown }
+import ./samples {
+  delivery, destinations, holder, linked, owner, paid_by_card, paid_by_sepa, payment, post_zip,
 }
-
-fn load(texts: [(Str, Str)]) -> Record { Record.load(Schema(payment()), stored(texts)) }
 
 test "stored values load in any order" {
   values = paid_by_sepa().values()
@@ -15,39 +12,30 @@ test "stored values load in any order" {
 }
 
 test "a stored value that's forbidden is refused" {
-  expect load([("tip", "5")]) fails :unknown_field("tip")
-  expect load([("cents", "5")]) fails :misfit("cents", :wrong_type)
-  expect load([("method", "cash"), ("method.card.holder", "Ann")]) fails :inactive_field(
-    "method.card.holder"
-  )
-  expect load([("method.card.holder", "Ann"), ("method", "crad")]) fails :misfit(
+  expect load(payment(), [("tip", "5")]) fails :unknown_field("tip")
+  expect load(payment(), [("cents", "5")]) fails :misfit("cents", :wrong_type)
+  expect load(payment(), [("method", "cash"), (holder, "Ann")]) fails :inactive_field(holder)
+  expect load(payment(), [(holder, "Ann"), ("method", "crad")]) fails :misfit(
     "method",
     :not_an_option,
   )
 }
 
 test "a stray value is blamed, and not a field that it would rule out if it were carried" {
-  home = Variant { name: "home", fields: [Field.text("zip")] }
-  to = Field.one_of("to", [home, Variant { name: "depot" }])
-  schema = Schema(Description {
-    fields: [Field.one_of("by", ["post", "van"].map(name => Variant { name, fields: [to] }))],
-    equivalences: [["by.post.to", "by.van.to"]],
-  })
-
-  values = stored([
+  stored: List<(Str, Str)> = [
     ("by", "post"),
     ("by.post.to", "home"),
-    ("by.post.to.home.zip", "101"),
+    (post_zip, "101"),
     ("by.van.to", "depot"),
-  ])
-  expect Record.load(schema, values) fails :inactive_field("by.van.to")
+  ]
+  expect load(delivery([destinations]), stored) fails :inactive_field("by.van.to")
 }
 
 test "parked values are listed, and loading the active ones leaves them behind" {
   record = paid_by_card().switch("method", "cash").record
   expect paid_by_card().parked().is_empty()
   expect record.parked() == [
-    Entry { field: "method.card.holder", value: :text("Ann") },
+    Entry { field: holder, value: :text("Ann") },
     Entry { field: "method.card.number", value: :text("4242") },
   ]
 
@@ -55,28 +43,26 @@ test "parked values are listed, and loading the active ones leaves them behind" 
 }
 
 test "a draft keeps its parked values, and their order, through JSON" {
-  schema =
-    Schema(Description { ..payment(), equivalences: [["method.card.holder", "method.bank.owner"]] })
-  record = after(Record(schema), [
+  record = filled(linked(payment()), [
     ("method", "bank"),
-    ("method.bank.owner", "Annabel Lee"),
+    (owner, "Annabel Lee"),
     ("method.bank.scheme", "ach"),
     ("method", "card"),
-    ("method.card.holder", "Bo"),
+    (holder, "Bo"),
   ])
 
-  resumed = Record.from_draft(schema, json.decode<List<Entry>>(json.encode(record.draft())))
+  resumed = resume(record, linked(payment()))
   expect resumed.values() == record.values()
 
   bank = resumed.switch("method", "bank").record
-  expect bank.get("method.bank.owner") == :text("Bo")
+  expect bank.get(owner) == :text("Bo")
   expect bank.get("method.bank.scheme") == :text("ach")
 }
 
 test "a draft that was tampered with can't make a forbidden value active" {
   draft = [
     Entry { field: "cents", value: :number(0) },
-    Entry { field: "method.card.holder", value: :text("Ann") },
+    Entry { field: holder, value: :text("Ann") },
   ]
   record = Record.from_draft(Schema(payment()), draft)
   expect record.values().is_empty() and record.parked() == draft

@@ -1,13 +1,13 @@
 // Secret fields, whose values stay out of drafts.
-import json
-import rekind { Description, Entry, Field, Record, Schema, Value, Variant }
-import ./samples { after, filled, holder, owner, shown, words }
+import rekind { Description, Entry, Field, Record, Schema, Variant }
+import ./helpers { after, entry, filled, resume, shown, words }
+import ./samples { holder, owner }
 
 const number = "method.card.number"
 const code = "method.card.code"
 const debit_number = "method.debit.number"
 
-fn payment_with(number_field: Field, code_field: Field, debit_field: Field) -> Description {
+fn card_with(number_field: Field, code_field: Field, debit_field: Field) -> Description {
   card = Variant { name: "card", fields: [Field.text("holder"), number_field, code_field] }
   debit = Variant { name: "debit", fields: [debit_field] }
   bank = Variant { name: "bank", fields: [Field.text("owner"), Field.text("iban")] }
@@ -17,9 +17,10 @@ fn payment_with(number_field: Field, code_field: Field, debit_field: Field) -> D
   }
 }
 
-fn payment() -> Description {
+// A card's number and code are secret, and so is a debit card's equivalent number.
+fn secret_card() -> Description {
   secret_number = Field.text("number").secret()
-  payment_with(secret_number, Field.number("code").secret(), secret_number)
+  card_with(secret_number, Field.number("code").secret(), secret_number)
 }
 
 fn anns_card(description: Description) -> Record {
@@ -29,25 +30,19 @@ fn anns_card(description: Description) -> Record {
 
 const all_four = "method=card method.card.holder=Ann method.card.number=4242 method.card.code=123"
 
-fn entry(field: Str, text: Str) -> Entry { Entry { field, value: :text(text) } }
-
-fn resume(record: Record, description: Description) -> Record {
-  Record.from_draft(Schema(description), json.decode<List<Entry>>(json.encode(record.draft())))
-}
-
 test "a draft leaves out the secret values, and the record keeps them" {
-  card = anns_card(payment())
+  card = anns_card(secret_card())
   expect shown(card) == all_four
   expect card.draft() == [entry(holder, "Ann"), entry("method", "card")]
   expect shown(card) == all_four
 
-  resumed = resume(card, payment())
+  resumed = resume(card, secret_card())
   expect shown(resumed) == "method=card method.card.holder=Ann"
   expect resumed.parked().is_empty() and resumed.needed() == [number, code]
 }
 
 test "a secret value is lost, parked and restored like any other" {
-  bank = anns_card(payment()).switch("method", "bank")
+  bank = anns_card(secret_card()).switch("method", "bank")
   secrets = [entry(number, "4242"), Entry { field: code, value: :number(123) }]
   expect bank.record.get(owner) == :text("Ann")
   expect bank.losses.map(loss => Entry { field: loss.field, value: loss.value }) == secrets
@@ -56,10 +51,10 @@ test "a secret value is lost, parked and restored like any other" {
 }
 
 test "a draft leaves out a secret value that's parked" {
-  bank = after(anns_card(payment()), [("method", "bank")])
+  bank = after(anns_card(secret_card()), [("method", "bank")])
   expect bank.draft() == [entry(holder, "Ann"), entry("method", "bank")]
 
-  resumed = resume(bank, payment())
+  resumed = resume(bank, secret_card())
   expect shown(resumed) == "method=bank method.bank.owner=Ann"
   expect resumed.parked().is_empty() and resumed.needed() == ["method.bank.iban"]
 
@@ -69,10 +64,10 @@ test "a draft leaves out a secret value that's parked" {
 }
 
 test "a draft leaves out a secret value that's carried" {
-  debit = after(anns_card(payment()), [("method", "debit")])
+  debit = after(anns_card(secret_card()), [("method", "debit")])
   expect debit.get(debit_number) == :text("4242")
 
-  resumed = resume(debit, payment())
+  resumed = resume(debit, secret_card())
   expect shown(resumed) == "method=debit" and resumed.needed() == [debit_number]
   expect resumed.parked() == [entry(holder, "Ann")]
 }
@@ -95,21 +90,21 @@ test "a secret value is translated like any other, and stays out of the draft" {
 }
 
 test "a draft leaves out a secret value that was loaded" {
-  loaded = Record.load(Schema(payment()), anns_card(payment()).values())
+  loaded = Record.load(Schema(secret_card()), anns_card(secret_card()).values())
   expect shown(loaded) == all_four
   expect loaded.draft() == [entry("method", "card"), entry(holder, "Ann")]
 }
 
 test "a draft from before a field was secret opens with its value, and is saved without it" {
-  unmarked = payment_with(Field.text("number"), Field.number("code"), Field.text("number"))
-  resumed = resume(anns_card(unmarked), payment())
+  unmarked = card_with(Field.text("number"), Field.number("code"), Field.text("number"))
+  resumed = resume(anns_card(unmarked), secret_card())
   expect shown(resumed) == all_four
   expect resumed.draft() == [entry(holder, "Ann"), entry("method", "card")]
 }
 
 test "an optional secret is left out too, and isn't asked for again" {
   secret_number = Field.text("number").secret()
-  description = payment_with(secret_number, Field.number("code").secret().optional(), secret_number)
+  description = card_with(secret_number, Field.number("code").secret().optional(), secret_number)
   card = anns_card(description)
   expect card.draft() == [entry(holder, "Ann"), entry("method", "card")]
   expect resume(card, description).needed() == [number]
@@ -117,11 +112,11 @@ test "an optional secret is left out too, and isn't asked for again" {
 
 test "a drafted value that its secret field can't hold isn't saved again" {
   draft = [entry("method", "card"), entry(code, "12x")]
-  expect Record.from_draft(Schema(payment()), draft).draft() == [entry("method", "card")]
+  expect Record.from_draft(Schema(secret_card()), draft).draft() == [entry("method", "card")]
 }
 
 test "the same text in an unrelated field isn't secret" {
-  card = filled(payment(), [("method", "card"), (number, "4242"), (holder, "4242")])
+  card = filled(secret_card(), [("method", "card"), (number, "4242"), (holder, "4242")])
   expect card.draft() == [entry("method", "card"), entry(holder, "4242")]
 }
 
@@ -180,7 +175,7 @@ test "a secret field's equivalents have to be secret too, all along a chain" {
 
 test "a secret field can't be equivalent to a choice or a one_of" {
   other = each(Field.choice("number", ["a"]), Field.one_of("number", [Variant { name: "a" }]))
-  description = payment_with(Field.text("number").secret(), Field.number("code"), other)
+  description = card_with(Field.text("number").secret(), Field.number("code"), other)
   expect Schema(description) fails :unmarked_equivalent(secret, unmarked)
     and (secret, unmarked) == (number, debit_number)
 }

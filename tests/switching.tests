@@ -1,5 +1,6 @@
 import rekind { Description, Field, Record, Schema }
-import ./samples { after, filled, paid_by_card, paid_by_sepa, payment, shown }
+import ./helpers { after, filled, shown }
+import ./samples { paid_by_card, paid_by_sepa, payment }
 
 test "a new record has only the fields that are outside every variant" {
   record = Record(Schema(payment()))

@@ -1,5 +1,5 @@
 import rekind { Description, Field, Loss, Record, Table, Variant }
-import ./samples { after, filled, row, shown, words }
+import ./helpers { after, filled, row, shown, words }
 
 // Both countries have a WA. Singapore has no regions.
 fn address(texts: [(Str, Str)]) -> Record {

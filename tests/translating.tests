@@ -1,7 +1,7 @@
-import json
 import rekind { Description, Entry, Field, Loss, Record, Schema, Table, Translated, Value, Variant }
+import ./helpers { active, after, filled, means, resume, row, shown, words }
 import ./samples {
-  after, coat_variant, filled, grams, kg, means, product, row, shirt_variant, shown, words,
+  coat_variant, delivery, destinations, grams, kg, post_zip, posted_home, product, shirt_variant,
 }
 
 fn shirt(size: Str, weight: Int, pack: Str, gift: Str) -> Record {
@@ -19,10 +19,6 @@ fn shirt(size: Str, weight: Int, pack: Str, gift: Str) -> Record {
 
 fn as_kind(record: Record, kind: Str) -> Record { record.switch("kind", kind).record }
 
-fn entries(record: Record) -> List<Entry> {
-  record.values().map((field, value) => Entry { field, value })
-}
-
 const coat: List<Entry> = [
   Entry { field: "kind.coat.size", value: :text("Medium") },
   Entry { field: kg, value: :number(2) },
@@ -32,7 +28,7 @@ const coat: List<Entry> = [
 
 test "a coat shows a shirt's values in its own terms" {
   outcome = shirt("M", 2000, "3", "Yes").switch("kind", "coat")
-  expect entries(outcome.record)[1..] == coat
+  expect active(outcome.record)[1..] == coat
   expect outcome.losses.is_empty() and outcome.needed.is_empty()
   expect outcome.record.parked().is_empty()
 }
@@ -61,14 +57,14 @@ test "a loss is what was on screen, and what's parked is what was entered" {
   mug = as_kind(loaded, "coat").switch("kind", "mug")
   expect mug.losses
     == coat.map(entry => Loss { field: entry.field, value: entry.value, reason: :no_field })
-  expect mug.record.parked() == entries(loaded)[1..]
+  expect mug.record.parked() == active(loaded)[1..]
   expect as_kind(mug.record, "shirt").values() == loaded.values()
 }
 
 test "a value with no exact translation is lost, and comes back as it was spelled" {
   loaded = shirt("XL", 2500, "03", "No")
   outcome = loaded.switch("kind", "coat")
-  expect entries(outcome.record)[1..] == [Entry { field: "kind.coat.gift", value: :flag(false) }]
+  expect active(outcome.record)[1..] == [Entry { field: "kind.coat.gift", value: :flag(false) }]
   expect outcome.losses == [
     Loss {
       field: "kind.shirt.size",
@@ -166,33 +162,17 @@ test "meaning decides and not spelling, and a table uses its field's own terms" 
   expect slim.record.parked() == [Entry { field: uk, value: :text("8") }]
 }
 
-// A van calls a home a door.
-fn delivery() -> Description {
-  variants = [("post", "home"), ("van", "door")].map(((name, home)) => Variant {
-    name,
-    fields: [
-      Field.one_of("to", [
-        Variant { name: home, fields: [Field.text("zip")] },
-        Variant { name: "depot" },
-      ]),
-    ],
-  })
-
+// A delivery whose van calls a home a door.
+fn door_delivery(take equivalences: List<List<Text>>) -> Description {
   Description {
-    fields: [Field.one_of("by", variants)],
-    equivalences: [["by.post.to", "by.van.to"], [zip, "by.van.to.door.zip"]],
+    ..delivery(equivalences, van_home: "door"),
     translations: [means("by.van.to", [("door", :text("home"))])],
   }
 }
 
-const zip = "by.post.to.home.zip"
-
-fn posted_home(description: Description) -> Record {
-  filled(description, [("by", "post"), ("by.post.to", "home"), (zip, "101")])
-}
-
 test "a variant is translated, and then the fields in it are carried" {
-  van = posted_home(delivery()).switch("by", "van")
+  van = posted_home(door_delivery([destinations, [post_zip, "by.van.to.door.zip"]]))
+    .switch("by", "van")
   expect shown(van.record) == "by=van by.van.to=door by.van.to.door.zip=101"
   expect van.losses.is_empty()
   expect van.translated == [
@@ -206,21 +186,21 @@ test "a variant is translated, and then the fields in it are carried" {
 
   post = after(van.record, [("by.van.to", "depot"), ("by", "post")])
   expect shown(post) == "by=post by.post.to=depot"
-  expect post.parked() == [Entry { field: zip, value: :text("101") }]
+  expect post.parked() == [Entry { field: post_zip, value: :text("101") }]
 }
 
 test "the fields in a translated variant need their own equivalence" {
-  description = Description { ..delivery(), equivalences: [["by.post.to", "by.van.to"]] }
+  description = door_delivery([destinations])
   expect posted_home(description).switch("by", "van").losses
-    == [Loss { field: zip, value: :text("101"), reason: :no_field }]
+    == [Loss { field: post_zip, value: :text("101"), reason: :no_field }]
 }
 
 test "a translated choice is renewed, and stays as it was entered" {
   // The post's zip is parked here, so the choice is seen to move past it.
-  description = Description { ..delivery(), equivalences: [["by.post.to", "by.van.to"]] }
+  description = door_delivery([destinations])
   record = after(posted_home(description), [("by", "van"), ("by.van.to.door.zip", "202")])
   expect record.draft().map(entry => "{entry.field}={entry.value}")
-    == ["{zip}=101", "by.post.to=home", "by=van", "by.van.to.door.zip=202"]
+    == ["{post_zip}=101", "by.post.to=home", "by=van", "by.van.to.door.zip=202"]
 }
 
 // A record in the first of three variants, whose `n` has this value.
@@ -263,15 +243,14 @@ test "a text that a unit doesn't cover stays with its own field" {
 }
 
 fn resume_coat(description: Description) -> Record {
-  draft = as_kind(shirt("M", 2000, "3", "Yes"), "coat").draft()
-  Record.from_draft(Schema(description), json.decode<List<Entry>>(json.encode(draft)))
+  resume(as_kind(shirt("M", 2000, "3", "Yes"), "coat"), description)
 }
 
 test "a draft has each value as it was entered" {
   resumed = resume_coat(product())
   expect resumed.draft()
-    == entries(shirt("M", 2000, "3", "Yes"))[1..] + [Entry { field: "kind", value: :text("coat") }]
-  expect entries(resumed)[1..] == coat
+    == active(shirt("M", 2000, "3", "Yes"))[1..] + [Entry { field: "kind", value: :text("coat") }]
+  expect active(resumed)[1..] == coat
 }
 
 test "a draft is read by the translations that resume it" {

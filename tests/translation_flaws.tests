@@ -1,5 +1,6 @@
 import rekind { Description, Schema, Translation }
-import ./samples { grams, kg, means, product }
+import ./helpers { means }
+import ./samples { grams, kg, product }
 
 const size = "kind.shirt.size"
 
