@@ -1,7 +1,10 @@
 // Forms post an empty text for each box that's left blank.
-import rekind { Description, Field, Loss, Record, Schema }
-import ./helpers { after, draft_of, filled, load, shown }
-import ./samples { card_or_bank, holder, linked, owner, paid_by_card }
+import rekind { Description, Entry, Field, Loss, Record, Schema }
+import ./helpers { after, draft_of, expect_no_difference, filled, load, parked, shown }
+import ./samples {
+  card_country, card_currency, card_or_bank, card_payment, currencies, expect_dollars, holder,
+  linked, owner, paid_by_card, subscription,
+}
 
 const number = "method.card.number"
 const iban = "method.bank.iban"
@@ -39,6 +42,11 @@ test "an empty text in an old draft doesn't hide the value before it" {
   ).get(owner) == :text("Bo")
 }
 
+test "an empty text in an old draft isn't an obsolete value" {
+  draft = ["USD", ""].map(text => Entry { field: "currency", value: :text(text) })
+  expect parked(Record.from_draft(Schema(currencies("JPY", "USD")), draft)) == "USD"
+}
+
 test "an empty text is refused for an unknown field, and can't be entered in an inactive one" {
   expect load(form(), posted).enter(iban, :text("")) fails :inactive_field("method.bank.iban")
   expect load(form(), posted).switch("nope", "") fails :unknown_field("nope")
@@ -72,4 +80,26 @@ test "a text of spaces is a value" {
 test "a required field that can only be an empty text is always needed" {
   description = Description { fields: [Field.text("a", max_chars: 0)] }
   expect filled(description, [("a", "")]).needed() == ["a"]
+}
+
+test "an empty text doesn't fill in a required field" {
+  expect paid_by_card().enter("method.card.holder", :text("")).needed == ["method.card.holder"]
+}
+
+test "a blank for an empty field renews no choice" {
+  record = subscription()
+  blank = each(record.enter("plan", :text("")), record.switch("plan", ""), record.clear("plan"))
+  expect_dollars(blank.record.switch("country", "CH"), "currency")
+  expect_no_difference(blank, record)
+}
+
+test "a blank for an empty field doesn't part two clicks" {
+  record = after(card_payment(), [
+    ("note", ""),
+    (card_country, "CH"),
+    (card_country, "US"),
+    (card_currency, "USD"),
+  ])
+  clicked = after(record, [(card_country, "DE"), ("note", ""), (card_country, "DE")])
+  expect_dollars(clicked.switch(card_country, "CH"), card_currency)
 }

@@ -1,6 +1,6 @@
 // Short ways to describe, fill in, save and read a record, which the example tests share.
 import json
-import rekind { Description, Entry, Record, Row, Schema, Translation, Value }
+import rekind { Description, Entry, Outcome, Record, Row, Schema, Translation, Value }
 
 pub fn words(text: Str) -> List<Text> { text.words().map(word => copy word) }
 
@@ -50,4 +50,9 @@ pub fn parked(record: Record) -> Text { record.parked().map(entry => "{entry.val
 // The active values, in the order of their fields.
 pub fn active(record: Record) -> List<Entry> {
   record.values().map((field, value) => Entry { field, value })
+}
+
+pub fn expect_no_difference(outcome: Outcome, record: Record) {
+  expect outcome.losses.is_empty() and outcome.translated.is_empty()
+  expect outcome.needed == record.needed() and outcome.record.draft() == record.draft()
 }

@@ -1,24 +1,7 @@
 // Drafts with a value that no field could take under the description that resumes them.
-import rekind { Description, Entry, Field, Record, Schema, Table, Variant }
+import rekind { Description, Field, Record, Table, Variant }
 import ./helpers { after, filled, parked, resume, row, shown, words }
-
-// An amount, in one of the currencies that its method allows.
-fn currencies(by_card: Str, by_bank: Str) -> Description {
-  Description {
-    fields: [
-      Field.one_of("method", [Variant { name: "card" }, Variant { name: "bank" }]),
-      Field.number("amount"),
-      Field.choice("currency", words("{by_card} {by_bank}")),
-    ],
-    tables: [
-      Table {
-        field: "currency",
-        depends_on: ["method"],
-        rows: [row("card", by_card), row("bank", by_bank)],
-      },
-    ],
-  }
-}
+import ./samples { currencies }
 
 // JPY was chosen for the card, and then another currency for the bank.
 fn fifty_by_card(later: Str) -> Record {
@@ -119,11 +102,6 @@ test "whether a field could take a value goes by its translation" {
 test "an older value may show once an equivalence is removed" {
   apart = Description { ..order(99, 99), equivalences: [] }
   expect resume(five_then_eighty(), apart).get(small) == :number(5)
-}
-
-test "an empty text in an old draft isn't an obsolete value" {
-  draft = ["USD", ""].map(text => Entry { field: "currency", value: :text(text) })
-  expect parked(Record.from_draft(Schema(currencies("JPY", "USD")), draft)) == "USD"
 }
 
 // Near is by road. Far is by the given variant, which is road again once sea has been removed.

@@ -29,7 +29,3 @@ test "an optional field that nothing waits for isn't needed" {
   expect paid_by_card().get("method.card.remember") is none
   expect paid_by_card().needed().is_empty()
 }
-
-test "an empty text doesn't fill in a required field" {
-  expect paid_by_card().enter("method.card.holder", :text("")).needed == ["method.card.holder"]
-}

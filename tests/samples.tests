@@ -1,6 +1,6 @@
 // Descriptions and records that the example tests share.
-import rekind { Description, Field, Record, Variant }
-import ./helpers { filled, means, words }
+import rekind { Description, Field, Outcome, Record, Table, Variant }
+import ./helpers { after, filled, means, row, words }
 
 pub fn payment() -> Description {
   card = Variant {
@@ -134,4 +134,95 @@ pub const post_zip = "by.post.to.home.zip"
 
 pub fn posted_home(description: Description) -> Record {
   filled(description, [("by", "post"), ("by.post.to", "home"), (post_zip, "101")])
+}
+
+fn currency_table(country: Str, currency: Str) -> Table {
+  Table {
+    field: currency,
+    depends_on: [country],
+    rows: [row("DE", "EUR"), row("US", "USD"), row("CH", "EUR USD")],
+  }
+}
+
+fn country_and_currency() -> List<Field> {
+  [Field.choice("country", words("DE US CH")), Field.choice("currency", words("EUR USD"))]
+}
+
+// USD was entered last, and EUR has come back by itself.
+fn back_in_germany(record: Record, country: Str, currency: Str) -> Record {
+  after(record, [
+    (country, "DE"),
+    (currency, "EUR"),
+    (country, "US"),
+    (currency, "USD"),
+    (country, "CH"),
+    (country, "DE"),
+  ])
+}
+
+// A record whose optional plan depends on the currency, and is empty.
+pub fn subscription() -> Record {
+  description = Description {
+    fields: country_and_currency() + [Field.choice("plan", ["monthly"]).optional()],
+    tables: [
+      currency_table("country", "currency"),
+      Table {
+        field: "plan",
+        depends_on: ["currency"],
+        rows: [row("EUR", "monthly"), row("USD", "monthly")],
+      },
+    ],
+  }
+
+  back_in_germany(filled(description, []), "country", "currency")
+}
+
+pub const card_country = "method.card.country"
+pub const card_currency = "method.card.currency"
+
+// In a card the currency depends on the country, and in a bank it's the other way around. So each
+// of the two rests on the other.
+pub fn two_way_payment() -> Description {
+  variants = ["card", "bank"].map(name => Variant { name, fields: country_and_currency() })
+  Description {
+    fields: [Field.one_of("method", variants), Field.text("note").optional()],
+    equivalences: [[card_country, "method.bank.country"], [card_currency, "method.bank.currency"]],
+    tables: [
+      currency_table(card_country, card_currency),
+      Table {
+        field: "method.bank.country",
+        depends_on: ["method.bank.currency"],
+        rows: [row("EUR", "DE CH"), row("USD", "US CH")],
+      },
+    ],
+  }
+}
+
+pub fn card_payment() -> Record {
+  card = filled(two_way_payment(), [("note", "a gift"), ("method", "card")])
+  back_in_germany(card, card_country, card_currency)
+}
+
+// An amount, in one of the currencies that its method allows.
+pub fn currencies(by_card: Str, by_bank: Str) -> Description {
+  Description {
+    fields: [
+      Field.one_of("method", [Variant { name: "card" }, Variant { name: "bank" }]),
+      Field.number("amount"),
+      Field.choice("currency", words("{by_card} {by_bank}")),
+    ],
+    tables: [
+      Table {
+        field: "currency",
+        depends_on: ["method"],
+        rows: [row("card", by_card), row("bank", by_bank)],
+      },
+    ],
+  }
+}
+
+// Going on to Switzerland, which allows both currencies, gives USD, as EUR was never renewed.
+pub fn expect_dollars(swiss: Outcome, currency: Str) {
+  expect swiss.record.get(currency) == :text("USD")
+  expect swiss.losses.map(loss => loss.value) == [:text("EUR")]
 }

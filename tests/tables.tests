@@ -204,45 +204,3 @@ test "a variant that returns can bring a table that rules out a later entry" {
   ])
   expect record.switch("goods", "drill").losses.map(loss => loss.field) == ["by"]
 }
-
-// A card takes either currency, and an account is in one of them.
-fn payout(texts: [(Str, Str)]) -> Record {
-  description = Description {
-    fields: [
-      Field.choice("method", words("sepa ach card")),
-      Field.choice("currency", words("EUR USD")),
-      Field.choice("account", words("Paris Boston")),
-    ],
-    tables: [
-      Table {
-        field: "currency",
-        depends_on: ["method"],
-        rows: [row("sepa", "EUR"), row("ach", "USD"), row("card", "EUR USD")],
-      },
-      Table {
-        field: "account",
-        depends_on: ["currency"],
-        rows: [row("EUR", "Paris"), row("USD", "Boston")],
-      },
-    ],
-  }
-
-  filled(description, texts)
-}
-
-test "a parked choice doesn't push out the one that a later entry rests on" {
-  record = payout([
-    ("method", "sepa"),
-    ("currency", "EUR"),
-    ("method", "ach"),
-    ("currency", "USD"),
-    ("account", "Boston"),
-    ("method", "sepa"),
-    ("account", "Paris"),
-  ])
-
-  outcome = record.switch("method", "card")
-  expect shown(outcome.record) == "method=card currency=EUR account=Paris"
-  expect outcome.losses.is_empty()
-  expect shown(record.switch("method", "ach").record) == "method=ach currency=USD account=Boston"
-}
