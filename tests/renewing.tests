@@ -1,9 +1,7 @@
 // Which changes renew the choices that their field rests on. A repeated one doesn't.
 import rekind { Description, Field, Record, Table }
-import ./helpers { after, expect_no_difference, filled, resume, row, shown, words }
-import ./samples {
-  card_country, card_currency, card_payment, expect_dollars, subscription, two_way_payment,
-}
+import ./helpers { after, expect_no_difference, filled, row, shown, words }
+import ./samples { card_country, card_currency, card_payment, expect_dollars, subscription }
 
 test "entering a value that came back by itself, or building on it, renews that choice" {
   record = after(subscription(), [each(("currency", "EUR"), ("plan", "monthly"))])
@@ -26,13 +24,6 @@ test "a double click is the same as one" {
 test "a change that's made again after another one renews its choices" {
   record = after(card_payment(), [("note", each("", "urgent")), (card_country, "DE")])
   expect after(record, [(card_country, "CH")]).get(card_currency) == :text("EUR")
-}
-
-test "a draft doesn't say what the last change was, so it isn't a repeat after resuming" {
-  record = card_payment()
-  resumed = resume(record, two_way_payment())
-  expect after(resumed, [(card_country, "DE"), (card_country, "CH")]).get(card_currency)
-    == :text("EUR")
 }
 
 // A card takes either currency, and an account is in one of them.

@@ -1,5 +1,5 @@
 // Descriptions and records that the example tests share.
-import rekind { Description, Field, Outcome, Record, Table, Variant }
+import rekind { Description, Entry, Field, Outcome, Record, Schema, Table, Variant }
 import ./helpers { after, filled, means, row, words }
 
 pub fn payment() -> Description {
@@ -95,6 +95,29 @@ pub fn product() -> Description {
 
 pub const grams = "kind.shirt.grams"
 pub const kg = "kind.coat.kg"
+
+pub fn shirt(size: Str, weight: Int, pack: Str, gift: Str) -> Record {
+  Record.load(
+    Schema(product()),
+    Map.of_pairs([
+      ("kind", :text("shirt")),
+      ("kind.shirt.size", :text(size)),
+      (grams, :number(weight)),
+      ("kind.shirt.pack", :text(pack)),
+      ("kind.shirt.gift", :text(gift)),
+    ]),
+  )
+}
+
+pub fn as_kind(record: Record, kind: Str) -> Record { record.switch("kind", kind).record }
+
+// What a coat shows for `shirt("M", 2000, "3", "Yes")`.
+pub const coat: List<Entry> = [
+  Entry { field: "kind.coat.size", value: :text("Medium") },
+  Entry { field: kg, value: :number(2) },
+  Entry { field: "kind.coat.pack", value: :number(3) },
+  Entry { field: "kind.coat.gift", value: :flag(true) },
+]
 
 pub fn paid_by_card() -> Record {
   record = filled(payment(), [

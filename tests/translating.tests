@@ -1,30 +1,8 @@
 import rekind { Description, Entry, Field, Loss, Record, Schema, Table, Translated, Value, Variant }
-import ./helpers { active, after, filled, means, resume, row, shown, words }
+import ./helpers { active, after, filled, means, row, shown, words }
 import ./samples {
-  coat_variant, delivery, destinations, grams, kg, post_zip, posted_home, product, shirt_variant,
+  as_kind, coat, delivery, destinations, grams, kg, post_zip, posted_home, product, shirt,
 }
-
-fn shirt(size: Str, weight: Int, pack: Str, gift: Str) -> Record {
-  Record.load(
-    Schema(product()),
-    Map.of_pairs([
-      ("kind", :text("shirt")),
-      ("kind.shirt.size", :text(size)),
-      (grams, :number(weight)),
-      ("kind.shirt.pack", :text(pack)),
-      ("kind.shirt.gift", :text(gift)),
-    ]),
-  )
-}
-
-fn as_kind(record: Record, kind: Str) -> Record { record.switch("kind", kind).record }
-
-const coat: List<Entry> = [
-  Entry { field: "kind.coat.size", value: :text("Medium") },
-  Entry { field: kg, value: :number(2) },
-  Entry { field: "kind.coat.pack", value: :number(3) },
-  Entry { field: "kind.coat.gift", value: :flag(true) },
-]
 
 test "a coat shows a shirt's values in its own terms" {
   outcome = shirt("M", 2000, "3", "Yes").switch("kind", "coat")
@@ -240,52 +218,4 @@ test "a text that a unit doesn't cover stays with its own field" {
   away = after(c, [("v", variant)])
   expect shown(away) == "v={variant}"
   expect after(away, [("v", "c")]).get("v.c.n") == :text("2.5")
-}
-
-fn resume_coat(description: Description) -> Record {
-  resume(as_kind(shirt("M", 2000, "3", "Yes"), "coat"), description)
-}
-
-test "a draft has each value as it was entered" {
-  resumed = resume_coat(product())
-  expect resumed.draft()
-    == active(shirt("M", 2000, "3", "Yes"))[1..] + [Entry { field: "kind", value: :text("coat") }]
-  expect active(resumed)[1..] == coat
-}
-
-test "a draft is read by the translations that resume it" {
-  var description = product()
-  description.translations[1] = :unit(kg, 500)
-  expect resume_coat(description).get(kg) == :number(4)
-}
-
-// A product with only these fields in its shirt, and the coat as it was.
-fn with_shirt(take fields: List<Field>) -> Description {
-  var description = product()
-  description.fields = [Field.one_of("kind", [Variant { name: "shirt", fields }, coat_variant()])]
-  description
-}
-
-test "a drafted option that has been removed isn't carried" {
-  var fields = shirt_variant().fields
-  fields[0] = Field.choice("size", words("S L XL"))
-  var description = with_shirt(fields)
-  description.translations[0] =
-    means("kind.shirt.size", [("S", :text("Small")), ("L", :text("Large"))])
-  resumed = resume_coat(description)
-  expect resumed.get("kind.coat.size") is none
-  expect resumed.parked() == [Entry { field: "kind.shirt.size", value: :text("M") }]
-
-  // Nor does it mean its own name, though the coat has such an option.
-  draft = [
-    Entry { field: "kind", value: :text("coat") },
-    Entry { field: "kind.shirt.size", value: :text("Medium") },
-  ]
-  expect shown(Record.from_draft(Schema(description), draft)) == "kind=coat"
-}
-
-test "a unit still reads a drafted text after its field has become a number" {
-  var fields = shirt_variant().fields
-  fields[2] = Field.number("pack")
-  expect as_kind(resume_coat(with_shirt(fields)), "shirt").get("kind.shirt.pack") == :number(3)
 }
