@@ -1,3 +1,4 @@
+// Carrying a value to an equivalent field.
 import rekind { Description, Field, Loss, Record, Table, Variant }
 import ./helpers { after, filled, resume, row, shown, words }
 import ./samples { delivery, destinations, holder, linked, owner, payment, post_zip, posted_home }

@@ -1,3 +1,4 @@
+// The words of each loss, refusal and flaw.
 import rekind { Description, Field, Flaw, Loss, Refusal, Schema, Table, Translated, Variant }
 import ./helpers { row }
 

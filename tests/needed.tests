@@ -1,5 +1,35 @@
+// Which fields the user still has to fill in.
 import rekind { Description, Field, Table, Variant }
 import ./helpers { filled, row, words }
+import ./samples { address, austin, paid_by_card }
+
+test "an optional field that nothing waits for isn't needed" {
+  expect paid_by_card().get("method.card.remember") is none
+  expect paid_by_card().needed().is_empty()
+}
+
+test "a choice that's waiting for another has no options, but is needed" {
+  expect address([]).options("region").is_empty()
+  expect address([]).switch("region", "TX") fails :misfit("region", :ruled_out(_))
+  expect address([]).needed() == ["country", "region", "city"]
+}
+
+test "a choice that's left with no options isn't needed, and nor are those that depend on it" {
+  expect austin().switch("country", "SG").needed.is_empty()
+}
+
+test "a choice isn't needed if one of its dependencies has no options, though another is waiting" {
+  description = Description {
+    fields: ["country", "region", "size", "depot"].map(name => Field.choice(name, ["a"])),
+    tables: [
+      Table { field: "region", depends_on: ["country"], rows: [] },
+      Table { field: "depot", depends_on: ["region", "size"], rows: [row("a a", "a")] },
+    ],
+  }
+
+  expect filled(description, []).needed() == ["country", "region", "size", "depot"]
+  expect filled(description, [("country", "a")]).needed() == ["size"]
+}
 
 // Only a plane reaches the island, lithium can't fly, and a pickup has no carrier.
 fn island_parcel() -> Description {

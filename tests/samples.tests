@@ -249,3 +249,37 @@ pub fn expect_dollars(swiss: Outcome, currency: Str) {
   expect swiss.record.get(currency) == :text("USD")
   expect swiss.losses.map(loss => loss.value) == [:text("EUR")]
 }
+
+// Both countries have a WA. Singapore has no regions.
+pub fn address(texts: [(Str, Str)]) -> Record {
+  description = Description {
+    fields: [
+      Field.choice("city", words("Austin Perth Seattle Sydney")),
+      Field.choice("region", words("NSW TX WA")),
+      Field.choice("country", words("AU SG US")),
+    ],
+    tables: [
+      Table {
+        field: "region",
+        depends_on: ["country"],
+        rows: [row("AU", "WA NSW"), row("US", "TX"), row("US", "WA")],
+      },
+      Table {
+        field: "city",
+        depends_on: ["country", "region"],
+        rows: [
+          row("AU NSW", "Sydney"),
+          row("AU WA", "Perth"),
+          row("US TX", "Austin"),
+          row("US WA", "Seattle"),
+        ],
+      },
+    ],
+  }
+
+  filled(description, texts)
+}
+
+pub fn austin() -> Record {
+  address([("country", "US"), ("region", "TX"), ("city", "Austin")])
+}

@@ -1,3 +1,4 @@
+// Switching variants and entering values, with no equivalences or tables.
 import rekind { Description, Field, Record, Schema }
 import ./helpers { after, filled, shown }
 import ./samples { paid_by_card, paid_by_sepa, payment }

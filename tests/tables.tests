@@ -1,39 +1,7 @@
+// Choices that depend on other choices.
 import rekind { Description, Field, Loss, Record, Table, Variant }
 import ./helpers { after, filled, row, shown, words }
-
-// Both countries have a WA. Singapore has no regions.
-fn address(texts: [(Str, Str)]) -> Record {
-  description = Description {
-    fields: [
-      Field.choice("city", words("Austin Perth Seattle Sydney")),
-      Field.choice("region", words("NSW TX WA")),
-      Field.choice("country", words("AU SG US")),
-    ],
-    tables: [
-      Table {
-        field: "region",
-        depends_on: ["country"],
-        rows: [row("AU", "WA NSW"), row("US", "TX"), row("US", "WA")],
-      },
-      Table {
-        field: "city",
-        depends_on: ["country", "region"],
-        rows: [
-          row("AU NSW", "Sydney"),
-          row("AU WA", "Perth"),
-          row("US TX", "Austin"),
-          row("US WA", "Seattle"),
-        ],
-      },
-    ],
-  }
-
-  filled(description, texts)
-}
-
-fn austin() -> Record {
-  address([("country", "US"), ("region", "TX"), ("city", "Austin")])
-}
+import ./samples { address, austin }
 
 test "a change clears the whole chain of choices that depended on it" {
   outcome = austin().switch("country", "AU")
@@ -76,16 +44,6 @@ test "a cleared choice doesn't overwrite one that was made since" {
 test "only what the table allows is offered or accepted" {
   expect austin().options("region") == ["TX", "WA"]
   expect austin().switch("region", "NSW") fails :misfit("region", :ruled_out(["country"]))
-}
-
-test "a choice that's waiting for another has no options, but is needed" {
-  expect address([]).options("region").is_empty()
-  expect address([]).switch("region", "TX") fails :misfit("region", :ruled_out(_))
-  expect address([]).needed() == ["country", "region", "city"]
-}
-
-test "a choice that's left with no options isn't needed, and nor are those that depend on it" {
-  expect austin().switch("country", "SG").needed.is_empty()
 }
 
 test "choices that are moved ahead of a field come in the order that its table lists them" {
@@ -147,19 +105,6 @@ test "a variant that's ruled out takes its fields with it" {
   expect outcome.losses.map(loss => loss.field) == ["by", "by.air.flight"]
   expect outcome.needed == ["by"]
   expect outcome.record.switch("goods.battery.cell", "alkaline").record.values() == record.values()
-}
-
-test "a choice isn't needed if one of its dependencies has no options, though another is waiting" {
-  description = Description {
-    fields: ["country", "region", "size", "depot"].map(name => Field.choice(name, ["a"])),
-    tables: [
-      Table { field: "region", depends_on: ["country"], rows: [] },
-      Table { field: "depot", depends_on: ["region", "size"], rows: [row("a a", "a")] },
-    ],
-  }
-
-  expect filled(description, []).needed() == ["country", "region", "size", "depot"]
-  expect filled(description, [("country", "a")]).needed() == ["size"]
 }
 
 test "if a returning choice rules out a later one, that one is parked and listed" {

@@ -1,3 +1,4 @@
+// Carrying a value into other words or another unit.
 import rekind { Description, Entry, Field, Loss, Record, Schema, Table, Translated, Value, Variant }
 import ./helpers { active, after, filled, means, row, shown, words }
 import ./samples {

@@ -1,3 +1,4 @@
+// Translations that `Schema` refuses.
 import rekind { Description, Schema, Translation }
 import ./helpers { means }
 import ./samples { grams, kg, product }

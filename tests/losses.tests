@@ -1,3 +1,4 @@
+// Which values a change lists as lost.
 import rekind { Loss }
 import ./samples { paid_by_card, paid_by_sepa }
 
@@ -23,9 +24,4 @@ test "choosing the same variant, or replacing a value, loses nothing" {
   expect paid_by_card().switch("method", "card").losses.is_empty()
   expect paid_by_card().enter("cents", :number(1)).losses.is_empty()
   expect paid_by_card().clear("cents").losses.is_empty()
-}
-
-test "an optional field that nothing waits for isn't needed" {
-  expect paid_by_card().get("method.card.remember") is none
-  expect paid_by_card().needed().is_empty()
 }
