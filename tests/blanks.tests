@@ -2,16 +2,15 @@
 import rekind { Description, Entry, Field, Loss, Record, Schema }
 import ./helpers { after, draft_of, expect_no_difference, filled, load, parked, shown }
 import ./samples {
-  card_country, card_currency, card_or_bank, card_payment, currencies, expect_dollars, holder,
-  linked, owner, paid_by_card, subscription,
+  card_country, card_currency, card_number, card_or_bank, card_payment, currencies, expect_dollars,
+  holder, linked, owner, paid_by_card, subscription,
 }
 
-const number = "method.card.number"
 const iban = "method.bank.iban"
 
 fn form() -> Description { linked(card_or_bank()) }
 
-const posted: List<(Str, Str)> = [("method", "card"), (holder, ""), (number, "42"), (iban, "")]
+const posted: List<(Str, Str)> = [("method", "card"), (holder, ""), (card_number, "42"), (iban, "")]
 
 test "a blank box doesn't hide a parked value, and isn't a loss" {
   record = filled(form(), [
@@ -19,7 +18,7 @@ test "a blank box doesn't hide a parked value, and isn't a loss" {
     (owner, "Annabel Lee"),
     ("method", "card"),
     (holder, ""),
-    (number, ""),
+    (card_number, ""),
   ])
 
   outcome = record.switch("method", "bank")
@@ -32,7 +31,7 @@ test "an empty text that was stored or drafted isn't there, even in a variant th
   record = each(load(form(), posted), Record.from_draft(Schema(form()), draft_of(posted)))
   expect shown(record) == "method=card method.card.number=42"
   expect record.parked().is_empty() and record.needed() == [holder]
-  expect record.draft().map(entry => entry.field) == ["method", number]
+  expect record.draft().map(entry => entry.field) == ["method", card_number]
 }
 
 test "an empty text in an old draft doesn't hide the value before it" {
@@ -57,7 +56,7 @@ test "an empty text is refused for an unknown field, and can't be entered in an 
 test "switching to an empty text clears the variant" {
   outcome = load(form(), posted).switch("method", "")
   expect outcome.record.values().is_empty() and outcome.needed == ["method"]
-  expect outcome.losses == [Loss { field: number, value: :text("42"), reason: :no_field }]
+  expect outcome.losses == [Loss { field: card_number, value: :text("42"), reason: :no_field }]
 }
 
 test "an empty text clears a field of any kind" {
@@ -74,7 +73,7 @@ test "a text of spaces is a value" {
     Record.from_draft(Schema(form()), draft_of(texts)),
     filled(card_or_bank(), texts),
   )
-  expect record.get(holder) == :text(" ") and record.needed() == [number]
+  expect record.get(holder) == :text(" ") and record.needed() == [card_number]
 }
 
 test "a required field that can only be an empty text is always needed" {

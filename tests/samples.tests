@@ -28,6 +28,7 @@ pub fn payment() -> Description {
 }
 
 pub const holder = "method.card.holder"
+pub const card_number = "method.card.number"
 pub const owner = "method.bank.owner"
 
 // A smaller payment, with nothing but two texts in each variant.

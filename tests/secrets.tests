@@ -1,9 +1,8 @@
 // Secret fields, whose values stay out of drafts.
 import rekind { Description, Entry, Field, Record, Schema, Variant }
 import ./helpers { after, entry, filled, resume, shown, words }
-import ./samples { holder, owner }
+import ./samples { card_number, holder, owner }
 
-const number = "method.card.number"
 const code = "method.card.code"
 const debit_number = "method.debit.number"
 
@@ -13,7 +12,7 @@ fn card_with(number_field: Field, code_field: Field, debit_field: Field) -> Desc
   bank = Variant { name: "bank", fields: [Field.text("owner"), Field.text("iban")] }
   Description {
     fields: [Field.one_of("method", [card, debit, bank])],
-    equivalences: [[holder, owner], [number, debit_number]],
+    equivalences: [[holder, owner], [card_number, debit_number]],
   }
 }
 
@@ -24,7 +23,7 @@ fn secret_card() -> Description {
 }
 
 fn anns_card(description: Description) -> Record {
-  record = filled(description, [("method", "card"), (holder, "Ann"), (number, "4242")])
+  record = filled(description, [("method", "card"), (holder, "Ann"), (card_number, "4242")])
   record.enter(code, :number(123)).record
 }
 
@@ -38,12 +37,12 @@ test "a draft leaves out the secret values, and the record keeps them" {
 
   resumed = resume(card, secret_card())
   expect shown(resumed) == "method=card method.card.holder=Ann"
-  expect resumed.parked().is_empty() and resumed.needed() == [number, code]
+  expect resumed.parked().is_empty() and resumed.needed() == [card_number, code]
 }
 
 test "a secret value is lost, parked and restored like any other" {
   bank = anns_card(secret_card()).switch("method", "bank")
-  secrets = [entry(number, "4242"), Entry { field: code, value: :number(123) }]
+  secrets = [entry(card_number, "4242"), Entry { field: code, value: :number(123) }]
   expect bank.record.get(owner) == :text("Ann")
   expect bank.losses.map(loss => Entry { field: loss.field, value: loss.value }) == secrets
   expect bank.record.parked() == secrets
@@ -60,7 +59,7 @@ test "a draft leaves out a secret value that's parked" {
 
   card = resumed.switch("method", "card")
   expect shown(card.record) == "method=card method.card.holder=Ann"
-  expect card.needed == [number, code]
+  expect card.needed == [card_number, code]
 }
 
 test "a draft leaves out a secret value that's carried" {
@@ -107,7 +106,7 @@ test "an optional secret is left out too, and isn't asked for again" {
   description = card_with(secret_number, Field.number("code").secret().optional(), secret_number)
   card = anns_card(description)
   expect card.draft() == [entry(holder, "Ann"), entry("method", "card")]
-  expect resume(card, description).needed() == [number]
+  expect resume(card, description).needed() == [card_number]
 }
 
 test "a drafted value that its secret field can't hold isn't saved again" {
@@ -116,7 +115,7 @@ test "a drafted value that its secret field can't hold isn't saved again" {
 }
 
 test "the same text in an unrelated field isn't secret" {
-  card = filled(secret_card(), [("method", "card"), (number, "4242"), (holder, "4242")])
+  card = filled(secret_card(), [("method", "card"), (card_number, "4242"), (holder, "4242")])
   expect card.draft() == [entry("method", "card"), entry(holder, "4242")]
 }
 
@@ -139,37 +138,39 @@ fn three_cards(marked: [Text]) -> Description {
 
   Description {
     fields: [Field.one_of("method", variants)],
-    equivalences: [[number, debit_number], [debit_number, gift_number]],
+    equivalences: [[card_number, debit_number], [debit_number, gift_number]],
   }
 }
 
-test "whichever of its equivalents are marked, a secret number is asked for again" {
-  description = three_cards(words(each("card", "card debit", "card gift", "card debit gift")))
-  schema = Schema(description) catch :unmarked_equivalent(_, _) { return }
-  debit = after(Record(schema), [
+test "a secret number is asked for again, however many equivalents it was entered in" {
+  description = three_cards(["gift", "debit", "card"])
+  debit = filled(description, [
     ("method", "gift"),
     (gift_number, "GIFT-777"),
     ("method", "debit"),
     (debit_number, "5555"),
     ("method", "card"),
-    (number, "4242"),
+    (card_number, "4242"),
     ("method", "debit"),
     (debit_number, "4242"),
   ])
 
   resumed = resume(debit, description)
-  expect resumed.switch("method", "card").needed == [number]
+  expect resumed.switch("method", "card").needed == [card_number]
   expect resumed.switch("method", "gift").needed == [gift_number]
   expect shown(resumed) == "method=debit" and resumed.needed() == [debit_number]
   expect resumed.parked().is_empty()
   expect debit.draft() == [entry("method", "debit")]
-  expect Record.load(schema, debit.values()).draft() == [entry("method", "debit")]
+  expect Record.load(Schema(description), debit.values()).draft() == [entry("method", "debit")]
 }
 
 test "a secret field's equivalents have to be secret too, all along a chain" {
-  expect Schema(three_cards(["card", "debit"])) fails :unmarked_equivalent(secret, unmarked)
-    and [number, debit_number].has(secret)
-    and unmarked == gift_number
+  marked = words(each("card", "card debit", "card gift"))
+  marked_paths = marked.map(name => "method.{name}.number")
+  expect Schema(three_cards(marked)) fails :unmarked_equivalent(secret, unmarked)
+    and marked_paths.has(secret)
+    and [gift_number, debit_number].has(unmarked)
+    and not marked_paths.has(unmarked)
   expect Schema(three_cards(each([], ["gift", "debit", "card"]))) succeeds
 }
 
@@ -177,7 +178,7 @@ test "a secret field can't be equivalent to a choice or a one_of" {
   other = each(Field.choice("number", ["a"]), Field.one_of("number", [Variant { name: "a" }]))
   description = card_with(Field.text("number").secret(), Field.number("code"), other)
   expect Schema(description) fails :unmarked_equivalent(secret, unmarked)
-    and (secret, unmarked) == (number, debit_number)
+    and (secret, unmarked) == (card_number, debit_number)
 }
 
 test "a value that was drafted before its field was marked may be carried into a secret field" {
@@ -185,12 +186,12 @@ test "a value that was drafted before its field was marked may be carried into a
   resumed = Record.from_draft(Schema(three_cards(["gift", "debit", "card"])), draft)
   expect resumed.parked() == [entry(gift_number, "GIFT-777")]
   expect resumed.draft() == [entry("method", "debit")]
-  expect after(resumed, [("method", "card")]).get(number) == :text("GIFT-777")
+  expect after(resumed, [("method", "card")]).get(card_number) == :text("GIFT-777")
 }
 
 test "a draft has no trace of a secret, so a field that's marked and joined later fills its place" {
   record = filled(three_cards([]), [("method", "gift"), (gift_number, "GIFT-777")])
   apart = Description { ..three_cards(["card"]), equivalences: [] }
-  card = after(resume(record, apart), [("method", "card"), (number, "4242")])
-  expect resume(card, three_cards(["gift", "debit", "card"])).get(number) == :text("GIFT-777")
+  card = after(resume(record, apart), [("method", "card"), (card_number, "4242")])
+  expect resume(card, three_cards(["gift", "debit", "card"])).get(card_number) == :text("GIFT-777")
 }
