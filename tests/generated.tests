@@ -4,6 +4,7 @@ import rekind {
   Description, Entry, Field, Outcome, Record, Row, Schema, Table, Translated, Translation, Value,
   Variant,
 }
+import ./helpers { active }
 import ./model { Kind, Model, Plan }
 
 // With so few names, a value often fits in another field.
@@ -177,8 +178,33 @@ fn make_schema(edit rng: Rng, edit model: Model) -> Schema {
   Schema(description)
 }
 
+// Enters a value, or clears the field if there's none.
+data Change { field: Text, value: Value? }
+
+// Draws a change that the model accepts. About one in `blank_odds` is a clear or an empty text.
+fn draw_change(edit rng: Rng, record: Record, model: Model, blank_odds: Int) -> Change {
+  field = pick(edit rng, record.fields())
+  accepted = values.filter(value => model.accepts(field, value))
+  if accepted.is_empty() or rng.below(blank_odds) == 0 {
+    Change { field, value: pick(edit rng, [none, some(Value.text(""))]) }
+  } else {
+    Change { field, value: pick(edit rng, accepted) }
+  }
+}
+
 fn put(record: Record, field: Str, value: Value?) -> Outcome {
   if value is some(entered) { record.enter(field, entered) } else { record.clear(field) }
+}
+
+// Makes the change in the model, and returns what it leads to in the record.
+fn put_in_both(record: Record, edit model: Model, change: Change) -> Outcome {
+  if change.value is some(value) {
+    model.enter(change.field, value)
+  } else {
+    model.clear(change.field)
+  }
+
+  put(record, change.field, change.value)
 }
 
 // A part that came out empty would leave a space too many.
@@ -214,10 +240,6 @@ fn expect_agreement(outcome: Outcome, model: Model) {
   }
 }
 
-fn active(record: Record) -> List<Entry> {
-  record.values().map((field, value) => Entry { field, value })
-}
-
 fn expect_losses(before: Record, changed: Str, outcome: Outcome, model: Model) {
   after = active(outcome.record)
   gone = active(before)
@@ -251,7 +273,8 @@ test "a record agrees with the model, and each change can be repeated or taken b
   schema = make_schema(edit rng, edit model)
   var record = Record(schema)
   for _ in 0..100 {
-    field = pick(edit rng, record.fields())
+    change = draw_change(edit rng, record, model, blank_odds: 8)
+    field = change.field
     for value in values.filter(value => not model.accepts(field, value)) {
       expect_same_answer(record, model, field, value)
     }
@@ -261,22 +284,13 @@ test "a record agrees with the model, and each change can be repeated or taken b
     expect_same_answer(record, model, other, pick(edit rng, values))
     expect_same_answer(record, model, other, none)
 
-    accepted = values.filter(value => model.accepts(field, value))
-    value = if accepted.is_empty() or rng.below(8) == 0 {
-      pick(edit rng, [none, some(Value.text(""))])
-    } else {
-      some(pick(edit rng, accepted))
-    }
-
-    outcome = put(record, field, value)
-    if value is some(entered) { model.enter(field, entered) } else { model.clear(field) }
-
+    outcome = put_in_both(record, edit model, change)
     expect_agreement(outcome, model)
     expect_losses(record, field, outcome, model)
     expect_translated(record, outcome, model)
     expect put(outcome.record, field, record.get(field)).record.values() == record.values()
 
-    again = put(outcome.record, field, value)
+    again = put(outcome.record, field, change.value)
     expect again.record.draft() == outcome.record.draft() and again.needed == outcome.needed
     expect again.losses.is_empty() and again.translated.is_empty()
 
@@ -289,7 +303,8 @@ test "a record agrees with the model, and each change can be repeated or taken b
   }
 }
 
-// The model has no drafts. It just goes on with its log, so it knows what was entered last.
+// The model never reads the record's draft. It resumes from its own log, so it knows what was
+// entered last even if the draft has that wrong.
 test "what was entered last wins, whatever is joined or translated while a draft is saved" (
   seed: u32,
 ) {
@@ -299,11 +314,8 @@ test "what was entered last wins, whatever is joined or translated while a draft
   var record = Record(Schema(description))
   for _ in 0..4 {
     for _ in 0..40 {
-      field = pick(edit rng, record.fields())
-      accepted = values.filter(value => model.accepts(field, value))
-      value = pick(edit rng, accepted.map(value => some(value)) + [none])
-      record = put(record, field, value).record
-      if value is some(entered) { model.enter(field, entered) } else { model.clear(field) }
+      change = draw_change(edit rng, record, model, blank_odds: 3)
+      record = put_in_both(record, edit model, change).record
       expect record.values() == model.values()
     }
 
@@ -471,18 +483,14 @@ test "marking fields as secret changes a record's draft, and nothing else" (seed
 
   var record = Record.from_draft(schema, plain.draft())
   for _ in 0..30 {
-    field = pick(edit rng, record.fields())
-    accepted = values.filter(value => model.accepts(field, value))
-    value = pick(edit rng, accepted.map(value => some(value)) + [none])
-    expect_same_answer(record, model, field, pick(edit rng, values))
-    outcome = put(record, field, value)
-    plain_outcome = put(plain, field, value)
+    change = draw_change(edit rng, record, model, blank_odds: 3)
+    expect_same_answer(record, model, change.field, pick(edit rng, values))
+    outcome = put_in_both(record, edit model, change)
+    plain_outcome = put(plain, change.field, change.value)
     expect_same_outcome(outcome, plain_outcome)
 
     record = outcome.record
     plain = plain_outcome.record
-    if value is some(entered) { model.enter(field, entered) } else { model.clear(field) }
-
     expect record.draft() == plain.draft().filter(entry => not model.is_secret(entry.field))
     expect_resumed_without_secrets(schema, model, record)
     expect Record.load(schema, record.values()).values() == plain.values()
