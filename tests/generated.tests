@@ -34,33 +34,54 @@ fn pick<T: Copy>(edit rng: Rng, items: [T]) -> T { items[rng.below(items.size)] 
 
 fn some_names(edit rng: Rng, from: [Text]) -> List<Text> { from.filter(_ => rng.below(3) > 0) }
 
-fn make_fields(edit rng: Rng, edit model: Model, home: (Text, Text)?, depth: Int) -> List<Field> {
-  var fields = List<Field>()
+// Gives the model the fields of one variant, or those at the top of the record.
+fn make_plans(edit rng: Rng, edit model: Model, home: (Text, Text)?, depth: Int) {
   for number in 0..(if depth == 0 { 3 } else { rng.below(3) }) {
     name = "f{number}"
     path = if home is some((selector, variant)) { "{selector}.{variant}.{name}" } else { name }
     options = names.filter(option => option == names[number] or rng.below(3) > 0)
     limit = 1 + rng.below(2)
-    (kind, field) = match rng.below(if depth < 2 { 16 } else { 9 }) {
-      0 => (Kind.text(limit), Field.text(name, limit))
-      1 => (Kind.number(limit - 1, limit), Field.number(name, limit - 1, limit))
-      2 => (Kind.text(none), Field.text(name))
-      3 => (Kind.number(Int.min_value(), Int.max_value()), Field.number(name))
-      4 => (Kind.flag, Field.flag(name))
-      5..=8 => (Kind.choice(options), Field.choice(name, options))
-      else => (
-        Kind.choice(options),
-        Field.one_of(name, options.map(option => Variant {
-          name: option,
-          fields: make_fields(edit rng, edit model, (path, option), depth + 1),
-        })),
-      )
+    roll = rng.below(if depth < 2 { 16 } else { 9 })
+    kind: Kind = match roll {
+      0 => :text(limit)
+      1 => :number(limit - 1, limit)
+      2 => :text(none)
+      3 => :number(Int.min_value(), Int.max_value())
+      4 => :flag
+      else => :choice(options)
     }
 
-    is_required = rng.below(4) > 0
-    model.plans[path] = Plan { kind, is_required, home, group: path }
+    is_one_of = roll >= 9
+    if is_one_of {
+      for option in options { make_plans(edit rng, edit model, (path, option), depth + 1) }
+    }
+
+    model.plans[path] = Plan { kind, is_required: rng.below(4) > 0, home, group: path, is_one_of }
+  }
+}
+
+// Describes the model's fields in one variant, or at the top of the record, with their marks.
+fn fields_of(model: Model, home: (Text, Text)? = none) -> List<Field> {
+  var fields = List<Field>()
+  for path, plan in model.plans {
+    if plan.home != home { continue }
+    name = path.cut_last('.').1 else path
+    field = match plan.kind {
+      // A field with no limits is described with none, so that the defaults are tested too.
+      :text(none) => Field.text(name)
+      :number(min, _) if min == Int.min_value() => Field.number(name)
+      :text(max_chars) => Field.text(name, max_chars)
+      :number(min, max) => Field.number(name, min, max)
+      :flag => Field.flag(name)
+      :choice(options) if plan.is_one_of => Field.one_of(name, options.map(option => Variant {
+        name: option,
+        fields: fields_of(model, (path, option)),
+      }))
+      :choice(options) => Field.choice(name, options)
+    }
+
     marked = if model.secret_fields.has(path) { field.secret() } else { field }
-    fields.push(if is_required { marked } else { marked.optional() })
+    fields.push(if plan.is_required { marked } else { marked.optional() })
   }
 
   fields
@@ -165,7 +186,8 @@ fn try_words(edit rng: Rng, description: Description, path: Str, options: [Text]
 }
 
 fn make_description(edit rng: Rng, edit model: Model, equivalence_tries: Int) -> Description {
-  var description = Description { fields: make_fields(edit rng, edit model, none, 0) }
+  make_plans(edit rng, edit model, none, 0)
+  var description = Description { fields: fields_of(model) }
   for _ in 0..equivalence_tries { try_equivalence(edit rng, edit model, edit description) }
   for _ in 0..6 { try_table(edit rng, edit model, edit description) }
   description
@@ -419,18 +441,11 @@ test "no switch loses the last entry to a value that was parked before it" (seed
   }
 }
 
-// The same fields as `rng` made before, with these ones marked as secret.
-fn with_secrets(description: Description, rng: Rng, secret_fields: Set<Text>) -> Description {
-  var replay = copy rng, marks = Model { secret_fields }
-  Description { ..description, fields: make_fields(edit replay, edit marks, none, 0) }
-}
-
 // Returns a schema with no secret field, and the same one with some of its texts and numbers
 // marked. Each try marks one field alone, and then with the equivalents that can be marked. The
 // schema has to refuse those just when they leave one out.
 fn make_twins(edit rng: Rng, edit model: Model) -> (Schema, Schema) {
   equivalence_tries = pick(edit rng, [15, 60])
-  start = copy rng
   var description = make_description(edit rng, edit model, equivalence_tries)
   if each(false, true) { translate(edit rng, edit model, edit description) }
   markable = model.plans.keys().filter(path => model.plans[path].kind is :text(_) | :number(_, _))
@@ -443,7 +458,7 @@ fn make_twins(edit rng: Rng, edit model: Model) -> (Schema, Schema) {
       if left_out.is_empty() {
         model = tried
       } else {
-        mixed = with_secrets(description, start, tried.secret_fields)
+        mixed = Description { ..description, fields: fields_of(tried) }
         expect Schema(mixed) fails :unmarked_equivalent(secret, unmarked)
           and tried.secret_fields.has(secret)
           and left_out.has(unmarked)
@@ -452,7 +467,7 @@ fn make_twins(edit rng: Rng, edit model: Model) -> (Schema, Schema) {
     }
   }
 
-  (Schema(description), Schema(with_secrets(description, start, model.secret_fields)))
+  (Schema(description), Schema(Description { ..description, fields: fields_of(model) }))
 }
 
 fn expect_same_outcome(marked: Outcome, plain: Outcome) {

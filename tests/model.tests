@@ -12,6 +12,7 @@ pub data Plan {
   home: (Text, Text)?,
   group: Text,
   translation: Translation? = none,
+  is_one_of: Bool = false,
 }
 
 pub data Model {
