@@ -1,5 +1,5 @@
 // Forms post an empty text for each box that's left blank.
-import rekind { Description, Entry, Field, Loss, Record, Schema }
+import rekind { Description, Field, Loss, Record, Schema }
 import ./helpers { after, draft_of, expect_no_difference, filled, load, parked, shown }
 import ./samples {
   card_country, card_currency, card_number, card_or_bank, card_payment, currencies, expect_dollars,
@@ -35,14 +35,12 @@ test "an empty text that was stored or drafted isn't there, even in a variant th
 }
 
 test "an empty text in an old draft doesn't hide the value before it" {
-  expect Record.from_draft(
-    Schema(form()),
-    draft_of([("method", "bank"), (owner, "Bo"), (holder, "")]),
-  ).get(owner) == :text("Bo")
+  draft = draft_of([("method", "bank"), (owner, "Bo"), (holder, "")])
+  expect Record.from_draft(Schema(form()), draft).get(owner) == :text("Bo")
 }
 
 test "an empty text in an old draft isn't an obsolete value" {
-  draft = ["USD", ""].map(text => Entry { field: "currency", value: :text(text) })
+  draft = draft_of([("currency", "USD"), ("currency", "")])
   expect parked(Record.from_draft(Schema(currencies("JPY", "USD")), draft)) == "USD"
 }
 
