@@ -81,11 +81,6 @@ internal fn replace_entry(edit entries: Entries, replaced: Meaning?, take new: F
       new.group,
       filed => filed.meaning != new.meaning and filed.meaning != replaced,
     )
-    lemmas.filter_keeps_later(
-      old entries,
-      filed => filed.group != new.group
-        or (filed.meaning != new.meaning and filed.meaning != replaced),
-    )
     lemmas.entered_grows(entries, new)
     lemmas.last_needs_no_renewal(kept, new)
   }

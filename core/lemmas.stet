@@ -22,7 +22,7 @@ import ./spec/definitions {
   is_in_chosen_variant, is_in_domain, is_last_of_group, is_later, is_renewal, is_renewed,
   is_replacement, is_resolved, is_resolved_outside, is_right, is_within_domains, keeps_other_groups,
   kept_ground, marks_needs, meaning_at, meaning_in, puts_renewed_last, renews_grounds, row_matches,
-  table_allows, value_at, waits_for, without_fitting,
+  table_allows, value_at, without_fitting,
 }
 import ./spec/descriptions { are_chosen, includes, permits, table_permits, tables_on }
 import ./spec/drafts {
@@ -151,9 +151,6 @@ internal proof fn entered_filters(
   require every filed in entries { filed.group != group or keep(filed) == keep_entry(filed) }
 
   claim entered(entries.filter(keep), group) == entered(entries, group).filter(keep_entry)
-
-  unfold entered(entries.filter(keep), group)
-  unfold entered(entries, group)
 }
 
 // Dropping some of one group's entries leaves the other groups alone.

@@ -190,8 +190,6 @@ pub fn Record.needed(self) -> List<Text> {
       needed.has(field) == (@schema.positions.get(field) is some(i) and i < at and needs[i])
     }
 
-    invariant @schema.is_in_order(needed)
-
     if is_needed { needed.push(@schema.slots[at].path) }
   }
 

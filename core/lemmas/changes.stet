@@ -99,10 +99,6 @@ proof fn only_fitting_go(record: Record, field: Str, slot: Slot, entries: Entrie
     slot.group,
     filed => not record.can_hold(field, filed.meaning),
   )
-  filter_keeps_later(
-    record.entries,
-    filed => filed.group != slot.group or not can_hold(slot, record.cells, filed.meaning),
-  )
 }
 
 proof fn emptied_record(record: Record, field: Str, entries: Entries, outcome: Outcome) {

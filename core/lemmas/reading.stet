@@ -7,8 +7,6 @@ internal proof fn remembers_its_group(record: Record, group: Size) {
       and record.meant(filed.entry) == filed.meaning
       and record.remembers(filed.entry)
   }
-
-  entered_has(record.entries, group)
 }
 
 proof fn parked_for_has(record: Record, field: Str) {
@@ -76,15 +74,6 @@ internal proof fn marked_fields_are_needed(record: Record, needs: [Bool], needed
   prove every field: Text {
     record.lacks(field)
       == (record.schema.positions.get(field) is some(at) and record.cells[at] is :empty)
-  }
-
-  prove every at in 0..needs.size { not needs[at] or record.cells[at] is :empty }
-  prove every field in needed {
-    every choice: Text {
-      record.waits_for(field, choice)
-        == (record.schema.positions.get(choice) is some(at)
-          and waits_for(record.slot_of(field), record.cells, at))
-    }
   }
 
   prove every at, slot in record.schema.slots { needs[at] == needed.has(slot.path) }
